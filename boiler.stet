@@ -1,0 +1,70 @@
+// The boiler's interlock. It's the only code that decides whether the burner runs.
+
+// `unknown` is for a boiler that may have been running until a moment ago.
+type State = unknown | firing | resting(Duration)
+
+// What the boiler was told, and when. Like all times here, that's on the clock of uptime.
+pub data Command { at: Duration, fire: Bool }
+
+pub type Boiler {
+  pub readonly minimum_rest: Duration,
+  pub readonly commanded_at: Duration? = none,
+  state: State = :unknown,
+
+  // Every command so far, which only the proofs keep.
+  pub readonly history: ProofOnly<List<Command>> = proof_only([]),
+}
+  // **Rest.** However long the history, no run comes too soon after a stop.
+  claim every stop in 0..@history.size {
+    every later in stop..@history.size {
+      if is_stop(@history, stop) and @history[later].fire {
+        @history[later].at - @history[stop].at >= @minimum_rest
+      }
+    }
+  }
+  claim @agrees_with_history()
+
+// The first command counts as a stop, since nobody knows what came before it.
+spec fn is_stop(history: [Command], index: Int) -> Bool {
+  index == 0 or (0 < index < history.size and history[index - 1].fire and not history[index].fire)
+}
+
+spec fn Boiler.agrees_with_history(self) -> Bool {
+  last = @history.last() else return @state is :unknown and @commanded_at is none
+  @commanded_at == last.at
+    and @state is not :unknown
+    and last.fire == (@state is :firing)
+    and every stop in 0..@history.size {
+      if is_stop(@history, stop) {
+        match @state {
+          :resting(since) => @history[stop].at <= since <= last.at
+          else => last.at - @history[stop].at >= @minimum_rest and @history[stop].at <= last.at
+        }
+      }
+    }
+}
+
+pub fn Boiler.new(minimum_rest: Duration) -> Boiler { Boiler { minimum_rest } }
+
+// Returns how much longer the boiler has to rest, which is zero if it may fire.
+pub fn Boiler.rest_left(self, uptime: Duration) -> Duration {
+  match @state {
+    :unknown => @minimum_rest
+    :firing => 0s
+    :resting(since) => max(@minimum_rest - (uptime - since), 0s)
+  }
+}
+
+// Returns whether to fire. `has_demand` says that a room wants heat through a valve that's open.
+pub fn Boiler.command(edit self, uptime: Duration, has_demand: Bool) -> Bool {
+  proved require if @commanded_at is some(before) { before <= uptime }
+  claim result == (has_demand and (old self).rest_left(uptime) <= 0s)
+  claim @history == old @history + [Command { at: uptime, fire: result }]
+
+  fire = has_demand and @rest_left(uptime) <= 0s
+  if fire { @state = :firing } else if @state is not :resting(_) { @state = :resting(uptime) }
+
+  @commanded_at = uptime
+  @history = proof_only(@history + [Command { at: uptime, fire }])
+  fire
+}
