@@ -68,3 +68,8 @@ pub fn Boiler.command(edit self, uptime: Duration, has_demand: Bool) -> Bool {
   @history = proof_only(@history + [Command { at: uptime, fire }])
   fire
 }
+
+// Returns how much of `overrun` is left since the boiler stopped, which is zero while it fires.
+pub fn Boiler.overrun_left(self, uptime: Duration, overrun: Duration) -> Duration {
+  if @state is :resting(since) { max(overrun - (uptime - since), 0s) } else { 0s }
+}

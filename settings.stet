@@ -1,0 +1,23 @@
+// What the installer says about the plant.
+
+pub data Settings {
+  // The least time for which the boiler is off between two runs. It must be more than zero.
+  minimum_rest: Duration = 10m,
+
+  // How long valves are held open after a run, so that the boiler's heat has somewhere to go.
+  overrun: Duration = 3m,
+
+  // No room is left below this, in degrees Celsius. It must be above 0, and at most 40.
+  frost_limit: F64 = 5.0,
+}
+
+// Nobody wants a room warmer than this, so a higher number is a slip that would waste oil.
+pub const warmest_request = 40.0
+
+// Returns a rest of 10 minutes, an overrun of 3, and a frost limit of 5 degrees.
+export fn Settings.typical() -> Settings { Settings {} }
+
+// C leaves a forgotten field at zero, which mustn't switch off the rest or the frost protection.
+pub fn Settings.is_valid(self) -> Bool {
+  @minimum_rest > 0s and @overrun >= 0s and 0.0 < @frost_limit <= warmest_request
+}
