@@ -4,13 +4,17 @@
 must not panic
 
 import ./boiler { Boiler, Command }
-import ./room { Reading, Room, RoomInstruction, risks_frost }
+import ./room { Burner, Reading, Room, RoomInstruction, Surroundings, believable, risks_frost }
 import ./settings { Settings }
+import ./thermal { Rates }
 
 // What the daemon sees now.
 pub data Report {
   // The time on a clock that's never set, such as CLOCK_MONOTONIC. It times the boiler's rest.
   uptime: Duration,
+
+  // The temperature outside, in degrees Celsius, or none if the sensor didn't answer.
+  outside: F64?,
 
   // One reading for each room, in order.
   rooms: [Reading],
@@ -24,9 +28,14 @@ pub data Instructions {
 
   // Call `step` again after this long, or sooner if a valve's switch changes.
   wake_in: Duration,
+
+  // The outside sensor is missing or broken, so a hard frost is being assumed.
+  has_outside_fault: Bool,
 }
 
-pub type BadSetup = bad_settings | no_rooms
+// `bad_rates` holds the index of the room.
+pub type BadSetup = bad_settings | no_rooms | bad_rates(Size)
+
 pub type BadReport = wrong_room_count | uptime_went_back
 
 pub type Hall { settings: Settings, boiler: Boiler, rooms: List<Room> }
@@ -36,16 +45,18 @@ pub type Hall { settings: Settings, boiler: Boiler, rooms: List<Room> }
 const busy_interval = 1m
 const quiet_interval = 5m
 
-// The boiler begins with a rest, since it may have been running until the daemon started.
-export fn Hall.new(settings: Settings, room_count: Size) -> Hall fails BadSetup {
+// Makes a hall with one room for each of `rates`. The boiler begins with a rest, since it may have
+// been running until the daemon started.
+export fn Hall.new(settings: Settings, rates: [Rates]) -> Hall fails BadSetup {
   claim if succeeds {
     identical(result.settings, settings) and result.boiler.history.size == 0
   }
 
   if not settings.is_valid() { fail :bad_settings }
-  if room_count == 0 { fail :no_rooms }
+  if rates.is_empty() { fail :no_rooms }
+  if rates.find_where(each => not each.is_valid()) is some(index) { fail :bad_rates(index) }
 
-  rooms = List.filled(room_count, Room.new())
+  rooms = rates.map(each => Room.new(each))
   Hall { settings, boiler: Boiler.new(settings.minimum_rest), rooms }
 }
 
@@ -86,49 +97,72 @@ export fn Hall.step(edit self, report: Report) -> Instructions fails BadReport {
   }
 
   if @fault_in(report) is some(fault) {
+    // The times that we hold can no longer be trusted, so this is treated like a restart.
     @boiler = Boiler.new(@settings.minimum_rest)
+    @rooms = @rooms.map(room => Room.new(room.rates))
     fail fault
   }
 
-  has_demand = decide_rooms(edit @rooms, report, @settings)
+  around = Surroundings { uptime: report.uptime, outside: believable(report.outside) }
+  has_demand = decide_rooms(edit @rooms, report.rooms, around, @settings)
   fire_boiler = @boiler.command(report.uptime, has_demand)
+
   is_overrun = @boiler.overrun_left(report.uptime, @settings.overrun) > 0s
-  rooms = instruct_rooms(@rooms, report, is_overrun)
+  burner: Burner = if fire_boiler { :firing } else if is_overrun { :just_stopped } else { :off }
+  rooms = instruct_rooms(edit @rooms, report.rooms, around, @settings, burner)
+
   wake_in = @time_to_wake(report, rooms)
-  Instructions { fire_boiler, rooms, wake_in }
+  Instructions { fire_boiler, rooms, wake_in, has_outside_fault: around.outside is none }
 }
 
 // Returns whether any room wants heat through a valve that's confirmed open.
-fn decide_rooms(edit rooms: [Room], report: Report, settings: Settings) -> Bool {
-  proved require rooms.size == report.rooms.size and settings.is_valid()
-  claim result == any index, room in rooms { room.wants_heat and report.rooms[index].is_valve_open }
-  claim every index, reading in report.rooms {
+fn decide_rooms(
+  edit rooms: [Room],
+  readings: [Reading],
+  around: Surroundings,
+  settings: Settings,
+) -> Bool {
+  proved require rooms.size == readings.size and settings.is_valid()
+  claim result == any index, room in rooms { room.wants_heat and readings[index].is_valve_open }
+  claim every index, reading in readings {
     if risks_frost(reading, settings) { rooms[index].wants_heat }
   }
 
   var has_demand = false
-  for index, reading in report.rooms {
+  for index, reading in readings {
     invariant has_demand
-      == any done in 0..index { rooms[done].wants_heat and report.rooms[done].is_valve_open }
+      == any done in 0..index { rooms[done].wants_heat and readings[done].is_valve_open }
+
     invariant every done in 0..index {
-      if risks_frost(report.rooms[done], settings) { rooms[done].wants_heat }
+      if risks_frost(readings[done], settings) { rooms[done].wants_heat }
     }
 
-    rooms[index].decide(reading, settings)
+    rooms[index].decide(reading, around, settings)
     if rooms[index].wants_heat and reading.is_valve_open { has_demand = true }
   }
 
   has_demand
 }
 
-fn instruct_rooms(rooms: [Room], report: Report, is_overrun: Bool) -> List<RoomInstruction> {
-  proved require rooms.size == report.rooms.size
+fn instruct_rooms(
+  edit rooms: [Room],
+  readings: [Reading],
+  around: Surroundings,
+  settings: Settings,
+  burner: Burner,
+) -> List<RoomInstruction> {
+  proved require rooms.size == readings.size
   claim result.size == rooms.size
   claim every index, told in result {
-    told.wants_heat == rooms[index].wants_heat and if told.wants_heat { told.open_valve }
+    told.wants_heat == (old rooms)[index].wants_heat and if told.wants_heat { told.open_valve }
   }
 
-  List.filled_by(rooms.size, index => rooms[index].instruct(report.rooms[index], is_overrun))
+  var instructions = List<RoomInstruction>()
+  for index, reading in readings {
+    instructions.push(rooms[index].instruct(reading, around, settings, burner))
+  }
+
+  instructions
 }
 
 fn Hall.fault_in(self, report: Report) -> BadReport? {

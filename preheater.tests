@@ -2,13 +2,13 @@ fn reading(temperature: F64?, is_valve_open: Bool = false) -> Reading {
   Reading { temperature, is_valve_open }
 }
 
-fn Hall.at(edit self, time: Duration, rooms: [Reading]) -> Instructions {
-  @step(Report { uptime: time, rooms })
+fn Hall.at(edit self, time: Duration, rooms: [Reading], outside: F64? = 0.0) -> Instructions {
+  @step(Report { uptime: time, outside, rooms })
 }
 
 // Returns a hall whose boiler will have had its first rest by minute 10.
 fn started_hall(room_count: Size = 1) -> Hall {
-  var hall = Hall.new(Settings {}, room_count)
+  var hall = Hall.new(Settings {}, List.filled(room_count, Rates {}))
   _ = hall.at(0s, List.filled(room_count, reading(10.0)))
   hall
 }
@@ -70,10 +70,46 @@ test "settings that would switch off a protection are refused" {
   settings = each(
     Settings { minimum_rest: 0s },
     Settings { overrun: -1s },
+    Settings { valve_travel: -1s },
     Settings { frost_limit: 0.0 },
     Settings { frost_limit: 50.0 },
     Settings { frost_limit: F64.nan() },
   )
-  expect Hall.new(settings, 1) fails :bad_settings
-  expect Hall.new(Settings.typical(), 0) fails :no_rooms
+  expect Hall.new(settings, [Rates {}]) fails :bad_settings
+  expect Hall.new(Settings.typical(), []) fails :no_rooms
+}
+
+test "rates that no room could have are refused" {
+  rates = each(Rates { warming: 0.0 }, Rates { cooling: 0.0 }, Rates { cooling: F64.nan() })
+  expect Hall.new(Settings {}, [Rates.unlearned(), rates]) fails :bad_rates(1)
+}
+
+test "a room whose sensor fails is heated once it's estimated to be near frost" {
+  var hall = started_hall()
+  broken = reading(each(none, some(85.0), some(-127.0), some(F64.nan())))
+
+  // From 10 degrees, it takes about two and a quarter hours to fall to 8.
+  early = hall.at(2h, [broken]).rooms[0]
+  expect early.has_sensor_fault and not early.open_valve and early.goal == 8.0
+  expect hall.at(150m, [broken]).rooms[0].open_valve
+}
+
+test "a broken sensor burns no oil in mild weather, unless the outside one has failed too" {
+  var hall = started_hall()
+  mild = hall.at(24h, [reading(none)], outside: 12.0)
+  expect not mild.rooms[0].open_valve and not mild.has_outside_fault
+
+  unknown = hall.at(48h, [reading(none)], outside: each(none, some(85.0)))
+  expect unknown.rooms[0].open_valve and unknown.has_outside_fault
+}
+
+test "a valve that doesn't open in time is reported, and is still told to open" {
+  var hall = started_hall()
+  for time in [60m, 63m] {
+    expect not hall.at(time, [reading(1.0)]).rooms[0].is_valve_stuck
+  }
+
+  told = hall.at(64m, [reading(1.0)])
+  expect told.rooms[0].is_valve_stuck and told.rooms[0].open_valve and not told.fire_boiler
+  expect not hall.at(65m, [reading(1.0, true)]).rooms[0].is_valve_stuck
 }

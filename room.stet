@@ -1,6 +1,7 @@
 // Decides whether one room wants heat.
 
 import ./settings { Settings }
+import ./thermal { Rates }
 
 // What the daemon sees in one room.
 pub data Reading {
@@ -18,14 +19,40 @@ pub data RoomInstruction {
 
   // The room is heated when it's below this temperature.
   goal: F64,
+
+  // The sensor is missing or broken, so the room is being run on an estimate.
+  has_sensor_fault: Bool,
+
+  // The valve was told to open, and has had time to, but its switch doesn't confirm it.
+  is_valve_stuck: Bool,
 }
 
-pub type Room { pub readonly wants_heat: Bool = false, goal: F64 = 0.0 }
+// What's the same for every room in one step.
+pub data Surroundings { uptime: Duration, outside: F64? }
+
+pub type Room {
+  pub readonly rates: Rates,
+  pub readonly wants_heat: Bool = false,
+  goal: F64 = 0.0,
+
+  // The latest temperature, which is an estimate if the sensor has failed.
+  temperature: F64 = 0.0,
+  last_step: LastStep? = none,
+  told_open_at: Duration? = none,
+}
+
+data LastStep { uptime: Duration, is_heated: Bool }
 
 // Heating goes on until a room is this far above its goal, so that runs aren't too short.
 const overshoot = 0.5
 
-pub fn Room.new() -> Room { Room {} }
+// An estimate can be wrong, so a room without a sensor is kept this much further from frost.
+const estimate_margin = 3.0
+
+// Without an outside reading we plan for a hard frost, which wastes some oil but harms nothing.
+const assumed_outside = -5.0
+
+pub fn Room.new(rates: Rates) -> Room { Room { rates } }
 
 // Drops a temperature that only a broken sensor would give, such as NaN, -127 or 85.
 pub fn believable(temperature: F64?) -> F64? {
@@ -38,19 +65,51 @@ pub spec fn risks_frost(reading: Reading, settings: Settings) -> Bool {
 }
 
 // The first half of a step, which works out `wants_heat` for the boiler to act on.
-pub fn Room.decide(edit self, reading: Reading, settings: Settings) {
+pub fn Room.decide(edit self, reading: Reading, around: Surroundings, settings: Settings) {
   proved require settings.is_valid()
   claim if risks_frost(reading, settings) { @wants_heat }
 
-  @goal = settings.frost_limit
-  @wants_heat =
-    believable(reading.temperature) is some(degrees) and needs_heat(degrees, @goal, @wants_heat)
+  measured = believable(reading.temperature)
+  outside = around.outside else assumed_outside
+  @temperature = measured else @estimate(around.uptime, outside)
+
+  @goal = settings.frost_limit + if measured is none { estimate_margin } else { 0.0 }
+  @wants_heat = needs_heat(@temperature, @goal, @wants_heat)
 }
 
+// What the boiler is doing as a result of a step.
+pub type Burner = firing | just_stopped | off
+
 // The second half of a step, once it's known what the boiler will do.
-pub fn Room.instruct(self, reading: Reading, is_overrun: Bool) -> RoomInstruction {
-  open_valve = @wants_heat or (is_overrun and reading.is_valve_open)
-  RoomInstruction { open_valve, wants_heat: @wants_heat, goal: @goal }
+pub fn Room.instruct(
+  edit self,
+  reading: Reading,
+  around: Surroundings,
+  settings: Settings,
+  burner: Burner,
+) -> RoomInstruction {
+  claim result.wants_heat == old @wants_heat and if result.wants_heat { result.open_valve }
+
+  is_heated = burner is :firing and reading.is_valve_open
+  @last_step = LastStep { uptime: around.uptime, is_heated }
+
+  open_valve = @wants_heat or (burner is :just_stopped and reading.is_valve_open)
+  @told_open_at = if open_valve { @told_open_at else around.uptime } else { none }
+  is_valve_due = @told_open_at is some(told) and around.uptime - told > settings.valve_travel
+
+  RoomInstruction {
+    open_valve,
+    wants_heat: @wants_heat,
+    goal: @goal,
+    has_sensor_fault: believable(reading.temperature) is none,
+    is_valve_stuck: is_valve_due and not reading.is_valve_open,
+  }
+}
+
+// Carries the last temperature forward. A room with no past is taken to be as cold as outside.
+fn Room.estimate(self, uptime: Duration, outside: F64) -> F64 {
+  last = @last_step else return outside
+  @rates.predict(@temperature, outside, last.is_heated, uptime - last.uptime)
 }
 
 fn needs_heat(temperature: F64, goal: F64, was_heating: Bool) -> Bool {

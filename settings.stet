@@ -7,6 +7,9 @@ pub data Settings {
   // How long valves are held open after a run, so that the boiler's heat has somewhere to go.
   overrun: Duration = 3m,
 
+  // The longest that a healthy valve takes to open.
+  valve_travel: Duration = 3m,
+
   // No room is left below this, in degrees Celsius. It must be above 0, and at most 40.
   frost_limit: F64 = 5.0,
 }
@@ -14,10 +17,14 @@ pub data Settings {
 // Nobody wants a room warmer than this, so a higher number is a slip that would waste oil.
 pub const warmest_request = 40.0
 
-// Returns a rest of 10 minutes, an overrun of 3, and a frost limit of 5 degrees.
+// Returns a rest of 10 minutes, 3 each for the overrun and the valves, and a frost limit of 5
+// degrees.
 export fn Settings.typical() -> Settings { Settings {} }
 
 // C leaves a forgotten field at zero, which mustn't switch off the rest or the frost protection.
 pub fn Settings.is_valid(self) -> Bool {
-  @minimum_rest > 0s and @overrun >= 0s and 0.0 < @frost_limit <= warmest_request
+  @minimum_rest > 0s
+    and @overrun >= 0s
+    and @valve_travel >= 0s
+    and 0.0 < @frost_limit <= warmest_request
 }

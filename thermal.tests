@@ -1,0 +1,17 @@
+const hall = Rates { warming: 3.0, cooling: 0.1 }
+
+test "predictions agree with adding up the heat a second at a time" {
+  is_heated = each(true, false)
+  var temperature = 12.0
+  for _ in 0..3 * 3600 {
+    gain = if is_heated { 3.0 } else { 0.0 }
+    temperature += (gain - 0.1 * (temperature - 2.0)) / 3600.0
+  }
+
+  expect hall.predict(12.0, 2.0, is_heated, 3h).is_near(temperature, 0.001)
+}
+
+test "a room settles where its loss equals its gain" {
+  expect hall.predict(12.0, 2.0, true, 10_000h) == 32.0
+  expect hall.predict(12.0, 2.0, false, 10_000h) == 2.0
+}
