@@ -4,12 +4,16 @@
 must not panic
 
 import ./boiler { Boiler, Command }
+import ./planner { Booking }
 import ./room { Burner, Reading, Room, RoomInstruction, Surroundings, believable, risks_frost }
-import ./settings { Settings }
+import ./settings { Settings, warmest_request }
 import ./thermal { Rates }
 
 // What the daemon sees now.
 pub data Report {
+  // The time on the calendar, for the bookings. It may jump.
+  now: Moment,
+
   // The time on a clock that's never set, such as CLOCK_MONOTONIC. It times the boiler's rest.
   uptime: Duration,
 
@@ -26,7 +30,7 @@ pub data Instructions {
   // One instruction for each room, in order.
   rooms: List<RoomInstruction>,
 
-  // Call `step` again after this long, or sooner if a valve's switch changes.
+  // Call `step` again after this long, or sooner if the bookings or a valve's switch change.
   wake_in: Duration,
 
   // The outside sensor is missing or broken, so a hard frost is being assumed.
@@ -36,9 +40,18 @@ pub data Instructions {
 // `bad_rates` holds the index of the room.
 pub type BadSetup = bad_settings | no_rooms | bad_rates(Size)
 
+// `index` is the booking's position in the list.
+pub data BadBooking { index: Size, fault: BookingFault }
+pub type BookingFault = unknown_room | bad_times | bad_temperature
+
 pub type BadReport = wrong_room_count | uptime_went_back
 
-pub type Hall { settings: Settings, boiler: Boiler, rooms: List<Room> }
+pub type Hall {
+  settings: Settings,
+  boiler: Boiler,
+  rooms: List<Room>,
+  bookings: List<Booking> = [],
+}
   claim @settings.is_valid() and @boiler.minimum_rest == @settings.minimum_rest
   claim every method { identical(@settings, old @settings) }
 
@@ -58,6 +71,24 @@ export fn Hall.new(settings: Settings, rates: [Rates]) -> Hall fails BadSetup {
 
   rooms = rates.map(each => Room.new(each))
   Hall { settings, boiler: Boiler.new(settings.minimum_rest), rooms }
+}
+
+// Replaces all the bookings. They may overlap, and be in any order. If one is bad, the old ones
+// stay.
+export fn Hall.set_bookings(edit self, bookings: [Booking]) fails BadBooking {
+  claim identical(@bookings, if succeeds { bookings } else { old @bookings })
+
+  for index, booking in bookings {
+    if fault_in_booking(booking, @rooms.size) is some(fault) { fail BadBooking { index, fault } }
+  }
+
+  @bookings = bookings
+}
+
+fn fault_in_booking(booking: Booking, room_count: Size) -> BookingFault? {
+  if not 0 <= booking.room < room_count { return :unknown_room }
+  if booking.end <= booking.start { return :bad_times }
+  if 0.0 <= booking.temperature <= warmest_request { none } else { :bad_temperature }
 }
 
 // Says what the boiler and the valves should do. If it fails, switch the boiler off and leave the
@@ -103,7 +134,8 @@ export fn Hall.step(edit self, report: Report) -> Instructions fails BadReport {
     fail fault
   }
 
-  around = Surroundings { uptime: report.uptime, outside: believable(report.outside) }
+  outside = believable(report.outside)
+  around = Surroundings { now: report.now, uptime: report.uptime, outside, bookings: @bookings }
   has_demand = decide_rooms(edit @rooms, report.rooms, around, @settings)
   fire_boiler = @boiler.command(report.uptime, has_demand)
 
@@ -112,7 +144,7 @@ export fn Hall.step(edit self, report: Report) -> Instructions fails BadReport {
   rooms = instruct_rooms(edit @rooms, report.rooms, around, @settings, burner)
 
   wake_in = @time_to_wake(report, rooms)
-  Instructions { fire_boiler, rooms, wake_in, has_outside_fault: around.outside is none }
+  Instructions { fire_boiler, rooms, wake_in, has_outside_fault: outside is none }
 }
 
 // Returns whether any room wants heat through a valve that's confirmed open.
@@ -137,7 +169,7 @@ fn decide_rooms(
       if risks_frost(readings[done], settings) { rooms[done].wants_heat }
     }
 
-    rooms[index].decide(reading, around, settings)
+    rooms[index].decide(index, reading, around, settings)
     if rooms[index].wants_heat and reading.is_valve_open { has_demand = true }
   }
 
@@ -176,6 +208,10 @@ fn Hall.time_to_wake(self, report: Report, rooms: [RoomInstruction]) -> Duration
 
   var wait = if rooms.any(told => told.open_valve) { busy_interval } else { quiet_interval }
   if rooms.any(told => told.wants_heat) { wait = sooner(wait, @boiler.rest_left(report.uptime)) }
+  for room in @rooms {
+    if room.plan.changes_at is some(time) { wait = sooner(wait, time - report.now) }
+  }
+
   wait
 }
 

@@ -3,7 +3,7 @@ fn reading(temperature: F64?, is_valve_open: Bool = false) -> Reading {
 }
 
 fn Hall.at(edit self, time: Duration, rooms: [Reading], outside: F64? = 0.0) -> Instructions {
-  @step(Report { uptime: time, outside, rooms })
+  @step(Report { now: Moment.epoch() + time, uptime: time, outside, rooms })
 }
 
 // Returns a hall whose boiler will have had its first rest by minute 10.
@@ -70,6 +70,7 @@ test "settings that would switch off a protection are refused" {
   settings = each(
     Settings { minimum_rest: 0s },
     Settings { overrun: -1s },
+    Settings { longest_preheat: 0s },
     Settings { valve_travel: -1s },
     Settings { frost_limit: 0.0 },
     Settings { frost_limit: 50.0 },
@@ -112,4 +113,52 @@ test "a valve that doesn't open in time is reported, and is still told to open" 
   told = hall.at(64m, [reading(1.0)])
   expect told.rooms[0].is_valve_stuck and told.rooms[0].open_valve and not told.fire_boiler
   expect not hall.at(65m, [reading(1.0, true)]).rooms[0].is_valve_stuck
+}
+
+const yoga = Booking {
+  room: 0,
+  start: Moment.epoch() + 10h,
+  end: Moment.epoch() + 11h,
+  temperature: 19.0,
+}
+
+test "only the booked room is heated, and the daemon is woken to start it" {
+  var hall = started_hall(2)
+  hall.set_bookings([yoga])
+
+  // It's so cold that the preheat will be the longest, of 8 hours.
+  rooms = [reading(6.0, true), reading(6.0, true)]
+  waiting = hall.at(118m, rooms, outside: -8.0)
+  expect not waiting.fire_boiler and waiting.wake_in == 2m
+
+  told = hall.at(2h, rooms, outside: -8.0)
+  expect told.fire_boiler and told.rooms.map(each => each.open_valve) == [true, false]
+  expect told.rooms[0].purpose == :preheating
+}
+
+test "a bad booking is named, and the old bookings stay" {
+  var hall = started_hall()
+  hall.set_bookings([yoga])
+  (bad, expected) = each(
+    (Booking { ..yoga, room: 1 }, BookingFault.unknown_room),
+    (Booking { ..yoga, room: -1 }, BookingFault.unknown_room),
+    (Booking { ..yoga, end: yoga.start }, BookingFault.bad_times),
+    (Booking { ..yoga, temperature: 190.0 }, BookingFault.bad_temperature),
+    (Booking { ..yoga, temperature: F64.nan() }, BookingFault.bad_temperature),
+  )
+
+  expect hall.set_bookings([Booking { ..yoga, temperature: 25.0 }, bad]) fails BadBooking {
+    index: 1,
+    fault,
+  } and fault == expected
+
+  expect hall.at(10h, [reading(15.0)]).rooms[0].goal == 19.0
+}
+
+test "setting the calendar forward doesn't shorten the boiler's rest" {
+  var hall = started_hall()
+  hall.set_bookings([yoga])
+  told =
+    hall.step(Report { now: yoga.start, uptime: 1m, outside: 0.0, rooms: [reading(9.0, true)] })
+  expect told.rooms[0].wants_heat and not told.fire_boiler
 }

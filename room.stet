@@ -1,5 +1,6 @@
 // Decides whether one room wants heat.
 
+import ./planner { Booking, Outlook, Plan, Purpose, make_plan }
 import ./settings { Settings }
 import ./thermal { Rates }
 
@@ -19,6 +20,7 @@ pub data RoomInstruction {
 
   // The room is heated when it's below this temperature.
   goal: F64,
+  purpose: Purpose,
 
   // The sensor is missing or broken, so the room is being run on an estimate.
   has_sensor_fault: Bool,
@@ -28,12 +30,12 @@ pub data RoomInstruction {
 }
 
 // What's the same for every room in one step.
-pub data Surroundings { uptime: Duration, outside: F64? }
+pub data Surroundings { now: Moment, uptime: Duration, outside: F64?, bookings: [Booking] }
 
 pub type Room {
   pub readonly rates: Rates,
   pub readonly wants_heat: Bool = false,
-  goal: F64 = 0.0,
+  pub readonly plan: Plan = Plan {},
 
   // The latest temperature, which is an estimate if the sensor has failed.
   temperature: F64 = 0.0,
@@ -65,7 +67,13 @@ pub spec fn risks_frost(reading: Reading, settings: Settings) -> Bool {
 }
 
 // The first half of a step, which works out `wants_heat` for the boiler to act on.
-pub fn Room.decide(edit self, reading: Reading, around: Surroundings, settings: Settings) {
+pub fn Room.decide(
+  edit self,
+  index: Size,
+  reading: Reading,
+  around: Surroundings,
+  settings: Settings,
+) {
   proved require settings.is_valid()
   claim if risks_frost(reading, settings) { @wants_heat }
 
@@ -73,8 +81,10 @@ pub fn Room.decide(edit self, reading: Reading, around: Surroundings, settings: 
   outside = around.outside else assumed_outside
   @temperature = measured else @estimate(around.uptime, outside)
 
-  @goal = settings.frost_limit + if measured is none { estimate_margin } else { 0.0 }
-  @wants_heat = needs_heat(@temperature, @goal, @wants_heat)
+  floor = settings.frost_limit + if measured is none { estimate_margin } else { 0.0 }
+  outlook = Outlook { now: around.now, temperature: @temperature, outside, rates: @rates, floor }
+  @plan = make_plan(around.bookings, index, outlook, settings, @plan)
+  @wants_heat = needs_heat(@temperature, @plan.goal, @wants_heat)
 }
 
 // What the boiler is doing as a result of a step.
@@ -100,7 +110,8 @@ pub fn Room.instruct(
   RoomInstruction {
     open_valve,
     wants_heat: @wants_heat,
-    goal: @goal,
+    goal: @plan.goal,
+    purpose: @plan.purpose,
     has_sensor_fault: believable(reading.temperature) is none,
     is_valve_stuck: is_valve_due and not reading.is_valve_open,
   }

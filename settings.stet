@@ -10,6 +10,9 @@ pub data Settings {
   // The longest that a healthy valve takes to open.
   valve_travel: Duration = 3m,
 
+  // Heating never starts more than this long before a booking. It must be more than zero.
+  longest_preheat: Duration = 8h,
+
   // No room is left below this, in degrees Celsius. It must be above 0, and at most 40.
   frost_limit: F64 = 5.0,
 }
@@ -17,8 +20,8 @@ pub data Settings {
 // Nobody wants a room warmer than this, so a higher number is a slip that would waste oil.
 pub const warmest_request = 40.0
 
-// Returns a rest of 10 minutes, 3 each for the overrun and the valves, and a frost limit of 5
-// degrees.
+// Returns a rest of 10 minutes, 3 each for the overrun and the valves, a preheat of up to 8 hours
+// and a frost limit of 5 degrees.
 export fn Settings.typical() -> Settings { Settings {} }
 
 // C leaves a forgotten field at zero, which mustn't switch off the rest or the frost protection.
@@ -26,5 +29,6 @@ pub fn Settings.is_valid(self) -> Bool {
   @minimum_rest > 0s
     and @overrun >= 0s
     and @valve_travel >= 0s
+    and @longest_preheat > 0s
     and 0.0 < @frost_limit <= warmest_request
 }

@@ -27,3 +27,21 @@ pub fn Rates.predict(self, from: F64, outside: F64, is_heated: Bool, time: Durat
   settles_at = if is_heated { outside + @warming / @cooling } else { outside }
   settles_at + (from - settles_at) * (-@cooling * hours(time)).exp()
 }
+
+// Returns for how long the heating has to be on, at the end of `time_left`, to finish at `target`.
+// That's more than `time_left` if it's already too late, and none if no amount would do.
+pub fn Rates.heating_time(
+  self,
+  from: F64,
+  outside: F64,
+  target: F64,
+  time_left: Duration,
+) -> Duration? {
+  shortfall = target - @predict(from, outside, false, time_left)
+  if shortfall <= 0.0 { return 0s }
+
+  // Heating for t hours leaves a room (1 - e^(-cooling t)) × warming / cooling warmer than it'd be.
+  share = shortfall * @cooling / @warming
+  if share >= 1.0 { return none }
+  Duration.from_float_seconds(-(1.0 - share).ln() / @cooling * 3600.0)
+}

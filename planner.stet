@@ -1,0 +1,107 @@
+// Turns the bookings into the temperature that one room should be heated to now.
+
+import ./settings { Settings }
+import ./thermal { Rates }
+
+pub data Booking {
+  // The room's index, from 0.
+  room: Int,
+  start: Moment,
+  end: Moment,
+
+  // What its people want, in degrees Celsius. From 0 to 40.
+  temperature: F64,
+}
+
+// Why a room has the goal that it does.
+pub type Purpose = frost_protection | preheating | booked
+
+pub data Plan {
+  purpose: Purpose = :frost_protection,
+  goal: F64 = 0.0,
+
+  // When a booking next begins, ends or needs its heating started.
+  changes_at: Moment? = none,
+}
+
+// What's known about the room now. `floor` is its goal when it has no booking to think of.
+pub data Outlook { now: Moment, temperature: F64, outside: F64, rates: Rates, floor: F64 }
+
+// Once a room is being warmed, that only stops if it could stay off for at least this long.
+const shortest_coast = 30m
+
+pub spec fn Booking.is_in_progress(self, room: Int, now: Moment) -> Bool {
+  @room == room and @start <= now < @end
+}
+
+pub spec fn Booking.is_near(self, room: Int, now: Moment, settings: Settings) -> Bool {
+  @room == room and now < @end and (@start <= now or @start - settings.longest_preheat <= now)
+}
+
+// `previous` is the plan from the step before.
+pub fn make_plan(
+  bookings: [Booking],
+  room: Size,
+  outlook: Outlook,
+  settings: Settings,
+  previous: Plan,
+) -> Plan {
+  proved require outlook.floor > 0.0
+  claim result.goal >= outlook.floor
+  claim every booking in bookings {
+    if booking.is_in_progress(room, outlook.now) { not (booking.temperature > result.goal) }
+  }
+
+  claim identical(result.goal, outlook.floor) or any booking in bookings {
+    booking.is_near(room, outlook.now, settings) and identical(result.goal, booking.temperature)
+  }
+
+  var plan = Plan { goal: outlook.floor }
+  for booking in bookings {
+    if booking.room != room or booking.end <= outlook.now { continue }
+
+    if booking.start <= outlook.now {
+      plan.purpose = :booked
+      plan.include(booking.temperature, until: booking.end)
+      continue
+    }
+
+    is_under_way = previous.goal >= booking.temperature
+    start = preheat_start(booking, outlook, settings, is_under_way)
+    if start <= outlook.now {
+      if plan.purpose is not :booked { plan.purpose = :preheating }
+      plan.include(booking.temperature, until: booking.start)
+    } else {
+      plan.look_again_by(start)
+    }
+  }
+
+  plan
+}
+
+// Returns the latest time at which heating can safely begin for a booking that's still to come.
+fn preheat_start(
+  booking: Booking,
+  outlook: Outlook,
+  settings: Settings,
+  is_under_way: Bool,
+) -> Moment {
+  time_left = booking.start - outlook.now
+  needed =
+    outlook.rates.heating_time(outlook.temperature, outlook.outside, booking.temperature, time_left)
+  heating = needed else settings.longest_preheat
+
+  // The valve has to open, and another room's run may just have ended. The extra tenth is for the
+  // radiators to get hot, and for errors in the rates.
+  lead = heating + heating / 10 + settings.valve_travel + settings.minimum_rest
+  booking.start
+    - min(if is_under_way { lead + shortest_coast } else { lead }, settings.longest_preheat)
+}
+
+// Where bookings disagree, the warmest wins.
+fn Plan.include(edit self, temperature: F64, until: Moment) {
+  if temperature > @goal { @goal = temperature }
+  @look_again_by(until)
+}
+
+fn Plan.look_again_by(edit self, time: Moment) { @changes_at = min(time, @changes_at else time) }

@@ -1,0 +1,69 @@
+fn at(time: Duration) -> Moment { Moment.epoch() + time }
+
+fn booking(start: Duration, end: Duration, temperature: F64) -> Booking {
+  Booking { room: 0, start: at(start), end: at(end), temperature }
+}
+
+fn plan_at(
+  time: Duration,
+  bookings: [Booking],
+  temperature: F64,
+  outside: F64 = 5.0,
+  previous: Plan = Plan {},
+) -> Plan {
+  rates = Rates { warming: 4.0, cooling: 0.1 }
+  outlook = Outlook { now: at(time), temperature, outside, rates, floor: 5.0 }
+  make_plan(bookings, 0, outlook, Settings {}, previous)
+}
+
+const yoga = booking(10h, 11h, 19.0)
+
+test "heating starts as late as it safely can" {
+  // From 5 degrees it takes -10 ln(1 - 14/40) hours, or 258.5 minutes. With a tenth more, and 13
+  // minutes for the valve and the rest, that's 297.3.
+  waiting = plan_at(10h - 298m, [yoga], 5.0)
+  expect waiting.purpose == :frost_protection and waiting.goal == 5.0
+  expect waiting.changes_at is some(start) and at(10h - 298m) < start < at(10h - 297m)
+
+  expect plan_at(10h - 297m, [yoga], 5.0)
+    == Plan { purpose: :preheating, goal: 19.0, changes_at: at(10h) }
+}
+
+test "a colder room or a colder morning needs an earlier start" {
+  expect plan_at(7h, [yoga], 12.0, outside: 10.0).purpose == :frost_protection
+  expect plan_at(7h, [yoga], 12.0, outside: -2.0).purpose == :preheating
+  expect plan_at(7h, [yoga], 8.0, outside: 10.0).purpose == :preheating
+}
+
+test "a temperature that can't be reached gets the longest preheat, and no more" {
+  sauna = booking(100h, 101h, 40.0)
+  expect plan_at(92h - 1s, [sauna], 5.0, outside: -10.0).goal == 5.0
+  expect plan_at(92h, [sauna], 5.0, outside: -10.0).goal == 40.0
+}
+
+test "a preheat that's a little ahead carries on, and one that's far ahead pauses" {
+  started = plan_at(6h, [yoga], 5.0)
+  expect plan_at(8h, [yoga], 15.0).purpose == :frost_protection
+  expect plan_at(8h, [yoga], 15.0, previous: started).purpose == :preheating
+  expect plan_at(8h, [yoga], 18.0, previous: started).purpose == :frost_protection
+}
+
+test "a booking holds its temperature from its start until just before its end" {
+  expect plan_at(each(10h, 11h - 1us), [yoga], 19.0)
+    == Plan { purpose: :booked, goal: 19.0, changes_at: at(11h) }
+  expect plan_at(11h, [yoga], 19.0) == Plan { goal: 5.0 }
+}
+
+test "the warmer booking wins, in whichever order they're listed" {
+  badminton = booking(9h, each(10h, 11h), 13.0)
+  plan = plan_at(9h + 30m, each([badminton, yoga], [yoga, badminton]), 13.0)
+  expect plan.purpose == :booked and plan.goal == 19.0
+}
+
+test "canceled, distant and other rooms' bookings bring no heat, and none lowers the floor" {
+  started = plan_at(6h, [yoga], 5.0)
+  expect plan_at(7h, [], 8.0, previous: started).goal == 5.0
+  expect plan_at(10h, [Booking { ..yoga, room: 1 }], 8.0).goal == 5.0
+  expect plan_at(10h, [booking(9_000_000h, 9_000_001h, 19.0)], 8.0).goal == 5.0
+  expect plan_at(10h, [booking(9h, 11h, 1.0)], 8.0).goal == 5.0
+}
