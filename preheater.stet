@@ -5,7 +5,10 @@ must not panic
 
 import ./boiler { Boiler, Command }
 import ./planner { Booking }
-import ./room { Burner, Reading, Room, RoomInstruction, Surroundings, believable, risks_frost }
+import ./room {
+  Burner, Reading, Room, RoomInstruction, Surroundings, believable, is_booked_and_cold,
+  is_warm_enough, risks_frost,
+}
 import ./settings { Settings, warmest_request }
 import ./thermal { Rates }
 
@@ -54,6 +57,10 @@ pub type Hall {
 }
   claim @settings.is_valid() and @boiler.minimum_rest == @settings.minimum_rest
   claim every method { identical(@settings, old @settings) }
+  claim every method except [set_bookings] { identical(@bookings, old @bookings) }
+  claim every method except [step] {
+    identical(@boiler, old @boiler) and identical(@rooms, old @rooms)
+  }
 
 const busy_interval = 1m
 const quiet_interval = 5m
@@ -115,14 +122,40 @@ export fn Hall.step(edit self, report: Report) -> Instructions fails BadReport {
     @boiler.history.size == 0
   }
 
-  // **Frost.** Nothing but the two rules above keeps heat from a room that's below the limit.
+  // **No other delay.** Only those two rules keep heat from a room that wants it.
+  claim if succeeds {
+    every index, told in result.rooms {
+      if told.wants_heat {
+        told.open_valve
+          and if report.rooms[index].is_valve_open
+              and (old @boiler).rest_left(report.uptime) <= 0s {
+                result.fire_boiler
+              }
+      }
+    }
+  }
+
+  // **Frost.** A room below the limit wants heat, whatever else is so.
   claim if succeeds {
     every index, reading in report.rooms {
-      if risks_frost(reading, @settings) {
-        result.rooms[index].open_valve
-          and if reading.is_valve_open and (old @boiler).rest_left(report.uptime) <= 0s {
-            result.fire_boiler
-          }
+      if risks_frost(reading, @settings) { result.rooms[index].wants_heat }
+    }
+  }
+
+  // **Comfort.** So does a room that's colder than the people in it asked for.
+  claim if succeeds {
+    every index, reading in report.rooms {
+      if is_booked_and_cold(index, reading, @bookings, report.now) {
+        result.rooms[index].wants_heat
+      }
+    }
+  }
+
+  // **Thrift.** A room that's already warm enough doesn't.
+  claim if succeeds {
+    every index, reading in report.rooms {
+      if is_warm_enough(index, reading, @bookings, report.now, @settings) {
+        not result.rooms[index].wants_heat
       }
     }
   }
@@ -156,9 +189,7 @@ fn decide_rooms(
 ) -> Bool {
   proved require rooms.size == readings.size and settings.is_valid()
   claim result == any index, room in rooms { room.wants_heat and readings[index].is_valve_open }
-  claim every index, reading in readings {
-    if risks_frost(reading, settings) { rooms[index].wants_heat }
-  }
+  claim every index, room in rooms { room.is_decided(index, readings[index], around, settings) }
 
   var has_demand = false
   for index, reading in readings {
@@ -166,7 +197,7 @@ fn decide_rooms(
       == any done in 0..index { rooms[done].wants_heat and readings[done].is_valve_open }
 
     invariant every done in 0..index {
-      if risks_frost(readings[done], settings) { rooms[done].wants_heat }
+      rooms[done].is_decided(done, readings[done], around, settings)
     }
 
     rooms[index].decide(index, reading, around, settings)

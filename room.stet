@@ -66,6 +66,46 @@ pub spec fn risks_frost(reading: Reading, settings: Settings) -> Bool {
   reading.temperature is some(degrees) and -40.0 <= degrees < settings.frost_limit
 }
 
+pub spec fn is_booked_and_cold(
+  room: Int,
+  reading: Reading,
+  bookings: [Booking],
+  now: Moment,
+) -> Bool {
+  reading.temperature is some(degrees) and -40.0 <= degrees <= 60.0 and any booking in bookings {
+    booking.is_in_progress(room, now) and degrees < booking.temperature
+  }
+}
+
+// The room reads at least half a degree above the frost limit, and above every booking that's near.
+pub spec fn is_warm_enough(
+  room: Int,
+  reading: Reading,
+  bookings: [Booking],
+  now: Moment,
+  settings: Settings,
+) -> Bool {
+  reading.temperature is some(degrees)
+    and settings.frost_limit + 0.5 <= degrees <= 60.0
+    and every booking in bookings {
+      if booking.is_near(room, now, settings) { degrees >= booking.temperature + 0.5 }
+    }
+}
+
+pub spec fn Room.is_decided(
+  self,
+  index: Int,
+  reading: Reading,
+  around: Surroundings,
+  settings: Settings,
+) -> Bool {
+  (if risks_frost(reading, settings) { @wants_heat })
+    and (if is_booked_and_cold(index, reading, around.bookings, around.now) { @wants_heat })
+    and (if is_warm_enough(index, reading, around.bookings, around.now, settings) {
+      not @wants_heat
+    })
+}
+
 // The first half of a step, which works out `wants_heat` for the boiler to act on.
 pub fn Room.decide(
   edit self,
@@ -75,7 +115,7 @@ pub fn Room.decide(
   settings: Settings,
 ) {
   proved require settings.is_valid()
-  claim if risks_frost(reading, settings) { @wants_heat }
+  claim @is_decided(index, reading, around, settings)
 
   measured = believable(reading.temperature)
   outside = around.outside else assumed_outside
