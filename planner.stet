@@ -14,7 +14,17 @@ pub data Booking {
 }
 
 // Why a room has the goal that it does.
-pub type Purpose = frost_protection | preheating | booked
+pub type Purpose =
+  // There's no booking to heat it for yet.
+  | frost_protection
+  // It's being got ready for a booking.
+  | preheating
+  // A booking is in progress.
+  | booked
+  // It's between bookings, and is kept warm because the gap is short.
+  | holding
+  // It's between bookings, and is left to cool because there's time to warm it again.
+  | coasting
 
 pub data Plan {
   purpose: Purpose = :frost_protection,
@@ -27,7 +37,8 @@ pub data Plan {
 // What's known about the room now. `floor` is its goal when it has no booking to think of.
 pub data Outlook { now: Moment, temperature: F64, outside: F64, rates: Rates, floor: F64 }
 
-// Once a room is being warmed, that only stops if it could stay off for at least this long.
+// Once a room is being heated, that only stops if it could stay off for at least this long. A
+// shorter pause saves next to no oil, and costs the boiler a start.
 const shortest_coast = 30m
 
 pub spec fn Booking.is_in_progress(self, room: Int, now: Moment) -> Bool {
@@ -58,20 +69,33 @@ pub fn make_plan(
 
   var plan = Plan { goal: outlook.floor }
   for booking in bookings {
-    if booking.room != room or booking.end <= outlook.now { continue }
-
-    if booking.start <= outlook.now {
+    if booking.room == room and booking.start <= outlook.now < booking.end {
       plan.purpose = :booked
       plan.include(booking.temperature, until: booking.end)
+    }
+  }
+
+  is_booked = plan.purpose is :booked
+  is_being_held = not is_booked and previous.purpose is :booked | :holding
+  is_in_gap = is_being_held or previous.purpose is :coasting
+  has_just_emptied = not is_booked and previous.purpose is :booked
+
+  for booking in bookings {
+    if booking.room != room or booking.start <= outlook.now or booking.end <= outlook.now {
       continue
     }
 
-    is_under_way = previous.goal >= booking.temperature
+    is_under_way = has_just_emptied or previous.goal >= booking.temperature
     start = preheat_start(booking, outlook, settings, is_under_way)
     if start <= outlook.now {
-      if plan.purpose is not :booked { plan.purpose = :preheating }
+      if not is_booked {
+        plan.purpose = if is_being_held { :holding } else { :preheating }
+      }
+
       plan.include(booking.temperature, until: booking.start)
     } else {
+      is_soon = booking.start - outlook.now <= settings.longest_preheat
+      if is_in_gap and is_soon and plan.purpose is :frost_protection { plan.purpose = :coasting }
       plan.look_again_by(start)
     }
   }

@@ -67,3 +67,30 @@ test "canceled, distant and other rooms' bookings bring no heat, and none lowers
   expect plan_at(10h, [booking(9_000_000h, 9_000_001h, 19.0)], 8.0).goal == 5.0
   expect plan_at(10h, [booking(9h, 11h, 1.0)], 8.0).goal == 5.0
 }
+
+// Returns the plan as yoga ends, in a room that's booked again after `gap`.
+fn plan_after_yoga(gap: Duration, temperature: F64 = 19.0, outside: F64 = 5.0) -> Plan {
+  bookings = [yoga, booking(11h + gap, 13h + gap, temperature)]
+  plan_at(11h, bookings, 19.0, outside, plan_at(11h - 1m, bookings, 19.0, outside))
+}
+
+test "a short gap is held, a long one is coasted, and the night is neither" {
+  expect plan_after_yoga(45m) is Plan { purpose: :holding, .. }
+    and plan_after_yoga(45m).goal == 19.0
+  expect plan_after_yoga(3h) is Plan { purpose: :coasting, .. } and plan_after_yoga(3h).goal == 5.0
+  expect plan_after_yoga(20h).purpose == :frost_protection
+}
+
+test "whether to coast depends on the weather, and on what the next people want" {
+  expect plan_after_yoga(90m).purpose == :coasting
+  expect plan_after_yoga(90m, outside: -5.0).purpose == :holding
+  expect plan_after_yoga(90m, temperature: 21.0).purpose == :holding
+  expect plan_after_yoga(90m, temperature: 13.0, outside: -5.0).purpose == :coasting
+}
+
+test "a coast goes on until it's time to preheat" {
+  bookings = [yoga, booking(14h, 16h, 19.0)]
+  coasting = plan_after_yoga(3h)
+  expect plan_at(12h, bookings, 17.7, previous: coasting).purpose == :coasting
+  expect plan_at(13h, bookings, 16.5, previous: coasting).purpose == :preheating
+}
