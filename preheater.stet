@@ -98,6 +98,10 @@ fn fault_in_booking(booking: Booking, room_count: Size) -> BookingFault? {
   if 0.0 <= booking.temperature <= warmest_request { none } else { :bad_temperature }
 }
 
+// Returns what's been learned of a room, or none if there's no such room. Save it now and then, and
+// give it to `new` after a restart.
+export fn Hall.rates(self, room: Int) -> Rates? { (try @rooms.get(room)).learner.rates }
+
 // Says what the boiler and the valves should do. If it fails, switch the boiler off and leave the
 // valves alone. A full rest then begins at the next good report.
 export fn Hall.step(edit self, report: Report) -> Instructions fails BadReport {
@@ -163,7 +167,7 @@ export fn Hall.step(edit self, report: Report) -> Instructions fails BadReport {
   if @fault_in(report) is some(fault) {
     // The times that we hold can no longer be trusted, so this is treated like a restart.
     @boiler = Boiler.new(@settings.minimum_rest)
-    @rooms = @rooms.map(room => Room.new(room.rates))
+    @rooms = @rooms.map(room => Room.new(room.learner.rates))
     fail fault
   }
 

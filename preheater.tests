@@ -162,3 +162,30 @@ test "setting the calendar forward doesn't shorten the boiler's rest" {
     hall.step(Report { now: yoga.start, uptime: 1m, outside: 0.0, rooms: [reading(9.0, true)] })
   expect told.rooms[0].wants_heat and not told.fire_boiler
 }
+
+// Reports a room that loses half a degree an hour, every five minutes from `start` for four hours.
+fn Hall.cool(edit self, start: Duration, outside: F64? = 0.0) {
+  for count in 0..48 {
+    _ = @at(start + 5m * count, [reading(22.0 - F64(count) / 24.0)], outside)
+  }
+}
+
+test "what's learned can be saved, and survives a restart or a bad report" {
+  var hall = started_hall()
+  hall.cool(1h)
+  learned = hall.rates(0) else panic("there's one room")
+  expect learned.cooling < 0.05
+  expect hall.rates(1) is none and hall.rates(-1) is none
+
+  expect Hall.new(Settings {}, [learned]).rates(0) == learned
+  expect hall.at(6h, []) fails :wrong_room_count
+  expect hall.rates(0) == learned
+}
+
+test "nothing is learned from a room with people in it, or without the outside temperature" {
+  var hall = started_hall()
+  hall.cool(1h, outside: none)
+  hall.set_bookings([Booking { ..yoga, end: yoga.start + 4h }])
+  hall.cool(10h)
+  expect hall.rates(0) == Rates.unlearned()
+}

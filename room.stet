@@ -1,5 +1,6 @@
 // Decides whether one room wants heat.
 
+import ./learner { Learner, Sample }
 import ./planner { Booking, Outlook, Plan, Purpose, make_plan }
 import ./settings { Settings }
 import ./thermal { Rates }
@@ -33,7 +34,7 @@ pub data RoomInstruction {
 pub data Surroundings { now: Moment, uptime: Duration, outside: F64?, bookings: [Booking] }
 
 pub type Room {
-  pub readonly rates: Rates,
+  pub readonly learner: Learner,
   pub readonly wants_heat: Bool = false,
   pub readonly plan: Plan = Plan {},
 
@@ -54,7 +55,7 @@ const estimate_margin = 3.0
 // Without an outside reading we plan for a hard frost, which wastes some oil but harms nothing.
 const assumed_outside = -5.0
 
-pub fn Room.new(rates: Rates) -> Room { Room { rates } }
+pub fn Room.new(rates: Rates) -> Room { Room { learner: Learner.new(rates) } }
 
 // Drops a temperature that only a broken sensor would give, such as NaN, -127 or 85.
 pub fn believable(temperature: F64?) -> F64? {
@@ -122,7 +123,8 @@ pub fn Room.decide(
   @temperature = measured else @estimate(around.uptime, outside)
 
   floor = settings.frost_limit + if measured is none { estimate_margin } else { 0.0 }
-  outlook = Outlook { now: around.now, temperature: @temperature, outside, rates: @rates, floor }
+  rates = @learner.rates
+  outlook = Outlook { now: around.now, temperature: @temperature, outside, rates, floor }
   @plan = make_plan(around.bookings, index, outlook, settings, @plan)
   @wants_heat = needs_heat(@temperature, @plan.goal, @wants_heat)
 }
@@ -142,6 +144,7 @@ pub fn Room.instruct(
 
   is_heated = burner is :firing and reading.is_valve_open
   @last_step = LastStep { uptime: around.uptime, is_heated }
+  @learn(reading, around, is_heated)
 
   open_valve = @wants_heat or (burner is :just_stopped and reading.is_valve_open)
   @told_open_at = if open_valve { @told_open_at else around.uptime } else { none }
@@ -157,10 +160,21 @@ pub fn Room.instruct(
   }
 }
 
+// People warm a room too, so it's only measured while it's empty.
+fn Room.learn(edit self, reading: Reading, around: Surroundings, is_heated: Bool) {
+  if @plan.purpose is not :booked
+      and believable(reading.temperature) is some(temperature)
+      and around.outside is some(outside) {
+    @learner.observe(Sample { uptime: around.uptime, temperature, outside, is_heated })
+  } else {
+    @learner.interrupt()
+  }
+}
+
 // Carries the last temperature forward. A room with no past is taken to be as cold as outside.
 fn Room.estimate(self, uptime: Duration, outside: F64) -> F64 {
   last = @last_step else return outside
-  @rates.predict(@temperature, outside, last.is_heated, uptime - last.uptime)
+  @learner.rates.predict(@temperature, outside, last.is_heated, uptime - last.uptime)
 }
 
 fn needs_heat(temperature: F64, goal: F64, was_heating: Bool) -> Bool {

@@ -7,7 +7,13 @@ pub data Rates {
 
   // The share of its lead over the outside that the room loses in an hour. From 0.002 to 2.
   cooling: F64 = 0.1,
+
+  // How many measurements each rate rests on, counting up to 20. The fewer, the faster it changes.
+  warming_samples: u8 = 0,
+  cooling_samples: u8 = 0,
 }
+
+pub const remembered_samples: u8 = 20
 
 // Returns a first guess for a room. It's a slow room, so the first bookings are heated early.
 export fn Rates.unlearned() -> Rates { Rates {} }

@@ -1,0 +1,104 @@
+// Fits a room's rates to its readings. Cooling is measured while the heating is off. Warming is
+// measured while it's on, as the rise plus what must have been lost meanwhile.
+
+import ./thermal { Rates, hours, is_possible_cooling, is_possible_warming, remembered_samples }
+
+// `is_heated` is about the time from this sample until the next.
+pub data Sample { uptime: Duration, temperature: F64, outside: F64, is_heated: Bool }
+
+// A run of samples with nothing amiss between them, and the heating either on or off throughout.
+type Stretch {
+  is_heated: Bool,
+
+  // The radiators are still warming up or cooling down until this time.
+  settles_at: Duration,
+
+  // The measurement that's under way runs from `first` to `last`.
+  first: Sample,
+  last: Sample,
+
+  // The room's lead over the outside, added up over that time.
+  degree_hours: F64 = 0.0,
+}
+
+pub type Learner { pub readonly rates: Rates, stretch: Stretch? = none }
+
+const radiator_warm_up = 20m
+const radiator_cool_down = 45m
+
+// Anything might have happened in a longer silence.
+const longest_silence = 15m
+
+// These make a measurement large beside a sensor's steps, which are about a tenth of a degree.
+const warming_window = 30m
+const cooling_degree_hours = 10.0
+const least_cooling_lead = 3.0
+
+pub fn Learner.new(rates: Rates) -> Learner { Learner { rates } }
+
+// Drops the measurement that's under way, since something has happened that would spoil it.
+pub fn Learner.interrupt(edit self) { @stretch = none }
+
+pub fn Learner.observe(edit self, sample: Sample) {
+  if edit @stretch is some(stretch) and sample.uptime - stretch.last.uptime <= longest_silence {
+    stretch.extend(sample)
+    if stretch.is_long_enough() {
+      @rates = stretch.fit(@rates)
+      stretch.measure_from(sample)
+    }
+
+    if sample.is_heated == stretch.is_heated { return }
+  }
+
+  @stretch = Stretch.begin(sample)
+}
+
+fn Stretch.begin(sample: Sample) -> Stretch {
+  settles_at = sample.uptime + if sample.is_heated { radiator_warm_up } else { radiator_cool_down }
+  Stretch { is_heated: sample.is_heated, settles_at, first: sample, last: sample }
+}
+
+fn Stretch.measure_from(edit self, sample: Sample) {
+  (@first, @last, @degree_hours) = (sample, sample, 0.0)
+}
+
+fn Stretch.extend(edit self, sample: Sample) {
+  lead = (@last.temperature - @last.outside + sample.temperature - sample.outside) / 2.0
+  if @last.uptime < @settles_at or (not @is_heated and lead < least_cooling_lead) {
+    @measure_from(sample)
+  } else {
+    @degree_hours += lead * hours(sample.uptime - @last.uptime)
+    @last = sample
+  }
+}
+
+fn Stretch.is_long_enough(self) -> Bool {
+  if @is_heated {
+    @last.uptime - @first.uptime >= warming_window
+  } else {
+    @degree_hours >= cooling_degree_hours
+  }
+}
+
+// A rate that no room could have is ignored. It comes from sunshine, say, or an empty oil tank.
+fn Stretch.fit(self, rates: Rates) -> Rates {
+  rise = @last.temperature - @first.temperature
+  if @is_heated {
+    measured = (rise + rates.cooling * @degree_hours) / hours(@last.uptime - @first.uptime)
+    (warming, warming_samples) = blend(rates.warming, rates.warming_samples, measured)
+    if is_possible_warming(measured) { return Rates { ..rates, warming, warming_samples } }
+  } else {
+    measured = -rise / @degree_hours
+    (cooling, cooling_samples) = blend(rates.cooling, rates.cooling_samples, measured)
+    if is_possible_cooling(measured) { return Rates { ..rates, cooling, cooling_samples } }
+  }
+
+  rates
+}
+
+// Returns the new average and count. The first guess counts as a measurement, and old ones fade,
+// so that the rates follow the seasons.
+fn blend(average: F64, samples: u8, measured: F64) -> (F64, u8) {
+  count = if samples < remembered_samples { samples + 1 } else { remembered_samples }
+  (average + (measured - average) / (F64(count) + 1.0), count)
+}

@@ -1,0 +1,74 @@
+// Shows the learner a room that follows `truth` exactly, and returns its last temperature.
+fn Learner.watch(
+  edit self,
+  truth: Rates,
+  from: F64,
+  is_heated: Bool,
+  start: Duration,
+  length: Duration,
+  interval: Duration = 5m,
+) -> F64 {
+  for count in 0..=length / interval {
+    temperature = truth.predict(from, 0.0, is_heated, interval * count)
+    @observe(Sample { uptime: start + interval * count, temperature, outside: 0.0, is_heated })
+  }
+
+  truth.predict(from, 0.0, is_heated, length)
+}
+
+fn Learner.watch_days(edit self, truth: Rates, first_day: Int, days: Int) {
+  var temperature = 10.0
+  for day in first_day..first_day + days {
+    temperature = @watch(truth, temperature, true, 24h * day, 4h)
+    temperature = @watch(truth, temperature, false, 24h * day + 4h, 20h)
+  }
+}
+
+test "both rates are found, and are followed when the room changes" {
+  var learner = Learner.new(Rates.unlearned())
+  learner.watch_days(Rates { warming: 5.0, cooling: 0.2 }, 0, 14)
+  expect learner.rates.warming.is_near(5.0, 0.05) and learner.rates.cooling.is_near(0.2, 0.002)
+
+  // The roof is insulated, and a radiator is taken out.
+  learner.watch_days(Rates { warming: 3.0, cooling: 0.05 }, 14, 21)
+  expect learner.rates.warming.is_near(3.0, 0.05) and learner.rates.cooling.is_near(0.05, 0.002)
+}
+
+test "a measurement waits for the radiators, and then takes half an hour" {
+  truth = Rates { warming: 4.5, cooling: 0.1 }
+  var early = Learner.new(Rates {}), done = Learner.new(Rates {})
+  _ = early.watch(truth, 10.0, true, 0s, 45m)
+  _ = done.watch(truth, 10.0, true, 0s, 50m)
+  expect early.rates == Rates {}
+  expect done.rates.warming.is_near(3.5, 0.001) and done.rates.warming_samples == 1
+}
+
+test "an empty oil tank teaches nothing" {
+  var learner = Learner.new(Rates {})
+  _ = learner.watch(Rates { warming: 0.0 }, 15.0, true, 0s, 8h)
+  expect learner.rates == Rates {}
+}
+
+test "nor does a room that's hardly warmer than outside, or one that's seldom read" {
+  var learner = Learner.new(Rates {})
+  _ = learner.watch(Rates { cooling: 0.01 }, 2.9, false, 0s, 24h)
+  _ = learner.watch(Rates { cooling: 0.01 }, 20.0, false, 48h, 24h, interval: 16m)
+  expect learner.rates == Rates {}
+}
+
+data Change { minutes: u8, hundredths: i16, switches: Bool }
+
+test "whatever the readings, the rates stay ones that a new hall would accept" (
+  changes: List<Change>,
+) {
+  var learner = Learner.new(Rates {}), uptime = 0s, is_heated = false
+  for change in changes {
+    is_heated = is_heated != change.switches
+    for count in 0..12 {
+      uptime += 1m * Int(change.minutes % 17)
+      temperature = 15.0 + F64(change.hundredths) / 100.0 * F64(count) / 12.0
+      learner.observe(Sample { uptime, temperature, outside: 0.0, is_heated })
+      expect learner.rates.is_valid()
+    }
+  }
+}
