@@ -39,6 +39,11 @@ pub fn Learner.new(rates: Rates) -> Learner { Learner { rates } }
 // Drops the measurement that's under way, since something has happened that would spoil it.
 pub fn Learner.interrupt(edit self) { @stretch = none }
 
+// It has the rates that it had before, and holds no reading that could change them later.
+pub spec fn Learner.has_ignored_all_since(self, before: Learner) -> Bool {
+  identical(@rates, before.rates) and @stretch is none
+}
+
 pub fn Learner.observe(edit self, sample: Sample) {
   if edit @stretch is some(stretch) and sample.uptime - stretch.last.uptime <= longest_silence {
     stretch.extend(sample)

@@ -33,7 +33,7 @@ pub data Instructions {
   // One instruction for each room, in order.
   rooms: List<RoomInstruction>,
 
-  // Call `step` again after this long, or sooner if the bookings or a valve's switch change.
+  // Call `step` again after this long, or at once if a door, a valve or the bookings change.
   wake_in: Duration,
 
   // The outside sensor is missing or broken, so a hard frost is being assumed.
@@ -146,11 +146,13 @@ export fn Hall.step(edit self, report: Report) -> Instructions fails BadReport {
     }
   }
 
-  // **Comfort.** So does a room that's colder than the people in it asked for.
+  // **Comfort.** So does a room that's colder than the people in it asked for, unless the heat
+  // would go out of the door.
   claim if succeeds {
     every index, reading in report.rooms {
       if is_booked_and_cold(index, reading, @bookings, report.now) {
         result.rooms[index].wants_heat
+          or (result.rooms[index].condition is :door_left_open and reading.is_door_open)
       }
     }
   }
@@ -161,6 +163,13 @@ export fn Hall.step(edit self, report: Report) -> Instructions fails BadReport {
       if is_warm_enough(index, reading, @bookings, report.now, @settings) {
         not result.rooms[index].wants_heat
       }
+    }
+  }
+
+  // **Open door.** Such a reading changes no rate now, and isn't kept to change one later.
+  claim every index, room in @rooms {
+    if fails or report.rooms[index].is_door_open {
+      room.learner.has_ignored_all_since((old @rooms)[index].learner)
     }
   }
 
@@ -194,6 +203,7 @@ fn decide_rooms(
   proved require rooms.size == readings.size and settings.is_valid()
   claim result == any index, room in rooms { room.wants_heat and readings[index].is_valve_open }
   claim every index, room in rooms { room.is_decided(index, readings[index], around, settings) }
+  claim every index, room in rooms { identical(room.learner, (old rooms)[index].learner) }
 
   var has_demand = false
   for index, reading in readings {
@@ -222,6 +232,13 @@ fn instruct_rooms(
   claim result.size == rooms.size
   claim every index, told in result {
     told.wants_heat == (old rooms)[index].wants_heat and if told.wants_heat { told.open_valve }
+  }
+
+  claim every index, told in result { told.condition == (old rooms)[index].condition }
+  claim every index, room in rooms {
+    if readings[index].is_door_open {
+      room.learner.has_ignored_all_since((old rooms)[index].learner)
+    }
   }
 
   var instructions = List<RoomInstruction>()

@@ -70,6 +70,7 @@ test "settings that would switch off a protection are refused" {
   settings = each(
     Settings { minimum_rest: 0s },
     Settings { overrun: -1s },
+    Settings { door_grace: -1s },
     Settings { longest_preheat: 0s },
     Settings { valve_travel: -1s },
     Settings { frost_limit: 0.0 },
@@ -188,4 +189,44 @@ test "nothing is learned from a room with people in it, or without the outside t
   hall.set_bookings([Booking { ..yoga, end: yoga.start + 4h }])
   hall.cool(10h)
   expect hall.rates(0) == Rates.unlearned()
+}
+
+fn with_door_open(temperature: F64) -> Reading {
+  Reading { temperature, is_valve_open: true, is_door_open: true }
+}
+
+test "heating carries on while people come in, and pauses for a door that's left open" {
+  var hall = started_hall()
+  hall.set_bookings([yoga])
+  for time in [10h, 10h + 4m] { expect hall.at(time, [with_door_open(17.0)]).fire_boiler }
+
+  paused = hall.at(10h + 5m, [with_door_open(17.0)])
+  expect not paused.fire_boiler and paused.rooms[0].condition == :door_left_open
+
+  shut = hall.at(10h + 20m, [reading(17.0, true)])
+  expect shut.fire_boiler and shut.rooms[0].condition == :just_cold
+  expect hall.at(10h + 50m, [reading(18.5, true)]).rooms[0].condition == :fine
+}
+
+test "frost protection goes on with the door open" {
+  var hall = started_hall()
+  _ = hall.at(1h, [with_door_open(8.0)])
+  told = hall.at(2h, [with_door_open(4.0)])
+  expect told.fire_boiler and told.rooms[0].condition == :door_left_open
+}
+
+// Returns the rates after a night in which the door is open now and then, with the given readings.
+fn rates_after_visits(with_door: F64) -> Rates? {
+  var hall = started_hall()
+  for count in 0..144 {
+    shut = reading(22.0 - F64(count) / 24.0)
+    _ = hall.at(1h + 5m * count, [if count % 40 == 30 { with_door_open(with_door) } else { shut }])
+  }
+
+  hall.rates(0)
+}
+
+test "what's learned doesn't depend on the readings that were taken with the door open" {
+  expect rates_after_visits(20.0) != Rates.unlearned()
+  expect rates_after_visits(each(-10.0, 8.0, 35.0)) == rates_after_visits(20.0)
 }

@@ -12,7 +12,18 @@ pub data Reading {
 
   // Whether the valve's end switch confirms that it's open. Don't report what it was told.
   is_valve_open: Bool = false,
+
+  // Whether any door that chills this room is open.
+  is_door_open: Bool = false,
 }
+
+pub type Condition =
+  | fine
+  // It's well below its goal with no sign of an open door, as on a cold morning. It needs more
+  // heat.
+  | just_cold
+  // A door has been open too long. Heat would be wasted, so it only gets frost protection.
+  | door_left_open
 
 // What to do with one room's valve, and why.
 pub data RoomInstruction {
@@ -22,6 +33,7 @@ pub data RoomInstruction {
   // The room is heated when it's below this temperature.
   goal: F64,
   purpose: Purpose,
+  condition: Condition,
 
   // The sensor is missing or broken, so the room is being run on an estimate.
   has_sensor_fault: Bool,
@@ -37,17 +49,23 @@ pub type Room {
   pub readonly learner: Learner,
   pub readonly wants_heat: Bool = false,
   pub readonly plan: Plan = Plan {},
+  pub readonly condition: Condition = :fine,
+  goal: F64 = 0.0,
 
   // The latest temperature, which is an estimate if the sensor has failed.
   temperature: F64 = 0.0,
   last_step: LastStep? = none,
   told_open_at: Duration? = none,
+  door_opened_at: Duration? = none,
 }
 
 data LastStep { uptime: Duration, is_heated: Bool }
 
 // Heating goes on until a room is this far above its goal, so that runs aren't too short.
 const overshoot = 0.5
+
+// A room that's further than this below its goal feels cold.
+const noticeable_shortfall = 1.0
 
 // An estimate can be wrong, so a room without a sensor is kept this much further from frost.
 const estimate_margin = 3.0
@@ -101,7 +119,9 @@ pub spec fn Room.is_decided(
   settings: Settings,
 ) -> Bool {
   (if risks_frost(reading, settings) { @wants_heat })
-    and (if is_booked_and_cold(index, reading, around.bookings, around.now) { @wants_heat })
+    and (if is_booked_and_cold(index, reading, around.bookings, around.now) {
+      @wants_heat or (@condition is :door_left_open and reading.is_door_open)
+    })
     and (if is_warm_enough(index, reading, around.bookings, around.now, settings) {
       not @wants_heat
     })
@@ -117,6 +137,7 @@ pub fn Room.decide(
 ) {
   proved require settings.is_valid()
   claim @is_decided(index, reading, around, settings)
+  claim identical(@learner, old @learner)
 
   measured = believable(reading.temperature)
   outside = around.outside else assumed_outside
@@ -126,7 +147,14 @@ pub fn Room.decide(
   rates = @learner.rates
   outlook = Outlook { now: around.now, temperature: @temperature, outside, rates, floor }
   @plan = make_plan(around.bookings, index, outlook, settings, @plan)
-  @wants_heat = needs_heat(@temperature, @plan.goal, @wants_heat)
+
+  @door_opened_at = if reading.is_door_open { @door_opened_at else around.uptime } else { none }
+  is_left_open = @door_opened_at is some(opened) and around.uptime - opened >= settings.door_grace
+  @goal = if is_left_open { floor } else { @plan.goal }
+  @wants_heat = needs_heat(@temperature, @goal, @wants_heat)
+
+  is_cold = @temperature < @goal - noticeable_shortfall
+  @condition = if is_left_open { :door_left_open } else if is_cold { :just_cold } else { :fine }
 }
 
 // What the boiler is doing as a result of a step.
@@ -141,6 +169,8 @@ pub fn Room.instruct(
   burner: Burner,
 ) -> RoomInstruction {
   claim result.wants_heat == old @wants_heat and if result.wants_heat { result.open_valve }
+  claim result.condition == old @condition
+  claim if reading.is_door_open { @learner.has_ignored_all_since(old @learner) }
 
   is_heated = burner is :firing and reading.is_valve_open
   @last_step = LastStep { uptime: around.uptime, is_heated }
@@ -153,16 +183,18 @@ pub fn Room.instruct(
   RoomInstruction {
     open_valve,
     wants_heat: @wants_heat,
-    goal: @plan.goal,
+    goal: @goal,
     purpose: @plan.purpose,
+    condition: @condition,
     has_sensor_fault: believable(reading.temperature) is none,
     is_valve_stuck: is_valve_due and not reading.is_valve_open,
   }
 }
 
-// People warm a room too, so it's only measured while it's empty.
+// People warm a room too, so it's only measured while it's empty and shut.
 fn Room.learn(edit self, reading: Reading, around: Surroundings, is_heated: Bool) {
-  if @plan.purpose is not :booked
+  is_undisturbed = @plan.purpose is not :booked and not reading.is_door_open
+  if is_undisturbed
       and believable(reading.temperature) is some(temperature)
       and around.outside is some(outside) {
     @learner.observe(Sample { uptime: around.uptime, temperature, outside, is_heated })

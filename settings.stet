@@ -10,6 +10,9 @@ pub data Settings {
   // The longest that a healthy valve takes to open.
   valve_travel: Duration = 3m,
 
+  // A door that's open for this long has been left open, and isn't just letting people in.
+  door_grace: Duration = 5m,
+
   // Heating never starts more than this long before a booking. It must be more than zero.
   longest_preheat: Duration = 8h,
 
@@ -20,8 +23,8 @@ pub data Settings {
 // Nobody wants a room warmer than this, so a higher number is a slip that would waste oil.
 pub const warmest_request = 40.0
 
-// Returns a rest of 10 minutes, 3 each for the overrun and the valves, a preheat of up to 8 hours
-// and a frost limit of 5 degrees.
+// Returns a rest of 10 minutes, 3 each for the overrun and the valves, 5 for a door, a preheat of
+// up to 8 hours and a frost limit of 5 degrees.
 export fn Settings.typical() -> Settings { Settings {} }
 
 // C leaves a forgotten field at zero, which mustn't switch off the rest or the frost protection.
@@ -29,6 +32,7 @@ pub fn Settings.is_valid(self) -> Bool {
   @minimum_rest > 0s
     and @overrun >= 0s
     and @valve_travel >= 0s
+    and @door_grace >= 0s
     and @longest_preheat > 0s
     and 0.0 < @frost_limit <= warmest_request
 }
