@@ -7,7 +7,7 @@ import ./boiler { Boiler, Command }
 import ./planner { Booking }
 import ./room {
   Burner, Reading, Room, RoomInstruction, Surroundings, believable, is_booked_and_cold,
-  is_warm_enough, risks_frost,
+  is_warm_enough, risks_frost, would_lose_heat,
 }
 import ./settings { Settings, warmest_request }
 import ./thermal { Rates }
@@ -151,8 +151,7 @@ export fn Hall.step(edit self, report: Report) -> Instructions fails BadReport {
   claim if succeeds {
     every index, reading in report.rooms {
       if is_booked_and_cold(index, reading, @bookings, report.now) {
-        result.rooms[index].wants_heat
-          or (result.rooms[index].condition is :door_left_open and reading.is_door_open)
+        result.rooms[index].wants_heat or would_lose_heat(result.rooms[index].condition, reading)
       }
     }
   }

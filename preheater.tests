@@ -230,3 +230,19 @@ test "what's learned doesn't depend on the readings that were taken with the doo
   expect rates_after_visits(20.0) != Rates.unlearned()
   expect rates_after_visits(each(-10.0, 8.0, 35.0)) == rates_after_visits(20.0)
 }
+
+test "a draught pauses the heat for a booking, but not for frost, and teaches nothing" {
+  learned = Rates { cooling_samples: 20 }
+  var hall = Hall.new(Settings {}, [learned])
+  hall.set_bookings([yoga])
+  _ = hall.at(10h, [reading(18.0, true)])
+
+  paused = hall.at(10h + 5m, [reading(16.0, true)]).rooms[0]
+  expect paused.condition == :draught and not paused.wants_heat
+
+  frosty = hall.at(10h + 10m, [reading(4.0, true)])
+  expect frosty.rooms[0].condition == :draught and frosty.fire_boiler
+
+  hall.cool(12h)
+  expect hall.rates(0) == learned
+}

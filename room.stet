@@ -1,5 +1,6 @@
 // Decides whether one room wants heat.
 
+import ./draught { DraughtWatch }
 import ./learner { Learner, Sample }
 import ./planner { Booking, Outlook, Plan, Purpose, make_plan }
 import ./settings { Settings }
@@ -24,6 +25,9 @@ pub type Condition =
   | just_cold
   // A door has been open too long. Heat would be wasted, so it only gets frost protection.
   | door_left_open
+  // It's cooling far faster than the weather explains, so something without a switch is open. This
+  // is treated like a door that's left open.
+  | draught
 
 // What to do with one room's valve, and why.
 pub data RoomInstruction {
@@ -57,6 +61,7 @@ pub type Room {
   last_step: LastStep? = none,
   told_open_at: Duration? = none,
   door_opened_at: Duration? = none,
+  draughts: DraughtWatch = DraughtWatch.new(),
 }
 
 data LastStep { uptime: Duration, is_heated: Bool }
@@ -111,6 +116,10 @@ pub spec fn is_warm_enough(
     }
 }
 
+pub spec fn would_lose_heat(condition: Condition, reading: Reading) -> Bool {
+  condition is :draught or (condition is :door_left_open and reading.is_door_open)
+}
+
 pub spec fn Room.is_decided(
   self,
   index: Int,
@@ -120,7 +129,7 @@ pub spec fn Room.is_decided(
 ) -> Bool {
   (if risks_frost(reading, settings) { @wants_heat })
     and (if is_booked_and_cold(index, reading, around.bookings, around.now) {
-      @wants_heat or (@condition is :door_left_open and reading.is_door_open)
+      @wants_heat or would_lose_heat(@condition, reading)
     })
     and (if is_warm_enough(index, reading, around.bookings, around.now, settings) {
       not @wants_heat
@@ -148,13 +157,34 @@ pub fn Room.decide(
   outlook = Outlook { now: around.now, temperature: @temperature, outside, rates, floor }
   @plan = make_plan(around.bookings, index, outlook, settings, @plan)
 
-  @door_opened_at = if reading.is_door_open { @door_opened_at else around.uptime } else { none }
-  is_left_open = @door_opened_at is some(opened) and around.uptime - opened >= settings.door_grace
-  @goal = if is_left_open { floor } else { @plan.goal }
+  opening = @watch_doors(reading, around, settings)
+  @goal = if opening is none { @plan.goal } else { floor }
   @wants_heat = needs_heat(@temperature, @goal, @wants_heat)
+  @condition =
+    opening else (if @temperature < @goal - noticeable_shortfall { :just_cold } else { :fine })
+}
 
-  is_cold = @temperature < @goal - noticeable_shortfall
-  @condition = if is_left_open { :door_left_open } else if is_cold { :just_cold } else { :fine }
+// Returns what's letting the heat out, if anything is.
+fn Room.watch_doors(
+  edit self,
+  reading: Reading,
+  around: Surroundings,
+  settings: Settings,
+) -> Condition? {
+  if not reading.is_door_open
+      and believable(reading.temperature) is some(temperature)
+      and around.outside is some(outside) {
+    @draughts.observe(around.uptime, temperature, outside, @learner.rates)
+  } else {
+    @draughts.excuse(around.uptime)
+  }
+
+  @door_opened_at = if reading.is_door_open { @door_opened_at else around.uptime } else { none }
+  if @door_opened_at is some(opened) and around.uptime - opened >= settings.door_grace {
+    return :door_left_open
+  }
+
+  if @draughts.pauses_heating(around.uptime) { :draught } else { none }
 }
 
 // What the boiler is doing as a result of a step.
@@ -193,7 +223,9 @@ pub fn Room.instruct(
 
 // People warm a room too, so it's only measured while it's empty and shut.
 fn Room.learn(edit self, reading: Reading, around: Surroundings, is_heated: Bool) {
-  is_undisturbed = @plan.purpose is not :booked and not reading.is_door_open
+  is_undisturbed = @plan.purpose is not :booked
+    and not reading.is_door_open
+    and not @draughts.pauses_learning(around.uptime)
   if is_undisturbed
       and believable(reading.temperature) is some(temperature)
       and around.outside is some(outside) {

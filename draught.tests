@@ -1,0 +1,45 @@
+const learned = Rates { warming: 4.0, cooling: 0.1, cooling_samples: 20 }
+
+// Watches a room fall from 19 degrees for ten minutes, and returns whether that's called a draught.
+fn is_draught(fall: F64, outside: F64, rates: Rates = learned) -> Bool {
+  var watch = DraughtWatch.new()
+  for minute in 0..=10 {
+    watch.observe(1m * minute, 19.0 - fall * F64(minute) / 10.0, outside, rates)
+  }
+
+  watch.pauses_heating(10m)
+}
+
+test "the same fall is a draught on a mild morning, and just the weather on a bitter one" {
+  expect is_draught(1.0, outside: 10.0)
+  expect not is_draught(1.0, outside: -10.0)
+  expect is_draught(2.0, outside: -10.0)
+}
+
+test "a leaky room may fall faster, and one that isn't known yet isn't judged" {
+  expect not is_draught(1.0, 10.0, Rates { ..learned, cooling: 0.4 })
+  expect not is_draught(3.0, 10.0, Rates { ..learned, cooling_samples: 3 })
+}
+
+test "a sensor's jitter isn't a draught, even when it's warmer outside" {
+  expect not is_draught(0.4, outside: each(19.0, 35.0))
+}
+
+test "heating soon resumes, and learning much later" {
+  var watch = DraughtWatch.new()
+  watch.observe(0s, 19.0, 5.0, learned)
+  watch.observe(5m, 17.0, 5.0, learned)
+  expect watch.pauses_heating(24m) and not watch.pauses_heating(25m)
+  expect watch.pauses_learning(12h) and not watch.pauses_learning(12h + 5m)
+}
+
+test "the fall from a door that was reported isn't counted again" {
+  var watch = DraughtWatch.new()
+  watch.observe(0s, 19.0, 5.0, learned)
+  watch.excuse(1m)
+  for (time, temperature) in [(5m, 17.0), (10m, 15.0), (16m, 14.5), (21m, 14.5)] {
+    watch.observe(time, temperature, 5.0, learned)
+  }
+
+  expect not watch.pauses_learning(21m)
+}
