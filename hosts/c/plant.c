@@ -1,0 +1,70 @@
+#include "plant.h"
+#include <limits.h>
+#include <math.h>
+
+enum { VALVE_TRAVEL = 2 * MINUTE, RADIATOR_LAG = 10 * MINUTE };
+
+// The share of a difference in temperature that's exchanged in an hour.
+static const double DOOR_LEAK = 1.0, AIR_TO_WALLS = 0.08, WALLS_TO_AIR = 0.16;
+
+static PlantRoom room_new(double power, double leak) {
+  return (PlantRoom){.power = power, .leak = leak, .air = 10, .walls = 10, .coldest = 10};
+}
+
+Plant plant_new(double mean_outside) {
+  return (Plant){
+      .mean_outside = mean_outside,
+      .rooms = {[MAIN_HALL] = room_new(4.5, 0.12), [SIDE_ROOM] = room_new(7.0, 0.18)},
+      .shortest_rest = LONG_MAX,
+  };
+}
+
+// It's coldest at three in the morning.
+double plant_outside(const Plant *plant) {
+  return plant->mean_outside - 3 * cos(2 * M_PI * (double)(plant->seconds - 3 * HOUR) / DAY);
+}
+
+// A dead DS18B20 reads -127.
+double plant_thermometer(const PlantRoom *room) {
+  return room->is_sensor_dead ? -127 : round(room->air * 10) / 10;
+}
+
+bool plant_is_valve_open(const PlantRoom *room) { return room->valve_position == VALVE_TRAVEL; }
+
+static void room_pass_second(PlantRoom *room, double outside, bool is_water_hot) {
+  if (!room->is_valve_seized) {
+    if (room->valve_relay && room->valve_position < VALVE_TRAVEL) room->valve_position++;
+    if (!room->valve_relay && room->valve_position > 0) room->valve_position--;
+  }
+
+  double supply = is_water_hot && plant_is_valve_open(room) ? 1 : 0;
+  room->radiator += (supply - room->radiator) / RADIATOR_LAG;
+
+  double leak = room->leak + (room->is_door_open || room->is_fire_exit_open ? DOOR_LEAK : 0);
+  double over_walls = room->air - room->walls;
+  double loss = leak * (room->air - outside) + AIR_TO_WALLS * over_walls;
+  room->air += (room->power * room->radiator - loss) / HOUR;
+  room->walls += WALLS_TO_AIR * over_walls / HOUR;
+  room->coldest = fmin(room->coldest, room->air);
+}
+
+void plant_pass_second(Plant *plant) {
+  double outside = plant_outside(plant);
+  bool has_open_valve = false;
+  for (int i = 0; i < ROOM_COUNT; i++) {
+    room_pass_second(&plant->rooms[i], outside, plant->boiler_relay && !plant->is_out_of_oil);
+    has_open_valve |= plant_is_valve_open(&plant->rooms[i]);
+  }
+
+  if (plant->boiler_relay) {
+    bool is_start = plant->seconds_off > 0;
+    if (is_start && plant->seconds_off < plant->shortest_rest) plant->shortest_rest = plant->seconds_off;
+    if (!has_open_valve) plant->seconds_fired_shut++;
+    plant->seconds_fired++;
+    plant->seconds_off = 0;
+  } else {
+    plant->seconds_off++;
+  }
+
+  plant->seconds++;
+}
