@@ -34,6 +34,9 @@ const warming_window = 30m
 const cooling_degree_hours = 10.0
 const least_cooling_lead = 3.0
 
+// A run's last measurement may be shorter, or a quick room, whose runs are short, would have none.
+const final_warming_window = 10m
+
 pub fn Learner.new(rates: Rates) -> Learner { Learner { rates } }
 
 // Drops the measurement that's under way, since something has happened that would spoil it.
@@ -47,12 +50,13 @@ pub spec fn Learner.has_ignored_all_since(self, before: Learner) -> Bool {
 pub fn Learner.observe(edit self, sample: Sample) {
   if edit @stretch is some(stretch) and sample.uptime - stretch.last.uptime <= longest_silence {
     stretch.extend(sample)
-    if stretch.is_long_enough() {
+    is_ending = sample.is_heated != stretch.is_heated
+    if stretch.is_long_enough(is_ending) {
       @rates = stretch.fit(@rates)
       stretch.measure_from(sample)
     }
 
-    if sample.is_heated == stretch.is_heated { return }
+    if not is_ending { return }
   }
 
   @stretch = Stretch.begin(sample)
@@ -77,12 +81,9 @@ fn Stretch.extend(edit self, sample: Sample) {
   }
 }
 
-fn Stretch.is_long_enough(self) -> Bool {
-  if @is_heated {
-    @last.uptime - @first.uptime >= warming_window
-  } else {
-    @degree_hours >= cooling_degree_hours
-  }
+fn Stretch.is_long_enough(self, is_ending: Bool) -> Bool {
+  if not @is_heated { return @degree_hours >= cooling_degree_hours }
+  @last.uptime - @first.uptime >= if is_ending { final_warming_window } else { warming_window }
 }
 
 // A rate that no room could have is ignored. It comes from sunshine, say, or an empty oil tank.

@@ -43,6 +43,14 @@ test "a measurement waits for the radiators, and then takes half an hour" {
   expect done.rates.warming.is_near(3.5, 0.001) and done.rates.warming_samples == 1
 }
 
+test "a short run is measured as it ends, if it had ten minutes with hot radiators" {
+  length = each(25m, 30m)
+  var learner = Learner.new(Rates {})
+  temperature = learner.watch(Rates { warming: 12.0 }, 10.0, true, 0s, length)
+  learner.observe(Sample { uptime: length, temperature, outside: 0.0, is_heated: false })
+  expect learner.rates.warming.is_near(if length == 30m { 7.25 } else { 2.5 }, 0.001)
+}
+
 test "an empty oil tank teaches nothing" {
   var learner = Learner.new(Rates {})
   _ = learner.watch(Rates { warming: 0.0 }, 15.0, true, 0s, 8h)

@@ -41,6 +41,10 @@ pub data Outlook { now: Moment, temperature: F64, outside: F64, rates: Rates, fl
 // shorter pause saves next to no oil, and costs the boiler a start.
 const shortest_coast = 30m
 
+// Until warming has been measured this often, a preheat never pauses. A room that's much quicker
+// than the first guess would otherwise only be heated in bursts that are too short to measure.
+const trial_samples = 3
+
 pub spec fn Booking.is_in_progress(self, room: Int, now: Moment) -> Bool {
   @room == room and @start <= now < @end
 }
@@ -86,7 +90,15 @@ pub fn make_plan(
     }
 
     is_under_way = has_just_emptied or previous.goal >= booking.temperature
-    start = preheat_start(booking, outlook, settings, is_under_way)
+    is_trial = is_under_way
+      and previous.purpose is :preheating
+      and outlook.rates.warming_samples < trial_samples
+    start = if is_trial {
+      booking.start - settings.longest_preheat
+    } else {
+      preheat_start(booking, outlook, settings, is_under_way)
+    }
+
     if start <= outlook.now {
       if not is_booked {
         plan.purpose = if is_being_held { :holding } else { :preheating }

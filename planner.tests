@@ -11,7 +11,7 @@ fn plan_at(
   outside: F64 = 5.0,
   previous: Plan = Plan {},
 ) -> Plan {
-  rates = Rates { warming: 4.0, cooling: 0.1 }
+  rates = Rates { warming: 4.0, cooling: 0.1, warming_samples: 20 }
   outlook = Outlook { now: at(time), temperature, outside, rates, floor: 5.0 }
   make_plan(bookings, 0, outlook, Settings {}, previous)
 }
@@ -93,4 +93,11 @@ test "a coast goes on until it's time to preheat" {
   coasting = plan_after_yoga(3h)
   expect plan_at(12h, bookings, 17.7, previous: coasting).purpose == :coasting
   expect plan_at(13h, bookings, 16.5, previous: coasting).purpose == :preheating
+}
+
+test "a preheat that's far ahead carries on while the warming rate is still a guess" {
+  outlook = Outlook { now: at(7h), temperature: 18.0, outside: 5.0, rates: Rates {}, floor: 5.0 }
+  started = Plan { purpose: :preheating, goal: 19.0 }
+  expect make_plan([yoga], 0, outlook, Settings {}, started).goal == 19.0
+  expect make_plan([yoga], 0, outlook, Settings {}, Plan {}).goal == 5.0
 }
