@@ -32,6 +32,7 @@ const longest_silence = 15m
 // These make a measurement large beside a sensor's steps, which are about a tenth of a degree.
 const warming_window = 30m
 const cooling_degree_hours = 10.0
+const cooling_fall = 1.5
 const least_cooling_lead = 3.0
 
 // A run's last measurement may be shorter, or a quick room, whose runs are short, would have none.
@@ -82,7 +83,11 @@ fn Stretch.extend(edit self, sample: Sample) {
 }
 
 fn Stretch.is_long_enough(self, is_ending: Bool) -> Bool {
-  if not @is_heated { return @degree_hours >= cooling_degree_hours }
+  if not @is_heated {
+    return @degree_hours >= cooling_degree_hours
+      or @first.temperature - @last.temperature >= cooling_fall
+  }
+
   @last.uptime - @first.uptime >= if is_ending { final_warming_window } else { warming_window }
 }
 

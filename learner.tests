@@ -51,6 +51,12 @@ test "a short run is measured as it ends, if it had ten minutes with hot radiato
   expect learner.rates.warming.is_near(if length == 30m { 7.25 } else { 2.5 }, 0.001)
 }
 
+test "a leaky room is measured in mild weather, though it soon loses its lead" {
+  var learner = Learner.new(Rates {})
+  _ = learner.watch(Rates { cooling: 0.5 }, 8.0, false, 0s, 12h)
+  expect learner.rates.cooling.is_near(0.3, 0.001)
+}
+
 test "an empty oil tank teaches nothing" {
   var learner = Learner.new(Rates {})
   _ = learner.watch(Rates { warming: 0.0 }, 15.0, true, 0s, 8h)
