@@ -21,7 +21,13 @@ type Stretch {
   degree_hours: F64 = 0.0,
 }
 
-pub type Learner { pub readonly rates: Rates, stretch: Stretch? = none }
+// New rates that haven't been adopted yet.
+data Proposal { rates: Rates, made_at: Duration }
+
+pub type Learner { pub readonly rates: Rates, stretch: Stretch? = none, proposal: Proposal? = none }
+
+// A draught takes a while to notice, so a measurement only counts if all stays well for this long.
+const probation = 20m
 
 const radiator_warm_up = 20m
 const radiator_cool_down = 45m
@@ -40,28 +46,37 @@ const final_warming_window = 10m
 
 pub fn Learner.new(rates: Rates) -> Learner { Learner { rates } }
 
-// Drops the measurement that's under way, since something has happened that would spoil it.
-pub fn Learner.interrupt(edit self) { @stretch = none }
+// Drops what hasn't been adopted yet, since something has happened that may have spoiled it.
+pub fn Learner.interrupt(edit self) { (@stretch, @proposal) = (none, none) }
 
 // It has the rates that it had before, and holds no reading that could change them later.
 pub spec fn Learner.has_ignored_all_since(self, before: Learner) -> Bool {
-  identical(@rates, before.rates) and @stretch is none
+  identical(@rates, before.rates) and @stretch is none and @proposal is none
 }
 
 pub fn Learner.observe(edit self, sample: Sample) {
-  if edit @stretch is some(stretch) and sample.uptime - stretch.last.uptime <= longest_silence {
-    stretch.extend(sample)
-    is_ending = sample.is_heated != stretch.is_heated
-    if stretch.is_long_enough(is_ending) {
-      @rates = stretch.fit(@rates)
-      stretch.measure_from(sample)
-    }
-
-    if not is_ending { return }
+  if @stretch is some(before) and sample.uptime - before.last.uptime > longest_silence {
+    @interrupt()
   }
 
-  @stretch = Stretch.begin(sample)
+  if @proposal is some(proposal) and sample.uptime - proposal.made_at >= probation {
+    (@rates, @proposal) = (proposal.rates, none)
+  }
+
+  var stretch = @stretch else Stretch.begin(sample)
+  stretch.extend(sample)
+
+  // A measurement runs on while another is on probation, so that they can't put it off for ever.
+  is_ending = sample.is_heated != stretch.is_heated
+  if (is_ending or @proposal is none) and stretch.is_long_enough(is_ending) {
+    @proposal = Proposal { rates: stretch.fit(@latest_rates()), made_at: sample.uptime }
+    stretch.measure_from(sample)
+  }
+
+  @stretch = if is_ending { Stretch.begin(sample) } else { stretch }
 }
+
+fn Learner.latest_rates(self) -> Rates { @proposal?.rates else @rates }
 
 fn Stretch.begin(sample: Sample) -> Stretch {
   settles_at = sample.uptime + if sample.is_heated { radiator_warm_up } else { radiator_cool_down }

@@ -39,8 +39,21 @@ test "a measurement waits for the radiators, and then takes half an hour" {
   var early = Learner.new(Rates {}), done = Learner.new(Rates {})
   _ = early.watch(truth, 10.0, true, 0s, 45m)
   _ = done.watch(truth, 10.0, true, 0s, 50m)
-  expect early.rates == Rates {}
-  expect done.rates.warming.is_near(3.5, 0.001) and done.rates.warming_samples == 1
+  expect early.latest_rates() == Rates {}
+  expect done.latest_rates().warming.is_near(3.5, 0.001)
+    and done.latest_rates().warming_samples == 1
+}
+
+test "a measurement is adopted after twenty quiet minutes, and dropped if trouble comes first" {
+  truth = Rates { warming: 4.5, cooling: 0.1 }
+  var learner = Learner.new(Rates {})
+  temperature = learner.watch(truth, 10.0, true, 0s, 65m)
+  expect learner.rates == Rates {}
+
+  is_spoiled = each(true, false)
+  if is_spoiled { learner.interrupt() }
+  _ = learner.watch(truth, temperature, true, 65m, 5m)
+  expect learner.rates.warming.is_near(if is_spoiled { 2.5 } else { 3.5 }, 0.001)
 }
 
 test "a short run is measured as it ends, if it had ten minutes with hot radiators" {
@@ -48,7 +61,7 @@ test "a short run is measured as it ends, if it had ten minutes with hot radiato
   var learner = Learner.new(Rates {})
   temperature = learner.watch(Rates { warming: 12.0 }, 10.0, true, 0s, length)
   learner.observe(Sample { uptime: length, temperature, outside: 0.0, is_heated: false })
-  expect learner.rates.warming.is_near(if length == 30m { 7.25 } else { 2.5 }, 0.001)
+  expect learner.latest_rates().warming.is_near(if length == 30m { 7.25 } else { 2.5 }, 0.001)
 }
 
 test "a leaky room is measured in mild weather, though it soon loses its lead" {

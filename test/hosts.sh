@@ -14,3 +14,6 @@ dist/demo > dist/demo.txt
 for expected in preheating holding coasting 'door left open' draught 'for toddlers'; do
   grep -q "$expected" dist/demo.txt || { echo "The demo never says: $expected"; exit 1; }
 done
+
+build tests
+dist/tests

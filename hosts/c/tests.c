@@ -1,0 +1,222 @@
+// Runs the library against the simulated hall, and judges it by what happens there.
+#include <math.h>
+#include <stdio.h>
+#include <stdlib.h>
+#include "daemon.h"
+
+#define EXPECT(condition)                                                    \
+  do {                                                                       \
+    if (!(condition)) {                                                      \
+      printf("%s, line %d: expected %s\n", __func__, __LINE__, #condition); \
+      exit(1);                                                               \
+    }                                                                        \
+  } while (0)
+
+static Plant plant;
+static Daemon controller;
+static PlantRoom *const hall = &plant.rooms[MAIN_HALL];
+static const preheater_RoomInstruction *const told = &controller.told[MAIN_HALL];
+
+static void begin(double mean_outside) {
+  plant = plant_new(mean_outside);
+  EXPECT(daemon_start(&controller, &plant, NULL));
+}
+
+// Every test ends by checking that the boiler came to no harm.
+static void end(void) {
+  daemon_stop(&controller, NULL);
+  EXPECT(plant.seconds_fired_shut == 0);
+  EXPECT(plant.shortest_rest >= 10 * MINUTE);
+}
+
+static void run_until(long seconds) { daemon_run_until(&controller, seconds); }
+static preheater_Rates rates(void) { return preheater_Hall_rates(&controller.hall, MAIN_HALL).value; }
+
+static preheater_Booking booking(int room, long start, long length, double temperature) {
+  return (preheater_Booking){
+      .room = room, .start = micros(start), .end = micros(start + length), .temperature = temperature};
+}
+
+// Books the main hall at 19 degrees from nine until eleven today, and returns when that starts.
+static long book_yoga(void) {
+  long start = plant.seconds / DAY * DAY + 9 * HOUR;
+  preheater_Booking yoga = booking(MAIN_HALL, start, 2 * HOUR, 19);
+  EXPECT(daemon_set_bookings(&controller, &yoga, 1));
+  return start;
+}
+
+static void learn_for_a_week(void) {
+  for (int day = 0; day < 7; day++) run_until(book_yoga() + 15 * HOUR);
+}
+
+static void room_is_warm_on_time_and_not_long_before(double outside, double power) {
+  begin(outside);
+  hall->power = power;
+  learn_for_a_week();
+
+  long start = book_yoga();
+  run_until(start - 90 * MINUTE);
+  EXPECT(hall->air < 18.9);
+  run_until(start);
+  EXPECT(hall->air > 18);
+  end();
+}
+
+static void cold_morning_is_not_a_door(void) {
+  begin(8);
+  learn_for_a_week();
+  plant.mean_outside = -8;
+
+  long start = book_yoga();
+  while (plant.seconds < start + 6 * HOUR) {
+    run_until(plant.seconds + MINUTE);
+    EXPECT(told->condition != preheater_Condition_draught);
+    if (plant.seconds == start - 4 * HOUR) EXPECT(told->condition == preheater_Condition_just_cold && plant.boiler_relay);
+  }
+  end();
+}
+
+static void open_door_pauses_heat_and_teaches_nothing(bool has_switch) {
+  begin(5);
+  learn_for_a_week();
+  long start = book_yoga();
+  run_until(start - HOUR);
+
+  preheater_Rates before = rates();
+  *(has_switch ? &hall->is_door_open : &hall->is_fire_exit_open) = true;
+  run_until(plant.seconds + 15 * MINUTE);
+  EXPECT(told->condition == (has_switch ? preheater_Condition_door_left_open : preheater_Condition_draught));
+  EXPECT(!plant.boiler_relay);
+
+  run_until(start + 8 * HOUR);
+  EXPECT(rates().warming == before.warming && rates().cooling == before.cooling);
+  end();
+}
+
+static void empty_tank_is_not_a_door(void) {
+  begin(0);
+  learn_for_a_week();
+  long start = book_yoga();
+  run_until(start);
+
+  plant.is_out_of_oil = true;
+  while (plant.seconds < start + 110 * MINUTE) {
+    run_until(plant.seconds + MINUTE);
+    EXPECT(told->condition != preheater_Condition_draught);
+  }
+  EXPECT(told->condition == preheater_Condition_just_cold);
+  end();
+}
+
+static void coasting_burns_less_than_staying_warm(void) {
+  long burned[2];
+  for (int has_gap = 0; has_gap <= 1; has_gap++) {
+    begin(5);
+    learn_for_a_week();
+    long start = book_yoga(), before = plant.seconds_fired;
+    preheater_Booking day[] = {
+        booking(MAIN_HALL, start, has_gap ? HOUR : 7 * HOUR, 19),
+        booking(MAIN_HALL, start + 7 * HOUR, HOUR, 19),
+    };
+    EXPECT(daemon_set_bookings(&controller, day, 2));
+    run_until(start + 7 * HOUR);
+    EXPECT(hall->air > 18);
+    burned[has_gap] = plant.seconds_fired - before;
+    end();
+  }
+  EXPECT(burned[1] < burned[0] - 20 * MINUTE);
+}
+
+static void empty_hall_is_kept_from_frost(bool is_sensor_dead) {
+  begin(-6);
+  hall->is_sensor_dead = is_sensor_dead;
+  run_until(14 * DAY);
+  EXPECT(told->has_sensor_fault == is_sensor_dead);
+  for (int i = 0; i < ROOM_COUNT; i++) EXPECT(plant.rooms[i].coldest > 4);
+  end();
+}
+
+static void empty_hall_burns_nothing_in_spring(void) {
+  begin(10);
+  run_until(7 * DAY);
+  EXPECT(plant.seconds_fired == 0);
+  end();
+}
+
+static void seized_valve_keeps_the_boiler_off(void) {
+  begin(10);
+  hall->is_valve_seized = true;
+  run_until(book_yoga());
+  EXPECT(told->is_valve_stuck && plant.seconds_fired == 0);
+  end();
+}
+
+static void bad_booking_is_refused(void) {
+  begin(10);
+  preheater_Booking slip = booking(MAIN_HALL, HOUR, HOUR, 190);
+  EXPECT(!daemon_set_bookings(&controller, &slip, 1));
+  end();
+}
+
+// The numbers are the same on every machine.
+static long random_below(long limit) {
+  static uint64_t state = 1;
+  state = state * 6364136223846793005u + 1442695040888963407u;
+  return (long)(state >> 33) % limit;
+}
+
+static void boiler_survives_a_chaotic_winter(void) {
+  begin(3);
+  while (plant.seconds < 180L * DAY) {
+    int room = (int)random_below(ROOM_COUNT);
+    plant.mean_outside = fmax(-10, fmin(12, plant.mean_outside + (double)random_below(3) - 1));
+    plant.rooms[room].is_door_open = random_below(8) == 0;
+    plant.rooms[room].is_fire_exit_open = random_below(20) == 0;
+    plant.rooms[room].is_sensor_dead = random_below(20) == 0;
+    plant.rooms[room].is_valve_seized = random_below(20) == 0;
+
+    if (random_below(10) == 0) {
+      preheater_Rates saved[ROOM_COUNT];
+      daemon_stop(&controller, saved);
+      EXPECT(daemon_start(&controller, &plant, saved));
+    }
+
+    preheater_Booking next = booking(room, plant.seconds + random_below(4 * HOUR), HOUR, (double)(12 + random_below(10)));
+    EXPECT(daemon_set_bookings(&controller, &next, 1));
+    run_until(plant.seconds + 1 + random_below(3 * HOUR));
+  }
+  EXPECT(plant.seconds_fired > 30L * DAY);
+  end();
+}
+
+static void ten_years_of_bookings_at_once(void) {
+  enum { COUNT = 10 * 365 * 4 };
+  static preheater_Booking diary[COUNT];
+  for (long i = 0; i < COUNT; i++) diary[COUNT - 1 - i] = booking(i % ROOM_COUNT, 9 * HOUR + i * 6 * HOUR, HOUR, 19);
+
+  begin(5);
+  EXPECT(daemon_set_bookings(&controller, diary, COUNT));
+  run_until(DAY + 9 * HOUR);
+  EXPECT(hall->air > 18);
+  end();
+}
+
+int main(void) {
+  for (int outside = 0; outside <= 12; outside += 4) {
+    room_is_warm_on_time_and_not_long_before(outside, 4.5);
+    room_is_warm_on_time_and_not_long_before(outside, 12);
+  }
+  cold_morning_is_not_a_door();
+  open_door_pauses_heat_and_teaches_nothing(true);
+  open_door_pauses_heat_and_teaches_nothing(false);
+  empty_tank_is_not_a_door();
+  coasting_burns_less_than_staying_warm();
+  empty_hall_is_kept_from_frost(false);
+  empty_hall_is_kept_from_frost(true);
+  empty_hall_burns_nothing_in_spring();
+  seized_valve_keeps_the_boiler_off();
+  bad_booking_is_refused();
+  boiler_survives_a_chaotic_winter();
+  ten_years_of_bookings_at_once();
+  puts("The C tests passed.");
+}
