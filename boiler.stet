@@ -23,6 +23,9 @@ pub type Boiler {
     }
   }
   claim @agrees_with_history()
+  claim if @state is :resting(since) {
+    any stop in 0..@history.size { is_stop(@history, stop) and @history[stop].at == since }
+  }
 
 // The first command counts as a stop, since nobody knows what came before it.
 spec fn is_stop(history: [Command], index: Int) -> Bool {
@@ -44,6 +47,14 @@ spec fn Boiler.agrees_with_history(self) -> Bool {
     }
 }
 
+// It's running, or the minimum rest has passed since every stop.
+pub spec fn Boiler.is_ready(self, uptime: Duration) -> Bool {
+  last = @history.last() else return false
+  last.fire or every stop in 0..@history.size {
+    if is_stop(@history, stop) { uptime - @history[stop].at >= @minimum_rest }
+  }
+}
+
 pub fn Boiler.new(minimum_rest: Duration) -> Boiler { Boiler { minimum_rest } }
 
 // Returns how much longer the boiler has to rest, which is zero if it may fire.
@@ -58,7 +69,8 @@ pub fn Boiler.rest_left(self, uptime: Duration) -> Duration {
 // Returns whether to fire. `has_demand` says that a room wants heat through a valve that's open.
 pub fn Boiler.command(edit self, uptime: Duration, has_demand: Bool) -> Bool {
   proved require if @commanded_at is some(before) { before <= uptime }
-  claim result == (has_demand and (old self).rest_left(uptime) <= 0s)
+  claim if result { has_demand }
+  claim if has_demand and (old self).is_ready(uptime) { result }
   claim @history == old @history + [Command { at: uptime, fire: result }]
 
   fire = has_demand and @rest_left(uptime) <= 0s

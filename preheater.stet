@@ -108,7 +108,9 @@ export fn Hall.step(edit self, report: Report) -> Instructions fails BadReport {
   claim fails
     == (report.rooms.size != old @rooms.size
       or (old @boiler.commanded_at is some(before) and report.uptime < before))
-  claim if succeeds { result.rooms.size == report.rooms.size }
+  claim if succeeds {
+    result.rooms.size == report.rooms.size and 0s < result.wake_in <= 5m
+  }
 
   // **Open valve.** The boiler only fires for a room that wants heat, whose valve is confirmed open
   // and will stay open.
@@ -131,10 +133,9 @@ export fn Hall.step(edit self, report: Report) -> Instructions fails BadReport {
     every index, told in result.rooms {
       if told.wants_heat {
         told.open_valve
-          and if report.rooms[index].is_valve_open
-              and (old @boiler).rest_left(report.uptime) <= 0s {
-                result.fire_boiler
-              }
+          and if report.rooms[index].is_valve_open and (old @boiler).is_ready(report.uptime) {
+            result.fire_boiler
+          }
       }
     }
   }
