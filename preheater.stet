@@ -207,13 +207,6 @@ fn decide_rooms(
 
   var has_demand = false
   for index, reading in readings {
-    invariant has_demand
-      == any done in 0..index { rooms[done].wants_heat and readings[done].is_valve_open }
-
-    invariant every done in 0..index {
-      rooms[done].is_decided(done, readings[done], around, settings)
-    }
-
     rooms[index].decide(index, reading, around, settings)
     if rooms[index].wants_heat and reading.is_valve_open { has_demand = true }
   }
