@@ -51,8 +51,8 @@ These hold for every sequence of reports:
 The fitted rates, when preheating starts, coasting, spotting draughts, how long a door may stay open,
 the valves' overrun, running a room without its sensor, refusing bad settings and bookings, and the C
 caller. hosts/c/tests.c tries the library on a simulated hall with slow radiators and heavy walls. There,
-after a week of learning, a room is no more than a degree short when its booking starts, and isn't yet
-warm 90 minutes before. It hasn't met a real hall.
+after a week of learning at 0 to 12 degrees outside, the main hall is no more than a degree short when
+its booking starts, and isn't yet warm 90 minutes before. It hasn't met a real hall.
 
 A door without a switch is only noticed if the room's temperature falls sharply. One that's opened in a
 room that's already cold looks like weak radiators, and skews the rates until they're learned again.
