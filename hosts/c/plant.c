@@ -2,13 +2,15 @@
 #include <limits.h>
 #include <math.h>
 
-enum { VALVE_TRAVEL = 2 * MINUTE, RADIATOR_LAG = 10 * MINUTE };
+enum { VALVE_TRAVEL = 2 * MINUTE };
 
 // The share of a difference in temperature that's exchanged in an hour.
-static const double DOOR_LEAK = 1.0, AIR_TO_WALLS = 0.08, WALLS_TO_AIR = 0.16;
+static const double DOOR_LEAK = 1.0;
 
 static PlantRoom room_new(double power, double leak) {
-  return (PlantRoom){.power = power, .leak = leak, .air = 10, .walls = 10, .coldest = 10};
+  return (PlantRoom){
+      .power = power, .leak = leak, .air_to_walls = 0.08, .walls_to_air = 0.16, .radiator_lag = 10 * MINUTE,
+      .air = 10, .walls = 10, .coldest = 10};
 }
 
 Plant plant_new(double mean_outside) {
@@ -17,6 +19,19 @@ Plant plant_new(double mean_outside) {
       .rooms = {[MAIN_HALL] = room_new(4.5, 0.12), [SIDE_ROOM] = room_new(7.0, 0.18)},
       .shortest_rest = LONG_MAX,
   };
+}
+
+Plant plant_new_stone(double mean_outside) {
+  Plant plant = plant_new(mean_outside);
+  for (int i = 0; i < ROOM_COUNT; i++) {
+    PlantRoom *room = &plant.rooms[i];
+    room->power = i == MAIN_HALL ? 4 : 6;
+    room->leak = 0.06;
+    room->air_to_walls = 0.5;
+    room->walls_to_air = 0.05;
+    room->radiator_lag = 20 * MINUTE;
+  }
+  return plant;
 }
 
 // It's coldest at three in the morning.
@@ -38,13 +53,13 @@ static void room_pass_second(PlantRoom *room, double outside, bool is_water_hot)
   }
 
   double supply = is_water_hot && plant_is_valve_open(room) ? 1 : 0;
-  room->radiator += (supply - room->radiator) / RADIATOR_LAG;
+  room->radiator += (supply - room->radiator) / room->radiator_lag;
 
   double leak = room->leak + (room->is_door_open || room->is_fire_exit_open ? DOOR_LEAK : 0);
   double over_walls = room->air - room->walls;
-  double loss = leak * (room->air - outside) + AIR_TO_WALLS * over_walls;
+  double loss = leak * (room->air - outside) + room->air_to_walls * over_walls;
   room->air += (room->power * room->radiator - loss) / HOUR;
-  room->walls += WALLS_TO_AIR * over_walls / HOUR;
+  room->walls += room->walls_to_air * over_walls / HOUR;
   room->coldest = fmin(room->coldest, room->air);
 }
 

@@ -10,6 +10,11 @@ enum { MINUTE = 60, HOUR = 60 * MINUTE, DAY = 24 * HOUR };
 typedef struct {
   double power, leak;  // The truth that the library's `warming` and `cooling` approximate.
   double air, walls;
+
+  // The share of the air's lead over the walls that it loses in an hour, and that they gain.
+  double air_to_walls, walls_to_air;
+
+  int radiator_lag;    // In seconds.
   double radiator;     // From 0 for cold to 1 for hot.
   int valve_position;  // In seconds of travel.
   bool valve_relay;
@@ -33,6 +38,10 @@ typedef struct {
 } Plant;
 
 Plant plant_new(double mean_outside);
+
+// The same hall with thick stone walls, which leak less but soak up most of the heat.
+Plant plant_new_stone(double mean_outside);
+
 void plant_pass_second(Plant *plant);
 double plant_outside(const Plant *plant);
 double plant_thermometer(const PlantRoom *room);

@@ -201,6 +201,87 @@ static void ten_years_of_bookings_at_once(void) {
   end();
 }
 
+// A booking that's repeated each week. Its day counts from 1, and it lasts two hours.
+typedef struct {
+  int day, room, hour;
+  double temperature;
+} Class;
+
+enum { WEEKS = 4, MOST_CLASSES = 12 };
+
+// Four weeks in a hall. The first two are for learning, and the last two are judged.
+typedef struct {
+  Plant plant;
+  Class classes[MOST_CLASSES];
+  int class_count;
+  long restarts_at;  // The time of day at which the daemon saves its rates and restarts, unless it's 0.
+} Month;
+
+typedef struct {
+  int arrivals;
+  double worst_shortfall, hours_fired;
+} Outcome;
+
+static Month stone_month(double mean_outside) {
+  return (Month){
+      .plant = plant_new_stone(mean_outside),
+      .classes = {{1, MAIN_HALL, 10, 21}, {2, SIDE_ROOM, 19, 20}, {3, MAIN_HALL, 10, 21},
+                  {4, SIDE_ROOM, 14, 20}, {5, MAIN_HALL, 19, 19}},
+      .class_count = 5,
+  };
+}
+
+static Outcome run_month(Month month) {
+  preheater_Booking diary[WEEKS * MOST_CLASSES];
+  int count = WEEKS * month.class_count;
+  for (int i = 0; i < count; i++) {
+    Class class = month.classes[i % month.class_count];
+    long day = i / month.class_count * 7 + class.day - 1;
+    diary[i] = booking(class.room, day * DAY + class.hour * HOUR, 2 * HOUR, class.temperature);
+  }
+
+  plant = month.plant;
+  EXPECT(daemon_start(&controller, &plant, NULL) && daemon_set_bookings(&controller, diary, count));
+
+  Outcome outcome = {0};
+  long fired_learning = 0;
+  for (long now = 0; now < WEEKS * 7 * DAY; now += MINUTE) {
+    if (month.restarts_at && now % DAY == month.restarts_at) {
+      preheater_Rates saved[ROOM_COUNT];
+      daemon_stop(&controller, saved);
+      EXPECT(daemon_start(&controller, &plant, saved) && daemon_set_bookings(&controller, diary, count));
+    }
+
+    if (now == 14 * DAY) fired_learning = plant.seconds_fired;
+    for (int i = 2 * month.class_count; i < count; i++) {
+      if (diary[i].start != micros(now)) continue;
+      double air = plant.rooms[diary[i].room].air;
+      outcome.arrivals++;
+      outcome.worst_shortfall = fmax(outcome.worst_shortfall, diary[i].temperature - air);
+    }
+
+    run_until(now + MINUTE);
+  }
+
+  outcome.hours_fired = (double)(plant.seconds_fired - fired_learning) / HOUR;
+  end();
+  return outcome;
+}
+
+static void stone_hall_is_warm_on_arrival(long restarts_at) {
+  Month month = stone_month(5);
+  month.restarts_at = restarts_at;
+  Outcome outcome = run_month(month);
+  EXPECT(outcome.arrivals == 10 && outcome.worst_shortfall <= 1);
+}
+
+// The longest preheat for every booking would take 57 hours.
+static void stone_hall_is_warm_without_the_longest_preheat(void) {
+  Outcome outcome = run_month(stone_month(10));
+  EXPECT(outcome.arrivals == 10 && outcome.worst_shortfall <= 1);
+  EXPECT(outcome.hours_fired <= 52);
+}
+
 int main(void) {
   for (int outside = 0; outside <= 12; outside += 4) {
     room_is_warm_on_time_and_not_long_before(outside, 4.5);
@@ -218,5 +299,8 @@ int main(void) {
   bad_booking_is_refused();
   boiler_survives_a_chaotic_winter();
   ten_years_of_bookings_at_once();
+  stone_hall_is_warm_on_arrival(0);
+  stone_hall_is_warm_on_arrival(23 * HOUR);
+  stone_hall_is_warm_without_the_longest_preheat();
   puts("The C tests passed.");
 }
