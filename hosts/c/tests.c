@@ -220,6 +220,7 @@ typedef struct {
 typedef struct {
   int arrivals;
   double worst_shortfall, hours_fired;
+  double worst_needless_shortfall;  // This leaves out what the longest preheat couldn't have made up.
 } Outcome;
 
 static Month stone_month(double mean_outside) {
@@ -229,6 +230,14 @@ static Month stone_month(double mean_outside) {
                   {4, SIDE_ROOM, 14, 20}, {5, MAIN_HALL, 19, 19}},
       .class_count = 5,
   };
+}
+
+// Returns how warm a room would be if its heat were full on from now until `until`.
+static double warmest_possible(int room, long until) {
+  Plant trial = plant;
+  trial.boiler_relay = trial.rooms[room].valve_relay = true;
+  while (trial.seconds < until) plant_pass_second(&trial);
+  return trial.rooms[room].air;
 }
 
 static Outcome run_month(Month month) {
@@ -245,6 +254,7 @@ static Outcome run_month(Month month) {
 
   Outcome outcome = {0};
   long fired_learning = 0;
+  double possible[WEEKS * MOST_CLASSES] = {0};
   for (long now = 0; now < WEEKS * 7 * DAY; now += MINUTE) {
     if (month.restarts_at && now % DAY == month.restarts_at) {
       preheater_Rates saved[ROOM_COUNT];
@@ -254,10 +264,14 @@ static Outcome run_month(Month month) {
 
     if (now == 14 * DAY) fired_learning = plant.seconds_fired;
     for (int i = 2 * month.class_count; i < count; i++) {
+      if (diary[i].start == micros(now + 8 * HOUR)) possible[i] = warmest_possible(diary[i].room, now + 8 * HOUR);
       if (diary[i].start != micros(now)) continue;
+
       double air = plant.rooms[diary[i].room].air;
       outcome.arrivals++;
       outcome.worst_shortfall = fmax(outcome.worst_shortfall, diary[i].temperature - air);
+      outcome.worst_needless_shortfall =
+          fmax(outcome.worst_needless_shortfall, fmin(diary[i].temperature, possible[i]) - air);
     }
 
     run_until(now + MINUTE);
@@ -282,6 +296,45 @@ static void stone_hall_is_warm_without_the_longest_preheat(void) {
   EXPECT(outcome.hours_fired <= 52);
 }
 
+static double random_between(double low, double high) { return low + (high - low) * (double)random_below(1001) / 1000; }
+
+// Draws anything from a timber hall to one that's heavier than the stone one, with its weather and
+// its diary. Half of them restart each day, at any time.
+static Month random_month(void) {
+  Month month = {.plant = plant_new(random_between(0, 12))};
+  for (int i = 0; i < ROOM_COUNT; i++) {
+    PlantRoom *room = &month.plant.rooms[i];
+    room->power = random_between(3, 9);
+    room->leak = random_between(0.04, 0.18);
+    room->air_to_walls = random_between(0.05, 0.6);
+    room->walls_to_air = random_between(0.03, 0.2);
+    room->radiator_lag = (int)random_between(5 * MINUTE, 25 * MINUTE);
+  }
+
+  month.class_count = 6 + (int)random_below(MOST_CLASSES - 5);
+  for (int i = 0; i < month.class_count; i++) {
+    Class *class = &month.classes[i];
+    class->room = i % ROOM_COUNT;
+    class->day = 1 + (int)random_below(7);
+    class->hour = 8 + (int)random_below(13);
+    class->temperature = (double)(14 + random_below(8));
+  }
+
+  if (random_below(2)) month.restarts_at = random_below(24 * 60) * MINUTE;
+  return month;
+}
+
+static void any_hall_is_as_warm_as_the_boiler_can_make_it(int hall_count) {
+  int cold_halls = 0;
+  for (int i = 0; i < hall_count; i++) {
+    Outcome outcome = run_month(random_month());
+    if (outcome.worst_needless_shortfall <= 1) continue;
+    printf("Hall %d was needlessly %.2f degrees short.\n", i, outcome.worst_needless_shortfall);
+    cold_halls++;
+  }
+  EXPECT(cold_halls == 0);
+}
+
 int main(void) {
   for (int outside = 0; outside <= 12; outside += 4) {
     room_is_warm_on_time_and_not_long_before(outside, 4.5);
@@ -299,6 +352,7 @@ int main(void) {
   bad_booking_is_refused();
   boiler_survives_a_chaotic_winter();
   ten_years_of_bookings_at_once();
+  any_hall_is_as_warm_as_the_boiler_can_make_it(100);
   stone_hall_is_warm_on_arrival(0);
   stone_hall_is_warm_on_arrival(23 * HOUR);
   stone_hall_is_warm_without_the_longest_preheat();
