@@ -123,6 +123,8 @@ fn preheat_start(
   is_under_way: Bool,
 ) -> Moment {
   time_left = booking.start - outlook.now
+  if time_left > settings.longest_preheat { return booking.start - settings.longest_preheat }
+
   needed =
     outlook.rates.heating_time(outlook.temperature, outlook.outside, booking.temperature, time_left)
   heating = needed else settings.longest_preheat

@@ -82,7 +82,13 @@ test "settings that would switch off a protection are refused" {
 }
 
 test "rates that no room could have are refused" {
-  rates = each(Rates { warming: 0.0 }, Rates { cooling: 0.0 }, Rates { cooling: F64.nan() })
+  rates = each(
+    Rates { warming: 0.0 },
+    Rates { cooling: 0.0 },
+    Rates { cooling: F64.nan() },
+    Rates { soak: -1.0 },
+    Rates { soak: F64.nan() },
+  )
   expect Hall.new(Settings {}, [Rates.unlearned(), rates]) fails :bad_rates(1)
 }
 

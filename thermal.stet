@@ -1,5 +1,7 @@
 // A model of one room. Its radiators add heat at a steady rate, and it loses heat in proportion to
-// how much warmer it is than outside. Temperatures are in degrees Celsius.
+// how much warmer it is than outside. As the heating takes the air ahead of the walls, they soak up
+// more and more of that heat, and go on doing so for a while after it stops. Temperatures are in
+// degrees Celsius.
 
 pub data Rates {
   // Degrees an hour that the radiators add, before any loss. From 0.2 to 50.
@@ -11,6 +13,11 @@ pub data Rates {
   // How many measurements each rate rests on, counting up to 20. The fewer, the faster it changes.
   warming_samples: u8 = 0,
   cooling_samples: u8 = 0,
+
+  // Degrees an hour that the walls take from the air after hours of heat, from 0 to 50, and how
+  // many measurements that rests on. Leave both at 0 in rates that were saved without them.
+  soak: F64 = 0.0,
+  soak_samples: u8 = 0,
 }
 
 pub const remembered_samples: u8 = 20
@@ -21,33 +28,73 @@ export fn Rates.unlearned() -> Rates { Rates {} }
 // These ranges reach well past any real room, from a stone church to a tent.
 pub fn is_possible_warming(rate: F64) -> Bool { 0.2 <= rate <= 50.0 }
 pub fn is_possible_cooling(rate: F64) -> Bool { 0.002 <= rate <= 2.0 }
+pub fn is_possible_soak(rate: F64) -> Bool { 0.0 <= rate <= 50.0 }
 
 pub fn Rates.is_valid(self) -> Bool {
-  is_possible_warming(@warming) and is_possible_cooling(@cooling)
+  is_possible_warming(@warming) and is_possible_cooling(@cooling) and is_possible_soak(@soak)
 }
 
 pub fn hours(time: Duration) -> F64 { time.float_seconds() / 3600.0 }
 
+// A room's *soaking* is the share of their soak that the walls are taking now. It's 0 in a room at
+// rest, and heads for 1 while the heating is on, closing the gap at this rate an hour.
+const soaking_rate = 0.5
+
+pub fn soaking_after(soaking: F64, is_heated: Bool, time: Duration) -> F64 {
+  settled = settled_soaking(is_heated)
+  settled + (soaking - settled) * (-soaking_rate * hours(time)).exp()
+}
+
+fn settled_soaking(is_heated: Bool) -> F64 {
+  if is_heated { 1.0 } else { 0.0 }
+}
+
 // Predicts the temperature after `time`, with the heating on or off throughout.
-pub fn Rates.predict(self, from: F64, outside: F64, is_heated: Bool, time: Duration) -> F64 {
-  settles_at = if is_heated { outside + @warming / @cooling } else { outside }
-  settles_at + (from - settles_at) * (-@cooling * hours(time)).exp()
+pub fn Rates.predict(
+  self,
+  from: F64,
+  outside: F64,
+  is_heated: Bool,
+  time: Duration,
+  soaking: F64 = 0.0,
+) -> F64 {
+  settles_at = if is_heated { outside + (@warming - @soak) / @cooling } else { outside }
+  passing_soak = @soak * (soaking - settled_soaking(is_heated))
+  settles_at
+    + (from - settles_at) * (-@cooling * hours(time)).exp()
+    - passing_soak * fading_total(soaking_rate, @cooling, time)
+}
+
+// Adds up a flow that starts at a degree an hour and fades at one rate, while what it has already
+// brought fades at the other. It doesn't matter which rate is which.
+fn fading_total(one: F64, other: F64, time: Duration) -> F64 {
+  gap = (one - other).abs()
+  total = if gap < 1e-9 { hours(time) } else { (1.0 - (-gap * hours(time)).exp()) / gap }
+  total * (-min(one, other) * hours(time)).exp()
 }
 
 // Returns for how long the heating has to be on, at the end of `time_left`, to finish at `target`.
-// That's more than `time_left` if it's already too late, and none if no amount would do.
+// That's none if heating for all of `time_left` wouldn't do.
 pub fn Rates.heating_time(
   self,
   from: F64,
   outside: F64,
   target: F64,
   time_left: Duration,
+  soaking: F64 = 0.0,
 ) -> Duration? {
-  shortfall = target - @predict(from, outside, false, time_left)
+  shortfall = target - @predict(from, outside, false, time_left, soaking)
   if shortfall <= 0.0 { return 0s }
+  if @gain(time_left) < shortfall { return none }
 
-  // Heating for t hours leaves a room (1 - e^(-cooling t)) × warming / cooling warmer than it'd be.
-  share = shortfall * @cooling / @warming
-  if share >= 1.0 { return none }
-  Duration.from_float_seconds(-(1.0 - share).ln() / @cooling * 3600.0)
+  var too_short = 0s, enough = time_left
+  while enough - too_short > 100ms {
+    middle = too_short + (enough - too_short) / 2
+    if @gain(middle) < shortfall { too_short = middle } else { enough = middle }
+  }
+
+  enough
 }
+
+// Returns how much warmer than it'd otherwise be a room is left by heating it for `time`.
+fn Rates.gain(self, time: Duration) -> F64 { @predict(0.0, 0.0, true, time) }

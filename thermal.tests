@@ -27,3 +27,28 @@ test "a room may need no heat, or more than its radiators have" {
   expect hall.heating_time(21.0, 10.0, 15.0, 1h) == 0s
   expect hall.heating_time(-12.0, -12.0, 19.0, 100h) is none
 }
+
+const stone = Rates { warming: 4.0, cooling: 0.02, soak: 3.0 }
+
+test "predictions add up the heat that the walls soak up too, at any cooling rate" {
+  rates = Rates { ..stone, cooling: each(0.02, soaking_rate, 2.0) }
+  (is_heated, first_soaking) = (each(true, false), each(0.0, 0.7))
+  var temperature = 12.0, soaking = first_soaking
+  for _ in 0..3 * 3600 {
+    gain = if is_heated { 4.0 } else { 0.0 }
+    temperature += (gain - 3.0 * soaking - rates.cooling * (temperature - 2.0)) / 3600.0
+    soaking = soaking_after(soaking, is_heated, 1s)
+  }
+
+  expect rates.predict(12.0, 2.0, is_heated, 3h, first_soaking).is_near(temperature, 0.001)
+}
+
+test "the heating time allows for what the walls are still taking, and for what they'll take" {
+  (soaking, target) = (each(0.0, 0.9), each(14.0, 19.0))
+  heating = stone.heating_time(15.0, 5.0, target, 12h, soaking) else panic("it can be reached")
+  coldest = stone.predict(15.0, 5.0, false, 12h - heating, soaking)
+  soaking_then = soaking_after(soaking, false, 12h - heating)
+  expect stone.predict(coldest, 5.0, true, heating, soaking_then).is_near(target, 0.001)
+}
+
+test "it may be too late" { expect stone.heating_time(12.0, 5.0, 21.0, 2h) is none }
