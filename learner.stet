@@ -1,10 +1,19 @@
 // Fits a room's rates to its readings. Cooling is measured while the heating is off. Warming is
-// measured while it's on, as the rise plus what must have been lost meanwhile.
+// measured while it's on, as the rise plus what must have been lost meanwhile. The soak is
+// measured in their place while the walls are taking much of it: late in a run, and just after one.
 
-import ./thermal { Rates, hours, is_possible_cooling, is_possible_warming, remembered_samples }
+import ./thermal {
+  Rates, hours, is_possible_cooling, is_possible_soak, is_possible_warming, remembered_samples,
+}
 
 // `is_heated` is about the time from this sample until the next.
-pub data Sample { uptime: Duration, temperature: F64, outside: F64, is_heated: Bool }
+pub data Sample {
+  uptime: Duration,
+  temperature: F64,
+  outside: F64,
+  is_heated: Bool,
+  soaking: F64 = 0.0,
+}
 
 // A run of samples with nothing amiss between them, and the heating either on or off throughout.
 type Stretch {
@@ -17,8 +26,9 @@ type Stretch {
   first: Sample,
   last: Sample,
 
-  // The room's lead over the outside, added up over that time.
+  // The room's lead over the outside, and the walls' soaking, added up over that time.
   degree_hours: F64 = 0.0,
+  soaking_hours: F64 = 0.0,
 }
 
 // New rates that haven't been adopted yet.
@@ -43,6 +53,11 @@ const least_cooling_lead = 3.0
 
 // A run's last measurement may be shorter, or a quick room, whose runs are short, would have none.
 const final_warming_window = 10m
+
+// With this much soaking, it's the soak that's measured. A run gets there in about two hours, by
+// when even slow radiators are hot. A quick room has no such runs, and is measured as it cools.
+const heated_soaking = 0.6
+const unheated_soaking = 0.25
 
 pub fn Learner.new(rates: Rates) -> Learner { Learner { rates } }
 
@@ -84,7 +99,7 @@ fn Stretch.begin(sample: Sample) -> Stretch {
 }
 
 fn Stretch.measure_from(edit self, sample: Sample) {
-  (@first, @last, @degree_hours) = (sample, sample, 0.0)
+  (@first, @last, @degree_hours, @soaking_hours) = (sample, sample, 0.0, 0.0)
 }
 
 fn Stretch.extend(edit self, sample: Sample) {
@@ -92,7 +107,9 @@ fn Stretch.extend(edit self, sample: Sample) {
   if @last.uptime < @settles_at or (not @is_heated and lead < least_cooling_lead) {
     @measure_from(sample)
   } else {
-    @degree_hours += lead * hours(sample.uptime - @last.uptime)
+    time = hours(sample.uptime - @last.uptime)
+    @degree_hours += lead * time
+    @soaking_hours += (@last.soaking + sample.soaking) / 2.0 * time
     @last = sample
   }
 }
@@ -109,17 +126,40 @@ fn Stretch.is_long_enough(self, is_ending: Bool) -> Bool {
 // A rate that no room could have is ignored. It comes from sunshine, say, or an empty oil tank.
 fn Stretch.fit(self, rates: Rates) -> Rates {
   rise = @last.temperature - @first.temperature
+  time = hours(@last.uptime - @first.uptime)
+  soaked = rates.soak * @soaking_hours
+
+  // This is what the radiators added, less what the walls took.
+  kept = rise + rates.cooling * @degree_hours
+  if @is_heated and not is_possible_warming(kept / time) { return rates }
+
+  if @soaking_hours / time >= if @is_heated { heated_soaking } else { unheated_soaking } {
+    added = if @is_heated { rates.warming * time } else { 0.0 }
+    return with_soak(rates, (added - kept) / @soaking_hours)
+  }
+
   if @is_heated {
-    measured = (rise + rates.cooling * @degree_hours) / hours(@last.uptime - @first.uptime)
+    measured = (kept + soaked) / time
     (warming, warming_samples) = blend(rates.warming, rates.warming_samples, measured)
     if is_possible_warming(measured) { return Rates { ..rates, warming, warming_samples } }
   } else {
-    measured = -rise / @degree_hours
+    measured = (-rise - soaked) / @degree_hours
     (cooling, cooling_samples) = blend(rates.cooling, rates.cooling_samples, measured)
     if is_possible_cooling(measured) { return Rates { ..rates, cooling, cooling_samples } }
   }
 
   rates
+}
+
+// Walls take no more than the radiators give, so far more than that is an unnoticed door or the
+// like. Light walls measure below 0 as often as above, and both have to count toward the average.
+fn with_soak(rates: Rates, measured: F64) -> Rates {
+  // There's no first guess, so the first measurement stands in for one.
+  before = if rates.soak_samples == 0 { measured } else { rates.soak }
+  (average, soak_samples) = blend(before, rates.soak_samples, measured)
+  soak = max(average, 0.0)
+  is_possible = measured.abs() <= 2.0 * rates.warming and is_possible_soak(soak)
+  if is_possible { Rates { ..rates, soak, soak_samples } } else { rates }
 }
 
 // Returns the new average and count. The first guess counts as a measurement, and old ones fade,

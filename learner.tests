@@ -1,3 +1,5 @@
+import ./thermal { soaking_after }
+
 // Shows the learner a room that follows `truth` exactly, and returns its last temperature.
 fn Learner.watch(
   edit self,
@@ -83,18 +85,68 @@ test "nor does a room that's hardly warmer than outside, or one that's seldom re
   expect learner.rates == Rates {}
 }
 
-data Change { minutes: u8, hundredths: i16, switches: Bool }
+// Like `watch`, but it also tells the learner of the walls' soaking, and returns the last sample.
+fn Learner.watch_walls(
+  edit self,
+  truth: Rates,
+  from: Sample,
+  is_heated: Bool,
+  length: Duration,
+) -> Sample {
+  var sample = Sample { ..from, is_heated }
+  for _ in 0..length / 5m {
+    @observe(sample)
+    sample.temperature = truth.predict(sample.temperature, 0.0, is_heated, 5m, sample.soaking)
+    sample.soaking = soaking_after(sample.soaking, is_heated, 5m)
+    sample.uptime += 5m
+  }
+
+  sample
+}
+
+const at_rest = Sample { uptime: 0s, temperature: 10.0, outside: 0.0, is_heated: false }
+const stone = Rates { warming: 4.0, cooling: 0.01, soak: 3.0 }
+
+test "the soak is found along with the other rates, from long runs or only short ones" {
+  truth = Rates { ..stone, soak: each(0.0, 3.0) }
+  run = each(90m, 6h)
+  var learner = Learner.new(Rates.unlearned()), sample = at_rest
+  for _ in 0..120 {
+    sample = learner.watch_walls(truth, sample, true, run)
+    sample = learner.watch_walls(truth, sample, false, 12h - run)
+  }
+
+  expect learner.rates.soak.is_near(truth.soak, 0.05)
+  expect learner.rates.warming.is_near(4.0, 0.05) and learner.rates.cooling.is_near(0.01, 0.0005)
+}
+
+test "an empty oil tank isn't taken for the walls, however long the heat is on" {
+  var learner = Learner.new(stone)
+  _ = learner.watch_walls(Rates { warming: 0.0, cooling: 0.01 }, at_rest, true, 8h)
+  expect learner.rates == stone
+}
+
+test "nor is a fall that's far beyond anything that the radiators put in" {
+  var learner = Learner.new(stone)
+  just_heated = Sample { ..at_rest, temperature: 30.0, soaking: 1.0 }
+  _ = learner.watch_walls(Rates { ..stone, soak: 12.0 }, just_heated, false, 2h)
+  expect learner.rates == stone
+}
+
+data Change { minutes: u8, hundredths: i16, switches: Bool, soaks: Bool }
 
 test "whatever the readings, the rates stay ones that a new hall would accept" (
   changes: List<Change>,
 ) {
-  var learner = Learner.new(Rates {}), uptime = 0s, is_heated = false
+  var learner = Learner.new(Rates {}), uptime = 0s, is_heated = false, soaking = 0.0
   for change in changes {
     is_heated = is_heated != change.switches
     for count in 0..12 {
-      uptime += 1m * Int(change.minutes % 17)
+      gap = 1m * Int(change.minutes % 17)
+      uptime += gap
+      soaking = if change.soaks { soaking_after(soaking, is_heated, gap) } else { 0.0 }
       temperature = 15.0 + F64(change.hundredths) / 100.0 * F64(count) / 12.0
-      learner.observe(Sample { uptime, temperature, outside: 0.0, is_heated })
+      learner.observe(Sample { uptime, temperature, outside: 0.0, is_heated, soaking })
       expect learner.rates.is_valid()
     }
   }

@@ -4,7 +4,7 @@ import ./draught { DraughtWatch }
 import ./learner { Learner, Sample }
 import ./planner { Booking, Outlook, Plan, Purpose, make_plan }
 import ./settings { Settings }
-import ./thermal { Rates }
+import ./thermal { Rates, soaking_after }
 
 // What the daemon sees in one room.
 pub data Reading {
@@ -59,6 +59,13 @@ pub type Room {
   // The latest temperature, which is an estimate if the sensor has failed.
   temperature: F64 = 0.0,
   last_step: LastStep? = none,
+
+  // The walls' soaking is between these, since nobody knows what the heating did before the first
+  // step. They follow the heating alone, so they hold no reading. We measure by the least, as a
+  // restart usually finds a room at rest, and predict by the most, which errs toward more heat.
+  least_soaking: F64 = 0.0,
+  most_soaking: F64 = 1.0,
+
   told_open_at: Duration? = none,
   door_opened_at: Duration? = none,
   draughts: DraughtWatch = DraughtWatch.new(),
@@ -151,6 +158,7 @@ pub fn Room.decide(
   measured = believable(reading.temperature)
   outside = around.outside else assumed_outside
   @temperature = measured else @estimate(around.uptime, outside)
+  @follow_soaking(around.uptime)
 
   floor = settings.frost_limit + if measured is none { estimate_margin } else { 0.0 }
   rates = @learner.rates
@@ -229,7 +237,8 @@ fn Room.learn(edit self, reading: Reading, around: Surroundings, is_heated: Bool
   if is_undisturbed
       and believable(reading.temperature) is some(temperature)
       and around.outside is some(outside) {
-    @learner.observe(Sample { uptime: around.uptime, temperature, outside, is_heated })
+    soaking = @least_soaking
+    @learner.observe(Sample { uptime: around.uptime, temperature, outside, is_heated, soaking })
   } else {
     @learner.interrupt()
   }
@@ -238,7 +247,13 @@ fn Room.learn(edit self, reading: Reading, around: Surroundings, is_heated: Bool
 // Carries the last temperature forward. A room with no past is taken to be as cold as outside.
 fn Room.estimate(self, uptime: Duration, outside: F64) -> F64 {
   last = @last_step else return outside
-  @learner.rates.predict(@temperature, outside, last.is_heated, uptime - last.uptime)
+  @learner.rates.predict(@temperature, outside, last.is_heated, uptime - last.uptime, @most_soaking)
+}
+
+fn Room.follow_soaking(edit self, uptime: Duration) {
+  last = @last_step else return
+  @least_soaking = soaking_after(@least_soaking, last.is_heated, uptime - last.uptime)
+  @most_soaking = soaking_after(@most_soaking, last.is_heated, uptime - last.uptime)
 }
 
 fn needs_heat(temperature: F64, goal: F64, was_heating: Bool) -> Bool {

@@ -93,7 +93,7 @@ int main(void) {
   preheater_Rates rates[ROOM_COUNT];
   daemon_stop(&daemon, rates);
   for (int room = 0; room < ROOM_COUNT; room++) {
-    printf("The %s gains %.1f C an hour, and loses %.0f%% of its lead over the outside.\n", room_names[room],
-           rates[room].warming, rates[room].cooling * 100);
+    printf("The %s gains %.1f C an hour, less up to %.1f for its walls, and loses %.0f%% of its lead over the outside.\n",
+           room_names[room], rates[room].warming, rates[room].soak, rates[room].cooling * 100);
   }
 }

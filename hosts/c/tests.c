@@ -89,7 +89,7 @@ static void open_door_pauses_heat_and_teaches_nothing(bool has_switch) {
   EXPECT(!plant.boiler_relay);
 
   run_until(start + 8 * HOUR);
-  EXPECT(rates().warming == before.warming && rates().cooling == before.cooling);
+  EXPECT(rates().warming == before.warming && rates().cooling == before.cooling && rates().soak == before.soak);
   end();
 }
 
