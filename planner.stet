@@ -35,7 +35,14 @@ pub data Plan {
 }
 
 // What's known about the room now. `floor` is its goal when it has no booking to think of.
-pub data Outlook { now: Moment, temperature: F64, outside: F64, rates: Rates, floor: F64 }
+pub data Outlook {
+  now: Moment,
+  temperature: F64,
+  outside: F64,
+  rates: Rates,
+  floor: F64,
+  soaking: F64 = 0.0,
+}
 
 // Once a room is being heated, that only stops if it could stay off for at least this long. A
 // shorter pause saves next to no oil, and costs the boiler a start.
@@ -44,6 +51,11 @@ const shortest_coast = 30m
 // Until warming has been measured this often, a preheat never pauses. A room that's much quicker
 // than the first guess would otherwise only be heated in bursts that are too short to measure.
 const trial_samples = 3
+
+// Where the walls take most of the heat, the last degree takes hours, so a few spare minutes are
+// no margin. We plan for up to this many more degrees instead, though the room is only heated to
+// its goal. What that puts into the walls early is mostly still there for the next booking.
+const heavy_wall_margin = 3.0
 
 pub spec fn Booking.is_in_progress(self, room: Int, now: Moment) -> Bool {
   @room == room and @start <= now < @end
@@ -125,8 +137,11 @@ fn preheat_start(
   time_left = booking.start - outlook.now
   if time_left > settings.longest_preheat { return booking.start - settings.longest_preheat }
 
+  // Squaring the walls' share leaves a light room, which doesn't need it, with next to no margin.
+  rates = outlook.rates
+  target = booking.temperature + heavy_wall_margin * (rates.soak / rates.warming).powi(2)
   needed =
-    outlook.rates.heating_time(outlook.temperature, outlook.outside, booking.temperature, time_left)
+    rates.heating_time(outlook.temperature, outlook.outside, target, time_left, outlook.soaking)
   heating = needed else settings.longest_preheat
 
   // The valve has to open, and another room's run may just have ended. The extra tenth is for the

@@ -101,3 +101,22 @@ test "a preheat that's far ahead carries on while the warming rate is still a gu
   expect make_plan([yoga], 0, outlook, Settings {}, started).goal == 19.0
   expect make_plan([yoga], 0, outlook, Settings {}, Plan {}).goal == 5.0
 }
+
+const stone = Rates { warming: 4.0, cooling: 0.01, warming_samples: 20, soak: 3.0 }
+
+fn plan_in_stone(time: Duration, temperature: F64, soaking: F64, previous: Plan = Plan {}) -> Plan {
+  outlook = Outlook { now: at(time), temperature, outside: 5.0, rates: stone, floor: 5.0, soaking }
+  make_plan([yoga], 0, outlook, Settings {}, previous)
+}
+
+test "heavy walls bring the start forward, but don't raise the goal" {
+  expect plan_in_stone(6h, 14.0, 0.0).purpose == :frost_protection
+  expect plan_in_stone(7h, 14.0, 0.0)
+    == Plan { purpose: :preheating, goal: 19.0, changes_at: at(10h) }
+}
+
+test "a preheat doesn't pause for air that has only run ahead of the walls" {
+  started = plan_in_stone(7h, 14.0, 0.0)
+  expect plan_in_stone(8h, 18.5, 0.8, previous: started).purpose == :preheating
+  expect plan_in_stone(8h, 18.5, 0.0, previous: started).purpose == :frost_protection
+}

@@ -162,7 +162,15 @@ pub fn Room.decide(
 
   floor = settings.frost_limit + if measured is none { estimate_margin } else { 0.0 }
   rates = @learner.rates
-  outlook = Outlook { now: around.now, temperature: @temperature, outside, rates, floor }
+  outlook = Outlook {
+    now: around.now,
+    temperature: @temperature,
+    outside,
+    rates,
+    floor,
+    soaking: @most_soaking,
+  }
+
   @plan = make_plan(around.bookings, index, outlook, settings, @plan)
 
   opening = @watch_doors(reading, around, settings)
