@@ -267,11 +267,14 @@ static Outcome run_month(Month month) {
       if (diary[i].start == micros(now + 8 * HOUR)) possible[i] = warmest_possible(diary[i].room, now + 8 * HOUR);
       if (diary[i].start != micros(now)) continue;
 
-      double air = plant.rooms[diary[i].room].air;
+      const PlantRoom *room = &plant.rooms[diary[i].room];
       outcome.arrivals++;
-      outcome.worst_shortfall = fmax(outcome.worst_shortfall, diary[i].temperature - air);
-      outcome.worst_needless_shortfall =
-          fmax(outcome.worst_needless_shortfall, fmin(diary[i].temperature, possible[i]) - air);
+      outcome.worst_shortfall = fmax(outcome.worst_shortfall, diary[i].temperature - room->air);
+
+      // A restart rests the boiler, and there's no time to make up for that just before a booking.
+      double due = fmin(diary[i].temperature, possible[i]);
+      if (month.restarts_at && (now - month.restarts_at) % DAY < HOUR) due -= room->power * 10 * MINUTE / HOUR;
+      outcome.worst_needless_shortfall = fmax(outcome.worst_needless_shortfall, due - room->air);
     }
 
     run_until(now + MINUTE);
