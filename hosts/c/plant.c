@@ -41,7 +41,13 @@ double plant_outside(const Plant *plant) {
 
 // A dead DS18B20 reads -127.
 double plant_thermometer(const PlantRoom *room) {
-  return room->is_sensor_dead ? -127 : round(room->air * 10) / 10;
+  return room->is_sensor_dead ? -127 : round((room->air + room->sensor_error) * 10) / 10;
+}
+
+// Returns a number from -1 to 1. They're the same on every machine.
+static double draw_error(Plant *plant) {
+  plant->seed = plant->seed * 6364136223846793005u + 1442695040888963407u;
+  return (double)(plant->seed >> 33) / (1 << 30) - 1;
 }
 
 bool plant_is_valve_open(const PlantRoom *room) { return room->valve_position == VALVE_TRAVEL; }
@@ -68,6 +74,7 @@ void plant_pass_second(Plant *plant) {
   bool has_open_valve = false;
   for (int i = 0; i < ROOM_COUNT; i++) {
     room_pass_second(&plant->rooms[i], outside, plant->boiler_relay && !plant->is_out_of_oil);
+    plant->rooms[i].sensor_error = plant->rooms[i].waver * draw_error(plant);
     has_open_valve |= plant_is_valve_open(&plant->rooms[i]);
   }
 

@@ -3,6 +3,7 @@
 #ifndef PLANT_H
 #define PLANT_H
 #include <stdbool.h>
+#include <stdint.h>
 
 enum { MAIN_HALL, SIDE_ROOM, ROOM_COUNT };
 enum { MINUTE = 60, HOUR = 60 * MINUTE, DAY = 24 * HOUR };
@@ -24,6 +25,9 @@ typedef struct {
   bool is_valve_seized;
   bool is_sensor_dead;
   double coldest;
+
+  // The thermometer is off by up to `waver` degrees either way, which is drawn afresh each second.
+  double waver, sensor_error;
 } PlantRoom;
 
 typedef struct {
@@ -32,6 +36,7 @@ typedef struct {
   PlantRoom rooms[ROOM_COUNT];
   bool boiler_relay;
   bool is_out_of_oil;
+  uint64_t seed;
 
   // What an engineer standing by the boiler would note down.
   long seconds_fired, seconds_fired_shut, seconds_off, shortest_rest;

@@ -215,12 +215,14 @@ typedef struct {
   Class classes[MOST_CLASSES];
   int class_count;
   long restarts_at;  // The time of day at which the daemon saves its rates and restarts, unless it's 0.
+  long fire_exit_at;  // When the main hall's is opened for half an hour, unless it's 0.
 } Month;
 
 typedef struct {
   int arrivals;
   double worst_shortfall, hours_fired;
   double worst_needless_shortfall;  // This leaves out what the longest preheat couldn't have made up.
+  long first_draught_at[ROOM_COUNT];  // This is 0 for a room that had none.
 } Outcome;
 
 static Month stone_month(double mean_outside) {
@@ -277,7 +279,12 @@ static Outcome run_month(Month month) {
       outcome.worst_needless_shortfall = fmax(outcome.worst_needless_shortfall, due - room->air);
     }
 
+    hall->is_fire_exit_open = month.fire_exit_at && now >= month.fire_exit_at && now < month.fire_exit_at + 30 * MINUTE;
     run_until(now + MINUTE);
+    for (int i = 0; i < ROOM_COUNT; i++) {
+      bool is_draught = controller.told[i].condition == preheater_Condition_draught;
+      if (is_draught && !outcome.first_draught_at[i]) outcome.first_draught_at[i] = plant.seconds;
+    }
   }
 
   outcome.hours_fired = (double)(plant.seconds_fired - fired_learning) / HOUR;
@@ -297,6 +304,22 @@ static void stone_hall_is_warm_without_the_longest_preheat(void) {
   Outcome outcome = run_month(stone_month(10));
   EXPECT(outcome.arrivals == 10 && outcome.worst_shortfall <= 1);
   EXPECT(outcome.hours_fired <= 52);
+}
+
+static bool had_draught(Outcome outcome) { return outcome.first_draught_at[MAIN_HALL] || outcome.first_draught_at[SIDE_ROOM]; }
+
+static void shut_stone_hall_has_no_draught(double outside, double waver, int seed) {
+  Month month = stone_month(outside);
+  month.plant.seed = seed;
+  for (int i = 0; i < ROOM_COUNT; i++) month.plant.rooms[i].waver = waver;
+  EXPECT(!had_draught(run_month(month)));
+}
+
+static void fire_exit_is_noticed_in_the_stone_hall(void) {
+  Month month = stone_month(5);
+  month.fire_exit_at = 21 * DAY + 11 * HOUR;
+  long noticed_at = run_month(month).first_draught_at[MAIN_HALL];
+  EXPECT(noticed_at > month.fire_exit_at && noticed_at <= month.fire_exit_at + 15 * MINUTE);
 }
 
 static double random_between(double low, double high) { return low + (high - low) * (double)random_below(1001) / 1000; }
@@ -355,9 +378,12 @@ int main(void) {
   bad_booking_is_refused();
   boiler_survives_a_chaotic_winter();
   ten_years_of_bookings_at_once();
-  any_hall_is_as_warm_as_the_boiler_can_make_it(100);
   stone_hall_is_warm_on_arrival(0);
   stone_hall_is_warm_on_arrival(23 * HOUR);
   stone_hall_is_warm_without_the_longest_preheat();
+  for (int outside = 0; outside <= 10; outside += 5) shut_stone_hall_has_no_draught(outside, 0, 0);
+  for (int seed = 0; seed < 10; seed++) shut_stone_hall_has_no_draught(5, 0.2, seed);
+  fire_exit_is_noticed_in_the_stone_hall();
+  any_hall_is_as_warm_as_the_boiler_can_make_it(100);
   puts("The C tests passed.");
 }
