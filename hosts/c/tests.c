@@ -325,9 +325,10 @@ static void fire_exit_is_noticed_in_the_stone_hall(void) {
 static double random_between(double low, double high) { return low + (high - low) * (double)random_below(1001) / 1000; }
 
 // Draws anything from a timber hall to one that's heavier than the stone one, with its weather and
-// its diary. Half of them restart each day, at any time.
-static Month random_month(void) {
+// its diary. Half of them have cheap thermometers, and half restart each day, at any time.
+static Month random_month(int number) {
   Month month = {.plant = plant_new(random_between(0, 12))};
+  month.plant.seed = number;
   for (int i = 0; i < ROOM_COUNT; i++) {
     PlantRoom *room = &month.plant.rooms[i];
     room->power = random_between(3, 9);
@@ -335,6 +336,7 @@ static Month random_month(void) {
     room->air_to_walls = random_between(0.05, 0.6);
     room->walls_to_air = random_between(0.03, 0.2);
     room->radiator_lag = (int)random_between(5 * MINUTE, 25 * MINUTE);
+    room->waver = number % 2 ? 0.2 : 0;
   }
 
   month.class_count = 6 + (int)random_below(MOST_CLASSES - 5);
@@ -350,15 +352,21 @@ static Month random_month(void) {
   return month;
 }
 
-static void any_hall_is_as_warm_as_the_boiler_can_make_it(int hall_count) {
-  int cold_halls = 0;
+static void any_shut_hall_is_warm_on_arrival_and_has_no_draught(int hall_count) {
+  int faults = 0;
   for (int i = 0; i < hall_count; i++) {
-    Outcome outcome = run_month(random_month());
-    if (outcome.worst_needless_shortfall <= 1) continue;
-    printf("Hall %d was needlessly %.2f degrees short.\n", i, outcome.worst_needless_shortfall);
-    cold_halls++;
+    Outcome outcome = run_month(random_month(i));
+    if (outcome.worst_needless_shortfall > 1) {
+      printf("Hall %d was needlessly %.2f degrees short.\n", i, outcome.worst_needless_shortfall);
+      faults++;
+    }
+
+    if (had_draught(outcome)) {
+      printf("Hall %d was told of a draught.\n", i);
+      faults++;
+    }
   }
-  EXPECT(cold_halls == 0);
+  EXPECT(faults == 0);
 }
 
 int main(void) {
@@ -378,12 +386,12 @@ int main(void) {
   bad_booking_is_refused();
   boiler_survives_a_chaotic_winter();
   ten_years_of_bookings_at_once();
+  any_shut_hall_is_warm_on_arrival_and_has_no_draught(100);
   stone_hall_is_warm_on_arrival(0);
   stone_hall_is_warm_on_arrival(23 * HOUR);
   stone_hall_is_warm_without_the_longest_preheat();
   for (int outside = 0; outside <= 10; outside += 5) shut_stone_hall_has_no_draught(outside, 0, 0);
   for (int seed = 0; seed < 10; seed++) shut_stone_hall_has_no_draught(5, 0.2, seed);
   fire_exit_is_noticed_in_the_stone_hall();
-  any_hall_is_as_warm_as_the_boiler_can_make_it(100);
   puts("The C tests passed.");
 }
