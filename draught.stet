@@ -1,7 +1,8 @@
 // Notices an open door that has no switch, such as a fire exit. However cold the morning, a shut
-// room cools no faster than its rate says. So one that cools far faster has something open.
+// room loses no more than its rates say to the outside and to its walls. So one that cools far
+// faster has something open.
 
-import ./thermal { Rates }
+import ./thermal { Rates, hours, remembered_samples }
 
 data Mark { uptime: Duration, temperature: F64 }
 
@@ -14,9 +15,14 @@ pub type DraughtWatch {
 
 const window = 10m
 
-// A fall counts if it's this many times what the weather explains, plus this many degrees.
-const fall_factor = 2.0
-const fall_margin = 0.5
+// A shut room may fall by these multiples of what the weather and the walls explain, plus a margin.
+// Two readings from a cheap thermometer can differ by half a degree with no fall at all.
+const weather_factor = 2.0
+const walls_factor = 1.5
+const fall_margin = 0.6
+
+// Walls are taken for stone at first. This much is added to the soak, and fades as that's measured.
+const unmeasured_soak = 3.0
 
 // Before this many measurements, a leaky room would be mistaken for an open one and never learned.
 const least_cooling_samples = 4
@@ -40,23 +46,31 @@ pub fn DraughtWatch.observe(
   temperature: F64,
   outside: F64,
   rates: Rates,
+  soaking: F64 = 0.0,
 ) {
   if rates.cooling_samples < least_cooling_samples or is_within(sensor_lag, @excused_at, uptime) {
     return
   }
 
   if @mark is some(mark) {
-    // This leaves out the heating, so that a boiler that has failed isn't taken for a door.
-    expected = rates.predict(mark.temperature, outside, false, uptime - mark.uptime)
-    explained = max(mark.temperature - expected, 0.0)
-    if mark.temperature - temperature > fall_factor * explained + fall_margin {
+    time = uptime - mark.uptime
+    if mark.temperature - temperature > shut_fall(mark.temperature, outside, rates, soaking, time) {
       @seen_at = uptime
-    } else if uptime - mark.uptime < window {
+    } else if time < window {
       return
     }
   }
 
   @mark = Mark { uptime, temperature }
+}
+
+// Returns the most that a shut room's reading may fall in `time`. This leaves out the heating, so
+// that a boiler that has failed isn't taken for a door.
+fn shut_fall(from: F64, outside: F64, rates: Rates, soaking: F64, time: Duration) -> F64 {
+  to_outside = max(from - rates.predict(from, outside, false, time), 0.0)
+  doubt = max(1.0 - F64(rates.soak_samples) / F64(remembered_samples), 0.0)
+  to_walls = (rates.soak + doubt * unmeasured_soak) * soaking * hours(time)
+  weather_factor * to_outside + walls_factor * to_walls + fall_margin
 }
 
 pub fn DraughtWatch.pauses_heating(self, uptime: Duration) -> Bool {

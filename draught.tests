@@ -1,10 +1,10 @@
 const learned = Rates { warming: 4.0, cooling: 0.1, cooling_samples: 20 }
 
 // Watches a room fall from 19 degrees for ten minutes, and returns whether that's called a draught.
-fn is_draught(fall: F64, outside: F64, rates: Rates = learned) -> Bool {
+fn is_draught(fall: F64, outside: F64, rates: Rates = learned, soaking: F64 = 0.0) -> Bool {
   var watch = DraughtWatch.new()
   for minute in 0..=10 {
-    watch.observe(1m * minute, 19.0 - fall * F64(minute) / 10.0, outside, rates)
+    watch.observe(1m * minute, 19.0 - fall * F64(minute) / 10.0, outside, rates, soaking)
   }
 
   watch.pauses_heating(10m)
@@ -23,6 +23,23 @@ test "a leaky room may fall faster, and one that isn't known yet isn't judged" {
 
 test "a sensor's jitter isn't a draught, even when it's warmer outside" {
   expect not is_draught(0.4, outside: each(19.0, 35.0))
+}
+
+test "nor is the most that two readings from a cheap thermometer can differ" {
+  expect not is_draught(0.5001, outside: each(19.0, 35.0))
+  expect is_draught(0.7, outside: 19.0)
+}
+
+test "heavy walls excuse a faster fall, but only while they're soaking up heat" {
+  stone = Rates { ..learned, cooling: 0.01, soak: 3.0, soak_samples: 20 }
+  expect not is_draught(1.3, 5.0, stone, soaking: 1.0)
+  expect is_draught(1.5, 5.0, stone, soaking: 1.0)
+  expect is_draught(0.7, 5.0, stone, soaking: 0.0)
+}
+
+test "walls may be heavy until they've been measured" {
+  expect not is_draught(1.5, 10.0, learned, soaking: 1.0)
+  expect is_draught(1.0, 10.0, Rates { ..learned, soak_samples: 20 }, soaking: 1.0)
 }
 
 test "heating soon resumes, and learning much later" {

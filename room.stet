@@ -190,7 +190,7 @@ fn Room.watch_doors(
   if not reading.is_door_open
       and believable(reading.temperature) is some(temperature)
       and around.outside is some(outside) {
-    @draughts.observe(around.uptime, temperature, outside, @learner.rates)
+    @draughts.observe(around.uptime, temperature, outside, @learner.rates, @most_soaking)
   } else {
     @draughts.excuse(around.uptime)
   }
