@@ -2,6 +2,7 @@
 #include <math.h>
 #include <stdio.h>
 #include <stdlib.h>
+#include <string.h>
 #include "daemon.h"
 
 #define EXPECT(condition)                                                    \
@@ -212,6 +213,7 @@ enum { WEEKS = 4, MOST_CLASSES = 12 };
 // Four weeks in a hall. The first two are for learning, and the last two are judged.
 typedef struct {
   Plant plant;
+  const preheater_Rates *saved;  // What the daemon starts with, or NULL.
   Class classes[MOST_CLASSES];
   int class_count;
   long restarts_at;  // The time of day at which the daemon saves its rates and restarts, unless it's 0.
@@ -252,7 +254,7 @@ static Outcome run_month(Month month) {
   }
 
   plant = month.plant;
-  EXPECT(daemon_start(&controller, &plant, NULL) && daemon_set_bookings(&controller, diary, count));
+  EXPECT(daemon_start(&controller, &plant, month.saved) && daemon_set_bookings(&controller, diary, count));
 
   Outcome outcome = {0};
   long fired_learning = 0;
@@ -320,6 +322,47 @@ static void fire_exit_is_noticed_in_the_stone_hall(void) {
   month.fire_exit_at = 21 * DAY + 11 * HOUR;
   long noticed_at = run_month(month).first_draught_at[MAIN_HALL];
   EXPECT(noticed_at > month.fire_exit_at && noticed_at <= month.fire_exit_at + 15 * MINUTE);
+}
+
+// These were learned in the stone hall by a library that had no soak, and were saved as bytes.
+static void rates_without_a_soak_are_still_usable(void) {
+  const struct {
+    double warming, cooling;
+    uint8_t warming_samples, cooling_samples;
+  } old[ROOM_COUNT] = {{1.67, 0.023, 20, 20}, {3.03, 0.017, 20, 20}};
+
+  preheater_Rates saved[ROOM_COUNT] = {0};
+  for (int i = 0; i < ROOM_COUNT; i++) memcpy(&saved[i], &old[i], sizeof old[i]);
+
+  Month month = stone_month(5);
+  EXPECT(daemon_start(&controller, &month.plant, saved));
+  EXPECT(rates().warming == 1.67 && rates().cooling == 0.023 && rates().soak == 0);
+  EXPECT(rates().warming_samples == 20 && rates().cooling_samples == 20 && rates().soak_samples == 0);
+  daemon_stop(&controller, NULL);
+
+  month.saved = saved;
+  Outcome outcome = run_month(month);
+  EXPECT(outcome.worst_shortfall <= 1 && !had_draught(outcome));
+}
+
+// The door is opened, and left so, at an hour of the toddlers' preheat or of the cooling after it.
+static void open_door_teaches_the_stone_hall_nothing(bool has_switch, int hour) {
+  plant = plant_new_stone(5);
+  EXPECT(daemon_start(&controller, &plant, NULL));
+  for (int day = 0; day < 8; day++) {
+    preheater_Booking toddlers = booking(MAIN_HALL, day * DAY + 10 * HOUR, 2 * HOUR, 21);
+    EXPECT(daemon_set_bookings(&controller, &toddlers, 1));
+    run_until(day < 7 ? (day + 1) * DAY : day * DAY + hour * HOUR);
+  }
+
+  *(has_switch ? &hall->is_door_open : &hall->is_fire_exit_open) = true;
+
+  // An unreported door may let in a measurement that was finished before it opened.
+  if (!has_switch) run_until(plant.seconds + 20 * MINUTE);
+  preheater_Rates before = rates();
+  run_until(plant.seconds + 8 * HOUR);
+  EXPECT(rates().warming == before.warming && rates().cooling == before.cooling && rates().soak == before.soak);
+  end();
 }
 
 static double random_between(double low, double high) { return low + (high - low) * (double)random_below(1001) / 1000; }
@@ -393,5 +436,10 @@ int main(void) {
   for (int outside = 0; outside <= 10; outside += 5) shut_stone_hall_has_no_draught(outside, 0, 0);
   for (int seed = 0; seed < 10; seed++) shut_stone_hall_has_no_draught(5, 0.2, seed);
   fire_exit_is_noticed_in_the_stone_hall();
+  rates_without_a_soak_are_still_usable();
+  for (int hour = 3; hour <= 15; hour++) {
+    open_door_teaches_the_stone_hall_nothing(true, hour);
+    open_door_teaches_the_stone_hall_nothing(false, hour);
+  }
   puts("The C tests passed.");
 }
