@@ -53,8 +53,9 @@ const shortest_coast = 30m
 const trial_samples = 3
 
 // Where the walls take most of the heat, the last degree takes hours, so a few spare minutes are
-// no margin. We plan for up to this many more degrees instead, though the room is only heated to
-// its goal. What that puts into the walls early is mostly still there for the next booking.
+// no margin. If they take it all, we plan for this many more degrees, though the room is only
+// heated to its goal. What that puts into the walls early is partly still there for the next
+// booking.
 const heavy_wall_margin = 3.0
 
 pub spec fn Booking.is_in_progress(self, room: Int, now: Moment) -> Bool {

@@ -111,6 +111,20 @@ test "a broken sensor burns no oil in mild weather, unless the outside one has f
   expect unknown.rooms[0].open_valve and unknown.has_outside_fault
 }
 
+test "a broken sensor doesn't leave the heat on for good, however heavy the walls are" {
+  var hall = Hall.new(Settings {}, [Rates { warming: 4.0, cooling: 0.02, soak: each(3.9, 5.0) }])
+  _ = hall.at(0s, [reading(7.0)])
+
+  // The first day also makes up for what the walls are assumed to be taking at the start.
+  var fired_on_second_day = 0s
+  for count in 1..=2 * 288 {
+    told = hall.at(5m * count, [reading(none, true)])
+    if told.fire_boiler and count > 288 { fired_on_second_day += 5m }
+  }
+
+  expect 0s < fired_on_second_day < 8h
+}
+
 test "a valve that doesn't open in time is reported, and is still told to open" {
   var hall = started_hall()
   for time in [60m, 63m] {

@@ -255,7 +255,8 @@ fn Room.learn(edit self, reading: Reading, around: Surroundings, is_heated: Bool
 // Carries the last temperature forward. A room with no past is taken to be as cold as outside.
 fn Room.estimate(self, uptime: Duration, outside: F64) -> F64 {
   last = @last_step else return outside
-  @learner.rates.predict(@temperature, outside, last.is_heated, uptime - last.uptime, @most_soaking)
+  rates = @learner.rates.lasting()
+  rates.predict(@temperature, outside, last.is_heated, uptime - last.uptime, @most_soaking)
 }
 
 fn Room.follow_soaking(edit self, uptime: Duration) {

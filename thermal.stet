@@ -34,6 +34,18 @@ pub fn Rates.is_valid(self) -> Bool {
   is_possible_warming(@warming) and is_possible_cooling(@cooling) and is_possible_soak(@soak)
 }
 
+// Over days, the air keeps enough heat to stay this many degrees above the outside, or else this
+// share of it if that's less. Both were chosen in simulation, and lean toward keeping frost off.
+const lasting_lead = 50.0
+const lasting_share = 0.4
+
+// Returns the rates for a prediction that may run for days. The soak is measured over hours, and
+// may come to all of the heat, which would have a room never get warm however long it's heated.
+pub fn Rates.lasting(self) -> Rates {
+  kept = min(lasting_lead * @cooling, lasting_share * @warming)
+  Rates { ..self, soak: min(@soak, @warming - kept) }
+}
+
 pub fn hours(time: Duration) -> F64 { time.float_seconds() / 3600.0 }
 
 // A room's *soaking* is the share of their soak that the walls are taking now. It's 0 in a room at

@@ -365,6 +365,16 @@ static void open_door_teaches_the_stone_hall_nothing(bool has_switch, int hour) 
   end();
 }
 
+static void stone_hall_is_kept_from_frost_without_its_sensor(void) {
+  plant = plant_new_stone(-4);
+  EXPECT(daemon_start(&controller, &plant, NULL));
+  learn_for_a_week();
+  hall->is_sensor_dead = true;
+  run_until(40 * DAY);
+  EXPECT(hall->coldest > 4 && hall->air < 15);
+  end();
+}
+
 static double random_between(double low, double high) { return low + (high - low) * (double)random_below(1001) / 1000; }
 
 // Draws anything from a timber hall to one that's heavier than the stone one, with its weather and
@@ -437,6 +447,7 @@ int main(void) {
   for (int seed = 0; seed < 10; seed++) shut_stone_hall_has_no_draught(5, 0.2, seed);
   fire_exit_is_noticed_in_the_stone_hall();
   rates_without_a_soak_are_still_usable();
+  stone_hall_is_kept_from_frost_without_its_sensor();
   for (int hour = 3; hour <= 15; hour++) {
     open_door_teaches_the_stone_hall_nothing(true, hour);
     open_door_teaches_the_stone_hall_nothing(false, hour);
