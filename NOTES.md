@@ -1,37 +1,39 @@
 # Notes
 
 ## Open questions
-- **Who wins when two bookings in one room disagree?** The warmer one does. So badminton that runs
-  straight into the toddlers' hour ends warmer than its players asked for.
-- **Should a room be heated while its door stands open?** We say no, to save oil, unless it risks
-  frost. So a door switch that sticks at "open" leaves a booking cold, and the daemon is told why.
-- **Does one open door stop the whole hall from learning?** Only its own room. The daemon should
-  report a door for each room that it chills.
-- **Does frost override the boiler's rest, or an unconfirmed valve?** No, since the spec says "always"
-  and "never" of those. A stuck valve is reported, and somebody has to come.
+There are none.
 
 ## Rules that must always hold
 1. The boiler is never told to fire unless a valve is confirmed open, and is told to stay open.
 2. The boiler always gets its minimum rest between runs, even if the daemon restarts or the clock
    is changed.
 3. A room that risks frost is heated, with or without bookings, and even with its door open.
-4. Readings taken with a door reported open never change the learned rates.
-5. A booked room is warm when its people arrive, if the boiler can manage that.
+4. Readings taken with a door reported open never change anything that's learned.
+5. A booked room is warm when its people arrive, if the boiler can manage that within the longest
+   preheat.
 6. No oil is burned unless some room needs it, for a booking or against frost.
 
 ## Other rules
+- Where two bookings in one room disagree, the warmer wins.
+- A door that's left open pauses all of its room's heat but frost protection. An open door stops only
+  its own room's learning, so the daemon should report it for each room that it chills.
+- Frost overrides neither the boiler's rest nor an unconfirmed valve.
 - The typical settings are a rest of 10 minutes, a frost limit of 5 °C, a preheat of at most 8 hours,
   3 minutes for a valve to open, and 5 for a door to count as left open.
 - Heat comes on below a room's goal, and goes off half a degree above it.
 - Valves that are open when the boiler stops are held open for the overrun, typically 3 minutes.
-- Preheating allows a tenth more than the rates predict, plus the valve's travel and one rest.
+- Preheating allows a tenth more than the rates predict, plus the valve's travel and one rest. It also
+  plans for 3 degrees more, times the square of the share of the heat that the walls soak up. That
+  brings the start forward, and doesn't raise the goal.
 - A room coasts between bookings if its heat can stay off for 30 minutes, and otherwise is held at the
   next booking's temperature. A preheat that gets 30 minutes ahead pauses, once warming has been
   measured three times.
 - A room that's over a degree below its goal, with no sign of an open door, is reported as `just_cold`.
-- It's a `draught` if, within about 10 minutes, a room falls by half a degree more than twice what the
-  weather explains. That pauses its heat for 20 minutes and its learning for 12 hours. Draughts
-  aren't looked for until cooling has been measured four times, or for 15 minutes after a door shuts.
+- A `draught`, which README.md defines, pauses a room's heat for 20 minutes and its learning for 12
+  hours. Draughts aren't looked for until cooling has been measured four times, or for 15 minutes
+  after a door shuts.
+- After a restart, plans and draughts assume that the heating had been on for hours. That wears off
+  over a few hours.
 - Nothing is learned during a booking, since people warm the room, or while a sensor is out. A
   measurement counts after 20 more undisturbed minutes, and old ones fade over about twenty new ones.
 - A reading outside -40 to 60 °C counts as missing. A room without one runs on an estimate, and is kept
