@@ -46,7 +46,7 @@ These hold for every sequence of reports:
 - **Thrift.** A room wants no heat if it reads half a degree above the frost limit, and above each
   booking that's in progress or within the longest preheat (up to a reading of 60).
 - **Open door.** A reading that comes with the room's door reported open changes none of its rates,
-  which are all that's learned, and the learner doesn't keep it for later.
+  including the soak, and the learner doesn't keep it for later.
 - A step asks to be woken within five minutes, and no call panics. A time that's more than 18,000 years
   out is caught on entry, and aborts the process unless the call is inside `preheater_TRY`.
 
