@@ -49,6 +49,7 @@ pub type BookingFault = unknown_room | bad_times | bad_temperature
 
 pub type BadReport = wrong_room_count | uptime_went_back
 
+// Each method that edits a hall claims what it leaves alone.
 pub type Hall {
   settings: Settings,
   boiler: Boiler,
@@ -56,11 +57,6 @@ pub type Hall {
   bookings: List<Booking> = [],
 }
   claim @settings.is_valid() and @boiler.minimum_rest == @settings.minimum_rest
-  claim every method { identical(@settings, old @settings) }
-  claim every method except [set_bookings] { identical(@bookings, old @bookings) }
-  claim every method except [step] {
-    identical(@boiler, old @boiler) and identical(@rooms, old @rooms)
-  }
 
 const busy_interval = 1m
 const quiet_interval = 5m
@@ -84,6 +80,7 @@ export fn Hall.new(settings: Settings, rates: [Rates]) -> Hall fails BadSetup {
 // stay.
 export fn Hall.set_bookings(edit self, bookings: [Booking]) fails BadBooking {
   claim identical(@bookings, if succeeds { bookings } else { old @bookings })
+  claim identical(self, Hall { ..old self, bookings: @bookings })
 
   for index, booking in bookings {
     if fault_in_booking(booking, @rooms.size) is some(fault) { fail BadBooking { index, fault } }
@@ -111,6 +108,8 @@ export fn Hall.step(edit self, report: Report) -> Instructions fails BadReport {
   claim if succeeds {
     result.rooms.size == report.rooms.size and 0s < result.wake_in <= 5m
   }
+
+  claim identical(@settings, old @settings) and identical(@bookings, old @bookings)
 
   // **Open valve.** The boiler only fires for a room that wants heat, whose valve is confirmed open
   // and will stay open.
