@@ -35,6 +35,8 @@ type Stretch {
 data Proposal { rates: Rates, made_at: Duration }
 
 pub type Learner { pub readonly rates: Rates, stretch: Stretch? = none, proposal: Proposal? = none }
+  // A daemon that couldn't restart with its saved rates would leave the hall to freeze.
+  claim @rates.is_possible() and if @proposal is some(proposal) { proposal.rates.is_possible() }
 
 // A draught takes a while to notice, so a measurement only counts if all stays well for this long.
 const probation = 20m
@@ -59,14 +61,18 @@ const final_warming_window = 10m
 const heated_soaking = 0.6
 const unheated_soaking = 0.25
 
-pub fn Learner.new(rates: Rates) -> Learner { Learner { rates } }
+pub fn Learner.new(rates: Rates) -> Learner {
+  proved require rates.is_possible()
+
+  Learner { rates }
+}
 
 // Drops what hasn't been adopted yet, since something has happened that may have spoiled it.
 pub fn Learner.interrupt(edit self) { (@stretch, @proposal) = (none, none) }
 
-// It has the rates that it had before, and holds no reading that could change them later.
-pub spec fn Learner.has_ignored_all_since(self, before: Learner) -> Bool {
-  identical(@rates, before.rates) and @stretch is none and @proposal is none
+// It has these rates, and holds no reading that could change them later.
+pub spec fn Learner.holds_only(self, rates: Rates) -> Bool {
+  identical(@rates, rates) and @stretch is none and @proposal is none
 }
 
 pub fn Learner.observe(edit self, sample: Sample) {
@@ -124,7 +130,10 @@ fn Stretch.is_long_enough(self, is_ending: Bool) -> Bool {
 }
 
 // A rate that no room could have is ignored. It comes from sunshine, say, or an empty oil tank.
+// The new average is checked too, so that nothing depends on how it's rounded.
 fn Stretch.fit(self, rates: Rates) -> Rates {
+  claim if rates.is_possible() { result.is_possible() }
+
   rise = @last.temperature - @first.temperature
   time = hours(@last.uptime - @first.uptime)
   soaked = rates.soak * @soaking_hours
@@ -141,11 +150,15 @@ fn Stretch.fit(self, rates: Rates) -> Rates {
   if @is_heated {
     measured = (kept + soaked) / time
     (warming, warming_samples) = blend(rates.warming, rates.warming_samples, measured)
-    if is_possible_warming(measured) { return Rates { ..rates, warming, warming_samples } }
+    if is_possible_warming(measured) and is_possible_warming(warming) {
+      return Rates { ..rates, warming, warming_samples }
+    }
   } else {
     measured = (-rise - soaked) / @degree_hours
     (cooling, cooling_samples) = blend(rates.cooling, rates.cooling_samples, measured)
-    if is_possible_cooling(measured) { return Rates { ..rates, cooling, cooling_samples } }
+    if is_possible_cooling(measured) and is_possible_cooling(cooling) {
+      return Rates { ..rates, cooling, cooling_samples }
+    }
   }
 
   rates

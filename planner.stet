@@ -58,6 +58,10 @@ const trial_samples = 3
 // booking.
 const heavy_wall_margin = 3.0
 
+pub spec fn Booking.is_sound(self, room_count: Int) -> Bool {
+  0 <= @room < room_count and @start < @end and 0.0 <= @temperature <= 40.0
+}
+
 pub spec fn Booking.is_in_progress(self, room: Int, now: Moment) -> Bool {
   @room == room and @start <= now < @end
 }

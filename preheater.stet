@@ -56,7 +56,8 @@ pub type Hall {
   rooms: List<Room>,
   bookings: List<Booking> = [],
 }
-  claim @settings.is_valid() and @boiler.minimum_rest == @settings.minimum_rest
+  claim @settings.is_safe() and @boiler.minimum_rest == @settings.minimum_rest
+  claim every booking in @bookings { booking.is_sound(@rooms.size) }
 
 const busy_interval = 1m
 const quiet_interval = 5m
@@ -64,8 +65,18 @@ const quiet_interval = 5m
 // Makes a hall with one room for each of `rates`. The boiler begins with a rest, since it may have
 // been running until the daemon started.
 export fn Hall.new(settings: Settings, rates: [Rates]) -> Hall fails BadSetup {
+  claim succeeds
+    == (settings.is_safe() and rates.size > 0 and every each in rates { each.is_possible() })
   claim if succeeds {
-    identical(result.settings, settings) and result.boiler.history.size == 0
+    identical(result.settings, settings)
+      and result.boiler.history.size == 0
+      and result.bookings.size == 0
+  }
+
+  // Each room's learner starts with the rates that were given for it, and holds no reading.
+  claim if succeeds {
+    result.rooms.size == rates.size
+      and every index, room in result.rooms { room.learner.holds_only(rates[index]) }
   }
 
   if not settings.is_valid() { fail :bad_settings }
@@ -79,6 +90,7 @@ export fn Hall.new(settings: Settings, rates: [Rates]) -> Hall fails BadSetup {
 // Replaces all the bookings. They may overlap, and be in any order. If one is bad, the old ones
 // stay.
 export fn Hall.set_bookings(edit self, bookings: [Booking]) fails BadBooking {
+  claim succeeds == every booking in bookings { booking.is_sound(@rooms.size) }
   claim identical(@bookings, if succeeds { bookings } else { old @bookings })
   claim identical(self, Hall { ..old self, bookings: @bookings })
 
@@ -97,7 +109,15 @@ fn fault_in_booking(booking: Booking, room_count: Size) -> BookingFault? {
 
 // Returns what's been learned of a room, or none if there's no such room. Save it now and then, and
 // give it to `new` after a restart.
-export fn Hall.rates(self, room: Int) -> Rates? { (try @rooms.get(room)).learner.rates }
+export fn Hall.rates(self, room: Int) -> Rates? {
+  // These are the rates that `step`'s claims are about, and `new` will take them back.
+  claim (result is not none) == (0 <= room < @rooms.size)
+  claim if result is some(rates) {
+    identical(rates, @rooms[room].learner.rates) and rates.is_possible()
+  }
+
+  (try @rooms.get(room)).learner.rates
+}
 
 // Says what the boiler and the valves should do. If it fails, switch the boiler off and leave the
 // valves alone. A full rest then begins at the next good report.
@@ -110,6 +130,7 @@ export fn Hall.step(edit self, report: Report) -> Instructions fails BadReport {
   }
 
   claim identical(@settings, old @settings) and identical(@bookings, old @bookings)
+  claim @rooms.size == old @rooms.size
 
   // **Open valve.** The boiler only fires for a room that wants heat, whose valve is confirmed open
   // and will stay open.
@@ -168,7 +189,7 @@ export fn Hall.step(edit self, report: Report) -> Instructions fails BadReport {
   // **Open door.** Such a reading changes no rate now, and isn't kept to change one later.
   claim every index, room in @rooms {
     if fails or report.rooms[index].is_door_open {
-      room.learner.has_ignored_all_since((old @rooms)[index].learner)
+      room.learner.holds_only((old @rooms)[index].learner.rates)
     }
   }
 
@@ -199,7 +220,7 @@ fn decide_rooms(
   around: Surroundings,
   settings: Settings,
 ) -> Bool {
-  proved require rooms.size == readings.size and settings.is_valid()
+  proved require rooms.size == readings.size and settings.is_safe()
   claim result == any index, room in rooms { room.wants_heat and readings[index].is_valve_open }
   claim every index, room in rooms { room.is_decided(index, readings[index], around, settings) }
   claim every index, room in rooms { identical(room.learner, (old rooms)[index].learner) }
@@ -228,9 +249,7 @@ fn instruct_rooms(
 
   claim every index, told in result { told.condition == (old rooms)[index].condition }
   claim every index, room in rooms {
-    if readings[index].is_door_open {
-      room.learner.has_ignored_all_since((old rooms)[index].learner)
-    }
+    if readings[index].is_door_open { room.learner.holds_only((old rooms)[index].learner.rates) }
   }
 
   var instructions = List<RoomInstruction>()

@@ -85,7 +85,11 @@ const estimate_margin = 3.0
 // Without an outside reading we plan for a hard frost, which wastes some oil but harms nothing.
 const assumed_outside = -5.0
 
-pub fn Room.new(rates: Rates) -> Room { Room { learner: Learner.new(rates) } }
+pub fn Room.new(rates: Rates) -> Room {
+  proved require rates.is_possible()
+
+  Room { learner: Learner.new(rates) }
+}
 
 // Drops a temperature that only a broken sensor would give, such as NaN, -127 or 85.
 pub fn believable(temperature: F64?) -> F64? {
@@ -151,7 +155,7 @@ pub fn Room.decide(
   around: Surroundings,
   settings: Settings,
 ) {
-  proved require settings.is_valid()
+  proved require settings.is_safe()
   claim @is_decided(index, reading, around, settings)
   claim identical(@learner, old @learner)
 
@@ -216,7 +220,7 @@ pub fn Room.instruct(
 ) -> RoomInstruction {
   claim result.wants_heat == old @wants_heat and if result.wants_heat { result.open_valve }
   claim result.condition == old @condition
-  claim if reading.is_door_open { @learner.has_ignored_all_since(old @learner) }
+  claim if reading.is_door_open { @learner.holds_only(old @learner.rates) }
 
   is_heated = burner is :firing and reading.is_valve_open
   @last_step = LastStep { uptime: around.uptime, is_heated }

@@ -27,6 +27,13 @@ pub const warmest_request = 40.0
 // up to 8 hours and a frost limit of 5 degrees.
 export fn Settings.typical() -> Settings { Settings {} }
 
+// What the claims rely on. It's kept apart from `is_valid`, so that a slip there is caught.
+pub spec fn Settings.is_safe(self) -> Bool {
+  min(@minimum_rest, @longest_preheat) > 0s
+    and min(@overrun, min(@valve_travel, @door_grace)) >= 0s
+    and 0.0 < @frost_limit <= 40.0
+}
+
 // C leaves a forgotten field at zero, which mustn't switch off the rest or the frost protection.
 pub fn Settings.is_valid(self) -> Bool {
   @minimum_rest > 0s

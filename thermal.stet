@@ -34,6 +34,11 @@ pub fn Rates.is_valid(self) -> Bool {
   is_possible_warming(@warming) and is_possible_cooling(@cooling) and is_possible_soak(@soak)
 }
 
+// The ranges that the header gives for the fields, for the claims to judge `is_valid` by.
+pub spec fn Rates.is_possible(self) -> Bool {
+  0.2 <= @warming <= 50.0 and 0.002 <= @cooling <= 2.0 and 0.0 <= @soak <= 50.0
+}
+
 // Over days, the air keeps enough heat to stay this many degrees above the outside, or else this
 // share of it if that's less. Both were chosen in simulation, and lean toward keeping frost off.
 const lasting_lead = 50.0
