@@ -70,6 +70,61 @@ pub spec fn Booking.is_near(self, room: Int, now: Moment, settings: Settings) ->
   @room == room and now < @end and (@start <= now or @start - settings.longest_preheat <= now)
 }
 
+pub spec fn Booking.is_to_come(self, room: Int, now: Moment) -> Bool {
+  @room == room and now < @start < @end
+}
+
+// The rule in NOTES.md for when a preheat has to begin.
+pub spec fn Booking.preheat_due(self, outlook: Outlook, settings: Settings) -> Moment {
+  (rates, time_left) = (outlook.rates, @start - outlook.now)
+  longest = @start - settings.longest_preheat
+  if not 0s < time_left <= settings.longest_preheat { return longest }
+
+  target = @temperature + 3.0 * (rates.soak / rates.warming).powi(2)
+  heating = rates.heating_time(
+    outlook.temperature, outlook.outside, target, time_left, outlook.soaking,
+  ) else return longest
+  max(@start - (heating + heating / 10 + settings.valve_travel + settings.minimum_rest), longest)
+}
+
+// Whatever that rule says, the room is sure to be late if its heat is put off any longer. Either
+// the time that's left could all go on the valve and a rest, or its rates say that heating it for
+// all of that time would fall short.
+pub spec fn Booking.cannot_wait(self, outlook: Outlook, settings: Settings) -> Bool {
+  (rates, time_left) = (outlook.rates, @start - outlook.now)
+  unheated = rates.predict(outlook.temperature, outlook.outside, false, time_left, outlook.soaking)
+  time_left <= settings.longest_preheat
+    and (time_left <= settings.valve_travel + settings.minimum_rest
+      or (unheated < @temperature
+        and rates.predict(0.0, 0.0, true, time_left) < @temperature - unheated))
+}
+
+pub proof fn preheat_is_due_if_it_cannot_wait(
+  booking: Booking,
+  outlook: Outlook,
+  settings: Settings,
+) {
+  require outlook.now < booking.start and settings.is_safe() and outlook.rates.is_possible()
+  require 0.0 <= booking.temperature <= 40.0
+  claim if booking.cannot_wait(outlook, settings) {
+    booking.preheat_due(outlook, settings) <= outlook.now
+  }
+
+  spec rates = outlook.rates
+  spec target = booking.temperature + 3.0 * (rates.soak / rates.warming).powi(2)
+  spec unheated = rates.predict(
+    outlook.temperature,
+    outlook.outside,
+    false,
+    booking.start - outlook.now,
+    outlook.soaking,
+  )
+  prove 0.0 <= rates.soak / rates.warming <= 251.0
+  prove target >= booking.temperature
+  prove if unheated < booking.temperature { target - unheated >= booking.temperature - unheated }
+  prove if unheated < booking.temperature { target - unheated > 0.0 }
+}
+
 // `previous` is the plan from the step before.
 pub fn make_plan(
   bookings: [Booking],
@@ -78,10 +133,17 @@ pub fn make_plan(
   settings: Settings,
   previous: Plan,
 ) -> Plan {
-  proved require outlook.floor > 0.0
+  proved require outlook.floor > 0.0 and settings.is_safe()
   claim result.goal >= outlook.floor
   claim every booking in bookings {
     if booking.is_in_progress(room, outlook.now) { not (booking.temperature > result.goal) }
+  }
+
+  claim every booking in bookings {
+    if booking.is_to_come(room, outlook.now)
+        and booking.preheat_due(outlook, settings) <= outlook.now {
+      not (booking.temperature > result.goal)
+    }
   }
 
   claim identical(result.goal, outlook.floor) or any booking in bookings {
@@ -139,6 +201,9 @@ fn preheat_start(
   settings: Settings,
   is_under_way: Bool,
 ) -> Moment {
+  proved require outlook.now < booking.start and settings.is_safe()
+  claim booking.start - settings.longest_preheat <= result <= booking.preheat_due(outlook, settings)
+
   time_left = booking.start - outlook.now
   if time_left > settings.longest_preheat { return booking.start - settings.longest_preheat }
 

@@ -4,10 +4,10 @@
 must not panic
 
 import ./boiler { Boiler, Command }
-import ./planner { Booking }
+import ./planner { Booking, Outlook }
 import ./room {
   Burner, Reading, Room, RoomInstruction, Surroundings, believable, is_booked_and_cold,
-  is_warm_enough, risks_frost, would_lose_heat,
+  is_due_a_preheat, is_warm_enough, risks_frost, sound_reading, would_lose_heat,
 }
 import ./settings { Settings, warmest_request }
 import ./thermal { Rates }
@@ -177,6 +177,16 @@ export fn Hall.step(edit self, report: Report) -> Instructions fails BadReport {
     }
   }
 
+  // **Preheat.** And so does one that's colder than a booking to come, once the time that's left is
+  // no more than its rates say it needs.
+  claim if succeeds {
+    every index, told in result.rooms {
+      if is_due_a_preheat(index, @outlook(old self, report, index), @bookings, @settings) {
+        told.wants_heat or would_lose_heat(told.condition, report.rooms[index])
+      }
+    }
+  }
+
   // **Thrift.** A room that's already warm enough doesn't.
   claim if succeeds {
     every index, reading in report.rooms {
@@ -213,6 +223,14 @@ export fn Hall.step(edit self, report: Report) -> Instructions fails BadReport {
   Instructions { fire_boiler, rooms, wake_in, has_outside_fault: outside is none }
 }
 
+// What a room had to go by in the step that took the hall from `before` to this.
+spec fn Hall.outlook(self, before: Hall, report: Report, index: Int) -> Outlook {
+  require 0 <= index < min(@rooms.size, min(before.rooms.size, report.rooms.size))
+
+  rates = before.rooms[index].learner.rates
+  @rooms[index].outlook(rates, report.rooms[index], report.now, report.outside, @settings)
+}
+
 // Returns whether any room wants heat through a valve that's confirmed open.
 fn decide_rooms(
   edit rooms: [Room],
@@ -221,6 +239,7 @@ fn decide_rooms(
   settings: Settings,
 ) -> Bool {
   proved require rooms.size == readings.size and settings.is_safe()
+  proved require identical(around.outside, sound_reading(around.outside))
   claim result == any index, room in rooms { room.wants_heat and readings[index].is_valve_open }
   claim every index, room in rooms { room.is_decided(index, readings[index], around, settings) }
   claim every index, room in rooms { identical(room.learner, (old rooms)[index].learner) }
@@ -248,6 +267,7 @@ fn instruct_rooms(
   }
 
   claim every index, told in result { told.condition == (old rooms)[index].condition }
+  claim every index, room in rooms { room.has_decision_of((old rooms)[index]) }
   claim every index, room in rooms {
     if readings[index].is_door_open { room.learner.holds_only((old rooms)[index].learner.rates) }
   }

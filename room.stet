@@ -57,7 +57,7 @@ pub type Room {
   goal: F64 = 0.0,
 
   // The latest temperature, which is an estimate if the sensor has failed.
-  temperature: F64 = 0.0,
+  pub readonly temperature: F64 = 0.0,
   last_step: LastStep? = none,
 
   // The walls' soaking is between these, since nobody knows what the heating did before the first
@@ -131,6 +131,55 @@ pub spec fn would_lose_heat(condition: Condition, reading: Reading) -> Bool {
   condition is :draught or (condition is :door_left_open and reading.is_door_open)
 }
 
+// A reading from -40 to 60 degrees. Any other counts as missing.
+pub spec fn sound_reading(temperature: F64?) -> F64? {
+  if temperature is some(degrees) and -40.0 <= degrees <= 60.0 { degrees } else { none }
+}
+
+// What the step that has just been taken had to go by, given the rates that it began with.
+pub spec fn Room.outlook(
+  self,
+  rates: Rates,
+  reading: Reading,
+  now: Moment,
+  outside: F64?,
+  settings: Settings,
+) -> Outlook {
+  measured = sound_reading(reading.temperature)
+  Outlook {
+    now,
+    temperature: measured else @temperature,
+    outside: sound_reading(outside) else -5.0,
+    rates,
+    floor: settings.frost_limit + if measured is none { 3.0 } else { 0.0 },
+    soaking: @most_soaking,
+  }
+}
+
+// The room is colder than a booking whose preheat has to have begun.
+pub spec fn is_due_a_preheat(
+  room: Int,
+  outlook: Outlook,
+  bookings: [Booking],
+  settings: Settings,
+) -> Bool {
+  any booking in bookings {
+    booking.is_to_come(room, outlook.now)
+      and outlook.temperature < booking.temperature
+      and booking.preheat_due(outlook, settings) <= outlook.now
+  }
+}
+
+// The second half of a step leaves what the first half decided as it was.
+pub spec fn Room.has_decision_of(self, before: Room) -> Bool {
+  identical(self, Room {
+    ..before,
+    learner: @learner,
+    last_step: @last_step,
+    told_open_at: @told_open_at,
+  })
+}
+
 pub spec fn Room.is_decided(
   self,
   index: Int,
@@ -138,10 +187,12 @@ pub spec fn Room.is_decided(
   around: Surroundings,
   settings: Settings,
 ) -> Bool {
+  outlook = @outlook(@learner.rates, reading, around.now, around.outside, settings)
   (if risks_frost(reading, settings) { @wants_heat })
-    and (if is_booked_and_cold(index, reading, around.bookings, around.now) {
-      @wants_heat or would_lose_heat(@condition, reading)
-    })
+    and (if is_booked_and_cold(index, reading, around.bookings, around.now)
+        or is_due_a_preheat(index, outlook, around.bookings, settings) {
+          @wants_heat or would_lose_heat(@condition, reading)
+        })
     and (if is_warm_enough(index, reading, around.bookings, around.now, settings) {
       not @wants_heat
     })
@@ -155,7 +206,7 @@ pub fn Room.decide(
   around: Surroundings,
   settings: Settings,
 ) {
-  proved require settings.is_safe()
+  proved require settings.is_safe() and identical(around.outside, sound_reading(around.outside))
   claim @is_decided(index, reading, around, settings)
   claim identical(@learner, old @learner)
 
@@ -219,7 +270,7 @@ pub fn Room.instruct(
   burner: Burner,
 ) -> RoomInstruction {
   claim result.wants_heat == old @wants_heat and if result.wants_heat { result.open_valve }
-  claim result.condition == old @condition
+  claim result.condition == old @condition and @has_decision_of(old self)
   claim if reading.is_door_open { @learner.holds_only(old @learner.rates) }
 
   is_heated = burner is :firing and reading.is_valve_open

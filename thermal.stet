@@ -100,6 +100,16 @@ pub fn Rates.heating_time(
   time_left: Duration,
   soaking: F64 = 0.0,
 ) -> Duration? {
+  proved require time_left >= 0s
+
+  // Heating for that long makes up what the room would lack if it were left alone.
+  spec lack = target - @predict(from, outside, false, time_left, soaking)
+  claim if result is some(time) {
+    0s <= time <= time_left and (lack <= 0.0 or not (@predict(0.0, 0.0, true, time) < lack))
+  }
+
+  claim (result is none) == (lack > 0.0 and @predict(0.0, 0.0, true, time_left) < lack)
+
   shortfall = target - @predict(from, outside, false, time_left, soaking)
   if shortfall <= 0.0 { return 0s }
   if @gain(time_left) < shortfall { return none }
