@@ -125,6 +125,26 @@ pub proof fn preheat_is_due_if_it_cannot_wait(
   prove if unheated < booking.temperature { target - unheated > 0.0 }
 }
 
+// Until it's time to heat for each booking, the plan is looked at again by then.
+pub spec fn Plan.looks_again_in_time(
+  self,
+  booking: Booking,
+  room: Int,
+  outlook: Outlook,
+  settings: Settings,
+) -> Bool {
+  if booking.is_in_progress(room, outlook.now) { return @changes_within(outlook.now, booking.end) }
+  if not booking.is_to_come(room, outlook.now) { return true }
+
+  @changes_within(outlook.now, booking.start)
+    and (not (booking.temperature > @goal)
+      or @changes_within(outlook.now, booking.preheat_due(outlook, settings)))
+}
+
+spec fn Plan.changes_within(self, now: Moment, deadline: Moment) -> Bool {
+  @changes_at is some(time) and now < time <= deadline
+}
+
 // `previous` is the plan from the step before.
 pub fn make_plan(
   bookings: [Booking],
@@ -146,12 +166,18 @@ pub fn make_plan(
     }
   }
 
+  claim every booking in bookings { result.looks_again_in_time(booking, room, outlook, settings) }
   claim identical(result.goal, outlook.floor) or any booking in bookings {
     booking.is_near(room, outlook.now, settings) and identical(result.goal, booking.temperature)
   }
 
   var plan = Plan { goal: outlook.floor }
-  for booking in bookings {
+  for index, booking in bookings {
+    invariant if plan.changes_at is some(time) { outlook.now < time }
+    invariant every done in bookings[..index] {
+      if done.is_in_progress(room, outlook.now) { plan.changes_within(outlook.now, done.end) }
+    }
+
     if booking.room == room and booking.start <= outlook.now < booking.end {
       plan.purpose = :booked
       plan.include(booking.temperature, until: booking.end)
@@ -163,7 +189,16 @@ pub fn make_plan(
   is_in_gap = is_being_held or previous.purpose is :coasting
   has_just_emptied = not is_booked and previous.purpose is :booked
 
-  for booking in bookings {
+  for index, booking in bookings {
+    invariant if plan.changes_at is some(time) { outlook.now < time }
+    invariant every each in bookings {
+      if each.is_in_progress(room, outlook.now) { plan.changes_within(outlook.now, each.end) }
+    }
+
+    invariant every done in bookings[..index] {
+      plan.looks_again_in_time(done, room, outlook, settings)
+    }
+
     if booking.room != room or booking.start <= outlook.now or booking.end <= outlook.now {
       continue
     }

@@ -196,6 +196,31 @@ export fn Hall.step(edit self, report: Report) -> Instructions fails BadReport {
     }
   }
 
+  // **Waking.** The daemon doesn't sleep past the start or the end of a booking, or past the time
+  // at which a preheat is due, unless the room's plan is already that warm.
+  claim if succeeds {
+    every index, room in @rooms {
+      every booking in @bookings {
+        (if booking.is_in_progress(index, report.now) {
+          result.wake_in <= booking.end - report.now
+        })
+          and if booking.is_to_come(index, report.now) {
+            due = booking.preheat_due(@outlook(old self, report, index), @settings)
+            result.wake_in <= booking.start - report.now
+              and (room.plan.goal >= booking.temperature or result.wake_in <= due - report.now)
+          }
+      }
+    }
+  }
+
+  // Nor does it sleep past the end of a rest that's keeping heat from a room, or for more than a
+  // minute while a valve is open.
+  claim if succeeds and result.rooms.any(told => told.wants_heat) {
+    @boiler.is_ready(report.uptime) or not @boiler.is_ready(report.uptime + (result.wake_in - 1us))
+  }
+
+  claim if succeeds and result.rooms.any(told => told.open_valve) { result.wake_in <= 1m }
+
   // **Open door.** Such a reading changes no rate now, and isn't kept to change one later.
   claim every index, room in @rooms {
     if fails or report.rooms[index].is_door_open {
@@ -287,7 +312,14 @@ fn Hall.fault_in(self, report: Report) -> BadReport? {
 }
 
 fn Hall.time_to_wake(self, report: Report, rooms: [RoomInstruction]) -> Duration {
-  claim 0s < result <= 5m
+  claim 0s < result <= if rooms.any(told => told.open_valve) { 1m } else { 5m }
+  claim if rooms.any(told => told.wants_heat) and @boiler.rest_left(report.uptime) > 0s {
+    result <= @boiler.rest_left(report.uptime)
+  }
+
+  claim every room in @rooms {
+    if room.plan.changes_at is some(time) and report.now < time { result <= time - report.now }
+  }
 
   var wait = if rooms.any(told => told.open_valve) { busy_interval } else { quiet_interval }
   if rooms.any(told => told.wants_heat) { wait = sooner(wait, @boiler.rest_left(report.uptime)) }

@@ -196,6 +196,10 @@ pub spec fn Room.is_decided(
     and (if is_warm_enough(index, reading, around.bookings, around.now, settings) {
       not @wants_heat
     })
+    and @plan.goal >= outlook.floor
+    and every booking in around.bookings {
+      @plan.looks_again_in_time(booking, index, outlook, settings)
+    }
 }
 
 // The first half of a step, which works out `wants_heat` for the boiler to act on.
