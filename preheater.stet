@@ -4,6 +4,7 @@
 must not panic
 
 import ./boiler { Boiler, Command }
+import ./history { is_left_open }
 import ./planner { Booking, Outlook }
 import ./room {
   Burner, Reading, Room, RoomInstruction, Surroundings, believable, is_booked_and_cold,
@@ -75,8 +76,9 @@ export fn Hall.new(settings: Settings, rates: [Rates]) -> Hall fails BadSetup {
 
   // Each room's learner starts with the rates that were given for it, and holds no reading.
   claim if succeeds {
-    result.rooms.size == rates.size
-      and every index, room in result.rooms { room.learner.holds_only(rates[index]) }
+    result.rooms.size == rates.size and every index, room in result.rooms {
+      room.learner.holds_only(rates[index]) and room.history.size == 0
+    }
   }
 
   if not settings.is_valid() { fail :bad_settings }
@@ -187,6 +189,23 @@ export fn Hall.step(edit self, report: Report) -> Instructions fails BadReport {
     }
   }
 
+  // **Excuses.** Those two are judged by each room's history, which is just what's been reported.
+  claim every index, room in @rooms {
+    if succeeds {
+      room.has_seen((old @rooms)[index], report.rooms[index], report.uptime)
+    } else {
+      room.history.size == 0
+    }
+  }
+
+  // A door has been left open exactly when it's been reported open throughout the grace.
+  claim if succeeds {
+    every index, told in result.rooms {
+      (told.condition is :door_left_open)
+        == is_left_open(@rooms[index].history, report.uptime, @settings.door_grace)
+    }
+  }
+
   // **Thrift.** A room that's already warm enough doesn't.
   claim if succeeds {
     every index, reading in report.rooms {
@@ -268,6 +287,9 @@ fn decide_rooms(
   claim result == any index, room in rooms { room.wants_heat and readings[index].is_valve_open }
   claim every index, room in rooms { room.is_decided(index, readings[index], around, settings) }
   claim every index, room in rooms { identical(room.learner, (old rooms)[index].learner) }
+  claim every index, room in rooms {
+    room.has_seen((old rooms)[index], readings[index], around.uptime)
+  }
 
   var has_demand = false
   for index, reading in readings {

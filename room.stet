@@ -1,6 +1,7 @@
 // Decides whether one room wants heat.
 
 import ./draught { DraughtWatch }
+import ./history { Seen, is_left_open, is_open_since }
 import ./learner { Learner, Sample }
 import ./planner { Booking, Outlook, Plan, Purpose, make_plan }
 import ./settings { Settings }
@@ -69,7 +70,15 @@ pub type Room {
   told_open_at: Duration? = none,
   door_opened_at: Duration? = none,
   draughts: DraughtWatch = DraughtWatch.new(),
+  pub readonly history: ProofOnly<List<Seen>> = proof_only([]),
 }
+  claim (@door_opened_at is not none) == (@history.last() is some(last) and last.is_door_open)
+  claim if @door_opened_at is not none {
+    any first in 0..@history.size { is_open_since(@history, first) }
+  }
+  claim every first in 0..@history.size {
+    if is_open_since(@history, first) { @door_opened_at == @history[first].uptime }
+  }
 
 data LastStep { uptime: Duration, is_heated: Bool }
 
@@ -170,6 +179,11 @@ pub spec fn is_due_a_preheat(
   }
 }
 
+// Its history has gained this report, and nothing else.
+pub spec fn Room.has_seen(self, before: Room, reading: Reading, uptime: Duration) -> Bool {
+  identical(@history, before.history + [Seen { uptime, is_door_open: reading.is_door_open }])
+}
+
 // The second half of a step leaves what the first half decided as it was.
 pub spec fn Room.has_decision_of(self, before: Room) -> Bool {
   identical(self, Room {
@@ -196,6 +210,8 @@ pub spec fn Room.is_decided(
     and (if is_warm_enough(index, reading, around.bookings, around.now, settings) {
       not @wants_heat
     })
+    and (@condition is :door_left_open)
+      == is_left_open(@history, around.uptime, settings.door_grace)
     and @plan.goal >= outlook.floor
     and every booking in around.bookings {
       @plan.looks_again_in_time(booking, index, outlook, settings)
@@ -212,7 +228,7 @@ pub fn Room.decide(
 ) {
   proved require settings.is_safe() and identical(around.outside, sound_reading(around.outside))
   claim @is_decided(index, reading, around, settings)
-  claim identical(@learner, old @learner)
+  claim identical(@learner, old @learner) and @has_seen(old self, reading, around.uptime)
 
   measured = believable(reading.temperature)
   outside = around.outside else assumed_outside
@@ -246,6 +262,10 @@ fn Room.watch_doors(
   around: Surroundings,
   settings: Settings,
 ) -> Condition? {
+  claim @has_seen(old self, reading, around.uptime)
+  claim (result is some(:door_left_open))
+    == is_left_open(@history, around.uptime, settings.door_grace)
+
   if not reading.is_door_open
       and believable(reading.temperature) is some(temperature)
       and around.outside is some(outside) {
@@ -255,6 +275,8 @@ fn Room.watch_doors(
   }
 
   @door_opened_at = if reading.is_door_open { @door_opened_at else around.uptime } else { none }
+  @history =
+    proof_only(@history + [Seen { uptime: around.uptime, is_door_open: reading.is_door_open }])
   if @door_opened_at is some(opened) and around.uptime - opened >= settings.door_grace {
     return :door_left_open
   }
