@@ -2,6 +2,7 @@
 // room loses no more than its rates say to the outside and to its walls. So one that cools far
 // faster has something open.
 
+import ./history { Seen, is_soon_after, is_sudden_fall, is_watched }
 import ./thermal { Rates, hours, remembered_samples }
 
 data Mark { uptime: Duration, temperature: F64 }
@@ -35,6 +36,24 @@ const sensor_lag = 15m
 const heating_pause = 20m
 const learning_pause = 12h
 
+// Its mark is a recent reading, and the draught that it last saw was a real fall.
+pub spec fn DraughtWatch.agrees_with(self, history: [Seen]) -> Bool {
+  (if @mark is some(mark) {
+    any first in 0..history.size {
+      history[first].uptime == mark.uptime
+        and identical(history[first].temperature, some(mark.temperature))
+        and is_watched(history, first, history.size - 1)
+        and is_soon_after(history, first, history.size)
+    }
+  })
+    and if @seen_at is some(time) {
+      any last in 0..history.size {
+        history[last].uptime == time
+          and any first in 0..last { is_sudden_fall(history, first, last) }
+      }
+    }
+}
+
 pub fn DraughtWatch.new() -> DraughtWatch { DraughtWatch {} }
 
 // Call this in place of `observe` when a sensor has failed or a door is known to be open.
@@ -49,6 +68,7 @@ pub fn DraughtWatch.observe(
   soaking: F64 = 0.0,
 ) {
   if rates.cooling_samples < least_cooling_samples or is_within(sensor_lag, @excused_at, uptime) {
+    @mark = none
     return
   }
 
@@ -67,9 +87,12 @@ pub fn DraughtWatch.observe(
 // Returns the most that a shut room's reading may fall in `time`. This leaves out the heating, so
 // that a boiler that has failed isn't taken for a door.
 fn shut_fall(from: F64, outside: F64, rates: Rates, soaking: F64, time: Duration) -> F64 {
+  spec weather = max(from - rates.predict(from, outside, false, time), 0.0)
+  claim result.is_nan() or (result >= 0.6 and result >= 2.0 * weather + 0.6)
+
   to_outside = max(from - rates.predict(from, outside, false, time), 0.0)
   doubt = max(1.0 - F64(rates.soak_samples) / F64(remembered_samples), 0.0)
-  to_walls = (rates.soak + doubt * unmeasured_soak) * soaking * hours(time)
+  to_walls = max((rates.soak + doubt * unmeasured_soak) * soaking * hours(time), 0.0)
   weather_factor * to_outside + walls_factor * to_walls + fall_margin
 }
 

@@ -4,7 +4,7 @@
 must not panic
 
 import ./boiler { Boiler, Command }
-import ./history { is_left_open }
+import ./history { fell_suddenly_within, is_left_open }
 import ./planner { Booking, Outlook }
 import ./room {
   Burner, Reading, Room, RoomInstruction, Surroundings, believable, is_booked_and_cold,
@@ -192,7 +192,7 @@ export fn Hall.step(edit self, report: Report) -> Instructions fails BadReport {
   // **Excuses.** Those two are judged by each room's history, which is just what's been reported.
   claim every index, room in @rooms {
     if succeeds {
-      room.has_seen((old @rooms)[index], report.rooms[index], report.uptime)
+      room.has_seen((old @rooms)[index], report.rooms[index], report.uptime, report.outside)
     } else {
       room.history.size == 0
     }
@@ -203,6 +203,15 @@ export fn Hall.step(edit self, report: Report) -> Instructions fails BadReport {
     every index, told in result.rooms {
       (told.condition is :door_left_open)
         == is_left_open(@rooms[index].history, report.uptime, @settings.door_grace)
+    }
+  }
+
+  // There's only a draught for 20 minutes after a fall that the weather doesn't explain.
+  claim if succeeds {
+    every index, told in result.rooms {
+      if told.condition is :draught {
+        fell_suddenly_within(@rooms[index].history, 20m, report.uptime)
+      }
     }
   }
 
@@ -288,7 +297,7 @@ fn decide_rooms(
   claim every index, room in rooms { room.is_decided(index, readings[index], around, settings) }
   claim every index, room in rooms { identical(room.learner, (old rooms)[index].learner) }
   claim every index, room in rooms {
-    room.has_seen((old rooms)[index], readings[index], around.uptime)
+    room.has_seen((old rooms)[index], readings[index], around.uptime, around.outside)
   }
 
   var has_demand = false

@@ -1,7 +1,7 @@
 // Decides whether one room wants heat.
 
 import ./draught { DraughtWatch }
-import ./history { Seen, is_left_open, is_open_since }
+import ./history { Seen, fell_suddenly_within, is_left_open, is_open_since }
 import ./learner { Learner, Sample }
 import ./planner { Booking, Outlook, Plan, Purpose, make_plan }
 import ./settings { Settings }
@@ -72,6 +72,7 @@ pub type Room {
   draughts: DraughtWatch = DraughtWatch.new(),
   pub readonly history: ProofOnly<List<Seen>> = proof_only([]),
 }
+  claim @draughts.agrees_with(@history)
   claim (@door_opened_at is not none) == (@history.last() is some(last) and last.is_door_open)
   claim if @door_opened_at is not none {
     any first in 0..@history.size { is_open_since(@history, first) }
@@ -180,8 +181,24 @@ pub spec fn is_due_a_preheat(
 }
 
 // Its history has gained this report, and nothing else.
-pub spec fn Room.has_seen(self, before: Room, reading: Reading, uptime: Duration) -> Bool {
-  identical(@history, before.history + [Seen { uptime, is_door_open: reading.is_door_open }])
+pub spec fn Room.has_seen(
+  self,
+  before: Room,
+  reading: Reading,
+  uptime: Duration,
+  outside: F64?,
+) -> Bool {
+  identical(@history, before.history + [before.seen(reading, uptime, outside)])
+}
+
+spec fn Room.seen(self, reading: Reading, uptime: Duration, outside: F64?) -> Seen {
+  Seen {
+    uptime,
+    is_door_open: reading.is_door_open,
+    temperature: sound_reading(reading.temperature),
+    outside: sound_reading(outside),
+    rates: @learner.rates,
+  }
 }
 
 // The second half of a step leaves what the first half decided as it was.
@@ -212,6 +229,7 @@ pub spec fn Room.is_decided(
     })
     and (@condition is :door_left_open)
       == is_left_open(@history, around.uptime, settings.door_grace)
+    and (if @condition is :draught { fell_suddenly_within(@history, 20m, around.uptime) })
     and @plan.goal >= outlook.floor
     and every booking in around.bookings {
       @plan.looks_again_in_time(booking, index, outlook, settings)
@@ -228,7 +246,8 @@ pub fn Room.decide(
 ) {
   proved require settings.is_safe() and identical(around.outside, sound_reading(around.outside))
   claim @is_decided(index, reading, around, settings)
-  claim identical(@learner, old @learner) and @has_seen(old self, reading, around.uptime)
+  claim identical(@learner, old @learner)
+    and @has_seen(old self, reading, around.uptime, around.outside)
 
   measured = believable(reading.temperature)
   outside = around.outside else assumed_outside
@@ -262,10 +281,13 @@ fn Room.watch_doors(
   around: Surroundings,
   settings: Settings,
 ) -> Condition? {
-  claim @has_seen(old self, reading, around.uptime)
+  proved require identical(around.outside, sound_reading(around.outside))
+  claim if result is some(:draught) { fell_suddenly_within(@history, 20m, around.uptime) }
+  claim @has_seen(old self, reading, around.uptime, around.outside)
   claim (result is some(:door_left_open))
     == is_left_open(@history, around.uptime, settings.door_grace)
 
+  spec seen = @seen(reading, around.uptime, around.outside)
   if not reading.is_door_open
       and believable(reading.temperature) is some(temperature)
       and around.outside is some(outside) {
@@ -275,8 +297,7 @@ fn Room.watch_doors(
   }
 
   @door_opened_at = if reading.is_door_open { @door_opened_at else around.uptime } else { none }
-  @history =
-    proof_only(@history + [Seen { uptime: around.uptime, is_door_open: reading.is_door_open }])
+  @history = proof_only(@history + [seen])
   if @door_opened_at is some(opened) and around.uptime - opened >= settings.door_grace {
     return :door_left_open
   }
