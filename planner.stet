@@ -71,7 +71,7 @@ pub spec fn Booking.is_near(self, room: Int, now: Moment, settings: Settings) ->
 }
 
 pub spec fn Booking.is_to_come(self, room: Int, now: Moment) -> Bool {
-  @room == room and now < @start < @end
+  @room == room and now < min(@start, @end)
 }
 
 // The rule in NOTES.md for when a preheat has to begin.
@@ -125,6 +125,16 @@ pub proof fn preheat_is_due_if_it_cannot_wait(
   prove if unheated < booking.temperature { target - unheated > 0.0 }
 }
 
+// It's in progress, or its preheat is due within half an hour. While the warming rate is still a
+// guess, it may be any time within the longest preheat.
+pub spec fn Booking.may_have_heat(self, room: Int, outlook: Outlook, settings: Settings) -> Bool {
+  @is_in_progress(room, outlook.now)
+    or (@is_to_come(room, outlook.now)
+      and @is_near(room, outlook.now, settings)
+      and (@preheat_due(outlook, settings) - 30m <= outlook.now
+        or outlook.rates.warming_samples < 3))
+}
+
 // Until it's time to heat for each booking, the plan is looked at again by then.
 pub spec fn Plan.looks_again_in_time(
   self,
@@ -168,7 +178,7 @@ pub fn make_plan(
 
   claim every booking in bookings { result.looks_again_in_time(booking, room, outlook, settings) }
   claim identical(result.goal, outlook.floor) or any booking in bookings {
-    booking.is_near(room, outlook.now, settings) and identical(result.goal, booking.temperature)
+    booking.may_have_heat(room, outlook, settings) and identical(result.goal, booking.temperature)
   }
 
   var plan = Plan { goal: outlook.floor }
@@ -237,7 +247,10 @@ fn preheat_start(
   is_under_way: Bool,
 ) -> Moment {
   proved require outlook.now < booking.start and settings.is_safe()
-  claim booking.start - settings.longest_preheat <= result <= booking.preheat_due(outlook, settings)
+  claim booking.start - settings.longest_preheat <= result
+  claim booking.preheat_due(outlook, settings) - 30m
+    <= result
+    <= booking.preheat_due(outlook, settings)
 
   time_left = booking.start - outlook.now
   if time_left > settings.longest_preheat { return booking.start - settings.longest_preheat }

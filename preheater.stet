@@ -7,8 +7,8 @@ import ./boiler { Boiler, Command }
 import ./history { fell_suddenly_within, is_left_open }
 import ./planner { Booking, Outlook }
 import ./room {
-  Burner, Reading, Room, RoomInstruction, Surroundings, believable, is_booked_and_cold,
-  is_due_a_preheat, is_warm_enough, risks_frost, sound_reading, would_lose_heat,
+  Burner, Reading, Room, RoomInstruction, Surroundings, believable, has_use_for_heat,
+  is_booked_and_cold, is_due_a_preheat, is_warm_enough, risks_frost, sound_reading, would_lose_heat,
 }
 import ./settings { Settings, warmest_request }
 import ./thermal { Rates }
@@ -220,6 +220,15 @@ export fn Hall.step(edit self, report: Report) -> Instructions fails BadReport {
     every index, reading in report.rooms {
       if is_warm_enough(index, reading, @bookings, report.now, @settings) {
         not result.rooms[index].wants_heat
+      }
+    }
+  }
+
+  // Nor does one whose booking can wait. This goes by the estimate in a room without a reading.
+  claim if succeeds {
+    every index, told in result.rooms {
+      if told.wants_heat {
+        has_use_for_heat(index, @outlook(old self, report, index), @bookings, @settings)
       }
     }
   }

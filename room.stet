@@ -180,6 +180,20 @@ pub spec fn is_due_a_preheat(
   }
 }
 
+// The room is less than half a degree above its floor, or above a booking that it's time to heat
+// for.
+pub spec fn has_use_for_heat(
+  room: Int,
+  outlook: Outlook,
+  bookings: [Booking],
+  settings: Settings,
+) -> Bool {
+  outlook.temperature < outlook.floor + 0.5 or any booking in bookings {
+    booking.may_have_heat(room, outlook, settings)
+      and outlook.temperature < booking.temperature + 0.5
+  }
+}
+
 // Its history has gained this report, and nothing else.
 pub spec fn Room.has_seen(
   self,
@@ -230,6 +244,7 @@ pub spec fn Room.is_decided(
     and (@condition is :door_left_open)
       == is_left_open(@history, around.uptime, settings.door_grace)
     and (if @condition is :draught { fell_suddenly_within(@history, 20m, around.uptime) })
+    and (if @wants_heat { has_use_for_heat(index, outlook, around.bookings, settings) })
     and @plan.goal >= outlook.floor
     and every booking in around.bookings {
       @plan.looks_again_in_time(booking, index, outlook, settings)
