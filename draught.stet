@@ -3,7 +3,7 @@
 // faster has something open.
 
 import ./history { Seen, is_soon_after, is_sudden_fall, is_watched }
-import ./thermal { Rates, hours, remembered_samples }
+import ./thermal { Rates, hours }
 
 data Mark { uptime: Duration, temperature: F64 }
 
@@ -91,8 +91,7 @@ fn shut_fall(from: F64, outside: F64, rates: Rates, soaking: F64, time: Duration
   claim result.is_nan() or (result >= 0.6 and result >= 2.0 * weather + 0.6)
 
   to_outside = max(from - rates.predict(from, outside, false, time), 0.0)
-  doubt = max(1.0 - F64(rates.soak_samples) / F64(remembered_samples), 0.0)
-  to_walls = max((rates.soak + doubt * unmeasured_soak) * soaking * hours(time), 0.0)
+  to_walls = max(rates.generous_soak(unmeasured_soak) * soaking * hours(time), 0.0)
   weather_factor * to_outside + walls_factor * to_walls + fall_margin
 }
 

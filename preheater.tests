@@ -115,7 +115,7 @@ test "a broken sensor doesn't leave the heat on for good, however heavy the wall
   var hall = Hall.new(Settings {}, [Rates { warming: 4.0, cooling: 0.02, soak: each(3.9, 5.0) }])
   _ = hall.at(0s, [reading(7.0)])
 
-  // The first day also makes up for what the walls are assumed to be taking at the start.
+  // The first day also makes up for starting below the goal.
   var fired_on_second_day = 0s
   for count in 1..=2 * 288 {
     told = hall.at(5m * count, [reading(none, true)])
@@ -123,6 +123,17 @@ test "a broken sensor doesn't leave the heat on for good, however heavy the wall
   }
 
   expect 0s < fired_on_second_day < 8h
+}
+
+test "nor does a restart each day" {
+  rates = Rates { warming: 8.0, cooling: 0.01, cooling_samples: 20, soak: 7.0, soak_samples: 20 }
+  var hall = Hall.new(Settings {}, [rates]), fired = 0s
+  for count in 0..288 {
+    if hall.at(5m * count, [reading(none, true)], outside: -3.0).fire_boiler { fired += 5m }
+  }
+
+  // Even if it leaks as little as 0.04, an hour's firing each day keeps it 8 degrees warmer.
+  expect 1h < fired < 4h
 }
 
 test "a valve that doesn't open in time is reported, and is still told to open" {

@@ -62,8 +62,9 @@ pub type Room {
   last_step: LastStep? = none,
 
   // The walls' soaking is between these, since nobody knows what the heating did before the first
-  // step. They follow the heating alone, so they hold no reading. We measure by the least, as a
-  // restart usually finds a room at rest, and predict by the most, which errs toward more heat.
+  // step. They follow the heating alone, so they hold no reading. We measure and estimate by the
+  // least, as a restart usually finds a room at rest, and plan by the most, which errs toward more
+  // heat.
   least_soaking: F64 = 0.0,
   most_soaking: F64 = 1.0,
 
@@ -266,7 +267,7 @@ pub fn Room.decide(
 
   measured = believable(reading.temperature)
   outside = around.outside else assumed_outside
-  @temperature = measured else @estimate(around.uptime, outside)
+  @temperature = measured else @estimate(around.uptime, outside, settings.frost_limit)
   @follow_soaking(around.uptime)
 
   floor = settings.frost_limit + if measured is none { estimate_margin } else { 0.0 }
@@ -369,11 +370,14 @@ fn Room.learn(edit self, reading: Reading, around: Surroundings, is_heated: Bool
   }
 }
 
-// Carries the last temperature forward. A room with no past is taken to be as cold as outside.
-fn Room.estimate(self, uptime: Duration, outside: F64) -> F64 {
-  last = @last_step else return outside
+// Carries the last temperature forward. A room with no past is taken to have only just been kept
+// from frost, with its walls at rest. To assume worse would have every restart add hours of heat,
+// which heavy walls would keep until the next. To assume better would leave a chilled room
+// freezing.
+fn Room.estimate(self, uptime: Duration, outside: F64, frost_limit: F64) -> F64 {
+  last = @last_step else return max(outside, frost_limit)
   rates = @learner.rates.lasting()
-  rates.predict(@temperature, outside, last.is_heated, uptime - last.uptime, @most_soaking)
+  rates.predict(@temperature, outside, last.is_heated, uptime - last.uptime, @least_soaking)
 }
 
 fn Room.follow_soaking(edit self, uptime: Duration) {

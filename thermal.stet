@@ -39,16 +39,29 @@ pub spec fn Rates.is_possible(self) -> Bool {
   0.2 <= @warming <= 50.0 and 0.002 <= @cooling <= 2.0 and 0.0 <= @soak <= 50.0
 }
 
-// Over days, the air keeps enough heat to stay this many degrees above the outside, or else this
-// share of it if that's less. Both were chosen in simulation, and lean toward keeping frost off.
-const lasting_lead = 50.0
-const lasting_share = 0.4
+// Walls give their heat back as a room cools, which hides some of its leak from the cooling rate.
+// Walls that soak up all the heat are taken to hide 0.1, and lighter ones their share of that, but
+// none more than five times what shows. A soak that's seldom been measured may be a degree an hour
+// more. These were chosen in simulation, as about the least that keeps frost off every room.
+const hidden_cooling = 0.1
+const most_hidden_ratio = 5.0
+const lasting_doubt = 1.0
 
 // Returns the rates for a prediction that may run for days. The soak is measured over hours, and
-// may come to all of the heat, which would have a room never get warm however long it's heated.
+// says little of where a room settles. So it's replaced by the one that has the room settle where
+// it would if it had the whole of its leak.
 pub fn Rates.lasting(self) -> Rates {
-  kept = min(lasting_lead * @cooling, lasting_share * @warming)
-  Rates { ..self, soak: min(@soak, @warming - kept) }
+  // The first guess at the cooling has nothing hidden from it.
+  doubt = if @cooling_samples == 0 { 0.0 } else { lasting_doubt }
+  share = min(@generous_soak(doubt) / @warming, 1.0)
+  hidden = min(hidden_cooling * share, most_hidden_ratio * @cooling)
+  Rates { ..self, soak: @warming * hidden / (@cooling + hidden) }
+}
+
+// Returns the soak, plus all of `doubt` if it has never been measured and none once it's well
+// known.
+pub fn Rates.generous_soak(self, doubt: F64) -> F64 {
+  @soak + doubt * max(1.0 - F64(@soak_samples) / F64(remembered_samples), 0.0)
 }
 
 pub fn hours(time: Duration) -> F64 { time.float_seconds() / 3600.0 }

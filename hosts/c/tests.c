@@ -192,11 +192,11 @@ static void boiler_survives_a_chaotic_winter(void) {
 
 static void ten_years_of_bookings_at_once(void) {
   enum { COUNT = 10 * 365 * 4 };
-  static preheater_Booking diary[COUNT];
-  for (long i = 0; i < COUNT; i++) diary[COUNT - 1 - i] = booking(i % ROOM_COUNT, 9 * HOUR + i * 6 * HOUR, HOUR, 19);
+  static preheater_Booking decade[COUNT];
+  for (long i = 0; i < COUNT; i++) decade[COUNT - 1 - i] = booking(i % ROOM_COUNT, 9 * HOUR + i * 6 * HOUR, HOUR, 19);
 
   begin(5);
-  EXPECT(daemon_set_bookings(&controller, diary, COUNT));
+  EXPECT(daemon_set_bookings(&controller, decade, COUNT));
   run_until(DAY + 9 * HOUR);
   EXPECT(hall->air > 18);
   end();
@@ -244,30 +244,41 @@ static double warmest_possible(int room, long until) {
   return trial.rooms[room].air;
 }
 
-static Outcome run_month(Month month) {
-  preheater_Booking diary[WEEKS * MOST_CLASSES];
-  int count = WEEKS * month.class_count;
-  for (int i = 0; i < count; i++) {
-    Class class = month.classes[i % month.class_count];
-    long day = i / month.class_count * 7 + class.day - 1;
+static preheater_Booking diary[WEEKS * MOST_CLASSES];
+static int diary_size;
+
+// Starts the daemon in the month's hall, with its classes booked for the first `weeks`.
+static void begin_month(const Month *month, int weeks) {
+  diary_size = weeks * month->class_count;
+  for (int i = 0; i < diary_size; i++) {
+    Class class = month->classes[i % month->class_count];
+    long day = i / month->class_count * 7 + class.day - 1;
     diary[i] = booking(class.room, day * DAY + class.hour * HOUR, 2 * HOUR, class.temperature);
   }
 
-  plant = month.plant;
-  EXPECT(daemon_start(&controller, &plant, month.saved) && daemon_set_bookings(&controller, diary, count));
+  plant = month->plant;
+  EXPECT(daemon_start(&controller, &plant, month->saved) && daemon_set_bookings(&controller, diary, diary_size));
+}
+
+static void pass_minute(const Month *month) {
+  if (month->restarts_at && plant.seconds % DAY == month->restarts_at) {
+    preheater_Rates saved[ROOM_COUNT];
+    daemon_stop(&controller, saved);
+    EXPECT(daemon_start(&controller, &plant, saved) && daemon_set_bookings(&controller, diary, diary_size));
+  }
+
+  run_until(plant.seconds + MINUTE);
+}
+
+static Outcome run_month(Month month) {
+  begin_month(&month, WEEKS);
 
   Outcome outcome = {0};
   long fired_learning = 0;
   double possible[WEEKS * MOST_CLASSES] = {0};
   for (long now = 0; now < WEEKS * 7 * DAY; now += MINUTE) {
-    if (month.restarts_at && now % DAY == month.restarts_at) {
-      preheater_Rates saved[ROOM_COUNT];
-      daemon_stop(&controller, saved);
-      EXPECT(daemon_start(&controller, &plant, saved) && daemon_set_bookings(&controller, diary, count));
-    }
-
     if (now == 14 * DAY) fired_learning = plant.seconds_fired;
-    for (int i = 2 * month.class_count; i < count; i++) {
+    for (int i = 2 * month.class_count; i < diary_size; i++) {
       if (diary[i].start == micros(now + 8 * HOUR)) possible[i] = warmest_possible(diary[i].room, now + 8 * HOUR);
       if (diary[i].start != micros(now)) continue;
 
@@ -282,7 +293,7 @@ static Outcome run_month(Month month) {
     }
 
     hall->is_fire_exit_open = month.fire_exit_at && now >= month.fire_exit_at && now < month.fire_exit_at + 30 * MINUTE;
-    run_until(now + MINUTE);
+    pass_minute(&month);
     for (int i = 0; i < ROOM_COUNT; i++) {
       bool is_draught = controller.told[i].condition == preheater_Condition_draught;
       if (is_draught && !outcome.first_draught_at[i]) outcome.first_draught_at[i] = plant.seconds;
@@ -375,6 +386,24 @@ static void stone_hall_is_kept_from_frost_without_its_sensor(void) {
   end();
 }
 
+// The daemon comes back after a long power cut, and can't tell how cold the room has become.
+static void frozen_hall_is_thawed_without_its_sensor(bool is_stone) {
+  plant = is_stone ? plant_new_stone(5) : plant_new(5);
+  EXPECT(daemon_start(&controller, &plant, NULL));
+  learn_for_a_week();
+
+  preheater_Rates saved[ROOM_COUNT];
+  daemon_stop(&controller, saved);
+  plant.mean_outside = hall->air = hall->walls = -3;
+  hall->is_sensor_dead = true;
+  EXPECT(daemon_start(&controller, &plant, saved));
+  run_until(plant.seconds + 2 * HOUR);
+  hall->coldest = hall->air;
+  run_until(plant.seconds + 4 * DAY);
+  EXPECT(hall->coldest > 0 && hall->air > 4);
+  end();
+}
+
 static double random_between(double low, double high) { return low + (high - low) * (double)random_below(1001) / 1000; }
 
 // Draws anything from a timber hall to one that's heavier than the stone one, with its weather and
@@ -422,6 +451,34 @@ static void any_shut_hall_is_warm_on_arrival_and_has_no_draught(int hall_count) 
   EXPECT(faults == 0);
 }
 
+// After two weeks of learning, both sensors die and the hall stands empty for two weeks of frost.
+static void any_hall_is_kept_from_frost_without_its_sensors(int hall_count) {
+  int faults = 0, warm_rooms = 0;
+  for (int i = 0; i < hall_count; i++) {
+    Month month = random_month(i);
+    begin_month(&month, 2);
+    while (plant.seconds < 14 * DAY) pass_minute(&month);
+
+    plant.mean_outside = -3;
+    for (int j = 0; j < ROOM_COUNT; j++) {
+      plant.rooms[j].is_sensor_dead = true;
+      plant.rooms[j].coldest = plant.rooms[j].air;
+    }
+
+    while (plant.seconds < 28 * DAY) pass_minute(&month);
+    for (int j = 0; j < ROOM_COUNT; j++) {
+      const PlantRoom *room = &plant.rooms[j];
+      warm_rooms += room->air > 16;
+      if (room->coldest > 4 && room->air < 33) continue;
+      printf("Hall %d fell to %.2f degrees, and ended at %.2f.\n", i, room->coldest, room->air);
+      faults++;
+    }
+    end();
+  }
+  EXPECT(faults == 0);
+  EXPECT(warm_rooms <= hall_count * ROOM_COUNT / 5);
+}
+
 int main(void) {
   for (int outside = 0; outside <= 12; outside += 4) {
     room_is_warm_on_time_and_not_long_before(outside, 4.5);
@@ -440,6 +497,7 @@ int main(void) {
   boiler_survives_a_chaotic_winter();
   ten_years_of_bookings_at_once();
   any_shut_hall_is_warm_on_arrival_and_has_no_draught(100);
+  any_hall_is_kept_from_frost_without_its_sensors(100);
   stone_hall_is_warm_on_arrival(0);
   stone_hall_is_warm_on_arrival(23 * HOUR);
   stone_hall_is_warm_without_the_longest_preheat();
@@ -448,6 +506,8 @@ int main(void) {
   fire_exit_is_noticed_in_the_stone_hall();
   rates_without_a_soak_are_still_usable();
   stone_hall_is_kept_from_frost_without_its_sensor();
+  frozen_hall_is_thawed_without_its_sensor(false);
+  frozen_hall_is_thawed_without_its_sensor(true);
   for (int hour = 3; hour <= 15; hour++) {
     open_door_teaches_the_stone_hall_nothing(true, hour);
     open_door_teaches_the_stone_hall_nothing(false, hour);
