@@ -239,6 +239,14 @@ test "heating carries on while people come in, and pauses for a door that's left
   expect hall.at(10h + 50m, [reading(18.5, true)]).rooms[0].condition == :fine
 }
 
+test "an open door brings frost protection forward in a room without a sensor" {
+  var hall = started_hall()
+  is_door_open = each(true, false)
+  blind = Reading { temperature: none, is_door_open }
+  expect not hall.at(5m, [blind]).rooms[0].wants_heat
+  expect hall.at(20m, [blind]).rooms[0].wants_heat == is_door_open
+}
+
 test "frost protection goes on with the door open" {
   var hall = started_hall()
   _ = hall.at(1h, [with_door_open(8.0)])

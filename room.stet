@@ -93,6 +93,9 @@ const noticeable_shortfall = 1.0
 // An estimate can be wrong, so a room without a sensor is kept this much further from frost.
 const estimate_margin = 3.0
 
+// An open door is taken to add this to the cooling rate of a room without a sensor.
+const door_cooling = 1.0
+
 // Without an outside reading we plan for a hard frost, which wastes some oil but harms nothing.
 const assumed_outside = -5.0
 
@@ -376,7 +379,8 @@ fn Room.learn(edit self, reading: Reading, around: Surroundings, is_heated: Bool
 // freezing.
 fn Room.estimate(self, uptime: Duration, outside: F64, frost_limit: F64) -> F64 {
   last = @last_step else return max(outside, frost_limit)
-  rates = @learner.rates.lasting()
+  var rates = @learner.rates.lasting()
+  if @door_opened_at is not none { rates.cooling += door_cooling }
   rates.predict(@temperature, outside, last.is_heated, uptime - last.uptime, @least_soaking)
 }
 

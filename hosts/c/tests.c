@@ -479,6 +479,34 @@ static void any_hall_is_kept_from_frost_without_its_sensors(int hall_count) {
   EXPECT(warm_rooms <= hall_count * ROOM_COUNT / 5);
 }
 
+// As before, but the main hall's door then stands open for a day, in weather from -3 to 3. A weak
+// radiator can't keep up with that, so the room is judged by whether it's being given heat.
+static void any_room_without_its_sensor_is_heated_with_its_door_open(int hall_count) {
+  int faults = 0;
+  for (int i = 0; i < hall_count; i++) {
+    Month month = random_month(i);
+    begin_month(&month, 2);
+    while (plant.seconds < 14 * DAY) pass_minute(&month);
+
+    plant.mean_outside = random_between(-3, 3);
+    hall->is_sensor_dead = true;
+
+    int minutes_left_cold = 0;
+    while (plant.seconds < 19 * DAY) {
+      hall->is_door_open = plant.seconds / DAY == 16;
+      pass_minute(&month);
+      minutes_left_cold += hall->air <= 4 && !told->wants_heat;
+    }
+
+    if (minutes_left_cold) {
+      printf("Hall %d was left cold for %d minutes.\n", i, minutes_left_cold);
+      faults++;
+    }
+    end();
+  }
+  EXPECT(faults == 0);
+}
+
 int main(void) {
   for (int outside = 0; outside <= 12; outside += 4) {
     room_is_warm_on_time_and_not_long_before(outside, 4.5);
@@ -498,6 +526,7 @@ int main(void) {
   ten_years_of_bookings_at_once();
   any_shut_hall_is_warm_on_arrival_and_has_no_draught(100);
   any_hall_is_kept_from_frost_without_its_sensors(100);
+  any_room_without_its_sensor_is_heated_with_its_door_open(50);
   stone_hall_is_warm_on_arrival(0);
   stone_hall_is_warm_on_arrival(23 * HOUR);
   stone_hall_is_warm_without_the_longest_preheat();
