@@ -77,7 +77,7 @@ export fn Hall.new(settings: Settings, rates: [Rates]) -> Hall fails BadSetup {
   // Each room's learner starts with the rates that were given for it, and holds no reading.
   claim if succeeds {
     result.rooms.size == rates.size and every index, room in result.rooms {
-      room.learner.holds_only(rates[index]) and room.history.size == 0
+      room.learner.holds_only(rates[index]) and room.history.size == 0 and not room.has_past()
     }
   }
 
@@ -169,6 +169,28 @@ export fn Hall.step(edit self, report: Report) -> Instructions fails BadReport {
     }
   }
 
+  // **No sensor.** A room without a reading is flagged, and wants heat if its estimate is less than
+  // 3 degrees above the limit.
+  claim if succeeds {
+    every index, told in result.rooms {
+      told.has_sensor_fault == (sound_reading(report.rooms[index].temperature) is none)
+        and if told.has_sensor_fault and @rooms[index].temperature < @settings.frost_limit + 3.0 {
+          told.wants_heat
+        }
+    }
+  }
+
+  // The estimate follows on from the last reading, and counts only heat that really could flow. How
+  // fast it moves is only tested.
+  claim if succeeds {
+    every index, room in @rooms {
+      reading = report.rooms[index]
+      room.is_tracked_from((old @rooms)[index], reading, report.outside, @settings)
+        and room.has_past()
+        and room.is_being_heated() == (result.fire_boiler and reading.is_valve_open)
+    }
+  }
+
   // **Comfort.** So does a room that's colder than the people in it asked for, unless the heat
   // would go out of the door.
   claim if succeeds {
@@ -194,7 +216,7 @@ export fn Hall.step(edit self, report: Report) -> Instructions fails BadReport {
     if succeeds {
       room.has_seen((old @rooms)[index], report.rooms[index], report.uptime, report.outside)
     } else {
-      room.history.size == 0
+      room.history.size == 0 and not room.has_past()
     }
   }
 
@@ -306,6 +328,10 @@ fn decide_rooms(
   claim every index, room in rooms { room.is_decided(index, readings[index], around, settings) }
   claim every index, room in rooms { identical(room.learner, (old rooms)[index].learner) }
   claim every index, room in rooms {
+    room.is_tracked_from((old rooms)[index], readings[index], around.outside, settings)
+  }
+
+  claim every index, room in rooms {
     room.has_seen((old rooms)[index], readings[index], around.uptime, around.outside)
   }
 
@@ -332,6 +358,15 @@ fn instruct_rooms(
   }
 
   claim every index, told in result { told.condition == (old rooms)[index].condition }
+  claim every index, told in result {
+    told.has_sensor_fault == (sound_reading(readings[index].temperature) is none)
+  }
+
+  claim every index, room in rooms {
+    room.has_past()
+      and room.is_being_heated() == (burner is :firing and readings[index].is_valve_open)
+  }
+
   claim every index, room in rooms { room.has_decision_of((old rooms)[index]) }
   claim every index, room in rooms {
     if readings[index].is_door_open { room.learner.holds_only((old rooms)[index].learner.rates) }

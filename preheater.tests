@@ -111,6 +111,15 @@ test "a broken sensor burns no oil in mild weather, unless the outside one has f
   expect unknown.rooms[0].open_valve and unknown.has_outside_fault
 }
 
+test "nor does one that fails as a booking ends, though heavy walls are still taking heat" {
+  var hall = Hall.new(Settings {}, [Rates { warming: 8.0, cooling: 0.02, soak: 7.0 }])
+  hall.set_bookings([Booking { ..yoga, start: Moment.epoch(), temperature: 13.0 }])
+  for count in 0..132 { _ = hall.at(5m * count, [reading(12.0, true)], outside: 9.0) }
+  for count in 132..288 {
+    expect not hall.at(5m * count, [reading(none, true)], outside: 9.0).fire_boiler
+  }
+}
+
 test "a broken sensor doesn't leave the heat on for good, however heavy the walls are" {
   var hall = Hall.new(Settings {}, [Rates { warming: 4.0, cooling: 0.02, soak: each(3.9, 5.0) }])
   _ = hall.at(0s, [reading(7.0)])

@@ -73,6 +73,7 @@ pub type Room {
   draughts: DraughtWatch = DraughtWatch.new(),
   pub readonly history: ProofOnly<List<Seen>> = proof_only([]),
 }
+  claim @temperature >= -40.0
   claim @draughts.agrees_with(@history)
   claim (@door_opened_at is not none) == (@history.last() is some(last) and last.is_door_open)
   claim if @door_opened_at is not none {
@@ -198,6 +199,29 @@ pub spec fn has_use_for_heat(
   }
 }
 
+pub spec fn Room.has_past(self) -> Bool { @last_step is not none }
+
+// Its valve was reported open in the last step, and the boiler was told to fire.
+pub spec fn Room.is_being_heated(self) -> Bool { @last_step is some(last) and last.is_heated }
+
+// Its temperature is its reading, if it has one. An estimate starts at the frost limit, or at the
+// outside temperature if that's higher. It then only moves toward the outside, unless it's heated.
+pub spec fn Room.is_tracked_from(
+  self,
+  before: Room,
+  reading: Reading,
+  outside: F64?,
+  settings: Settings,
+) -> Bool {
+  if sound_reading(reading.temperature) is some(degrees) { return @temperature == degrees }
+
+  weather = sound_reading(outside) else -5.0
+  if not before.has_past() { return @temperature == max(weather, settings.frost_limit) }
+
+  @temperature >= min(before.temperature, weather)
+    and (before.is_being_heated() or @temperature <= max(before.temperature, weather))
+}
+
 // Its history has gained this report, and nothing else.
 pub spec fn Room.has_seen(
   self,
@@ -237,7 +261,7 @@ pub spec fn Room.is_decided(
   settings: Settings,
 ) -> Bool {
   outlook = @outlook(@learner.rates, reading, around.now, around.outside, settings)
-  (if risks_frost(reading, settings) { @wants_heat })
+  (if risks_frost(reading, settings) or outlook.temperature < outlook.floor { @wants_heat })
     and (if is_booked_and_cold(index, reading, around.bookings, around.now)
         or is_due_a_preheat(index, outlook, around.bookings, settings) {
           @wants_heat or would_lose_heat(@condition, reading)
@@ -265,6 +289,7 @@ pub fn Room.decide(
 ) {
   proved require settings.is_safe() and identical(around.outside, sound_reading(around.outside))
   claim @is_decided(index, reading, around, settings)
+  claim @is_tracked_from(old self, reading, around.outside, settings)
   claim identical(@learner, old @learner)
     and @has_seen(old self, reading, around.uptime, around.outside)
 
@@ -337,6 +362,8 @@ pub fn Room.instruct(
 ) -> RoomInstruction {
   claim result.wants_heat == old @wants_heat and if result.wants_heat { result.open_valve }
   claim result.condition == old @condition and @has_decision_of(old self)
+  claim result.has_sensor_fault == (sound_reading(reading.temperature) is none)
+  claim @has_past() and @is_being_heated() == (burner is :firing and reading.is_valve_open)
   claim if reading.is_door_open { @learner.holds_only(old @learner.rates) }
 
   is_heated = burner is :firing and reading.is_valve_open
@@ -381,7 +408,13 @@ fn Room.estimate(self, uptime: Duration, outside: F64, frost_limit: F64) -> F64 
   last = @last_step else return max(outside, frost_limit)
   var rates = @learner.rates.lasting()
   if @door_opened_at is not none { rates.cooling += door_cooling }
-  rates.predict(@temperature, outside, last.is_heated, uptime - last.uptime, @least_soaking)
+  predicted =
+    rates.predict(@temperature, outside, last.is_heated, uptime - last.uptime, @least_soaking)
+
+  // The model's walls would go on taking heat from air that's no warmer than outside, which would
+  // burn oil in mild weather. And whatever it says, a room doesn't warm itself.
+  estimate = predicted.max_ignoring_nan(min(@temperature, outside))
+  if last.is_heated { estimate } else { min(estimate, max(@temperature, outside)) }
 }
 
 fn Room.follow_soaking(edit self, uptime: Duration) {
