@@ -507,6 +507,139 @@ static void any_room_without_its_sensor_is_heated_with_its_door_open(int hall_co
   EXPECT(faults == 0);
 }
 
+// Runs until a drawn minute on `day`, which is during a booking if there is one and `prefers_booking`.
+// Returns the room that's booked then, or else any room.
+static int run_until_door_time(const Month *month, int day, bool prefers_booking) {
+  int room = (int)random_below(ROOM_COUNT);
+  long time = day * DAY + random_below(23 * 60) * MINUTE;
+  for (int i = 0; prefers_booking && i < diary_size; i++) {
+    if (diary[i].start / micros(DAY) != day) continue;
+    room = (int)diary[i].room;
+    time = diary[i].start / micros(1) + random_below(120) * MINUTE;
+  }
+
+  while (plant.seconds < time) pass_minute(month);
+  return room;
+}
+
+static bool has_rates(int room, preheater_Rates before) {
+  preheater_Rates now = preheater_Hall_rates(&controller.hall, room).value;
+  return now.warming == before.warming && now.cooling == before.cooling && now.soak == before.soak;
+}
+
+// A door with a switch is open for half an hour on each day of the third week.
+static void any_hall_pauses_for_a_door_and_learns_nothing(int hall_count) {
+  int heated_at_first = 0;
+  for (int i = 0; i < hall_count; i++) {
+    Month month = random_month(i);
+    begin_month(&month, 3);
+    for (int day = 14; day < 21; day++) {
+      int room = run_until_door_time(&month, day, day % 2);
+      const preheater_RoomInstruction *said = &controller.told[room];
+      preheater_Rates before = preheater_Hall_rates(&controller.hall, room).value;
+
+      // A restart begins the grace again.
+      plant.rooms[room].is_door_open = true;
+      for (int minute = 0, known_for = 0; minute < 30; minute++) {
+        known_for = month.restarts_at && plant.seconds % DAY == month.restarts_at ? 1 : known_for + 1;
+        pass_minute(&month);
+        if (known_for <= 5) EXPECT(said->condition != preheater_Condition_door_left_open);
+        if (known_for == 5) heated_at_first += said->wants_heat && said->goal > 5;
+        if (known_for > 6) EXPECT(!said->wants_heat || said->goal == 5);
+        if (known_for > 10) EXPECT(said->condition == preheater_Condition_door_left_open);
+      }
+
+      plant.rooms[room].is_door_open = false;
+      EXPECT(has_rates(room, before));
+      for (int minute = 0; minute < 30; minute++) {
+        pass_minute(&month);
+        EXPECT(said->condition == preheater_Condition_fine || said->condition == preheater_Condition_just_cold);
+      }
+    }
+    end();
+  }
+  EXPECT(heated_at_first > hall_count);
+}
+
+// A door without one is open for half an hour on every other day of the last two weeks. It's judged
+// by how far the air really fell in the first 10 minutes.
+static void any_hall_notices_a_strong_draught(int hall_count) {
+  int strong = 0, middling = 0, middling_noticed = 0;
+  for (int i = 0; i < hall_count; i++) {
+    Month month = random_month(i);
+    begin_month(&month, WEEKS);
+    for (int day = 14; day < 28; day += 2) {
+      int room = run_until_door_time(&month, day, true);
+      const preheater_RoomInstruction *said = &controller.told[room];
+      double air_before = plant.rooms[room].air, fall = 0;
+      preheater_Rates when_noticed = {0};
+      int noticed_after = 0;
+
+      // A restart forgets the readings before it, and any draught.
+      bool has_restarted = false;
+      plant.rooms[room].is_fire_exit_open = true;
+      for (int minute = 1; minute <= 30; minute++) {
+        has_restarted |= month.restarts_at && plant.seconds % DAY == month.restarts_at;
+        pass_minute(&month);
+        if (minute == 10) fall = air_before - plant.rooms[room].air;
+        if (said->condition != preheater_Condition_draught) continue;
+
+        EXPECT(!said->wants_heat || said->goal == 5);
+        if (noticed_after) continue;
+        noticed_after = minute;
+        when_noticed = preheater_Hall_rates(&controller.hall, room).value;
+      }
+
+      plant.rooms[room].is_fire_exit_open = false;
+      if (has_restarted) continue;
+      if (noticed_after) EXPECT(has_rates(room, when_noticed));
+
+      bool is_noticed = noticed_after && noticed_after <= 20;
+      if (fall > 2.4) {
+        strong++;
+        EXPECT(is_noticed);
+      } else if (fall > 1.6) {
+        middling++;
+        middling_noticed += is_noticed;
+      }
+    }
+    end();
+  }
+  EXPECT(strong >= hall_count / 5 && middling >= hall_count);
+  EXPECT(middling_noticed >= 0.85 * middling);
+}
+
+// Holds the main hall's air steady from midnight, and at nine, when it's 5 degrees outside, has it
+// fall steadily for 20 minutes. A booking keeps the heat on or off, and stops any learning.
+static bool is_fall_noticed(bool is_stone, bool is_heated, double fall_in_10_minutes, int delay) {
+  plant = is_stone ? plant_new_stone(5) : plant_new(5);
+  EXPECT(daemon_start(&controller, &plant, NULL));
+  for (int week = 0; week < 3; week++) learn_for_a_week();
+  EXPECT(rates().soak_samples == 20);
+
+  long falls_at = plant.seconds + 9 * HOUR + delay * MINUTE;
+  preheater_Booking all_day = booking(MAIN_HALL, plant.seconds, DAY, is_heated ? 25 : 0);
+  EXPECT(daemon_set_bookings(&controller, &all_day, 1));
+
+  bool is_noticed = false;
+  while (plant.seconds <= falls_at + 25 * MINUTE) {
+    double share = fmin(fmax((double)(plant.seconds - falls_at) / (10 * MINUTE), 0), 2);
+    hall->air = (is_heated ? 20 : 10) - share * fall_in_10_minutes;
+    run_until(plant.seconds + 1);
+    is_noticed |= plant.seconds > falls_at && told->condition == preheater_Condition_draught;
+  }
+  end();
+  return is_noticed;
+}
+
+// This is a figure from the table in README.md.
+static void falls_go_unnoticed_up_to(double limit, bool is_stone, bool is_heated) {
+  for (int delay = 0; delay < 10; delay += 3) {
+    EXPECT(!is_fall_noticed(is_stone, is_heated, limit - 0.15, delay));
+    EXPECT(is_fall_noticed(is_stone, is_heated, limit + 0.15, delay));
+  }
+}
+
 int main(void) {
   for (int outside = 0; outside <= 12; outside += 4) {
     room_is_warm_on_time_and_not_long_before(outside, 4.5);
@@ -527,6 +660,12 @@ int main(void) {
   any_shut_hall_is_warm_on_arrival_and_has_no_draught(100);
   any_hall_is_kept_from_frost_without_its_sensors(100);
   any_room_without_its_sensor_is_heated_with_its_door_open(50);
+  any_hall_pauses_for_a_door_and_learns_nothing(50);
+  any_hall_notices_a_strong_draught(100);
+  falls_go_unnoticed_up_to(0.8, false, false);
+  falls_go_unnoticed_up_to(1.3, false, true);
+  falls_go_unnoticed_up_to(0.6, true, false);
+  falls_go_unnoticed_up_to(1.4, true, true);
   stone_hall_is_warm_on_arrival(0);
   stone_hall_is_warm_on_arrival(23 * HOUR);
   stone_hall_is_warm_without_the_longest_preheat();
