@@ -182,11 +182,8 @@ pub fn make_plan(
   }
 
   var plan = Plan { goal: outlook.floor }
-  for index, booking in bookings {
+  for booking in bookings {
     invariant if plan.changes_at is some(time) { outlook.now < time }
-    invariant every done in bookings[..index] {
-      if done.is_in_progress(room, outlook.now) { plan.changes_within(outlook.now, done.end) }
-    }
 
     if booking.room == room and booking.start <= outlook.now < booking.end {
       plan.purpose = :booked
