@@ -1,7 +1,10 @@
 # Notes
 
 ## Open questions
-There are none.
+- How much oil is frost protection worth in a room without its sensor? The saved rates can't hold such a
+  room near the limit for days, so rule 3 is put before rule 6, and a well-insulated heavy room can end up
+  far too warm. Keeping both would take a new saved rate, for where a room settles over days, and the
+  last estimate saved across restarts. Both would change what the daemon stores.
 
 ## Rules that must always hold
 1. The boiler is never told to fire unless a valve is confirmed open, and is told to stay open.
@@ -22,9 +25,10 @@ There are none.
   3 minutes for a valve to open, and 5 for a door to count as left open.
 - Heat comes on below a room's goal, and goes off half a degree above it.
 - Valves that are open when the boiler stops are held open for the overrun, typically 3 minutes.
-- Preheating allows a tenth more than the rates predict, plus the valve's travel and one rest. It also
-  plans for 3 degrees more, times the square of the share of the heat that the walls soak up. That
-  brings the start forward, and doesn't raise the goal.
+- A preheat is due when the time that's left is a tenth more than the rates predict, plus the valve's
+  travel and one rest. It also plans for 3 degrees more, times the square of the share of the heat that
+  the walls soak up. That brings the start forward, and doesn't raise the goal. If the rates say that it
+  can't be reached in time, it's due from the start of the longest preheat.
 - A room coasts between bookings if its heat can stay off for 30 minutes, and otherwise is held at the
   next booking's temperature. A preheat that gets 30 minutes ahead pauses, once warming has been
   measured three times.
@@ -37,7 +41,8 @@ There are none.
 - Nothing is learned during a booking, since people warm the room, or while a sensor is out. A
   measurement counts after 20 more undisturbed minutes, and old ones fade over about twenty new ones.
 - A reading outside -40 to 60 °C counts as missing. A room without one runs on an estimate, and is kept
-  3 degrees further from frost. A missing outside reading is taken as -5 °C.
+  3 degrees further from frost. The estimate takes heavy walls to hide up to 0.1 of the cooling rate. A
+  missing outside reading is taken as -5 °C.
 - A booking needs a room that exists, an end after its start, and 0 to 40 °C. One bad booking refuses
   the whole list, and the old list stays.
 - A report is refused if it has the wrong number of rooms or its uptime has gone back. That acts as a

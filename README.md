@@ -31,7 +31,8 @@ watchdog that does so if it dies. None of this replaces the boiler's own safety 
 
 ## What's proved
 
-These hold for every sequence of reports:
+These hold for every sequence of reports. They're about what the library says, and take the reports
+to be true.
 
 - **Open valve.** The boiler is only told to fire for a room that wants heat, whose valve is reported
   open and is told to stay open.
@@ -41,20 +42,48 @@ These hold for every sequence of reports:
   the boiler off.
 - **Frost.** A room that reads below the frost limit (down to -40) wants heat, whatever its bookings and
   doors.
-- **Comfort.** So does one that reads below its current booking, unless its door is open or the library
-  says there's a draught.
-- **Thrift.** A room wants no heat if it reads half a degree above the frost limit, and above each
-  booking that's in progress or within the longest preheat (up to a reading of 60).
+- **No sensor.** A room without a reading is flagged, and wants heat whenever its estimate is less than
+  3 degrees above the limit. The estimate starts from the last reading. With none since a restart, it
+  starts at the limit, or at the outside temperature if that's higher. It's never NaN, and only moves
+  toward the outside temperature, except that it may rise while the room is sent heat. How fast it moves,
+  and so how near the truth it is, is only tested.
+- **Comfort.** A room that reads below its current booking wants heat, unless it has one of the two
+  excuses.
+- **Preheat.** So does one that's below a booking to come, from when the rule in NOTES.md says that its
+  preheat is due. Within the longest preheat, that's always so once the time that's left could all go on
+  the valve and a rest, or once heating for all of it is predicted to fall short. The prediction itself,
+  including how much heat the walls are taking now, is only tested.
+- **Excuses.** A door is `door_left_open` exactly when it's been reported open throughout the grace. A
+  `draught` is only reported for 20 minutes after the reading has fallen by over 0.6 degrees plus twice
+  what the weather is predicted to take, with no door reported open and both sensors working. That fall
+  has to come within 10 minutes, or by the first report after them. The further allowance for the walls,
+  and that a real draught is noticed, are only tested.
+- **Thrift.** A room only wants heat while its reading or estimate is less than half a degree above one
+  of these: the frost limit (3 degrees more without a reading), a booking in progress, or a booking
+  within the longest preheat whose own preheat is due within 30 minutes. Until warming has been measured
+  three times, any booking within the longest preheat counts.
+- **Waking.** A step asks to be woken within five minutes, or one if a valve is told to open. That's no
+  later than any booking's start or end, or the end of a rest while a room wants heat. Nor is it later
+  than a preheat is due by that step's readings, unless the room's plan is already that warm.
 - **Open door.** A reading that comes with the room's door reported open changes none of its rates,
   including the soak, and the learner doesn't keep it for later.
-- A step asks to be woken within five minutes, and no call panics. A time that's more than 18,000 years
-  out is caught on entry, and aborts the process unless the call is inside `preheater_TRY`.
+- **Saved rates.** Those rates are the ones that `Hall_rates` returns, and a new hall starts with the ones
+  that it's given. They're always in the ranges that a new hall accepts, since a measurement that would
+  take them out is checked for and dropped.
+- **Refusals.** Settings, rates, bookings and reports are refused exactly when the header or NOTES.md says
+  that they're bad. New bookings change nothing else, and a step changes no setting or booking.
+- No call panics.
+
+**Checked at run time:** a time that's more than 18,000 years out is caught on entry, and aborts the
+process unless the call is inside `preheater_TRY`.
 
 ## What's only tested
 
-The fitted rates, when preheating starts, coasting, spotting draughts, how long a door may stay open,
-the valves' overrun, running a room without its sensor, refusing bad settings and bookings, and the C
-caller. It hasn't met a real hall. hosts/c/tests.c tries the timing in these simulated ones:
+The fitted rates and the predictions that are made from them, and so whether a room really is warm on
+time. Also the choice between coasting and holding, noticing draughts, the pauses in learning other than
+for a reported door, the valves' overrun, stuck valves, the `goal` and `purpose` that are reported, the
+reason that's given for a refusal, and the C caller. It hasn't met a real hall. hosts/c/tests.c tries the
+timing in these simulated ones:
 
 | Hall | Mean outside | Once it has learned |
 |-|-|-|
@@ -68,8 +97,21 @@ In the drawn halls, the air loses 0.05 to 0.6 of its lead over the walls in an h
 
 A room with heavy walls is often warm a few hours early. A restart rests the boiler, so one in the
 hour before a booking may leave it short by that rest's heat as well. There's no weather forecast, and
-a sensor that sticks at a believable value isn't detected. A heavy room that's run for days without
-its sensor may end up well above the frost limit, or below it.
+a sensor that sticks at a believable value isn't detected.
+
+## A room without its sensor
+
+The rates say only roughly where a room settles over days, so the estimate leans toward heat. **Mend a
+sensor soon, since it can cost a lot of oil.** In the tests, 100 drawn halls learn for two weeks and then
+stand empty for two more at -3, without their rooms' sensors. No room falls to 4 degrees or ends at 33,
+and at most a fifth end above 16. Of 2,000 rooms that were tried once, the coldest fell to 4.5. Half
+ended below about 11, but 186 ended above 20, and the warmest at 39. Most of those 186 restarted daily.
+
+In 50 more halls, such a room's door stands open for a day, and it's never at 4 degrees or less without
+wanting heat. That assumes a door like the simulated one, which adds 1 to the cooling rate.
+
+A restart can't tell that such a room is already frozen. From -3, the light and the stone hall are above
+0 within two hours, but take about 9 hours and over 3 days to stay above 4.
 
 ## How small a draught goes unnoticed
 
@@ -81,6 +123,16 @@ soaking up. With about 5 degrees outside, these falls in 10 minutes go unnoticed
 |-|-|-|
 | Light walls | Up to about 0.8 degrees | Up to about 1.3, or 1.6 in a leaky room |
 | Stone walls | Up to about 0.6 | Up to about 1.4, or 1.6 with strong radiators |
+
+The tests try the first figure in each cell: a fall of 0.15 less goes unnoticed, and one of 0.15 more is
+noticed if it keeps up for 20 minutes. Falls are measured over one 10-minute window after another, so a
+shorter one may be split between two, and missed.
+
+Drawn halls with strong radiators may miss more. In 100 of them, a door without a switch is opened seven
+times. Unless the daemon restarts meanwhile, every fall of over 2.4 degrees in the first 10 minutes is
+noticed within 20, and so are at least 85% of those from 1.6 to 2.4. In 1,000 halls that were tried
+once, that was 94%. In 50 others, a door with a switch pauses the heat after its grace, teaches nothing,
+and isn't taken for a draught once it's shut.
 
 Until the walls have been measured twenty times, a room that has been heated may fall by up to 0.75 more.
 None of the stone or drawn halls is told of a draught while it's shut, even with thermometers that waver

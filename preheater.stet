@@ -180,7 +180,7 @@ export fn Hall.step(edit self, report: Report) -> Instructions fails BadReport {
     }
   }
 
-  // The estimate follows on from the last reading, and counts only heat that really could flow. How
+  // The estimate follows on from the last reading, and counts only heat that the room was sent. How
   // fast it moves is only tested.
   claim if succeeds {
     every index, room in @rooms {
@@ -191,7 +191,7 @@ export fn Hall.step(edit self, report: Report) -> Instructions fails BadReport {
     }
   }
 
-  // **Comfort.** So does a room that's colder than the people in it asked for, unless the heat
+  // **Comfort.** A room that's colder than the people in it asked for wants heat, unless that
   // would go out of the door.
   claim if succeeds {
     every index, reading in report.rooms {
@@ -201,7 +201,7 @@ export fn Hall.step(edit self, report: Report) -> Instructions fails BadReport {
     }
   }
 
-  // **Preheat.** And so does one that's colder than a booking to come, once the time that's left is
+  // **Preheat.** So does one that's colder than a booking to come, once the time that's left is
   // no more than its rates say it needs.
   claim if succeeds {
     every index, told in result.rooms {
@@ -211,7 +211,8 @@ export fn Hall.step(edit self, report: Report) -> Instructions fails BadReport {
     }
   }
 
-  // **Excuses.** Those two are judged by each room's history, which is just what's been reported.
+  // **Excuses.** Doors and draughts are judged by each room's history, which is just what's been
+  // reported.
   claim every index, room in @rooms {
     if succeeds {
       room.has_seen((old @rooms)[index], report.rooms[index], report.uptime, report.outside)
@@ -237,7 +238,7 @@ export fn Hall.step(edit self, report: Report) -> Instructions fails BadReport {
     }
   }
 
-  // **Thrift.** A room that's already warm enough doesn't.
+  // **Thrift.** A room that's already warm enough wants no heat.
   claim if succeeds {
     every index, reading in report.rooms {
       if is_warm_enough(index, reading, @bookings, report.now, @settings) {
