@@ -63,6 +63,19 @@ static void room_is_warm_on_time_and_not_long_before(double outside, double powe
   end();
 }
 
+// In mild weather its preheat takes under an hour, and runs straight into the booking.
+static void quick_room_is_learned_again_when_its_radiators_weaken(void) {
+  begin(12);
+  hall->power = 12;
+  for (int week = 0; week < 2; week++) learn_for_a_week();
+  hall->power = 6;
+  for (int week = 0; week < 2; week++) learn_for_a_week();
+
+  run_until(book_yoga());
+  EXPECT(hall->air > 18);
+  end();
+}
+
 static void cold_morning_is_not_a_door(void) {
   begin(8);
   learn_for_a_week();
@@ -645,6 +658,7 @@ int main(void) {
     room_is_warm_on_time_and_not_long_before(outside, 4.5);
     room_is_warm_on_time_and_not_long_before(outside, 12);
   }
+  quick_room_is_learned_again_when_its_radiators_weaken();
   cold_morning_is_not_a_door();
   open_door_pauses_heat_and_teaches_nothing(true);
   open_door_pauses_heat_and_teaches_nothing(false);
