@@ -622,6 +622,45 @@ static void any_hall_notices_a_strong_draught(int hall_count) {
   EXPECT(middling_noticed >= 0.85 * middling);
 }
 
+// The main hall is booked each morning, and its radiators may be far stronger than in the other drawn
+// halls. They lose half their heat after two weeks, and the eighth week is judged. In every other
+// pair of halls, people come in by the door up to a quarter of an hour early.
+static void any_room_is_warm_on_arrival_again_after_its_radiators_weaken(int hall_count) {
+  int faults = 0;
+  for (int i = 0; i < hall_count; i++) {
+    plant = random_month(i).plant;
+    plant.mean_outside = random_between(5, 14);
+    hall->power = random_between(5, 20);
+    double wanted = (double)(16 + random_below(6)), worst_shortfall = 0;
+    long early = (1 + random_below(15)) * MINUTE;
+    EXPECT(daemon_start(&controller, &plant, NULL));
+
+    for (int day = 0; day < 56; day++) {
+      if (day == 14) hall->power /= 2;
+      long start = day * DAY + 9 * HOUR;
+      preheater_Booking class = booking(MAIN_HALL, start, 2 * HOUR, wanted);
+      EXPECT(daemon_set_bookings(&controller, &class, 1));
+
+      run_until(start - 8 * HOUR);
+      double due = day < 49 ? -INFINITY : fmin(wanted, warmest_possible(MAIN_HALL, start));
+      run_until(start - early);
+      hall->is_door_open = i / 2 % 2;
+      run_until(plant.seconds + 20);
+      hall->is_door_open = false;
+      run_until(start);
+      worst_shortfall = fmax(worst_shortfall, due - hall->air);
+      run_until((day + 1) * DAY);
+    }
+
+    if (worst_shortfall > 1) {
+      printf("Hall %d was still needlessly %.2f degrees short.\n", i, worst_shortfall);
+      faults++;
+    }
+    end();
+  }
+  EXPECT(faults == 0);
+}
+
 // Holds the main hall's air steady from midnight, and at nine, when it's 5 degrees outside, has it
 // fall steadily for 20 minutes. A booking keeps the heat on or off, and stops any learning.
 static bool is_fall_noticed(bool is_stone, bool is_heated, double fall_in_10_minutes, int delay) {
@@ -676,6 +715,7 @@ int main(void) {
   any_room_without_its_sensor_is_heated_with_its_door_open(50);
   any_hall_pauses_for_a_door_and_learns_nothing(50);
   any_hall_notices_a_strong_draught(100);
+  any_room_is_warm_on_arrival_again_after_its_radiators_weaken(40);
   falls_go_unnoticed_up_to(0.8, false, false);
   falls_go_unnoticed_up_to(1.3, false, true);
   falls_go_unnoticed_up_to(0.6, true, false);
