@@ -70,6 +70,24 @@ pub fn Learner.new(rates: Rates) -> Learner {
 // Drops what hasn't been adopted yet, since something has happened that may have spoiled it.
 pub fn Learner.interrupt(edit self) { (@stretch, @proposal) = (none, none) }
 
+// Returns the learner as it's left when people arrive or a door opens, which ends the stretch. A
+// preheat that's too short is cut off like this every time, so what it has shown of a slower room
+// is kept. A quicker one may only be the warmth of people who came early.
+pub fn Learner.paused(self) -> Learner {
+  var proposal = @proposal
+  if @stretch is some(stretch) and stretch.is_heated and stretch.is_long_enough(is_ending: true) {
+    proposal = Proposal { rates: stretch.fit(@latest_rates()), made_at: stretch.last.uptime }
+  }
+
+  is_slower = proposal is some(found) and found.rates.warming < @rates.warming
+  Learner { rates: @rates, proposal: if is_slower { proposal } else { none } }
+}
+
+// Its rates haven't changed since `before`, and it holds nothing from any reading since.
+pub spec fn Learner.is_paused_from(self, before: Learner) -> Bool {
+  identical(@rates, before.rates) and @stretch is none and identical(self, before.paused())
+}
+
 // It has these rates, and holds no reading that could change them later.
 pub spec fn Learner.holds_only(self, rates: Rates) -> Bool {
   identical(@rates, rates) and @stretch is none and @proposal is none

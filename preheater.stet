@@ -283,8 +283,11 @@ export fn Hall.step(edit self, report: Report) -> Instructions fails BadReport {
 
   // **Open door.** Such a reading changes no rate now, and isn't kept to change one later.
   claim every index, room in @rooms {
-    if fails or report.rooms[index].is_door_open {
-      room.learner.holds_only((old @rooms)[index].learner.rates)
+    before = (old @rooms)[index].learner
+    if fails {
+      room.learner.holds_only(before.rates)
+    } else {
+      if report.rooms[index].is_door_open { room.learner.is_paused_from(before) }
     }
   }
 
@@ -370,7 +373,7 @@ fn instruct_rooms(
 
   claim every index, room in rooms { room.has_decision_of((old rooms)[index]) }
   claim every index, room in rooms {
-    if readings[index].is_door_open { room.learner.holds_only((old rooms)[index].learner.rates) }
+    if readings[index].is_door_open { room.learner.is_paused_from((old rooms)[index].learner) }
   }
 
   var instructions = List<RoomInstruction>()

@@ -279,6 +279,53 @@ test "what's learned doesn't depend on the readings that were taken with the doo
   expect rates_after_visits(each(-10.0, 8.0, 35.0)) == rates_after_visits(20.0)
 }
 
+const quick = Rates { warming: 10.0, warming_samples: 20, cooling_samples: 20 }
+
+// Returns a hall whose room has warmed by `rise` a minute, from 9:25 until a minute before yoga.
+fn hall_after_short_preheat(rise: F64) -> Hall {
+  var hall = Hall.new(Settings {}, [quick])
+  hall.set_bookings([Booking { ..yoga, temperature: 25.0 }])
+  _ = hall.at(9h, [reading(12.0)])
+  for minute in 0..35 {
+    _ = hall.at(9h + 25m + 1m * minute, [reading(12.0 + rise * F64(minute), true)])
+  }
+
+  hall
+}
+
+// Reports the room as empty and shut after yoga, and returns its rates.
+fn Hall.rates_after_yoga(edit self) -> Rates {
+  _ = @at(11h, [reading(19.0)])
+  @rates(0) else panic("there's one room")
+}
+
+test "a preheat that runs into its booking can show that a room is slower, but not quicker" {
+  var slow = hall_after_short_preheat(0.05), fast = hall_after_short_preheat(0.2)
+  _ = slow.at(10h, [reading(14.0, true)])
+  _ = fast.at(10h, [reading(19.0, true)])
+  expect slow.rates(0) == quick and fast.rates_after_yoga() == quick
+
+  // It rose by 3 degrees an hour and lost 1.335, which counts as one measurement in 21.
+  expect slow.rates_after_yoga().warming.is_near(10.0 - (10.0 - 4.335) / 21.0, 0.001)
+}
+
+test "so can one that's cut short by the door, whatever is read while that's open" {
+  var by_door = hall_after_short_preheat(0.05), by_booking = hall_after_short_preheat(0.05)
+  temperature = each(none, some(-10.0), some(14.0), some(35.0))
+  _ = by_door.at(10h - 30s, [Reading { temperature, is_valve_open: true, is_door_open: true }])
+  _ = by_booking.at(10h, [reading(14.0, true)])
+  expect by_door.rates(0) == quick
+  expect by_door.rates_after_yoga() == by_booking.rates_after_yoga() and by_door.rates(0) != quick
+}
+
+test "but not if a draught is then noticed" {
+  var hall = hall_after_short_preheat(0.05)
+  _ = hall.at(10h, [reading(14.0, true)])
+  expect hall.at(10h + 5m, [reading(10.0, true)]).rooms[0].condition == :draught
+  _ = hall.at(24h, [reading(10.0)])
+  expect hall.rates(0) == quick
+}
+
 test "a draught pauses the heat for a booking, but not for frost, and teaches nothing" {
   learned = Rates { cooling_samples: 20 }
   var hall = Hall.new(Settings {}, [learned])

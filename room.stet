@@ -364,7 +364,7 @@ pub fn Room.instruct(
   claim result.condition == old @condition and @has_decision_of(old self)
   claim result.has_sensor_fault == (sound_reading(reading.temperature) is none)
   claim @has_past() and @is_being_heated() == (burner is :firing and reading.is_valve_open)
-  claim if reading.is_door_open { @learner.holds_only(old @learner.rates) }
+  claim if reading.is_door_open { @learner.is_paused_from(old @learner) }
 
   is_heated = burner is :firing and reading.is_valve_open
   @last_step = LastStep { uptime: around.uptime, is_heated }
@@ -387,10 +387,10 @@ pub fn Room.instruct(
 
 // People warm a room too, so it's only measured while it's empty and shut.
 fn Room.learn(edit self, reading: Reading, around: Surroundings, is_heated: Bool) {
-  is_undisturbed = @plan.purpose is not :booked
-    and not reading.is_door_open
-    and not @draughts.pauses_learning(around.uptime)
-  if is_undisturbed
+  has_had_draught = @draughts.pauses_learning(around.uptime)
+  if reading.is_door_open or (@plan.purpose is :booked and not has_had_draught) {
+    @learner = @learner.paused()
+  } else if not has_had_draught
       and believable(reading.temperature) is some(temperature)
       and around.outside is some(outside) {
     soaking = @least_soaking
