@@ -172,6 +172,13 @@ static void bad_booking_is_refused(void) {
   end();
 }
 
+static void booking_without_an_end_is_refused(void) {
+  begin(10);
+  preheater_Booking endless = {.room = MAIN_HALL, .start = micros(HOUR), .end = INT64_MAX, .temperature = 12};
+  EXPECT(!daemon_set_bookings(&controller, &endless, 1));
+  end();
+}
+
 // The numbers are the same on every machine.
 static long random_below(long limit) {
   static uint64_t state = 1;
@@ -708,6 +715,7 @@ int main(void) {
   empty_hall_burns_nothing_in_spring();
   seized_valve_keeps_the_boiler_off();
   bad_booking_is_refused();
+  booking_without_an_end_is_refused();
   boiler_survives_a_chaotic_winter();
   ten_years_of_bookings_at_once();
   any_shut_hall_is_warm_on_arrival_and_has_no_draught(100);
