@@ -179,6 +179,35 @@ static void booking_without_an_end_is_refused(void) {
   end();
 }
 
+// Whatever times a diary holds, the list is taken or refused, and the hall is still heated for yoga.
+static void any_times_are_taken_or_refused(void) {
+  const int64_t limit = INT64_C(1) << 59, year = micros(365L * DAY);
+  const struct {
+    int64_t time;
+    bool is_allowed;
+  } times[] = {
+      {INT64_MIN, false}, {-limit - 1, false}, {-limit, true}, {-1, true}, {0, true}, {57 * year, true},
+      {8030 * year, true}, {limit, true}, {limit + 1, false}, {57 * year * 1000, false}, {INT64_MAX, false},
+  };
+
+  enum { COUNT = sizeof times / sizeof *times };
+  for (int from = 0; from < COUNT; from++) {
+    for (int to = 0; to < COUNT; to++) {
+      begin(10);
+      long start = book_yoga();
+      preheater_Booking both[] = {
+          booking(MAIN_HALL, start, 2 * HOUR, 19),
+          {.room = SIDE_ROOM, .start = times[from].time, .end = times[to].time, .temperature = 12},
+      };
+      bool is_sound = times[from].is_allowed && times[to].is_allowed && from < to;
+      EXPECT(daemon_set_bookings(&controller, both, 2) == is_sound);
+      run_until(start);
+      EXPECT(hall->air > 18);
+      end();
+    }
+  }
+}
+
 // The numbers are the same on every machine.
 static long random_below(long limit) {
   static uint64_t state = 1;
@@ -715,6 +744,7 @@ int main(void) {
   empty_hall_burns_nothing_in_spring();
   seized_valve_keeps_the_boiler_off();
   bad_booking_is_refused();
+  any_times_are_taken_or_refused();
   booking_without_an_end_is_refused();
   boiler_survives_a_chaotic_winter();
   ten_years_of_bookings_at_once();
