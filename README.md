@@ -74,8 +74,9 @@ to be true.
   that they're bad. New bookings change nothing else, and a step changes no setting or booking.
 - No call panics.
 
-**Checked at run time:** a time that's more than 18,000 years out is caught on entry, and aborts the
-process unless the call is inside `preheater_TRY`.
+**Checked at run time:** a time that's more than 18,000 years out, such as `INT64_MAX`, is caught on entry,
+and aborts the process unless the call is inside `preheater_TRY`. That goes for the settings too. So refuse
+such a booking before the library sees it, as hosts/c/daemon.c does.
 
 ## What's only tested
 

@@ -90,7 +90,8 @@ export fn Hall.new(settings: Settings, rates: [Rates]) -> Hall fails BadSetup {
 }
 
 // Replaces all the bookings. They may overlap, and be in any order. If one is bad, the old ones
-// stay.
+// stay. But a time that's over 2^59 microseconds from 1970, such as INT64_MAX, aborts the process,
+// so test for that first.
 export fn Hall.set_bookings(edit self, bookings: [Booking]) fails BadBooking {
   claim succeeds == every booking in bookings { booking.is_sound(@rooms.size) }
   claim identical(@bookings, if succeeds { bookings } else { old @bookings })
