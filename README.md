@@ -40,6 +40,8 @@ to be true.
   counts from each stop, and from the first report after a restart or a refused report.
 - **No other delay.** A room that wants heat has its valve told to open, and only those two rules keep
   the boiler off.
+- **Other valves.** A room that doesn't want heat has its valve told to shut. The one exception is the
+  overrun after the boiler stops, when every valve that's reported open is told to stay so.
 - **Frost.** A room that reads below the frost limit (down to -40) wants heat, whatever its bookings and
   doors.
 - **No sensor.** A room without a reading is flagged, and wants heat whenever its estimate is less than
@@ -82,7 +84,7 @@ such a booking before the library sees it, as hosts/c/daemon.c does.
 
 The fitted rates and the predictions that are made from them, and so whether a room really is warm on
 time. Also the choice between coasting and holding, noticing draughts, the pauses in learning other than
-for a reported door, the valves' overrun, stuck valves, the `goal` and `purpose` that are reported, the
+for a reported door, stuck valves, the `goal` and `purpose` that are reported, the
 reason that's given for a refusal, and the C caller. It hasn't met a real hall. hosts/c/tests.c tries the
 timing in these simulated ones:
 

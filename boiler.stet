@@ -55,6 +55,14 @@ pub spec fn Boiler.is_ready(self, uptime: Duration) -> Bool {
   }
 }
 
+// It's off, and was told to stop less than `period` ago.
+pub spec fn Boiler.has_stopped_within(self, period: Duration, uptime: Duration) -> Bool {
+  last = @history.last() else return false
+  not last.fire and any stop in 0..@history.size {
+    is_stop(@history, stop) and uptime - @history[stop].at < period
+  }
+}
+
 pub fn Boiler.new(minimum_rest: Duration) -> Boiler { Boiler { minimum_rest } }
 
 // Returns how much longer the boiler has to rest, which is zero if it may fire.
@@ -83,5 +91,7 @@ pub fn Boiler.command(edit self, uptime: Duration, has_demand: Bool) -> Bool {
 
 // Returns how much of `overrun` is left since the boiler stopped, which is zero while it fires.
 pub fn Boiler.overrun_left(self, uptime: Duration, overrun: Duration) -> Duration {
+  claim (result > 0s) == @has_stopped_within(overrun, uptime)
+
   if @state is :resting(since) { max(overrun - (uptime - since), 0s) } else { 0s }
 }

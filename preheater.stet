@@ -163,6 +163,18 @@ export fn Hall.step(edit self, report: Report) -> Instructions fails BadReport {
     }
   }
 
+  // **Other valves.** A room that wants no heat is shut off from it. The one exception is the
+  // overrun, for which every valve that's open is held so.
+  claim if succeeds {
+    every index, told in result.rooms {
+      if not told.wants_heat {
+        told.open_valve
+          == (report.rooms[index].is_valve_open
+            and @boiler.has_stopped_within(@settings.overrun, report.uptime))
+      }
+    }
+  }
+
   // **Frost.** A room below the limit wants heat, whatever else is so.
   claim if succeeds {
     every index, reading in report.rooms {
@@ -359,7 +371,9 @@ fn instruct_rooms(
   proved require rooms.size == readings.size
   claim result.size == rooms.size
   claim every index, told in result {
-    told.wants_heat == (old rooms)[index].wants_heat and if told.wants_heat { told.open_valve }
+    told.wants_heat == (old rooms)[index].wants_heat
+      and told.open_valve
+        == (told.wants_heat or (burner is :just_stopped and readings[index].is_valve_open))
   }
 
   claim every index, told in result { told.condition == (old rooms)[index].condition }

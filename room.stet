@@ -360,7 +360,8 @@ pub fn Room.instruct(
   settings: Settings,
   burner: Burner,
 ) -> RoomInstruction {
-  claim result.wants_heat == old @wants_heat and if result.wants_heat { result.open_valve }
+  claim result.wants_heat == old @wants_heat
+  claim result.open_valve == (@wants_heat or (burner is :just_stopped and reading.is_valve_open))
   claim result.condition == old @condition and @has_decision_of(old self)
   claim result.has_sensor_fault == (sound_reading(reading.temperature) is none)
   claim @has_past() and @is_being_heated() == (burner is :firing and reading.is_valve_open)
