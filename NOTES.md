@@ -5,6 +5,18 @@
   room near the limit for days, so rule 3 is put before rule 6, and a well-insulated heavy room can end up
   far too warm. Keeping both would take a new saved rate, for where a room settles over days, and the
   last estimate saved across restarts. Both would change what the daemon stores.
+- Should a room without its sensor still be heated for bookings? It is now, by its estimate, so people
+  may find it cold or far too hot (README.md has figures). Frost protection alone would be safer.
+- Should a reading that never changes count as a failed sensor? It's believed now, so the room may freeze
+  or be heated without end. A test for it would sometimes put a still room with a sound sensor on its
+  estimate.
+- In a room with very strong radiators, which is worse: a false draught, or a missed one? Its walls are
+  seldom measured, so it now gets some false ones. Allowing for the heaviest walls stopped those in
+  simulation, but missed 14% of strong draughts there, against 2%.
+- Must thermometers that read in whole degrees work? Their steps are now taken for draughts. Allowing for
+  them would take a new setting, or would hide smaller draughts in every hall.
+- Should a new hall plan more cautiously until its first cold weather? It trusts what it learned in mild
+  weather now, so a cold snap can leave heavy rooms short. Caution would cost oil in light ones.
 
 ## Rules that must always hold
 1. The boiler is never told to fire unless a valve is confirmed open, and is told to stay open.
@@ -34,8 +46,8 @@
   measured three times.
 - A room that's over a degree below its goal, with no sign of an open door, is reported as `just_cold`.
 - A `draught`, which README.md defines, pauses a room's heat for 20 minutes and its learning for 12
-  hours. Draughts aren't looked for until cooling has been measured four times, or for 15 minutes
-  after a door shuts.
+  hours, or until a restart. Draughts aren't looked for until cooling has been measured four times, or
+  for 15 minutes after a door shuts or a missing reading comes back.
 - After a restart, plans and draughts assume that the heating had been on for hours. That wears off
   over a few hours.
 - Nothing is learned during a booking, since people warm the room, or while a sensor is out. A

@@ -18,7 +18,7 @@ times are in microseconds.
 | Call | When |
 |-|-|
 | `preheater_Hall_new` | At the start, with `preheater_Settings_typical()` or your own, and each room's saved rates or `preheater_Rates_unlearned()` |
-| `preheater_Hall_set_bookings` | Whenever the bookings change |
+| `preheater_Hall_set_bookings` | After that, since a new hall has none, and whenever the bookings change |
 | `preheater_Hall_step` | After `wake_in`, and at once if a door, a valve's switch or the bookings change. Set the relays as it says, and free the answer with `preheater_drop_Instructions` |
 | `preheater_Hall_rates` | Now and then, to save what's been learned |
 | `preheater_drop_Hall` | At the end |
@@ -68,7 +68,8 @@ to be true.
   later than any booking's start or end, or the end of a rest while a room wants heat. Nor is it later
   than a preheat is due by that step's readings, unless the room's plan is already that warm.
 - **Open door.** A reading that comes with the room's door reported open changes none of its rates,
-  including the soak, and the learner doesn't keep it for later.
+  including the soak, and the learner doesn't keep it for later. What was read before the door opened
+  may still count, once it's shut.
 - **Saved rates.** Those rates are the ones that `Hall_rates` returns, and a new hall starts with the ones
   that it's given. They're always in the ranges that a new hall accepts, since a measurement that would
   take them out is checked for and dropped.
@@ -93,14 +94,29 @@ timing in these simulated ones:
 | Light walls, and radiators that lag by 10 minutes | 0 to 12 | After a week, the main hall is no more than a degree short when its booking starts, and isn't yet warm 90 minutes before |
 | Stone walls, and radiators that lag by 20 minutes | 5 and 10 | After two weeks, no booking starts more than a degree short. At 10, the next two weeks take at most 52 hours' firing, where the longest preheat every time takes 57 |
 | 100 drawn halls, some with cheap thermometers or a daily restart | 0 to 12 | After two weeks, no booking starts more than a degree short of what it asked for, or of what the longest preheat could reach if that's less |
+| 40 drawn rooms that are booked daily, with radiators of 5 to 20 degrees an hour that then lose half their heat | 5 to 14 | The same holds again in the sixth week after the loss |
 
 In the drawn halls, the air loses 0.05 to 0.6 of its lead over the walls in an hour, and the walls gain
 0.03 to 0.2 of it. Their radiators add 3 to 9 degrees an hour and lag by 5 to 25 minutes, and they leak
 0.04 to 0.18. Of 1,000 that were tried once, two missed that degree, by a twentieth at most.
 
 A room with heavy walls is often warm a few hours early. A restart rests the boiler, so one in the
-hour before a booking may leave it short by that rest's heat as well. There's no weather forecast, and
-a sensor that sticks at a believable value isn't detected.
+hour before a booking may leave it short by that rest's heat as well.
+
+## Where it goes wrong
+
+Each of these was tried once in simulation, and NOTES.md has the questions that they raise.
+
+- **A sensor that sticks at a believable value isn't detected.** In a week at -2, one that stuck at 20 let
+  the light hall fall to -3. One that stuck at 0 kept the boiler on, and took the stone hall to 45.
+- **Thermometers have to read to half a degree or better.** With whole degrees, all of 150 drawn halls were
+  told of false draughts, which pause the heat and the learning.
+- **Very strong radiators can bring false draughts too.** At 6 to 18 degrees an hour, 14 of 200 halls had
+  one in a month.
+- **A cold snap can catch out a new hall,** and there's no weather forecast. After two weeks' learning at 14
+  and a sudden fall to 2, 32 of 150 halls had a booking start over a degree short, by up to 3.
+- **A door without a switch is only noticed while the room is falling.** If it stays open, the heat comes back
+  on, and the room is reported as `just_cold`.
 
 ## A room without its sensor
 
@@ -109,6 +125,10 @@ sensor soon, since it can cost a lot of oil.** In the tests, 100 drawn halls lea
 stand empty for two more at -3, without their rooms' sensors. No room falls to 4 degrees or ends at 33,
 and at most a fifth end above 16. Of 2,000 rooms that were tried once, the coldest fell to 4.5. Half
 ended below about 11, but 186 ended above 20, and the warmest at 39. Most of those 186 restarted daily.
+
+Its bookings are heated by the estimate too. Over two weeks in 150 halls that were tried once, a third had
+a booking start over a degree short, by up to 5. A fifth had one start above 25, and the hottest at 34. A
+restart forgets that the room is warm, so **with daily restarts the hottest started at 48.**
 
 In 50 more halls, such a room's door stands open for a day, and it's never at 4 degrees or less without
 wanting heat. That assumes a door like the simulated one, which adds 1 to the cooling rate.
