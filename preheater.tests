@@ -145,6 +145,46 @@ test "nor does a restart each day" {
   expect 1h < fired < 4h
 }
 
+// Reports the only room each minute from `first` to `last`, and returns what it's told at the last.
+fn Hall.keep_reading(
+  edit self,
+  temperature: F64?,
+  first: Duration,
+  last: Duration,
+  outside: F64 = 10.0,
+) -> RoomInstruction {
+  var time = first
+  while time < last {
+    _ = @at(time, [reading(temperature)], outside)
+    time += 1m
+  }
+
+  @at(last, [reading(temperature)], outside).rooms[0]
+}
+
+test "a reading is stuck after 12 hours, even with a gap, and a new one is believed at once" {
+  var hall = Hall.new(Settings {}, [Rates {}])
+  _ = hall.keep_reading(15.0, 0s, 6h - 1m)
+  _ = hall.keep_reading(each(none, some(85.0), some(F64.nan())), 6h, 6h + 30m)
+  expect not hall.keep_reading(15.0, 6h + 31m, 12h - 1m).has_sensor_fault
+  expect hall.keep_reading(15.0, 12h, 12h).has_sensor_fault
+  expect hall.keep_reading(15.0, 12h + 1m, 13h - 1m).has_sensor_fault
+  expect not hall.keep_reading(15.1, 13h, 13h).has_sensor_fault
+}
+
+test "a restart or a refused report starts those 12 hours again" {
+  var hall = Hall.new(Settings {}, [Rates {}])
+  _ = hall.keep_reading(15.0, 0s, 11h - 1m)
+  if each(true, false) {
+    hall = Hall.new(Settings {}, [hall.rates(0) else panic("there's one room")])
+  } else {
+    expect hall.at(11h, []) fails :wrong_room_count
+  }
+
+  expect not hall.keep_reading(15.0, 11h, 23h - 1m).has_sensor_fault
+  expect hall.keep_reading(15.0, 23h, 23h).has_sensor_fault
+}
+
 test "a valve that doesn't open in time is reported, and is still told to open" {
   var hall = started_hall()
   for time in [60m, 63m] {

@@ -10,7 +10,7 @@ static const double DOOR_LEAK = 1.0;
 static PlantRoom room_new(double power, double leak) {
   return (PlantRoom){
       .power = power, .leak = leak, .air_to_walls = 0.08, .walls_to_air = 0.16, .radiator_lag = 10 * MINUTE,
-      .air = 10, .walls = 10, .coldest = 10};
+      .air = 10, .walls = 10, .coldest = 10, .warmest = 10};
 }
 
 Plant plant_new(double mean_outside) {
@@ -41,7 +41,8 @@ double plant_outside(const Plant *plant) {
 
 // A dead DS18B20 reads -127.
 double plant_thermometer(const PlantRoom *room) {
-  return room->is_sensor_dead ? -127 : round((room->air + room->sensor_error) * 10) / 10;
+  if (room->is_sensor_dead) return -127;
+  return room->is_sensor_stuck ? room->stuck_reading : round((room->air + room->sensor_error) * 10) / 10;
 }
 
 // Returns a number from -1 to 1. They're the same on every machine.
@@ -66,7 +67,8 @@ static void room_pass_second(PlantRoom *room, double outside, bool is_water_hot)
   double loss = leak * (room->air - outside) + room->air_to_walls * over_walls;
   room->air += (room->power * room->radiator - loss) / HOUR;
   room->walls += room->walls_to_air * over_walls / HOUR;
-  room->coldest = fmin(room->coldest, room->air);
+  if (room->air < room->coldest) room->coldest = room->air;
+  if (room->air > room->warmest) room->warmest = room->air;
 }
 
 void plant_pass_second(Plant *plant) {

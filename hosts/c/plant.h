@@ -24,7 +24,9 @@ typedef struct {
   bool is_fire_exit_open;  // This one has no switch.
   bool is_valve_seized;
   bool is_sensor_dead;
-  double coldest;
+  bool is_sensor_stuck;
+  double stuck_reading;
+  double coldest, warmest;
 
   // The thermometer is off by up to `waver` degrees either way, which is drawn afresh each second.
   double waver, sensor_error;

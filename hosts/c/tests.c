@@ -453,6 +453,37 @@ static void frozen_hall_is_thawed_without_its_sensor(bool is_stone) {
   end();
 }
 
+// After two weeks of learning, the main hall's sensor sticks, and the hall stands empty at -2.
+static void stick_sensor_until_flagged(Plant building, double reading) {
+  Month month = stone_month(5);
+  month.plant = building;
+  begin_month(&month, 2);
+  run_until(14 * DAY);
+
+  plant.mean_outside = -2;
+  hall->is_sensor_stuck = true;
+  hall->stuck_reading = reading;
+  hall->warmest = hall->air;
+  run_until(14 * DAY + 12 * HOUR + 10 * MINUTE);
+  EXPECT(told->has_sensor_fault);
+}
+
+static void sensor_that_sticks_warm_does_not_freeze_the_light_hall(void) {
+  stick_sensor_until_flagged(plant_new(5), 20);
+  run_until(18 * DAY);
+  hall->coldest = hall->air;
+  run_until(21 * DAY);
+  EXPECT(hall->coldest > 4);
+  end();
+}
+
+static void sensor_that_sticks_cold_does_not_roast_the_stone_hall(void) {
+  stick_sensor_until_flagged(plant_new_stone(5), 0);
+  run_until(21 * DAY);
+  EXPECT(hall->warmest <= 27);
+  end();
+}
+
 static double random_between(double low, double high) { return low + (high - low) * (double)random_below(1001) / 1000; }
 
 // Draws anything from a timber hall to one that's heavier than the stone one, with its weather and
@@ -768,6 +799,8 @@ int main(void) {
   stone_hall_is_kept_from_frost_without_its_sensor();
   frozen_hall_is_thawed_without_its_sensor(false);
   frozen_hall_is_thawed_without_its_sensor(true);
+  sensor_that_sticks_warm_does_not_freeze_the_light_hall();
+  sensor_that_sticks_cold_does_not_roast_the_stone_hall();
   for (int hour = 3; hour <= 15; hour++) {
     open_door_teaches_the_stone_hall_nothing(true, hour);
     open_door_teaches_the_stone_hall_nothing(false, hour);
