@@ -26,6 +26,23 @@ pub spec fn is_left_open(history: [Seen], uptime: Duration, grace: Duration) -> 
   }
 }
 
+// The sensor gave `degrees` at `first`, and has given no other value since. It may have been
+// silent.
+pub spec fn is_unchanged_since(history: [Seen], first: Int, degrees: F64) -> Bool {
+  0 <= first < history.size
+    and history[first].temperature == degrees
+    and every index in first..history.size {
+      history[index].temperature is none or history[index].temperature == degrees
+    }
+}
+
+// The sensor gives a value that it gave 12 hours or more ago, and has given no other in between.
+pub spec fn is_stuck(history: [Seen], temperature: F64?, uptime: Duration) -> Bool {
+  temperature is some(degrees) and any first in 0..history.size {
+    is_unchanged_since(history, first, degrees) and uptime - history[first].uptime >= 12h
+  }
+}
+
 // From `first` to `last`, no door was reported open, and both sensors worked.
 pub spec fn is_watched(history: [Seen], first: Int, last: Int) -> Bool {
   0 <= first <= last < history.size and every index in first..last + 1 {

@@ -4,7 +4,7 @@
 must not panic
 
 import ./boiler { Boiler, Command }
-import ./history { fell_suddenly_within, is_left_open }
+import ./history { fell_suddenly_within, is_left_open, is_stuck }
 import ./planner { Booking, Outlook }
 import ./room {
   Burner, Reading, Room, RoomInstruction, Surroundings, believable, has_use_for_heat,
@@ -179,6 +179,16 @@ export fn Hall.step(edit self, report: Report) -> Instructions fails BadReport {
   claim if succeeds {
     every index, reading in report.rooms {
       if risks_frost(reading, @settings) { result.rooms[index].wants_heat }
+    }
+  }
+
+  // **Stuck sensor.** A room is flagged exactly when its reading is missing, or has stayed the same
+  // for 12 hours.
+  claim if succeeds {
+    every index, told in result.rooms {
+      given = sound_reading(report.rooms[index].temperature)
+      told.has_sensor_fault
+        == (given is none or is_stuck((old @rooms)[index].history, given, report.uptime))
     }
   }
 
