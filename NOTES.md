@@ -7,9 +7,6 @@
   last estimate saved across restarts. Both would change what the daemon stores.
 - Should a room without its sensor still be heated for bookings? It is now, by its estimate, so people
   may find it cold or far too hot (README.md has figures). Frost protection alone would be safer.
-- Should a reading that never changes count as a failed sensor? It's believed now, so the room may freeze
-  or be heated without end. A test for it would sometimes put a still room with a sound sensor on its
-  estimate.
 - In a room with very strong radiators, which is worse: a false draught, or a missed one? Its walls are
   seldom measured, so it now gets some false ones. Allowing for the heaviest walls stopped those in
   simulation, but missed 14% of strong draughts there, against 2%.
@@ -22,11 +19,13 @@
 1. The boiler is never told to fire unless a valve is confirmed open, and is told to stay open.
 2. The boiler always gets its minimum rest between runs, even if the daemon restarts or the clock
    is changed.
-3. A room that risks frost is heated, with or without bookings, and even with its door open.
+3. A room that risks frost is heated, with or without bookings, and even with its door open. That goes
+   by its reading if that's believed, and by its estimate if not.
 4. Readings taken with a door reported open never change anything that's learned.
 5. A booked room is warm when its people arrive, if the boiler can manage that within the longest
    preheat.
 6. No oil is burned unless some room needs it, for a booking or against frost.
+7. A room's reading that has stayed the same for 12 hours is never trusted, and the daemon is told.
 
 ## Other rules
 - Where two bookings in one room disagree, the warmer wins.
@@ -58,6 +57,10 @@
 - A reading outside -40 to 60 °C counts as missing. A room without one runs on an estimate, and is kept
   3 degrees further from frost. The estimate takes heavy walls to hide up to 0.1 of the cooling rate. A
   missing outside reading is taken as -5 °C.
+- A room's reading is stuck once 12 hours of uptime have passed since it first gave that exact value,
+  with no other believable value since. A missing reading doesn't start the count again, but a restart
+  does. A stuck reading counts as missing in every rule, and a different value is believed at once, even
+  with the door open. The outside reading is never taken to be stuck.
 - A booking needs a room that exists, an end after its start, and 0 to 40 °C. One bad booking refuses
   the whole list, and the old list stays.
 - A report is refused if it has the wrong number of rooms or its uptime has gone back. That acts as a

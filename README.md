@@ -42,10 +42,14 @@ to be true.
   the boiler off.
 - **Other valves.** A room that doesn't want heat has its valve told to shut. The one exception is the
   overrun after the boiler stops, when every valve that's reported open is told to stay so.
+- **Stuck sensor.** A room is flagged with `has_sensor_fault` exactly when its reading is missing, outside
+  -40 to 60, or stuck. It's stuck if the room gave the same value 12 hours or more before, with no other
+  believable value, restart or refused report since. Every other reading is believed. Below, a flagged
+  room counts as having no reading.
 - **Frost.** A room that reads below the frost limit (down to -40) wants heat, whatever its bookings and
   doors.
-- **No sensor.** A room without a reading is flagged, and wants heat whenever its estimate is less than
-  3 degrees above the limit. The estimate starts from the last reading. With none since a restart, it
+- **No sensor.** A room without a reading teaches nothing, and wants heat whenever its estimate is less
+  than 3 degrees above the limit. The estimate starts from the last reading. With none since a restart, it
   starts at the limit, or at the outside temperature if that's higher. It's never NaN, and only moves
   toward the outside temperature, except that it may rise while the room is sent heat. How fast it moves,
   and so how near the truth it is, is only tested.
@@ -85,7 +89,7 @@ such a booking before the library sees it, as hosts/c/daemon.c does.
 
 The fitted rates and the predictions that are made from them, and so whether a room really is warm on
 time. Also the choice between coasting and holding, noticing draughts, the pauses in learning other than
-for a reported door, stuck valves, the `goal` and `purpose` that are reported, the
+for a reported door or a flagged room, stuck valves, the `goal` and `purpose` that are reported, the
 reason that's given for a refusal, and the C caller. It hasn't met a real hall. hosts/c/tests.c tries the
 timing in these simulated ones:
 
@@ -107,8 +111,6 @@ hour before a booking may leave it short by that rest's heat as well.
 
 Each of these was tried once in simulation, and NOTES.md has the questions that they raise.
 
-- **A sensor that sticks at a believable value isn't detected.** In a week at -2, one that stuck at 20 let
-  the light hall fall to -3. One that stuck at 0 kept the boiler on, and took the stone hall to 45.
 - **Thermometers have to read to half a degree or better.** With whole degrees, all of 150 drawn halls were
   told of false draughts, which pause the heat and the learning.
 - **Very strong radiators can bring false draughts too.** At 6 to 18 degrees an hour, 14 of 200 halls had

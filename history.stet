@@ -3,8 +3,8 @@
 
 import ./thermal { Rates }
 
-// One report of the room, and the rates that it had then. A temperature that only a broken sensor
-// would give is none.
+// One report of the room, and the rates that it had then. A temperature that wasn't believed is
+// none.
 pub data Seen {
   uptime: Duration,
   is_door_open: Bool,
@@ -23,23 +23,6 @@ pub spec fn is_open_since(history: [Seen], first: Int) -> Bool {
 pub spec fn is_left_open(history: [Seen], uptime: Duration, grace: Duration) -> Bool {
   any first in 0..history.size {
     is_open_since(history, first) and uptime - history[first].uptime >= grace
-  }
-}
-
-// The sensor gave `degrees` at `first`, and has given no other value since. It may have been
-// silent.
-pub spec fn is_unchanged_since(history: [Seen], first: Int, degrees: F64) -> Bool {
-  0 <= first < history.size
-    and history[first].temperature == degrees
-    and every index in first..history.size {
-      history[index].temperature is none or history[index].temperature == degrees
-    }
-}
-
-// The sensor gives a value that it gave 12 hours or more ago, and has given no other in between.
-pub spec fn is_stuck(history: [Seen], temperature: F64?, uptime: Duration) -> Bool {
-  temperature is some(degrees) and any first in 0..history.size {
-    is_unchanged_since(history, first, degrees) and uptime - history[first].uptime >= 12h
   }
 }
 

@@ -88,6 +88,11 @@ pub spec fn Learner.is_paused_from(self, before: Learner) -> Bool {
   identical(@rates, before.rates) and @stretch is none and identical(self, before.paused())
 }
 
+// It's been paused or interrupted, and so has taken in no reading.
+pub spec fn Learner.has_learned_nothing_since(self, before: Learner) -> Bool {
+  @is_paused_from(before) or @holds_only(before.rates)
+}
+
 // It has these rates, and holds no reading that could change them later.
 pub spec fn Learner.holds_only(self, rates: Rates) -> Bool {
   identical(@rates, rates) and @stretch is none and @proposal is none

@@ -4,12 +4,13 @@
 must not panic
 
 import ./boiler { Boiler, Command }
-import ./history { fell_suddenly_within, is_left_open, is_stuck }
+import ./history { fell_suddenly_within, is_left_open }
 import ./planner { Booking, Outlook }
 import ./room {
-  Burner, Reading, Room, RoomInstruction, Surroundings, believable, has_use_for_heat,
-  is_booked_and_cold, is_due_a_preheat, is_warm_enough, risks_frost, sound_reading, would_lose_heat,
+  Burner, Reading, Room, RoomInstruction, Surroundings, has_use_for_heat, is_due_a_preheat,
+  would_lose_heat,
 }
+import ./sensor { believable, sound_reading }
 import ./settings { Settings, warmest_request }
 import ./thermal { Rates }
 
@@ -59,6 +60,13 @@ pub type Hall {
 }
   claim @settings.is_safe() and @boiler.minimum_rest == @settings.minimum_rest
   claim every booking in @bookings { booking.is_sound(@rooms.size) }
+  claim every room in @rooms {
+    if @boiler.commanded_at is some(latest) {
+      room.sensor.has_no_report_after(latest)
+    } else {
+      room.sensor.history.size == 0
+    }
+  }
 
 const busy_interval = 1m
 const quiet_interval = 5m
@@ -77,7 +85,7 @@ export fn Hall.new(settings: Settings, rates: [Rates]) -> Hall fails BadSetup {
   // Each room's learner starts with the rates that were given for it, and holds no reading.
   claim if succeeds {
     result.rooms.size == rates.size and every index, room in result.rooms {
-      room.learner.holds_only(rates[index]) and room.history.size == 0 and not room.has_past()
+      room.learner.holds_only(rates[index]) and room.is_fresh()
     }
   }
 
@@ -175,31 +183,40 @@ export fn Hall.step(edit self, report: Report) -> Instructions fails BadReport {
     }
   }
 
-  // **Frost.** A room below the limit wants heat, whatever else is so.
-  claim if succeeds {
-    every index, reading in report.rooms {
-      if risks_frost(reading, @settings) { result.rooms[index].wants_heat }
-    }
-  }
-
   // **Stuck sensor.** A room is flagged exactly when its reading is missing, or has stayed the same
   // for 12 hours.
   claim if succeeds {
     every index, told in result.rooms {
       given = sound_reading(report.rooms[index].temperature)
       told.has_sensor_fault
-        == (given is none or is_stuck((old @rooms)[index].history, given, report.uptime))
+        == (given is none or (old @rooms)[index].sensor.is_stuck_at(given, report.uptime))
     }
   }
 
-  // **No sensor.** A room without a reading is flagged, and wants heat if its estimate is less than
-  // 3 degrees above the limit.
+  // Any other reading is believed as it's given. The claims below go by what's believed.
+  claim if succeeds {
+    every index, room in @rooms {
+      before = (old @rooms)[index].sensor
+      room.sensor.has_read(before, report.rooms[index].temperature, report.uptime)
+    }
+  }
+
+  // **Frost.** A room below the limit wants heat, whatever else is so.
+  claim if succeeds {
+    every index, room in @rooms {
+      if room.risks_frost(@settings) { result.rooms[index].wants_heat }
+    }
+  }
+
+  // **No sensor.** A flagged room teaches nothing, and wants heat if its estimate is less than 3
+  // degrees above the limit.
   claim if succeeds {
     every index, told in result.rooms {
-      told.has_sensor_fault == (sound_reading(report.rooms[index].temperature) is none)
-        and if told.has_sensor_fault and @rooms[index].temperature < @settings.frost_limit + 3.0 {
-          told.wants_heat
-        }
+      room = @rooms[index]
+      if told.has_sensor_fault {
+        room.learner.has_learned_nothing_since((old @rooms)[index].learner)
+          and if room.temperature < @settings.frost_limit + 3.0 { told.wants_heat }
+      }
     }
   }
 
@@ -207,10 +224,9 @@ export fn Hall.step(edit self, report: Report) -> Instructions fails BadReport {
   // fast it moves is only tested.
   claim if succeeds {
     every index, room in @rooms {
-      reading = report.rooms[index]
-      room.is_tracked_from((old @rooms)[index], reading, report.outside, @settings)
+      room.is_tracked_from((old @rooms)[index], report.outside, @settings)
         and room.has_past()
-        and room.is_being_heated() == (result.fire_boiler and reading.is_valve_open)
+        and room.is_being_heated() == (result.fire_boiler and report.rooms[index].is_valve_open)
     }
   }
 
@@ -218,7 +234,7 @@ export fn Hall.step(edit self, report: Report) -> Instructions fails BadReport {
   // would go out of the door.
   claim if succeeds {
     every index, reading in report.rooms {
-      if is_booked_and_cold(index, reading, @bookings, report.now) {
+      if @rooms[index].is_booked_and_cold(index, @bookings, report.now) {
         result.rooms[index].wants_heat or would_lose_heat(result.rooms[index].condition, reading)
       }
     }
@@ -240,7 +256,7 @@ export fn Hall.step(edit self, report: Report) -> Instructions fails BadReport {
     if succeeds {
       room.has_seen((old @rooms)[index], report.rooms[index], report.uptime, report.outside)
     } else {
-      room.history.size == 0 and not room.has_past()
+      room.is_fresh()
     }
   }
 
@@ -263,8 +279,8 @@ export fn Hall.step(edit self, report: Report) -> Instructions fails BadReport {
 
   // **Thrift.** A room that's already warm enough wants no heat.
   claim if succeeds {
-    every index, reading in report.rooms {
-      if is_warm_enough(index, reading, @bookings, report.now, @settings) {
+    every index, room in @rooms {
+      if room.is_warm_enough(index, @bookings, report.now, @settings) {
         not result.rooms[index].wants_heat
       }
     }
@@ -336,10 +352,10 @@ export fn Hall.step(edit self, report: Report) -> Instructions fails BadReport {
 
 // What a room had to go by in the step that took the hall from `before` to this.
 spec fn Hall.outlook(self, before: Hall, report: Report, index: Int) -> Outlook {
-  require 0 <= index < min(@rooms.size, min(before.rooms.size, report.rooms.size))
+  require 0 <= index < min(@rooms.size, before.rooms.size)
 
   rates = before.rooms[index].learner.rates
-  @rooms[index].outlook(rates, report.rooms[index], report.now, report.outside, @settings)
+  @rooms[index].outlook(rates, report.now, report.outside, @settings)
 }
 
 // Returns whether any room wants heat through a valve that's confirmed open.
@@ -351,11 +367,16 @@ fn decide_rooms(
 ) -> Bool {
   proved require rooms.size == readings.size and settings.is_safe()
   proved require identical(around.outside, sound_reading(around.outside))
+  proved require every room in rooms { room.sensor.has_no_report_after(around.uptime) }
   claim result == any index, room in rooms { room.wants_heat and readings[index].is_valve_open }
+  claim every index, room in rooms {
+    room.sensor.has_read((old rooms)[index].sensor, readings[index].temperature, around.uptime)
+  }
+
   claim every index, room in rooms { room.is_decided(index, readings[index], around, settings) }
   claim every index, room in rooms { identical(room.learner, (old rooms)[index].learner) }
   claim every index, room in rooms {
-    room.is_tracked_from((old rooms)[index], readings[index], around.outside, settings)
+    room.is_tracked_from((old rooms)[index], around.outside, settings)
   }
 
   claim every index, room in rooms {
@@ -388,7 +409,7 @@ fn instruct_rooms(
 
   claim every index, told in result { told.condition == (old rooms)[index].condition }
   claim every index, told in result {
-    told.has_sensor_fault == (sound_reading(readings[index].temperature) is none)
+    told.has_sensor_fault == (rooms[index].sensor.temperature is none)
   }
 
   claim every index, room in rooms {
@@ -399,6 +420,12 @@ fn instruct_rooms(
   claim every index, room in rooms { room.has_decision_of((old rooms)[index]) }
   claim every index, room in rooms {
     if readings[index].is_door_open { room.learner.is_paused_from((old rooms)[index].learner) }
+  }
+
+  claim every index, room in rooms {
+    if room.sensor.temperature is none {
+      room.learner.has_learned_nothing_since((old rooms)[index].learner)
+    }
   }
 
   var instructions = List<RoomInstruction>()

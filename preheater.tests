@@ -185,6 +185,32 @@ test "a restart or a refused report starts those 12 hours again" {
   expect hall.keep_reading(15.0, 23h, 23h).has_sensor_fault
 }
 
+test "a thermometer that rounds to 0 from both sides is giving one value" {
+  var hall = Hall.new(Settings {}, [Rates {}])
+  _ = hall.keep_reading(0.0, 0s, 6h)
+  expect hall.keep_reading(-0.0, 6h + 1m, 12h).has_sensor_fault
+}
+
+test "a stuck reading is treated just like a missing one, even below the frost limit" {
+  var stuck = Hall.new(Settings {}, [Rates {}])
+  stuck.set_bookings([Booking { ..yoga, start: yoga.start + 10h, end: yoga.end + 10h }])
+  (degrees, outside) = (each(0.0, 15.0, 20.0), each(-2.0, 10.0))
+  for count in 0..144 { _ = stuck.at(5m * count, [reading(degrees, true)], outside) }
+
+  var missing = copy stuck
+  for count in 144..432 {
+    expect stuck.at(5m * count, [reading(degrees, true)], outside)
+      == missing.at(5m * count, [reading(none, true)], outside)
+  }
+
+  expect stuck.rates(0) == missing.rates(0)
+}
+
+test "the outside reading is believed however long it stays the same" {
+  var hall = started_hall()
+  expect not hall.at(100h, [reading(11.0)]).has_outside_fault
+}
+
 test "a valve that doesn't open in time is reported, and is still told to open" {
   var hall = started_hall()
   for time in [60m, 63m] {

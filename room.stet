@@ -4,6 +4,7 @@ import ./draught { DraughtWatch }
 import ./history { Seen, fell_suddenly_within, is_left_open, is_open_since }
 import ./learner { Learner, Sample }
 import ./planner { Booking, Outlook, Plan, Purpose, make_plan }
+import ./sensor { Sensor, sound_reading }
 import ./settings { Settings }
 import ./thermal { Rates, soaking_after }
 
@@ -40,7 +41,8 @@ pub data RoomInstruction {
   purpose: Purpose,
   condition: Condition,
 
-  // The sensor is missing or broken, so the room is being run on an estimate.
+  // The sensor is missing or broken, or has read the same for 12 hours, so the room is being run on
+  // an estimate.
   has_sensor_fault: Bool,
 
   // The valve was told to open, and has had time to, but its switch doesn't confirm it.
@@ -52,6 +54,7 @@ pub data Surroundings { now: Moment, uptime: Duration, outside: F64?, bookings: 
 
 pub type Room {
   pub readonly learner: Learner,
+  pub readonly sensor: Sensor = Sensor.new(),
   pub readonly wants_heat: Bool = false,
   pub readonly plan: Plan = Plan {},
   pub readonly condition: Condition = :fine,
@@ -106,39 +109,28 @@ pub fn Room.new(rates: Rates) -> Room {
   Room { learner: Learner.new(rates) }
 }
 
-// Drops a temperature that only a broken sensor would give, such as NaN, -127 or 85.
-pub fn believable(temperature: F64?) -> F64? {
-  degrees = try temperature
-  if -40.0 <= degrees <= 60.0 { degrees } else { none }
+pub spec fn Room.risks_frost(self, settings: Settings) -> Bool {
+  @sensor.temperature is some(degrees) and degrees < settings.frost_limit
 }
 
-pub spec fn risks_frost(reading: Reading, settings: Settings) -> Bool {
-  reading.temperature is some(degrees) and -40.0 <= degrees < settings.frost_limit
-}
-
-pub spec fn is_booked_and_cold(
-  room: Int,
-  reading: Reading,
-  bookings: [Booking],
-  now: Moment,
-) -> Bool {
-  reading.temperature is some(degrees) and -40.0 <= degrees <= 60.0 and any booking in bookings {
-    booking.is_in_progress(room, now) and degrees < booking.temperature
+pub spec fn Room.is_booked_and_cold(self, index: Int, bookings: [Booking], now: Moment) -> Bool {
+  @sensor.temperature is some(degrees) and any booking in bookings {
+    booking.is_in_progress(index, now) and degrees < booking.temperature
   }
 }
 
 // The room reads at least half a degree above the frost limit, and above every booking that's near.
-pub spec fn is_warm_enough(
-  room: Int,
-  reading: Reading,
+pub spec fn Room.is_warm_enough(
+  self,
+  index: Int,
   bookings: [Booking],
   now: Moment,
   settings: Settings,
 ) -> Bool {
-  reading.temperature is some(degrees)
-    and settings.frost_limit + 0.5 <= degrees <= 60.0
+  @sensor.temperature is some(degrees)
+    and degrees >= settings.frost_limit + 0.5
     and every booking in bookings {
-      if booking.is_near(room, now, settings) { degrees >= booking.temperature + 0.5 }
+      if booking.is_near(index, now, settings) { degrees >= booking.temperature + 0.5 }
     }
 }
 
@@ -146,27 +138,20 @@ pub spec fn would_lose_heat(condition: Condition, reading: Reading) -> Bool {
   condition is :draught or (condition is :door_left_open and reading.is_door_open)
 }
 
-// A reading from -40 to 60 degrees. Any other counts as missing.
-pub spec fn sound_reading(temperature: F64?) -> F64? {
-  if temperature is some(degrees) and -40.0 <= degrees <= 60.0 { degrees } else { none }
-}
-
 // What the step that has just been taken had to go by, given the rates that it began with.
 pub spec fn Room.outlook(
   self,
   rates: Rates,
-  reading: Reading,
   now: Moment,
   outside: F64?,
   settings: Settings,
 ) -> Outlook {
-  measured = sound_reading(reading.temperature)
   Outlook {
     now,
-    temperature: measured else @temperature,
+    temperature: @sensor.temperature else @temperature,
     outside: sound_reading(outside) else -5.0,
     rates,
-    floor: settings.frost_limit + if measured is none { 3.0 } else { 0.0 },
+    floor: settings.frost_limit + if @sensor.temperature is none { 3.0 } else { 0.0 },
     soaking: @most_soaking,
   }
 }
@@ -201,19 +186,19 @@ pub spec fn has_use_for_heat(
 
 pub spec fn Room.has_past(self) -> Bool { @last_step is not none }
 
+// It remembers no report, as after a restart.
+pub spec fn Room.is_fresh(self) -> Bool {
+  @history.size == 0 and @sensor.history.size == 0 and not @has_past()
+}
+
 // Its valve was reported open in the last step, and the boiler was told to fire.
 pub spec fn Room.is_being_heated(self) -> Bool { @last_step is some(last) and last.is_heated }
 
-// Its temperature is its reading, if it has one. An estimate starts at the frost limit, or at the
-// outside temperature if that's higher. It then only moves toward the outside, unless it's heated.
-pub spec fn Room.is_tracked_from(
-  self,
-  before: Room,
-  reading: Reading,
-  outside: F64?,
-  settings: Settings,
-) -> Bool {
-  if sound_reading(reading.temperature) is some(degrees) { return @temperature == degrees }
+// Its temperature is its reading, if that's believed. An estimate starts at the frost limit, or at
+// the outside temperature if that's higher. It then only moves toward the outside, unless it's
+// heated.
+pub spec fn Room.is_tracked_from(self, before: Room, outside: F64?, settings: Settings) -> Bool {
+  if @sensor.temperature is some(degrees) { return @temperature == degrees }
 
   weather = sound_reading(outside) else -5.0
   if not before.has_past() { return @temperature == max(weather, settings.frost_limit) }
@@ -230,16 +215,16 @@ pub spec fn Room.has_seen(
   uptime: Duration,
   outside: F64?,
 ) -> Bool {
-  identical(@history, before.history + [before.seen(reading, uptime, outside)])
+  identical(@history, before.history + [@seen(before.learner.rates, reading, uptime, outside)])
 }
 
-spec fn Room.seen(self, reading: Reading, uptime: Duration, outside: F64?) -> Seen {
+spec fn Room.seen(self, rates: Rates, reading: Reading, uptime: Duration, outside: F64?) -> Seen {
   Seen {
     uptime,
     is_door_open: reading.is_door_open,
-    temperature: sound_reading(reading.temperature),
+    temperature: @sensor.temperature,
     outside: sound_reading(outside),
-    rates: @learner.rates,
+    rates,
   }
 }
 
@@ -260,15 +245,13 @@ pub spec fn Room.is_decided(
   around: Surroundings,
   settings: Settings,
 ) -> Bool {
-  outlook = @outlook(@learner.rates, reading, around.now, around.outside, settings)
-  (if risks_frost(reading, settings) or outlook.temperature < outlook.floor { @wants_heat })
-    and (if is_booked_and_cold(index, reading, around.bookings, around.now)
+  outlook = @outlook(@learner.rates, around.now, around.outside, settings)
+  (if @risks_frost(settings) or outlook.temperature < outlook.floor { @wants_heat })
+    and (if @is_booked_and_cold(index, around.bookings, around.now)
         or is_due_a_preheat(index, outlook, around.bookings, settings) {
           @wants_heat or would_lose_heat(@condition, reading)
         })
-    and (if is_warm_enough(index, reading, around.bookings, around.now, settings) {
-      not @wants_heat
-    })
+    and (if @is_warm_enough(index, around.bookings, around.now, settings) { not @wants_heat })
     and (@condition is :door_left_open)
       == is_left_open(@history, around.uptime, settings.door_grace)
     and (if @condition is :draught { fell_suddenly_within(@history, 20m, around.uptime) })
@@ -288,12 +271,15 @@ pub fn Room.decide(
   settings: Settings,
 ) {
   proved require settings.is_safe() and identical(around.outside, sound_reading(around.outside))
+  proved require @sensor.has_no_report_after(around.uptime)
+  claim @sensor.has_read(old @sensor, reading.temperature, around.uptime)
   claim @is_decided(index, reading, around, settings)
-  claim @is_tracked_from(old self, reading, around.outside, settings)
+  claim @is_tracked_from(old self, around.outside, settings)
   claim identical(@learner, old @learner)
     and @has_seen(old self, reading, around.uptime, around.outside)
 
-  measured = believable(reading.temperature)
+  @sensor.observe(reading.temperature, around.uptime)
+  measured = @sensor.temperature
   outside = around.outside else assumed_outside
   @temperature = measured else @estimate(around.uptime, outside, settings.frost_limit)
   @follow_soaking(around.uptime)
@@ -331,9 +317,9 @@ fn Room.watch_doors(
   claim (result is some(:door_left_open))
     == is_left_open(@history, around.uptime, settings.door_grace)
 
-  spec seen = @seen(reading, around.uptime, around.outside)
+  spec seen = @seen(@learner.rates, reading, around.uptime, around.outside)
   if not reading.is_door_open
-      and believable(reading.temperature) is some(temperature)
+      and @sensor.temperature is some(temperature)
       and around.outside is some(outside) {
     @draughts.observe(around.uptime, temperature, outside, @learner.rates, @most_soaking)
   } else {
@@ -363,9 +349,10 @@ pub fn Room.instruct(
   claim result.wants_heat == old @wants_heat
   claim result.open_valve == (@wants_heat or (burner is :just_stopped and reading.is_valve_open))
   claim result.condition == old @condition and @has_decision_of(old self)
-  claim result.has_sensor_fault == (sound_reading(reading.temperature) is none)
+  claim result.has_sensor_fault == (@sensor.temperature is none)
   claim @has_past() and @is_being_heated() == (burner is :firing and reading.is_valve_open)
   claim if reading.is_door_open { @learner.is_paused_from(old @learner) }
+  claim if @sensor.temperature is none { @learner.has_learned_nothing_since(old @learner) }
 
   is_heated = burner is :firing and reading.is_valve_open
   @last_step = LastStep { uptime: around.uptime, is_heated }
@@ -381,7 +368,7 @@ pub fn Room.instruct(
     goal: @goal,
     purpose: @plan.purpose,
     condition: @condition,
-    has_sensor_fault: believable(reading.temperature) is none,
+    has_sensor_fault: @sensor.temperature is none,
     is_valve_stuck: is_valve_due and not reading.is_valve_open,
   }
 }
@@ -392,7 +379,7 @@ fn Room.learn(edit self, reading: Reading, around: Surroundings, is_heated: Bool
   if reading.is_door_open or (@plan.purpose is :booked and not has_had_draught) {
     @learner = @learner.paused()
   } else if not has_had_draught
-      and believable(reading.temperature) is some(temperature)
+      and @sensor.temperature is some(temperature)
       and around.outside is some(outside) {
     soaking = @least_soaking
     @learner.observe(Sample { uptime: around.uptime, temperature, outside, is_heated, soaking })

@@ -1,0 +1,84 @@
+// Decides whether to believe a room's thermometer.
+
+// What the sensor gave in one report. A temperature that only a broken one would give is none.
+data Given { uptime: Duration, temperature: F64? }
+
+// The sensor's latest believable value, and when it began to give that.
+data Value { degrees: F64, since: Duration }
+
+pub type Sensor {
+  // The reading in the latest report, or none if that was missing or stuck.
+  pub readonly temperature: F64? = none,
+  value: Value? = none,
+
+  // Every report since the last restart, which only the proofs keep.
+  pub readonly history: ProofOnly<List<Given>> = proof_only([]),
+}
+  claim if @temperature is some(degrees) { -40.0 <= degrees <= 60.0 }
+  claim if @value is some(value) {
+    any first in 0..@history.size {
+      @is_unchanged_since(first, value.degrees) and @history[first].uptime == value.since
+    }
+  }
+  claim every first in 0..@history.size {
+    if @history[first].temperature is some(degrees) and @is_unchanged_since(first, degrees) {
+      @value is some(value) and value.degrees == degrees and value.since <= @history[first].uptime
+    }
+  }
+
+// A still room may really read the same for this long, but readings can't tell that from a fault.
+const stuck_after = 12h
+
+// A reading from -40 to 60 degrees. Any other counts as missing.
+pub spec fn sound_reading(temperature: F64?) -> F64? {
+  if temperature is some(degrees) and -40.0 <= degrees <= 60.0 { degrees } else { none }
+}
+
+// It gave `degrees` at `first`, and has given no other value since, though it may have been silent.
+spec fn Sensor.is_unchanged_since(self, first: Int, degrees: F64) -> Bool {
+  0 <= first < @history.size
+    and @history[first].temperature == degrees
+    and every index in first..@history.size {
+      @history[index].temperature is none or @history[index].temperature == degrees
+    }
+}
+
+// It gave this very value 12 hours or more before `uptime`, and has given no other since.
+pub spec fn Sensor.is_stuck_at(self, temperature: F64?, uptime: Duration) -> Bool {
+  temperature is some(degrees) and any first in 0..@history.size {
+    @is_unchanged_since(first, degrees) and uptime - @history[first].uptime >= 12h
+  }
+}
+
+// Its history has gained this report, whose reading is believed unless it's missing or stuck.
+pub spec fn Sensor.has_read(self, before: Sensor, temperature: F64?, uptime: Duration) -> Bool {
+  given = sound_reading(temperature)
+  identical(@history, before.history + [Given { uptime, temperature: given }])
+    and identical(@temperature, if before.is_stuck_at(given, uptime) { none } else { given })
+}
+
+pub spec fn Sensor.has_no_report_after(self, uptime: Duration) -> Bool {
+  every given in @history { given.uptime <= uptime }
+}
+
+pub fn Sensor.new() -> Sensor { Sensor {} }
+
+// Drops a temperature that only a broken sensor would give, such as NaN, -127 or 85.
+pub fn believable(temperature: F64?) -> F64? {
+  degrees = try temperature
+  if -40.0 <= degrees <= 60.0 { degrees } else { none }
+}
+
+pub fn Sensor.observe(edit self, temperature: F64?, uptime: Duration) {
+  proved require @has_no_report_after(uptime)
+  claim @has_read(old self, temperature, uptime)
+
+  given = believable(temperature)
+  if given is some(degrees) and @value?.degrees != degrees {
+    @value = Value { degrees, since: uptime }
+  }
+
+  is_stuck = @value is some(value) and uptime - value.since >= stuck_after
+  @temperature = if is_stuck { none } else { given }
+  @history = proof_only(@history + [Given { uptime, temperature: given }])
+}
