@@ -243,6 +243,38 @@ test "only the booked room is heated, and the daemon is woken to start it" {
   expect told.rooms[0].purpose == :preheating
 }
 
+fn booked(start: Duration, end: Duration) -> Booking {
+  Booking { room: 0, start: Moment.epoch() + start, end: Moment.epoch() + end, temperature: 21.0 }
+}
+
+test "bookings stop counting 48 hours after the last reading, and count again with the next" {
+  var hall = Hall.new(Settings {}, [Rates {}])
+  hall.set_bookings([booked(47h, 50h)])
+  _ = hall.at(0s, [reading(12.0)], outside: 5.0)
+
+  before = hall.keep_reading(none, 1m, 48h - 1m, outside: 5.0)
+  expect before.wants_heat and before.goal == 21.0
+
+  after = hall.keep_reading(none, 48h, 48h, outside: 5.0)
+  expect after.goal == 8.0 and after.purpose == :frost_protection
+
+  expect hall.keep_reading(none, 48h + 1m, 49h - 1m, outside: 5.0).goal == 8.0
+  expect hall.keep_reading(11.0, 49h, 49h, outside: 5.0).goal == 21.0
+}
+
+test "nor do they count before the first reading since a restart or a refused report" {
+  var hall = Hall.new(Settings {}, [Rates {}])
+  hall.set_bookings([booked(0s, 2h)])
+  if each(false, true) {
+    _ = hall.at(0s, [reading(12.0)])
+    expect hall.at(0s, []) fails :wrong_room_count
+  }
+
+  first = hall.at(0s, [reading(none)], outside: 10.0).rooms[0]
+  expect first.has_sensor_fault and not first.wants_heat
+  expect hall.at(1m, [reading(12.0)], outside: 10.0).rooms[0].wants_heat
+}
+
 test "a bad booking is named, and the old bookings stay" {
   var hall = started_hall()
   hall.set_bookings([yoga])

@@ -484,6 +484,26 @@ static void sensor_that_sticks_cold_does_not_roast_the_stone_hall(void) {
   end();
 }
 
+// Each restart forgets how warm the room is, while its walls keep the heat from the day before.
+static void bookings_do_not_roast_a_room_without_its_sensor(void) {
+  Month month = stone_month(5);
+  month.restarts_at = 2 * HOUR;
+  PlantRoom *room = &month.plant.rooms[MAIN_HALL];
+  room->power = 8.9;
+  room->radiator_lag = 16 * MINUTE;
+  room->leak = 0.05;
+  room->air_to_walls = 0.45;
+  room->walls_to_air = 0.11;
+  begin_month(&month, WEEKS);
+  while (plant.seconds < 14 * DAY) pass_minute(&month);
+
+  hall->is_sensor_dead = true;
+  hall->coldest = hall->warmest = hall->air;
+  while (plant.seconds < 28 * DAY) pass_minute(&month);
+  EXPECT(hall->coldest > 4 && hall->warmest < 30);
+  end();
+}
+
 static double random_between(double low, double high) { return low + (high - low) * (double)random_below(1001) / 1000; }
 
 // Draws anything from a timber hall to one that's heavier than the stone one, with its weather and
@@ -801,6 +821,7 @@ int main(void) {
   frozen_hall_is_thawed_without_its_sensor(true);
   sensor_that_sticks_warm_does_not_freeze_the_light_hall();
   sensor_that_sticks_cold_does_not_roast_the_stone_hall();
+  bookings_do_not_roast_a_room_without_its_sensor();
   for (int hour = 3; hour <= 15; hour++) {
     open_door_teaches_the_stone_hall_nothing(true, hour);
     open_door_teaches_the_stone_hall_nothing(false, hour);
