@@ -295,6 +295,17 @@ export fn Hall.step(edit self, report: Report) -> Instructions fails BadReport {
     }
   }
 
+  // **Lapsed bookings.** After 48 hours without a believed reading, or with none since a restart, a
+  // room only wants heat against frost. That holds for as long as the daemon is told to sleep.
+  claim if succeeds {
+    every index, room in @rooms {
+      if result.rooms[index].wants_heat and room.temperature >= @settings.frost_limit + 3.0 + 0.5 {
+        room.sensor.has_recent_reading(report.uptime)
+          and room.sensor.has_recent_reading(report.uptime + (result.wake_in - 1us))
+      }
+    }
+  }
+
   // **Waking.** The daemon doesn't sleep past the start or the end of a booking, or past the time
   // at which a preheat is due, unless the room's plan is already that warm.
   claim if succeeds {

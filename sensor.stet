@@ -1,7 +1,7 @@
 // Decides whether to believe a room's thermometer.
 
 // What the sensor gave in one report. A temperature that only a broken one would give is none.
-data Given { uptime: Duration, temperature: F64? }
+data Given { uptime: Duration, temperature: F64?, is_believed: Bool }
 
 // The sensor's latest believable value, and when it began to give that.
 data Value { degrees: F64, since: Duration }
@@ -53,8 +53,14 @@ pub spec fn Sensor.is_stuck_at(self, temperature: F64?, uptime: Duration) -> Boo
 // Its history has gained this report, whose reading is believed unless it's missing or stuck.
 pub spec fn Sensor.has_read(self, before: Sensor, temperature: F64?, uptime: Duration) -> Bool {
   given = sound_reading(temperature)
-  identical(@history, before.history + [Given { uptime, temperature: given }])
+  is_believed = @temperature is not none
+  identical(@history, before.history + [Given { uptime, temperature: given, is_believed }])
     and identical(@temperature, if before.is_stuck_at(given, uptime) { none } else { given })
+}
+
+// One of its readings was believed less than 48 hours before `uptime`.
+pub spec fn Sensor.has_recent_reading(self, uptime: Duration) -> Bool {
+  any given in @history { given.is_believed and uptime - given.uptime < 48h }
 }
 
 pub spec fn Sensor.has_no_report_after(self, uptime: Duration) -> Bool {
@@ -80,5 +86,6 @@ pub fn Sensor.observe(edit self, temperature: F64?, uptime: Duration) {
 
   is_stuck = @value is some(value) and uptime - value.since >= stuck_after
   @temperature = if is_stuck { none } else { given }
-  @history = proof_only(@history + [Given { uptime, temperature: given }])
+  spec entry = Given { uptime, temperature: given, is_believed: @temperature is not none }
+  @history = proof_only(@history + [entry])
 }
