@@ -5,8 +5,6 @@
   room near the limit for days, so rule 3 is put before rule 6, and a well-insulated heavy room can end up
   far too warm. Keeping both would take a new saved rate, for where a room settles over days, and the
   last estimate saved across restarts. Both would change what the daemon stores.
-- Should a room without its sensor still be heated for bookings? It is now, by its estimate, so people
-  may find it cold or far too hot (README.md has figures). Frost protection alone would be safer.
 - In a room with very strong radiators, which is worse: a false draught, or a missed one? Its walls are
   seldom measured, so it now gets some false ones. Allowing for the heaviest walls stopped those in
   simulation, but missed 14% of strong draughts there, against 2%.
@@ -23,9 +21,10 @@
    by its reading if that's believed, and by its estimate if not.
 4. Readings taken with a door reported open never change anything that's learned.
 5. A booked room is warm when its people arrive, if the boiler can manage that within the longest
-   preheat.
+   preheat. Rule 8 is an exception, since a cold room that's flagged is the lesser harm.
 6. No oil is burned unless some room needs it, for a booking or against frost.
 7. A room's reading that has stayed the same for 12 hours is never trusted, and the daemon is told.
+8. No oil is burned for a room's bookings once it has gone 48 hours without a believed reading.
 
 ## Other rules
 - Where two bookings in one room disagree, the warmer wins.
@@ -61,6 +60,10 @@
   with no other believable value since. A missing reading doesn't start the count again, but a restart
   does. A stuck reading counts as missing in every rule, and a different value is believed at once, even
   with the door open. The outside reading is never taken to be stuck.
+- A room's bookings count only while less than 48 hours of uptime have passed since its last believed
+  reading. After that, or with none since a restart, it gets frost protection alone, even in the middle
+  of one. They count again with its next believed reading. If its goal is a booking's as the 48 hours
+  end, that's a change in its plan, and the daemon is woken for it.
 - A booking needs a room that exists, an end after its start, and 0 to 40 °C. One bad booking refuses
   the whole list, and the old list stays.
 - A report is refused if it has the wrong number of rooms or its uptime has gone back. That acts as a

@@ -53,6 +53,10 @@ to be true.
   starts at the limit, or at the outside temperature if that's higher. It's never NaN, and only moves
   toward the outside temperature, except that it may rise while the room is sent heat. How fast it moves,
   and so how near the truth it is, is only tested.
+- **Lapsed bookings.** A room that has had no reading for 48 hours, or none since a restart or a refused
+  report, only wants heat while its estimate is less than 3.5 degrees above the frost limit. If it's being
+  heated beyond that, the step asks to be woken by the end of the 48 hours. Preheat and Waking leave out
+  such a room's bookings.
 - **Comfort.** A room that reads below its current booking wants heat, unless it has one of the two
   excuses.
 - **Preheat.** So does one that's below a booking to come, from when the rule in NOTES.md says that its
@@ -128,9 +132,7 @@ stand empty for two more at -3, without their rooms' sensors. No room falls to 4
 and at most a fifth end above 16. Of 2,000 rooms that were tried once, the coldest fell to 4.5. Half
 ended below about 11, but 186 ended above 20, and the warmest at 39. Most of those 186 restarted daily.
 
-Its bookings are heated by the estimate too. Over two weeks in 150 halls that were tried once, a third had
-a booking start over a degree short, by up to 5. A fifth had one start above 25, and the hottest at 34. A
-restart forgets that the room is warm, so **with daily restarts the hottest started at 48.**
+Its bookings are heated by the estimate too, but only for 48 hours or until a restart.
 
 In 50 more halls, such a room's door stands open for a day, and it's never at 4 degrees or less without
 wanting heat. That assumes a door like the simulated one, which adds 1 to the cooling rate.

@@ -15,7 +15,7 @@ pub data Booking {
 
 // Why a room has the goal that it does.
 pub type Purpose =
-  // There's no booking to heat it for yet.
+  // There's no booking to heat it for yet, or its bookings don't count for want of a reading.
   | frost_protection
   // It's being got ready for a booking.
   | preheating
@@ -30,7 +30,7 @@ pub data Plan {
   purpose: Purpose = :frost_protection,
   goal: F64 = 0.0,
 
-  // When a booking next begins, ends or needs its heating started.
+  // When a booking next begins, ends, needs its heating started or stops counting.
   changes_at: Moment? = none,
 }
 
@@ -151,7 +151,7 @@ pub spec fn Plan.looks_again_in_time(
       or @changes_within(outlook.now, booking.preheat_due(outlook, settings)))
 }
 
-spec fn Plan.changes_within(self, now: Moment, deadline: Moment) -> Bool {
+pub spec fn Plan.changes_within(self, now: Moment, deadline: Moment) -> Bool {
   @changes_at is some(time) and now < time <= deadline
 }
 
@@ -272,4 +272,6 @@ fn Plan.include(edit self, temperature: F64, until: Moment) {
   @look_again_by(until)
 }
 
-fn Plan.look_again_by(edit self, time: Moment) { @changes_at = min(time, @changes_at else time) }
+pub fn Plan.look_again_by(edit self, time: Moment) {
+  @changes_at = min(time, @changes_at else time)
+}

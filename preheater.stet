@@ -241,10 +241,11 @@ export fn Hall.step(edit self, report: Report) -> Instructions fails BadReport {
   }
 
   // **Preheat.** So does one that's colder than a booking to come, once the time that's left is
-  // no more than its rates say it needs.
+  // no more than its rates say it needs. That takes a reading within the last 48 hours.
   claim if succeeds {
     every index, told in result.rooms {
-      if is_due_a_preheat(index, @outlook(old self, report, index), @bookings, @settings) {
+      if @rooms[index].sensor.has_recent_reading(report.uptime)
+          and is_due_a_preheat(index, @outlook(old self, report, index), @bookings, @settings) {
         told.wants_heat or would_lose_heat(told.condition, report.rooms[index])
       }
     }
@@ -306,19 +307,21 @@ export fn Hall.step(edit self, report: Report) -> Instructions fails BadReport {
     }
   }
 
-  // **Waking.** The daemon doesn't sleep past the start or the end of a booking, or past the time
-  // at which a preheat is due, unless the room's plan is already that warm.
+  // **Waking.** The daemon doesn't sleep past the start or the end of a booking that counts, or
+  // past the time at which its preheat is due, unless the room's plan is already that warm.
   claim if succeeds {
     every index, room in @rooms {
-      every booking in @bookings {
-        (if booking.is_in_progress(index, report.now) {
-          result.wake_in <= booking.end - report.now
-        })
-          and if booking.is_to_come(index, report.now) {
-            due = booking.preheat_due(@outlook(old self, report, index), @settings)
-            result.wake_in <= booking.start - report.now
-              and (room.plan.goal >= booking.temperature or result.wake_in <= due - report.now)
-          }
+      if room.sensor.has_recent_reading(report.uptime) {
+        every booking in @bookings {
+          (if booking.is_in_progress(index, report.now) {
+            result.wake_in <= booking.end - report.now
+          })
+            and if booking.is_to_come(index, report.now) {
+              due = booking.preheat_due(@outlook(old self, report, index), @settings)
+              result.wake_in <= booking.start - report.now
+                and (room.plan.goal >= booking.temperature or result.wake_in <= due - report.now)
+            }
+        }
       }
     }
   }

@@ -275,6 +275,30 @@ test "nor do they count before the first reading since a restart or a refused re
   expect hall.at(1m, [reading(12.0)], outside: 10.0).rooms[0].wants_heat
 }
 
+test "a stuck sensor's 48 hours run from the last time that it was believed" {
+  var hall = Hall.new(Settings {}, [Rates {}])
+  hall.set_bookings([booked(0s, 100h)])
+  expect hall.keep_reading(15.0, 0s, 60h - 2m).goal == 21.0
+  expect hall.keep_reading(15.0, 60h - 1m, 60h - 1m).goal == 8.0
+}
+
+test "the daemon is woken to stop a booking's heat at the 48 hours, but not if there's no booking" {
+  var hall = started_hall()
+  is_booked = each(true, false)
+  if is_booked { hall.set_bookings([booked(47h, 50h)]) }
+
+  told = hall.at(48h - 20s, [reading(none, true)], outside: 10.0)
+  expect told.fire_boiler == is_booked and told.wake_in == if is_booked { 20s } else { 5m }
+  expect not hall.at(48h, [reading(none, true)], outside: 10.0).fire_boiler
+}
+
+test "one room's bookings lapse without the other's" {
+  var hall = started_hall(2)
+  hall.set_bookings([booked(47h, 50h), Booking { ..booked(47h, 50h), room: 1 }])
+  told = hall.at(48h, [reading(none), reading(12.0)])
+  expect told.rooms.map(each => each.goal) == [8.0, 21.0]
+}
+
 test "a bad booking is named, and the old bookings stay" {
   var hall = started_hall()
   hall.set_bookings([yoga])

@@ -42,7 +42,8 @@ pub data RoomInstruction {
   condition: Condition,
 
   // The sensor is missing or broken, or has read the same for 12 hours, so the room is being run on
-  // an estimate.
+  // an estimate. Its bookings only count within 48 hours of a believed reading since the last
+  // restart.
   has_sensor_fault: Bool,
 
   // The valve was told to open, and has had time to, but its switch doesn't confirm it.
@@ -246,9 +247,10 @@ pub spec fn Room.is_decided(
   settings: Settings,
 ) -> Bool {
   outlook = @outlook(@learner.rates, around.now, around.outside, settings)
+  are_bookings_counted = @sensor.has_recent_reading(around.uptime)
   (if @risks_frost(settings) or outlook.temperature < outlook.floor { @wants_heat })
     and (if @is_booked_and_cold(index, around.bookings, around.now)
-        or is_due_a_preheat(index, outlook, around.bookings, settings) {
+        or (are_bookings_counted and is_due_a_preheat(index, outlook, around.bookings, settings)) {
           @wants_heat or would_lose_heat(@condition, reading)
         })
     and (if @is_warm_enough(index, around.bookings, around.now, settings) { not @wants_heat })
@@ -257,8 +259,12 @@ pub spec fn Room.is_decided(
     and (if @condition is :draught { fell_suddenly_within(@history, 20m, around.uptime) })
     and (if @wants_heat { has_use_for_heat(index, outlook, around.bookings, settings) })
     and @plan.goal >= outlook.floor
+    and (if @wants_heat and @temperature >= settings.frost_limit + 3.0 + 0.5 {
+      are_bookings_counted
+        and @plan.changes_within(around.now, around.now + @sensor.recent_for(around.uptime))
+    })
     and every booking in around.bookings {
-      @plan.looks_again_in_time(booking, index, outlook, settings)
+      if are_bookings_counted { @plan.looks_again_in_time(booking, index, outlook, settings) }
     }
 }
 
@@ -295,7 +301,12 @@ pub fn Room.decide(
     soaking: @most_soaking,
   }
 
-  @plan = make_plan(around.bookings, index, outlook, settings, @plan)
+  // Bookings only count while there's a recent reading, and their heat has to stop as that runs
+  // out.
+  counted_for = @sensor.recent_for(around.uptime)
+  bookings = if counted_for > 0s { around.bookings } else { [] }
+  @plan = make_plan(bookings, index, outlook, settings, @plan)
+  if @plan.goal > floor { @plan.look_again_by(around.now + counted_for) }
 
   opening = @watch_doors(reading, around, settings)
   @goal = if opening is none { @plan.goal } else { floor }

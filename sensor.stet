@@ -10,6 +10,7 @@ pub type Sensor {
   // The reading in the latest report, or none if that was missing or stuck.
   pub readonly temperature: F64? = none,
   value: Value? = none,
+  believed_at: Duration? = none,
 
   // Every report since the last restart, which only the proofs keep.
   pub readonly history: ProofOnly<List<Given>> = proof_only([]),
@@ -25,9 +26,18 @@ pub type Sensor {
       @value is some(value) and value.degrees == degrees and value.since <= @history[first].uptime
     }
   }
+  claim if @believed_at is some(time) {
+    any given in @history { given.is_believed and given.uptime == time }
+  }
+  claim every given in @history {
+    if given.is_believed { @believed_at is some(time) and given.uptime <= time }
+  }
 
 // A still room may really read the same for this long, but readings can't tell that from a fault.
 const stuck_after = 12h
+
+// An estimate that has run for this long may be too far out to heat a booking by.
+const recent_period = 48h
 
 // A reading from -40 to 60 degrees. Any other counts as missing.
 pub spec fn sound_reading(temperature: F64?) -> F64? {
@@ -86,6 +96,15 @@ pub fn Sensor.observe(edit self, temperature: F64?, uptime: Duration) {
 
   is_stuck = @value is some(value) and uptime - value.since >= stuck_after
   @temperature = if is_stuck { none } else { given }
+  if @temperature is not none { @believed_at = uptime }
+
   spec entry = Given { uptime, temperature: given, is_believed: @temperature is not none }
   @history = proof_only(@history + [entry])
+}
+
+// Returns how much longer its last believed reading counts as recent, which is zero if it has none.
+pub fn Sensor.recent_for(self, uptime: Duration) -> Duration {
+  claim (result > 0s) == @has_recent_reading(uptime)
+
+  if @believed_at is some(time) { max(recent_period - (uptime - time), 0s) } else { 0s }
 }
