@@ -222,6 +222,14 @@ test "a valve that doesn't open in time is reported, and is still told to open" 
   expect not hall.at(65m, [reading(1.0, true)]).rooms[0].is_valve_stuck
 }
 
+test "a stuck valve doesn't wake the daemon more than once a minute" {
+  var hall = Hall.new(Settings {}, [Rates {}])
+  for minute in 0..=60 {
+    told = hall.at(1m * minute, [reading(1.0)])
+    expect told.rooms[0].is_valve_stuck == (minute >= 4) and told.wake_in == 1m
+  }
+}
+
 const yoga = Booking {
   room: 0,
   start: Moment.epoch() + 10h,
