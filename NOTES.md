@@ -66,5 +66,7 @@
   end, that's a change in its plan, and the daemon is woken for it.
 - A booking needs a room that exists, an end after its start, and 0 to 40 °C. One bad booking refuses
   the whole list, and the old list stays.
+- A step asks to be woken in a minute if a valve is told to open, and otherwise in five, unless the end of
+  a rest or something in a room's plan is due sooner. So a stuck reading may be flagged five minutes late.
 - A report is refused if it has the wrong number of rooms or its uptime has gone back. That acts as a
   restart, which keeps the rates and the bookings.

@@ -75,6 +75,10 @@ to be true.
 - **Waking.** A step asks to be woken within five minutes, or one if a valve is told to open. That's no
   later than any booking's start or end, or the end of a rest while a room wants heat. Nor is it later
   than a preheat is due by that step's readings, unless the room's plan is already that warm.
+- **No needless waking.** It asks for that whole minute, or the whole five, unless it's woken just as one of
+  these is due: the end of a rest while a room wants heat, a booking's start or end, its preheat (or half an
+  hour before, as for one that's under way), or the end of the 48 hours in a room whose goal is a booking's.
+  Bookings that have lapsed wake nobody. When a preheat is due goes by the prediction, which is only tested.
 - **Open door.** A reading that comes with the room's door reported open changes none of its rates,
   including the soak, and the learner doesn't keep it for later. What was read before the door opened
   may still count, once it's shut.

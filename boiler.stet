@@ -63,6 +63,14 @@ pub spec fn Boiler.has_stopped_within(self, period: Duration, uptime: Duration) 
   }
 }
 
+// It's off, and the minimum rest since a stop will have passed in just this long.
+pub spec fn Boiler.has_rest_ending_in(self, wait: Duration, uptime: Duration) -> Bool {
+  last = @history.last() else return false
+  not last.fire and any stop in 0..@history.size {
+    is_stop(@history, stop) and wait == @minimum_rest - (uptime - @history[stop].at)
+  }
+}
+
 pub fn Boiler.new(minimum_rest: Duration) -> Boiler { Boiler { minimum_rest } }
 
 // Returns how much longer the boiler has to rest, which is zero if it may fire.

@@ -135,6 +135,22 @@ pub spec fn Booking.may_have_heat(self, room: Int, outlook: Outlook, settings: S
         or outlook.rates.warming_samples < 3))
 }
 
+// At `time` it starts or ends, or its preheat is due. One that's under way is due half an hour
+// sooner, though never before the longest preheat.
+pub spec fn Booking.is_due_at(
+  self,
+  time: Moment,
+  room: Int,
+  outlook: Outlook,
+  settings: Settings,
+) -> Bool {
+  if @is_in_progress(room, outlook.now) { return time == @end }
+
+  due = @preheat_due(outlook, settings)
+  @is_to_come(room, outlook.now)
+    and (time == @start or time == due or time == max(due - 30m, @start - settings.longest_preheat))
+}
+
 // Until it's time to heat for each booking, the plan is looked at again by then.
 pub spec fn Plan.looks_again_in_time(
   self,
@@ -179,6 +195,10 @@ pub fn make_plan(
   claim every booking in bookings { result.looks_again_in_time(booking, room, outlook, settings) }
   claim identical(result.goal, outlook.floor) or any booking in bookings {
     booking.may_have_heat(room, outlook, settings) and identical(result.goal, booking.temperature)
+  }
+
+  claim if result.changes_at is some(time) {
+    any booking in bookings { booking.is_due_at(time, room, outlook, settings) }
   }
 
   var plan = Plan { goal: outlook.floor }
@@ -248,6 +268,9 @@ fn preheat_start(
   claim booking.preheat_due(outlook, settings) - 30m
     <= result
     <= booking.preheat_due(outlook, settings)
+  claim result == booking.preheat_due(outlook, settings)
+    or result
+      == max(booking.preheat_due(outlook, settings) - 30m, booking.start - settings.longest_preheat)
 
   time_left = booking.start - outlook.now
   if time_left > settings.longest_preheat { return booking.start - settings.longest_preheat }

@@ -334,6 +334,20 @@ export fn Hall.step(edit self, report: Report) -> Instructions fails BadReport {
 
   claim if succeeds and result.rooms.any(told => told.open_valve) { result.wake_in <= 1m }
 
+  // **No needless waking.** It sleeps for that whole minute, or else for five, unless it's woken
+  // for the end of such a rest or for something that's due in a room.
+  claim if succeeds {
+    result.wake_in == (if result.rooms.any(told => told.open_valve) { 1m } else { 5m })
+      or (result.rooms.any(told => told.wants_heat)
+        and @boiler.has_rest_ending_in(result.wake_in, report.uptime))
+      or any index, room in @rooms {
+        outlook = @outlook(old self, report, index)
+        room.has_something_due_in(
+          result.wake_in, index, outlook, report.uptime, @bookings, @settings,
+        )
+      }
+  }
+
   // **Open door.** Such a reading changes no rate now, and isn't kept to change one later.
   claim every index, room in @rooms {
     before = (old @rooms)[index].learner
@@ -388,6 +402,7 @@ fn decide_rooms(
   }
 
   claim every index, room in rooms { room.is_decided(index, readings[index], around, settings) }
+  claim every index, room in rooms { room.waits_for_cause(index, around, settings) }
   claim every index, room in rooms { identical(room.learner, (old rooms)[index].learner) }
   claim every index, room in rooms {
     room.is_tracked_from((old rooms)[index], around.outside, settings)
@@ -465,6 +480,12 @@ fn Hall.time_to_wake(self, report: Report, rooms: [RoomInstruction]) -> Duration
   claim every room in @rooms {
     if room.plan.changes_at is some(time) and report.now < time { result <= time - report.now }
   }
+
+  claim result == (if rooms.any(told => told.open_valve) { 1m } else { 5m })
+    or (rooms.any(told => told.wants_heat) and result == @boiler.rest_left(report.uptime))
+    or any room in @rooms {
+      room.plan.changes_at is some(time) and result == time - report.now
+    }
 
   var wait = if rooms.any(told => told.open_valve) { busy_interval } else { quiet_interval }
   if rooms.any(told => told.wants_heat) { wait = sooner(wait, @boiler.rest_left(report.uptime)) }

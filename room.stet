@@ -185,6 +185,24 @@ pub spec fn has_use_for_heat(
   }
 }
 
+// Its bookings count, and after `wait` either one of them is due, or its goal is a booking's and
+// they have lapsed.
+pub spec fn Room.has_something_due_in(
+  self,
+  wait: Duration,
+  index: Int,
+  outlook: Outlook,
+  uptime: Duration,
+  bookings: [Booking],
+  settings: Settings,
+) -> Bool {
+  @sensor.has_recent_reading(uptime)
+    and ((@plan.goal > outlook.floor and @sensor.lapses_within(wait, uptime))
+      or any booking in bookings {
+        booking.is_due_at(outlook.now + wait, index, outlook, settings)
+      })
+}
+
 pub spec fn Room.has_past(self) -> Bool { @last_step is not none }
 
 // It remembers no report, as after a restart.
@@ -268,6 +286,18 @@ pub spec fn Room.is_decided(
     }
 }
 
+// Its plan only asks to be looked at again for something that's due.
+pub spec fn Room.waits_for_cause(
+  self,
+  index: Int,
+  around: Surroundings,
+  settings: Settings,
+) -> Bool {
+  time = @plan.changes_at else return true
+  outlook = @outlook(@learner.rates, around.now, around.outside, settings)
+  @has_something_due_in(time - around.now, index, outlook, around.uptime, around.bookings, settings)
+}
+
 // The first half of a step, which works out `wants_heat` for the boiler to act on.
 pub fn Room.decide(
   edit self,
@@ -280,6 +310,7 @@ pub fn Room.decide(
   proved require @sensor.has_no_report_after(around.uptime)
   claim @sensor.has_read(old @sensor, reading.temperature, around.uptime)
   claim @is_decided(index, reading, around, settings)
+  claim @waits_for_cause(index, around, settings)
   claim @is_tracked_from(old self, around.outside, settings)
   claim identical(@learner, old @learner)
     and @has_seen(old self, reading, around.uptime, around.outside)

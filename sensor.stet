@@ -73,6 +73,13 @@ pub spec fn Sensor.has_recent_reading(self, uptime: Duration) -> Bool {
   any given in @history { given.is_believed and uptime - given.uptime < 48h }
 }
 
+// None of its readings will still be that recent once `wait` has passed.
+pub spec fn Sensor.lapses_within(self, wait: Duration, uptime: Duration) -> Bool {
+  every given in @history {
+    if given.is_believed { uptime - given.uptime >= 48h - wait }
+  }
+}
+
 pub spec fn Sensor.has_no_report_after(self, uptime: Duration) -> Bool {
   every given in @history { given.uptime <= uptime }
 }
