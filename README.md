@@ -54,9 +54,9 @@ to be true.
   toward the outside temperature, except that it may rise while the room is sent heat. How fast it moves,
   and so how near the truth it is, is only tested.
 - **Lapsed bookings.** A room that has had no reading for 48 hours, or none since a restart or a refused
-  report, only wants heat while its estimate is less than 3.5 degrees above the frost limit. If it's being
-  heated beyond that, the step asks to be woken by the end of the 48 hours. Preheat and Waking leave out
-  such a room's bookings.
+  report, only wants heat while its estimate is less than 3.5 degrees above the frost limit. Until then, a
+  step that has it want more heat than that asks to be woken by the end of the 48 hours. Preheat and Waking
+  leave out the bookings that have lapsed.
 - **Comfort.** A room that reads below its current booking wants heat, unless it has one of the two
   excuses.
 - **Preheat.** So does one that's below a booking to come, from when the rule in NOTES.md says that its
@@ -75,13 +75,13 @@ to be true.
 - **Waking.** A step asks to be woken within five minutes, or one if a valve is told to open. That's no
   later than any booking's start or end, or the end of a rest while a room wants heat. Nor is it later
   than a preheat is due by that step's readings, unless the room's plan is already that warm.
-- **No needless waking.** It asks for that whole minute, or the whole five, unless it's woken just as one of
-  these is due: the end of a rest while a room wants heat, a booking's start or end, its preheat (or half an
+- **No needless waking.** It asks for that whole minute, or the whole five, unless it's waking for one of
+  these: the end of a rest while a room wants heat, a booking's start or end, its preheat (or half an
   hour before, as for one that's under way), or the end of the 48 hours in a room whose goal is a booking's.
   Bookings that have lapsed wake nobody. When a preheat is due goes by the prediction, which is only tested.
 - **Open door.** A reading that comes with the room's door reported open changes none of its rates,
   including the soak, and the learner doesn't keep it for later. What was read before the door opened
-  may still count, once it's shut.
+  may still count, once it's shut. Like any reading, it counts in deciding whether the sensor is stuck.
 - **Saved rates.** Those rates are the ones that `Hall_rates` returns, and a new hall starts with the ones
   that it's given. They're always in the ranges that a new hall accepts, since a measurement that would
   take them out is checked for and dropped.
@@ -136,13 +136,53 @@ stand empty for two more at -3, without their rooms' sensors. No room falls to 4
 and at most a fifth end above 16. Of 2,000 rooms that were tried once, the coldest fell to 4.5. Half
 ended below about 11, but 186 ended above 20, and the warmest at 39. Most of those 186 restarted daily.
 
-Its bookings are heated by the estimate too, but only for 48 hours or until a restart.
+Its bookings are heated by the estimate too, but only for 48 hours or until a restart. **After that, people
+find it cold.** In 300 drawn halls that were tried once, the sensors died and the bookings went on for two
+weeks:
+
+| | No restarts | A restart each day |
+|-|-|-|
+| Bookings that still counted | 14% started over a degree short, by up to 7.5. None started above 25 | 17% did, by up to 4. None started above 25 |
+| Later bookings | Half started below 10 degrees, and the hottest at 18 | Half started below 11. Frost protection alone took 1% above 25, and the hottest to 34 |
+| The rooms, at any time | 4.9 to 26 | 4.9 to 35 |
+
+The tests keep one well-insulated room with strong radiators and a nightly restart between 4 and 30. It
+reaches 28.
 
 In 50 more halls, such a room's door stands open for a day, and it's never at 4 degrees or less without
 wanting heat. That assumes a door like the simulated one, which adds 1 to the cooling rate.
 
 A restart can't tell that such a room is already frozen. From -3, the light and the stone hall are above
 0 within two hours, but take about 9 hours and over 3 days to stay above 4.
+
+## A stuck sensor
+
+A stuck reading is believed for 12 hours, and the room is then one without its sensor. Its estimate starts
+from the stuck value, so it stays wrong for a while longer. These halls stood empty for a week at -2 with a
+stuck sensor. The tests try the light one at 20 and the stone one at 0, without restarts, and the other
+figures were tried once. The simulated radiators never level off, so a real room wouldn't get as hot as the
+hottest here.
+
+| | No restarts | A restart each day |
+|-|-|-|
+| Stuck at 20, the light hall fell to | 0.2, and was above 4 again after 29 hours | -1.4, and stayed below 4 |
+| Stuck at 20, about 150 drawn rooms fell to | 3.3 typically, and -0.7 at worst. All recovered | -2.1 typically, and -2.9 at worst |
+| Stuck at 0, the stone hall rose to | 24 | 44 |
+| Stuck at 0, about 150 drawn rooms rose to | 31 typically, and 66 at worst | 48 typically, and over 100 in a tenth |
+
+- **Before it's noticed,** a room can go without frost protection, or have the heat full on, for all 12 hours.
+  What it reads then may skew its rates. Its bookings count for 48 hours more, so one that sticks at a cool
+  value can still be far too hot for them. Of 268 drawn rooms whose sensors stuck at their last true reading,
+  7 had a booking start above 30, and the hottest at 48.
+- **Daily restarts undo most of this protection, so don't restart the daemon on a timer.** Each restart, or
+  refused report, has the stuck value believed for 12 more hours. So the room is only flagged for half of
+  each day, its estimate starts from that value again, and its bookings never lapse. With a restart every
+  12 hours or less, it's never flagged.
+- **A sensor that flickers between two values isn't noticed,** and nor is a stuck one outside.
+- **A sound sensor in a still room is sometimes flagged,** until its reading next changes. In a month, that
+  happened in 2 of 300 drawn halls, for 15 minutes at most. With thermometers that read to half a degree, it
+  happened in 110, for up to 13 hours, or 47 in a hall that stood empty. After 48, the room's bookings would
+  lapse like any other's.
 
 ## How small a draught goes unnoticed
 
