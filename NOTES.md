@@ -1,17 +1,7 @@
 # Notes
 
 ## Open questions
-- How much oil is frost protection worth in a room without its sensor? The saved rates can't hold such a
-  room near the limit for days, so rule 3 is put before rule 6, and a well-insulated heavy room can end up
-  far too warm. Keeping both would take a new saved rate, for where a room settles over days, and the
-  last estimate saved across restarts. Both would change what the daemon stores.
-- In a room with very strong radiators, which is worse: a false draught, or a missed one? Its walls are
-  seldom measured, so it now gets some false ones. Allowing for the heaviest walls stopped those in
-  simulation, but missed 14% of strong draughts there, against 2%.
-- Must thermometers that read in whole degrees work? Their steps are now taken for draughts. Allowing for
-  them would take a new setting, or would hide smaller draughts in every hall.
-- Should a new hall plan more cautiously until its first cold weather? It trusts what it learned in mild
-  weather now, so a cold snap can leave heavy rooms short. Caution would cost oil in light ones.
+None.
 
 ## Rules that must always hold
 1. The boiler is never told to fire unless a valve is confirmed open, and is told to stay open.
@@ -22,7 +12,8 @@
 4. Readings taken with a door reported open never change anything that's learned.
 5. A booked room is warm when its people arrive, if the boiler can manage that within the longest
    preheat. Rule 8 is an exception, since a cold room that's flagged is the lesser harm.
-6. No oil is burned unless some room needs it, for a booking or against frost.
+6. No oil is burned unless some room needs it, for a booking or against frost. In a room without its
+   sensor, rule 3 comes first.
 7. A room's reading that has stayed the same for 12 hours is never trusted, and the daemon is told.
 8. No oil is burned for a room's bookings once it has gone 48 hours without a believed reading.
 

@@ -117,12 +117,13 @@ hour before a booking may leave it short by that rest's heat as well.
 
 ## Where it goes wrong
 
-Each of these was tried once in simulation, and NOTES.md has the questions that they raise.
+These limits are accepted. Each was tried once in simulation.
 
 - **Thermometers have to read to half a degree or better.** With whole degrees, all of 150 drawn halls were
-  told of false draughts, which pause the heat and the learning.
+  told of false draughts, which pause the heat and the learning. So were 88 of 150 whose thermometers read
+  to half a degree and also wavered by 0.2, but none of 150 with steady ones.
 - **Very strong radiators can bring false draughts too.** At 6 to 18 degrees an hour, 14 of 200 halls had
-  one in a month.
+  one in a month. Allowing for the heaviest walls stopped those, but missed 14% of strong draughts, against 2%.
 - **A cold snap can catch out a new hall,** and there's no weather forecast. After two weeks' learning at 14
   and a sudden fall to 2, 32 of 150 halls had a booking start over a degree short, by up to 3.
 - **A door without a switch is only noticed while the room is falling.** If it stays open, the heat comes back
@@ -130,11 +131,14 @@ Each of these was tried once in simulation, and NOTES.md has the questions that 
 
 ## A room without its sensor
 
-The rates say only roughly where a room settles over days, so the estimate leans toward heat. **Mend a
-sensor soon, since it can cost a lot of oil.** In the tests, 100 drawn halls learn for two weeks and then
-stand empty for two more at -3, without their rooms' sensors. No room falls to 4 degrees or ends at 33,
-and at most a fifth end above 16. Of 2,000 rooms that were tried once, the coldest fell to 4.5. Half
-ended below about 11, but 186 ended above 20, and the warmest at 39. Most of those 186 restarted daily.
+The rates say only roughly where a room settles over days, and frost comes before oil, so the estimate
+leans toward heat. A well-insulated heavy room can end up far too warm. **Mend a sensor soon, since it can
+cost a lot of oil.**
+
+In the tests, 100 drawn halls learn for two weeks and then stand empty for two more at -3, without their
+rooms' sensors. No room falls to 4 degrees or ends at 33, and at most a fifth end above 16. Of 2,000 rooms
+that were tried once, the coldest fell to 4.5. Half ended below about 11, but 186 ended above 20, and the
+warmest at 39. Most of those 186 restarted daily.
 
 Its bookings are heated by the estimate too, but only for 48 hours or until a restart. **After that, people
 find it cold.** In 300 drawn halls that were tried once, the sensors died and the bookings went on for two
