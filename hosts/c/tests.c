@@ -779,7 +779,18 @@ static void falls_go_unnoticed_up_to(double limit, bool is_stone, bool is_heated
   }
 }
 
-int main(void) {
+// These share one sequence of numbers, so their order decides which halls they draw.
+static void run_drawn_tests(void) {
+  boiler_survives_a_chaotic_winter();
+  any_shut_hall_is_warm_on_arrival_and_has_no_draught(100);
+  any_hall_is_kept_from_frost_without_its_sensors(100);
+  any_room_without_its_sensor_is_heated_with_its_door_open(50);
+  any_hall_pauses_for_a_door_and_learns_nothing(50);
+  any_hall_notices_a_strong_draught(100);
+  any_room_is_warm_on_arrival_again_after_its_radiators_weaken(40);
+}
+
+static void run_set_tests(void) {
   for (int outside = 0; outside <= 12; outside += 4) {
     room_is_warm_on_time_and_not_long_before(outside, 4.5);
     room_is_warm_on_time_and_not_long_before(outside, 12);
@@ -797,14 +808,7 @@ int main(void) {
   bad_booking_is_refused();
   any_times_are_taken_or_refused();
   booking_without_an_end_is_refused();
-  boiler_survives_a_chaotic_winter();
   ten_years_of_bookings_at_once();
-  any_shut_hall_is_warm_on_arrival_and_has_no_draught(100);
-  any_hall_is_kept_from_frost_without_its_sensors(100);
-  any_room_without_its_sensor_is_heated_with_its_door_open(50);
-  any_hall_pauses_for_a_door_and_learns_nothing(50);
-  any_hall_notices_a_strong_draught(100);
-  any_room_is_warm_on_arrival_again_after_its_radiators_weaken(40);
   falls_go_unnoticed_up_to(0.8, false, false);
   falls_go_unnoticed_up_to(1.3, false, true);
   falls_go_unnoticed_up_to(0.6, true, false);
@@ -825,6 +829,15 @@ int main(void) {
   for (int hour = 3; hour <= 15; hour++) {
     open_door_teaches_the_stone_hall_nothing(true, hour);
     open_door_teaches_the_stone_hall_nothing(false, hour);
+  }
+}
+
+// Given the word `drawn`, it runs the tests on drawn halls. Otherwise it runs the rest.
+int main(int argc, char **argv) {
+  if (argc > 1 && strcmp(argv[1], "drawn") == 0) {
+    run_drawn_tests();
+  } else {
+    run_set_tests();
   }
   puts("The C tests passed.");
 }
