@@ -11,11 +11,17 @@ None.
    by its reading if that's believed, and by its estimate if not.
 4. Readings taken with a door reported open never change anything that's learned.
 5. A booked room is warm when its people arrive, if the boiler can manage that within the longest
-   preheat. Rule 8 is an exception, since a cold room that's flagged is the lesser harm.
+   preheat. Rules 8 and 10 are the exceptions, since a cold room that the daemon is told of is the lesser
+   harm.
 6. No oil is burned unless some room needs it, for a booking or against frost. In a room without its
    sensor, rule 3 comes first.
 7. A room's reading that has stayed the same for 12 hours is never trusted, and the daemon is told.
 8. No oil is burned for a room's bookings once it has gone 48 hours without a believed reading.
+9. All the oil that's counted is charged exactly once, and the tank falls by the same amount until it
+   reads 0.
+10. The reserve is never spent on a booking: no step that finds the tank on reserve heats for one. Frost
+    protection never stops for want of oil, even at a level of 0.
+11. Until the tank is on reserve, neither the oil nor the hirers make any difference to the heating.
 
 ## Other rules
 - Where two bookings in one room disagree, the warmer wins.
@@ -55,9 +61,32 @@ None.
   reading. After that, or with none since a restart, it gets frost protection alone, even in the middle
   of one. They count again with its next believed reading. If its goal is a booking's as the 48 hours
   end, that's a change in its plan, and the daemon is woken for it.
-- A booking needs a room that exists, an end after its start, and 0 to 40 °C. One bad booking refuses
-  the whole list, and the old list stays.
+- A booking needs a room that exists, an end after its start, 0 to 40 °C, and a hirer from 0 to 9,999.
+  One bad booking refuses the whole list, and the old list stays.
 - A step asks to be woken in a minute if a valve is told to open, and otherwise in five, unless the end of
   a rest or something in a room's plan is due sooner. So a stuck reading may be flagged five minutes late.
 - A report is refused if it has the wrong number of rooms or its uptime has gone back. That acts as a
-  restart, which keeps the rates and the bookings.
+  restart, which keeps the rates, the bookings, the accounts and the level.
+- The burner takes 0 to 100 litres an hour, typically 3. The order level, typically 400 litres, and the
+  reserve, typically 100, are from 0 to 100,000, and the reserve can't be the higher.
+- If a step says to fire, oil burns at that rate until the next report, by uptime, and is counted at that
+  report unless it's refused. So the whole stretch goes to any accounts or level that were set during it.
+  Rounding never builds up to a hundredth of a litre, however often reports come.
+- A stretch's oil is shared equally among the rooms that wanted heat, with a valve confirmed open, at its
+  start. A room's share goes to the hirer whose booking set its goal then, even if that has since been
+  replaced. Among bookings that set the same goal, the earliest start pays, and then the lowest number.
+- If no booking raised a room's goal above that of frost protection, its share goes to its frost account.
+  That includes a door left open, a draught, lapsed bookings and the reserve.
+- A statement gives each room's frost account, each hirer with more than 0 litres in order of number, and
+  the level. It changes nothing, and what it gave can always be given back.
+- New accounts replace all the old ones, and leave the level alone. They're refused whole if a figure is
+  negative or not finite, a hirer is out of range or comes twice, or there isn't one frost figure for each
+  room. So empty accounts are a 0 for each room, and no hirers. Hirers may be given in any order.
+- The level can be set from 0 to 100,000 litres, or made unknown. A new hall has empty accounts and an
+  unknown level.
+- After counting, a step says whether the oil is unknown, enough, to be ordered (at or below the order
+  level) or on reserve (at or below the reserve).
+- On reserve, every room gets frost protection alone, even in the middle of a booking, and bookings wake
+  nobody. Still nothing is learned during one. They count again once the level is higher or unknown.
+- Nobody is woken early for the level, so a booking's last stretch can end up to a minute's oil below the
+  reserve, and its hirer pays for that.
