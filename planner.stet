@@ -11,6 +11,9 @@ pub data Booking {
 
   // What its people want, in degrees Celsius. From 0 to 40.
   temperature: F64,
+
+  // The number of the hirer who pays for its oil. From 0 to 9,999.
+  hirer: Int,
 }
 
 // Why a room has the goal that it does.
@@ -59,7 +62,7 @@ const trial_samples = 3
 const heavy_wall_margin = 3.0
 
 pub spec fn Booking.is_sound(self, room_count: Int) -> Bool {
-  0 <= @room < room_count and @start < @end and 0.0 <= @temperature <= 40.0
+  0 <= @room < room_count and @start < @end and 0.0 <= @temperature <= 40.0 and 0 <= @hirer <= 9_999
 }
 
 pub spec fn Booking.is_in_progress(self, room: Int, now: Moment) -> Bool {

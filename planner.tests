@@ -1,7 +1,7 @@
 fn at(time: Duration) -> Moment { Moment.epoch() + time }
 
 fn booking(start: Duration, end: Duration, temperature: F64) -> Booking {
-  Booking { room: 0, start: at(start), end: at(end), temperature }
+  Booking { room: 0, start: at(start), end: at(end), temperature, hirer: 7 }
 }
 
 fn plan_at(

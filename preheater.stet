@@ -11,7 +11,7 @@ import ./room {
   would_lose_heat,
 }
 import ./sensor { believable, sound_reading }
-import ./settings { Settings, warmest_request }
+import ./settings { Settings, hirer_count, warmest_request }
 import ./thermal { Rates }
 
 // What the daemon sees now.
@@ -47,7 +47,7 @@ pub type BadSetup = bad_settings | no_rooms | bad_rates(Size)
 
 // `index` is the booking's position in the list.
 pub data BadBooking { index: Size, fault: BookingFault }
-pub type BookingFault = unknown_room | bad_times | bad_temperature
+pub type BookingFault = unknown_room | bad_times | bad_temperature | bad_hirer
 
 pub type BadReport = wrong_room_count | uptime_went_back
 
@@ -115,7 +115,8 @@ export fn Hall.set_bookings(edit self, bookings: [Booking]) fails BadBooking {
 fn fault_in_booking(booking: Booking, room_count: Size) -> BookingFault? {
   if not 0 <= booking.room < room_count { return :unknown_room }
   if booking.end <= booking.start { return :bad_times }
-  if 0.0 <= booking.temperature <= warmest_request { none } else { :bad_temperature }
+  if not 0.0 <= booking.temperature <= warmest_request { return :bad_temperature }
+  if 0 <= booking.hirer < hirer_count { none } else { :bad_hirer }
 }
 
 // Returns what's been learned of a room, or none if there's no such room. Save it now and then, and

@@ -235,6 +235,7 @@ const yoga = Booking {
   start: Moment.epoch() + 10h,
   end: Moment.epoch() + 11h,
   temperature: 19.0,
+  hirer: 7,
 }
 
 test "only the booked room is heated, and the daemon is woken to start it" {
@@ -252,7 +253,7 @@ test "only the booked room is heated, and the daemon is woken to start it" {
 }
 
 fn booked(start: Duration, end: Duration) -> Booking {
-  Booking { room: 0, start: Moment.epoch() + start, end: Moment.epoch() + end, temperature: 21.0 }
+  Booking { ..yoga, start: Moment.epoch() + start, end: Moment.epoch() + end, temperature: 21.0 }
 }
 
 test "bookings stop counting 48 hours after the last reading, and count again with the next" {
@@ -316,6 +317,8 @@ test "a bad booking is named, and the old bookings stay" {
     (Booking { ..yoga, end: yoga.start }, BookingFault.bad_times),
     (Booking { ..yoga, temperature: 190.0 }, BookingFault.bad_temperature),
     (Booking { ..yoga, temperature: F64.nan() }, BookingFault.bad_temperature),
+    (Booking { ..yoga, hirer: -1 }, BookingFault.bad_hirer),
+    (Booking { ..yoga, hirer: 10_000 }, BookingFault.bad_hirer),
   )
 
   expect hall.set_bookings([Booking { ..yoga, temperature: 25.0 }, bad]) fails BadBooking {
@@ -323,6 +326,12 @@ test "a bad booking is named, and the old bookings stay" {
     fault,
   } and fault == expected
 
+  expect hall.at(10h, [reading(15.0)]).rooms[0].goal == 19.0
+}
+
+test "hirers are numbered from 0 to 9,999" {
+  var hall = started_hall()
+  hall.set_bookings([Booking { ..yoga, hirer: each(0, 9_999) }])
   expect hall.at(10h, [reading(15.0)]).rooms[0].goal == 19.0
 }
 

@@ -23,6 +23,9 @@ pub data Settings {
 // Nobody wants a room warmer than this, so a higher number is a slip that would waste oil.
 pub const warmest_request = 40.0
 
+// Hirers are numbered from 0.
+pub const hirer_count = 10_000
+
 // Returns a rest of 10 minutes, 3 each for the overrun and the valves, 5 for a door, a preheat of
 // up to 8 hours and a frost limit of 5 degrees.
 export fn Settings.typical() -> Settings { Settings {} }
