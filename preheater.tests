@@ -81,6 +81,23 @@ test "settings that would switch off a protection are refused" {
   expect Hall.new(Settings.typical(), []) fails :no_rooms
 }
 
+test "so are a burner and levels that are out of range, though the ends of each range are taken" {
+  settings = each(
+    Settings { litres_per_hour: -0.1 },
+    Settings { litres_per_hour: 100.1 },
+    Settings { litres_per_hour: F64.nan() },
+    Settings { order_level: 100_000.1 },
+    Settings { order_level: F64.nan() },
+    Settings { reserve: -0.1 },
+    Settings { reserve: 400.1 },
+    Settings { reserve: F64.nan() },
+  )
+  expect Hall.new(settings, [Rates {}]) fails :bad_settings
+
+  (litres_per_hour, level) = (each(0.0, 100.0), each(0.0, 100_000.0))
+  _ = Hall.new(Settings { litres_per_hour, order_level: level, reserve: level }, [Rates {}])
+}
+
 test "rates that no room could have are refused" {
   rates = each(
     Rates { warming: 0.0 },
