@@ -33,6 +33,9 @@ pub data Plan {
   purpose: Purpose = :frost_protection,
   goal: F64 = 0.0,
 
+  // The booking that raised the goal above the floor, if any did. Its hirer pays for the heat.
+  set_by: Booking? = none,
+
   // When a booking next begins, ends, needs its heating started or stops counting.
   changes_at: Moment? = none,
 }
@@ -210,7 +213,7 @@ pub fn make_plan(
 
     if booking.room == room and booking.start <= outlook.now < booking.end {
       plan.purpose = :booked
-      plan.include(booking.temperature, until: booking.end)
+      plan.include(booking, until: booking.end)
     }
   }
 
@@ -248,7 +251,7 @@ pub fn make_plan(
         plan.purpose = if is_being_held { :holding } else { :preheating }
       }
 
-      plan.include(booking.temperature, until: booking.start)
+      plan.include(booking, until: booking.start)
     } else {
       is_soon = booking.start - outlook.now <= settings.longest_preheat
       if is_in_gap and is_soon and plan.purpose is :frost_protection { plan.purpose = :coasting }
@@ -293,9 +296,14 @@ fn preheat_start(
 }
 
 // Where bookings disagree, the warmest wins.
-fn Plan.include(edit self, temperature: F64, until: Moment) {
-  if temperature > @goal { @goal = temperature }
+fn Plan.include(edit self, booking: Booking, until: Moment) {
+  wins_tie = booking.temperature == @goal and @set_by is some(rival) and booking.pays_before(rival)
+  if booking.temperature > @goal or wins_tie { (@goal, @set_by) = (booking.temperature, booking) }
   @look_again_by(until)
+}
+
+fn Booking.pays_before(self, other: Booking) -> Bool {
+  (@start, @hirer) < (other.start, other.hirer)
 }
 
 pub fn Plan.look_again_by(edit self, time: Moment) {

@@ -26,7 +26,7 @@ test "heating starts as late as it safely can" {
   expect waiting.changes_at is some(start) and at(10h - 298m) < start < at(10h - 297m)
 
   expect plan_at(10h - 297m, [yoga], 5.0)
-    == Plan { purpose: :preheating, goal: 19.0, changes_at: at(10h) }
+    == Plan { purpose: :preheating, goal: 19.0, set_by: yoga, changes_at: at(10h) }
 }
 
 test "a colder room or a colder morning needs an earlier start" {
@@ -50,7 +50,7 @@ test "a preheat that's a little ahead carries on, and one that's far ahead pause
 
 test "a booking holds its temperature from its start until just before its end" {
   expect plan_at(each(10h, 11h - 1us), [yoga], 19.0)
-    == Plan { purpose: :booked, goal: 19.0, changes_at: at(11h) }
+    == Plan { purpose: :booked, goal: 19.0, set_by: yoga, changes_at: at(11h) }
   expect plan_at(11h, [yoga], 19.0) == Plan { goal: 5.0 }
 }
 
@@ -58,6 +58,22 @@ test "the warmer booking wins, in whichever order they're listed" {
   badminton = booking(9h, each(10h, 11h), 13.0)
   plan = plan_at(9h + 30m, each([badminton, yoga], [yoga, badminton]), 13.0)
   expect plan.purpose == :booked and plan.goal == 19.0
+}
+
+test "the goal is set by the warmest booking, then the earliest, and then the lowest hirer" {
+  winner = Booking { ..yoga, hirer: 5 }
+  loser = each(
+    Booking { ..booking(9h, 11h, 18.0), hirer: 4 },
+    Booking { ..booking(10h + 1m, 11h, 19.0), hirer: 4 },
+    Booking { ..yoga, hirer: 6 },
+  )
+  now = each(9h, 10h, 10h + 30m)
+  expect plan_at(now, each([winner, loser], [loser, winner]), 13.0).set_by == winner
+}
+
+test "no booking sets a goal that's no more than the floor, or one that it isn't yet time for" {
+  expect plan_at(10h, [booking(9h, 11h, each(1.0, 5.0))], 3.0).set_by is none
+  expect plan_at(1h, [yoga], 3.0).set_by is none
 }
 
 test "canceled, distant and other rooms' bookings bring no heat, and none lowers the floor" {
@@ -112,7 +128,7 @@ fn plan_in_stone(time: Duration, temperature: F64, soaking: F64, previous: Plan 
 test "heavy walls bring the start forward, but don't raise the goal" {
   expect plan_in_stone(6h, 14.0, 0.0).purpose == :frost_protection
   expect plan_in_stone(7h, 14.0, 0.0)
-    == Plan { purpose: :preheating, goal: 19.0, changes_at: at(10h) }
+    == Plan { purpose: :preheating, goal: 19.0, set_by: yoga, changes_at: at(10h) }
 }
 
 test "a preheat doesn't pause for air that has only run ahead of the walls" {
