@@ -5,6 +5,7 @@ must not panic
 
 import ./boiler { Boiler, Command }
 import ./history { fell_suddenly_within, is_left_open }
+import ./ledger { Ledger, Statement }
 import ./planner { Booking, Outlook }
 import ./room {
   Burner, Reading, Room, RoomInstruction, Surroundings, has_use_for_heat, is_due_a_preheat,
@@ -57,6 +58,7 @@ pub type Hall {
   boiler: Boiler,
   rooms: List<Room>,
   bookings: List<Booking> = [],
+  ledger: Ledger,
 }
   claim @settings.is_safe() and @boiler.minimum_rest == @settings.minimum_rest
   claim every booking in @bookings { booking.is_sound(@rooms.size) }
@@ -94,7 +96,8 @@ export fn Hall.new(settings: Settings, rates: [Rates]) -> Hall fails BadSetup {
   if rates.find_where(each => not each.is_valid()) is some(index) { fail :bad_rates(index) }
 
   rooms = rates.map(each => Room.new(each))
-  Hall { settings, boiler: Boiler.new(settings.minimum_rest), rooms }
+  ledger = Ledger.new(settings.litres_per_hour, rooms.size)
+  Hall { settings, boiler: Boiler.new(settings.minimum_rest), rooms, ledger }
 }
 
 // Replaces all the bookings. They may overlap, and be in any order. If one is bad, the old ones
@@ -130,6 +133,9 @@ export fn Hall.rates(self, room: Int) -> Rates? {
 
   (try @rooms.get(room)).learner.rates
 }
+
+// Returns the accounts as of the last report.
+export fn Hall.statement(self) -> Statement { @ledger.statement() }
 
 // Says what the boiler and the valves should do. If it fails, switch the boiler off and leave the
 // valves alone. A full rest then begins at the next good report.
@@ -363,8 +369,11 @@ export fn Hall.step(edit self, report: Report) -> Instructions fails BadReport {
     // The times that we hold can no longer be trusted, so this is treated like a restart.
     @boiler = Boiler.new(@settings.minimum_rest)
     @rooms = @rooms.map(room => Room.new(room.learner.rates))
+    @ledger.restart()
     fail fault
   }
+
+  @ledger.count(report.uptime)
 
   outside = believable(report.outside)
   around = Surroundings { now: report.now, uptime: report.uptime, outside, bookings: @bookings }
@@ -374,6 +383,7 @@ export fn Hall.step(edit self, report: Report) -> Instructions fails BadReport {
   is_overrun = @boiler.overrun_left(report.uptime, @settings.overrun) > 0s
   burner: Burner = if fire_boiler { :firing } else if is_overrun { :just_stopped } else { :off }
   rooms = instruct_rooms(edit @rooms, report.rooms, around, @settings, burner)
+  @ledger.set_payers(@rooms.map(room => room.payer()))
 
   wake_in = @time_to_wake(report, rooms)
   Instructions { fire_boiler, rooms, wake_in, has_outside_fault: outside is none }

@@ -3,6 +3,7 @@
 import ./draught { DraughtWatch }
 import ./history { Seen, fell_suddenly_within, is_left_open, is_open_since }
 import ./learner { Learner, Sample }
+import ./ledger { Payer }
 import ./planner { Booking, Outlook, Plan, Purpose, make_plan }
 import ./sensor { Sensor, sound_reading }
 import ./settings { Settings }
@@ -413,6 +414,13 @@ pub fn Room.instruct(
     has_sensor_fault: @sensor.temperature is none,
     is_valve_stuck: is_valve_due and not reading.is_valve_open,
   }
+}
+
+// Returns who pays for the heat that the room is sent from this step until the next.
+pub fn Room.payer(self) -> Payer {
+  if not (@wants_heat and @last_step is some(last) and last.is_heated) { return :nobody }
+  if @condition is :door_left_open | :draught { return :frost }
+  if @plan.set_by is some(booking) { :hirer(booking.hirer) } else { :frost }
 }
 
 // People warm a room too, so it's only measured while it's empty and shut.

@@ -1,0 +1,92 @@
+// Counts the oil that's burned, and charges it to the accounts.
+
+import ./settings { hirer_count }
+
+pub data HirerAccount { hirer: Int, litres: F64 }
+
+// Where the oil has gone, in litres.
+pub data Statement {
+  // Each room's frost account, in order.
+  frost: List<F64>,
+
+  // Each hirer who has used any oil, in order of number.
+  hirers: List<HirerAccount>,
+}
+
+// Who pays for one room's share of the oil. It's `nobody` if the room isn't being heated.
+pub type Payer = nobody | frost | hirer(Int)
+
+// Oil is counted in ticks of the burner's time, and only turned into litres when it's read, since
+// adding up floats would drift. A tick is so short that what's lost in sharing out each stretch
+// never shows, even with a report every microsecond.
+const ticks_per_micro: i128 = 18_446_744_073_709_551_616
+const ticks_per_hour = 3_600_000_000.0 * 18_446_744_073_709_551_616.0
+
+// A figure in litres, and what's been counted since it was set.
+data Tally { opening: F64 = 0.0, ticks: i128 = 0 }
+
+pub type Ledger {
+  litres_per_hour: F64,
+
+  // There's an account for each room, and one for every number that a hirer can have.
+  frost: List<Tally>,
+  hirers: List<Tally>,
+
+  // When the stretch that's under way began, and who pays for each room's share of it.
+  counted_to: Duration? = none,
+  payers: List<Payer>,
+}
+
+pub fn Ledger.new(litres_per_hour: F64, room_count: Size) -> Ledger {
+  Ledger {
+    litres_per_hour,
+    frost: List.filled(room_count, Tally {}),
+    hirers: List.filled(hirer_count, Tally {}),
+    payers: List.filled(room_count, Payer.nobody),
+  }
+}
+
+// Charges the oil that's been burned since the last report.
+pub fn Ledger.count(edit self, uptime: Duration) {
+  since = @counted_to else uptime
+  @counted_to = uptime
+  sharers = @payers.count(payer => payer is not :nobody)
+  if sharers == 0 { return }
+
+  share = i128(uptime.micros() - since.micros()) * ticks_per_micro / sharers
+  for room, payer in @payers {
+    match payer {
+      :nobody => {}
+      :frost => @frost[room].ticks += share
+      :hirer(hirer) => @hirers[hirer].ticks += share
+    }
+  }
+}
+
+// Says who pays for each room from now until the next report.
+pub fn Ledger.set_payers(edit self, take payers: List<Payer>) { @payers = payers }
+
+// Forgets the stretch that's under way, and carries the figures forward as a daemon that restarts
+// would. So the ticks never cover more than one run of the clock, and can't overflow.
+pub fn Ledger.restart(edit self) {
+  @frost = @frost.map(account => Tally { opening: account.total(@litres_per_hour) })
+  @hirers = @hirers.map(account => Tally { opening: account.total(@litres_per_hour) })
+  @counted_to = none
+  @payers = List.filled(@payers.size, Payer.nobody)
+}
+
+pub fn Ledger.statement(self) -> Statement {
+  var hirers = List<HirerAccount>()
+  for hirer, account in @hirers {
+    litres = account.total(@litres_per_hour)
+    if litres > 0.0 { hirers.push(HirerAccount { hirer, litres }) }
+  }
+
+  Statement { frost: @frost.map(account => account.total(@litres_per_hour)), hirers }
+}
+
+fn Tally.total(self, litres_per_hour: F64) -> F64 { @opening + @burned(litres_per_hour) }
+
+fn Tally.burned(self, litres_per_hour: F64) -> F64 {
+  litres_per_hour * F64(@ticks) / ticks_per_hour
+}

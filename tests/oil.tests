@@ -1,0 +1,168 @@
+// The accounts and the tank, as a caller sees them. Figures are in litres.
+
+import ../ledger { HirerAccount }
+import ../planner { Booking }
+import ../preheater { Hall, Instructions, Report }
+import ../room { Reading }
+import ../settings { Settings }
+import ../thermal { Rates }
+
+fn booking(
+  hirer: Int,
+  start: Duration = 0s,
+  end: Duration = 2h,
+  temperature: F64 = 20.0,
+) -> Booking {
+  Booking { room: 0, start: Moment.epoch() + start, end: Moment.epoch() + end, temperature, hirer }
+}
+
+fn reading(temperature: F64?) -> Reading { Reading { temperature, is_valve_open: true } }
+
+const cool = reading(15.0)
+const frosty = reading(3.0)
+
+fn new_hall(bookings: [Booking] = [booking(7)], room_count: Size = 1) -> Hall {
+  var hall = Hall.new(Settings {}, List.filled(room_count, Rates {}))
+  hall.set_bookings(bookings)
+  hall
+}
+
+fn Hall.at(edit self, time: Duration, rooms: [Reading] = [cool]) -> Instructions {
+  @step(Report { now: Moment.epoch() + time, uptime: time, outside: 10.0, rooms })
+}
+
+// Reports each minute from `first` to `last`. In a new hall, the boiler can first fire at 0:10.
+fn Hall.run(edit self, first: Duration, last: Duration, rooms: [Reading] = [cool]) {
+  for minute in first / 1m..=last / 1m { _ = @at(1m * minute, rooms) }
+}
+
+fn Hall.hirers(self) -> List<(Int, F64)> {
+  @statement().hirers.map(account => (account.hirer, account.litres))
+}
+
+test "a hirer pays for the time that the boiler fires for their booking" {
+  var hall = new_hall()
+  hall.run(0s, 10m)
+  expect hall.hirers() == [] and hall.statement().frost == [0.0]
+  hall.run(11m, 70m)
+  expect hall.hirers() == [(7, 3.0)]
+  hall.run(71m, 3h)
+  expect hall.hirers() == [(7, 5.5)] and hall.statement().frost == [0.0]
+}
+
+test "that's the same with a report each second, or if the calendar is put back" {
+  var hall = new_hall()
+  (interval, put_back) = each((1s, 0s), (1m, 20m))
+  for count in 0..=70m / interval {
+    uptime = interval * count
+    now = Moment.epoch() + uptime - if uptime >= 30m { put_back } else { 0s }
+    _ = hall.step(Report { now, uptime, outside: 10.0, rooms: [cool] })
+  }
+
+  expect hall.hirers() == [(7, 3.0)]
+}
+
+test "oil is shared equally among the rooms that want heat and have a valve confirmed open" {
+  var hall = new_hall(room_count: 2)
+  hall.run(0s, 39m, [cool, Reading { temperature: 3.0 }])
+  hall.run(40m, 70m, [cool, frosty])
+  expect hall.hirers() == [(7, 2.25)] and hall.statement().frost == [0.0, 0.75]
+}
+
+test "a room that's warm enough has no share, though its valve is still open" {
+  var hall = new_hall([booking(7), Booking { ..booking(8), room: 1 }], 2)
+  hall.run(0s, 70m, [cool, reading(21.0)])
+  expect hall.hirers() == [(7, 3.0)] and hall.statement().frost == [0.0, 0.0]
+}
+
+test "a microsecond can be shared among three rooms, and a hirer pays for each of theirs" {
+  var hall = new_hall([booking(9_999), Booking { ..booking(9_999), room: 1 }], 3)
+  _ = hall.at(0s, [cool, cool, frosty])
+  for count in 0..=3_600 { _ = hall.at(10m + 1us * count, [cool, cool, frosty]) }
+  expect hall.hirers() == [(9_999, 2e-6)] and hall.statement().frost == [0.0, 0.0, 1e-6]
+}
+
+test "a booking to come pays for its preheat, even during a cooler one" {
+  var hall = new_hall([booking(3, 0s, 1h, 14.0), booking(5, 1h, 2h, 21.0)])
+  hall.run(0s, 1h)
+  expect hall.hirers() == [(5, 2.5)]
+}
+
+test "if bookings set the same goal, the earliest start pays, and then the lowest number" {
+  (start, payer) = each((0s, 4), (-1h, 9))
+  var hall = new_hall(each([booking(9, start), booking(4)], [booking(4), booking(9, start)]))
+  hall.run(0s, 1h)
+  expect hall.hirers() == [(payer, 2.5)]
+}
+
+test "the frost account pays once a door has been left open" {
+  var hall = new_hall()
+  hall.run(0s, 24m, [frosty])
+  hall.run(25m, 1h, [Reading { ..frosty, is_door_open: true }])
+  expect hall.hirers() == [(7, 1.0)] and hall.statement().frost == [1.5]
+}
+
+test "and during a draught" {
+  var hall = Hall.new(Settings {}, [Rates { cooling_samples: 20 }])
+  hall.set_bookings([booking(7)])
+  hall.run(0s, 29m)
+  hall.run(30m, 40m, [frosty])
+  expect hall.hirers() == [(7, 1.0)] and hall.statement().frost == [0.5]
+}
+
+test "and if a booking asks for no more than frost protection does, or has lapsed" {
+  (room, wanted) = each((frosty, 5.0), (reading(none), 20.0))
+  var hall = new_hall([booking(7, temperature: wanted)])
+  for time in [0s, 10m, 30m] {
+    _ = hall.step(Report { now: Moment.epoch() + time, uptime: time, outside: 0.0, rooms: [room] })
+  }
+
+  expect hall.hirers() == [] and hall.statement().frost == [1.0]
+}
+
+// The booking is replaced just after 0:30, and a report is refused just after 0:40.
+fn hall_after_mishaps() -> Hall {
+  var hall = new_hall()
+  hall.run(0s, 30m)
+  hall.set_bookings([booking(8)])
+  hall.run(31m, 40m)
+
+  before = hall.statement()
+  expect hall.at(40m + 30s, []) fails :wrong_room_count
+  expect hall.statement() == before
+
+  hall.run(41m, 50m)
+  expect hall.statement() == before and hall.at(51m).fire_boiler
+  hall.run(52m, 61m)
+  hall
+}
+
+test "a booking pays for a stretch that it began, and one that ends in a refusal isn't counted" {
+  expect hall_after_mishaps().hirers() == [(7, 1.05), (8, 0.95)]
+}
+
+test "a burner that takes no oil lists no hirer" {
+  var hall = Hall.new(Settings { litres_per_hour: 0.0 }, [Rates {}])
+  hall.set_bookings([booking(7)])
+  hall.run(0s, 1h)
+  expect hall.hirers() == []
+}
+
+test "the longest stretches that the clock allows are counted, however often it goes back" {
+  var hall = new_hall([])
+  longest = Duration.from_seconds(1_000_000_000_000)
+  for _ in 0..10 {
+    for time in [-longest, 10m - longest, longest + 10m] {
+      _ = hall.step(Report {
+        now: Moment.epoch(),
+        uptime: time,
+        outside: 0.0,
+        rooms: [reading(none)],
+      })
+    }
+
+    expect hall.at(0s) fails :uptime_went_back
+  }
+
+  expect hall.statement().frost[0].is_near(10.0 * 2e12 / 1_200.0, 0.001)
+}
