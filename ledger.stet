@@ -1,6 +1,6 @@
-// Counts the oil that's burned, and charges it to the accounts.
+// Counts the oil that's burned, charges it to the accounts, and takes it from the tank.
 
-import ./settings { hirer_count }
+import ./settings { Settings, hirer_count, largest_tank }
 
 pub data HirerAccount { hirer: Int, litres: F64 }
 
@@ -11,7 +11,22 @@ pub data Statement {
 
   // Each hirer who has used any oil, in order of number.
   hirers: List<HirerAccount>,
+
+  // What's estimated to be in the tank, or none if that's unknown.
+  level: F64?,
 }
+
+pub type BadLevel = out_of_range
+
+// How much oil is left.
+pub type Oil =
+  // The level hasn't been set, or has been made unknown.
+  | unknown
+  | enough
+  // It's at or below the order level.
+  | to_be_ordered
+  // It's at or below the reserve.
+  | on_reserve
 
 // Who pays for one room's share of the oil. It's `nobody` if the room isn't being heated.
 pub type Payer = nobody | frost | hirer(Int)
@@ -31,6 +46,7 @@ pub type Ledger {
   // There's an account for each room, and one for every number that a hirer can have.
   frost: List<Tally>,
   hirers: List<Tally>,
+  tank: Tally? = none,
 
   // When the stretch that's under way began, and who pays for each room's share of it.
   counted_to: Duration? = none,
@@ -46,6 +62,11 @@ pub fn Ledger.new(litres_per_hour: F64, room_count: Size) -> Ledger {
   }
 }
 
+pub fn Ledger.set_level(edit self, level: F64?) fails BadLevel {
+  if level is some(litres) and not 0.0 <= litres <= largest_tank { fail :out_of_range }
+  @tank = level.map(litres => Tally { opening: litres })
+}
+
 // Charges the oil that's been burned since the last report.
 pub fn Ledger.count(edit self, uptime: Duration) {
   since = @counted_to else uptime
@@ -54,6 +75,7 @@ pub fn Ledger.count(edit self, uptime: Duration) {
   if sharers == 0 { return }
 
   share = i128(uptime.micros() - since.micros()) * ticks_per_micro / sharers
+  if edit @tank is some(tank) { tank.ticks += share * sharers }
   for room, payer in @payers {
     match payer {
       :nobody => {}
@@ -71,6 +93,7 @@ pub fn Ledger.set_payers(edit self, take payers: List<Payer>) { @payers = payers
 pub fn Ledger.restart(edit self) {
   @frost = @frost.map(account => Tally { opening: account.total(@litres_per_hour) })
   @hirers = @hirers.map(account => Tally { opening: account.total(@litres_per_hour) })
+  @tank = @level().map(litres => Tally { opening: litres })
   @counted_to = none
   @payers = List.filled(@payers.size, Payer.nobody)
 }
@@ -82,7 +105,19 @@ pub fn Ledger.statement(self) -> Statement {
     if litres > 0.0 { hirers.push(HirerAccount { hirer, litres }) }
   }
 
-  Statement { frost: @frost.map(account => account.total(@litres_per_hour)), hirers }
+  frost = @frost.map(account => account.total(@litres_per_hour))
+  Statement { frost, hirers, level: @level() }
+}
+
+pub fn Ledger.oil(self, settings: Settings) -> Oil {
+  level = @level() else return :unknown
+  if level <= settings.reserve { return :on_reserve }
+  if level <= settings.order_level { :to_be_ordered } else { :enough }
+}
+
+fn Ledger.level(self) -> F64? {
+  tank = try @tank
+  max(tank.opening - tank.burned(@litres_per_hour), 0.0)
 }
 
 fn Tally.total(self, litres_per_hour: F64) -> F64 { @opening + @burned(litres_per_hour) }

@@ -5,7 +5,7 @@ must not panic
 
 import ./boiler { Boiler, Command }
 import ./history { fell_suddenly_within, is_left_open }
-import ./ledger { Ledger, Statement }
+import ./ledger { BadLevel, Ledger, Oil, Statement }
 import ./planner { Booking, Outlook }
 import ./room {
   Burner, Reading, Room, RoomInstruction, Surroundings, has_use_for_heat, is_due_a_preheat,
@@ -41,6 +41,9 @@ pub data Instructions {
 
   // The outside sensor is missing or broken, so a hard frost is being assumed.
   has_outside_fault: Bool,
+
+  // How much oil is left, now that what was burned up to this report has been counted.
+  oil: Oil,
 }
 
 // `bad_rates` holds the index of the room.
@@ -134,8 +137,15 @@ export fn Hall.rates(self, room: Int) -> Rates? {
   (try @rooms.get(room)).learner.rates
 }
 
-// Returns the accounts as of the last report.
+// Returns the accounts and the tank's level, with the oil counted up to the last report.
 export fn Hall.statement(self) -> Statement { @ledger.statement() }
+
+// Sets the tank's level after a dip or a delivery, from 0 to 100,000 litres, or makes it unknown.
+export fn Hall.set_level(edit self, level: F64?) fails BadLevel {
+  claim identical(self, Hall { ..old self, ledger: @ledger })
+
+  @ledger.set_level(level)
+}
 
 // Says what the boiler and the valves should do. If it fails, switch the boiler off and leave the
 // valves alone. A full rest then begins at the next good report.
@@ -374,6 +384,7 @@ export fn Hall.step(edit self, report: Report) -> Instructions fails BadReport {
   }
 
   @ledger.count(report.uptime)
+  oil = @ledger.oil(@settings)
 
   outside = believable(report.outside)
   around = Surroundings { now: report.now, uptime: report.uptime, outside, bookings: @bookings }
@@ -386,7 +397,7 @@ export fn Hall.step(edit self, report: Report) -> Instructions fails BadReport {
   @ledger.set_payers(@rooms.map(room => room.payer()))
 
   wake_in = @time_to_wake(report, rooms)
-  Instructions { fire_boiler, rooms, wake_in, has_outside_fault: outside is none }
+  Instructions { fire_boiler, rooms, wake_in, has_outside_fault: outside is none, oil }
 }
 
 // What a room had to go by in the step that took the hall from `before` to this.

@@ -1,6 +1,6 @@
 // The accounts and the tank, as a caller sees them. Figures are in litres.
 
-import ../ledger { HirerAccount }
+import ../ledger { HirerAccount, Oil, Statement }
 import ../planner { Booking }
 import ../preheater { Hall, Instructions, Report }
 import ../room { Reading }
@@ -24,6 +24,7 @@ const frosty = reading(3.0)
 fn new_hall(bookings: [Booking] = [booking(7)], room_count: Size = 1) -> Hall {
   var hall = Hall.new(Settings {}, List.filled(room_count, Rates {}))
   hall.set_bookings(bookings)
+  hall.set_level(1_000.0)
   hall
 }
 
@@ -44,10 +45,12 @@ test "a hirer pays for the time that the boiler fires for their booking" {
   var hall = new_hall()
   hall.run(0s, 10m)
   expect hall.hirers() == [] and hall.statement().frost == [0.0]
-  hall.run(11m, 70m)
-  expect hall.hirers() == [(7, 3.0)]
+  hall.run(11m, 69m)
+  expect hall.at(70m).oil == :enough
+  expect hall.hirers() == [(7, 3.0)] and hall.statement().level == 997.0
   hall.run(71m, 3h)
   expect hall.hirers() == [(7, 5.5)] and hall.statement().frost == [0.0]
+  expect hall.statement().level == 994.5
 }
 
 test "that's the same with a report each second, or if the calendar is put back" {
@@ -59,7 +62,7 @@ test "that's the same with a report each second, or if the calendar is put back"
     _ = hall.step(Report { now, uptime, outside: 10.0, rooms: [cool] })
   }
 
-  expect hall.hirers() == [(7, 3.0)]
+  expect hall.hirers() == [(7, 3.0)] and hall.statement().level == 997.0
 }
 
 test "oil is shared equally among the rooms that want heat and have a valve confirmed open" {
@@ -77,9 +80,11 @@ test "a room that's warm enough has no share, though its valve is still open" {
 
 test "a microsecond can be shared among three rooms, and a hirer pays for each of theirs" {
   var hall = new_hall([booking(9_999), Booking { ..booking(9_999), room: 1 }], 3)
+  hall.set_level(100_000.0)
   _ = hall.at(0s, [cool, cool, frosty])
   for count in 0..=3_600 { _ = hall.at(10m + 1us * count, [cool, cool, frosty]) }
   expect hall.hirers() == [(9_999, 2e-6)] and hall.statement().frost == [0.0, 0.0, 1e-6]
+  expect hall.statement().level == 100_000.0 - 3e-6
 }
 
 test "a booking to come pays for its preheat, even during a cooler one" {
@@ -138,7 +143,8 @@ fn hall_after_mishaps() -> Hall {
 }
 
 test "a booking pays for a stretch that it began, and one that ends in a refusal isn't counted" {
-  expect hall_after_mishaps().hirers() == [(7, 1.05), (8, 0.95)]
+  hall = hall_after_mishaps()
+  expect hall.hirers() == [(7, 1.05), (8, 0.95)] and hall.statement().level == 998.0
 }
 
 test "a burner that takes no oil lists no hirer" {
@@ -165,4 +171,44 @@ test "the longest stretches that the clock allows are counted, however often it 
   }
 
   expect hall.statement().frost[0].is_near(10.0 * 2e12 / 1_200.0, 0.001)
+}
+
+test "a new hall has empty accounts and an unknown level" {
+  var hall = Hall.new(Settings {}, [Rates {}, Rates {}])
+  expect hall.statement() == Statement { frost: [0.0, 0.0], hirers: [], level: none }
+  expect hall.at(0s, [cool, cool]).oil == :unknown
+}
+
+test "a step says how much oil is left, and a level that's just at a limit has reached it" {
+  (level, expected) = each<(F64?, Oil)>(
+    (none, :unknown),
+    (100_000.0, :enough),
+    (401.01, :enough),
+    (401.0, :to_be_ordered),
+    (101.01, :to_be_ordered),
+    (101.0, :on_reserve),
+    (0.0, :on_reserve),
+  )
+
+  // Each room burns a third of a litre.
+  var hall = new_hall([], 3)
+  hall.set_level(level)
+  hall.run(0s, 29m, [frosty, frosty, frosty])
+  expect hall.at(30m, [frosty, frosty, frosty]).oil == expected
+}
+
+test "a level that's out of range is refused, and changes nothing" {
+  var hall = hall_after_mishaps()
+  before = hall.statement()
+  expect hall.set_level(each(-1.0, 100_000.1, F64.nan(), F64.infinity())) fails :out_of_range
+  expect hall.statement() == before
+}
+
+test "a level that's set while the boiler fires has that whole stretch taken from it" {
+  var hall = new_hall()
+  hall.run(0s, 30m)
+  hall.set_level(500.0)
+  expect hall.statement().level == 500.0 and hall.hirers() == [(7, 1.0)]
+  _ = hall.at(50m)
+  expect hall.statement().level == 499.0 and hall.hirers() == [(7, 2.0)]
 }
