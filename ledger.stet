@@ -16,6 +16,9 @@ pub data Statement {
   level: F64?,
 }
 
+// A figure is bad if it's negative or not finite, and a hirer if it isn't from 0 to 9,999.
+pub type BadAccounts = wrong_room_count | bad_figure | bad_hirer | repeated_hirer
+
 pub type BadLevel = out_of_range
 
 // How much oil is left.
@@ -61,6 +64,25 @@ pub fn Ledger.new(litres_per_hour: F64, room_count: Size) -> Ledger {
     payers: List.filled(room_count, Payer.nobody),
   }
 }
+
+pub fn Ledger.set_accounts(edit self, frost: [F64], hirers: [HirerAccount]) fails BadAccounts {
+  if frost.size != @frost.size { fail :wrong_room_count }
+  if not frost.all(is_figure) { fail :bad_figure }
+
+  var accounts = List.filled(hirer_count, Tally {}), is_listed = List.filled(hirer_count, false)
+  for given in hirers {
+    if not is_figure(given.litres) { fail :bad_figure }
+    if not 0 <= given.hirer < hirer_count { fail :bad_hirer }
+    if is_listed[given.hirer] { fail :repeated_hirer }
+    is_listed[given.hirer] = true
+    accounts[given.hirer] = Tally { opening: given.litres }
+  }
+
+  @frost = frost.map(litres => Tally { opening: litres })
+  @hirers = accounts
+}
+
+fn is_figure(litres: F64) -> Bool { litres >= 0.0 and litres.is_finite() }
 
 pub fn Ledger.set_level(edit self, level: F64?) fails BadLevel {
   if level is some(litres) and not 0.0 <= litres <= largest_tank { fail :out_of_range }

@@ -5,7 +5,7 @@ must not panic
 
 import ./boiler { Boiler, Command }
 import ./history { fell_suddenly_within, is_left_open }
-import ./ledger { BadLevel, Ledger, Oil, Statement }
+import ./ledger { BadAccounts, BadLevel, HirerAccount, Ledger, Oil, Statement }
 import ./planner { Booking, Outlook }
 import ./room {
   Burner, Reading, Room, RoomInstruction, Surroundings, has_use_for_heat, is_due_a_preheat,
@@ -139,6 +139,14 @@ export fn Hall.rates(self, room: Int) -> Rates? {
 
 // Returns the accounts and the tank's level, with the oil counted up to the last report.
 export fn Hall.statement(self) -> Statement { @ledger.statement() }
+
+// Replaces all the accounts, with a statement's after a restart, or for a new quarter with a 0 for
+// each room and no hirers. Hirers may be in any order. If anything is bad, the old accounts stay.
+export fn Hall.set_accounts(edit self, frost: [F64], hirers: [HirerAccount]) fails BadAccounts {
+  claim identical(self, Hall { ..old self, ledger: @ledger })
+
+  @ledger.set_accounts(frost, hirers)
+}
 
 // Sets the tank's level after a dip or a delivery, from 0 to 100,000 litres, or makes it unknown.
 export fn Hall.set_level(edit self, level: F64?) fails BadLevel {

@@ -11,7 +11,7 @@ if grep -A3 '^// Claims .*not proved' $header; then exit 1; fi
 
 # In their place, each call that edits a hall has to claim what it leaves alone.
 editors=$(sed -n 's/^static inline .* preheater_Hall_\([a-z_]*\)(preheater_Hall \*self.*;$/\1/p' $header | sort -u | tr '\n' ' ')
-if [ "$editors" != 'set_bookings set_level step ' ]; then
+if [ "$editors" != 'set_accounts set_bookings set_level step ' ]; then
   echo "These edit a hall: $editors. Have a new one claim what it leaves alone, and add it here."
   exit 1
 fi

@@ -212,3 +212,54 @@ test "a level that's set while the boiler fires has that whole stretch taken fro
   _ = hall.at(50m)
   expect hall.statement().level == 499.0 and hall.hirers() == [(7, 2.0)]
 }
+
+fn account(hirer: Int, litres: F64) -> HirerAccount { HirerAccount { hirer, litres } }
+
+test "a new hall that's given a statement gives the same one, and carries on from it" {
+  saved = hall_after_mishaps().statement()
+  var hall = Hall.new(Settings {}, [Rates {}])
+  hall.set_accounts(saved.frost, saved.hirers)
+  hall.set_level(saved.level)
+  expect hall.statement() == saved
+
+  hall.set_bookings([booking(8)])
+  hall.run(0s, 30m)
+  expect hall.hirers() == [(7, 1.05), (8, 1.95)] and hall.statement().level == 997.0
+}
+
+test "bad accounts are refused whole" {
+  var hall = hall_after_mishaps()
+  before = hall.statement()
+  bad_figure = each(-0.01, F64.nan(), F64.infinity())
+  expect hall.set_accounts([bad_figure], []) fails :bad_figure
+  expect hall.set_accounts([1.0], [account(1, 1.0), account(2, bad_figure)]) fails :bad_figure
+  expect hall.set_accounts([1.0], [account(each(-1, 10_000), 1.0)]) fails :bad_hirer
+  expect hall.set_accounts(List.filled(each(0, 2), 1.0), []) fails :wrong_room_count
+
+  twice = [account(7, each(0.0, 1.0)), account(8, 1.0), account(7, 1.0)]
+  expect hall.set_accounts([1.0], twice) fails :repeated_hirer
+  expect hall.statement() == before
+}
+
+test "empty accounts leave the level alone, and take the stretch that's under way" {
+  var hall = hall_after_mishaps()
+  hall.set_accounts([0.0], [])
+  expect hall.statement() == Statement { frost: [0.0], hirers: [], level: 998.0 }
+  _ = hall.at(81m)
+  expect hall.hirers() == [(8, 1.0)] and hall.statement().level == 997.0
+}
+
+test "hirers are listed in order of number, and only if they've used any oil" {
+  var hall = new_hall()
+  hall.set_accounts([0.0], [account(9_999, 1.0), account(5, 0.0), account(0, 5e-324)])
+  expect hall.hirers() == [(0, 5e-324), (9_999, 1.0)]
+}
+
+test "even the largest figures can be added to, and given back" {
+  var hall = new_hall(room_count: 2)
+  hall.set_accounts([0.0, F64.max_value()], [account(7, F64.max_value())])
+  hall.run(0s, 1h, [cool, frosty])
+  saved = hall.statement()
+  hall.set_accounts(saved.frost, saved.hirers)
+  expect hall.statement() == saved
+}
