@@ -28,7 +28,7 @@ pub type Oil =
   | enough
   // It's at or below the order level.
   | to_be_ordered
-  // It's at or below the reserve.
+  // It's at or below the reserve, so every room gets frost protection alone.
   | on_reserve
 
 // Who pays for one room's share of the oil. It's `nobody` if the room isn't being heated.

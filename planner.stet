@@ -18,7 +18,8 @@ pub data Booking {
 
 // Why a room has the goal that it does.
 pub type Purpose =
-  // There's no booking to heat it for yet, or its bookings don't count for want of a reading.
+  // There's no booking to heat it for yet, or its bookings don't count for want of a reading or of
+  // oil.
   | frost_protection
   // It's being got ready for a booking.
   | preheating
@@ -211,7 +212,7 @@ pub fn make_plan(
   for booking in bookings {
     invariant if plan.changes_at is some(time) { outlook.now < time }
 
-    if booking.room == room and booking.start <= outlook.now < booking.end {
+    if booking.occupies(room, outlook.now) {
       plan.purpose = :booked
       plan.include(booking, until: booking.end)
     }
@@ -260,6 +261,10 @@ pub fn make_plan(
   }
 
   plan
+}
+
+pub fn Booking.occupies(self, room: Size, now: Moment) -> Bool {
+  @room == room and @start <= now < @end
 }
 
 // Returns the latest time at which heating can safely begin for a booking that's still to come.

@@ -395,7 +395,14 @@ export fn Hall.step(edit self, report: Report) -> Instructions fails BadReport {
   oil = @ledger.oil(@settings)
 
   outside = believable(report.outside)
-  around = Surroundings { now: report.now, uptime: report.uptime, outside, bookings: @bookings }
+  around = Surroundings {
+    now: report.now,
+    uptime: report.uptime,
+    outside,
+    bookings: @bookings,
+    is_on_reserve: oil is :on_reserve,
+  }
+
   has_demand = decide_rooms(edit @rooms, report.rooms, around, @settings)
   fire_boiler = @boiler.command(report.uptime, has_demand)
 
@@ -489,7 +496,7 @@ fn instruct_rooms(
 
   var instructions = List<RoomInstruction>()
   for index, reading in readings {
-    instructions.push(rooms[index].instruct(reading, around, settings, burner))
+    instructions.push(rooms[index].instruct(index, reading, around, settings, burner))
   }
 
   instructions

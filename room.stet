@@ -52,7 +52,13 @@ pub data RoomInstruction {
 }
 
 // What's the same for every room in one step.
-pub data Surroundings { now: Moment, uptime: Duration, outside: F64?, bookings: [Booking] }
+pub data Surroundings {
+  now: Moment,
+  uptime: Duration,
+  outside: F64?,
+  bookings: [Booking],
+  is_on_reserve: Bool,
+}
 
 pub type Room {
   pub readonly learner: Learner,
@@ -334,9 +340,9 @@ pub fn Room.decide(
   }
 
   // Bookings only count while there's a recent reading, and their heat has to stop as that runs
-  // out.
+  // out. The reserve isn't for them at all.
   counted_for = @sensor.recent_for(around.uptime)
-  bookings = if counted_for > 0s { around.bookings } else { [] }
+  bookings = if counted_for > 0s and not around.is_on_reserve { around.bookings } else { [] }
   @plan = make_plan(bookings, index, outlook, settings, @plan)
   if @plan.goal > floor { @plan.look_again_by(around.now + counted_for) }
 
@@ -384,6 +390,7 @@ pub type Burner = firing | just_stopped | off
 // The second half of a step, once it's known what the boiler will do.
 pub fn Room.instruct(
   edit self,
+  index: Size,
   reading: Reading,
   around: Surroundings,
   settings: Settings,
@@ -399,7 +406,7 @@ pub fn Room.instruct(
 
   is_heated = burner is :firing and reading.is_valve_open
   @last_step = LastStep { uptime: around.uptime, is_heated }
-  @learn(reading, around, is_heated)
+  @learn(index, reading, around, is_heated)
 
   open_valve = @wants_heat or (burner is :just_stopped and reading.is_valve_open)
   @told_open_at = if open_valve { @told_open_at else around.uptime } else { none }
@@ -424,9 +431,16 @@ pub fn Room.payer(self) -> Payer {
 }
 
 // People warm a room too, so it's only measured while it's empty and shut.
-fn Room.learn(edit self, reading: Reading, around: Surroundings, is_heated: Bool) {
+fn Room.learn(edit self, index: Size, reading: Reading, around: Surroundings, is_heated: Bool) {
+  // On reserve the plan knows of no bookings, but their people may come anyway.
+  is_booked = if around.is_on_reserve {
+    around.bookings.any(booking => booking.occupies(index, around.now))
+  } else {
+    @plan.purpose is :booked
+  }
+
   has_had_draught = @draughts.pauses_learning(around.uptime)
-  if reading.is_door_open or (@plan.purpose is :booked and not has_had_draught) {
+  if reading.is_door_open or (is_booked and not has_had_draught) {
     @learner = @learner.paused()
   } else if not has_had_draught
       and @sensor.temperature is some(temperature)

@@ -263,3 +263,53 @@ test "even the largest figures can be added to, and given back" {
   hall.set_accounts(saved.frost, saved.hirers)
   expect hall.statement() == saved
 }
+
+test "on reserve a booking gets frost protection alone, until the level is higher or unknown" {
+  var hall = new_hall()
+  hall.set_level(100.98)
+  expect hall.at(0s).oil == :to_be_ordered
+  hall.run(1m, 28m)
+
+  // The reserve is only 36 seconds away, but nobody is woken for it.
+  last = hall.at(29m)
+  expect last.fire_boiler and last.wake_in == 1m
+
+  told = hall.at(30m)
+  expect told.oil == :on_reserve and hall.statement().level == 99.98 and not told.fire_boiler
+  expect told.rooms[0].goal == 5.0 and told.rooms[0].purpose == :frost_protection
+
+  hall.run(31m, 32m)
+  hall.set_level(each(some(900.0), none))
+  expect hall.at(33m).rooms[0].wants_heat
+  for minute in 34..=40 { expect hall.at(1m * minute).fire_boiler == (minute == 40) }
+}
+
+test "frost protection goes on at a level of 0, and no hirer pays for it" {
+  var hall = new_hall()
+  hall.set_level(0.5)
+  hall.run(0s, 69m, [frosty])
+  expect hall.at(70m, [frosty]).fire_boiler
+  expect hall.statement() == Statement { frost: [3.0], hirers: [], level: 0.0 }
+}
+
+test "on reserve nothing is learned during a booking, though another room still learns" {
+  var hall = new_hall([booking(7, end: 6h)], 2)
+  hall.set_level(50.0)
+  for minute in 0..360 {
+    cooling = reading(20.0 - F64(minute / 10) / 10.0)
+    expect not hall.at(1m * minute, [cooling, cooling]).fire_boiler
+  }
+
+  expect hall.rates(0) == Rates.unlearned() and hall.rates(1) != Rates.unlearned()
+}
+
+test "on reserve a hall is told just what it would be without bookings, and isn't woken for them" {
+  var booked = new_hall([booking(7, 62m, 123m)]), empty = new_hall([])
+  booked.set_level(100.0)
+  empty.set_level(100.0)
+  degrees = each(3.0, 15.0)
+  for count in 0..36 {
+    room = reading(if count < 18 { some(degrees) } else { none })
+    expect booked.at(5m * count, [room]) == empty.at(5m * count, [room])
+  }
+}
