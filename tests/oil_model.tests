@@ -1,0 +1,137 @@
+// Compares the accounts and the tank with a plain model of the rules in NOTES.md, over drawn days.
+
+import random
+import ../ledger { Oil }
+import ../planner { Booking }
+import ../preheater { Hall, Instructions, Report }
+import ../room { Reading }
+import ../settings { Settings }
+import ../thermal { Rates }
+
+const room_count = 3
+const hirer_count = 3
+
+// A preheat this short is always due from its start, so the model needs no predictions.
+const brisk = Settings { longest_preheat: 10m, litres_per_hour: 6.0 }
+
+type Model {
+  bookings: List<Booking> = [],
+  level: F64? = none,
+
+  // The hirers' accounts come first, and then the rooms'.
+  accounts: List<F64> = List.filled(hirer_count + room_count, 0.0),
+  paying: List<Int> = [],
+}
+
+fn Model.burn(edit self, time: Duration) {
+  if @paying.is_empty() { return }
+
+  litres = 6.0 * time.float_seconds() / 3600.0
+  for account in @paying { @accounts[account] += litres / F64(@paying.size) }
+  @level = @level.map(level => max(level - litres, 0.0))
+}
+
+fn Model.oil(self) -> Oil {
+  level = @level else return :unknown
+  if level > 400.0 { :enough } else if level > 100.0 { :to_be_ordered } else { :on_reserve }
+}
+
+fn Model.choose_payers(edit self, report: Report, told: Instructions) {
+  @paying.clear()
+  for index, room in told.rooms {
+    is_open = room.condition is :door_left_open | :draught
+    setter = @bookings
+      .filter(each => each.room == index and each.start - 10m <= report.now < each.end)
+      .filter(each => each.temperature > 5.0 and not is_open and @oil() is not :on_reserve)
+      .min_by(each => (-each.temperature, each.start, each.hirer))
+      .map(each => (each.temperature, each.hirer))
+    (goal, account) = setter else (5.0, hirer_count + index)
+    expect room.goal == goal
+
+    if told.fire_boiler and room.wants_heat and report.rooms[index].is_valve_open {
+      @paying.push(account)
+    }
+  }
+}
+
+fn Model.check(self, hall: Hall) {
+  statement = hall.statement()
+  var accounts = List.filled(hirer_count, 0.0) + statement.frost
+  for account in statement.hirers { accounts[account.hirer] = account.litres }
+  for index, litres in accounts { expect litres.is_near(@accounts[index], 1e-9) }
+
+  expect (statement.level is none) == (@level is none)
+  if statement.level is some(level) and @level is some(due) { expect level.is_near(due, 1e-9) }
+}
+
+// There are few values of each field, so that bookings overlap and tie.
+fn draw_booking(edit rng: random.Rng, now: Moment) -> Booking {
+  start = now + 10m * (rng.below(4) - 1)
+  Booking {
+    room: rng.below(room_count),
+    start,
+    end: start + 20m * (1 + rng.below(4)),
+    temperature: [4.0, 5.0, 20.0, 20.0, 21.0][rng.below(5)],
+    hirer: rng.below(hirer_count),
+  }
+}
+
+fn draw_reading(edit rng: random.Rng) -> Reading {
+  Reading {
+    temperature: [3.0, 5.2, 15.0, 20.2, 22.0][rng.below(5)] + rng.float() / 10.0,
+    is_valve_open: rng.below(5) > 0,
+    is_door_open: rng.below(4) == 0,
+  }
+}
+
+// `unmetered` has no level and one hirer. It's told the same until the reserve is first reached.
+test "a hall agrees with the model, and until it's on reserve heats as one without oil" (
+  seed: u32,
+) {
+  var rng = random.new(Int(seed)), model = Model {}, uptime = 0s, has_had_reserve = false
+  var hall = Hall.new(brisk, List.filled(room_count, Rates {})), unmetered = copy hall
+  for _ in 0..100 {
+    wait = 1s * rng.below(600)
+    uptime += wait
+    now = Moment.epoch() + uptime
+    match rng.below(40) {
+      0..=4 => {
+        model.bookings = List.filled_by(8, _ => draw_booking(edit rng, now))
+        hall.set_bookings(model.bookings)
+        unmetered.set_bookings(model.bookings.map(each => Booking { ..each, hirer: 0 }))
+      }
+      5 | 6 => {
+        model.level = [none, some(0.0), some(101.0), some(401.0)][rng.below(4)].map(
+          level => level + rng.float()
+        )
+        hall.set_level(model.level)
+      }
+      7 => {
+        model.check(hall)
+        model.accounts.fill(0.0)
+        hall.set_accounts(List.filled(room_count, 0.0), [])
+      }
+      8 => {
+        bad = Report { now, uptime, outside: 10.0, rooms: [] }
+        expect hall.step(bad) fails :wrong_room_count
+        expect unmetered.step(bad) fails :wrong_room_count
+        model.paying.clear()
+      }
+      else => {}
+    }
+
+    rooms = List.filled_by(room_count, _ => draw_reading(edit rng))
+    report = Report { now, uptime, outside: 10.0, rooms }
+    told = hall.step(report)
+    model.burn(wait)
+    expect told.oil == model.oil()
+    model.choose_payers(report, told)
+
+    if told.oil is :on_reserve { has_had_reserve = true }
+    if not has_had_reserve {
+      expect unmetered.step(report) == Instructions { ..told, oil: :unknown }
+    }
+  }
+
+  model.check(hall)
+}
