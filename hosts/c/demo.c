@@ -90,8 +90,9 @@ int main(void) {
   narrate_day(&daemon, plant.seconds);
   printf("\nThe boiler ran for %.1f hours.\n", (double)(plant.seconds_fired - fired_before) / HOUR);
 
-  preheater_Rates rates[ROOM_COUNT];
-  daemon_stop(&daemon, rates);
+  static Saved saved;
+  daemon_stop(&daemon, &saved);
+  const preheater_Rates *rates = saved.rates;
   for (int room = 0; room < ROOM_COUNT; room++) {
     printf("The %s gains %.1f C an hour, less up to %.1f for its walls, and loses %.0f%% of its lead over the outside.\n",
            room_names[room], rates[room].warming, rates[room].soak, rates[room].cooling * 100);

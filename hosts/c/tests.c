@@ -15,6 +15,7 @@
 
 static Plant plant;
 static Daemon controller;
+static Saved saved;
 static PlantRoom *const hall = &plant.rooms[MAIN_HALL];
 static const preheater_RoomInstruction *const told = &controller.told[MAIN_HALL];
 
@@ -23,11 +24,23 @@ static void begin(double mean_outside) {
   EXPECT(daemon_start(&controller, &plant, NULL));
 }
 
-// Every test ends by checking that the boiler came to no harm.
+static double litres_burned(void) { return 3.0 * (double)plant.seconds_fired / HOUR; }
+
+// Every test ends by checking that the boiler came to no harm, and that all its oil was charged.
 static void end(void) {
-  daemon_stop(&controller, NULL);
+  daemon_stop(&controller, &saved);
   EXPECT(plant.seconds_fired_shut == 0);
   EXPECT(plant.shortest_rest >= 10 * MINUTE);
+
+  double charged = 0;
+  for (int i = 0; i < ROOM_COUNT; i++) charged += saved.frost[i];
+  for (size_t i = 0; i < saved.hirer_count; i++) charged += saved.hirers[i].litres;
+  EXPECT(fabs(charged - litres_burned()) < 1e-6);
+}
+
+static void restart(void) {
+  daemon_stop(&controller, &saved);
+  EXPECT(daemon_start(&controller, &plant, &saved));
 }
 
 static void run_until(long seconds) { daemon_run_until(&controller, seconds); }
@@ -208,6 +221,59 @@ static void any_times_are_taken_or_refused(void) {
   }
 }
 
+static void accounts_and_level_survive_a_restart_while_the_boiler_fires(void) {
+  begin(10);
+  EXPECT(daemon_set_level(&controller, 1000) && !daemon_set_level(&controller, NAN));
+  for (int hirer = 8; hirer >= 7; hirer--) {
+    preheater_Booking class = booking(MAIN_HALL, plant.seconds, 2 * HOUR, 20);
+    class.hirer = hirer;
+    EXPECT(daemon_set_bookings(&controller, &class, 1));
+    run_until(plant.seconds + 30 * MINUTE + 36);
+    EXPECT(plant.boiler_relay && controller.oil == preheater_Oil_enough);
+    restart();
+  }
+
+  end();
+  EXPECT(saved.hirer_count == 2 && saved.hirers[0].hirer == 7 && saved.hirers[1].hirer == 8);
+  EXPECT(saved.hirers[0].litres == 1.03 && saved.hirers[1].litres == 1.03);
+  EXPECT(saved.level.is_some && fabs(saved.level.value - 997.94) < 1e-9);
+
+  saved.hirers[1].hirer = 7;
+  EXPECT(!daemon_start(&controller, &plant, &saved));
+}
+
+static void every_hirer_survives_a_restart(void) {
+  begin(10);
+  end();
+  saved.hirer_count = MOST_HIRERS;
+  for (int i = 0; i < MOST_HIRERS; i++) saved.hirers[MOST_HIRERS - 1 - i] = (preheater_HirerAccount){.hirer = i, .litres = i + 1};
+
+  EXPECT(daemon_start(&controller, &plant, &saved));
+  daemon_stop(&controller, &saved);
+  EXPECT(saved.hirer_count == MOST_HIRERS && !saved.level.is_some);
+  for (int i = 0; i < MOST_HIRERS; i++) EXPECT(saved.hirers[i].hirer == i && saved.hirers[i].litres == i + 1);
+}
+
+// The daemon restarts each night, and the tank turns out to hold more than was thought.
+static void reserve_is_kept_for_frost_until_a_delivery(void) {
+  begin(0);
+  EXPECT(daemon_set_level(&controller, 110));
+  for (int day = 0; day < 14; day++) {
+    run_until(book_yoga() + 15 * HOUR);
+    EXPECT(controller.oil == preheater_Oil_on_reserve);
+    restart();
+  }
+
+  EXPECT(saved.hirer_count == 1 && saved.hirers[0].litres <= 10.05);
+  EXPECT(saved.level.is_some && saved.level.value == 0 && litres_burned() > 120);
+  for (int i = 0; i < ROOM_COUNT; i++) EXPECT(plant.rooms[i].coldest > 4);
+
+  EXPECT(daemon_set_level(&controller, 1000));
+  run_until(book_yoga());
+  EXPECT(hall->air > 18);
+  end();
+}
+
 // The numbers are the same on every machine.
 static long random_below(long limit) {
   static uint64_t state = 1;
@@ -225,11 +291,7 @@ static void boiler_survives_a_chaotic_winter(void) {
     plant.rooms[room].is_sensor_dead = random_below(20) == 0;
     plant.rooms[room].is_valve_seized = random_below(20) == 0;
 
-    if (random_below(10) == 0) {
-      preheater_Rates saved[ROOM_COUNT];
-      daemon_stop(&controller, saved);
-      EXPECT(daemon_start(&controller, &plant, saved));
-    }
+    if (random_below(10) == 0) restart();
 
     preheater_Booking next = booking(room, plant.seconds + random_below(4 * HOUR), HOUR, (double)(12 + random_below(10)));
     EXPECT(daemon_set_bookings(&controller, &next, 1));
@@ -262,7 +324,7 @@ enum { WEEKS = 4, MOST_CLASSES = 12 };
 // Four weeks in a hall. The first two are for learning, and the last two are judged.
 typedef struct {
   Plant plant;
-  const preheater_Rates *saved;  // What the daemon starts with, or NULL.
+  const Saved *saved;  // What the daemon starts with, or NULL.
   Class classes[MOST_CLASSES];
   int class_count;
   long restarts_at;  // The time of day at which the daemon saves its rates and restarts, unless it's 0.
@@ -311,9 +373,8 @@ static void begin_month(const Month *month, int weeks) {
 
 static void pass_minute(const Month *month) {
   if (month->restarts_at && plant.seconds % DAY == month->restarts_at) {
-    preheater_Rates saved[ROOM_COUNT];
-    daemon_stop(&controller, saved);
-    EXPECT(daemon_start(&controller, &plant, saved) && daemon_set_bookings(&controller, diary, diary_size));
+    restart();
+    EXPECT(daemon_set_bookings(&controller, diary, diary_size));
   }
 
   run_until(plant.seconds + MINUTE);
@@ -391,16 +452,16 @@ static void rates_without_a_soak_are_still_usable(void) {
     uint8_t warming_samples, cooling_samples;
   } old[ROOM_COUNT] = {{1.67, 0.023, 20, 20}, {3.03, 0.017, 20, 20}};
 
-  preheater_Rates saved[ROOM_COUNT] = {0};
-  for (int i = 0; i < ROOM_COUNT; i++) memcpy(&saved[i], &old[i], sizeof old[i]);
+  memset(&saved, 0, sizeof saved);
+  for (int i = 0; i < ROOM_COUNT; i++) memcpy(&saved.rates[i], &old[i], sizeof old[i]);
 
   Month month = stone_month(5);
-  EXPECT(daemon_start(&controller, &month.plant, saved));
+  EXPECT(daemon_start(&controller, &month.plant, &saved));
   EXPECT(rates().warming == 1.67 && rates().cooling == 0.023 && rates().soak == 0);
   EXPECT(rates().warming_samples == 20 && rates().cooling_samples == 20 && rates().soak_samples == 0);
   daemon_stop(&controller, NULL);
 
-  month.saved = saved;
+  month.saved = &saved;
   Outcome outcome = run_month(month);
   EXPECT(outcome.worst_shortfall <= 1 && !had_draught(outcome));
 }
@@ -441,11 +502,10 @@ static void frozen_hall_is_thawed_without_its_sensor(bool is_stone) {
   EXPECT(daemon_start(&controller, &plant, NULL));
   learn_for_a_week();
 
-  preheater_Rates saved[ROOM_COUNT];
-  daemon_stop(&controller, saved);
+  daemon_stop(&controller, &saved);
   plant.mean_outside = hall->air = hall->walls = -3;
   hall->is_sensor_dead = true;
-  EXPECT(daemon_start(&controller, &plant, saved));
+  EXPECT(daemon_start(&controller, &plant, &saved));
   run_until(plant.seconds + 2 * HOUR);
   hall->coldest = hall->air;
   run_until(plant.seconds + 4 * DAY);
@@ -808,6 +868,9 @@ static void run_set_tests(void) {
   bad_booking_is_refused();
   any_times_are_taken_or_refused();
   booking_without_an_end_is_refused();
+  accounts_and_level_survive_a_restart_while_the_boiler_fires();
+  every_hirer_survives_a_restart();
+  reserve_is_kept_for_frost_until_a_delivery();
   ten_years_of_bookings_at_once();
   falls_go_unnoticed_up_to(0.8, false, false);
   falls_go_unnoticed_up_to(1.3, false, true);
