@@ -11,7 +11,8 @@ build() {
 
 build demo
 dist/demo > dist/demo.txt
-for expected in preheating holding coasting 'door left open' draught 'for toddlers'; do
+for expected in preheating holding coasting 'door left open' draught 'for toddlers' \
+  'hirer 1, toddlers' 'frost, side room' 'left in the tank' 'time to order oil'; do
   grep -q "$expected" dist/demo.txt || { echo "The demo never says: $expected"; exit 1; }
 done
 

@@ -1,10 +1,12 @@
-// Runs a simulated hall for a week in January, and prints what happened on the last day.
+// Runs a simulated hall for a week in January, and prints what happened on the last day and the
+// week's statement.
 #include <stdio.h>
 #include <string.h>
 #include "daemon.h"
 
 enum { DAYS = 7 };
 
+// Each class has a hirer of its own, whose number is its place in this list.
 static const struct {
   const char *name;
   int room;
@@ -41,6 +43,7 @@ static void book_day(Daemon *daemon, long midnight) {
         .start = micros(midnight + classes[i].start),
         .end = micros(midnight + classes[i].end),
         .temperature = classes[i].temperature,
+        .hirer = i,
     };
   }
 
@@ -75,10 +78,26 @@ static void narrate_day(Daemon *daemon, long midnight) {
   }
 }
 
+static void print_statement(const Daemon *daemon) {
+  preheater_Statement statement = preheater_Hall_statement(&daemon->hall);
+  puts("\nThe week's oil, in litres:");
+  for (size_t i = 0; i < statement.hirers.size; i++) {
+    preheater_HirerAccount account = statement.hirers.data[i];
+    printf("%7.2f  hirer %d, %s\n", account.litres, (int)account.hirer, classes[account.hirer].name);
+  }
+
+  for (int room = 0; room < ROOM_COUNT; room++) printf("%7.2f  frost, %s\n", statement.frost.data[room], room_names[room]);
+  if (statement.level.is_some) printf("%7.2f  left in the tank\n", statement.level.value);
+  if (daemon->oil == preheater_Oil_to_be_ordered) puts("It's time to order oil.");
+  if (daemon->oil == preheater_Oil_on_reserve) puts("The tank is on reserve, so no booking is being heated.");
+  putchar('\n');
+  preheater_drop_Statement(&statement);
+}
+
 int main(void) {
   Plant plant = plant_new(5);
   Daemon daemon;
-  if (!daemon_start(&daemon, &plant, NULL)) return 1;
+  if (!daemon_start(&daemon, &plant, NULL) || !daemon_set_level(&daemon, 600)) return 1;
 
   for (long day = 0; day < DAYS - 1; day++) {
     book_day(&daemon, day * DAY);
@@ -89,6 +108,7 @@ int main(void) {
   book_day(&daemon, plant.seconds);
   narrate_day(&daemon, plant.seconds);
   printf("\nThe boiler ran for %.1f hours.\n", (double)(plant.seconds_fired - fired_before) / HOUR);
+  print_statement(&daemon);
 
   static Saved saved;
   daemon_stop(&daemon, &saved);
