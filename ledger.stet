@@ -37,14 +37,13 @@ pub type Payer = nobody | frost | hirer(Int)
 // Oil is counted in ticks of the burner's time, and only turned into litres when it's read, since
 // adding up floats would drift. A tick is so short that what's lost in sharing out each stretch
 // never shows, even with a report every microsecond.
-const ticks_per_micro: i128 = 18_446_744_073_709_551_616
-const ticks_per_hour = 3_600_000_000.0 * 18_446_744_073_709_551_616.0
+const ticks_per_micro = 1 << 62
 
 // A figure in litres, and what's been counted since it was set.
 data Tally { opening: F64 = 0.0, ticks: i128 = 0 }
 
 pub type Ledger {
-  litres_per_hour: F64,
+  pub readonly litres_per_hour: F64,
 
   // There's an account for each room, and one for every number that a hirer can have.
   frost: List<Tally>,
@@ -52,11 +51,33 @@ pub type Ledger {
   tank: Tally? = none,
 
   // When the stretch that's under way began, and who pays for each room's share of it.
-  counted_to: Duration? = none,
-  payers: List<Payer>,
+  pub readonly counted_to: Duration? = none,
+  pub readonly payers: List<Payer>,
+}
+  claim 0.0 <= @litres_per_hour <= 100.0
+  claim @frost.size == @payers.size and @hirers.size == 10_000
+  claim every payer in @payers { payer.is_sound() }
+  claim every account in @frost { account.is_sound(@counted_to) }
+  claim every account in @hirers { account.is_sound(@counted_to) }
+  claim if @tank is some(tank) { tank.is_sound(@counted_to) and tank.opening <= 100_000.0 }
+
+pub spec fn Payer.is_sound(self) -> Bool {
+  if self is :hirer(hirer) { 0 <= hirer <= 9_999 }
+}
+
+// It has no more ticks than if the boiler had fired since the earliest uptime that there can be.
+spec fn Tally.is_sound(self, counted_to: Duration?) -> Bool {
+  micros = if counted_to is some(time) { time.micros() + (1 << 60) } else { 0 }
+  @opening >= 0.0 and 0 <= @ticks <= micros * ticks_per_micro
+}
+
+spec fn Tally.has_gained(self, before: Tally, ticks: Int) -> Bool {
+  identical(@opening, before.opening) and @ticks == before.ticks + ticks
 }
 
 pub fn Ledger.new(litres_per_hour: F64, room_count: Size) -> Ledger {
+  proved require 0.0 <= litres_per_hour <= 100.0
+
   Ledger {
     litres_per_hour,
     frost: List.filled(room_count, Tally {}),
@@ -91,6 +112,8 @@ pub fn Ledger.set_level(edit self, level: F64?) fails BadLevel {
 
 // Charges the oil that's been burned since the last report.
 pub fn Ledger.count(edit self, uptime: Duration) {
+  proved require if @counted_to is some(before) { before <= uptime }
+
   since = @counted_to else uptime
   @counted_to = uptime
   sharers = @payers.count(payer => payer is not :nobody)
@@ -99,6 +122,17 @@ pub fn Ledger.count(edit self, uptime: Duration) {
   share = i128(uptime.micros() - since.micros()) * ticks_per_micro / sharers
   if edit @tank is some(tank) { tank.ticks += share * sharers }
   for room, payer in @payers {
+    invariant every index, account in @frost {
+      account.has_gained(
+        (old @frost)[index],
+        if index < room and @payers[index] is :frost { share } else { 0 },
+      )
+    }
+
+    invariant every hirer, account in @hirers {
+      account.has_gained((old @hirers)[hirer], share * @payers[..room].count_of(:hirer(hirer)))
+    }
+
     match payer {
       :nobody => {}
       :frost => @frost[room].ticks += share
@@ -108,14 +142,18 @@ pub fn Ledger.count(edit self, uptime: Duration) {
 }
 
 // Says who pays for each room from now until the next report.
-pub fn Ledger.set_payers(edit self, take payers: List<Payer>) { @payers = payers }
+pub fn Ledger.set_payers(edit self, take payers: List<Payer>) {
+  proved require payers.size == @payers.size and every payer in payers { payer.is_sound() }
+
+  @payers = payers
+}
 
 // Forgets the stretch that's under way, and carries the figures forward as a daemon that restarts
 // would. So the ticks never cover more than one run of the clock, and can't overflow.
 pub fn Ledger.restart(edit self) {
+  @tank = @level().map(litres => Tally { opening: litres })
   @frost = @frost.map(account => Tally { opening: account.total(@litres_per_hour) })
   @hirers = @hirers.map(account => Tally { opening: account.total(@litres_per_hour) })
-  @tank = @level().map(litres => Tally { opening: litres })
   @counted_to = none
   @payers = List.filled(@payers.size, Payer.nobody)
 }
@@ -142,8 +180,22 @@ fn Ledger.level(self) -> F64? {
   max(tank.opening - tank.burned(@litres_per_hour), 0.0)
 }
 
-fn Tally.total(self, litres_per_hour: F64) -> F64 { @opening + @burned(litres_per_hour) }
+spec fn Tally.can_be_read(self, litres_per_hour: F64) -> Bool {
+  0.0 <= litres_per_hour <= 100.0 and 0 <= @ticks <= (1 << 61) * ticks_per_micro
+}
+
+fn Tally.total(self, litres_per_hour: F64) -> F64 {
+  proved require @can_be_read(litres_per_hour)
+
+  @opening + @burned(litres_per_hour)
+}
 
 fn Tally.burned(self, litres_per_hour: F64) -> F64 {
-  litres_per_hour * F64(@ticks) / ticks_per_hour
+  proved require @can_be_read(litres_per_hour)
+  claim 0.0 <= result <= 1e12
+
+  // The prover can follow an Int into a float, but not an i128.
+  (whole, part) = (Int(@ticks / ticks_per_micro), Int(@ticks % ticks_per_micro))
+  micros = F64(whole) + F64(part) / F64(ticks_per_micro)
+  litres_per_hour * micros / 3_600_000_000.0
 }

@@ -178,6 +178,46 @@ pub spec fn Plan.changes_within(self, now: Moment, deadline: Moment) -> Bool {
   @changes_at is some(time) and now < time <= deadline
 }
 
+// Its goal is the floor, or else is above that and set by a booking that it's time to heat for. No
+// booking that has to be heated now asks for the same from an earlier start, or a lower number.
+pub spec fn Plan.is_set_fairly(
+  self,
+  bookings: [Booking],
+  room: Int,
+  outlook: Outlook,
+  settings: Settings,
+) -> Bool {
+  @is_set_by_one_of(bookings, room, outlook, settings) and every rival in bookings {
+    if rival.must_have_heat(room, outlook, settings) { @prevails_over(rival) }
+  }
+}
+
+spec fn Plan.is_set_by_one_of(
+  self,
+  bookings: [Booking],
+  room: Int,
+  outlook: Outlook,
+  settings: Settings,
+) -> Bool {
+  setter = @set_by else return @goal == outlook.floor
+  @goal == setter.temperature
+    and @goal > outlook.floor
+    and setter.may_have_heat(room, outlook, settings)
+    and any booking in bookings { identical(booking, setter) }
+}
+
+spec fn Booking.must_have_heat(self, room: Int, outlook: Outlook, settings: Settings) -> Bool {
+  @is_in_progress(room, outlook.now)
+    or (@is_to_come(room, outlook.now) and @preheat_due(outlook, settings) <= outlook.now)
+}
+
+spec fn Plan.prevails_over(self, rival: Booking) -> Bool {
+  not (rival.temperature > @goal)
+    and if rival.temperature == @goal and @set_by is some(setter) {
+      setter.start < rival.start or (setter.start == rival.start and setter.hirer <= rival.hirer)
+    }
+}
+
 // `previous` is the plan from the step before.
 pub fn make_plan(
   bookings: [Booking],
@@ -204,13 +244,18 @@ pub fn make_plan(
     booking.may_have_heat(room, outlook, settings) and identical(result.goal, booking.temperature)
   }
 
+  claim result.is_set_fairly(bookings, room, outlook, settings)
   claim if result.changes_at is some(time) {
     any booking in bookings { booking.is_due_at(time, room, outlook, settings) }
   }
 
   var plan = Plan { goal: outlook.floor }
-  for booking in bookings {
+  for index, booking in bookings {
     invariant if plan.changes_at is some(time) { outlook.now < time }
+    invariant plan.is_set_by_one_of(bookings, room, outlook, settings)
+    invariant every done in bookings[..index] {
+      if done.is_in_progress(room, outlook.now) { plan.prevails_over(done) }
+    }
 
     if booking.occupies(room, outlook.now) {
       plan.purpose = :booked
@@ -225,12 +270,16 @@ pub fn make_plan(
 
   for index, booking in bookings {
     invariant if plan.changes_at is some(time) { outlook.now < time }
+    invariant plan.is_set_by_one_of(bookings, room, outlook, settings)
     invariant every each in bookings {
-      if each.is_in_progress(room, outlook.now) { plan.changes_within(outlook.now, each.end) }
+      if each.is_in_progress(room, outlook.now) {
+        plan.changes_within(outlook.now, each.end) and plan.prevails_over(each)
+      }
     }
 
     invariant every done in bookings[..index] {
       plan.looks_again_in_time(done, room, outlook, settings)
+        and if done.must_have_heat(room, outlook, settings) { plan.prevails_over(done) }
     }
 
     if booking.room != room or booking.start <= outlook.now or booking.end <= outlook.now {

@@ -65,6 +65,8 @@ pub type Hall {
 }
   claim @settings.is_safe() and @boiler.minimum_rest == @settings.minimum_rest
   claim every booking in @bookings { booking.is_sound(@rooms.size) }
+  claim @ledger.payers.size == @rooms.size and @ledger.counted_to == @boiler.commanded_at
+  claim @ledger.litres_per_hour == @settings.litres_per_hour
   claim every room in @rooms {
     if @boiler.commanded_at is some(latest) {
       room.sensor.has_no_report_after(latest)
@@ -256,8 +258,8 @@ export fn Hall.step(edit self, report: Report) -> Instructions fails BadReport {
   }
 
   // **Comfort.** A room that's colder than the people in it asked for wants heat, unless that
-  // would go out of the door.
-  claim if succeeds {
+  // would go out of the door. This and the next claim give way to the reserve.
+  claim if succeeds and result.oil is not :on_reserve {
     every index, reading in report.rooms {
       if @rooms[index].is_booked_and_cold(index, @bookings, report.now) {
         result.rooms[index].wants_heat or would_lose_heat(result.rooms[index].condition, reading)
@@ -267,7 +269,7 @@ export fn Hall.step(edit self, report: Report) -> Instructions fails BadReport {
 
   // **Preheat.** So does one that's colder than a booking to come, once the time that's left is
   // no more than its rates say it needs. That takes a reading within the last 48 hours.
-  claim if succeeds {
+  claim if succeeds and result.oil is not :on_reserve {
     every index, told in result.rooms {
       if @rooms[index].sensor.has_recent_reading(report.uptime)
           and is_due_a_preheat(index, @outlook(old self, report, index), @bookings, @settings) {
@@ -334,7 +336,7 @@ export fn Hall.step(edit self, report: Report) -> Instructions fails BadReport {
 
   // **Waking.** The daemon doesn't sleep past the start or the end of a booking that counts, or
   // past the time at which its preheat is due, unless the room's plan is already that warm.
-  claim if succeeds {
+  claim if succeeds and result.oil is not :on_reserve {
     every index, room in @rooms {
       if room.sensor.has_recent_reading(report.uptime) {
         every booking in @bookings {
@@ -360,17 +362,17 @@ export fn Hall.step(edit self, report: Report) -> Instructions fails BadReport {
   claim if succeeds and result.rooms.any(told => told.open_valve) { result.wake_in <= 1m }
 
   // **No needless waking.** It sleeps for that whole minute, or else for five, unless it's woken
-  // for the end of such a rest or for something that's due in a room.
+  // for the end of such a rest or, unless it's on reserve, for something that's due in a room.
   claim if succeeds {
     result.wake_in == (if result.rooms.any(told => told.open_valve) { 1m } else { 5m })
       or (result.rooms.any(told => told.wants_heat)
         and @boiler.has_rest_ending_in(result.wake_in, report.uptime))
-      or any index, room in @rooms {
+      or (result.oil is not :on_reserve and any index, room in @rooms {
         outlook = @outlook(old self, report, index)
         room.has_something_due_in(
           result.wake_in, index, outlook, report.uptime, @bookings, @settings,
         )
-      }
+      })
   }
 
   // **Open door.** Such a reading changes no rate now, and isn't kept to change one later.
@@ -439,6 +441,7 @@ fn decide_rooms(
   }
 
   claim every index, room in rooms { room.is_decided(index, readings[index], around, settings) }
+  claim every index, room in rooms { room.has_goal_from(index, around, settings) }
   claim every index, room in rooms { room.waits_for_cause(index, around, settings) }
   claim every index, room in rooms { identical(room.learner, (old rooms)[index].learner) }
   claim every index, room in rooms {

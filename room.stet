@@ -272,9 +272,9 @@ pub spec fn Room.is_decided(
   settings: Settings,
 ) -> Bool {
   outlook = @outlook(@learner.rates, around.now, around.outside, settings)
-  are_bookings_counted = @sensor.has_recent_reading(around.uptime)
+  are_bookings_counted = @sensor.has_recent_reading(around.uptime) and not around.is_on_reserve
   (if @risks_frost(settings) or outlook.temperature < outlook.floor { @wants_heat })
-    and (if @is_booked_and_cold(index, around.bookings, around.now)
+    and (if (not around.is_on_reserve and @is_booked_and_cold(index, around.bookings, around.now))
         or (are_bookings_counted and is_due_a_preheat(index, outlook, around.bookings, settings)) {
           @wants_heat or would_lose_heat(@condition, reading)
         })
@@ -293,6 +293,17 @@ pub spec fn Room.is_decided(
     }
 }
 
+// Its plan's goal is set by one of its bookings, if they count, or else is that of frost
+// protection.
+pub spec fn Room.has_goal_from(self, index: Int, around: Surroundings, settings: Settings) -> Bool {
+  outlook = @outlook(@learner.rates, around.now, around.outside, settings)
+  if @sensor.has_recent_reading(around.uptime) and not around.is_on_reserve {
+    @plan.is_set_fairly(around.bookings, index, outlook, settings)
+  } else {
+    @plan.set_by is none and @plan.goal == outlook.floor
+  }
+}
+
 // Its plan only asks to be looked at again for something that's due.
 pub spec fn Room.waits_for_cause(
   self,
@@ -302,7 +313,15 @@ pub spec fn Room.waits_for_cause(
 ) -> Bool {
   time = @plan.changes_at else return true
   outlook = @outlook(@learner.rates, around.now, around.outside, settings)
-  @has_something_due_in(time - around.now, index, outlook, around.uptime, around.bookings, settings)
+  not around.is_on_reserve
+    and @has_something_due_in(
+      time - around.now,
+      index,
+      outlook,
+      around.uptime,
+      around.bookings,
+      settings,
+    )
 }
 
 // The first half of a step, which works out `wants_heat` for the boiler to act on.
@@ -317,6 +336,7 @@ pub fn Room.decide(
   proved require @sensor.has_no_report_after(around.uptime)
   claim @sensor.has_read(old @sensor, reading.temperature, around.uptime)
   claim @is_decided(index, reading, around, settings)
+  claim @has_goal_from(index, around, settings)
   claim @waits_for_cause(index, around, settings)
   claim @is_tracked_from(old self, around.outside, settings)
   claim identical(@learner, old @learner)
