@@ -47,6 +47,8 @@ spec fn Boiler.agrees_with_history(self) -> Bool {
     }
 }
 
+pub spec fn Boiler.is_firing(self) -> Bool { @history.last() is some(last) and last.fire }
+
 // It's running, or the minimum rest has passed since every stop.
 pub spec fn Boiler.is_ready(self, uptime: Duration) -> Bool {
   last = @history.last() else return false

@@ -75,6 +75,41 @@ spec fn Tally.has_gained(self, before: Tally, ticks: Int) -> Bool {
   identical(@opening, before.opening) and @ticks == before.ticks + ticks
 }
 
+// The number of rooms that are being heated in the stretch that's under way.
+pub spec fn Ledger.sharers(self) -> Int { @payers.count(payer => payer is not :nobody) }
+
+// The ticks from the last report until `uptime`.
+pub spec fn Ledger.stretch(self, uptime: Duration) -> Int {
+  (uptime.micros() - (@counted_to else uptime).micros()) * (1 << 62)
+}
+
+pub spec fn Ledger.share(self, uptime: Duration) -> Int {
+  if @sharers() <= 0 { 0 } else { @stretch(uptime) / @sharers() }
+}
+
+// Each account has gained one share for each room that it was paying for, and nothing else.
+pub spec fn Ledger.has_shared_out(self, before: Ledger, uptime: Duration) -> Bool {
+  share = before.share(uptime)
+  @frost.size == before.frost.size
+    and (every room, account in @frost {
+      account.has_gained(before.frost[room], if before.payers[room] is :frost { share } else { 0 })
+    })
+    and every hirer, account in @hirers {
+      account.has_gained(before.hirers[hirer], share * before.payers.count_of(:hirer(hirer)))
+    }
+}
+
+// The ticks in all the accounts together.
+pub spec fn Ledger.charged(self) -> Int {
+  @frost.sum(account => account.ticks) + @hirers.sum(account => account.ticks)
+}
+
+// Just this many ticks have been taken from the tank, unless its level is unknown and stays so.
+pub spec fn Ledger.has_drawn(self, before: Ledger, ticks: Int) -> Bool {
+  was = before.tank else return @tank is none
+  @tank is some(tank) and tank.has_gained(was, ticks)
+}
+
 pub fn Ledger.new(litres_per_hour: F64, room_count: Size) -> Ledger {
   proved require 0.0 <= litres_per_hour <= 100.0
 
@@ -113,6 +148,12 @@ pub fn Ledger.set_level(edit self, level: F64?) fails BadLevel {
 // Charges the oil that's been burned since the last report.
 pub fn Ledger.count(edit self, uptime: Duration) {
   proved require if @counted_to is some(before) { before <= uptime }
+  claim @has_shared_out(old self, uptime)
+  claim @has_drawn(old self, @charged() - (old self).charged())
+  claim @charged() - (old self).charged() == (old self).share(uptime) * @sharers()
+  claim if @sharers() > 0 {
+    0 <= (old self).stretch(uptime) - (@charged() - (old self).charged()) < @sharers()
+  }
 
   since = @counted_to else uptime
   @counted_to = uptime
@@ -132,6 +173,9 @@ pub fn Ledger.count(edit self, uptime: Duration) {
     invariant every hirer, account in @hirers {
       account.has_gained((old @hirers)[hirer], share * @payers[..room].count_of(:hirer(hirer)))
     }
+
+    invariant @frost.sum(account => account.ticks) + @hirers.sum(account => account.ticks)
+      == (old self).charged() + share * @payers[..room].count(each => each is not :nobody)
 
     match payer {
       :nobody => {}

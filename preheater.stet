@@ -66,6 +66,7 @@ pub type Hall {
   claim @settings.is_safe() and @boiler.minimum_rest == @settings.minimum_rest
   claim every booking in @bookings { booking.is_sound(@rooms.size) }
   claim @ledger.payers.size == @rooms.size and @ledger.counted_to == @boiler.commanded_at
+  claim (@ledger.sharers() > 0) == @boiler.is_firing()
   claim @ledger.litres_per_hour == @settings.litres_per_hour
   claim every room in @rooms {
     if @boiler.commanded_at is some(latest) {
@@ -385,6 +386,40 @@ export fn Hall.step(edit self, report: Report) -> Instructions fails BadReport {
     }
   }
 
+  // **Counted once.** If the boiler was told to fire, the accounts together gain the time since
+  // then, to within a tick for each room, and otherwise they gain nothing. The tank gives the same.
+  claim if succeeds {
+    counted = @ledger.charged() - (old @ledger).charged()
+    @ledger.has_drawn(old @ledger, counted)
+      and if (old @boiler).is_firing() {
+        0 <= (old @ledger).stretch(report.uptime) - counted < @rooms.size
+      } else {
+        counted == 0
+      }
+  }
+
+  // **Who pays.** That oil is shared equally among the payers that the step before named.
+  claim if succeeds { @ledger.has_shared_out(old @ledger, report.uptime) }
+
+  // There's one for each room that's now heated. It's the hirer whose booking set the room's goal,
+  // or its frost account if that goal is frost protection's.
+  claim if succeeds {
+    every index, told in result.rooms {
+      payer = @ledger.payers[index]
+      (payer is not :nobody)
+          == (result.fire_boiler and told.wants_heat and report.rooms[index].is_valve_open)
+        and @rooms[index].is_fairly_charged_to(payer, told.goal, @settings)
+    }
+  }
+
+  claim if succeeds {
+    every index, room in @rooms {
+      if room.plan.set_by is not none {
+        room.plan.is_set_fairly(@bookings, index, @outlook(old self, report, index), @settings)
+      }
+    }
+  }
+
   if @fault_in(report) is some(fault) {
     // The times that we hold can no longer be trusted, so this is treated like a restart.
     @boiler = Boiler.new(@settings.minimum_rest)
@@ -477,6 +512,7 @@ fn instruct_rooms(
   }
 
   claim every index, told in result { told.condition == (old rooms)[index].condition }
+  claim every index, told in result { identical(told.goal, (old rooms)[index].goal) }
   claim every index, told in result {
     told.has_sensor_fault == (rooms[index].sensor.temperature is none)
   }

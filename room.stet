@@ -66,7 +66,7 @@ pub type Room {
   pub readonly wants_heat: Bool = false,
   pub readonly plan: Plan = Plan {},
   pub readonly condition: Condition = :fine,
-  goal: F64 = 0.0,
+  pub readonly goal: F64 = 0.0,
 
   // The latest temperature, which is an estimate if the sensor has failed.
   pub readonly temperature: F64 = 0.0,
@@ -159,8 +159,21 @@ pub spec fn Room.outlook(
     temperature: @sensor.temperature else @temperature,
     outside: sound_reading(outside) else -5.0,
     rates,
-    floor: settings.frost_limit + if @sensor.temperature is none { 3.0 } else { 0.0 },
+    floor: @frost_goal(settings),
     soaking: @most_soaking,
+  }
+}
+
+pub spec fn Room.frost_goal(self, settings: Settings) -> F64 {
+  settings.frost_limit + if @sensor.temperature is none { 3.0 } else { 0.0 }
+}
+
+pub spec fn Room.is_fairly_charged_to(self, payer: Payer, goal: F64, settings: Settings) -> Bool {
+  match payer {
+    :nobody => true
+    :frost => goal == @frost_goal(settings)
+    :hirer(hirer) =>
+      @plan.set_by is some(booking) and booking.hirer == hirer and booking.temperature == goal
   }
 }
 
@@ -294,14 +307,16 @@ pub spec fn Room.is_decided(
 }
 
 // Its plan's goal is set by one of its bookings, if they count, or else is that of frost
-// protection.
+// protection. It's heated to that goal, unless something is letting the heat out.
 pub spec fn Room.has_goal_from(self, index: Int, around: Surroundings, settings: Settings) -> Bool {
   outlook = @outlook(@learner.rates, around.now, around.outside, settings)
-  if @sensor.has_recent_reading(around.uptime) and not around.is_on_reserve {
-    @plan.is_set_fairly(around.bookings, index, outlook, settings)
-  } else {
-    @plan.set_by is none and @plan.goal == outlook.floor
-  }
+  is_open = @condition is :door_left_open | :draught
+  @goal == (if is_open { outlook.floor } else { @plan.goal })
+    and if @sensor.has_recent_reading(around.uptime) and not around.is_on_reserve {
+      @plan.is_set_fairly(around.bookings, index, outlook, settings)
+    } else {
+      @plan.set_by is none and @plan.goal == outlook.floor
+    }
 }
 
 // Its plan only asks to be looked at again for something that's due.
@@ -416,7 +431,7 @@ pub fn Room.instruct(
   settings: Settings,
   burner: Burner,
 ) -> RoomInstruction {
-  claim result.wants_heat == old @wants_heat
+  claim result.wants_heat == old @wants_heat and identical(result.goal, old @goal)
   claim result.open_valve == (@wants_heat or (burner is :just_stopped and reading.is_valve_open))
   claim result.condition == old @condition and @has_decision_of(old self)
   claim result.has_sensor_fault == (@sensor.temperature is none)
