@@ -219,7 +219,9 @@ pub fn Ledger.oil(self, settings: Settings) -> Oil {
   if level <= settings.order_level { :to_be_ordered } else { :enough }
 }
 
-fn Ledger.level(self) -> F64? {
+pub fn Ledger.level(self) -> F64? {
+  claim if result is some(litres) { 0.0 <= litres <= 100_000.0 }
+
   tank = try @tank
   max(tank.opening - tank.burned(@litres_per_hour), 0.0)
 }

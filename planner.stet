@@ -73,6 +73,10 @@ pub spec fn Booking.is_in_progress(self, room: Int, now: Moment) -> Bool {
   @room == room and @start <= now < @end
 }
 
+pub spec fn is_occupied(room: Int, bookings: [Booking], now: Moment) -> Bool {
+  any booking in bookings { booking.is_in_progress(room, now) }
+}
+
 pub spec fn Booking.is_near(self, room: Int, now: Moment, settings: Settings) -> Bool {
   @room == room and now < @end and (@start <= now or @start - settings.longest_preheat <= now)
 }
@@ -244,6 +248,7 @@ pub fn make_plan(
     booking.may_have_heat(room, outlook, settings) and identical(result.goal, booking.temperature)
   }
 
+  claim if is_occupied(room, bookings, outlook.now) { result.purpose is :booked }
   claim result.is_set_fairly(bookings, room, outlook, settings)
   claim if result.changes_at is some(time) {
     any booking in bookings { booking.is_due_at(time, room, outlook, settings) }

@@ -6,7 +6,7 @@ must not panic
 import ./boiler { Boiler, Command }
 import ./history { fell_suddenly_within, is_left_open }
 import ./ledger { BadAccounts, BadLevel, HirerAccount, Ledger, Oil, Statement }
-import ./planner { Booking, Outlook }
+import ./planner { Booking, Outlook, is_occupied }
 import ./room {
   Burner, Reading, Room, RoomInstruction, Surroundings, has_use_for_heat, is_due_a_preheat,
   would_lose_heat,
@@ -420,6 +420,37 @@ export fn Hall.step(edit self, report: Report) -> Instructions fails BadReport {
     }
   }
 
+  // **Oil left.** That goes by the level that a statement would now give.
+  claim if succeeds {
+    level = @ledger.level()
+    match result.oil {
+      :unknown => level is none
+      :enough => level is some(litres) and litres > @settings.order_level
+      :to_be_ordered =>
+        level is some(litres) and @settings.reserve < litres <= @settings.order_level
+      :on_reserve => level is some(litres) and litres <= @settings.reserve
+    }
+  }
+
+  // **Reserve.** On reserve, a room only wants heat against frost, and no hirer pays for any.
+  claim if succeeds and result.oil is :on_reserve {
+    every index, room in @rooms {
+      @ledger.payers[index] is not :hirer(_)
+        and if result.rooms[index].wants_heat {
+          room.temperature < room.frost_goal(@settings) + 0.5
+        }
+    }
+  }
+
+  // **People.** Nothing is learned during a booking, whether or not it's being heated for.
+  claim if succeeds {
+    every index, room in @rooms {
+      if is_occupied(index, @bookings, report.now) {
+        room.learner.has_learned_nothing_since((old @rooms)[index].learner)
+      }
+    }
+  }
+
   if @fault_in(report) is some(fault) {
     // The times that we hold can no longer be trusted, so this is treated like a restart.
     @boiler = Boiler.new(@settings.minimum_rest)
@@ -477,6 +508,7 @@ fn decide_rooms(
 
   claim every index, room in rooms { room.is_decided(index, readings[index], around, settings) }
   claim every index, room in rooms { room.has_goal_from(index, around, settings) }
+  claim every index, room in rooms { room.expects_people(index, around) }
   claim every index, room in rooms { room.waits_for_cause(index, around, settings) }
   claim every index, room in rooms { identical(room.learner, (old rooms)[index].learner) }
   claim every index, room in rooms {
@@ -504,6 +536,7 @@ fn instruct_rooms(
   burner: Burner,
 ) -> List<RoomInstruction> {
   proved require rooms.size == readings.size
+  proved require every index, room in rooms { room.expects_people(index, around) }
   claim result.size == rooms.size
   claim every index, told in result {
     told.wants_heat == (old rooms)[index].wants_heat
@@ -528,7 +561,7 @@ fn instruct_rooms(
   }
 
   claim every index, room in rooms {
-    if room.sensor.temperature is none {
+    if room.sensor.temperature is none or is_occupied(index, around.bookings, around.now) {
       room.learner.has_learned_nothing_since((old rooms)[index].learner)
     }
   }

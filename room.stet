@@ -4,7 +4,7 @@ import ./draught { DraughtWatch }
 import ./history { Seen, fell_suddenly_within, is_left_open, is_open_since }
 import ./learner { Learner, Sample }
 import ./ledger { Payer }
-import ./planner { Booking, Outlook, Plan, Purpose, make_plan }
+import ./planner { Booking, Outlook, Plan, Purpose, is_occupied, make_plan }
 import ./sensor { Sensor, sound_reading }
 import ./settings { Settings }
 import ./thermal { Rates, soaking_after }
@@ -296,6 +296,7 @@ pub spec fn Room.is_decided(
       == is_left_open(@history, around.uptime, settings.door_grace)
     and (if @condition is :draught { fell_suddenly_within(@history, 20m, around.uptime) })
     and (if @wants_heat { has_use_for_heat(index, outlook, around.bookings, settings) })
+    and (if @wants_heat and around.is_on_reserve { @temperature < @frost_goal(settings) + 0.5 })
     and @plan.goal >= outlook.floor
     and (if @wants_heat and @temperature >= settings.frost_limit + 3.0 + 0.5 {
       are_bookings_counted
@@ -317,6 +318,13 @@ pub spec fn Room.has_goal_from(self, index: Int, around: Surroundings, settings:
     } else {
       @plan.set_by is none and @plan.goal == outlook.floor
     }
+}
+
+// Its plan knows of any booking that's in progress, unless it's on reserve or has no reading.
+pub spec fn Room.expects_people(self, index: Int, around: Surroundings) -> Bool {
+  if is_occupied(index, around.bookings, around.now) {
+    @plan.purpose is :booked or around.is_on_reserve or @sensor.temperature is none
+  }
 }
 
 // Its plan only asks to be looked at again for something that's due.
@@ -351,7 +359,7 @@ pub fn Room.decide(
   proved require @sensor.has_no_report_after(around.uptime)
   claim @sensor.has_read(old @sensor, reading.temperature, around.uptime)
   claim @is_decided(index, reading, around, settings)
-  claim @has_goal_from(index, around, settings)
+  claim @has_goal_from(index, around, settings) and @expects_people(index, around)
   claim @waits_for_cause(index, around, settings)
   claim @is_tracked_from(old self, around.outside, settings)
   claim identical(@learner, old @learner)
@@ -431,13 +439,16 @@ pub fn Room.instruct(
   settings: Settings,
   burner: Burner,
 ) -> RoomInstruction {
+  proved require @expects_people(index, around)
   claim result.wants_heat == old @wants_heat and identical(result.goal, old @goal)
   claim result.open_valve == (@wants_heat or (burner is :just_stopped and reading.is_valve_open))
   claim result.condition == old @condition and @has_decision_of(old self)
   claim result.has_sensor_fault == (@sensor.temperature is none)
   claim @has_past() and @is_being_heated() == (burner is :firing and reading.is_valve_open)
   claim if reading.is_door_open { @learner.is_paused_from(old @learner) }
-  claim if @sensor.temperature is none { @learner.has_learned_nothing_since(old @learner) }
+  claim if @sensor.temperature is none or is_occupied(index, around.bookings, around.now) {
+    @learner.has_learned_nothing_since(old @learner)
+  }
 
   is_heated = burner is :firing and reading.is_valve_open
   @last_step = LastStep { uptime: around.uptime, is_heated }
