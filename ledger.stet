@@ -110,6 +110,55 @@ pub spec fn Ledger.has_drawn(self, before: Ledger, ticks: Int) -> Bool {
   @tank is some(tank) and tank.has_gained(was, ticks)
 }
 
+// Its accounts hold just these figures, and any hirer who isn't listed has nothing.
+pub spec fn Ledger.has_accounts(self, frost: [F64], hirers: [HirerAccount]) -> Bool {
+  frost.size == @frost.size
+    and (every room, account in @frost { account.total(@litres_per_hour) == frost[room] })
+    and (every given in hirers {
+      0 <= given.hirer <= 9_999 and @hirers[given.hirer].total(@litres_per_hour) == given.litres
+    })
+    and every hirer, account in @hirers {
+      account.total(@litres_per_hour) == 0.0 or any given in hirers { given.hirer == hirer }
+    }
+}
+
+pub spec fn Ledger.has_figures_of(self, before: Ledger) -> Bool {
+  @level() == before.level()
+    and @frost.size == before.frost.size
+    and (every room, account in @frost {
+      account.total(@litres_per_hour) == before.frost[room].total(before.litres_per_hour)
+    })
+    and every hirer, account in @hirers {
+      account.total(@litres_per_hour) == before.hirers[hirer].total(before.litres_per_hour)
+    }
+}
+
+pub spec fn Ledger.differs_only_in_accounts(self, before: Ledger) -> Bool {
+  identical(self, Ledger { ..before, frost: @frost, hirers: @hirers })
+}
+
+pub spec fn Ledger.differs_only_in_level(self, before: Ledger) -> Bool {
+  identical(self, Ledger { ..before, tank: @tank })
+}
+
+pub spec fn are_sound_accounts(frost: [F64], hirers: [HirerAccount], room_count: Int) -> Bool {
+  frost.size == room_count
+    and (every litres in frost { litres >= 0.0 and litres.is_finite() })
+    and every index, given in hirers {
+      given.litres >= 0.0
+        and given.litres.is_finite()
+        and 0 <= given.hirer <= 9_999
+        and every earlier in 0..index { hirers[earlier].hirer != given.hirer }
+    }
+}
+
+// Each of them has used some oil, and they're in order of number.
+pub spec fn are_listed_in_order(hirers: [HirerAccount]) -> Bool {
+  every index, account in hirers {
+    account.litres > 0.0 and every earlier in 0..index { hirers[earlier].hirer < account.hirer }
+  }
+}
+
 pub fn Ledger.new(litres_per_hour: F64, room_count: Size) -> Ledger {
   proved require 0.0 <= litres_per_hour <= 100.0
 
@@ -122,11 +171,29 @@ pub fn Ledger.new(litres_per_hour: F64, room_count: Size) -> Ledger {
 }
 
 pub fn Ledger.set_accounts(edit self, frost: [F64], hirers: [HirerAccount]) fails BadAccounts {
+  claim succeeds == are_sound_accounts(frost, hirers, @payers.size)
+  claim if succeeds { @has_accounts(frost, hirers) } else { identical(self, old self) }
+
   if frost.size != @frost.size { fail :wrong_room_count }
   if not frost.all(is_figure) { fail :bad_figure }
 
   var accounts = List.filled(hirer_count, Tally {}), is_listed = List.filled(hirer_count, false)
-  for given in hirers {
+  for index, given in hirers {
+    invariant are_sound_accounts(frost, hirers[..index], @frost.size)
+    invariant every done in 0..index {
+      is_listed[hirers[done].hirer] and accounts[hirers[done].hirer].opening == hirers[done].litres
+    }
+
+    invariant every hirer, account in accounts {
+      account.ticks == 0
+        and account.opening >= 0.0
+        and if is_listed[hirer] {
+          any done in 0..index { hirers[done].hirer == hirer }
+        } else {
+          account.opening == 0.0
+        }
+    }
+
     if not is_figure(given.litres) { fail :bad_figure }
     if not 0 <= given.hirer < hirer_count { fail :bad_hirer }
     if is_listed[given.hirer] { fail :repeated_hirer }
@@ -195,6 +262,8 @@ pub fn Ledger.set_payers(edit self, take payers: List<Payer>) {
 // Forgets the stretch that's under way, and carries the figures forward as a daemon that restarts
 // would. So the ticks never cover more than one run of the clock, and can't overflow.
 pub fn Ledger.restart(edit self) {
+  claim @has_figures_of(old self)
+
   @tank = @level().map(litres => Tally { opening: litres })
   @frost = @frost.map(account => Tally { opening: account.total(@litres_per_hour) })
   @hirers = @hirers.map(account => Tally { opening: account.total(@litres_per_hour) })
@@ -203,8 +272,19 @@ pub fn Ledger.restart(edit self) {
 }
 
 pub fn Ledger.statement(self) -> Statement {
+  claim @has_accounts(result.frost, result.hirers) and are_listed_in_order(result.hirers)
+
   var hirers = List<HirerAccount>()
   for hirer, account in @hirers {
+    invariant are_listed_in_order(hirers)
+    invariant every listed in hirers {
+      0 <= listed.hirer < hirer and @hirers[listed.hirer].total(@litres_per_hour) == listed.litres
+    }
+
+    invariant every done in 0..hirer {
+      @hirers[done].total(@litres_per_hour) == 0.0 or any listed in hirers { listed.hirer == done }
+    }
+
     litres = account.total(@litres_per_hour)
     if litres > 0.0 { hirers.push(HirerAccount { hirer, litres }) }
   }
@@ -232,13 +312,16 @@ spec fn Tally.can_be_read(self, litres_per_hour: F64) -> Bool {
 
 fn Tally.total(self, litres_per_hour: F64) -> F64 {
   proved require @can_be_read(litres_per_hour)
+  claim if @opening >= 0.0 {
+    result >= 0.0 and if @ticks == 0 { result == @opening }
+  }
 
   @opening + @burned(litres_per_hour)
 }
 
 fn Tally.burned(self, litres_per_hour: F64) -> F64 {
   proved require @can_be_read(litres_per_hour)
-  claim 0.0 <= result <= 1e12
+  claim 0.0 <= result <= 1e12 and if @ticks == 0 { result == 0.0 }
 
   // The prover can follow an Int into a float, but not an i128.
   (whole, part) = (Int(@ticks / ticks_per_micro), Int(@ticks % ticks_per_micro))

@@ -5,7 +5,10 @@ must not panic
 
 import ./boiler { Boiler, Command }
 import ./history { fell_suddenly_within, is_left_open }
-import ./ledger { BadAccounts, BadLevel, HirerAccount, Ledger, Oil, Statement }
+import ./ledger {
+  BadAccounts, BadLevel, HirerAccount, Ledger, Oil, Statement, are_listed_in_order,
+  are_sound_accounts,
+}
 import ./planner { Booking, Outlook, is_occupied }
 import ./room {
   Burner, Reading, Room, RoomInstruction, Surroundings, has_use_for_heat, is_due_a_preheat,
@@ -97,6 +100,11 @@ export fn Hall.new(settings: Settings, rates: [Rates]) -> Hall fails BadSetup {
     }
   }
 
+  // Its accounts are empty, and its level is unknown.
+  claim if succeeds {
+    result.ledger.has_accounts(rates.map(_ => 0.0), []) and result.ledger.level() is none
+  }
+
   if not settings.is_valid() { fail :bad_settings }
   if rates.is_empty() { fail :no_rooms }
   if rates.find_where(each => not each.is_valid()) is some(index) { fail :bad_rates(index) }
@@ -141,19 +149,30 @@ export fn Hall.rates(self, room: Int) -> Rates? {
 }
 
 // Returns the accounts and the tank's level, with the oil counted up to the last report.
-export fn Hall.statement(self) -> Statement { @ledger.statement() }
+export fn Hall.statement(self) -> Statement {
+  claim @ledger.has_accounts(result.frost, result.hirers) and result.level == @ledger.level()
+  claim are_listed_in_order(result.hirers)
+
+  @ledger.statement()
+}
 
 // Replaces all the accounts, with a statement's after a restart, or for a new quarter with a 0 for
 // each room and no hirers. Hirers may be in any order. If anything is bad, the old accounts stay.
 export fn Hall.set_accounts(edit self, frost: [F64], hirers: [HirerAccount]) fails BadAccounts {
+  claim succeeds == are_sound_accounts(frost, hirers, @rooms.size)
+  claim if succeeds { @ledger.has_accounts(frost, hirers) } else { identical(self, old self) }
   claim identical(self, Hall { ..old self, ledger: @ledger })
+  claim @ledger.differs_only_in_accounts(old @ledger)
 
   @ledger.set_accounts(frost, hirers)
 }
 
 // Sets the tank's level after a dip or a delivery, from 0 to 100,000 litres, or makes it unknown.
 export fn Hall.set_level(edit self, level: F64?) fails BadLevel {
+  claim fails == (level is some(litres) and not 0.0 <= litres <= 100_000.0)
+  claim if succeeds { @ledger.level() == level } else { identical(self, old self) }
   claim identical(self, Hall { ..old self, ledger: @ledger })
+  claim @ledger.differs_only_in_level(old @ledger)
 
   @ledger.set_level(level)
 }
@@ -398,7 +417,11 @@ export fn Hall.step(edit self, report: Report) -> Instructions fails BadReport {
       }
   }
 
-  // **Who pays.** That oil is shared equally among the payers that the step before named.
+  // A refused report counts nothing, and keeps the accounts and the level.
+  claim if fails { @ledger.has_figures_of(old @ledger) }
+
+  // **Who pays.** The oil that's counted is shared equally among the payers that the step before
+  // named.
   claim if succeeds { @ledger.has_shared_out(old @ledger, report.uptime) }
 
   // There's one for each room that's now heated. It's the hirer whose booking set the room's goal,
