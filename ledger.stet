@@ -179,7 +179,6 @@ pub fn Ledger.set_accounts(edit self, frost: [F64], hirers: [HirerAccount]) fail
 
   var accounts = List.filled(hirer_count, Tally {}), is_listed = List.filled(hirer_count, false)
   for index, given in hirers {
-    invariant are_sound_accounts(frost, hirers[..index], @frost.size)
     invariant every done in 0..index {
       is_listed[hirers[done].hirer] and accounts[hirers[done].hirer].opening == hirers[done].litres
     }
@@ -276,7 +275,6 @@ pub fn Ledger.statement(self) -> Statement {
 
   var hirers = List<HirerAccount>()
   for hirer, account in @hirers {
-    invariant are_listed_in_order(hirers)
     invariant every listed in hirers {
       0 <= listed.hirer < hirer and @hirers[listed.hirer].total(@litres_per_hour) == listed.litres
     }

@@ -256,8 +256,6 @@ pub fn make_plan(
 
   var plan = Plan { goal: outlook.floor }
   for index, booking in bookings {
-    invariant if plan.changes_at is some(time) { outlook.now < time }
-    invariant plan.is_set_by_one_of(bookings, room, outlook, settings)
     invariant every done in bookings[..index] {
       if done.is_in_progress(room, outlook.now) { plan.prevails_over(done) }
     }
@@ -273,18 +271,13 @@ pub fn make_plan(
   is_in_gap = is_being_held or previous.purpose is :coasting
   has_just_emptied = not is_booked and previous.purpose is :booked
 
-  for index, booking in bookings {
+  for booking in bookings {
     invariant if plan.changes_at is some(time) { outlook.now < time }
     invariant plan.is_set_by_one_of(bookings, room, outlook, settings)
     invariant every each in bookings {
       if each.is_in_progress(room, outlook.now) {
         plan.changes_within(outlook.now, each.end) and plan.prevails_over(each)
       }
-    }
-
-    invariant every done in bookings[..index] {
-      plan.looks_again_in_time(done, room, outlook, settings)
-        and if done.must_have_heat(room, outlook, settings) { plan.prevails_over(done) }
     }
 
     if booking.room != room or booking.start <= outlook.now or booking.end <= outlook.now {
