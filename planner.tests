@@ -71,6 +71,12 @@ test "the goal is set by the warmest booking, then the earliest, and then the lo
   expect plan_at(now, each([winner, loser], [loser, winner]), 13.0).set_by == winner
 }
 
+test "that's so too for a preheat that's only being carried on" {
+  rival = Booking { ..yoga, hirer: 6 }
+  started = plan_at(6h, [yoga], 5.0)
+  expect plan_at(8h, each([yoga, rival], [rival, yoga]), 15.0, previous: started).set_by == rival
+}
+
 test "no booking sets a goal that's no more than the floor, or one that it isn't yet time for" {
   expect plan_at(10h, [booking(9h, 11h, each(1.0, 5.0))], 3.0).set_by is none
   expect plan_at(1h, [yoga], 3.0).set_by is none
