@@ -3,7 +3,8 @@
 A library, written in Stet, for the C daemon that runs a hall's heating. It learns how quickly each
 room warms and cools, and how much heat its walls soak up, and starts the boiler just early enough for
 the bookings. It decides whether to coast between them, keeps frost off, and tells a cold morning from
-a door left open.
+a door left open. It also says whose oil was burned, warns before the tank runs dry, and keeps the last
+of it for frost.
 
 ## Try it
 
@@ -11,20 +12,26 @@ a door left open.
     cc -O2 -iquote dist/c hosts/c/demo.c hosts/c/daemon.c hosts/c/plant.c dist/c/libpreheater.a -pthread -lm -o dist/demo
     dist/demo
 
-The demo runs a simulated hall for a week, and prints the last day. hosts/c/daemon.c is the caller to
-start from, and dist/c/preheater.h describes each field. Temperatures are in degrees Celsius, and
-times are in microseconds.
+The demo runs a simulated hall for a week, and prints the last day and the week's statement.
+hosts/c/daemon.c is the caller to start from, and dist/c/preheater.h describes each field. Temperatures
+are in degrees Celsius, oil is in litres, and times are in microseconds.
 
 | Call | When |
 |-|-|
 | `preheater_Hall_new` | At the start, with `preheater_Settings_typical()` or your own, and each room's saved rates or `preheater_Rates_unlearned()` |
 | `preheater_Hall_set_bookings` | After that, since a new hall has none, and whenever the bookings change |
-| `preheater_Hall_step` | After `wake_in`, and at once if a door, a valve's switch or the bookings change. Set the relays as it says, and free the answer with `preheater_drop_Instructions` |
+| `preheater_Hall_set_accounts` | Before the first step, with the saved accounts. For a new quarter, with a 0 for each room and no hirers |
+| `preheater_Hall_set_level` | Before the first step, with the saved level, and after a dip or a delivery |
+| `preheater_Hall_step` | After `wake_in`, and at once if a door, a valve's switch, the bookings or the level change. Set the relays as it says, and free the answer with `preheater_drop_Instructions` |
 | `preheater_Hall_rates` | Now and then, to save what's been learned |
+| `preheater_Hall_statement` | For the committee, and now and then to save the accounts and the level. Free it with `preheater_drop_Statement` |
 | `preheater_drop_Hall` | At the end |
 
 Save every field of the rates. Ones that were saved without `soak` and `soak_samples` still work, with
 both at 0. If they were saved as bytes, each room's 24 go at the start of a zeroed `preheater_Rates`.
+
+Oil is only counted at a report, so step once more before you save for a restart. C leaves a forgotten
+field at zero, so settings without `litres_per_hour` count no oil, and a booking without `hirer` is hirer 0's.
 
 **The daemon has to switch the boiler off** if a step fails, and before it makes a new hall. It needs a
 watchdog that does so if it dies. None of this replaces the boiler's own safety devices.
@@ -47,7 +54,7 @@ to be true.
   believable value, restart or refused report since. Every other reading is believed. Below, a flagged
   room counts as having no reading.
 - **Frost.** A room that reads below the frost limit (down to -40) wants heat, whatever its bookings and
-  doors.
+  doors, and however little oil is left.
 - **No sensor.** A room without a reading teaches nothing, and wants heat whenever its estimate is less
   than 3 degrees above the limit. The estimate starts from the last reading. With none since a restart, it
   starts at the limit, or at the outside temperature if that's higher. It's never NaN, and only moves
@@ -58,7 +65,7 @@ to be true.
   step that has it want more heat than that asks to be woken by the end of the 48 hours. Preheat and Waking
   leave out the bookings that have lapsed.
 - **Comfort.** A room that reads below its current booking wants heat, unless it has one of the two
-  excuses.
+  excuses. This, Preheat and the bookings in Waking leave out a step that finds the tank on reserve.
 - **Preheat.** So does one that's below a booking to come, from when the rule in NOTES.md says that its
   preheat is due. Within the longest preheat, that's always so once the time that's left could all go on
   the valve and a rest, or once heating for all of it is predicted to fall short. The prediction itself,
@@ -78,15 +85,34 @@ to be true.
 - **No needless waking.** It asks for that whole minute, or the whole five, unless it's waking for one of
   these: the end of a rest while a room wants heat, a booking's start or end, its preheat (or half an
   hour before, as for one that's under way), or the end of the 48 hours in a room whose goal is a booking's.
-  Bookings that have lapsed wake nobody. When a preheat is due goes by the prediction, which is only tested.
+  Bookings that have lapsed wake nobody, and nor do any on reserve. When a preheat is due goes by the
+  prediction, which is only tested.
 - **Open door.** A reading that comes with the room's door reported open changes none of its rates,
   including the soak, and the learner doesn't keep it for later. What was read before the door opened
   may still count, once it's shut. Like any reading, it counts in deciding whether the sensor is stuck.
+- **People.** A step during a room's booking changes none of its rates, even on reserve.
+- **Counted once.** After a step that says to fire, the time until the next report is added to the accounts
+  once, and the same is taken from the tank if its level is known. No other time is. Sharing it out loses
+  less than 2^-62 of a microsecond for each room. Turning that time into litres is only tested, but the level
+  is proved to stay from 0 to 100,000. A refused report counts nothing, and keeps every figure.
+- **Who pays.** That time is shared equally among the rooms that wanted heat, with a valve confirmed open,
+  at its start. A room's share goes to its frost account if its goal was frost protection's, and otherwise
+  to the hirer of a booking that asked for that goal and that it was time to heat for. No booking for the
+  same goal that was in progress, or whose preheat was due, had an earlier start, or the same start and a
+  lower number. A tie with a preheat that's being carried on ahead of time is only tested.
+- **Reserve.** A step says that the oil is unknown, enough, to be ordered or on reserve exactly by the level
+  that a statement would then give. On reserve, a room only wants heat while it's less than half a degree
+  above frost protection's goal, and no hirer pays for the stretch that begins.
+- **Statement.** It gives every account, with just the hirers who have used oil, in order of number. New
+  accounts or a new level read back as they were given, and change nothing else. A new hall has empty
+  accounts and an unknown level. What a statement gave can be given back if its figures are finite, and that
+  they stay so is only tested.
 - **Saved rates.** Those rates are the ones that `Hall_rates` returns, and a new hall starts with the ones
   that it's given. They're always in the ranges that a new hall accepts, since a measurement that would
   take them out is checked for and dropped.
-- **Refusals.** Settings, rates, bookings and reports are refused exactly when the header or NOTES.md says
-  that they're bad. New bookings change nothing else, and a step changes no setting or booking.
+- **Refusals.** Settings, rates, bookings, accounts, levels and reports are refused exactly when the header
+  or NOTES.md says that they're bad. Bad accounts or a bad level change nothing, new bookings change nothing
+  else, and a step changes no setting or booking.
 - No call panics.
 
 **Checked at run time:** a time that's more than 18,000 years out, such as `INT64_MAX`, is caught on entry,
@@ -97,9 +123,15 @@ such a booking before the library sees it, as hosts/c/daemon.c does.
 
 The fitted rates and the predictions that are made from them, and so whether a room really is warm on
 time. Also the choice between coasting and holding, noticing draughts, the pauses in learning other than
-for a reported door or a flagged room, stuck valves, the `goal` and `purpose` that are reported, the
-reason that's given for a refusal, and the C caller. It hasn't met a real hall. hosts/c/tests.c tries the
-timing in these simulated ones:
+for a reported door, a booking or a flagged room, stuck valves, the `goal` and `purpose` that are reported,
+the reason that's given for a refusal, and the C caller.
+
+So are the figures in litres, and that the oil makes no difference to the heating until the tank is on
+reserve. tests/oil_model.tests tries both over drawn days, and the C tests check the accounts against the
+time that the boiler fired. Tried once, 108 million reports a microsecond apart gave the exact figures. A
+restart or a refused report rounds each figure, by less than a billionth of a litre if it's under a million.
+
+It hasn't met a real hall. hosts/c/tests.c tries the timing in these simulated ones:
 
 | Hall | Mean outside | Once it has learned |
 |-|-|-|
@@ -114,6 +146,30 @@ In the drawn halls, the air loses 0.05 to 0.6 of its lead over the walls in an h
 
 A room with heavy walls is often warm a few hours early. A restart rests the boiler, so one in the
 hour before a booking may leave it short by that rest's heat as well.
+
+## What the oil figures can't know
+
+Nothing measures the oil. The figures are the time for which the boiler was told to fire, at the rate in
+the settings. **Dip the tank now and then, and set the level.**
+
+- **Whether it really burned.** A boiler that has locked out, run dry or been stopped by its own thermostat
+  is still counted, and a worn nozzle takes more or less than its rate. Frost protection is still counted
+  at a level of 0, so the accounts can add up to more than the tank held.
+- **Where else oil goes or comes from.** A leak, a theft, hot water, a boiler that's run by hand and a
+  delivery are all unseen. Until a delivery is entered, a tank on reserve stays so, and bookings go cold.
+- **What burned while nobody was counting.** That's the stretch before a refused report, and after a crash
+  everything since the last save. The level then reads too high. If it's unknown, there's no warning and no
+  reserve.
+- **Which room took the heat.** Shares are equal, however large the rooms or their radiators.
+- **Who had the good of it.** The first hirer of the day pays to warm the walls for the next, and a warmer
+  booking pays for all of a room that it shares. A preheat is paid for even if its booking is then canceled.
+  A hirer pays to make up for a door that somebody else left open, and a frost account may hold that door's oil.
+- **When in a stretch something happened.** A level or accounts that are set while the boiler fires take the
+  whole of that stretch, which is up to a minute's oil. Nobody is woken for the level, so a booking's last
+  stretch may end that far below the reserve.
+
+On reserve, bookings wake nobody either, so one that's under five minutes long can pass between two reports
+without pausing the learning.
 
 ## Where it goes wrong
 

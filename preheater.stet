@@ -39,7 +39,8 @@ pub data Instructions {
   // One instruction for each room, in order.
   rooms: List<RoomInstruction>,
 
-  // Call `step` again after this long, or at once if a door, a valve or the bookings change.
+  // Call `step` again after this long, or at once if a door, a valve, the bookings or the level
+  // change.
   wake_in: Duration,
 
   // The outside sensor is missing or broken, so a hard frost is being assumed.
