@@ -1,7 +1,9 @@
 # Notes
 
 ## Open questions
-None.
+- Should a shortest run outrank rules 8 and 10? Its ticket names neither, so they stand, and a booking's
+  run can still be cut short by the reserve or by the end of the 48 hours. Running on would take at most
+  one shortest run's oil each time.
 
 ## Rules that must always hold
 1. The boiler is never told to fire unless a valve is confirmed open, and is told to stay open.
@@ -13,8 +15,8 @@ None.
 5. A booked room is warm when its people arrive, if the boiler can manage that within the longest
    preheat. Rules 8 and 10 are the exceptions, since a cold room that the daemon is told of is the lesser
    harm.
-6. No oil is burned unless some room needs it, for a booking or against frost. In a room without its
-   sensor, rule 3 comes first.
+6. No oil is burned unless some room needs it, for a booking or against frost, or the boiler is running
+   on to finish its shortest run. In a room without its sensor, rule 3 comes first.
 7. A room's reading that has stayed the same for 12 hours is never trusted, and the daemon is told.
 8. No oil is burned for a room's bookings once it has gone 48 hours without a believed reading.
 9. All the oil that's counted is charged exactly once, and the tank falls by the same amount until it
@@ -22,16 +24,30 @@ None.
 10. The reserve is never spent on a booking: no step that finds the tank on reserve heats for one. Frost
     protection never stops for want of oil, even at a level of 0.
 11. Until the tank is on reserve, neither the oil nor the hirers make any difference to the heating.
+12. A run isn't cut short of the shortest run just because its rooms have got warm or their bookings have
+    ended. Rules 1, 8 and 10 come first.
+13. The boiler never runs on past the shortest run. So with one of 0, it never runs on.
 
 ## Other rules
 - Where two bookings in one room disagree, the warmer wins.
-- A door that's left open pauses all of its room's heat but frost protection. An open door stops only
-  its own room's learning, so the daemon should report it for each room that it chills.
+- A door that's left open pauses all of its room's heat but frost protection and running on. An open door
+  stops only its own room's learning, so the daemon should report it for each room that it chills.
 - Frost overrides neither the boiler's rest nor an unconfirmed valve.
 - The typical settings are a rest of 10 minutes, a frost limit of 5 °C, a preheat of at most 8 hours,
   3 minutes for a valve to open, and 5 for a door to count as left open.
 - Heat comes on below a room's goal, and goes off half a degree above it.
 - Valves that are open when the boiler stops are held open for the overrun, typically 3 minutes.
+- The shortest run is from 0 to 30 minutes, and typically 0. A run begins at the step that first says to
+  fire, and is timed by uptime. Until it has lasted that long, the boiler runs on whenever no room wants
+  heat through a valve that's confirmed open. The overrun and the rest count from when it really stops.
+- It runs on for the rooms that shared the oil of the stretch just before, even with a door left open or a
+  draught. Their valves are told to stay open, and the oil is shared and charged just as in that stretch.
+  Each room's goal, its purpose and whether it wants heat are worked out as at any other time.
+- A room that a hirer was paying for drops out of those on reserve, or once its bookings have lapsed, and
+  the others share all the oil. One whose valve is no longer confirmed open keeps its share. The boiler stops
+  early if none of those that are left has a valve confirmed open, or at a restart or a refused report.
+- While the boiler runs on, the daemon is woken for the end of the shortest run, and for the end of the 48
+  hours in a room that a hirer is paying for.
 - A preheat is due when the time that's left is a tenth more than the rates predict, plus the valve's
   travel and one rest. It also plans for 3 degrees more, times the square of the share of the heat that
   the walls soak up. That brings the start forward, and doesn't raise the goal. If the rates say that it
@@ -64,7 +80,8 @@ None.
 - A booking needs a room that exists, an end after its start, 0 to 40 °C, and a hirer from 0 to 9,999.
   One bad booking refuses the whole list, and the old list stays.
 - A step asks to be woken in a minute if a valve is told to open, and otherwise in five, unless the end of
-  a rest or something in a room's plan is due sooner. So a stuck reading may be flagged five minutes late.
+  a rest or of running on, or something in a room's plan, is due sooner. So a stuck reading may be flagged
+  five minutes late.
 - A report is refused if it has the wrong number of rooms or its uptime has gone back. That acts as a
   restart, which keeps the rates, the bookings, the accounts and the level.
 - The burner takes 0 to 100 litres an hour, typically 3. The order level, typically 400 litres, and the
@@ -72,9 +89,10 @@ None.
 - If a step says to fire, oil burns at that rate until the next report, by uptime, and is counted at that
   report unless it's refused. So the whole stretch goes to any accounts or level that were set during it.
   Rounding never builds up to a hundredth of a litre, however often reports come.
-- A stretch's oil is shared equally among the rooms that wanted heat, with a valve confirmed open, at its
-  start. A room's share goes to the hirer whose booking set its goal then, even if that has since been
-  replaced. Among bookings that set the same goal, the earliest start pays, and then the lowest number.
+- Unless the boiler is running on, a stretch's oil is shared equally among the rooms that wanted heat, with
+  a valve confirmed open, at its start. A room's share goes to the hirer whose booking set its goal then,
+  even if that has since been replaced. Among bookings that set the same goal, the earliest start pays, and
+  then the lowest number.
 - If no booking raised a room's goal above that of frost protection, its share goes to its frost account.
   That includes a door left open, a draught, lapsed bookings and the reserve.
 - A statement gives each room's frost account, each hirer with more than 0 litres in order of number, and
