@@ -98,6 +98,12 @@ test "so are a burner and levels that are out of range, though the ends of each 
   _ = Hall.new(Settings { litres_per_hour, order_level: level, reserve: level }, [Rates {}])
 }
 
+test "the shortest run is from 0 to 30 minutes, and typically 0" {
+  expect Settings.typical().shortest_run == 0s
+  _ = Hall.new(Settings { shortest_run: each(0s, 30m) }, [Rates {}])
+  expect Hall.new(Settings { shortest_run: each(-1us, 30m + 1us) }, [Rates {}]) fails :bad_settings
+}
+
 test "rates that no room could have are refused" {
   rates = each(
     Rates { warming: 0.0 },

@@ -27,6 +27,10 @@ pub data Settings {
 
   // With this many or fewer, it's all kept for frost protection. From 0 to the order level.
   reserve: F64 = 100.0,
+
+  // Once it's lit, the boiler runs on for this long even if no room wants heat, so that the burner
+  // doesn't soot up. Take it from the burner's manual. From 0 to 30 minutes.
+  shortest_run: Duration = 0s,
 }
 
 // Nobody wants a room warmer than this, so a higher number is a slip that would waste oil.
@@ -39,9 +43,11 @@ pub const hirer_count = 10_000
 const largest_burner = 100.0
 pub const largest_tank = 100_000.0
 
+const longest_run_on = 30m
+
 // Returns a rest of 10 minutes, 3 each for the overrun and the valves, 5 for a door, a preheat of
 // up to 8 hours and a frost limit of 5 degrees. The burner takes 3 litres an hour, oil is ordered
-// at 400 litres, and the reserve is 100.
+// at 400 litres, and the reserve is 100. The shortest run is 0.
 export fn Settings.typical() -> Settings { Settings {} }
 
 // What the claims rely on. It's kept apart from `is_valid`, so that a slip there is caught.
@@ -51,6 +57,7 @@ pub spec fn Settings.is_safe(self) -> Bool {
     and 0.0 < @frost_limit <= 40.0
     and 0.0 <= @litres_per_hour <= 100.0
     and 0.0 <= @reserve <= @order_level <= 100_000.0
+    and 0s <= @shortest_run <= 30m
 }
 
 // C leaves a forgotten field at zero, which mustn't switch off the rest or the frost protection.
@@ -63,4 +70,5 @@ pub fn Settings.is_valid(self) -> Bool {
     and 0.0 < @frost_limit <= warmest_request
     and 0.0 <= @litres_per_hour <= largest_burner
     and 0.0 <= @reserve <= @order_level <= largest_tank
+    and 0s <= @shortest_run <= longest_run_on
 }
