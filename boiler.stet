@@ -1,13 +1,15 @@
 // The boiler's interlock. It's the only code that decides whether the burner runs.
 
-// `unknown` is for a boiler that may have been running until a moment ago.
-type State = unknown | firing | resting(Duration)
+// `unknown` is for a boiler that may have been running until a moment ago. The others hold the time
+// at which they began.
+type State = unknown | firing(Duration) | resting(Duration)
 
 // What the boiler was told, and when. Like all times here, that's on the clock of uptime.
 pub data Command { at: Duration, fire: Bool }
 
 pub type Boiler {
   pub readonly minimum_rest: Duration,
+  pub readonly shortest_run: Duration,
   pub readonly commanded_at: Duration? = none,
   state: State = :unknown,
 
@@ -36,7 +38,7 @@ spec fn Boiler.agrees_with_history(self) -> Bool {
   last = @history.last() else return @state is :unknown and @commanded_at is none
   @commanded_at == last.at
     and @state is not :unknown
-    and last.fire == (@state is :firing)
+    and last.fire == (@state is :firing(_))
     and every stop in 0..@history.size {
       if is_stop(@history, stop) {
         match @state {
@@ -73,26 +75,40 @@ pub spec fn Boiler.has_rest_ending_in(self, wait: Duration, uptime: Duration) ->
   }
 }
 
-pub fn Boiler.new(minimum_rest: Duration) -> Boiler { Boiler { minimum_rest } }
+pub fn Boiler.new(minimum_rest: Duration, shortest_run: Duration) -> Boiler {
+  Boiler { minimum_rest, shortest_run }
+}
 
 // Returns how much longer the boiler has to rest, which is zero if it may fire.
 pub fn Boiler.rest_left(self, uptime: Duration) -> Duration {
   match @state {
     :unknown => @minimum_rest
-    :firing => 0s
+    :firing(_) => 0s
     :resting(since) => max(@minimum_rest - (uptime - since), 0s)
   }
 }
 
-// Returns whether to fire. `has_demand` says that a room wants heat through a valve that's open.
-pub fn Boiler.command(edit self, uptime: Duration, has_demand: Bool) -> Bool {
+// Returns how much is left of the shortest run, which is zero while the boiler is off.
+pub fn Boiler.run_left(self, uptime: Duration) -> Duration {
+  if @state is :firing(since) { max(@shortest_run - (uptime - since), 0s) } else { 0s }
+}
+
+// Returns whether to fire. `has_demand` says that a room wants heat through a valve that's open,
+// and `can_run_on` that there's an open valve to take the rest of the shortest run.
+pub fn Boiler.command(
+  edit self,
+  uptime: Duration,
+  has_demand: Bool,
+  can_run_on: Bool = false,
+) -> Bool {
   proved require if @commanded_at is some(before) { before <= uptime }
-  claim if result { has_demand }
+  claim if result { has_demand or can_run_on }
   claim if has_demand and (old self).is_ready(uptime) { result }
   claim @history == old @history + [Command { at: uptime, fire: result }]
 
-  fire = has_demand and @rest_left(uptime) <= 0s
-  if fire { @state = :firing } else if @state is not :resting(_) { @state = :resting(uptime) }
+  fire = if has_demand { @rest_left(uptime) <= 0s } else { can_run_on and @run_left(uptime) > 0s }
+  if fire and @state is not :firing(_) { @state = :firing(uptime) }
+  if not fire and @state is not :resting(_) { @state = :resting(uptime) }
 
   @commanded_at = uptime
   @history = proof_only(@history + [Command { at: uptime, fire }])

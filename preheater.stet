@@ -112,7 +112,8 @@ export fn Hall.new(settings: Settings, rates: [Rates]) -> Hall fails BadSetup {
 
   rooms = rates.map(each => Room.new(each))
   ledger = Ledger.new(settings.litres_per_hour, rooms.size)
-  Hall { settings, boiler: Boiler.new(settings.minimum_rest), rooms, ledger }
+  boiler = Boiler.new(settings.minimum_rest, settings.shortest_run)
+  Hall { settings, boiler, rooms, ledger }
 }
 
 // Replaces all the bookings. They may overlap, and be in any order. If one is bad, the old ones
@@ -477,7 +478,7 @@ export fn Hall.step(edit self, report: Report) -> Instructions fails BadReport {
 
   if @fault_in(report) is some(fault) {
     // The times that we hold can no longer be trusted, so this is treated like a restart.
-    @boiler = Boiler.new(@settings.minimum_rest)
+    @boiler = Boiler.new(@settings.minimum_rest, @settings.shortest_run)
     @rooms = @rooms.map(room => Room.new(room.learner.rates))
     @ledger.restart()
     fail fault
