@@ -6,7 +6,7 @@ must not panic
 import ./boiler { Boiler, Command }
 import ./history { fell_suddenly_within, is_left_open }
 import ./ledger {
-  BadAccounts, BadLevel, HirerAccount, Ledger, Oil, Statement, are_listed_in_order,
+  BadAccounts, BadLevel, HirerAccount, Ledger, Oil, Payer, Statement, are_listed_in_order,
   are_sound_accounts,
 }
 import ./planner { Booking, Outlook, is_occupied }
@@ -497,12 +497,15 @@ export fn Hall.step(edit self, report: Report) -> Instructions fails BadReport {
   }
 
   has_demand = decide_rooms(edit @rooms, report.rooms, around, @settings)
-  fire_boiler = @boiler.command(report.uptime, has_demand)
+  can_run_on = has_valve_to_run_on_for(report.rooms, @ledger.payers)
+  fire_boiler = @boiler.command(report.uptime, has_demand, can_run_on)
 
   is_overrun = @boiler.overrun_left(report.uptime, @settings.overrun) > 0s
-  burner: Burner = if fire_boiler { :firing } else if is_overrun { :just_stopped } else { :off }
-  rooms = instruct_rooms(edit @rooms, report.rooms, around, @settings, burner)
-  @ledger.set_payers(@rooms.map(room => room.payer()))
+  burner = burner_state(fire_boiler, has_demand, is_overrun)
+  rooms = instruct_rooms(edit @rooms, report.rooms, around, @settings, burner, @ledger.payers)
+
+  // Running on is charged just as the stretch before it was.
+  if burner is not :running_on { @ledger.set_payers(@rooms.map(room => room.payer())) }
 
   wake_in = @time_to_wake(report, rooms)
   Instructions { fire_boiler, rooms, wake_in, has_outside_fault: outside is none, oil }
@@ -553,20 +556,39 @@ fn decide_rooms(
   has_demand
 }
 
+// Returns whether any room that the boiler would run on for has its valve confirmed open.
+fn has_valve_to_run_on_for(readings: [Reading], last_payers: [Payer]) -> Bool {
+  proved require readings.size == last_payers.size
+
+  for index, reading in readings {
+    if reading.is_valve_open and last_payers[index] is not :nobody { return true }
+  }
+
+  false
+}
+
+table burner_state(fire_boiler: Bool, has_demand: Bool, is_overrun: Bool) -> Burner {
+  true  | true  | _     => :firing
+  true  | false | _     => :running_on
+  false | _     | true  => :just_stopped
+  false | _     | false => :off
+}
+
 fn instruct_rooms(
   edit rooms: [Room],
   readings: [Reading],
   around: Surroundings,
   settings: Settings,
   burner: Burner,
+  last_payers: [Payer],
 ) -> List<RoomInstruction> {
-  proved require rooms.size == readings.size
+  proved require rooms.size == readings.size == last_payers.size
   proved require every index, room in rooms { room.expects_people(index, around) }
   claim result.size == rooms.size
   claim every index, told in result {
     told.wants_heat == (old rooms)[index].wants_heat
       and told.open_valve
-        == (told.wants_heat or (burner is :just_stopped and readings[index].is_valve_open))
+        == (told.wants_heat or burner.holds_valve_open(readings[index], last_payers[index]))
   }
 
   claim every index, told in result { told.condition == (old rooms)[index].condition }
@@ -577,7 +599,7 @@ fn instruct_rooms(
 
   claim every index, room in rooms {
     room.has_past()
-      and room.is_being_heated() == (burner is :firing and readings[index].is_valve_open)
+      and room.is_being_heated() == (burner.is_lit() and readings[index].is_valve_open)
   }
 
   claim every index, room in rooms { room.has_decision_of((old rooms)[index]) }
@@ -593,7 +615,8 @@ fn instruct_rooms(
 
   var instructions = List<RoomInstruction>()
   for index, reading in readings {
-    instructions.push(rooms[index].instruct(index, reading, around, settings, burner))
+    told = rooms[index].instruct(index, reading, around, settings, burner, last_payers[index])
+    instructions.push(told)
   }
 
   instructions

@@ -427,8 +427,21 @@ fn Room.watch_doors(
   if @draughts.pauses_heating(around.uptime) { :draught } else { none }
 }
 
-// What the boiler is doing as a result of a step.
-pub type Burner = firing | just_stopped | off
+// What the boiler is doing as a result of a step. It's `running_on` if it only fires to finish its
+// shortest run.
+pub type Burner = firing | running_on | just_stopped | off
+
+pub fn Burner.is_lit(self) -> Bool { self is :firing | :running_on }
+
+// Returns whether a room's valve has to be open for the boiler's sake, whatever the room wants.
+// `last_payer` paid for the room in the stretch that has just ended.
+pub fn Burner.holds_valve_open(self, reading: Reading, last_payer: Payer) -> Bool {
+  match self {
+    :running_on => last_payer is not :nobody
+    :just_stopped => reading.is_valve_open
+    :firing | :off => false
+  }
+}
 
 // The second half of a step, once it's known what the boiler will do.
 pub fn Room.instruct(
@@ -438,23 +451,24 @@ pub fn Room.instruct(
   around: Surroundings,
   settings: Settings,
   burner: Burner,
+  last_payer: Payer,
 ) -> RoomInstruction {
   proved require @expects_people(index, around)
   claim result.wants_heat == old @wants_heat and identical(result.goal, old @goal)
-  claim result.open_valve == (@wants_heat or (burner is :just_stopped and reading.is_valve_open))
+  claim result.open_valve == (@wants_heat or burner.holds_valve_open(reading, last_payer))
   claim result.condition == old @condition and @has_decision_of(old self)
   claim result.has_sensor_fault == (@sensor.temperature is none)
-  claim @has_past() and @is_being_heated() == (burner is :firing and reading.is_valve_open)
+  claim @has_past() and @is_being_heated() == (burner.is_lit() and reading.is_valve_open)
   claim if reading.is_door_open { @learner.is_paused_from(old @learner) }
   claim if @sensor.temperature is none or is_occupied(index, around.bookings, around.now) {
     @learner.has_learned_nothing_since(old @learner)
   }
 
-  is_heated = burner is :firing and reading.is_valve_open
+  is_heated = burner.is_lit() and reading.is_valve_open
   @last_step = LastStep { uptime: around.uptime, is_heated }
   @learn(index, reading, around, is_heated)
 
-  open_valve = @wants_heat or (burner is :just_stopped and reading.is_valve_open)
+  open_valve = @wants_heat or burner.holds_valve_open(reading, last_payer)
   @told_open_at = if open_valve { @told_open_at else around.uptime } else { none }
   is_valve_due = @told_open_at is some(told) and around.uptime - told > settings.valve_travel
 
@@ -469,7 +483,8 @@ pub fn Room.instruct(
   }
 }
 
-// Returns who pays for the heat that the room is sent from this step until the next.
+// Returns who pays for the heat that the room is sent from this step until the next, unless the
+// boiler is running on.
 pub fn Room.payer(self) -> Payer {
   if not (@wants_heat and @last_step is some(last) and last.is_heated) { return :nobody }
   if @condition is :door_left_open | :draught { return :frost }
