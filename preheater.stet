@@ -507,7 +507,7 @@ export fn Hall.step(edit self, report: Report) -> Instructions fails BadReport {
   // Running on is charged just as the stretch before it was.
   if burner is not :running_on { @ledger.set_payers(@rooms.map(room => room.payer())) }
 
-  wake_in = @time_to_wake(report, rooms)
+  wake_in = @time_to_wake(report, rooms, burner)
   Instructions { fire_boiler, rooms, wake_in, has_outside_fault: outside is none, oil }
 }
 
@@ -628,7 +628,7 @@ fn Hall.fault_in(self, report: Report) -> BadReport? {
   none
 }
 
-fn Hall.time_to_wake(self, report: Report, rooms: [RoomInstruction]) -> Duration {
+fn Hall.time_to_wake(self, report: Report, rooms: [RoomInstruction], burner: Burner) -> Duration {
   claim 0s < result <= if rooms.any(told => told.open_valve) { 1m } else { 5m }
   claim if rooms.any(told => told.wants_heat) and @boiler.rest_left(report.uptime) > 0s {
     result <= @boiler.rest_left(report.uptime)
@@ -646,6 +646,7 @@ fn Hall.time_to_wake(self, report: Report, rooms: [RoomInstruction]) -> Duration
 
   var wait = if rooms.any(told => told.open_valve) { busy_interval } else { quiet_interval }
   if rooms.any(told => told.wants_heat) { wait = sooner(wait, @boiler.rest_left(report.uptime)) }
+  if burner is :running_on { wait = sooner(wait, @boiler.run_left(report.uptime)) }
   for room in @rooms {
     if room.plan.changes_at is some(time) { wait = sooner(wait, time - report.now) }
   }

@@ -165,3 +165,16 @@ test "if one of two such valves drops out, the run goes on as it was, and that v
   expect not hall.at(20m, [unconfirmed(warm), thawed]).fire_boiler
   expect hall.hirers() == [(7, 0.25)] and hall.statement().frost == [0.0, 0.25]
 }
+
+test "the daemon is woken for the end of the shortest run, but only if the boiler is running on" {
+  var hall = lit_hall(shortest_run: 10m + 30s), still_cool = copy hall
+  _ = hall.run(12, 18, [warm])
+  expect hall.at(19m, [warm]).wake_in == 1m
+
+  last = hall.at(20m, [warm])
+  expect last.fire_boiler and last.wake_in == 30s
+  expect not hall.at(20m + 30s, [warm]).fire_boiler and hall.hirers() == [(7, 0.525)]
+
+  _ = still_cool.run(12, 19, [cool])
+  expect still_cool.at(20m, [cool]).wake_in == 1m
+}
