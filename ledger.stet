@@ -258,6 +258,13 @@ pub fn Ledger.set_payers(edit self, take payers: List<Payer>) {
   @payers = payers
 }
 
+// Takes a room out of the stretch that's beginning, if a hirer would have paid for it.
+pub fn Ledger.release_hirer(edit self, room: Size) {
+  proved require room < @payers.size
+
+  if @payers[room] is :hirer(_) { @payers[room] = :nobody }
+}
+
 // Forgets the stretch that's under way, and carries the figures forward as a daemon that restarts
 // would. So the ticks never cover more than one run of the clock, and can't overflow.
 pub fn Ledger.restart(edit self) {

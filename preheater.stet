@@ -497,6 +497,7 @@ export fn Hall.step(edit self, report: Report) -> Instructions fails BadReport {
   }
 
   has_demand = decide_rooms(edit @rooms, report.rooms, around, @settings)
+  release_hirers(edit @ledger, @rooms, around)
   can_run_on = has_valve_to_run_on_for(report.rooms, @ledger.payers)
   fire_boiler = @boiler.command(report.uptime, has_demand, can_run_on)
 
@@ -554,6 +555,18 @@ fn decide_rooms(
   }
 
   has_demand
+}
+
+// Oil that a hirer pays for is burned for their booking, so the boiler mustn't run on for them on
+// reserve, or once their room's bookings have lapsed.
+fn release_hirers(edit ledger: Ledger, rooms: [Room], around: Surroundings) {
+  proved require rooms.size == ledger.payers.size
+
+  for index, room in rooms {
+    if around.is_on_reserve or room.sensor.recent_for(around.uptime) <= 0s {
+      ledger.release_hirer(index)
+    }
+  }
 }
 
 // Returns whether any room that the boiler would run on for has its valve confirmed open.
@@ -647,8 +660,13 @@ fn Hall.time_to_wake(self, report: Report, rooms: [RoomInstruction], burner: Bur
   var wait = if rooms.any(told => told.open_valve) { busy_interval } else { quiet_interval }
   if rooms.any(told => told.wants_heat) { wait = sooner(wait, @boiler.rest_left(report.uptime)) }
   if burner is :running_on { wait = sooner(wait, @boiler.run_left(report.uptime)) }
-  for room in @rooms {
+  for index, room in @rooms {
     if room.plan.changes_at is some(time) { wait = sooner(wait, time - report.now) }
+
+    // Its booking may be gone, and then its plan doesn't look out for the end of the 48 hours.
+    if burner is :running_on and @ledger.payers[index] is :hirer(_) {
+      wait = sooner(wait, room.sensor.recent_for(report.uptime))
+    }
   }
 
   wait

@@ -178,3 +178,54 @@ test "the daemon is woken for the end of the shortest run, but only if the boile
   _ = still_cool.run(12, 19, [cool])
   expect still_cool.at(20m, [cool]).wake_in == 1m
 }
+
+test "the reserve ends a booking's run, whether or not it's already running on" {
+  var hall = lit_hall()
+  hall.set_level(100.17)
+  expect hall.run(12, 30, [each(cool, warm)]) == [12, 13, 14]
+  expect hall.hirers() == [(7, 0.25)] and hall.statement().frost == [0.0]
+}
+
+test "on reserve it runs on for frost alone, and a delivery doesn't bring the hirer back" {
+  var hall = lit_hall([cool, frosty])
+  _ = hall.run(12, 13, [warm, thawed])
+  hall.set_level(50.0)
+  for minute in 14..20 {
+    if minute == 17 { hall.set_level(1_000.0) }
+    told = hall.at(1m * minute, [warm, thawed])
+    expect told.fire_boiler and valves(told) == [false, true]
+  }
+
+  expect not hall.at(20m, [warm, thawed]).fire_boiler
+  expect hall.hirers() == [(7, 0.1)] and hall.statement().frost == [0.0, 0.4]
+}
+
+test "nor does the valve of a hirer who has dropped out let it run on" {
+  var hall = lit_hall([cool, frosty])
+  hall.set_level(50.0)
+  expect hall.run(12, 20, [warm, unconfirmed(thawed)]) == []
+}
+
+test "a booking's run ends with its room's 48 hours, and the daemon is woken for that" {
+  var hall = new_hall()
+  _ = hall.at(0s, [cool])
+  hall.set_bookings([Booking { ..class, end: class.start + each(48h - 3m, 50h) }])
+  expect hall.at(48h - 5m, [reading(none)]).fire_boiler
+
+  last = hall.at(48h - 20s, [reading(none)])
+  expect last.fire_boiler and last.wake_in == 20s
+  expect not hall.at(48h, [reading(none)]).fire_boiler and hall.hirers() == [(7, 0.25)]
+}
+
+test "a run against frost goes on past those 48 hours, and nobody is woken for them" {
+  var hall = new_hall(30m)
+  _ = hall.at(0s, [cool])
+
+  // The estimate falls to 7.9, and the run soon lifts it over 8.5.
+  for left in [20m, 20s, 0s] {
+    uptime = 48h - left
+    rooms = [reading(none)]
+    told = hall.step(Report { now: Moment.epoch() + uptime, uptime, outside: 7.9, rooms })
+    expect told.fire_boiler and told.wake_in == 1m and told.rooms[0].wants_heat == (left == 20m)
+  }
+}
