@@ -1,4 +1,5 @@
-// Compares the accounts and the tank with a plain model of the rules in NOTES.md, over drawn days.
+// Compares the boiler's runs, the accounts and the tank with a plain model of the rules in
+// NOTES.md, over drawn days.
 
 import random
 import ../ledger { Oil }
@@ -14,20 +15,27 @@ const hirer_count = 3
 // A preheat this short is always due from its start, so the model needs no predictions.
 const brisk = Settings { longest_preheat: 10m, litres_per_hour: 6.0 }
 
+data Sharer { room: Int, account: Int }
+
 type Model {
+  shortest_run: Duration,
   bookings: List<Booking> = [],
   level: F64? = none,
 
   // The hirers' accounts come first, and then the rooms'.
   accounts: List<F64> = List.filled(hirer_count + room_count, 0.0),
-  paying: List<Int> = [],
+  paying: List<Sharer> = [],
+
+  // When the latest run began, and when it ended, which is none until the first report.
+  lit_at: Duration = 0s,
+  stopped_at: Duration? = none,
 }
 
 fn Model.burn(edit self, time: Duration) {
   if @paying.is_empty() { return }
 
   litres = 6.0 * time.float_seconds() / 3600.0
-  for account in @paying { @accounts[account] += litres / F64(@paying.size) }
+  for sharer in @paying { @accounts[sharer.account] += litres / F64(@paying.size) }
   @level = @level.map(level => max(level - litres, 0.0))
 }
 
@@ -36,8 +44,9 @@ fn Model.oil(self) -> Oil {
   if level > 400.0 { :enough } else if level > 100.0 { :to_be_ordered } else { :on_reserve }
 }
 
-fn Model.choose_payers(edit self, report: Report, told: Instructions) {
-  @paying.clear()
+// Returns the rooms that want heat through a valve that's confirmed open.
+fn Model.demand(self, report: Report, told: Instructions) -> List<Sharer> {
+  var sharers = List<Sharer>()
   for index, room in told.rooms {
     is_open = room.condition is :door_left_open | :draught
     setter = @bookings
@@ -48,9 +57,39 @@ fn Model.choose_payers(edit self, report: Report, told: Instructions) {
     (goal, account) = setter else (5.0, hirer_count + index)
     expect room.goal == goal
 
-    if told.fire_boiler and room.wants_heat and report.rooms[index].is_valve_open {
-      @paying.push(account)
+    if room.wants_heat and report.rooms[index].is_valve_open {
+      sharers.push(Sharer { room: index, account })
     }
+  }
+
+  sharers
+}
+
+fn Model.choose_payers(edit self, report: Report, told: Instructions) {
+  (uptime, was_firing) = (report.uptime, not @paying.is_empty())
+  demand = @demand(report, told)
+  if not demand.is_empty() {
+    has_rested = @stopped_at is some(stop) and uptime - stop >= 10m
+    @paying = if was_firing or has_rested { demand } else { [] }
+  } else {
+    if @oil() is :on_reserve { @paying.retain(sharer => sharer.account >= hirer_count) }
+    has_valve = @paying.any(sharer => report.rooms[sharer.room].is_valve_open)
+    if not has_valve or uptime >= @lit_at + @shortest_run { @paying.clear() }
+    if not @paying.is_empty() { expect told.wake_in <= @lit_at + @shortest_run - uptime }
+  }
+
+  is_firing = not @paying.is_empty()
+  if is_firing and not was_firing { @lit_at = uptime }
+  if not is_firing and (was_firing or @stopped_at is none) { @stopped_at = uptime }
+  expect told.fire_boiler == is_firing
+}
+
+fn Model.check_valves(self, report: Report, told: Instructions) {
+  is_overrun = @paying.is_empty() and @stopped_at is some(stop) and report.uptime - stop < 3m
+  for index, room in told.rooms {
+    is_held = @paying.any(sharer => sharer.room == index)
+      or (is_overrun and report.rooms[index].is_valve_open)
+    expect room.open_valve == (room.wants_heat or is_held)
   }
 }
 
@@ -88,8 +127,10 @@ fn draw_reading(edit rng: random.Rng) -> Reading {
 test "a hall agrees with the model, and until it's on reserve heats as one without oil" (
   seed: u32,
 ) {
-  var rng = random.new(Int(seed)), model = Model {}, uptime = 0s, has_had_reserve = false
-  var hall = Hall.new(brisk, List.filled(room_count, Rates {})), unmetered = copy hall
+  shortest_run = each(0s, 12m + 30s, 30m)
+  var rng = random.new(Int(seed)), model = Model { shortest_run }
+  var hall = Hall.new(Settings { ..brisk, shortest_run }, List.filled(room_count, Rates {}))
+  var unmetered = copy hall, uptime = 0s, has_had_reserve = false
   for _ in 0..100 {
     wait = 1s * rng.below(600)
     uptime += wait
@@ -115,7 +156,7 @@ test "a hall agrees with the model, and until it's on reserve heats as one witho
         bad = Report { now, uptime, outside: 10.0, rooms: [] }
         expect hall.step(bad) fails :wrong_room_count
         expect unmetered.step(bad) fails :wrong_room_count
-        model.paying.clear()
+        (model.paying, model.stopped_at) = ([], none)
       }
       else => {}
     }
@@ -126,6 +167,7 @@ test "a hall agrees with the model, and until it's on reserve heats as one witho
     model.burn(wait)
     expect told.oil == model.oil()
     model.choose_payers(report, told)
+    model.check_valves(report, told)
 
     if told.oil is :on_reserve { has_had_reserve = true }
     if not has_had_reserve {
