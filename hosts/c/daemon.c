@@ -15,6 +15,7 @@ bool daemon_start(Daemon *daemon, Plant *plant, const Saved *saved) {
   for (int i = 0; i < ROOM_COUNT; i++) rates[i] = saved ? saved->rates[i] : preheater_Rates_unlearned();
 
   preheater_Settings settings = preheater_Settings_typical();
+  settings.shortest_run = micros(plant->run_in_manual);
   preheater_HallOrBadSetup made = preheater_Hall_new(&settings, (preheater_RatesSlice){rates, ROOM_COUNT});
   if (made.kind != preheater_HallOrBadSetup_ok) return false;
 

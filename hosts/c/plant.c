@@ -17,6 +17,7 @@ Plant plant_new(double mean_outside) {
   return (Plant){
       .mean_outside = mean_outside,
       .rooms = {[MAIN_HALL] = room_new(4.5, 0.12), [SIDE_ROOM] = room_new(7.0, 0.18)},
+      .shortest_run = LONG_MAX,
       .shortest_rest = LONG_MAX,
   };
 }
@@ -85,8 +86,12 @@ void plant_pass_second(Plant *plant) {
     if (is_start && plant->seconds_off < plant->shortest_rest) plant->shortest_rest = plant->seconds_off;
     if (!has_open_valve) plant->seconds_fired_shut++;
     plant->seconds_fired++;
+    plant->seconds_on++;
     plant->seconds_off = 0;
   } else {
+    bool is_stop = plant->seconds_on > 0;
+    if (is_stop && plant->seconds_on < plant->shortest_run) plant->shortest_run = plant->seconds_on;
+    plant->seconds_on = 0;
     plant->seconds_off++;
   }
 

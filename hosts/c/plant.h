@@ -39,9 +39,10 @@ typedef struct {
   bool boiler_relay;
   bool is_out_of_oil;
   uint64_t seed;
+  long run_in_manual;  // The shortest run that the burner's manual allows, in seconds.
 
   // What an engineer standing by the boiler would note down.
-  long seconds_fired, seconds_fired_shut, seconds_off, shortest_rest;
+  long seconds_fired, seconds_fired_shut, seconds_on, seconds_off, shortest_run, shortest_rest;
 } Plant;
 
 Plant plant_new(double mean_outside);

@@ -19,10 +19,13 @@ static Saved saved;
 static PlantRoom *const hall = &plant.rooms[MAIN_HALL];
 static const preheater_RoomInstruction *const told = &controller.told[MAIN_HALL];
 
-static void begin(double mean_outside) {
+static void begin_with_shortest_run(double mean_outside, long seconds) {
   plant = plant_new(mean_outside);
+  plant.run_in_manual = seconds;
   EXPECT(daemon_start(&controller, &plant, NULL));
 }
+
+static void begin(double mean_outside) { begin_with_shortest_run(mean_outside, 0); }
 
 static double litres_burned(void) { return 3.0 * (double)plant.seconds_fired / HOUR; }
 
@@ -274,6 +277,27 @@ static void reserve_is_kept_for_frost_until_a_delivery(void) {
   end();
 }
 
+// Returns the length of the shortest run in a fortnight in which both rooms are booked each day.
+static long shortest_run_in_a_fortnight(long run_in_manual) {
+  begin_with_shortest_run(5, run_in_manual);
+  for (long day = 0; day < 14; day++) {
+    long start = day * DAY + 9 * HOUR;
+    preheater_Booking both[] = {booking(MAIN_HALL, start, 3 * HOUR, 19), booking(SIDE_ROOM, start + 9 * HOUR, 2 * HOUR, 20)};
+    EXPECT(daemon_set_bookings(&controller, both, 2));
+    run_until(start);
+    if (day >= 7) EXPECT(hall->air > 18);
+    run_until((day + 1) * DAY);
+  }
+  end();
+  return plant.shortest_run;
+}
+
+static void no_run_is_shorter_than_the_manual_allows(void) {
+  EXPECT(shortest_run_in_a_fortnight(0) < 10 * MINUTE);
+  EXPECT(shortest_run_in_a_fortnight(10 * MINUTE + 30) == 10 * MINUTE + 30);
+  EXPECT(shortest_run_in_a_fortnight(30 * MINUTE) == 30 * MINUTE);
+}
+
 // The numbers are the same on every machine.
 static long random_below(long limit) {
   static uint64_t state = 1;
@@ -281,8 +305,8 @@ static long random_below(long limit) {
   return (long)(state >> 33) % limit;
 }
 
-static void boiler_survives_a_chaotic_winter(void) {
-  begin(3);
+static void boiler_survives_a_chaotic_winter(long run_in_manual) {
+  begin_with_shortest_run(3, run_in_manual);
   while (plant.seconds < 180L * DAY) {
     int room = (int)random_below(ROOM_COUNT);
     plant.mean_outside = fmax(-10, fmin(12, plant.mean_outside + (double)random_below(3) - 1));
@@ -841,13 +865,14 @@ static void falls_go_unnoticed_up_to(double limit, bool is_stone, bool is_heated
 
 // These share one sequence of numbers, so their order decides which halls they draw.
 static void run_drawn_tests(void) {
-  boiler_survives_a_chaotic_winter();
+  boiler_survives_a_chaotic_winter(0);
   any_shut_hall_is_warm_on_arrival_and_has_no_draught(100);
   any_hall_is_kept_from_frost_without_its_sensors(100);
   any_room_without_its_sensor_is_heated_with_its_door_open(50);
   any_hall_pauses_for_a_door_and_learns_nothing(50);
   any_hall_notices_a_strong_draught(100);
   any_room_is_warm_on_arrival_again_after_its_radiators_weaken(40);
+  boiler_survives_a_chaotic_winter(30 * MINUTE);
 }
 
 static void run_set_tests(void) {
@@ -871,6 +896,7 @@ static void run_set_tests(void) {
   accounts_and_level_survive_a_restart_while_the_boiler_fires();
   every_hirer_survives_a_restart();
   reserve_is_kept_for_frost_until_a_delivery();
+  no_run_is_shorter_than_the_manual_allows();
   ten_years_of_bookings_at_once();
   falls_go_unnoticed_up_to(0.8, false, false);
   falls_go_unnoticed_up_to(1.3, false, true);
