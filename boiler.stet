@@ -28,10 +28,24 @@ pub type Boiler {
   claim if @state is :resting(since) {
     any stop in 0..@history.size { is_stop(@history, stop) and @history[stop].at == since }
   }
+  claim if @state is :firing(since) {
+    (@commanded_at is some(latest) and since <= latest)
+      and any first in 0..@history.size { is_lit_since(@history, first) }
+  }
+  claim every first in 0..@history.size {
+    if is_lit_since(@history, first) { @state == :firing(@history[first].at) }
+  }
 
 // The first command counts as a stop, since nobody knows what came before it.
 spec fn is_stop(history: [Command], index: Int) -> Bool {
   index == 0 or (0 < index < history.size and history[index - 1].fire and not history[index].fire)
+}
+
+// A run began with the command at `first`, and there's been no stop since.
+spec fn is_lit_since(history: [Command], first: Int) -> Bool {
+  0 <= first < history.size
+    and (first == 0 or not history[first - 1].fire)
+    and every index in first..history.size { history[index].fire }
 }
 
 spec fn Boiler.agrees_with_history(self) -> Bool {
@@ -75,6 +89,20 @@ pub spec fn Boiler.has_rest_ending_in(self, wait: Duration, uptime: Duration) ->
   }
 }
 
+// It's firing, in a run that began less than `period` before `uptime`.
+pub spec fn Boiler.was_lit_within(self, period: Duration, uptime: Duration) -> Bool {
+  any first in 0..@history.size {
+    is_lit_since(@history, first) and uptime - @history[first].at < period
+  }
+}
+
+// It's firing, and its shortest run will have passed in just this long.
+pub spec fn Boiler.has_run_ending_in(self, wait: Duration, uptime: Duration) -> Bool {
+  any first in 0..@history.size {
+    is_lit_since(@history, first) and wait == @shortest_run - (uptime - @history[first].at)
+  }
+}
+
 pub fn Boiler.new(minimum_rest: Duration, shortest_run: Duration) -> Boiler {
   Boiler { minimum_rest, shortest_run }
 }
@@ -90,6 +118,9 @@ pub fn Boiler.rest_left(self, uptime: Duration) -> Duration {
 
 // Returns how much is left of the shortest run, which is zero while the boiler is off.
 pub fn Boiler.run_left(self, uptime: Duration) -> Duration {
+  claim (result > 0s) == @was_lit_within(@shortest_run, uptime)
+  claim if result > 0s { @has_run_ending_in(result, uptime) }
+
   if @state is :firing(since) { max(@shortest_run - (uptime - since), 0s) } else { 0s }
 }
 
@@ -102,7 +133,11 @@ pub fn Boiler.command(
   can_run_on: Bool = false,
 ) -> Bool {
   proved require if @commanded_at is some(before) { before <= uptime }
-  claim if result { has_demand or can_run_on }
+  claim if not has_demand {
+    result == (can_run_on and (old self).was_lit_within(@shortest_run, uptime))
+  }
+
+  claim if result and not has_demand { @run_left(uptime) > 0s and @shortest_run > 0s }
   claim if has_demand and (old self).is_ready(uptime) { result }
   claim @history == old @history + [Command { at: uptime, fire: result }]
 

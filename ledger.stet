@@ -141,6 +141,10 @@ pub spec fn Ledger.differs_only_in_level(self, before: Ledger) -> Bool {
   identical(self, Ledger { ..before, tank: @tank })
 }
 
+pub spec fn Ledger.differs_only_in_payers(self, before: Ledger) -> Bool {
+  identical(self, Ledger { ..before, payers: @payers })
+}
+
 pub spec fn are_sound_accounts(frost: [F64], hirers: [HirerAccount], room_count: Int) -> Bool {
   frost.size == room_count
     and (every litres in frost { litres >= 0.0 and litres.is_finite() })

@@ -68,6 +68,7 @@ pub type Hall {
   ledger: Ledger,
 }
   claim @settings.is_safe() and @boiler.minimum_rest == @settings.minimum_rest
+  claim @boiler.shortest_run == @settings.shortest_run
   claim every booking in @bookings { booking.is_sound(@rooms.size) }
   claim @ledger.payers.size == @rooms.size and @ledger.counted_to == @boiler.commanded_at
   claim (@ledger.sharers() > 0) == @boiler.is_firing()
@@ -192,12 +193,47 @@ export fn Hall.step(edit self, report: Report) -> Instructions fails BadReport {
   claim identical(@settings, old @settings) and identical(@bookings, old @bookings)
   claim @rooms.size == old @rooms.size
 
-  // **Open valve.** The boiler only fires for a room that wants heat, whose valve is confirmed open
-  // and will stay open.
+  // **Open valve.** The boiler only fires for a room whose valve is confirmed open and will stay
+  // open. That room wants heat, or is one that it may run on for.
   claim if succeeds and result.fire_boiler {
     any index, told in result.rooms {
-      told.wants_heat and told.open_valve and report.rooms[index].is_valve_open
+      (told.wants_heat or @may_run_on_for(old self, report, result.oil, index))
+        and told.open_valve
+        and report.rooms[index].is_valve_open
     }
+  }
+
+  // **Shortest run.** Without demand, it fires exactly when its run is still too short and a room
+  // that it may run on for has its valve confirmed open.
+  claim if succeeds and not result.has_demand(report) {
+    result.fire_boiler
+      == ((old @boiler).was_lit_within(@settings.shortest_run, report.uptime)
+        and any index, reading in report.rooms {
+          reading.is_valve_open and @may_run_on_for(old self, report, result.oil, index)
+        })
+  }
+
+  // So with sound valves and sensors, and oil to spare, nothing cuts a run short.
+  claim if succeeds
+      and (old @boiler).was_lit_within(@settings.shortest_run, report.uptime)
+      and result.oil is not :on_reserve
+      and every index, room in @rooms {
+        if (old @ledger).payers[index] is not :nobody {
+          report.rooms[index].is_valve_open and room.sensor.has_recent_reading(report.uptime)
+        }
+      } {
+    result.fire_boiler
+  }
+
+  // It doesn't run on past the shortest run, or for a hirer past their room's 48 hours, for as long
+  // as the daemon is told to sleep.
+  claim if succeeds and result.is_running_on(report) {
+    last = report.uptime + (result.wake_in - 1us)
+    @settings.shortest_run > 0s
+      and @boiler.was_lit_within(@settings.shortest_run, last)
+      and every index, room in @rooms {
+        if @ledger.payers[index] is :hirer(_) { room.sensor.has_recent_reading(last) }
+      }
   }
 
   // **Rest.** What the daemon is told is the history that Boiler's claim is about.
@@ -220,14 +256,18 @@ export fn Hall.step(edit self, report: Report) -> Instructions fails BadReport {
     }
   }
 
-  // **Other valves.** A room that wants no heat is shut off from it. The one exception is the
-  // overrun, for which every valve that's open is held so.
+  // **Other valves.** A room that wants no heat is shut off from it, unless the boiler is running
+  // on for it. The other exception is the overrun, for which every valve that's open is held so.
   claim if succeeds {
     every index, told in result.rooms {
       if not told.wants_heat {
         told.open_valve
-          == (report.rooms[index].is_valve_open
-            and @boiler.has_stopped_within(@settings.overrun, report.uptime))
+          == if result.is_running_on(report) {
+            @may_run_on_for(old self, report, result.oil, index)
+          } else {
+            report.rooms[index].is_valve_open
+              and @boiler.has_stopped_within(@settings.overrun, report.uptime)
+          }
       }
     }
   }
@@ -384,11 +424,13 @@ export fn Hall.step(edit self, report: Report) -> Instructions fails BadReport {
   claim if succeeds and result.rooms.any(told => told.open_valve) { result.wake_in <= 1m }
 
   // **No needless waking.** It sleeps for that whole minute, or else for five, unless it's woken
-  // for the end of such a rest or, unless it's on reserve, for something that's due in a room.
+  // for the end of such a rest or of running on or, unless it's on reserve, for something that's
+  // due in a room.
   claim if succeeds {
     result.wake_in == (if result.rooms.any(told => told.open_valve) { 1m } else { 5m })
       or (result.rooms.any(told => told.wants_heat)
         and @boiler.has_rest_ending_in(result.wake_in, report.uptime))
+      or (result.is_running_on(report) and @has_running_on_due_in(result.wake_in, report.uptime))
       or (result.oil is not :on_reserve and any index, room in @rooms {
         outlook = @outlook(old self, report, index)
         room.has_something_due_in(
@@ -426,9 +468,17 @@ export fn Hall.step(edit self, report: Report) -> Instructions fails BadReport {
   // named.
   claim if succeeds { @ledger.has_shared_out(old @ledger, report.uptime) }
 
-  // There's one for each room that's now heated. It's the hirer whose booking set the room's goal,
-  // or its frost account if that goal is frost protection's.
-  claim if succeeds {
+  // While the boiler runs on, each room that it may run on for keeps its payer.
+  claim if succeeds and result.is_running_on(report) {
+    every index, payer in @ledger.payers {
+      is_kept = @may_run_on_for(old self, report, result.oil, index)
+      payer == if is_kept { (old @ledger).payers[index] } else { :nobody }
+    }
+  }
+
+  // Otherwise there's one for each room that's now heated. It's the hirer whose booking set the
+  // room's goal, or its frost account if that goal is frost protection's.
+  claim if succeeds and not result.is_running_on(report) {
     every index, told in result.rooms {
       payer = @ledger.payers[index]
       (payer is not :nobody)
@@ -520,6 +570,38 @@ spec fn Hall.outlook(self, before: Hall, report: Report, index: Int) -> Outlook 
   @rooms[index].outlook(rates, report.now, report.outside, @settings)
 }
 
+// A room wants heat through a valve that's confirmed open.
+spec fn Instructions.has_demand(self, report: Report) -> Bool {
+  require @rooms.size == report.rooms.size
+
+  any index, told in @rooms { told.wants_heat and report.rooms[index].is_valve_open }
+}
+
+spec fn Instructions.is_running_on(self, report: Report) -> Bool {
+  require @rooms.size == report.rooms.size
+
+  @fire_boiler and not @has_demand(report)
+}
+
+// The room shared the oil of the stretch that the step from `before` to this has ended. If a hirer
+// paid, the tank isn't on reserve and the room's bookings haven't lapsed.
+spec fn Hall.may_run_on_for(self, before: Hall, report: Report, oil: Oil, index: Int) -> Bool {
+  require 0 <= index < min(@rooms.size, before.ledger.payers.size)
+
+  match before.ledger.payers[index] {
+    :nobody => false
+    :frost => true
+    :hirer(_) => oil is not :on_reserve and @rooms[index].sensor.has_recent_reading(report.uptime)
+  }
+}
+
+// After `wait`, the shortest run ends, or the 48 hours do in a room that a hirer is paying for.
+spec fn Hall.has_running_on_due_in(self, wait: Duration, uptime: Duration) -> Bool {
+  @boiler.has_run_ending_in(wait, uptime) or any index, room in @rooms {
+    @ledger.payers[index] is :hirer(_) and room.sensor.lapses_within(wait, uptime)
+  }
+}
+
 // Returns whether any room wants heat through a valve that's confirmed open.
 fn decide_rooms(
   edit rooms: [Room],
@@ -561,6 +643,12 @@ fn decide_rooms(
 // reserve, or once their room's bookings have lapsed.
 fn release_hirers(edit ledger: Ledger, rooms: [Room], around: Surroundings) {
   proved require rooms.size == ledger.payers.size
+  claim ledger.differs_only_in_payers(old ledger) and ledger.payers.size == rooms.size
+  claim every index, payer in ledger.payers {
+    was = (old ledger).payers[index]
+    is_barred = around.is_on_reserve or not rooms[index].sensor.has_recent_reading(around.uptime)
+    payer == if was is :hirer(_) and is_barred { :nobody } else { was }
+  }
 
   for index, room in rooms {
     if around.is_on_reserve or room.sensor.recent_for(around.uptime) <= 0s {
@@ -572,6 +660,9 @@ fn release_hirers(edit ledger: Ledger, rooms: [Room], around: Surroundings) {
 // Returns whether any room that the boiler would run on for has its valve confirmed open.
 fn has_valve_to_run_on_for(readings: [Reading], last_payers: [Payer]) -> Bool {
   proved require readings.size == last_payers.size
+  claim result == any index, reading in readings {
+    reading.is_valve_open and last_payers[index] is not :nobody
+  }
 
   for index, reading in readings {
     if reading.is_valve_open and last_payers[index] is not :nobody { return true }
@@ -651,8 +742,18 @@ fn Hall.time_to_wake(self, report: Report, rooms: [RoomInstruction], burner: Bur
     if room.plan.changes_at is some(time) and report.now < time { result <= time - report.now }
   }
 
+  claim if burner is :running_on and @boiler.run_left(report.uptime) > 0s {
+    result <= @boiler.run_left(report.uptime)
+  }
+
+  claim every index, room in @rooms {
+    left = room.sensor.recent_for(report.uptime)
+    if burner is :running_on and @ledger.payers[index] is :hirer(_) and left > 0s { result <= left }
+  }
+
   claim result == (if rooms.any(told => told.open_valve) { 1m } else { 5m })
     or (rooms.any(told => told.wants_heat) and result == @boiler.rest_left(report.uptime))
+    or (burner is :running_on and @has_running_on_due_in(result, report.uptime))
     or any room in @rooms {
       room.plan.changes_at is some(time) and result == time - report.now
     }
