@@ -4,7 +4,7 @@ A library, written in Stet, for the C daemon that runs a hall's heating. It lear
 room warms and cools, and how much heat its walls soak up, and starts the boiler just early enough for
 the bookings. It decides whether to coast between them, keeps frost off, and tells a cold morning from
 a door left open. It also says whose oil was burned, warns before the tank runs dry, and keeps the last
-of it for frost.
+of it for frost. Given the burner's shortest run, it keeps the boiler lit for that long.
 
 ## Try it
 
@@ -33,6 +33,10 @@ both at 0. If they were saved as bytes, each room's 24 go at the start of a zero
 Oil is only counted at a report, so step once more before you save for a restart. C leaves a forgotten
 field at zero, so settings without `litres_per_hour` count no oil, and a booking without `hirer` is hirer 0's.
 
+A burner soots up if it's stopped soon after it's lit, so set `shortest_run` from its manual. That's from 0 to
+30 minutes, and typically 0. If the boiler would stop sooner, it *runs on* for the rooms that it was heating,
+at the cost of whoever was paying for them. So a valve may be told to open though its room wants no heat.
+
 **The daemon has to switch the boiler off** if a step fails, and before it makes a new hall. It needs a
 watchdog that does so if it dies. None of this replaces the boiler's own safety devices.
 
@@ -41,14 +45,22 @@ watchdog that does so if it dies. None of this replaces the boiler's own safety 
 These hold for every sequence of reports. They're about what the library says, and take the reports
 to be true.
 
-- **Open valve.** The boiler is only told to fire for a room that wants heat, whose valve is reported
-  open and is told to stay open.
+- **Open valve.** The boiler is only told to fire for a room whose valve is reported open and is told to
+  stay open. That room wants heat, or is one that the boiler may run on for.
+- **Shortest run.** The boiler may run on for each room that shared the oil of the stretch just before, except
+  one that a hirer paid for if the tank is on reserve or its bookings have lapsed. When no room wants heat
+  through a valve that's reported open, it fires exactly if one of those rooms' valves is reported open and
+  its run has lasted less than the shortest run, by uptime. So a run isn't cut short just because its rooms
+  have got warm or their bookings have ended. A restart or a refused report ends it.
+- **No longer.** A step that runs on asks to be woken by the end of the shortest run, and by the end of the 48
+  hours in any room that a hirer is paying for. With a shortest run of 0, no step runs on.
 - **Rest.** It's never told to fire until the minimum rest has passed on the daemon's uptime clock. That
   counts from each stop, and from the first report after a restart or a refused report.
 - **No other delay.** A room that wants heat has its valve told to open, and only those two rules keep
   the boiler off.
-- **Other valves.** A room that doesn't want heat has its valve told to shut. The one exception is the
-  overrun after the boiler stops, when every valve that's reported open is told to stay so.
+- **Other valves.** A room that doesn't want heat has its valve told to shut, with two exceptions. While the
+  boiler runs on, the rooms that it may run on for have theirs told to open. In the overrun after it stops,
+  every valve that's reported open is told to stay so.
 - **Stuck sensor.** A room is flagged with `has_sensor_fault` exactly when its reading is missing, outside
   -40 to 60, or stuck. It's stuck if the room gave the same value 12 hours or more before, with no other
   believable value, restart or refused report since. Every other reading is believed. Below, a flagged
@@ -85,8 +97,9 @@ to be true.
 - **No needless waking.** It asks for that whole minute, or the whole five, unless it's waking for one of
   these: the end of a rest while a room wants heat, a booking's start or end, its preheat (or half an
   hour before, as for one that's under way), or the end of the 48 hours in a room whose goal is a booking's.
-  Bookings that have lapsed wake nobody, and nor do any on reserve. When a preheat is due goes by the
-  prediction, which is only tested.
+  A step that runs on may also wake for the end of the shortest run, or of the 48 hours in a room that a hirer
+  is paying for. Bookings that have lapsed wake nobody, and nor do any on reserve. When a preheat is due goes
+  by the prediction, which is only tested.
 - **Open door.** A reading that comes with the room's door reported open changes none of its rates,
   including the soak, and the learner doesn't keep it for later. What was read before the door opened
   may still count, once it's shut. Like any reading, it counts in deciding whether the sensor is stuck.
@@ -99,7 +112,9 @@ to be true.
   at its start. A room's share goes to its frost account if its goal was frost protection's, and otherwise
   to the hirer of a booking that asked for that goal and that it was time to heat for. No booking for the
   same goal that was in progress, or whose preheat was due, had an earlier start, or the same start and a
-  lower number. A tie with a preheat that's being carried on ahead of time is only tested.
+  lower number. A tie with a preheat that's being carried on ahead of time is only tested. While the
+  boiler runs on, the time is instead shared equally among the rooms that it may run on for, and each share
+  goes to the same account as in the stretch before.
 - **Reserve.** A step says that the oil is unknown, enough, to be ordered or on reserve exactly by the level
   that a statement would then give. On reserve, a room only wants heat while it's less than half a degree
   above frost protection's goal, and no hirer pays for the stretch that begins.
@@ -130,6 +145,10 @@ So are the figures in litres, and that the oil makes no difference to the heatin
 reserve. tests/oil_model.tests tries both over drawn days, and the C tests check the accounts against the
 time that the boiler fired. Tried once, 108 million reports a microsecond apart gave the exact figures. A
 restart or a refused report rounds each figure, by less than a billionth of a litre if it's under a million.
+
+That a shortest run of 0 changes nothing else was tried once: three million drawn reports got the same answers
+as before there was such a setting. In the C tests, a light hall that has runs of two minutes without it has none
+below 10½ or 30 minutes with those. The other simulated figures on this page are for a shortest run of 0.
 
 It hasn't met a real hall. hosts/c/tests.c tries the timing in these simulated ones:
 
@@ -164,6 +183,7 @@ the settings. **Dip the tank now and then, and set the level.**
 - **Who had the good of it.** The first hirer of the day pays to warm the walls for the next, and a warmer
   booking pays for all of a room that it shares. A preheat is paid for even if its booking is then canceled.
   A hirer pays to make up for a door that somebody else left open, and a frost account may hold that door's oil.
+  A hirer also pays for running on, even once their booking has ended or been canceled.
 - **When in a stretch something happened.** A level or accounts that are set while the boiler fires take the
   whole of that stretch, which is up to a minute's oil. Nobody is woken for the level, so a booking's last
   stretch may end that far below the reserve.
