@@ -148,7 +148,7 @@ restart or a refused report rounds each figure, by less than a billionth of a li
 
 That a shortest run of 0 changes nothing else was tried once: three million drawn reports got the same answers
 as before there was such a setting. In the C tests, a light hall that has runs of two minutes without it has none
-below 10½ or 30 minutes with those. The other simulated figures on this page are for a shortest run of 0.
+below 10½ or 30 minutes with those. Other simulated figures are for a shortest run of 0, unless they say so.
 
 It hasn't met a real hall. hosts/c/tests.c tries the timing in these simulated ones:
 
@@ -202,6 +202,11 @@ These limits are accepted. Each was tried once in simulation.
   one in a month. Allowing for the heaviest walls stopped those, but missed 14% of strong draughts, against 2%.
 - **A cold snap can catch out a new hall,** and there's no weather forecast. After two weeks' learning at 14
   and a sudden fall to 2, 32 of 150 halls had a booking start over a degree short, by up to 3.
+- **Running on costs oil, and changes what's learned.** In 1,000 drawn halls, a shortest run of 10 minutes added
+  0.2% to the firing, and one of 30 added 2.5%. Just two had a booking start over a degree short, as without it,
+  but by up to 1.2 and 1.9. The rates came out differently, so their preheats began too late.
+- **It makes a room without its sensor hotter still.** The one below that reaches 28 reaches 30 with a shortest
+  run of 10 minutes, and 33 with one of 30.
 - **A door without a switch is only noticed while the room is falling.** If it stays open, the heat comes back
   on, and the room is reported as `just_cold`.
 
