@@ -42,97 +42,120 @@ watchdog that does so if it dies. None of this replaces the boiler's own safety 
 
 ## What's proved
 
-These hold for every sequence of reports. They're about what the library says, and take the reports
-to be true.
+These hold for every sequence of reports. They're about what the library says, and take the reports to be
+true. A room *wants heat* when a step says so, and *has no reading* when its sensor is flagged.
+
+Several of the rules rest on two things that are only tested:
+
+- **The predictions.** They say when a preheat is due, how far the weather may cool a room, and how fast an
+  estimate moves. So it isn't proved that a room is warm on time, that its preheat doesn't start needlessly early,
+  or that a room without its sensor is kept from frost.
+- **The litres.** Oil is proved to be counted and shared as the burner's time. Turning that into litres isn't
+  proved, and so nor is when the level reaches the order level or the reserve.
+
+### The boiler and the valves
 
 - **Open valve.** The boiler is only told to fire for a room whose valve is reported open and is told to
   stay open. That room wants heat, or is one that the boiler may run on for.
-- **Shortest run.** The boiler may run on for each room that shared the oil of the stretch just before, except
-  one that a hirer paid for if the tank is on reserve or its bookings have lapsed. When no room wants heat
-  through a valve that's reported open, it fires exactly if one of those rooms' valves is reported open and
-  its run has lasted less than the shortest run, by uptime. So a run isn't cut short just because its rooms
-  have got warm or their bookings have ended. A restart or a refused report ends it.
-- **No longer.** A step that runs on asks to be woken by the end of the shortest run, and by the end of the 48
-  hours in any room that a hirer is paying for. With a shortest run of 0, no step runs on.
-- **Rest.** It's never told to fire until the minimum rest has passed on the daemon's uptime clock. That
+- **Rest.** The boiler is never told to fire until the minimum rest has passed on the daemon's uptime clock. That
   counts from each stop, and from the first report after a restart or a refused report.
-- **No other delay.** A room that wants heat has its valve told to open, and only those two rules keep
-  the boiler off.
+- **No other delay.** A room that wants heat has its valve told to open. Once that's reported open and any rest
+  is over, the boiler is told to fire.
+- **Shortest run.** A run isn't cut short just because its rooms have got warm or their bookings have ended.
+  When no room wants heat through a valve that's reported open, the boiler runs on exactly if the run is still
+  too short, by uptime, and a room that it may run on for has its valve reported open. Those are the rooms that
+  shared the oil since the last report. One that a hirer was paying for drops out on reserve, or once its bookings
+  have lapsed. So those two can still cut a run short, as can a valve, a restart or a refused report.
+- **No longer.** A step that runs on asks to be woken by the end of the shortest run, and by the time that bookings
+  lapse in any room that a hirer is paying for. With a shortest run of 0, no step runs on.
 - **Other valves.** A room that doesn't want heat has its valve told to shut, with two exceptions. While the
   boiler runs on, the rooms that it may run on for have theirs told to open. In the overrun after it stops,
   every valve that's reported open is told to stay so.
-- **Stuck sensor.** A room is flagged with `has_sensor_fault` exactly when its reading is missing, outside
-  -40 to 60, or stuck. It's stuck if the room gave the same value 12 hours or more before, with no other
-  believable value, restart or refused report since. Every other reading is believed. Below, a flagged
-  room counts as having no reading.
-- **Frost.** A room that reads below the frost limit (down to -40) wants heat, whatever its bookings and
-  doors, and however little oil is left.
-- **No sensor.** A room without a reading teaches nothing, and wants heat whenever its estimate is less
-  than 3 degrees above the limit. The estimate starts from the last reading. With none since a restart, it
-  starts at the limit, or at the outside temperature if that's higher. It's never NaN, and only moves
-  toward the outside temperature, except that it may rise while the room is sent heat. How fast it moves,
-  and so how near the truth it is, is only tested.
-- **Lapsed bookings.** A room that has had no reading for 48 hours, or none since a restart or a refused
-  report, only wants heat while its estimate is less than 3.5 degrees above the frost limit. Until then, a
-  step that has it want more heat than that asks to be woken by the end of the 48 hours. Preheat and Waking
-  leave out the bookings that have lapsed.
-- **Comfort.** A room that reads below its current booking wants heat, unless it has one of the two
-  excuses. This, Preheat and the bookings in Waking leave out a step that finds the tank on reserve.
-- **Preheat.** So does one that's below a booking to come, from when the rule in NOTES.md says that its
-  preheat is due. Within the longest preheat, that's always so once the time that's left could all go on
-  the valve and a rest, or once heating for all of it is predicted to fall short. The prediction itself,
-  including how much heat the walls are taking now, is only tested.
-- **Excuses.** A door is `door_left_open` exactly when it's been reported open throughout the grace. A
-  `draught` is only reported for 20 minutes after the reading has fallen by over 0.6 degrees plus twice
-  what the weather is predicted to take, with no door reported open and both sensors working. That fall
-  has to come within 10 minutes, or by the first report after them. The further allowance for the walls,
-  and that a real draught is noticed, are only tested.
+
+### When a room wants heat
+
+- **Frost.** A room that reads below the frost limit wants heat, whatever its bookings and doors, and however
+  little oil is left.
+- **Comfort.** A room that reads below its current booking wants heat, unless it has a door left open or a
+  draught, or the tank is on reserve.
+- **Preheat.** With the same exceptions, a room that's below a booking to come wants heat once the rule in NOTES.md
+  says that its preheat is due, unless its bookings have lapsed. Within the longest preheat, it's always due once the
+  time that's left could all go on the valve and a rest, or once heating for all of it is predicted to fall short.
+- **Excuses.** A door is `door_left_open` exactly when it's been reported open throughout the grace. A `draught` is
+  only reported for 20 minutes after a sudden fall, with no door reported open and both sensors working. That's a
+  fall of over 0.6 degrees plus twice what the weather is predicted to take, within 10 minutes or by the first
+  report after them. The further allowance for the walls, and that a real draught is noticed, are only tested.
 - **Thrift.** A room only wants heat while its reading or estimate is less than half a degree above one
   of these: the frost limit (3 degrees more without a reading), a booking in progress, or a booking
   within the longest preheat whose own preheat is due within 30 minutes. Until warming has been measured
   three times, any booking within the longest preheat counts.
+
+### Sensors
+
+- **Stuck sensor.** A room is flagged with `has_sensor_fault` exactly when its reading is missing, outside
+  -40 to 60, or stuck. It's stuck if the room gave the same value 12 hours or more before, with no other
+  believable value, restart or refused report since. Every other reading is believed.
+- **No sensor.** A room without a reading teaches nothing, and wants heat whenever its estimate is less
+  than 3 degrees above the frost limit. The estimate starts from the last reading. With none since a restart, it
+  starts at the limit, or at the outside temperature if that's higher. It's never NaN, and only moves
+  toward the outside temperature, except that it may rise while the room is sent heat.
+- **Lapsed bookings.** A room's bookings *lapse* when it has had no reading for 48 hours, or none since a restart or
+  a refused report. It then only wants heat while its estimate is less than 3.5 degrees above the frost limit. A
+  step that has it want more heat than that asks to be woken by the end of the 48 hours.
+
+### Waking
+
+Bookings that have lapsed wake nobody, and nor do any while the tank is on reserve.
+
 - **Waking.** A step asks to be woken within five minutes, or one if a valve is told to open. That's no
   later than any booking's start or end, or the end of a rest while a room wants heat. Nor is it later
   than a preheat is due by that step's readings, unless the room's plan is already that warm.
-- **No needless waking.** It asks for that whole minute, or the whole five, unless it's waking for one of
-  these: the end of a rest while a room wants heat, a booking's start or end, its preheat (or half an
-  hour before, as for one that's under way), or the end of the 48 hours in a room whose goal is a booking's.
-  A step that runs on may also wake for the end of the shortest run, or of the 48 hours in a room that a hirer
-  is paying for. Bookings that have lapsed wake nobody, and nor do any on reserve. When a preheat is due goes
-  by the prediction, which is only tested.
+- **No needless waking.** It only asks for less than that minute, or those five, for one of these:
+  - the end of a rest, while a room wants heat
+  - a booking's start or end, when its preheat is due, or up to half an hour before that
+  - the end of the shortest run, while the boiler runs on
+  - the end of the 48 hours, in a room whose goal is a booking's or whose running on a hirer is paying for.
+
+### Learning
+
 - **Open door.** A reading that comes with the room's door reported open changes none of its rates,
-  including the soak, and the learner doesn't keep it for later. What was read before the door opened
-  may still count, once it's shut. Like any reading, it counts in deciding whether the sensor is stuck.
+  including the soak, and isn't kept for later. What was read before the door opened may still count, once
+  it's shut. Like any reading, it counts in deciding whether the sensor is stuck.
 - **People.** A step during a room's booking changes none of its rates, even on reserve.
-- **Counted once.** After a step that says to fire, the time until the next report is added to the accounts
-  once, and the same is taken from the tank if its level is known. No other time is. Sharing it out loses
-  less than 2^-62 of a microsecond for each room. Turning that time into litres is only tested, but the level
-  is proved to stay from 0 to 100,000. A refused report counts nothing, and keeps every figure.
-- **Who pays.** That time is shared equally among the rooms that wanted heat, with a valve confirmed open,
-  at its start. A room's share goes to its frost account if its goal was frost protection's, and otherwise
-  to the hirer of a booking that asked for that goal and that it was time to heat for. No booking for the
-  same goal that was in progress, or whose preheat was due, had an earlier start, or the same start and a
-  lower number. A tie with a preheat that's being carried on ahead of time is only tested. While the
-  boiler runs on, the time is instead shared equally among the rooms that it may run on for, and each share
-  goes to the same account as in the stretch before.
-- **Reserve.** A step says that the oil is unknown, enough, to be ordered or on reserve exactly by the level
-  that a statement would then give. On reserve, a room only wants heat while it's less than half a degree
-  above frost protection's goal, and no hirer pays for the stretch that begins.
-- **Statement.** It gives every account, with just the hirers who have used oil, in order of number. New
-  accounts or a new level read back as they were given, and change nothing else. A new hall has empty
-  accounts and an unknown level. What a statement gave can be given back if its figures are finite, and that
-  they stay so is only tested.
-- **Saved rates.** Those rates are the ones that `Hall_rates` returns, and a new hall starts with the ones
+- **Saved rates.** `Hall_rates` returns a room's rates as they stand, and a new hall starts with the ones
   that it's given. They're always in the ranges that a new hall accepts, since a measurement that would
   take them out is checked for and dropped.
-- **Refusals.** Settings, rates, bookings, accounts, levels and reports are refused exactly when the header
-  or NOTES.md says that they're bad. Bad accounts or a bad level change nothing, new bookings change nothing
-  else, and a step changes no setting or booking.
-- No call panics.
 
-**Checked at run time:** a time that's more than 18,000 years out, such as `INT64_MAX`, is caught on entry,
-and aborts the process unless the call is inside `preheater_TRY`. That goes for the settings too. So refuse
-such a booking before the library sees it, as hosts/c/daemon.c does.
+### Oil
+
+- **Counted once.** After a step that says to fire, the time until the next report is added to the accounts
+  once, and the same is taken from the tank if its level is known. No other time is. Sharing it out loses
+  less than 2^-62 of a microsecond for each room. The level stays from 0 to 100,000. A refused report counts
+  nothing, and keeps every figure.
+- **Who pays.** That time is shared equally among the rooms that wanted heat, with a valve reported open, at its
+  start. A room's share goes to its frost account if its goal was frost protection's, and otherwise to the hirer of a
+  booking that it was time to heat for and that asked for that goal. If several did, the earliest start pays, and then
+  the lowest number. That order is proved for bookings that are in progress or due a preheat, and only tested
+  for a preheat that's being carried on ahead of time. While the boiler runs on, the rooms that it may run on for
+  share equally instead, and each share goes to the same account as before.
+- **Reserve.** A step says that the oil is unknown, enough, to be ordered or on reserve exactly by the level
+  that a statement would then give. On reserve, a room only wants heat while it's less than half a degree
+  above frost protection's goal, and no hirer pays for the oil from then until the next report.
+- **Statement.** A statement gives every room's frost account, and each hirer who has used oil, in order of number.
+  New accounts or a new level read back as they were given, and change nothing else. A new hall has empty
+  accounts and an unknown level. What a statement gave can be given back if its figures are finite, and that
+  they stay so is only tested.
+
+### Bad input
+
+- **Refusals.** Settings, rates, bookings, accounts, levels and reports are refused exactly when the header
+  or NOTES.md says that they're bad, or a time in the settings is negative. Bad bookings, accounts or levels change
+  nothing, new bookings change nothing else, and a step changes no setting or booking.
+- No call panics, unless memory runs out or it's given a time like the one below.
+
+**Checked at run time:** a time that's more than 18,000 years out, such as `INT64_MAX`, can abort the process,
+unless the call is inside `preheater_TRY`. That goes for the settings too. So refuse such a booking before the
+library sees it, as hosts/c/daemon.c does.
 
 ## What's only tested
 
