@@ -68,3 +68,81 @@ All of it was through callers in C, against a release.
   preheat (0.2 s a step).
 - Sleeping for exactly `wake_in`. As a preheat comes due, it can ask for about 300 wakes of under a second,
   down to a microsecond. That does no harm, and the sample caller rounds them up.
+
+## 2027-01-09, of a17751e
+
+This looked where the review above didn't: at what months of one diary teach a room, and at what those rates then
+do when something changes. Both bugs use the sample caller and its simulated hall (hosts/c/daemon.c and plant.c),
+with typical settings, unlearned rates, shut doors and no restart. Only the main hall of `plant_new(outside)` is
+changed, within the ranges that README.md gives for drawn halls. Bookings begin on the second day.
+
+### Bug 1: a busy room with heavy walls freezes when its sensor dies
+
+**Input.** Use `plant_new(3)`, with a `leak` of 0.15, an `air_to_walls` of 0.55 and a `walls_to_air` of 0.05. Book the
+room as below on each of 70 days. At 22:00 on the last, set `is_sensor_dead`, change `mean_outside`, and leave the
+hall empty for two weeks. The outside sensor, the valve and the boiler all work.
+
+| `power` | Booked each day | Then outside | Coldest | Hours below 4, of 336 | Coldest if the sensor lives |
+|-|-|-|-|-|-|
+| 4 | 9:00 to 21:00 at 19 | -6 | -0.9, with 48 hours below 0 | 241 | 4.6 |
+| 5 | 9:00 to 12:00 at 16, and 18:00 to 20:00 at 21 | -3 | -0.3 | 232 | 4.8 |
+| 5 | 9:00 to 21:00 at 19 | -3 | 0.2 | 221 | 4.8 |
+
+**The right answer.** The room stays above about 4. SPEC.md says that frost protection applies even with no bookings,
+and NOTES.md that a room without its sensor is kept 3 degrees further from frost. README.md says that no such room
+falls to 4 in its tests at -3, and that the coldest of 2,000 fell to 4.5. None of its accepted limits is about this.
+
+**What it did.** The figures above. The sensor is flagged, but the room's condition is `fine` all the while that it's
+below 0. The second room wanted heat for 9% of the fortnight, against 20% with its sensor. The diary matters: booked
+only from 10:00 to 12:00 at 19, the same room stays at 5.6 or more. With its own diary, two weeks' learning is enough
+to let it fall to 1.2.
+
+**How often.** Each row is the same 300 drawn rooms, which learned at 0 to 12 outside and then lost their sensors at -3.
+
+| Booked each day | Fell below 4, after 2 weeks' learning | After 10 weeks' | Below 2, after 10 weeks' |
+|-|-|-|-|
+| 10:00 to 12:00 at 19 | 0 | 5 | 0 |
+| The demo's yoga, toddlers and badminton | 1 | 10 | 0 |
+| 9:00 to 21:00 at 19 | 3 | 16 | 2 |
+| 9:00 to 12:00 and 18:00 to 21:00, at 19 | 5 | 17 | 5 |
+| 9:00 to 12:00 at 16, and 18:00 to 20:00 at 21 | 7 | 38 | 11 |
+
+With the first diary for five weeks, and the door reported open from 0:00 to 2:00 each night, 20 of 200 fell below 4.
+
+### Bug 2: a warm booking starts up to 2.5 degrees short in a room whose usual bookings are cool
+
+**Input.** Use `plant_new(9)`, with a `power` of 5, a `leak` of 0.13, an `air_to_walls` of 0.55 and a `walls_to_air` of
+0.1. Book it from 10:00 to 12:00 each day at 14, as for badminton, but at 21 on every 28th day.
+
+**The right answer.** About 20.7, by rule 5 in NOTES.md, since heat for the longest preheat gets it there. README.md's
+tests allow a degree once a hall has had two weeks to learn, and the weather hasn't changed.
+
+**What it did.** The booking at 21 started at 18.2 on day 28, and at 19.6 on day 56. The third was within a degree.
+
+**How often.** Of 200 drawn rooms with 34 days at 14 and then one at 21, 26 were over a degree short of what could be
+reached, and 4 were over two. None was over a degree short when every day was at 19.
+
+### More gaps for the owner to decide
+
+README.md names each of these, and the review above doesn't list them.
+
+1. **A restart can't tell that a room without its sensor is frozen.** From -3, the stone hall was still dipping below 0
+   after 16 hours, and below 4 after 5 days. The light one stayed above 4 after 10 hours.
+2. **A dead sensor and a daily restart overheat an empty room.** After two weeks at -3, 14 of 200 drawn rooms were above
+   20, and the hottest at 30.
+3. **A cold snap catches out old halls as well as new ones.** When 14 outside fell to 2, 9 of 200 rooms with two weeks'
+   learning had a booking start over a degree short. So did 13 with ten weeks', by up to 2.1. README.md doesn't name
+   the like after a summer break: after eight mild, empty weeks, 11 of 100 first bookings did, by up to 1.6.
+
+### What else was tried, without finding a bug
+
+- Five weeks in 200 drawn rooms each, with a cool booking that runs into a warm one, a standing booking at 10, a frost
+  limit of 12, a valve seized open, a door left open for an hour or two each day, a heater that's used without a
+  booking, and radiators that are weak for a fortnight. No booking in the last week was over a degree short of what
+  could be reached. Nor was the first one after a fortnight's holiday, in 100 rooms.
+- A sensor that dies after three empty weeks, in rooms that had been booked and in ones that never had. None fell below 4.
+- Rooms that are too quick for their warming to be measured. In the sixth week, none was warm over two hours early.
+- Thermometers that read to half a degree, in 200 rooms that were booked once a fortnight. No booking lapsed.
+- From C: halls on four threads with 64 KB stacks, a `fork` during a preheat, freeing the bookings once they're set, a
+  null list of bookings, and giving a statement straight back. The answers were the same, and memory didn't grow over
+  20 halls of a year's reports each.
