@@ -863,6 +863,82 @@ static void falls_go_unnoticed_up_to(double limit, bool is_stone, bool is_heated
   }
 }
 
+// A booking that's repeated each day.
+typedef struct {
+  int from_hour, to_hour;
+  double temperature;
+} Slot;
+
+// How the main hall is used, day after day. Days count from 1.
+typedef struct {
+  Plant plant;
+  Slot slots[2];  // One that's left at zero isn't booked.
+  int first_day, last_day;
+  bool restarts;  // At each midnight.
+
+  // The door is open for the first `door_for` seconds of each `door_every`, from `door_hour` until 22:00.
+  long door_hour, door_every, door_for;
+} Routine;
+
+static Plant plant_with_hall(double mean_outside, double power, double leak, double air_to_walls, double walls_to_air) {
+  Plant building = plant_new(mean_outside);
+  PlantRoom *room = &building.rooms[MAIN_HALL];
+  room->power = power;
+  room->leak = leak;
+  room->air_to_walls = air_to_walls;
+  room->walls_to_air = walls_to_air;
+  return building;
+}
+
+static void begin_routine(const Routine *routine) {
+  plant = routine->plant;
+  EXPECT(daemon_start(&controller, &plant, NULL));
+}
+
+static long hour_on(long day, int hour) { return (day - 1) * DAY + hour * HOUR; }
+static long first_start_on(const Routine *routine, long day) { return hour_on(day, routine->slots[0].from_hour); }
+
+static bool is_door_in_use(const Routine *routine, long seconds) {
+  long time = seconds % DAY, from = routine->door_hour * HOUR;
+  return routine->door_for && from <= time && time < 22 * HOUR && (time - from) % routine->door_every < routine->door_for;
+}
+
+static void book_day(const Routine *routine, long day) {
+  preheater_Booking today[2];
+  size_t count = 0;
+  for (int i = 0; i < 2; i++) {
+    Slot slot = routine->slots[i];
+    if (!slot.to_hour || day < routine->first_day || day > routine->last_day) continue;
+    today[count++] = booking(MAIN_HALL, hour_on(day, slot.from_hour), (slot.to_hour - slot.from_hour) * HOUR, slot.temperature);
+  }
+  EXPECT(daemon_set_bookings(&controller, today, count));
+}
+
+static void follow_routine_until(const Routine *routine, long seconds) {
+  while (plant.seconds < seconds) {
+    if (plant.seconds % DAY == 0) {
+      if (routine->restarts) restart();
+      book_day(routine, plant.seconds / DAY + 1);
+    }
+
+    hall->is_door_open = is_door_in_use(routine, plant.seconds);
+    run_until(plant.seconds + 1);
+  }
+}
+
+// Classes change over at regular times, and each opens the door for 10 seconds.
+static void room_is_warm_on_arrival_with_its_door_in_use(Plant building, int hour, int door_hour, long door_every) {
+  Routine routine = {
+      .plant = building, .slots = {{hour, hour + 2, 19}}, .first_day = 1, .last_day = 35,
+      .door_hour = door_hour, .door_every = door_every, .door_for = 10};
+  begin_routine(&routine);
+  for (int day = 15; day <= 35; day++) {
+    follow_routine_until(&routine, first_start_on(&routine, day));
+    EXPECT(hall->air >= 18);
+  }
+  end();
+}
+
 // These share one sequence of numbers, so their order decides which halls they draw.
 static void run_drawn_tests(void) {
   boiler_survives_a_chaotic_winter(0);
@@ -919,6 +995,9 @@ static void run_set_tests(void) {
     open_door_teaches_the_stone_hall_nothing(true, hour);
     open_door_teaches_the_stone_hall_nothing(false, hour);
   }
+  room_is_warm_on_arrival_with_its_door_in_use(plant_with_hall(0, 7, 0.18, 0.5, 0.2), 10, 7, 30 * MINUTE);
+  room_is_warm_on_arrival_with_its_door_in_use(plant_with_hall(3, 3, 0.06, 0.5, 0.15), 18, 8, 30 * MINUTE);
+  room_is_warm_on_arrival_with_its_door_in_use(plant_with_hall(0, 5, 0.1, 0.6, 0.15), 10, 7, HOUR);
 }
 
 // Given the word `drawn`, it runs the tests on drawn halls. Otherwise it runs the rest.
