@@ -939,6 +939,60 @@ static void room_is_warm_on_arrival_with_its_door_in_use(Plant building, int hou
   end();
 }
 
+// Draws a hall as `random_month` does, with no diary yet. Half of them have heavy walls, whose rates are
+// the hardest to learn, and a third restart each midnight.
+static Routine random_routine(int number) {
+  Routine routine = {.plant = random_month(number).plant, .first_day = 2, .restarts = number % 3 == 0};
+  if (number / 2 % 2) routine.plant.rooms[MAIN_HALL].air_to_walls = random_between(0.4, 0.6);
+  return routine;
+}
+
+// Books two hours that start from 9:00 to 19:00, at a whole number of degrees.
+static Slot random_slot(int coolest, int warmest) {
+  int hour = 9 + (int)random_below(11);
+  return (Slot){hour, hour + 2, (double)(coolest + random_below(warmest - coolest + 1))};
+}
+
+// Runs until the day's first booking starts. Returns how far short it is of `wanted`, or of what the
+// longest preheat could have reached with the same door, if that's less.
+static double needless_shortfall_on(const Routine *routine, int day, double wanted) {
+  long start = first_start_on(routine, day);
+  follow_routine_until(routine, start - 8 * HOUR);
+
+  Plant trial = plant;
+  trial.boiler_relay = trial.rooms[MAIN_HALL].valve_relay = true;
+  while (trial.seconds < start) {
+    trial.rooms[MAIN_HALL].is_door_open = is_door_in_use(routine, trial.seconds);
+    plant_pass_second(&trial);
+  }
+
+  follow_routine_until(routine, start);
+  return fmin(wanted, trial.rooms[MAIN_HALL].air) - hall->air;
+}
+
+// The door is open for up to 30 seconds in each 10 to 90 minutes. The third and fourth weeks are judged.
+static void any_room_is_warm_on_arrival_with_its_door_in_use(int hall_count) {
+  int faults = 0;
+  for (int i = 0; i < hall_count; i++) {
+    Routine routine = random_routine(i);
+    routine.slots[0] = random_slot(16, 21);
+    routine.last_day = 28;
+    routine.door_hour = 6 + random_below(3);
+    routine.door_every = (2 + random_below(17)) * 5 * MINUTE;
+    routine.door_for = 1 + random_below(30);
+    begin_routine(&routine);
+
+    double worst = 0;
+    for (int day = 15; day <= 28; day++) worst = fmax(worst, needless_shortfall_on(&routine, day, routine.slots[0].temperature));
+    if (worst > 1) {
+      printf("Hall %d was needlessly %.2f degrees short with its door in use.\n", i, worst);
+      faults++;
+    }
+    end();
+  }
+  EXPECT(faults == 0);
+}
+
 // These share one sequence of numbers, so their order decides which halls they draw.
 static void run_drawn_tests(void) {
   boiler_survives_a_chaotic_winter(0);
@@ -949,6 +1003,11 @@ static void run_drawn_tests(void) {
   any_hall_notices_a_strong_draught(100);
   any_room_is_warm_on_arrival_again_after_its_radiators_weaken(40);
   boiler_survives_a_chaotic_winter(30 * MINUTE);
+}
+
+// So do these.
+static void run_routine_tests(void) {
+  any_room_is_warm_on_arrival_with_its_door_in_use(100);
 }
 
 static void run_set_tests(void) {
@@ -1000,10 +1059,13 @@ static void run_set_tests(void) {
   room_is_warm_on_arrival_with_its_door_in_use(plant_with_hall(0, 5, 0.1, 0.6, 0.15), 10, 7, HOUR);
 }
 
-// Given the word `drawn`, it runs the tests on drawn halls. Otherwise it runs the rest.
+// Given the word `drawn`, it runs the tests on drawn halls, and given `routines`, those on halls with drawn
+// routines. Otherwise it runs the rest.
 int main(int argc, char **argv) {
   if (argc > 1 && strcmp(argv[1], "drawn") == 0) {
     run_drawn_tests();
+  } else if (argc > 1 && strcmp(argv[1], "routines") == 0) {
+    run_routine_tests();
   } else {
     run_set_tests();
   }
