@@ -63,9 +63,12 @@
   over a few hours.
 - Nothing is learned during a booking, since people warm the room, or while a sensor is out. A
   measurement counts after 20 more undisturbed minutes, and old ones fade over about twenty new ones.
-- Heating that's cut short by a booking or a reported door is still measured up to then, if it had run
-  for 30 minutes and shows the room to be slower than was thought. That counts once the room is empty
-  and shut, unless a draught has been noticed meanwhile.
+- Heating is measured across a door that's reported shut again in under 5 minutes, whatever the grace, if
+  the heat stayed on. The readings with it open are left out, but the heat that it let out makes the room
+  seem slower. Any other opening ends the measurement, and cooling is never measured across one.
+- Heating whose measurement is ended by a booking or a door still counts up to then, if it had run for 30
+  minutes and shows the room to be slower than was thought. That's once the room is empty and shut,
+  unless a draught has been noticed meanwhile.
 - A reading outside -40 to 60 °C counts as missing. A room without one runs on an estimate, and is kept
   3 degrees further from frost. The estimate takes heavy walls to hide up to 0.1 of the cooling rate. A
   missing outside reading is taken as -5 °C.

@@ -29,6 +29,9 @@ type Stretch {
   // The room's lead over the outside, and the walls' soaking, added up over that time.
   degree_hours: F64 = 0.0,
   soaking_hours: F64 = 0.0,
+
+  // When a door was first reported open, if that's happened since `last`.
+  door_opened_at: Duration? = none,
 }
 
 // New rates that haven't been adopted yet.
@@ -46,6 +49,9 @@ const radiator_cool_down = 45m
 
 // Anything might have happened in a longer silence.
 const longest_silence = 15m
+
+// A door that's shut again in less than this was only letting people through.
+const longest_passage = 5m
 
 // These make a measurement large beside a sensor's steps, which are about a tenth of a degree.
 const warming_window = 30m
@@ -70,9 +76,9 @@ pub fn Learner.new(rates: Rates) -> Learner {
 // Drops what hasn't been adopted yet, since something has happened that may have spoiled it.
 pub fn Learner.interrupt(edit self) { (@stretch, @proposal) = (none, none) }
 
-// Returns the learner as it's left when people arrive or a door opens, which ends the stretch. A
-// preheat that's too short is cut off like this every time, so what it has shown of a slower room
-// is kept. A quicker one may only be the warmth of people who came early.
+// Returns the learner as it's left when a booking or a door ends the stretch. A preheat that's too
+// short is cut off like this every time, so what it has shown of a slower room is kept. A quicker
+// one may only be the warmth of people who came early.
 pub fn Learner.paused(self) -> Learner {
   var proposal = @proposal
   if @stretch is some(stretch) and stretch.is_heated and stretch.is_long_enough(is_ending: true) {
@@ -83,14 +89,36 @@ pub fn Learner.paused(self) -> Learner {
   Learner { rates: @rates, proposal: if is_slower { proposal } else { none } }
 }
 
-// Its rates haven't changed since `before`, and it holds nothing from any reading since.
-pub spec fn Learner.is_paused_from(self, before: Learner) -> Bool {
-  identical(@rates, before.rates) and @stretch is none and identical(self, before.paused())
+// Call this in place of `observe` while a door is open. Heating is measured across a short opening,
+// or a door that's in regular use would cut off every run. What it lets out makes the room seem
+// slower, as it will be in its next preheat. Cooling isn't, since a room may lose as much by the
+// door as it otherwise would in hours.
+pub fn Learner.wait_for_door(edit self, uptime: Duration, is_heated: Bool) {
+  claim @has_skipped_reading_since(old self)
+
+  if edit @stretch is some(stretch) and stretch.is_heated and is_heated {
+    stretch.door_opened_at = stretch.door_opened_at else uptime
+  } else {
+    self = @paused()
+  }
 }
 
-// It's been paused or interrupted, and so has taken in no reading.
+// Its rates haven't changed since `before`, and it holds nothing from any reading since. It has
+// either been paused, or has only noted the time.
+pub spec fn Learner.has_skipped_reading_since(self, before: Learner) -> Bool {
+  identical(@rates, before.rates)
+    and if @stretch is some(stretch) {
+      identical(@proposal, before.proposal)
+        and before.stretch is some(was)
+        and identical(stretch, Stretch { ..was, door_opened_at: stretch.door_opened_at })
+    } else {
+      identical(self, before.paused())
+    }
+}
+
+// It has skipped the reading or been interrupted, and so has taken nothing in.
 pub spec fn Learner.has_learned_nothing_since(self, before: Learner) -> Bool {
-  @is_paused_from(before) or @holds_only(before.rates)
+  @has_skipped_reading_since(before) or @holds_only(before.rates)
 }
 
 // It has these rates, and holds no reading that could change them later.
@@ -99,6 +127,12 @@ pub spec fn Learner.holds_only(self, rates: Rates) -> Bool {
 }
 
 pub fn Learner.observe(edit self, sample: Sample) {
+  if @stretch is some(before)
+      and before.door_opened_at is some(opened)
+      and sample.uptime - opened >= longest_passage {
+    self = @paused()
+  }
+
   if @stretch is some(before) and sample.uptime - before.last.uptime > longest_silence {
     @interrupt()
   }
@@ -132,6 +166,7 @@ fn Stretch.measure_from(edit self, sample: Sample) {
 }
 
 fn Stretch.extend(edit self, sample: Sample) {
+  @door_opened_at = none
   lead = (@last.temperature - @last.outside + sample.temperature - sample.outside) / 2.0
   if @last.uptime < @settles_at or (not @is_heated and lead < least_cooling_lead) {
     @measure_from(sample)

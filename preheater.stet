@@ -445,7 +445,7 @@ export fn Hall.step(edit self, report: Report) -> Instructions fails BadReport {
     if fails {
       room.learner.holds_only(before.rates)
     } else {
-      if report.rooms[index].is_door_open { room.learner.is_paused_from(before) }
+      if report.rooms[index].is_door_open { room.learner.has_skipped_reading_since(before) }
     }
   }
 
@@ -708,7 +708,9 @@ fn instruct_rooms(
 
   claim every index, room in rooms { room.has_decision_of((old rooms)[index]) }
   claim every index, room in rooms {
-    if readings[index].is_door_open { room.learner.is_paused_from((old rooms)[index].learner) }
+    if readings[index].is_door_open {
+      room.learner.has_skipped_reading_since((old rooms)[index].learner)
+    }
   }
 
   claim every index, room in rooms {

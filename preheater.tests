@@ -488,6 +488,34 @@ test "but not if a draught is then noticed" {
   expect hall.rates(0) == quick
 }
 
+// Returns the rates after two hours in which a room that's heated for yoga warms by `rise` a
+// minute, or one that has no booking cools. Its door is open for the first `open_for` of each 20
+// minutes.
+fn rates_with_door_in_use(rise: F64, open_for: Duration, with_door: F64?) -> Rates? {
+  var hall = Hall.new(Settings {}, [Rates {}])
+  if rise > 0.0 { hall.set_bookings([Booking { ..yoga, temperature: 30.0 }]) }
+  for minute in 0..120 {
+    door = Reading { temperature: with_door, is_valve_open: true, is_door_open: true }
+    shut = reading(15.0 + rise * F64(minute), true)
+    _ = hall.at(3h + 1m * minute, [if 1m * (minute % 20) < open_for { door } else { shut }])
+  }
+
+  hall.rates(0)
+}
+
+test "heating is measured across a door that lets people through, whatever is read meanwhile" {
+  (open_for, with_door) = (each(1m, 4m), each(none, some(-10.0), some(25.0)))
+  learned = rates_with_door_in_use(0.05, open_for, 15.0) else panic("there's one room")
+  expect learned.warming_samples == 2 and learned.warming > 3.5
+  expect rates_with_door_in_use(0.05, open_for, with_door) == learned
+}
+
+test "but not across one that's open for five minutes, and cooling isn't across any" {
+  expect rates_with_door_in_use(0.05, 5m, 15.0) == Rates {}
+  expect rates_with_door_in_use(-0.05, 0m, 15.0) != Rates {}
+  expect rates_with_door_in_use(-0.05, 1m, 15.0) == Rates {}
+}
+
 test "a draught pauses the heat for a booking, but not for frost, and teaches nothing" {
   learned = Rates { cooling_samples: 20 }
   var hall = Hall.new(Settings {}, [learned])

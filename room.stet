@@ -459,7 +459,7 @@ pub fn Room.instruct(
   claim result.condition == old @condition and @has_decision_of(old self)
   claim result.has_sensor_fault == (@sensor.temperature is none)
   claim @has_past() and @is_being_heated() == (burner.is_lit() and reading.is_valve_open)
-  claim if reading.is_door_open { @learner.is_paused_from(old @learner) }
+  claim if reading.is_door_open { @learner.has_skipped_reading_since(old @learner) }
   claim if @sensor.temperature is none or is_occupied(index, around.bookings, around.now) {
     @learner.has_learned_nothing_since(old @learner)
   }
@@ -501,7 +501,9 @@ fn Room.learn(edit self, index: Size, reading: Reading, around: Surroundings, is
   }
 
   has_had_draught = @draughts.pauses_learning(around.uptime)
-  if reading.is_door_open or (is_booked and not has_had_draught) {
+  if reading.is_door_open and not is_booked {
+    @learner.wait_for_door(around.uptime, is_heated)
+  } else if is_booked and (reading.is_door_open or not has_had_draught) {
     @learner = @learner.paused()
   } else if not has_had_draught
       and @sensor.temperature is some(temperature)
