@@ -878,6 +878,10 @@ typedef struct {
 
   // The door is open for the first `door_for` seconds of each `door_every`, from `door_hour` until 22:00.
   long door_hour, door_every, door_for;
+
+  // Every so many days, the bookings ask for this in place of their usual temperature.
+  int warm_every;
+  double warm_temperature;
 } Routine;
 
 static Plant plant_with_hall(double mean_outside, double power, double leak, double air_to_walls, double walls_to_air) {
@@ -909,6 +913,7 @@ static void book_day(const Routine *routine, long day) {
   for (int i = 0; i < 2; i++) {
     Slot slot = routine->slots[i];
     if (!slot.to_hour || day < routine->first_day || day > routine->last_day) continue;
+    if (routine->warm_every && day % routine->warm_every == 0) slot.temperature = routine->warm_temperature;
     today[count++] = booking(MAIN_HALL, hour_on(day, slot.from_hour), (slot.to_hour - slot.from_hour) * HOUR, slot.temperature);
   }
   EXPECT(daemon_set_bookings(&controller, today, count));
@@ -936,6 +941,24 @@ static void room_is_warm_on_arrival_with_its_door_in_use(Plant building, int hou
     follow_routine_until(&routine, first_start_on(&routine, day));
     EXPECT(hall->air >= 18);
   }
+  end();
+}
+
+// The toddlers come once in four weeks of badminton. The longest preheat would reach 20.7.
+static void warm_booking_is_warm_in_a_room_that_is_usually_cool(bool restarts) {
+  Routine routine = {
+      .plant = plant_with_hall(9, 5, 0.13, 0.55, 0.1), .slots = {{10, 12, 14}}, .first_day = 2, .last_day = 84,
+      .restarts = restarts, .warm_every = 28, .warm_temperature = 21};
+  begin_routine(&routine);
+  follow_routine_until(&routine, 14 * DAY);
+  long fired_learning = plant.seconds_fired;
+  for (int day = 28; day <= 84; day += 28) {
+    follow_routine_until(&routine, first_start_on(&routine, day));
+    EXPECT(hall->air >= 19.7);
+  }
+
+  follow_routine_until(&routine, 84 * DAY);
+  EXPECT(plant.seconds_fired - fired_learning <= 165 * HOUR);
   end();
 }
 
@@ -1057,6 +1080,8 @@ static void run_set_tests(void) {
   room_is_warm_on_arrival_with_its_door_in_use(plant_with_hall(0, 7, 0.18, 0.5, 0.2), 10, 7, 30 * MINUTE);
   room_is_warm_on_arrival_with_its_door_in_use(plant_with_hall(3, 3, 0.06, 0.5, 0.15), 18, 8, 30 * MINUTE);
   room_is_warm_on_arrival_with_its_door_in_use(plant_with_hall(0, 5, 0.1, 0.6, 0.15), 10, 7, HOUR);
+  warm_booking_is_warm_in_a_room_that_is_usually_cool(false);
+  warm_booking_is_warm_in_a_room_that_is_usually_cool(true);
 }
 
 // Given the word `drawn`, it runs the tests on drawn halls, and given `routines`, those on halls with drawn
