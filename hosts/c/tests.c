@@ -1016,6 +1016,28 @@ static void any_room_is_warm_on_arrival_with_its_door_in_use(int hall_count) {
   EXPECT(faults == 0);
 }
 
+// A room that's booked each day at 12 to 16 is asked for 19 to 22 after two to five weeks, and again after as long.
+static void any_room_is_warm_for_a_booking_that_is_warmer_than_usual(int hall_count) {
+  int faults = 0;
+  for (int i = 0; i < hall_count; i++) {
+    Routine routine = random_routine(i);
+    routine.slots[0] = random_slot(12, 16);
+    routine.warm_every = 15 + (int)random_below(21);
+    routine.warm_temperature = (double)(19 + random_below(4));
+    routine.last_day = 2 * routine.warm_every;
+    begin_routine(&routine);
+
+    double first = needless_shortfall_on(&routine, routine.warm_every, routine.warm_temperature);
+    double second = needless_shortfall_on(&routine, routine.last_day, routine.warm_temperature);
+    if (first > 1 || second > 1) {
+      printf("Hall %d was needlessly %.2f and %.2f degrees short for its warm bookings.\n", i, first, second);
+      faults++;
+    }
+    end();
+  }
+  EXPECT(faults == 0);
+}
+
 // These share one sequence of numbers, so their order decides which halls they draw.
 static void run_drawn_tests(void) {
   boiler_survives_a_chaotic_winter(0);
@@ -1031,6 +1053,7 @@ static void run_drawn_tests(void) {
 // So do these.
 static void run_routine_tests(void) {
   any_room_is_warm_on_arrival_with_its_door_in_use(100);
+  any_room_is_warm_for_a_booking_that_is_warmer_than_usual(60);
 }
 
 static void run_set_tests(void) {
