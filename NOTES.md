@@ -52,6 +52,9 @@
   travel and one rest. It also plans for 3 degrees more, times the square of the share of the heat that
   the walls soak up. That brings the start forward, and doesn't raise the goal. If the rates say that it
   can't be reached in time, it's due from the start of the longest preheat.
+- A preheat is planned as if the walls soaked up 7% more than was measured. Walls that have never been
+  measured are taken to soak up at least 0.3 degrees an hour for each degree that the booking is above the
+  outside, and what that adds fades over their first twenty measurements.
 - A room coasts between bookings if its heat can stay off for 30 minutes, and otherwise is held at the
   next booking's temperature. A preheat that gets 30 minutes ahead pauses, once warming has been
   measured three times.

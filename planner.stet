@@ -85,9 +85,17 @@ pub spec fn Booking.is_to_come(self, room: Int, now: Moment) -> Bool {
   @room == room and now < min(@start, @end)
 }
 
+// The rates that NOTES.md says its preheat is planned by.
+spec fn Booking.planned_rates(self, outlook: Outlook) -> Rates {
+  rates = outlook.rates
+  unmeasured = max(1.0 - F64(rates.soak_samples) / 20.0, 0.0)
+  lacking = max(0.3 * (@temperature - outlook.outside) - rates.soak, 0.0)
+  Rates { ..rates, soak: rates.soak + lacking * unmeasured + 0.07 * rates.soak }
+}
+
 // The rule in NOTES.md for when a preheat has to begin.
 pub spec fn Booking.preheat_due(self, outlook: Outlook, settings: Settings) -> Moment {
-  (rates, time_left) = (outlook.rates, @start - outlook.now)
+  (rates, time_left) = (@planned_rates(outlook), @start - outlook.now)
   longest = @start - settings.longest_preheat
   if not 0s < time_left <= settings.longest_preheat { return longest }
 
@@ -99,10 +107,10 @@ pub spec fn Booking.preheat_due(self, outlook: Outlook, settings: Settings) -> M
 }
 
 // Whatever that rule says, the room is sure to be late if its heat is put off any longer. Either
-// the time that's left could all go on the valve and a rest, or its rates say that heating it for
+// the time that's left could all go on the valve and a rest, or those rates say that heating it for
 // all of that time would fall short.
 pub spec fn Booking.cannot_wait(self, outlook: Outlook, settings: Settings) -> Bool {
-  (rates, time_left) = (outlook.rates, @start - outlook.now)
+  (rates, time_left) = (@planned_rates(outlook), @start - outlook.now)
   unheated = rates.predict(outlook.temperature, outlook.outside, false, time_left, outlook.soaking)
   time_left <= settings.longest_preheat
     and (time_left <= settings.valve_travel + settings.minimum_rest
@@ -116,12 +124,12 @@ pub proof fn preheat_is_due_if_it_cannot_wait(
   settings: Settings,
 ) {
   require outlook.now < booking.start and settings.is_safe() and outlook.rates.is_possible()
-  require 0.0 <= booking.temperature <= 40.0
+  require 0.0 <= booking.temperature <= 40.0 and -40.0 <= outlook.outside <= 60.0
   claim if booking.cannot_wait(outlook, settings) {
     booking.preheat_due(outlook, settings) <= outlook.now
   }
 
-  spec rates = outlook.rates
+  spec rates = booking.planned_rates(outlook)
   spec target = booking.temperature + 3.0 * (rates.soak / rates.warming).powi(2)
   spec unheated = rates.predict(
     outlook.temperature,
@@ -130,7 +138,7 @@ pub proof fn preheat_is_due_if_it_cannot_wait(
     booking.start - outlook.now,
     outlook.soaking,
   )
-  prove 0.0 <= rates.soak / rates.warming <= 251.0
+  prove 0.0 <= rates.soak / rates.warming <= 500.0
   prove target >= booking.temperature
   prove if unheated < booking.temperature { target - unheated >= booking.temperature - unheated }
   prove if unheated < booking.temperature { target - unheated > 0.0 }
@@ -334,7 +342,7 @@ fn preheat_start(
   if time_left > settings.longest_preheat { return booking.start - settings.longest_preheat }
 
   // Squaring the walls' share leaves a light room, which doesn't need it, with next to no margin.
-  rates = outlook.rates
+  rates = outlook.rates.for_preheat(booking.temperature - outlook.outside)
   target = booking.temperature + heavy_wall_margin * (rates.soak / rates.warming).powi(2)
   needed =
     rates.heating_time(outlook.temperature, outlook.outside, target, time_left, outlook.soaking)

@@ -1,3 +1,5 @@
+import random
+
 fn at(time: Duration) -> Moment { Moment.epoch() + time }
 
 fn booking(start: Duration, end: Duration, temperature: F64) -> Booking {
@@ -11,7 +13,7 @@ fn plan_at(
   outside: F64 = 5.0,
   previous: Plan = Plan {},
 ) -> Plan {
-  rates = Rates { warming: 4.0, cooling: 0.1, warming_samples: 20 }
+  rates = Rates { warming: 4.0, cooling: 0.1, warming_samples: 20, soak_samples: 20 }
   outlook = Outlook { now: at(time), temperature, outside, rates, floor: 5.0 }
   make_plan(bookings, 0, outlook, Settings {}, previous)
 }
@@ -118,13 +120,20 @@ test "a coast goes on until it's time to preheat" {
 }
 
 test "a preheat that's far ahead carries on while the warming rate is still a guess" {
-  outlook = Outlook { now: at(7h), temperature: 18.0, outside: 5.0, rates: Rates {}, floor: 5.0 }
+  rates = Rates { soak_samples: 20 }
+  outlook = Outlook { now: at(7h), temperature: 18.0, outside: 5.0, rates, floor: 5.0 }
   started = Plan { purpose: :preheating, goal: 19.0 }
   expect make_plan([yoga], 0, outlook, Settings {}, started).goal == 19.0
   expect make_plan([yoga], 0, outlook, Settings {}, Plan {}).goal == 5.0
 }
 
-const stone = Rates { warming: 4.0, cooling: 0.01, warming_samples: 20, soak: 3.0 }
+const stone = Rates {
+  warming: 4.0,
+  cooling: 0.01,
+  warming_samples: 20,
+  soak: 3.0,
+  soak_samples: 20,
+}
 
 fn plan_in_stone(time: Duration, temperature: F64, soaking: F64, previous: Plan = Plan {}) -> Plan {
   outlook = Outlook { now: at(time), temperature, outside: 5.0, rates: stone, floor: 5.0, soaking }
@@ -141,4 +150,40 @@ test "a preheat doesn't pause for air that has only run ahead of the walls" {
   started = plan_in_stone(7h, 14.0, 0.0)
   expect plan_in_stone(8h, 18.5, 0.8, previous: started).purpose == :preheating
   expect plan_in_stone(8h, 18.5, 0.0, previous: started).purpose == :frost_protection
+}
+
+test "walls that haven't been measured bring a warm booking's start forward, and hardly a cool one's" {
+  rates = Rates { warming: 4.0, cooling: 0.05, warming_samples: 20 }
+  unmeasured = Outlook { now: at(2h), temperature: 10.0, outside: 8.0, rates, floor: 5.0 }
+  light = Outlook { ..unmeasured, rates: Rates { ..rates, soak_samples: 20 } }
+
+  toddlers = booking(10h, 12h, 21.0)
+  expect preheat_start(toddlers, unmeasured, Settings {}, false) == at(2h)
+  expect preheat_start(toddlers, light, Settings {}, false) > at(6h)
+
+  badminton = booking(10h, 12h, 12.0)
+  expect preheat_start(badminton, light, Settings {}, false)
+      - preheat_start(badminton, unmeasured, Settings {}, false)
+    < 10m
+}
+
+test "a preheat is due once the rates as they were measured say that it would fall short" (
+  seed: u32,
+) {
+  var rng = random.new(Int(seed))
+  warming = 0.2 + 12.0 * rng.float()
+  rates = Rates {
+    warming,
+    cooling: 0.002 + 0.3 * rng.float(),
+    soak: 1.2 * warming * rng.float(),
+    soak_samples: u8(rng.below(21)),
+  }
+
+  time_left = 1m * (1 + rng.below(480))
+  (temperature, outside, soaking) = (20.0 * rng.float(), 25.0 * rng.float() - 10.0, rng.float())
+  outlook = Outlook { now: at(10h - time_left), temperature, outside, rates, floor: 5.0, soaking }
+  unheated = rates.predict(temperature, outside, false, time_left, soaking)
+  if unheated < 19.0 and rates.predict(0.0, 0.0, true, time_left) < 19.0 - unheated {
+    expect preheat_start(yoga, outlook, Settings {}, false) <= outlook.now
+  }
 }
