@@ -962,6 +962,32 @@ static void warm_booking_is_warm_in_a_room_that_is_usually_cool(bool restarts) {
   end();
 }
 
+// Its sensor dies at 22:00 on the last day, and it then stands empty for a fortnight with no restarts.
+static void lose_sensor_after(const Routine *routine, double mean_outside) {
+  begin_routine(routine);
+  follow_routine_until(routine, hour_on(routine->last_day, 22));
+
+  plant.mean_outside = mean_outside;
+  hall->is_sensor_dead = true;
+  hall->coldest = hall->warmest = hall->air;
+  run_until(plant.seconds + 14 * DAY);
+  end();
+}
+
+static void room_booked_twice_a_day_is_kept_from_frost_without_its_sensor(int last_day, bool restarts) {
+  Routine routine = {
+      .plant = plant_with_hall(3, 5, 0.15, 0.55, 0.05), .slots = {{9, 12, 16}, {18, 20, 21}}, .first_day = 2,
+      .last_day = last_day, .restarts = restarts};
+  lose_sensor_after(&routine, -3);
+  EXPECT(hall->coldest > 4 && hall->warmest < 30);
+}
+
+static void room_booked_all_day_is_kept_from_frost_without_its_sensor(double power, double mean_outside) {
+  Routine routine = {.plant = plant_with_hall(3, power, 0.15, 0.55, 0.05), .slots = {{9, 21, 19}}, .first_day = 2, .last_day = 70};
+  lose_sensor_after(&routine, mean_outside);
+  EXPECT(hall->coldest > 4 && hall->warmest < 30);
+}
+
 // Draws a hall as `random_month` does, with no diary yet. Half of them have heavy walls, whose rates are
 // the hardest to learn, and a third restart each midnight.
 static Routine random_routine(int number) {
@@ -1105,6 +1131,11 @@ static void run_set_tests(void) {
   room_is_warm_on_arrival_with_its_door_in_use(plant_with_hall(0, 5, 0.1, 0.6, 0.15), 10, 7, HOUR);
   warm_booking_is_warm_in_a_room_that_is_usually_cool(false);
   warm_booking_is_warm_in_a_room_that_is_usually_cool(true);
+  room_booked_twice_a_day_is_kept_from_frost_without_its_sensor(70, false);
+  room_booked_twice_a_day_is_kept_from_frost_without_its_sensor(14, false);
+  room_booked_twice_a_day_is_kept_from_frost_without_its_sensor(70, true);
+  room_booked_all_day_is_kept_from_frost_without_its_sensor(5, -3);
+  room_booked_all_day_is_kept_from_frost_without_its_sensor(4, -6);
 }
 
 // Given the word `drawn`, it runs the tests on drawn halls, and given `routines`, those on halls with drawn
