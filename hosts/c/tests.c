@@ -1064,6 +1064,30 @@ static void any_room_is_warm_for_a_booking_that_is_warmer_than_usual(int hall_co
   EXPECT(faults == 0);
 }
 
+// A room is booked once a day, all day or twice a day, for two to twelve weeks, and then loses its sensor at -3.
+// Half of them are leaky, since it's those that freeze if the leak is misjudged.
+static void any_busy_room_is_kept_from_frost_without_its_sensor(int hall_count) {
+  int faults = 0;
+  for (int i = 0; i < hall_count; i++) {
+    Routine routine = random_routine(i);
+    if (i % 8 >= 4) routine.plant.rooms[MAIN_HALL].leak = random_between(0.12, 0.18);
+    routine.last_day = 14 + (int)random_below(71);
+    routine.slots[0] = random_slot(14, 21);
+    long diary_kind = random_below(4);
+    if (diary_kind == 1) routine.slots[0] = (Slot){9, 21, routine.slots[0].temperature};
+    if (diary_kind >= 2) {
+      routine.slots[1] = (Slot){18, 20, (double)(19 + random_below(3))};
+      routine.slots[0] = (Slot){9, 12, routine.slots[0].temperature};
+    }
+
+    lose_sensor_after(&routine, -3);
+    if (hall->coldest > 4 && hall->air < 33) continue;
+    printf("Busy hall %d fell to %.2f degrees, and ended at %.2f.\n", i, hall->coldest, hall->air);
+    faults++;
+  }
+  EXPECT(faults == 0);
+}
+
 // These share one sequence of numbers, so their order decides which halls they draw.
 static void run_drawn_tests(void) {
   boiler_survives_a_chaotic_winter(0);
@@ -1080,6 +1104,7 @@ static void run_drawn_tests(void) {
 static void run_routine_tests(void) {
   any_room_is_warm_on_arrival_with_its_door_in_use(100);
   any_room_is_warm_for_a_booking_that_is_warmer_than_usual(60);
+  any_busy_room_is_kept_from_frost_without_its_sensor(80);
 }
 
 static void run_set_tests(void) {
