@@ -73,8 +73,10 @@
   minutes and shows the room to be slower than was thought. That's once the room is empty and shut,
   unless a draught has been noticed meanwhile.
 - A reading outside -40 to 60 °C counts as missing. A room without one runs on an estimate, and is kept
-  3 degrees further from frost. The estimate takes heavy walls to hide up to 0.1 of the cooling rate. A
-  missing outside reading is taken as -5 °C.
+  3 degrees further from frost. A missing outside reading is taken as -5 °C.
+- The estimate takes heavy walls to hide up to 0.1 of the cooling rate. Once it has run for over 48 hours, it
+  counts on no heat in the walls, and they may hide up to 0.115. A believed reading or a restart starts that
+  time again.
 - A room's reading is stuck once 12 hours of uptime have passed since it first gave that exact value,
   with no other believable value since. A missing reading doesn't start the count again, but a restart
   does. A stuck reading counts as missing in every rule, and a different value is believed at once, even

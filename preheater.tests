@@ -1,3 +1,5 @@
+import ./thermal { hours }
+
 fn reading(temperature: F64?, is_valve_open: Bool = false) -> Reading {
   Reading { temperature, is_valve_open }
 }
@@ -166,6 +168,19 @@ test "nor does a restart each day" {
 
   // Even if it leaks as little as 0.04, an hour's firing each day keeps it 8 degrees warmer.
   expect 1h < fired < 4h
+}
+
+test "after 48 hours, the heat that's sent makes up for the leak that heavy walls have hidden" {
+  busy = Rates { warming: 5.0, cooling: 0.007, cooling_samples: 20, soak: 4.7, soak_samples: 20 }
+  var hall = Hall.new(Settings {}, [busy]), fired_on_fourth_day = 0s
+  _ = hall.at(0s, [reading(17.0)])
+  for minute in 1..4 * 1440 {
+    told = hall.at(1m * minute, [reading(none, true)], outside: none)
+    if told.fire_boiler and minute >= 3 * 1440 { fired_on_fourth_day += 1m }
+  }
+
+  // It's held at about 8.25 against -5, and is taken to leak 0.007 + 0.094 + 0.015.
+  expect hours(fired_on_fourth_day).is_near(24.0 * 13.25 * 0.116 / 5.0, 0.2)
 }
 
 // Reports the only room each minute from `first` to `last`, and returns what it's told at the last.

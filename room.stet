@@ -72,6 +72,9 @@ pub type Room {
   pub readonly temperature: F64 = 0.0,
   last_step: LastStep? = none,
 
+  // When that was last read, or else first guessed.
+  estimated_since: Duration = 0s,
+
   // The walls' soaking is between these, since nobody knows what the heating did before the first
   // step. They follow the heating alone, so they hold no reading. We measure and estimate by the
   // least, as a restart usually finds a room at rest, and plan by the most, which errs toward more
@@ -104,6 +107,9 @@ const noticeable_shortfall = 1.0
 
 // An estimate can be wrong, so a room without a sensor is kept this much further from frost.
 const estimate_margin = 3.0
+
+// An estimate that has run for longer than this no longer counts on any heat in the walls.
+const walls_last = 48h
 
 // An open door is taken to add this to the cooling rate of a room without a sensor.
 const door_cooling = 1.0
@@ -369,6 +375,7 @@ pub fn Room.decide(
   measured = @sensor.temperature
   outside = around.outside else assumed_outside
   @temperature = measured else @estimate(around.uptime, outside, settings.frost_limit)
+  if measured is not none or @last_step is none { @estimated_since = around.uptime }
   @follow_soaking(around.uptime)
 
   floor = settings.frost_limit + if measured is none { estimate_margin } else { 0.0 }
@@ -521,7 +528,8 @@ fn Room.learn(edit self, index: Size, reading: Reading, around: Surroundings, is
 // freezing.
 fn Room.estimate(self, uptime: Duration, outside: F64, frost_limit: F64) -> F64 {
   last = @last_step else return max(outside, frost_limit)
-  var rates = @learner.rates.lasting()
+  (learned, are_walls_cold) = (@learner.rates, uptime - @estimated_since > walls_last)
+  var rates = if are_walls_cold { learned.with_cold_walls() } else { learned.lasting() }
   if @door_opened_at is not none { rates.cooling += door_cooling }
   predicted =
     rates.predict(@temperature, outside, last.is_heated, uptime - last.uptime, @least_soaking)
