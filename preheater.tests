@@ -244,9 +244,61 @@ test "a stuck reading is treated just like a missing one, even below the frost l
   expect stuck.rates(0) == missing.rates(0)
 }
 
-test "the outside reading is believed however long it stays the same" {
-  var hall = started_hall()
-  expect not hall.at(100h, [reading(11.0)]).has_outside_fault
+// Reports `outside` each minute from `first` to `last`, and returns whether it's flagged at the
+// last. The room's reading changes each hour, and is never flagged.
+fn Hall.flags_outside(edit self, outside: F64?, first: Duration, last: Duration) -> Bool {
+  var is_flagged = false
+  for minute in first / 1m..=last / 1m {
+    told = @at(1m * minute, [reading(15.0 + F64(minute / 60 % 2))], outside)
+    expect not told.rooms[0].has_sensor_fault
+    is_flagged = told.has_outside_fault
+  }
+
+  is_flagged
+}
+
+// Returns a hall that has read 10 outside from 0:00 to 10:59, but for a gap from 6:00 to 6:30.
+fn hall_with_steady_outside() -> Hall {
+  var hall = Hall.new(Settings {}, [Rates {}])
+  expect not hall.flags_outside(10.0, 0s, 6h - 1m)
+  expect hall.flags_outside(each(none, some(85.0)), 6h, 6h + 30m)
+  expect not hall.flags_outside(10.0, 6h + 31m, 11h - 1m)
+  hall
+}
+
+test "the outside reading is stuck after 12 hours too, and a new one is believed at once" {
+  var hall = hall_with_steady_outside()
+  expect not hall.flags_outside(10.0, 11h, 12h - 1m)
+  expect hall.flags_outside(10.0, 12h, 12h)
+  expect hall.flags_outside(10.0, 12h + 1m, 13h - 1m)
+  expect not hall.flags_outside(10.1, 13h, 13h)
+}
+
+test "a restart or a refused report starts the outside's 12 hours again" {
+  var hall = hall_with_steady_outside()
+  if each(true, false) {
+    hall = Hall.new(Settings {}, [hall.rates(0) else panic("there's one room")])
+  } else {
+    expect hall.at(11h, []) fails :wrong_room_count
+  }
+
+  expect not hall.flags_outside(10.0, 11h, 23h - 1m)
+  expect hall.flags_outside(10.0, 23h, 23h)
+}
+
+test "a stuck outside reading is treated just like a missing one" {
+  var stuck = hall_with_steady_outside()
+  _ = stuck.flags_outside(10.0, 11h, 12h - 1m)
+  stuck.set_bookings([booked(30h, 32h)])
+
+  var missing = copy stuck
+  has_sensor = each(true, false)
+  for count in 144..432 {
+    rooms = [reading(if has_sensor { 22.0 - F64(count) / 24.0 } else { none }, true)]
+    expect stuck.at(5m * count, rooms, 10.0) == missing.at(5m * count, rooms, none)
+  }
+
+  expect stuck.rates(0) == missing.rates(0)
 }
 
 test "a valve that doesn't open in time is reported, and is still told to open" {

@@ -64,7 +64,7 @@ static preheater_InstructionsOrBadReport send_report(Daemon *daemon) {
   preheater_Report report = {
       .now = micros(plant->seconds),
       .uptime = micros(plant->seconds),
-      .outside = {.is_some = true, .value = plant_outside(plant)},
+      .outside = {.is_some = true, .value = plant_outside_thermometer(plant)},
       .rooms = {daemon->reported, ROOM_COUNT},
   };
 
@@ -83,6 +83,7 @@ static void step(Daemon *daemon) {
 
   plant->boiler_relay = answer.ok.fire_boiler;
   daemon->oil = answer.ok.oil;
+  daemon->has_outside_fault = answer.ok.has_outside_fault;
   for (int i = 0; i < ROOM_COUNT; i++) {
     daemon->told[i] = answer.ok.rooms.data[i];
     plant->rooms[i].valve_relay = daemon->told[i].open_valve;

@@ -11,6 +11,7 @@ typedef struct {
   preheater_Reading reported[ROOM_COUNT];
   preheater_RoomInstruction told[ROOM_COUNT];
   preheater_Oil oil;
+  bool has_outside_fault;
 } Daemon;
 
 enum { MOST_HIRERS = 10000 };

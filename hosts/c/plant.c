@@ -40,6 +40,10 @@ double plant_outside(const Plant *plant) {
   return plant->mean_outside - 3 * cos(2 * M_PI * (double)(plant->seconds - 3 * HOUR) / DAY);
 }
 
+double plant_outside_thermometer(const Plant *plant) {
+  return plant->is_outside_stuck ? plant->stuck_outside : plant_outside(plant);
+}
+
 // A dead DS18B20 reads -127.
 double plant_thermometer(const PlantRoom *room) {
   if (room->is_sensor_dead) return -127;

@@ -35,6 +35,8 @@ typedef struct {
 typedef struct {
   long seconds;  // Since midnight on the first day.
   double mean_outside;
+  bool is_outside_stuck;
+  double stuck_outside;
   PlantRoom rooms[ROOM_COUNT];
   bool boiler_relay;
   bool is_out_of_oil;
@@ -52,6 +54,7 @@ Plant plant_new_stone(double mean_outside);
 
 void plant_pass_second(Plant *plant);
 double plant_outside(const Plant *plant);
+double plant_outside_thermometer(const Plant *plant);
 double plant_thermometer(const PlantRoom *room);
 bool plant_is_valve_open(const PlantRoom *room);
 

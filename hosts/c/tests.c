@@ -988,6 +988,40 @@ static void room_booked_all_day_is_kept_from_frost_without_its_sensor(double pow
   EXPECT(hall->coldest > 4 && hall->warmest < 30);
 }
 
+// After a fortnight's bookings, the mean falls to -2, and the outside sensor sticks at 10.
+static Routine stick_outside_sensor_until_flagged(int last_day, bool is_sensor_dead) {
+  Routine routine = {.plant = plant_new(5), .slots = {{10, 12, 19}}, .first_day = 2, .last_day = last_day};
+  begin_routine(&routine);
+  follow_routine_until(&routine, 14 * DAY);
+  EXPECT(!controller.has_outside_fault);
+
+  plant.mean_outside = -2;
+  plant.is_outside_stuck = true;
+  plant.stuck_outside = 10;
+  hall->is_sensor_dead = is_sensor_dead;
+  follow_routine_until(&routine, 14 * DAY + 12 * HOUR + 10 * MINUTE);
+  EXPECT(controller.has_outside_fault);
+  return routine;
+}
+
+static void outside_sensor_that_sticks_does_not_leave_bookings_cold(void) {
+  Routine routine = stick_outside_sensor_until_flagged(21, false);
+  for (int day = 16; day <= 21; day++) {
+    follow_routine_until(&routine, first_start_on(&routine, day));
+    EXPECT(hall->air >= 18);
+  }
+  end();
+}
+
+static void outside_sensor_that_sticks_does_not_freeze_a_room_without_its_own(void) {
+  stick_outside_sensor_until_flagged(14, true);
+  run_until(18 * DAY);
+  hall->coldest = hall->air;
+  run_until(21 * DAY);
+  EXPECT(hall->coldest > 4);
+  end();
+}
+
 // Draws a hall as `random_month` does, with no diary yet. Half of them have heavy walls, whose rates are
 // the hardest to learn, and a third restart each midnight.
 static Routine random_routine(int number) {
@@ -1161,6 +1195,8 @@ static void run_set_tests(void) {
   room_booked_twice_a_day_is_kept_from_frost_without_its_sensor(70, true);
   room_booked_all_day_is_kept_from_frost_without_its_sensor(5, -3);
   room_booked_all_day_is_kept_from_frost_without_its_sensor(4, -6);
+  outside_sensor_that_sticks_does_not_leave_bookings_cold();
+  outside_sensor_that_sticks_does_not_freeze_a_room_without_its_own();
 }
 
 // Given the word `drawn`, it runs the tests on drawn halls, and given `routines`, those on halls with drawn
