@@ -14,7 +14,7 @@ import ./room {
   Burner, Reading, Room, RoomInstruction, Surroundings, has_use_for_heat, is_due_a_preheat,
   would_lose_heat,
 }
-import ./sensor { believable, sound_reading }
+import ./sensor { Sensor, believable, sound_reading }
 import ./settings { Settings, hirer_count, warmest_request }
 import ./thermal { Rates }
 
@@ -63,6 +63,7 @@ pub type BadReport = wrong_room_count | uptime_went_back
 pub type Hall {
   settings: Settings,
   boiler: Boiler,
+  outside: Sensor = Sensor.new(),
   rooms: List<Room>,
   bookings: List<Booking> = [],
   ledger: Ledger,
@@ -73,13 +74,8 @@ pub type Hall {
   claim @ledger.payers.size == @rooms.size and @ledger.counted_to == @boiler.commanded_at
   claim (@ledger.sharers() > 0) == @boiler.is_firing()
   claim @ledger.litres_per_hour == @settings.litres_per_hour
-  claim every room in @rooms {
-    if @boiler.commanded_at is some(latest) {
-      room.sensor.has_no_report_after(latest)
-    } else {
-      room.sensor.history.size == 0
-    }
-  }
+  claim @outside.has_reports_only_until(@boiler.commanded_at)
+  claim every room in @rooms { room.sensor.has_reports_only_until(@boiler.commanded_at) }
 
 const busy_interval = 1m
 const quiet_interval = 5m
@@ -92,6 +88,7 @@ export fn Hall.new(settings: Settings, rates: [Rates]) -> Hall fails BadSetup {
   claim if succeeds {
     identical(result.settings, settings)
       and result.boiler.history.size == 0
+      and result.outside.history.size == 0
       and result.bookings.size == 0
   }
 
@@ -290,6 +287,15 @@ export fn Hall.step(edit self, report: Report) -> Instructions fails BadReport {
     }
   }
 
+  // The same goes for the outside sensor.
+  claim if succeeds {
+    given = sound_reading(report.outside)
+    result.has_outside_fault == (given is none or (old @outside).is_stuck_at(given, report.uptime))
+      and @outside.has_read(old @outside, report.outside, report.uptime)
+  } else {
+    @outside.history.size == 0
+  }
+
   // **Frost.** A room below the limit wants heat, whatever else is so.
   claim if succeeds {
     every index, room in @rooms {
@@ -313,7 +319,7 @@ export fn Hall.step(edit self, report: Report) -> Instructions fails BadReport {
   // fast it moves is only tested.
   claim if succeeds {
     every index, room in @rooms {
-      room.is_tracked_from((old @rooms)[index], report.outside, @settings)
+      room.is_tracked_from((old @rooms)[index], @outside.temperature, @settings)
         and room.has_past()
         and room.is_being_heated() == (result.fire_boiler and report.rooms[index].is_valve_open)
     }
@@ -344,7 +350,7 @@ export fn Hall.step(edit self, report: Report) -> Instructions fails BadReport {
   // reported.
   claim every index, room in @rooms {
     if succeeds {
-      room.has_seen((old @rooms)[index], report.rooms[index], report.uptime, report.outside)
+      room.has_seen((old @rooms)[index], report.rooms[index], report.uptime, @outside.temperature)
     } else {
       room.is_fresh()
     }
@@ -567,7 +573,7 @@ spec fn Hall.outlook(self, before: Hall, report: Report, index: Int) -> Outlook 
   require 0 <= index < min(@rooms.size, before.rooms.size)
 
   rates = before.rooms[index].learner.rates
-  @rooms[index].outlook(rates, report.now, report.outside, @settings)
+  @rooms[index].outlook(rates, report.now, @outside.temperature, @settings)
 }
 
 // A room wants heat through a valve that's confirmed open.

@@ -84,6 +84,11 @@ pub spec fn Sensor.has_no_report_after(self, uptime: Duration) -> Bool {
   every given in @history { given.uptime <= uptime }
 }
 
+// It has no report after `latest`, or none at all if there's no such time.
+pub spec fn Sensor.has_reports_only_until(self, latest: Duration?) -> Bool {
+  if latest is some(uptime) { @has_no_report_after(uptime) } else { @history.size == 0 }
+}
+
 pub fn Sensor.new() -> Sensor { Sensor {} }
 
 // Drops a temperature that only a broken sensor would give, such as NaN, -127 or 85.
