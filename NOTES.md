@@ -17,7 +17,8 @@
    harm.
 6. No oil is burned unless some room needs it, for a booking or against frost, or the boiler is running
    on to finish its shortest run. In a room without its sensor, rule 3 comes first.
-7. A room's reading that has stayed the same for 12 hours is never trusted, and the daemon is told.
+7. A reading that has stayed the same for 12 hours, in a room or outside, is never trusted, and the daemon
+   is told.
 8. No oil is burned for a room's bookings once it has gone 48 hours without a believed reading.
 9. All the oil that's counted is charged exactly once, and the tank falls by the same amount until it
    reads 0.
@@ -77,10 +78,10 @@
 - The estimate takes heavy walls to hide up to 0.1 of the cooling rate. Once it has run for over 48 hours, it
   counts on no heat in the walls, and they may hide up to 0.115. A believed reading or a restart starts that
   time again.
-- A room's reading is stuck once 12 hours of uptime have passed since it first gave that exact value,
-  with no other believable value since. A missing reading doesn't start the count again, but a restart
-  does. A stuck reading counts as missing in every rule, and a different value is believed at once, even
-  with the door open. The outside reading is never taken to be stuck.
+- A room's reading, or the outside one, is stuck once 12 hours of uptime have passed since it first gave
+  that exact value, with no other believable value since. A missing reading doesn't start the count again,
+  but a restart or a refused report does. A stuck reading counts as missing in every rule, and a different
+  value is believed at once, even with the door open.
 - A room's bookings count only while less than 48 hours of uptime have passed since its last believed
   reading. After that, or with none since a restart, it gets frost protection alone, even in the middle
   of one. They count again with its next believed reading. If its goal is a booking's as the 48 hours

@@ -14,7 +14,7 @@ import ./room {
   Burner, Reading, Room, RoomInstruction, Surroundings, has_use_for_heat, is_due_a_preheat,
   would_lose_heat,
 }
-import ./sensor { Sensor, believable, sound_reading }
+import ./sensor { Sensor, sound_reading }
 import ./settings { Settings, hirer_count, warmest_request }
 import ./thermal { Rates }
 
@@ -43,7 +43,8 @@ pub data Instructions {
   // change.
   wake_in: Duration,
 
-  // The outside sensor is missing or broken, so a hard frost is being assumed.
+  // The outside sensor is missing or broken, or has read the same for 12 hours, so a hard frost is
+  // being assumed.
   has_outside_fault: Bool,
 
   // How much oil is left, now that what was burned up to this report has been counted.
@@ -535,6 +536,7 @@ export fn Hall.step(edit self, report: Report) -> Instructions fails BadReport {
   if @fault_in(report) is some(fault) {
     // The times that we hold can no longer be trusted, so this is treated like a restart.
     @boiler = Boiler.new(@settings.minimum_rest, @settings.shortest_run)
+    @outside = Sensor.new()
     @rooms = @rooms.map(room => Room.new(room.learner.rates))
     @ledger.restart()
     fail fault
@@ -543,7 +545,8 @@ export fn Hall.step(edit self, report: Report) -> Instructions fails BadReport {
   @ledger.count(report.uptime)
   oil = @ledger.oil(@settings)
 
-  outside = believable(report.outside)
+  @outside.observe(report.outside, report.uptime)
+  outside = @outside.temperature
   around = Surroundings {
     now: report.now,
     uptime: report.uptime,

@@ -4,7 +4,12 @@ fn reading(temperature: F64?, is_valve_open: Bool = false) -> Reading {
   Reading { temperature, is_valve_open }
 }
 
+// The outside reading creeps up by too little to matter, so that it's never taken to be stuck.
 fn Hall.at(edit self, time: Duration, rooms: [Reading], outside: F64? = 0.0) -> Instructions {
+  @exactly_at(time, rooms, outside.map(degrees => degrees + 1e-9 * hours(time)))
+}
+
+fn Hall.exactly_at(edit self, time: Duration, rooms: [Reading], outside: F64?) -> Instructions {
   @step(Report { now: Moment.epoch() + time, uptime: time, outside, rooms })
 }
 
@@ -249,7 +254,7 @@ test "a stuck reading is treated just like a missing one, even below the frost l
 fn Hall.flags_outside(edit self, outside: F64?, first: Duration, last: Duration) -> Bool {
   var is_flagged = false
   for minute in first / 1m..=last / 1m {
-    told = @at(1m * minute, [reading(15.0 + F64(minute / 60 % 2))], outside)
+    told = @exactly_at(1m * minute, [reading(15.0 + F64(minute / 60 % 2))], outside)
     expect not told.rooms[0].has_sensor_fault
     is_flagged = told.has_outside_fault
   }
@@ -295,7 +300,7 @@ test "a stuck outside reading is treated just like a missing one" {
   has_sensor = each(true, false)
   for count in 144..432 {
     rooms = [reading(if has_sensor { 22.0 - F64(count) / 24.0 } else { none }, true)]
-    expect stuck.at(5m * count, rooms, 10.0) == missing.at(5m * count, rooms, none)
+    expect stuck.exactly_at(5m * count, rooms, 10.0) == missing.at(5m * count, rooms, none)
   }
 
   expect stuck.rates(0) == missing.rates(0)

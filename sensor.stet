@@ -1,4 +1,4 @@
-// Decides whether to believe a room's thermometer.
+// Decides whether to believe a thermometer, in a room or outside.
 
 // What the sensor gave in one report. A temperature that only a broken one would give is none.
 data Given { uptime: Duration, temperature: F64?, is_believed: Bool }
@@ -33,7 +33,8 @@ pub type Sensor {
     if given.is_believed { @believed_at is some(time) and given.uptime <= time }
   }
 
-// A still room may really read the same for this long, but readings can't tell that from a fault.
+// A still room or a dull day may really read the same for this long, but readings can't tell that
+// from a fault.
 const stuck_after = 12h
 
 // An estimate that has run for this long may be too far out to heat a booking by.
@@ -92,7 +93,7 @@ pub spec fn Sensor.has_reports_only_until(self, latest: Duration?) -> Bool {
 pub fn Sensor.new() -> Sensor { Sensor {} }
 
 // Drops a temperature that only a broken sensor would give, such as NaN, -127 or 85.
-pub fn believable(temperature: F64?) -> F64? {
+fn believable(temperature: F64?) -> F64? {
   degrees = try temperature
   if -40.0 <= degrees <= 60.0 { degrees } else { none }
 }

@@ -4,7 +4,7 @@ import ../planner { Booking }
 import ../preheater { Hall, Instructions, Report }
 import ../room { Reading }
 import ../settings { Settings }
-import ../thermal { Rates }
+import ../thermal { Rates, hours }
 
 const class = Booking {
   room: 0,
@@ -29,8 +29,10 @@ fn new_hall(shortest_run: Duration = 10m, room_count: Size = 1) -> Hall {
   hall
 }
 
+// The outside reading creeps up by too little to matter, so that it's never taken to be stuck.
 fn Hall.at(edit self, time: Duration, rooms: [Reading], put_back: Duration = 0s) -> Instructions {
-  @step(Report { now: Moment.epoch() + time - put_back, uptime: time, outside: 10.0, rooms })
+  outside = 10.0 + 1e-9 * hours(time)
+  @step(Report { now: Moment.epoch() + time - put_back, uptime: time, outside, rooms })
 }
 
 // Reports each minute from `first` to `last`, and returns the minutes at which the boiler fires.
