@@ -224,6 +224,90 @@ static void any_times_are_taken_or_refused(void) {
   }
 }
 
+static const int64_t TIME_LIMIT = INT64_C(1) << 59;
+
+static bool are_settings_taken(preheater_Settings settings) {
+  preheater_Rates unlearned = preheater_Rates_unlearned();
+  preheater_HallOrBadSetup made = preheater_Hall_new(&settings, (preheater_RatesSlice){&unlearned, 1});
+  if (made.kind == preheater_HallOrBadSetup_ok) {
+    preheater_drop_Hall(&made.ok);
+    return true;
+  }
+
+  EXPECT(made.failed.kind == preheater_BadSetup_bad_settings);
+  return false;
+}
+
+static void huge_time_is_a_bad_setting(int64_t time) {
+  preheater_Settings settings;
+  preheater_Duration *times[] = {&settings.minimum_rest, &settings.overrun, &settings.valve_travel,
+                                 &settings.door_grace, &settings.longest_preheat, &settings.shortest_run};
+  for (size_t i = 0; i < sizeof times / sizeof *times; i++) {
+    settings = preheater_Settings_typical();
+    *times[i] = time;
+    EXPECT(!are_settings_taken(settings));
+  }
+
+  settings = preheater_Settings_typical();
+  settings.door_grace = TIME_LIMIT;
+  EXPECT(are_settings_taken(settings));
+}
+
+static void huge_time_is_a_bad_booking(int64_t start, int64_t end_time) {
+  begin(10);
+  long yoga_at = book_yoga();
+  preheater_Booking both[] = {
+      booking(SIDE_ROOM, yoga_at, HOUR, 19),
+      {.room = MAIN_HALL, .start = start, .end = end_time, .temperature = 12},
+  };
+  preheater_NothingOrBadBooking set = preheater_Hall_set_bookings(&controller.hall, (preheater_BookingSlice){both, 2});
+  EXPECT(set.kind == preheater_NothingOrBadBooking_failed);
+  EXPECT(set.failed.index == 1 && set.failed.fault == preheater_BookingFault_bad_times);
+
+  run_until(yoga_at);
+  EXPECT(told->goal == 19 && controller.told[SIDE_ROOM].goal == 5);
+  end();
+}
+
+// Reports frosty rooms with open valves. Returns whether the boiler is to fire, or else -1 and the reason.
+static int report_frost(preheater_Moment now, preheater_Duration uptime, size_t room_count, preheater_BadReport *reason) {
+  preheater_Reading frosty = {.temperature = {.is_some = true, .value = 2}, .is_valve_open = true};
+  preheater_Reading rooms[ROOM_COUNT] = {frosty, frosty};
+  preheater_Report report = {.now = now, .uptime = uptime, .rooms = {rooms, room_count}};
+  preheater_InstructionsOrBadReport answer = preheater_Hall_step(&controller.hall, &report);
+  if (answer.kind != preheater_InstructionsOrBadReport_ok) {
+    *reason = answer.failed;
+    return -1;
+  }
+
+  bool fires = answer.ok.fire_boiler;
+  preheater_drop_Instructions(&answer.ok);
+  return fires;
+}
+
+static void huge_time_is_a_bad_report(int64_t now, int64_t uptime) {
+  const int64_t minute = micros(MINUTE);
+  preheater_BadReport reason;
+  begin(10);
+  EXPECT(report_frost(0, 0, ROOM_COUNT, &reason) == 0 && report_frost(0, 10 * minute, ROOM_COUNT, &reason) == 1);
+  EXPECT(report_frost(now, uptime, ROOM_COUNT, &reason) == -1);
+  EXPECT(reason != preheater_BadReport_wrong_room_count && reason != preheater_BadReport_uptime_went_back);
+
+  EXPECT(report_frost(0, 12 * minute, ROOM_COUNT, &reason) == 0 && report_frost(0, 22 * minute - 1, ROOM_COUNT, &reason) == 0);
+  EXPECT(report_frost(0, 22 * minute, ROOM_COUNT, &reason) == 1);
+  EXPECT(report_frost(now, uptime, 1, &reason) == -1 && reason == preheater_BadReport_wrong_room_count);
+
+  // The plant never fired, so this also checks that no oil was counted.
+  end();
+}
+
+static void huge_time_is_refused(int64_t time) {
+  huge_time_is_a_bad_setting(time);
+  huge_time_is_a_bad_booking(time < 0 ? time : 0, time < 0 ? 0 : time);
+  huge_time_is_a_bad_report(time, micros(11 * MINUTE));
+  huge_time_is_a_bad_report(0, time);
+}
+
 static void accounts_and_level_survive_a_restart_while_the_boiler_fires(void) {
   begin(10);
   EXPECT(daemon_set_level(&controller, 1000) && !daemon_set_level(&controller, NAN));
@@ -1159,6 +1243,10 @@ static void run_set_tests(void) {
   bad_booking_is_refused();
   any_times_are_taken_or_refused();
   booking_without_an_end_is_refused();
+  huge_time_is_refused(INT64_MAX);
+  huge_time_is_refused(INT64_MIN);
+  huge_time_is_refused(TIME_LIMIT + 1);
+  huge_time_is_refused(-TIME_LIMIT - 1);
   accounts_and_level_survive_a_restart_while_the_boiler_fires();
   every_hirer_survives_a_restart();
   reserve_is_kept_for_frost_until_a_delivery();
