@@ -15,3 +15,8 @@ if [ "$editors" != 'set_accounts set_bookings set_level step ' ]; then
   echo "These edit a hall: $editors. Have a new one claim what it leaves alone, and add it here."
   exit 1
 fi
+
+# An argument that fails a test at the entry point aborts the daemon, so no export may have such a test.
+# It has to take any value, and refuse the bad ones itself.
+grep -q '^// Hall.step may stop: ' $header
+if grep '^// .* may stop: .*tests ' $header; then exit 1; fi
