@@ -28,6 +28,7 @@
 12. A run isn't cut short of the shortest run just because its rooms have got warm or their bookings have
     ended. Rules 1, 8 and 10 come first.
 13. The boiler never runs on past the shortest run. So with one of 0, it never runs on.
+14. No time that the daemon gives can abort it.
 
 ## Other rules
 - Where two bookings in one room disagree, the warmer wins.
@@ -91,8 +92,11 @@
 - A step asks to be woken in a minute if a valve is told to open, and otherwise in five, unless the end of
   a rest or of running on, or something in a room's plan, is due sooner. So a stuck reading may be flagged
   five minutes late.
-- A report is refused if it has the wrong number of rooms or its uptime has gone back. That acts as a
-  restart, which keeps the rates, the bookings, the accounts and the level.
+- A time that's more than 2^59 microseconds from zero is refused, as a bad setting, a booking's bad times
+  or a report's bad time.
+- A report is refused if it has the wrong number of rooms, a bad time, or an uptime that has gone back, which
+  are checked in that order. That acts as a restart, which keeps the rates, the bookings, the accounts and the
+  level.
 - The burner takes 0 to 100 litres an hour, typically 3. The order level, typically 400 litres, and the
   reserve, typically 100, are from 0 to 100,000, and the reserve can't be the higher.
 - If a step says to fire, oil burns at that rate until the next report, by uptime, and is counted at that

@@ -3,18 +3,8 @@
 import ./settings { Settings }
 import ./thermal { Rates }
 
-pub data Booking {
-  // The room's index, from 0.
-  room: Int,
-  start: Moment,
-  end: Moment,
-
-  // What its people want, in degrees Celsius. From 0 to 40.
-  temperature: F64,
-
-  // The number of the hirer who pays for its oil. From 0 to 9,999.
-  hirer: Int,
-}
+// raw.stet describes each field.
+pub data Booking { room: Int, start: Moment, end: Moment, temperature: F64, hirer: Int }
 
 // Why a room has the goal that it does.
 pub type Purpose =

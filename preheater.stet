@@ -10,6 +10,7 @@ import ./ledger {
   are_sound_accounts,
 }
 import ./planner { Booking, Outlook, is_occupied }
+import ./raw
 import ./room {
   Burner, Reading, Room, RoomInstruction, Surroundings, has_use_for_heat, is_due_a_preheat,
   would_lose_heat,
@@ -18,20 +19,8 @@ import ./sensor { Sensor, sound_reading }
 import ./settings { Settings, hirer_count, warmest_request }
 import ./thermal { Rates }
 
-// What the daemon sees now.
-pub data Report {
-  // The time on the calendar, for the bookings. It may jump.
-  now: Moment,
-
-  // The time on a clock that's never set, such as CLOCK_MONOTONIC. It times the boiler's rest.
-  uptime: Duration,
-
-  // The temperature outside, in degrees Celsius, or none if the sensor didn't answer.
-  outside: F64?,
-
-  // One reading for each room, in order.
-  rooms: [Reading],
-}
+// raw.stet describes each field.
+pub data Report { now: Moment, uptime: Duration, outside: F64?, rooms: [Reading] }
 
 pub data Instructions {
   fire_boiler: Bool,
@@ -58,7 +47,9 @@ pub type BadSetup = bad_settings | no_rooms | bad_rates(Size)
 pub data BadBooking { index: Size, fault: BookingFault }
 pub type BookingFault = unknown_room | bad_times | bad_temperature | bad_hirer
 
-pub type BadReport = wrong_room_count | uptime_went_back
+// It's `bad_time` if the calendar or the uptime is over 2^59 microseconds from zero. That's checked
+// after the number of rooms, and before whether the uptime went back.
+pub type BadReport = wrong_room_count | uptime_went_back | bad_time
 
 // Each method that edits a hall claims what it leaves alone.
 pub type Hall {
@@ -83,11 +74,14 @@ const quiet_interval = 5m
 
 // Makes a hall with one room for each of `rates`. The boiler begins with a rest, since it may have
 // been running until the daemon started.
-export fn Hall.new(settings: Settings, rates: [Rates]) -> Hall fails BadSetup {
+export fn Hall.new(raw_settings: raw.Settings, rates: [Rates]) -> Hall fails BadSetup {
   claim succeeds
-    == (settings.is_safe() and rates.size > 0 and every each in rates { each.is_possible() })
+    == (raw_settings.has_sound_times()
+      and raw_settings.typed().is_safe()
+      and rates.size > 0
+      and every each in rates { each.is_possible() })
   claim if succeeds {
-    identical(result.settings, settings)
+    identical(result.settings, raw_settings.typed())
       and result.boiler.history.size == 0
       and result.outside.history.size == 0
       and result.bookings.size == 0
@@ -105,7 +99,8 @@ export fn Hall.new(settings: Settings, rates: [Rates]) -> Hall fails BadSetup {
     result.ledger.has_accounts(rates.map(_ => 0.0), []) and result.ledger.level() is none
   }
 
-  if not settings.is_valid() { fail :bad_settings }
+  settings = raw_settings.typed()
+  if not (raw_settings.has_sound_times() and settings.is_valid()) { fail :bad_settings }
   if rates.is_empty() { fail :no_rooms }
   if rates.find_where(each => not each.is_valid()) is some(index) { fail :bad_rates(index) }
 
@@ -116,23 +111,28 @@ export fn Hall.new(settings: Settings, rates: [Rates]) -> Hall fails BadSetup {
 }
 
 // Replaces all the bookings. They may overlap, and be in any order. If one is bad, the old ones
-// stay. But a time that's over 2^59 microseconds from 1970, such as INT64_MAX, aborts the process,
-// so test for that first.
-export fn Hall.set_bookings(edit self, bookings: [Booking]) fails BadBooking {
-  claim succeeds == every booking in bookings { booking.is_sound(@rooms.size) }
-  claim identical(@bookings, if succeeds { bookings } else { old @bookings })
+// stay.
+export fn Hall.set_bookings(edit self, bookings: [raw.Booking]) fails BadBooking {
+  claim succeeds == every booking in bookings {
+    booking.has_sound_times() and booking.typed().is_sound(@rooms.size)
+  }
+
+  claim identical(
+    @bookings,
+    if succeeds { bookings.map(each => each.typed()) } else { old @bookings },
+  )
   claim identical(self, Hall { ..old self, bookings: @bookings })
 
   for index, booking in bookings {
     if fault_in_booking(booking, @rooms.size) is some(fault) { fail BadBooking { index, fault } }
   }
 
-  @bookings = bookings
+  @bookings = bookings.map(each => each.typed())
 }
 
-fn fault_in_booking(booking: Booking, room_count: Size) -> BookingFault? {
+fn fault_in_booking(booking: raw.Booking, room_count: Size) -> BookingFault? {
   if not 0 <= booking.room < room_count { return :unknown_room }
-  if booking.end <= booking.start { return :bad_times }
+  if not booking.has_sound_times() or booking.end <= booking.start { return :bad_times }
   if not 0.0 <= booking.temperature <= warmest_request { return :bad_temperature }
   if 0 <= booking.hirer < hirer_count { none } else { :bad_hirer }
 }
@@ -180,9 +180,12 @@ export fn Hall.set_level(edit self, level: F64?) fails BadLevel {
 
 // Says what the boiler and the valves should do. If it fails, switch the boiler off and leave the
 // valves alone. A full rest then begins at the next good report.
-export fn Hall.step(edit self, report: Report) -> Instructions fails BadReport {
+export fn Hall.step(edit self, raw_report: raw.Report) -> Instructions fails BadReport {
+  spec report = raw_report.typed()
+
   claim fails
     == (report.rooms.size != old @rooms.size
+      or not raw_report.has_sound_times()
       or (old @boiler.commanded_at is some(before) and report.uptime < before))
   claim if succeeds {
     result.rooms.size == report.rooms.size and 0s < result.wake_in <= 5m
@@ -533,7 +536,7 @@ export fn Hall.step(edit self, report: Report) -> Instructions fails BadReport {
     }
   }
 
-  if @fault_in(report) is some(fault) {
+  if @fault_in(raw_report) is some(fault) {
     // The times that we hold can no longer be trusted, so this is treated like a restart.
     @boiler = Boiler.new(@settings.minimum_rest, @settings.shortest_run)
     @outside = Sensor.new()
@@ -542,32 +545,33 @@ export fn Hall.step(edit self, report: Report) -> Instructions fails BadReport {
     fail fault
   }
 
-  @ledger.count(report.uptime)
+  checked = raw_report.typed()
+  @ledger.count(checked.uptime)
   oil = @ledger.oil(@settings)
 
-  @outside.observe(report.outside, report.uptime)
+  @outside.observe(checked.outside, checked.uptime)
   outside = @outside.temperature
   around = Surroundings {
-    now: report.now,
-    uptime: report.uptime,
+    now: checked.now,
+    uptime: checked.uptime,
     outside,
     bookings: @bookings,
     is_on_reserve: oil is :on_reserve,
   }
 
-  has_demand = decide_rooms(edit @rooms, report.rooms, around, @settings)
+  has_demand = decide_rooms(edit @rooms, checked.rooms, around, @settings)
   release_hirers(edit @ledger, @rooms, around)
-  can_run_on = has_valve_to_run_on_for(report.rooms, @ledger.payers)
-  fire_boiler = @boiler.command(report.uptime, has_demand, can_run_on)
+  can_run_on = has_valve_to_run_on_for(checked.rooms, @ledger.payers)
+  fire_boiler = @boiler.command(checked.uptime, has_demand, can_run_on)
 
-  is_overrun = @boiler.overrun_left(report.uptime, @settings.overrun) > 0s
+  is_overrun = @boiler.overrun_left(checked.uptime, @settings.overrun) > 0s
   burner = burner_state(fire_boiler, has_demand, is_overrun)
-  rooms = instruct_rooms(edit @rooms, report.rooms, around, @settings, burner, @ledger.payers)
+  rooms = instruct_rooms(edit @rooms, checked.rooms, around, @settings, burner, @ledger.payers)
 
   // Running on is charged just as the stretch before it was.
   if burner is not :running_on { @ledger.set_payers(@rooms.map(room => room.payer())) }
 
-  wake_in = @time_to_wake(report, rooms, burner)
+  wake_in = @time_to_wake(checked, rooms, burner)
   Instructions { fire_boiler, rooms, wake_in, has_outside_fault: outside is none, oil }
 }
 
@@ -737,9 +741,13 @@ fn instruct_rooms(
   instructions
 }
 
-fn Hall.fault_in(self, report: Report) -> BadReport? {
+fn Hall.fault_in(self, report: raw.Report) -> BadReport? {
   if report.rooms.size != @rooms.size { return :wrong_room_count }
-  if @boiler.commanded_at is some(before) and report.uptime < before { return :uptime_went_back }
+  if not report.has_sound_times() { return :bad_time }
+  if @boiler.commanded_at is some(before) and report.uptime < before.micros() {
+    return :uptime_went_back
+  }
+
   none
 }
 

@@ -1,3 +1,4 @@
+import ./helpers { book, make_hall, send }
 import ./thermal { hours }
 
 fn reading(temperature: F64?, is_valve_open: Bool = false) -> Reading {
@@ -10,12 +11,12 @@ fn Hall.at(edit self, time: Duration, rooms: [Reading], outside: F64? = 0.0) -> 
 }
 
 fn Hall.exactly_at(edit self, time: Duration, rooms: [Reading], outside: F64?) -> Instructions {
-  @step(Report { now: Moment.epoch() + time, uptime: time, outside, rooms })
+  send(edit self, Report { now: Moment.epoch() + time, uptime: time, outside, rooms })
 }
 
 // Returns a hall whose boiler will have had its first rest by minute 10.
 fn started_hall(room_count: Size = 1) -> Hall {
-  var hall = Hall.new(Settings {}, List.filled(room_count, Rates {}))
+  var hall = make_hall(Settings {}, List.filled(room_count, Rates {}))
   _ = hall.at(0s, List.filled(room_count, reading(10.0)))
   hall
 }
@@ -73,6 +74,16 @@ test "a bad report counts as a stop, and the hall recovers from it" {
   expect hall.at(resumed + 10m, [reading(1.0, true)]).fire_boiler
 }
 
+test "a time that's out of range is refused before the uptime is compared, and the limits are taken" {
+  var hall = started_hall()
+  _ = hall.at(1h, [reading(10.0)])
+  limit = each(-(1 << 59), 1 << 59)
+  (now, uptime) = each((limit + limit.sign(), 0), (0, limit + limit.sign()))
+  rooms = [reading(10.0)]
+  expect hall.step(raw.Report { now, uptime, outside: none, rooms }) fails :bad_time
+  _ = hall.step(raw.Report { now: limit, uptime: limit, outside: none, rooms })
+}
+
 test "settings that would switch off a protection are refused" {
   settings = each(
     Settings { minimum_rest: 0s },
@@ -84,8 +95,8 @@ test "settings that would switch off a protection are refused" {
     Settings { frost_limit: 50.0 },
     Settings { frost_limit: F64.nan() },
   )
-  expect Hall.new(settings, [Rates {}]) fails :bad_settings
-  expect Hall.new(Settings.typical(), []) fails :no_rooms
+  expect make_hall(settings, [Rates {}]) fails :bad_settings
+  expect Hall.new(raw.Settings.typical(), []) fails :no_rooms
 }
 
 test "so are a burner and levels that are out of range, though the ends of each range are taken" {
@@ -99,16 +110,16 @@ test "so are a burner and levels that are out of range, though the ends of each 
     Settings { reserve: 400.1 },
     Settings { reserve: F64.nan() },
   )
-  expect Hall.new(settings, [Rates {}]) fails :bad_settings
+  expect make_hall(settings, [Rates {}]) fails :bad_settings
 
   (litres_per_hour, level) = (each(0.0, 100.0), each(0.0, 100_000.0))
-  _ = Hall.new(Settings { litres_per_hour, order_level: level, reserve: level }, [Rates {}])
+  _ = make_hall(Settings { litres_per_hour, order_level: level, reserve: level }, [Rates {}])
 }
 
 test "the shortest run is from 0 to 30 minutes, and typically 0" {
-  expect Settings.typical().shortest_run == 0s
-  _ = Hall.new(Settings { shortest_run: each(0s, 30m) }, [Rates {}])
-  expect Hall.new(Settings { shortest_run: each(-1us, 30m + 1us) }, [Rates {}]) fails :bad_settings
+  expect raw.Settings.typical().shortest_run == 0
+  _ = make_hall(Settings { shortest_run: each(0s, 30m) }, [Rates {}])
+  expect make_hall(Settings { shortest_run: each(-1us, 30m + 1us) }, [Rates {}]) fails :bad_settings
 }
 
 test "rates that no room could have are refused" {
@@ -119,7 +130,7 @@ test "rates that no room could have are refused" {
     Rates { soak: -1.0 },
     Rates { soak: F64.nan() },
   )
-  expect Hall.new(Settings {}, [Rates.unlearned(), rates]) fails :bad_rates(1)
+  expect make_hall(Settings {}, [Rates.unlearned(), rates]) fails :bad_rates(1)
 }
 
 test "a room whose sensor fails is heated once it's estimated to be near frost" {
@@ -142,8 +153,8 @@ test "a broken sensor burns no oil in mild weather, unless the outside one has f
 }
 
 test "nor does one that fails as a booking ends, though heavy walls are still taking heat" {
-  var hall = Hall.new(Settings {}, [Rates { warming: 8.0, cooling: 0.02, soak: 7.0 }])
-  hall.set_bookings([Booking { ..yoga, start: Moment.epoch(), temperature: 13.0 }])
+  var hall = make_hall(Settings {}, [Rates { warming: 8.0, cooling: 0.02, soak: 7.0 }])
+  book(edit hall, [Booking { ..yoga, start: Moment.epoch(), temperature: 13.0 }])
   for count in 0..132 { _ = hall.at(5m * count, [reading(12.0, true)], outside: 9.0) }
   for count in 132..288 {
     expect not hall.at(5m * count, [reading(none, true)], outside: 9.0).fire_boiler
@@ -151,7 +162,7 @@ test "nor does one that fails as a booking ends, though heavy walls are still ta
 }
 
 test "a broken sensor doesn't leave the heat on for good, however heavy the walls are" {
-  var hall = Hall.new(Settings {}, [Rates { warming: 4.0, cooling: 0.02, soak: each(3.9, 5.0) }])
+  var hall = make_hall(Settings {}, [Rates { warming: 4.0, cooling: 0.02, soak: each(3.9, 5.0) }])
   _ = hall.at(0s, [reading(7.0)])
 
   // The first day also makes up for starting below the goal.
@@ -166,7 +177,7 @@ test "a broken sensor doesn't leave the heat on for good, however heavy the wall
 
 test "nor does a restart each day" {
   rates = Rates { warming: 8.0, cooling: 0.01, cooling_samples: 20, soak: 7.0, soak_samples: 20 }
-  var hall = Hall.new(Settings {}, [rates]), fired = 0s
+  var hall = make_hall(Settings {}, [rates]), fired = 0s
   for count in 0..288 {
     if hall.at(5m * count, [reading(none, true)], outside: -3.0).fire_boiler { fired += 5m }
   }
@@ -177,7 +188,7 @@ test "nor does a restart each day" {
 
 test "after 48 hours, the heat that's sent makes up for the leak that heavy walls have hidden" {
   busy = Rates { warming: 5.0, cooling: 0.007, cooling_samples: 20, soak: 4.7, soak_samples: 20 }
-  var hall = Hall.new(Settings {}, [busy]), fired_on_fourth_day = 0s
+  var hall = make_hall(Settings {}, [busy]), fired_on_fourth_day = 0s
   _ = hall.at(0s, [reading(17.0)])
   for minute in 1..4 * 1440 {
     told = hall.at(1m * minute, [reading(none, true)], outside: none)
@@ -206,7 +217,7 @@ fn Hall.keep_reading(
 }
 
 test "a reading is stuck after 12 hours, even with a gap, and a new one is believed at once" {
-  var hall = Hall.new(Settings {}, [Rates {}])
+  var hall = make_hall(Settings {}, [Rates {}])
   _ = hall.keep_reading(15.0, 0s, 6h - 1m)
   _ = hall.keep_reading(each(none, some(85.0), some(F64.nan())), 6h, 6h + 30m)
   expect not hall.keep_reading(15.0, 6h + 31m, 12h - 1m).has_sensor_fault
@@ -216,10 +227,10 @@ test "a reading is stuck after 12 hours, even with a gap, and a new one is belie
 }
 
 test "a restart or a refused report starts those 12 hours again" {
-  var hall = Hall.new(Settings {}, [Rates {}])
+  var hall = make_hall(Settings {}, [Rates {}])
   _ = hall.keep_reading(15.0, 0s, 11h - 1m)
   if each(true, false) {
-    hall = Hall.new(Settings {}, [hall.rates(0) else panic("there's one room")])
+    hall = make_hall(Settings {}, [hall.rates(0) else panic("there's one room")])
   } else {
     expect hall.at(11h, []) fails :wrong_room_count
   }
@@ -229,14 +240,14 @@ test "a restart or a refused report starts those 12 hours again" {
 }
 
 test "a thermometer that rounds to 0 from both sides is giving one value" {
-  var hall = Hall.new(Settings {}, [Rates {}])
+  var hall = make_hall(Settings {}, [Rates {}])
   _ = hall.keep_reading(0.0, 0s, 6h)
   expect hall.keep_reading(-0.0, 6h + 1m, 12h).has_sensor_fault
 }
 
 test "a stuck reading is treated just like a missing one, even below the frost limit" {
-  var stuck = Hall.new(Settings {}, [Rates {}])
-  stuck.set_bookings([Booking { ..yoga, start: yoga.start + 10h, end: yoga.end + 10h }])
+  var stuck = make_hall(Settings {}, [Rates {}])
+  book(edit stuck, [Booking { ..yoga, start: yoga.start + 10h, end: yoga.end + 10h }])
   (degrees, outside) = (each(0.0, 15.0, 20.0), each(-2.0, 10.0))
   for count in 0..144 { _ = stuck.at(5m * count, [reading(degrees, true)], outside) }
 
@@ -264,7 +275,7 @@ fn Hall.flags_outside(edit self, outside: F64?, first: Duration, last: Duration)
 
 // Returns a hall that has read 10 outside from 0:00 to 10:59, but for a gap from 6:00 to 6:30.
 fn hall_with_steady_outside() -> Hall {
-  var hall = Hall.new(Settings {}, [Rates {}])
+  var hall = make_hall(Settings {}, [Rates {}])
   expect not hall.flags_outside(10.0, 0s, 6h - 1m)
   expect hall.flags_outside(each(none, some(85.0)), 6h, 6h + 30m)
   expect not hall.flags_outside(10.0, 6h + 31m, 11h - 1m)
@@ -282,7 +293,7 @@ test "the outside reading is stuck after 12 hours too, and a new one is believed
 test "a restart or a refused report starts the outside's 12 hours again" {
   var hall = hall_with_steady_outside()
   if each(true, false) {
-    hall = Hall.new(Settings {}, [hall.rates(0) else panic("there's one room")])
+    hall = make_hall(Settings {}, [hall.rates(0) else panic("there's one room")])
   } else {
     expect hall.at(11h, []) fails :wrong_room_count
   }
@@ -294,7 +305,7 @@ test "a restart or a refused report starts the outside's 12 hours again" {
 test "a stuck outside reading is treated just like a missing one" {
   var stuck = hall_with_steady_outside()
   _ = stuck.flags_outside(10.0, 11h, 12h - 1m)
-  stuck.set_bookings([booked(30h, 32h)])
+  book(edit stuck, [booked(30h, 32h)])
 
   var missing = copy stuck
   has_sensor = each(true, false)
@@ -318,7 +329,7 @@ test "a valve that doesn't open in time is reported, and is still told to open" 
 }
 
 test "a stuck valve doesn't wake the daemon more than once a minute" {
-  var hall = Hall.new(Settings {}, [Rates {}])
+  var hall = make_hall(Settings {}, [Rates {}])
   for minute in 0..=60 {
     told = hall.at(1m * minute, [reading(1.0)])
     expect told.rooms[0].is_valve_stuck == (minute >= 4) and told.wake_in == 1m
@@ -335,7 +346,7 @@ const yoga = Booking {
 
 test "only the booked room is heated, and the daemon is woken to start it" {
   var hall = started_hall(2)
-  hall.set_bookings([yoga])
+  book(edit hall, [yoga])
 
   // It's so cold that the preheat will be the longest, of 8 hours.
   rooms = [reading(6.0, true), reading(6.0, true)]
@@ -352,8 +363,8 @@ fn booked(start: Duration, end: Duration) -> Booking {
 }
 
 test "bookings stop counting 48 hours after the last reading, and count again with the next" {
-  var hall = Hall.new(Settings {}, [Rates {}])
-  hall.set_bookings([booked(47h, 50h)])
+  var hall = make_hall(Settings {}, [Rates {}])
+  book(edit hall, [booked(47h, 50h)])
   _ = hall.at(0s, [reading(12.0)], outside: 5.0)
 
   before = hall.keep_reading(none, 1m, 48h - 1m, outside: 5.0)
@@ -367,8 +378,8 @@ test "bookings stop counting 48 hours after the last reading, and count again wi
 }
 
 test "nor do they count before the first reading since a restart or a refused report" {
-  var hall = Hall.new(Settings {}, [Rates {}])
-  hall.set_bookings([booked(0s, 2h)])
+  var hall = make_hall(Settings {}, [Rates {}])
+  book(edit hall, [booked(0s, 2h)])
   if each(false, true) {
     _ = hall.at(0s, [reading(12.0)])
     expect hall.at(0s, []) fails :wrong_room_count
@@ -380,8 +391,8 @@ test "nor do they count before the first reading since a restart or a refused re
 }
 
 test "a stuck sensor's 48 hours run from the last time that it was believed" {
-  var hall = Hall.new(Settings {}, [Rates {}])
-  hall.set_bookings([booked(0s, 100h)])
+  var hall = make_hall(Settings {}, [Rates {}])
+  book(edit hall, [booked(0s, 100h)])
   expect hall.keep_reading(15.0, 0s, 60h - 2m).goal == 21.0
   expect hall.keep_reading(15.0, 60h - 1m, 60h - 1m).goal == 8.0
 }
@@ -389,7 +400,7 @@ test "a stuck sensor's 48 hours run from the last time that it was believed" {
 test "the daemon is woken to stop a booking's heat at the 48 hours, but not if there's no booking" {
   var hall = started_hall()
   is_booked = each(true, false)
-  if is_booked { hall.set_bookings([booked(47h, 50h)]) }
+  if is_booked { book(edit hall, [booked(47h, 50h)]) }
 
   told = hall.at(48h - 20s, [reading(none, true)], outside: 10.0)
   expect told.fire_boiler == is_booked and told.wake_in == if is_booked { 20s } else { 5m }
@@ -398,14 +409,14 @@ test "the daemon is woken to stop a booking's heat at the 48 hours, but not if t
 
 test "one room's bookings lapse without the other's" {
   var hall = started_hall(2)
-  hall.set_bookings([booked(47h, 50h), Booking { ..booked(47h, 50h), room: 1 }])
+  book(edit hall, [booked(47h, 50h), Booking { ..booked(47h, 50h), room: 1 }])
   told = hall.at(48h, [reading(none), reading(12.0)])
   expect told.rooms.map(each => each.goal) == [8.0, 21.0]
 }
 
 test "a bad booking is named, and the old bookings stay" {
   var hall = started_hall()
-  hall.set_bookings([yoga])
+  book(edit hall, [yoga])
   (bad, expected) = each(
     (Booking { ..yoga, room: 1 }, BookingFault.unknown_room),
     (Booking { ..yoga, room: -1 }, BookingFault.unknown_room),
@@ -416,7 +427,7 @@ test "a bad booking is named, and the old bookings stay" {
     (Booking { ..yoga, hirer: 10_000 }, BookingFault.bad_hirer),
   )
 
-  expect hall.set_bookings([Booking { ..yoga, temperature: 25.0 }, bad]) fails BadBooking {
+  expect book(edit hall, [Booking { ..yoga, temperature: 25.0 }, bad]) fails BadBooking {
     index: 1,
     fault,
   } and fault == expected
@@ -426,15 +437,20 @@ test "a bad booking is named, and the old bookings stay" {
 
 test "hirers are numbered from 0 to 9,999" {
   var hall = started_hall()
-  hall.set_bookings([Booking { ..yoga, hirer: each(0, 9_999) }])
+  book(edit hall, [Booking { ..yoga, hirer: each(0, 9_999) }])
   expect hall.at(10h, [reading(15.0)]).rooms[0].goal == 19.0
 }
 
 test "setting the calendar forward doesn't shorten the boiler's rest" {
   var hall = started_hall()
-  hall.set_bookings([yoga])
-  told =
-    hall.step(Report { now: yoga.start, uptime: 1m, outside: 0.0, rooms: [reading(9.0, true)] })
+  book(edit hall, [yoga])
+  told = send(edit hall, Report {
+    now: yoga.start,
+    uptime: 1m,
+    outside: 0.0,
+    rooms: [reading(9.0, true)],
+  })
+
   expect told.rooms[0].wants_heat and not told.fire_boiler
 }
 
@@ -452,7 +468,7 @@ test "what's learned can be saved, and survives a restart or a bad report" {
   expect learned.cooling < 0.05
   expect hall.rates(1) is none and hall.rates(-1) is none
 
-  expect Hall.new(Settings {}, [learned]).rates(0) == learned
+  expect make_hall(Settings {}, [learned]).rates(0) == learned
   expect hall.at(6h, []) fails :wrong_room_count
   expect hall.rates(0) == learned
 }
@@ -460,7 +476,7 @@ test "what's learned can be saved, and survives a restart or a bad report" {
 test "nothing is learned from a room with people in it, or without the outside temperature" {
   var hall = started_hall()
   hall.cool(1h, outside: none)
-  hall.set_bookings([Booking { ..yoga, end: yoga.start + 4h }])
+  book(edit hall, [Booking { ..yoga, end: yoga.start + 4h }])
   hall.cool(10h)
   expect hall.rates(0) == Rates.unlearned()
 }
@@ -471,7 +487,7 @@ fn with_door_open(temperature: F64) -> Reading {
 
 test "heating carries on while people come in, and pauses for a door that's left open" {
   var hall = started_hall()
-  hall.set_bookings([yoga])
+  book(edit hall, [yoga])
   for time in [10h, 10h + 4m] { expect hall.at(time, [with_door_open(17.0)]).fire_boiler }
 
   paused = hall.at(10h + 5m, [with_door_open(17.0)])
@@ -517,8 +533,8 @@ const quick = Rates { warming: 10.0, warming_samples: 20, cooling_samples: 20 }
 
 // Returns a hall whose room has warmed by `rise` a minute, from 9:25 until a minute before yoga.
 fn hall_after_short_preheat(rise: F64) -> Hall {
-  var hall = Hall.new(Settings {}, [quick])
-  hall.set_bookings([Booking { ..yoga, temperature: 25.0 }])
+  var hall = make_hall(Settings {}, [quick])
+  book(edit hall, [Booking { ..yoga, temperature: 25.0 }])
   _ = hall.at(9h, [reading(12.0)])
   for minute in 0..35 {
     _ = hall.at(9h + 25m + 1m * minute, [reading(12.0 + rise * F64(minute), true)])
@@ -564,8 +580,8 @@ test "but not if a draught is then noticed" {
 // minute, or one that has no booking cools. Its door is open for the first `open_for` of each 20
 // minutes.
 fn rates_with_door_in_use(rise: F64, open_for: Duration, with_door: F64?) -> Rates? {
-  var hall = Hall.new(Settings {}, [Rates {}])
-  if rise > 0.0 { hall.set_bookings([Booking { ..yoga, temperature: 30.0 }]) }
+  var hall = make_hall(Settings {}, [Rates {}])
+  if rise > 0.0 { book(edit hall, [Booking { ..yoga, temperature: 30.0 }]) }
   for minute in 0..120 {
     door = Reading { temperature: with_door, is_valve_open: true, is_door_open: true }
     shut = reading(15.0 + rise * F64(minute), true)
@@ -590,8 +606,8 @@ test "but not across one that's open for five minutes, and cooling isn't across 
 
 test "a draught pauses the heat for a booking, but not for frost, and teaches nothing" {
   learned = Rates { cooling_samples: 20 }
-  var hall = Hall.new(Settings {}, [learned])
-  hall.set_bookings([yoga])
+  var hall = make_hall(Settings {}, [learned])
+  book(edit hall, [yoga])
   _ = hall.at(10h, [reading(18.0, true)])
 
   paused = hall.at(10h + 5m, [reading(16.0, true)]).rooms[0]

@@ -1,5 +1,6 @@
 // The accounts and the tank, as a caller sees them. Figures are in litres.
 
+import ../helpers { book, make_hall, send }
 import ../ledger { HirerAccount, Oil, Statement }
 import ../planner { Booking }
 import ../preheater { Hall, Instructions, Report }
@@ -22,14 +23,14 @@ const cool = reading(15.0)
 const frosty = reading(3.0)
 
 fn new_hall(bookings: [Booking] = [booking(7)], room_count: Size = 1) -> Hall {
-  var hall = Hall.new(Settings {}, List.filled(room_count, Rates {}))
-  hall.set_bookings(bookings)
+  var hall = make_hall(Settings {}, List.filled(room_count, Rates {}))
+  book(edit hall, bookings)
   hall.set_level(1_000.0)
   hall
 }
 
 fn Hall.at(edit self, time: Duration, rooms: [Reading] = [cool]) -> Instructions {
-  @step(Report { now: Moment.epoch() + time, uptime: time, outside: 10.0, rooms })
+  send(edit self, Report { now: Moment.epoch() + time, uptime: time, outside: 10.0, rooms })
 }
 
 // Reports each minute from `first` to `last`. In a new hall, the boiler can first fire at 0:10.
@@ -59,7 +60,7 @@ test "that's the same with a report each second, or if the calendar is put back"
   for count in 0..=70m / interval {
     uptime = interval * count
     now = Moment.epoch() + uptime - if uptime >= 30m { put_back } else { 0s }
-    _ = hall.step(Report { now, uptime, outside: 10.0, rooms: [cool] })
+    _ = send(edit hall, Report { now, uptime, outside: 10.0, rooms: [cool] })
   }
 
   expect hall.hirers() == [(7, 3.0)] and hall.statement().level == 997.0
@@ -108,8 +109,8 @@ test "the frost account pays once a door has been left open" {
 }
 
 test "and during a draught" {
-  var hall = Hall.new(Settings {}, [Rates { cooling_samples: 20 }])
-  hall.set_bookings([booking(7)])
+  var hall = make_hall(Settings {}, [Rates { cooling_samples: 20 }])
+  book(edit hall, [booking(7)])
   hall.run(0s, 29m)
   hall.run(30m, 40m, [frosty])
   expect hall.hirers() == [(7, 1.0)] and hall.statement().frost == [0.5]
@@ -119,7 +120,12 @@ test "and if a booking asks for no more than frost protection does, or has lapse
   (room, wanted) = each((frosty, 5.0), (reading(none), 20.0))
   var hall = new_hall([booking(7, temperature: wanted)])
   for time in [0s, 10m, 30m] {
-    _ = hall.step(Report { now: Moment.epoch() + time, uptime: time, outside: 0.0, rooms: [room] })
+    _ = send(edit hall, Report {
+      now: Moment.epoch() + time,
+      uptime: time,
+      outside: 0.0,
+      rooms: [room],
+    })
   }
 
   expect hall.hirers() == [] and hall.statement().frost == [1.0]
@@ -129,7 +135,7 @@ test "and if a booking asks for no more than frost protection does, or has lapse
 fn hall_after_mishaps() -> Hall {
   var hall = new_hall()
   hall.run(0s, 30m)
-  hall.set_bookings([booking(8)])
+  book(edit hall, [booking(8)])
   hall.run(31m, 40m)
 
   before = hall.statement()
@@ -148,18 +154,18 @@ test "a booking pays for a stretch that it began, and one that ends in a refusal
 }
 
 test "a burner that takes no oil lists no hirer" {
-  var hall = Hall.new(Settings { litres_per_hour: 0.0 }, [Rates {}])
-  hall.set_bookings([booking(7)])
+  var hall = make_hall(Settings { litres_per_hour: 0.0 }, [Rates {}])
+  book(edit hall, [booking(7)])
   hall.run(0s, 1h)
   expect hall.hirers() == []
 }
 
 test "the longest stretches that the clock allows are counted, however often it goes back" {
   var hall = new_hall([])
-  longest = Duration.from_seconds(1_000_000_000_000)
+  longest = (1 << 59) * 1us
   for _ in 0..10 {
-    for time in [-longest, 10m - longest, longest + 10m] {
-      _ = hall.step(Report {
+    for time in [-longest, 10m - longest, longest] {
+      _ = send(edit hall, Report {
         now: Moment.epoch(),
         uptime: time,
         outside: 0.0,
@@ -170,11 +176,12 @@ test "the longest stretches that the clock allows are counted, however often it 
     expect hall.at(0s) fails :uptime_went_back
   }
 
-  expect hall.statement().frost[0].is_near(10.0 * 2e12 / 1_200.0, 0.001)
+  fired = 2 * longest - 10m
+  expect hall.statement().frost[0].is_near(10.0 * fired.float_seconds() / 1_200.0, 0.001)
 }
 
 test "a new hall has empty accounts and an unknown level" {
-  var hall = Hall.new(Settings {}, [Rates {}, Rates {}])
+  var hall = make_hall(Settings {}, [Rates {}, Rates {}])
   expect hall.statement() == Statement { frost: [0.0, 0.0], hirers: [], level: none }
   expect hall.at(0s, [cool, cool]).oil == :unknown
 }
@@ -217,12 +224,12 @@ fn account(hirer: Int, litres: F64) -> HirerAccount { HirerAccount { hirer, litr
 
 test "a new hall that's given a statement gives the same one, and carries on from it" {
   saved = hall_after_mishaps().statement()
-  var hall = Hall.new(Settings {}, [Rates {}])
+  var hall = make_hall(Settings {}, [Rates {}])
   hall.set_accounts(saved.frost, saved.hirers)
   hall.set_level(saved.level)
   expect hall.statement() == saved
 
-  hall.set_bookings([booking(8)])
+  book(edit hall, [booking(8)])
   hall.run(0s, 30m)
   expect hall.hirers() == [(7, 1.05), (8, 1.95)] and hall.statement().level == 997.0
 }

@@ -2,6 +2,7 @@
 // NOTES.md, over drawn days.
 
 import random
+import ../helpers { book, make_hall, send }
 import ../ledger { Oil }
 import ../planner { Booking }
 import ../preheater { Hall, Instructions, Report }
@@ -129,7 +130,7 @@ test "a hall agrees with the model, and until it's on reserve heats as one witho
 ) {
   shortest_run = each(0s, 12m + 30s, 30m)
   var rng = random.new(Int(seed)), model = Model { shortest_run }
-  var hall = Hall.new(Settings { ..brisk, shortest_run }, List.filled(room_count, Rates {}))
+  var hall = make_hall(Settings { ..brisk, shortest_run }, List.filled(room_count, Rates {}))
   var unmetered = copy hall, uptime = 0s, has_had_reserve = false
   for _ in 0..100 {
     wait = 1s * rng.below(600)
@@ -138,8 +139,8 @@ test "a hall agrees with the model, and until it's on reserve heats as one witho
     match rng.below(40) {
       0..=4 => {
         model.bookings = List.filled_by(8, _ => draw_booking(edit rng, now))
-        hall.set_bookings(model.bookings)
-        unmetered.set_bookings(model.bookings.map(each => Booking { ..each, hirer: 0 }))
+        book(edit hall, model.bookings)
+        book(edit unmetered, model.bookings.map(each => Booking { ..each, hirer: 0 }))
       }
       5 | 6 => {
         model.level = [none, some(0.0), some(101.0), some(401.0)][rng.below(4)].map(
@@ -154,8 +155,8 @@ test "a hall agrees with the model, and until it's on reserve heats as one witho
       }
       8 => {
         bad = Report { now, uptime, outside: 10.0, rooms: [] }
-        expect hall.step(bad) fails :wrong_room_count
-        expect unmetered.step(bad) fails :wrong_room_count
+        expect send(edit hall, bad) fails :wrong_room_count
+        expect send(edit unmetered, bad) fails :wrong_room_count
         (model.paying, model.stopped_at) = ([], none)
       }
       else => {}
@@ -163,7 +164,7 @@ test "a hall agrees with the model, and until it's on reserve heats as one witho
 
     rooms = List.filled_by(room_count, _ => draw_reading(edit rng))
     report = Report { now, uptime, outside: 10.0, rooms }
-    told = hall.step(report)
+    told = send(edit hall, report)
     model.burn(wait)
     expect told.oil == model.oil()
     model.choose_payers(report, told)
@@ -171,7 +172,7 @@ test "a hall agrees with the model, and until it's on reserve heats as one witho
 
     if told.oil is :on_reserve { has_had_reserve = true }
     if not has_had_reserve {
-      expect unmetered.step(report) == Instructions { ..told, oil: :unknown }
+      expect send(edit unmetered, report) == Instructions { ..told, oil: :unknown }
     }
   }
 

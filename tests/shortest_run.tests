@@ -1,5 +1,6 @@
 // The shortest run, as a caller sees it. Figures are in litres.
 
+import ../helpers { book, make_hall, send }
 import ../planner { Booking }
 import ../preheater { Hall, Instructions, Report }
 import ../room { Reading }
@@ -23,8 +24,8 @@ const frosty = reading(3.0)
 const thawed = reading(6.0)
 
 fn new_hall(shortest_run: Duration = 10m, room_count: Size = 1) -> Hall {
-  var hall = Hall.new(Settings { shortest_run }, List.filled(room_count, Rates {}))
-  hall.set_bookings([class])
+  var hall = make_hall(Settings { shortest_run }, List.filled(room_count, Rates {}))
+  book(edit hall, [class])
   hall.set_level(1_000.0)
   hall
 }
@@ -32,7 +33,7 @@ fn new_hall(shortest_run: Duration = 10m, room_count: Size = 1) -> Hall {
 // The outside reading creeps up by too little to matter, so that it's never taken to be stuck.
 fn Hall.at(edit self, time: Duration, rooms: [Reading], put_back: Duration = 0s) -> Instructions {
   outside = 10.0 + 1e-9 * hours(time)
-  @step(Report { now: Moment.epoch() + time - put_back, uptime: time, outside, rooms })
+  send(edit self, Report { now: Moment.epoch() + time - put_back, uptime: time, outside, rooms })
 }
 
 // Reports each minute from `first` to `last`, and returns the minutes at which the boiler fires.
@@ -95,7 +96,7 @@ test "a canceled booking pays for the rest of its run, even if the calendar is p
   var hall = lit_hall()
   put_back = each(0s, 1h)
   _ = hall.at(12m, [cool])
-  hall.set_bookings([])
+  book(edit hall, [])
   for minute in 13..=20 {
     told = hall.at(1m * minute, [cool], if minute >= 15 { put_back } else { 0s })
     expect told.fire_boiler == (minute < 20)
@@ -211,7 +212,7 @@ test "nor does the valve of a hirer who has dropped out let it run on" {
 test "a booking's run ends with its room's 48 hours, and the daemon is woken for that" {
   var hall = new_hall()
   _ = hall.at(0s, [cool])
-  hall.set_bookings([Booking { ..class, end: class.start + each(48h - 3m, 50h) }])
+  book(edit hall, [Booking { ..class, end: class.start + each(48h - 3m, 50h) }])
   expect hall.at(48h - 5m, [reading(none)]).fire_boiler
 
   last = hall.at(48h - 20s, [reading(none)])
@@ -227,7 +228,7 @@ test "a run against frost goes on past those 48 hours, and nobody is woken for t
   for left in [20m, 20s, 0s] {
     uptime = 48h - left
     rooms = [reading(none)]
-    told = hall.step(Report { now: Moment.epoch() + uptime, uptime, outside: 7.9, rooms })
+    told = send(edit hall, Report { now: Moment.epoch() + uptime, uptime, outside: 7.9, rooms })
     expect told.fire_boiler and told.wake_in == 1m and told.rooms[0].wants_heat == (left == 20m)
   }
 }

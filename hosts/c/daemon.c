@@ -28,17 +28,7 @@ bool daemon_start(Daemon *daemon, Plant *plant, const Saved *saved) {
   return true;
 }
 
-// The library aborts the process if it's given any other time, and a diary may hold anything.
-static bool is_moment(int64_t time) {
-  const int64_t limit = INT64_C(1) << 59;
-  return -limit <= time && time <= limit;
-}
-
 bool daemon_set_bookings(Daemon *daemon, const preheater_Booking *bookings, size_t count) {
-  for (size_t i = 0; i < count; i++) {
-    if (!is_moment(bookings[i].start) || !is_moment(bookings[i].end)) return false;
-  }
-
   preheater_NothingOrBadBooking set = preheater_Hall_set_bookings(&daemon->hall, (preheater_BookingSlice){bookings, count});
   daemon->wake_at = daemon->plant->seconds;
   return set.kind == preheater_NothingOrBadBooking_ok;

@@ -291,7 +291,7 @@ static void huge_time_is_a_bad_report(int64_t now, int64_t uptime) {
   begin(10);
   EXPECT(report_frost(0, 0, ROOM_COUNT, &reason) == 0 && report_frost(0, 10 * minute, ROOM_COUNT, &reason) == 1);
   EXPECT(report_frost(now, uptime, ROOM_COUNT, &reason) == -1);
-  EXPECT(reason != preheater_BadReport_wrong_room_count && reason != preheater_BadReport_uptime_went_back);
+  EXPECT(reason == preheater_BadReport_bad_time);
 
   EXPECT(report_frost(0, 12 * minute, ROOM_COUNT, &reason) == 0 && report_frost(0, 22 * minute - 1, ROOM_COUNT, &reason) == 0);
   EXPECT(report_frost(0, 22 * minute, ROOM_COUNT, &reason) == 1);
