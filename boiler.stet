@@ -140,6 +140,7 @@ pub fn Boiler.command(
   claim if result and not has_demand { @run_left(uptime) > 0s and @shortest_run > 0s }
   claim if has_demand and (old self).is_ready(uptime) { result }
   claim @history == old @history + [Command { at: uptime, fire: result }]
+  claim @commanded_at == uptime
 
   fire = if has_demand { @rest_left(uptime) <= 0s } else { can_run_on and @run_left(uptime) > 0s }
   if fire and @state is not :firing(_) { @state = :firing(uptime) }

@@ -218,7 +218,7 @@ pub fn Ledger.set_level(edit self, level: F64?) fails BadLevel {
 // Charges the oil that's been burned since the last report.
 pub fn Ledger.count(edit self, uptime: Duration) {
   proved require if @counted_to is some(before) { before <= uptime }
-  claim @has_shared_out(old self, uptime)
+  claim @counted_to == uptime and @has_shared_out(old self, uptime)
   claim @has_drawn(old self, @charged() - (old self).charged())
   claim @charged() - (old self).charged() == (old self).share(uptime) * @sharers()
   claim if @sharers() > 0 {

@@ -546,6 +546,7 @@ export fn Hall.step(edit self, raw_report: raw.Report) -> Instructions fails Bad
   }
 
   checked = raw_report.typed()
+  prove identical(checked, report)
   @ledger.count(checked.uptime)
   oil = @ledger.oil(@settings)
 
