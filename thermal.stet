@@ -66,8 +66,9 @@ pub fn Rates.lasting(self) -> Rates {
   Rates { ..self, soak: @warming * hidden / (@cooling + hidden) }
 }
 
-// After that, a room is taken to leak this much more. But if all that the walls soak up is lost in
-// the end, the rates themselves give the leak, and it's no more than that plus twice the cooling.
+// After that, a room is taken to leak this much more, and the limit is looser. The rates imply a
+// leak of their own, which is the cooling over the share of the heat that the walls leave. The real
+// one is taken to be no more than that plus twice the cooling.
 const cold_walls_margin = 0.015
 const most_leak_error = 2.0
 
