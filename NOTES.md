@@ -1,9 +1,9 @@
 # Notes
 
 ## Open questions
-- Should a shortest run outrank rules 8 and 10? Its ticket names neither, so they stand, and a booking's
-  run can still be cut short by the reserve or by the end of the 48 hours. Running on would take at most
-  one shortest run's oil each time.
+- Should a room without its sensor be heated harder still? About 2 in 1,000 busy rooms fall just below 4, and
+  the rates can't tell them from well-insulated ones. More heat would make those rarer, though never rule
+  them out, and would break the tests' limit of a fifth of rooms above 16, which is now just met.
 
 ## Rules that must always hold
 1. The boiler is never told to fire unless a valve is confirmed open, and is told to stay open.

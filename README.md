@@ -14,7 +14,8 @@ of it for frost. Given the burner's shortest run, it keeps the boiler lit for th
 
 The demo runs a simulated hall for a week, and prints the last day and the week's statement.
 hosts/c/daemon.c is the caller to start from, and dist/c/preheater.h describes each field. Temperatures
-are in degrees Celsius, oil is in litres, and times are in microseconds.
+are in degrees Celsius, oil is in litres, and times are in microseconds. A time that's more than 2^59 from
+zero, such as `INT64_MAX`, is refused, so write `preheater_latest_time` for "never".
 
 | Call | When |
 |-|-|
@@ -81,6 +82,7 @@ Several of the rules rest on two things that are only tested:
 - **Preheat.** With the same exceptions, a room that's below a booking to come wants heat once the rule in NOTES.md
   says that its preheat is due, unless its bookings have lapsed. Within the longest preheat, it's always due once the
   time that's left could all go on the valve and a rest, or once heating for all of it is predicted to fall short.
+  That prediction allows for heavier walls than were measured. That it's never the more hopeful for it is only tested.
 - **Excuses.** A door is `door_left_open` exactly when it's been reported open throughout the grace. A `draught` is
   only reported for 20 minutes after a sudden fall, with no door reported open and both sensors working. That's a
   fall of over 0.6 degrees plus twice what the weather is predicted to take, within 10 minutes or by the first
@@ -94,7 +96,8 @@ Several of the rules rest on two things that are only tested:
 
 - **Stuck sensor.** A room is flagged with `has_sensor_fault` exactly when its reading is missing, outside
   -40 to 60, or stuck. It's stuck if the room gave the same value 12 hours or more before, with no other
-  believable value, restart or refused report since. Every other reading is believed.
+  believable value, restart or refused report since. Every other reading is believed. The outside reading is
+  flagged with `has_outside_fault` by the same rule, and then counts as -5 in the other rules, and can't show a draught.
 - **No sensor.** A room without a reading teaches nothing, and wants heat whenever its estimate is less
   than 3 degrees above the frost limit. The estimate starts from the last reading. With none since a restart, it
   starts at the limit, or at the outside temperature if that's higher. It's never NaN, and only moves
@@ -119,8 +122,8 @@ Bookings that have lapsed wake nobody, and nor do any while the tank is on reser
 ### Learning
 
 - **Open door.** A reading that comes with the room's door reported open changes none of its rates,
-  including the soak, and isn't kept for later. What was read before the door opened may still count, once
-  it's shut. Like any reading, it counts in deciding whether the sensor is stuck.
+  including the soak, and isn't kept for later. What was read before and after may still count, once
+  it's shut, and so may the heat that a door let out in under 5 minutes. Like any reading, it counts in deciding whether the sensor is stuck.
 - **People.** A step during a room's booking changes none of its rates, even on reserve.
 - **Saved rates.** `Hall_rates` returns a room's rates as they stand, and a new hall starts with the ones
   that it's given. They're always in the ranges that a new hall accepts, since a measurement that would
@@ -150,12 +153,10 @@ Bookings that have lapsed wake nobody, and nor do any while the tank is on reser
 
 - **Refusals.** Settings, rates, bookings, accounts, levels and reports are refused exactly when the header
   or NOTES.md says that they're bad, or a time in the settings is negative. Bad bookings, accounts or levels change
-  nothing, new bookings change nothing else, and a step changes no setting or booking.
-- No call panics, unless memory runs out or it's given a time like the one below.
-
-**Checked at run time:** a time that's more than 18,000 years out, such as `INT64_MAX`, can abort the process,
-unless the call is inside `preheater_TRY`. That goes for the settings too. So refuse such a booking before the
-library sees it, as hosts/c/daemon.c does.
+  nothing, new bookings change nothing else, and a step changes no setting or booking. That the limit of 2^59 is
+  applied to each time, and to nothing else, is only tested.
+- **No aborts.** No call panics, whatever times it's given, unless memory runs out. test/header.sh checks that
+  none can be stopped at its entry point either.
 
 ## What's only tested
 
@@ -181,12 +182,26 @@ It hasn't met a real hall. hosts/c/tests.c tries the timing in these simulated o
 | Stone walls, and radiators that lag by 20 minutes | 5 and 10 | After two weeks, no booking starts more than a degree short. At 10, the next two weeks take at most 52 hours' firing, where the longest preheat every time takes 57 |
 | 100 drawn halls, some with cheap thermometers or a daily restart | 0 to 12 | After two weeks, no booking starts more than a degree short of what it asked for, or of what the longest preheat could reach if that's less |
 | 40 drawn rooms that are booked daily, with radiators of 5 to 20 degrees an hour that then lose half their heat | 5 to 14 | The same holds again in the sixth week after the loss |
+| 100 drawn rooms that are booked daily, with a door that opens for up to 30 seconds each 10 to 90 minutes | 0 to 12 | The same holds in the third and fourth weeks |
+| 60 drawn rooms that are booked daily at 12 to 16 | 0 to 12 | The same holds for a first booking at 19 to 22 after two to five weeks, and for a second after as long again |
 
 In the drawn halls, the air loses 0.05 to 0.6 of its lead over the walls in an hour, and the walls gain
 0.03 to 0.2 of it. Their radiators add 3 to 9 degrees an hour and lag by 5 to 25 minutes, and they leak
-0.04 to 0.18. Of 1,000 that were tried once, two missed that degree, by a twentieth at most.
+0.04 to 0.18. In the last two rows, half are drawn from the heaviest walls. Readings can't settle a room exactly,
+so a few do miss that degree. These were each tried once:
 
-A room with heavy walls is often warm a few hours early. A restart rests the boiler, so one in the
+| Drawn halls or rooms | Over a degree short | At worst |
+|-|-|-|
+| 1,000 with weekly classes | 3 | 1.03 |
+| 1,000 with such a door | None | 0.92 |
+| 500 with a door that opens for ½ to 4½ minutes each 30 to 90 | 3 | 1.46 |
+| 1,000 with such warm bookings | 1 the first time, and 1 the second | 1.04 |
+
+Walls are taken to be heavy until they've been measured, which takes long runs. That costs about 2% more oil
+with weekly classes. With only cool bookings it's about 6%, and over 40% in one room in a hundred. In the
+tests, twelve weeks of badminton with three warm bookings take at most 165 hours' firing in the last ten.
+
+A room with heavy walls, or whose walls are seldom measured, is often warm a few hours early. A restart rests the boiler, so one in the
 hour before a booking may leave it short by that rest's heat as well.
 
 ## What the oil figures can't know
@@ -206,7 +221,7 @@ the settings. **Dip the tank now and then, and set the level.**
 - **Who had the good of it.** The first hirer of the day pays to warm the walls for the next, and a warmer
   booking pays for all of a room that it shares. A preheat is paid for even if its booking is then canceled.
   A hirer pays to make up for a door that somebody else left open, and a frost account may hold that door's oil.
-  A hirer also pays for running on, even once their booking has ended or been canceled.
+  A hirer also pays for running on, even once their booking has ended or been canceled, or their valve has dropped out.
 - **When in a stretch something happened.** A level or accounts that are set while the boiler fires take the
   whole of that stretch, which is up to a minute's oil. Nobody is woken for the level, so a booking's last
   stretch may end that far below the reserve.
@@ -223,13 +238,19 @@ These limits are accepted. Each was tried once in simulation.
   to half a degree and also wavered by 0.2, but none of 150 with steady ones.
 - **Very strong radiators can bring false draughts too.** At 6 to 18 degrees an hour, 14 of 200 halls had
   one in a month. Allowing for the heaviest walls stopped those, but missed 14% of strong draughts, against 2%.
-- **A cold snap can catch out a new hall,** and there's no weather forecast. After two weeks' learning at 14
-  and a sudden fall to 2, 32 of 150 halls had a booking start over a degree short, by up to 3.
+- **A cold snap can catch out a hall, new or old,** and there's no weather forecast. After two weeks' learning at
+  14 and a sudden fall to 2, 3 of 200 halls had a booking start over a degree short. So did 2 after ten weeks', by
+  up to 1.7. The first booking after a summer break can be caught out in the same way.
+- **A boiler that isn't burning goes unnoticed.** If it has locked out or run dry, the rooms can freeze. They're
+  only reported as `just_cold`, or as `fine` if they have no reading.
+- **With both sensors out, -5 may be too mild a guess.** At -12 outside, the light hall fell to 0.4.
 - **Running on costs oil, and changes what's learned.** In 1,000 drawn halls, a shortest run of 10 minutes added
-  0.2% to the firing, and one of 30 added 2.5%. Just two had a booking start over a degree short, as without it,
-  but by up to 1.2 and 1.9. The rates came out differently, so their preheats began too late.
-- **It makes a room without its sensor hotter still.** The one below that reaches 28 reaches 30 with a shortest
-  run of 10 minutes, and 33 with one of 30.
+  0.1% to the firing, and one of 30 added 2.5%. With the first, 5 had a booking start over a degree short, by up to
+  1.12, and with the second none did.
+- **It makes a room without its sensor hotter still.** The one below that reaches 26 reaches 29 with a shortest
+  run of 10 minutes, and 32 with one of 30.
+- **A door that's in regular use is learned as part of the room,** if it opens while the heat is on. One that's
+  never shut for an hour leaves the cooling unmeasured, and draughts aren't looked for in the 15 minutes after it shuts.
 - **A door without a switch is only noticed while the room is falling.** If it stays open, the heat comes back
   on, and the room is reported as `just_cold`.
 
@@ -240,28 +261,43 @@ leans toward heat. A well-insulated heavy room can end up far too warm. **Mend a
 cost a lot of oil.**
 
 In the tests, 100 drawn halls learn for two weeks and then stand empty for two more at -3, without their
-rooms' sensors. No room falls to 4 degrees or ends at 33, and at most a fifth end above 16. Of 2,000 rooms
-that were tried once, the coldest fell to 4.5. Half ended below about 11, but 186 ended above 20, and the
-warmest at 39. Most of those 186 restarted daily.
+rooms' sensors. No room falls to 4 degrees or ends at 33, and at most a fifth end above 16. Nor does any of 80
+busy rooms fall to 4 or end at 33. Those are booked once a day, twice or all day, for two to twelve weeks, and
+are drawn more often with heavy walls or a large leak. Larger draws were tried once:
+
+| | Fell to 4 or below | The coldest | Ended above 16 | Above 20 | The warmest |
+|-|-|-|-|-|-|
+| 1,000 busy rooms | 2 | 3.8 | 75 | 24 | 31 |
+| 500 busy rooms, with a restart each day | 2 | 4.0 | 48 | 23 | 35 |
+| 958 rooms with weekly classes | None | 4.8 or more | 191 | 83 | 38 |
+| 1,042 such rooms, with a restart each day | None | 4.8 or more | 287 | 151 | 41 |
+
+The rare room that still gets too cold is a leaky one with very heavy walls, or whose walls were never measured.
+The worst that was seen, in 11,000 more on a coarser simulation, fell to 2.5.
+
+**What frost protection costs.** A leaky room with heavy walls can learn much the same rates as a well-insulated
+one. So once an estimate has run for 48 hours, each is heated as the leaky one would need. Without that, 65 of
+those 1,000 busy rooms fall to 4 or below. With it, the 958 rooms burn 6% more oil, and 191 end above 16 in place
+of 122. The warmest ends at 38 in place of 28.
 
 Its bookings are heated by the estimate too, but only for 48 hours or until a restart. **After that, people
-find it cold.** In 300 drawn halls that were tried once, the sensors died and the bookings went on for two
-weeks:
+find it cold.** In 1,200 drawn halls that were tried once, and 300 with restarts, the sensors died and the bookings
+went on for two weeks:
 
 | | No restarts | A restart each day |
 |-|-|-|
-| Bookings that still counted | 14% started over a degree short, by up to 7.5. None started above 25 | 17% did, by up to 4. None started above 25 |
-| Later bookings | Half started below 10 degrees, and the hottest at 18 | Half started below 11. Frost protection alone took 1% above 25, and the hottest to 34 |
-| The rooms, at any time | 4.9 to 26 | 4.9 to 35 |
+| Bookings that still counted | 14% started over a degree short, by up to 9. The hottest started at 28 | 18% did, by up to 6. None started above 25 |
+| Later bookings | Half started below 10 degrees, and the hottest at 30 | Half started below 11. Frost protection alone took 0.4% above 25, and the hottest to 33 |
+| The rooms, at any time | 4.9 to 30 | 4.9 to 35 |
 
 The tests keep one well-insulated room with strong radiators and a nightly restart between 4 and 30. It
-reaches 28.
+reaches 26.
 
 In 50 more halls, such a room's door stands open for a day, and it's never at 4 degrees or less without
 wanting heat. That assumes a door like the simulated one, which adds 1 to the cooling rate.
 
 A restart can't tell that such a room is already frozen. From -3, the light and the stone hall are above
-0 within two hours, but take about 9 hours and over 3 days to stay above 4.
+0 within two hours, but take about 10 hours and over 3 days to stay above 4.
 
 ## A stuck sensor
 
@@ -274,9 +310,9 @@ hottest here.
 | | No restarts | A restart each day |
 |-|-|-|
 | Stuck at 20, the light hall fell to | 0.2, and was above 4 again after 29 hours | -1.4, and stayed below 4 |
-| Stuck at 20, about 150 drawn rooms fell to | 3.3 typically, and -0.7 at worst. All recovered | -2.1 typically, and -2.9 at worst |
+| Stuck at 20, about 150 drawn rooms fell to | 3.2 typically, and -0.9 at worst. All recovered | -1.8 typically, and -2.9 at worst |
 | Stuck at 0, the stone hall rose to | 24 | 44 |
-| Stuck at 0, about 150 drawn rooms rose to | 31 typically, and 66 at worst | 48 typically, and over 100 in a tenth |
+| Stuck at 0, about 150 drawn rooms rose to | 30 typically, and 65 at worst | 49 typically, and 80 or more in a tenth |
 
 - **Before it's noticed,** a room can go without frost protection, or have the heat full on, for all 12 hours.
   What it reads then may skew its rates. Its bookings count for 48 hours more, so one that sticks at a cool
@@ -286,11 +322,29 @@ hottest here.
   refused report, has the stuck value believed for 12 more hours. So the room is only flagged for half of
   each day, its estimate starts from that value again, and its bookings never lapse. With a restart every
   12 hours or less, it's never flagged.
-- **A sensor that flickers between two values isn't noticed,** and nor is a stuck one outside.
+- **A sensor that flickers between two values isn't noticed,** in a room or outside. So a room can freeze with no
+  warning.
 - **A sound sensor in a still room is sometimes flagged,** until its reading next changes. In a month, that
   happened in 2 of 300 drawn halls, for 15 minutes at most. With thermometers that read to half a degree, it
   happened in 110, for up to 13 hours, or 47 in a hall that stood empty. After 48, the room's bookings would
   lapse like any other's.
+
+## A stuck outside sensor
+
+It's believed for 12 hours too, and then taken as -5. In the tests it sticks at 10 as the light hall's weather
+falls to -2. From the next day on, bookings at 19 start at 18 or more. If the room's own sensor dies as well, the
+room is above 4 from the fifth day. The figures below were tried once, and the 200 rooms are drawn ones.
+
+- **Before it's noticed,** preheats are planned for the wrong weather, and what's measured skews the rates. The
+  light hall's first booking started at 16.1. In 10 of 200 rooms it was over a degree short, by up to 3.9.
+- **A room without its own sensor may get no heat for those 12 hours,** and its estimate stays too high for a
+  while longer. The light hall fell to 2.2. Of 200 rooms, 20 fell to 4 or below, and the coldest to 0.3.
+- **Each restart has it believed for 12 more hours.** With one a day, 164 of those rooms fell to 4 or below. With
+  their own sensors, 11 still had a booking start over a degree short after the first day.
+- **A sound one may be flagged on a still day,** until its reading next changes, and more often if it reads to half
+  a degree. Meanwhile preheats start early, nothing is learned and draughts aren't looked for. Flagged for most of a
+  week at 10, the 200 rooms burned 31% more oil. A room without its own sensor is then heated for a hard frost, and
+  typically ended that week at 27, and at worst at 44.
 
 ## How small a draught goes unnoticed
 
