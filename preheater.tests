@@ -1,85 +1,74 @@
-import ./helpers { book, make_hall, send }
+import ./helpers {
+  TestHall, booking, minutes, report_at, valve_and_door_open, valve_open, valve_shut,
+}
 import ./thermal { hours }
 
-fn reading(temperature: F64?, is_valve_open: Bool = false) -> Reading {
-  Reading { temperature, is_valve_open }
-}
-
-// The outside reading creeps up by too little to matter, so that it's never taken to be stuck.
-fn Hall.at(edit self, time: Duration, rooms: [Reading], outside: F64? = 0.0) -> Instructions {
-  @exactly_at(time, rooms, outside.map(degrees => degrees + 1e-9 * hours(time)))
-}
-
-fn Hall.exactly_at(edit self, time: Duration, rooms: [Reading], outside: F64?) -> Instructions {
-  send(edit self, Report { now: Moment.epoch() + time, uptime: time, outside, rooms })
-}
-
-// Returns a hall whose boiler will have had its first rest by minute 10.
-fn started_hall(room_count: Size = 1) -> Hall {
-  var hall = make_hall(Settings {}, List.filled(room_count, Rates {}))
-  _ = hall.at(0s, List.filled(room_count, reading(10.0)))
+// Returns a hall with 0 degrees outside, whose boiler will have had its first rest by minute 10.
+fn started_hall(room_count: Size = 1) -> TestHall {
+  var hall = TestHall(rates: List.filled(room_count, Rates {}), outside: 0.0)
+  _ = hall.at(0s, List.filled(room_count, valve_shut(10.0)))
   hall
 }
 
 test "frost opens the valve, and the boiler waits until that's confirmed" {
   var hall = started_hall()
-  asked = hall.at(1h, [reading(4.9)])
+  asked = hall.at(1h, [valve_shut(4.9)])
   expect asked.rooms[0].open_valve and not asked.fire_boiler
-  expect hall.at(62m, [reading(4.9, true)]).fire_boiler
+  expect hall.at(62m, [valve_open(4.9)]).fire_boiler
 
   // The end switch drops out.
-  expect not hall.at(63m, [reading(4.9)]).fire_boiler
+  expect not hall.at(63m, [valve_shut(4.9)]).fire_boiler
 }
 
 test "a valve that's open but about to close doesn't let the boiler fire" {
   var hall = started_hall(2)
-  told = hall.at(1h, [reading(2.0), reading(10.0, true)])
+  told = hall.at(1h, [valve_shut(2.0), valve_open(10.0)])
   expect told.rooms.map(each => each.open_valve) == [true, false] and not told.fire_boiler
 }
 
 test "a run goes half a degree past its goal, and the valve closes after the overrun" {
   var hall = started_hall()
-  expect not hall.at(50m, [reading(5.0, true)]).fire_boiler
-  expect hall.at(60m, [reading(4.9, true)]).fire_boiler
-  expect hall.at(65m, [reading(5.4, true)]).fire_boiler
+  expect not hall.at(50m, [valve_open(5.0)]).fire_boiler
+  expect hall.at(60m, [valve_open(4.9)]).fire_boiler
+  expect hall.at(65m, [valve_open(5.4)]).fire_boiler
 
-  stopped = hall.at(70m, [reading(5.5, true)])
+  stopped = hall.at(70m, [valve_open(5.5)])
   expect not stopped.fire_boiler and stopped.rooms[0].open_valve
-  expect hall.at(72m, [reading(5.5, true)]).rooms[0].open_valve
-  expect not hall.at(73m, [reading(5.5, true)]).rooms[0].open_valve
+  expect hall.at(72m, [valve_open(5.5)]).rooms[0].open_valve
+  expect not hall.at(73m, [valve_open(5.5)]).rooms[0].open_valve
 }
 
 test "even frost waits for the rest, and the daemon is woken as it ends" {
   var hall = started_hall()
-  expect hall.at(1m, [reading(10.0)]).wake_in == 5m
-  expect hall.at(6m, [reading(1.0, true)]).wake_in == 1m
+  expect hall.at(1m, [valve_shut(10.0)]).wake_in == 5m
+  expect hall.at(6m, [valve_open(1.0)]).wake_in == 1m
 
-  waiting = hall.at(9m + 40s, [reading(1.0, true)])
+  waiting = hall.at(9m + 40s, [valve_open(1.0)])
   expect not waiting.fire_boiler and waiting.wake_in == 20s
-  expect hall.at(10m, [reading(1.0, true)]).fire_boiler
+  expect hall.at(10m, [valve_open(1.0)]).fire_boiler
 }
 
 test "a bad report counts as a stop, and the hall recovers from it" {
   var hall = started_hall()
-  expect hall.at(1h, [reading(1.0, true)]).fire_boiler
+  expect hall.at(1h, [valve_open(1.0)]).fire_boiler
   if each(true, false) {
     expect hall.at(61m, []) fails :wrong_room_count
   } else {
-    expect hall.at(59m, [reading(1.0, true)]) fails :uptime_went_back
+    expect hall.at(59m, [valve_open(1.0)]) fails :uptime_went_back
   }
 
   resumed = each(2m, 2h)
-  expect not hall.at(resumed, [reading(1.0, true)]).fire_boiler
-  expect not hall.at(resumed + 9m, [reading(1.0, true)]).fire_boiler
-  expect hall.at(resumed + 10m, [reading(1.0, true)]).fire_boiler
+  expect not hall.at(resumed, [valve_open(1.0)]).fire_boiler
+  expect not hall.at(resumed + 9m, [valve_open(1.0)]).fire_boiler
+  expect hall.at(resumed + 10m, [valve_open(1.0)]).fire_boiler
 }
 
 test "a time that's out of range is refused before the uptime is compared, and the limits are taken" {
-  var hall = started_hall()
-  _ = hall.at(1h, [reading(10.0)])
+  var hall = Hall.new(raw.Settings.typical(), [Rates {}])
+  rooms = [valve_shut(10.0)]
+  _ = hall.step(raw.Report { now: 0, uptime: 1h.micros(), outside: 0.0, rooms })
   limit = each(-(1 << 59), 1 << 59)
   (now, uptime) = each((limit + limit.sign(), 0), (0, limit + limit.sign()))
-  rooms = [reading(10.0)]
   expect hall.step(raw.Report { now, uptime, outside: none, rooms }) fails :bad_time
   _ = hall.step(raw.Report { now: limit, uptime: limit, outside: none, rooms })
 }
@@ -95,7 +84,7 @@ test "settings that would switch off a protection are refused" {
     Settings { frost_limit: 50.0 },
     Settings { frost_limit: F64.nan() },
   )
-  expect make_hall(settings, [Rates {}]) fails :bad_settings
+  expect TestHall(settings) fails :bad_settings
   expect Hall.new(raw.Settings.typical(), []) fails :no_rooms
 }
 
@@ -110,16 +99,16 @@ test "so are a burner and levels that are out of range, though the ends of each 
     Settings { reserve: 400.1 },
     Settings { reserve: F64.nan() },
   )
-  expect make_hall(settings, [Rates {}]) fails :bad_settings
+  expect TestHall(settings) fails :bad_settings
 
   (litres_per_hour, level) = (each(0.0, 100.0), each(0.0, 100_000.0))
-  _ = make_hall(Settings { litres_per_hour, order_level: level, reserve: level }, [Rates {}])
+  _ = TestHall(Settings { litres_per_hour, order_level: level, reserve: level })
 }
 
 test "the shortest run is from 0 to 30 minutes, and typically 0" {
   expect raw.Settings.typical().shortest_run == 0
-  _ = make_hall(Settings { shortest_run: each(0s, 30m) }, [Rates {}])
-  expect make_hall(Settings { shortest_run: each(-1us, 30m + 1us) }, [Rates {}]) fails :bad_settings
+  _ = TestHall(Settings { shortest_run: each(0s, 30m) })
+  expect TestHall(Settings { shortest_run: each(-1us, 30m + 1us) }) fails :bad_settings
 }
 
 test "rates that no room could have are refused" {
@@ -130,12 +119,12 @@ test "rates that no room could have are refused" {
     Rates { soak: -1.0 },
     Rates { soak: F64.nan() },
   )
-  expect make_hall(Settings {}, [Rates.unlearned(), rates]) fails :bad_rates(1)
+  expect TestHall(rates: [Rates.unlearned(), rates]) fails :bad_rates(1)
 }
 
 test "a room whose sensor fails is heated once it's estimated to be near frost" {
   var hall = started_hall()
-  broken = reading(each(none, some(85.0), some(-127.0), some(F64.nan())))
+  broken = valve_shut(each(none, some(85.0), some(-127.0), some(F64.nan())))
 
   // From 10 degrees, it takes about two and a quarter hours to fall to 8.
   early = hall.at(2h, [broken]).rooms[0]
@@ -145,30 +134,33 @@ test "a room whose sensor fails is heated once it's estimated to be near frost" 
 
 test "a broken sensor burns no oil in mild weather, unless the outside one has failed too" {
   var hall = started_hall()
-  mild = hall.at(24h, [reading(none)], outside: 12.0)
+  hall.outside = 12.0
+  mild = hall.at(24h, [valve_shut(none)])
   expect not mild.rooms[0].open_valve and not mild.has_outside_fault
 
-  unknown = hall.at(48h, [reading(none)], outside: each(none, some(85.0)))
+  hall.outside = each(none, some(85.0))
+  unknown = hall.at(48h, [valve_shut(none)])
   expect unknown.rooms[0].open_valve and unknown.has_outside_fault
 }
 
 test "nor does one that fails as a booking ends, though heavy walls are still taking heat" {
-  var hall = make_hall(Settings {}, [Rates { warming: 8.0, cooling: 0.02, soak: 7.0 }])
-  book(edit hall, [Booking { ..yoga, start: Moment.epoch(), temperature: 13.0 }])
-  for count in 0..132 { _ = hall.at(5m * count, [reading(12.0, true)], outside: 9.0) }
+  var hall = TestHall(rates: [Rates { warming: 8.0, cooling: 0.02, soak: 7.0 }], outside: 9.0)
+  hall.book([Booking { ..yoga, start: Moment.epoch(), temperature: 13.0 }])
+  for count in 0..132 { _ = hall.at(5m * count, [valve_open(12.0)]) }
   for count in 132..288 {
-    expect not hall.at(5m * count, [reading(none, true)], outside: 9.0).fire_boiler
+    expect not hall.at(5m * count, [valve_open(none)]).fire_boiler
   }
 }
 
 test "a broken sensor doesn't leave the heat on for good, however heavy the walls are" {
-  var hall = make_hall(Settings {}, [Rates { warming: 4.0, cooling: 0.02, soak: each(3.9, 5.0) }])
-  _ = hall.at(0s, [reading(7.0)])
+  rates = Rates { warming: 4.0, cooling: 0.02, soak: each(3.9, 5.0) }
+  var hall = TestHall(rates: [rates], outside: 0.0)
+  _ = hall.at(0s, [valve_shut(7.0)])
 
   // The first day also makes up for starting below the goal.
   var fired_on_second_day = 0s
   for count in 1..=2 * 288 {
-    told = hall.at(5m * count, [reading(none, true)])
+    told = hall.at(5m * count, [valve_open(none)])
     if told.fire_boiler and count > 288 { fired_on_second_day += 5m }
   }
 
@@ -177,9 +169,9 @@ test "a broken sensor doesn't leave the heat on for good, however heavy the wall
 
 test "nor does a restart each day" {
   rates = Rates { warming: 8.0, cooling: 0.01, cooling_samples: 20, soak: 7.0, soak_samples: 20 }
-  var hall = make_hall(Settings {}, [rates]), fired = 0s
+  var hall = TestHall(rates: [rates], outside: -3.0), fired = 0s
   for count in 0..288 {
-    if hall.at(5m * count, [reading(none, true)], outside: -3.0).fire_boiler { fired += 5m }
+    if hall.at(5m * count, [valve_open(none)]).fire_boiler { fired += 5m }
   }
 
   // Even if it leaks as little as 0.04, an hour's firing each day keeps it 8 degrees warmer.
@@ -188,10 +180,11 @@ test "nor does a restart each day" {
 
 test "after 48 hours, the heat that's sent makes up for the leak that heavy walls have hidden" {
   busy = Rates { warming: 5.0, cooling: 0.007, cooling_samples: 20, soak: 4.7, soak_samples: 20 }
-  var hall = make_hall(Settings {}, [busy]), fired_on_fourth_day = 0s
-  _ = hall.at(0s, [reading(17.0)])
+  var hall = TestHall(rates: [busy], outside: 0.0), fired_on_fourth_day = 0s
+  _ = hall.at(0s, [valve_shut(17.0)])
+  hall.outside = none
   for minute in 1..4 * 1440 {
-    told = hall.at(1m * minute, [reading(none, true)], outside: none)
+    told = hall.at(1m * minute, [valve_open(none)])
     if told.fire_boiler and minute >= 3 * 1440 { fired_on_fourth_day += 1m }
   }
 
@@ -200,24 +193,18 @@ test "after 48 hours, the heat that's sent makes up for the leak that heavy wall
 }
 
 // Reports the only room each minute from `first` to `last`, and returns what it's told at the last.
-fn Hall.keep_reading(
+fn TestHall.keep_reading(
   edit self,
   temperature: F64?,
   first: Duration,
   last: Duration,
-  outside: F64 = 10.0,
 ) -> RoomInstruction {
-  var time = first
-  while time < last {
-    _ = @at(time, [reading(temperature)], outside)
-    time += 1m
-  }
-
-  @at(last, [reading(temperature)], outside).rooms[0]
+  @run(first, last - 1m, [valve_shut(temperature)])
+  @at(last, [valve_shut(temperature)]).rooms[0]
 }
 
 test "a reading is stuck after 12 hours, even with a gap, and a new one is believed at once" {
-  var hall = make_hall(Settings {}, [Rates {}])
+  var hall = TestHall()
   _ = hall.keep_reading(15.0, 0s, 6h - 1m)
   _ = hall.keep_reading(each(none, some(85.0), some(F64.nan())), 6h, 6h + 30m)
   expect not hall.keep_reading(15.0, 6h + 31m, 12h - 1m).has_sensor_fault
@@ -227,10 +214,10 @@ test "a reading is stuck after 12 hours, even with a gap, and a new one is belie
 }
 
 test "a restart or a refused report starts those 12 hours again" {
-  var hall = make_hall(Settings {}, [Rates {}])
+  var hall = TestHall()
   _ = hall.keep_reading(15.0, 0s, 11h - 1m)
   if each(true, false) {
-    hall = make_hall(Settings {}, [hall.rates(0) else panic("there's one room")])
+    hall = TestHall(rates: [hall.rates(0) else panic("there's one room")])
   } else {
     expect hall.at(11h, []) fails :wrong_room_count
   }
@@ -240,21 +227,21 @@ test "a restart or a refused report starts those 12 hours again" {
 }
 
 test "a thermometer that rounds to 0 from both sides is giving one value" {
-  var hall = make_hall(Settings {}, [Rates {}])
+  var hall = TestHall()
   _ = hall.keep_reading(0.0, 0s, 6h)
   expect hall.keep_reading(-0.0, 6h + 1m, 12h).has_sensor_fault
 }
 
 test "a stuck reading is treated just like a missing one, even below the frost limit" {
-  var stuck = make_hall(Settings {}, [Rates {}])
-  book(edit stuck, [Booking { ..yoga, start: yoga.start + 10h, end: yoga.end + 10h }])
-  (degrees, outside) = (each(0.0, 15.0, 20.0), each(-2.0, 10.0))
-  for count in 0..144 { _ = stuck.at(5m * count, [reading(degrees, true)], outside) }
+  var stuck = TestHall()
+  stuck.book([Booking { ..yoga, start: yoga.start + 10h, end: yoga.end + 10h }])
+  degrees = each(0.0, 15.0, 20.0)
+  stuck.outside = each(-2.0, 10.0)
+  for count in 0..144 { _ = stuck.at(5m * count, [valve_open(degrees)]) }
 
   var missing = copy stuck
   for count in 144..432 {
-    expect stuck.at(5m * count, [reading(degrees, true)], outside)
-      == missing.at(5m * count, [reading(none, true)], outside)
+    expect stuck.at(5m * count, [valve_open(degrees)]) == missing.at(5m * count, [valve_open(none)])
   }
 
   expect stuck.rates(0) == missing.rates(0)
@@ -262,10 +249,10 @@ test "a stuck reading is treated just like a missing one, even below the frost l
 
 // Reports `outside` each minute from `first` to `last`, and returns whether it's flagged at the
 // last. The room's reading changes each hour, and is never flagged.
-fn Hall.flags_outside(edit self, outside: F64?, first: Duration, last: Duration) -> Bool {
+fn TestHall.flags_outside(edit self, outside: F64?, first: Duration, last: Duration) -> Bool {
   var is_flagged = false
-  for minute in first / 1m..=last / 1m {
-    told = @exactly_at(1m * minute, [reading(15.0 + F64(minute / 60 % 2))], outside)
+  for time in minutes(first, last) {
+    told = @send(report_at(time, [valve_shut(15.0 + F64(time / 1h % 2))], outside))
     expect not told.rooms[0].has_sensor_fault
     is_flagged = told.has_outside_fault
   }
@@ -274,8 +261,8 @@ fn Hall.flags_outside(edit self, outside: F64?, first: Duration, last: Duration)
 }
 
 // Returns a hall that has read 10 outside from 0:00 to 10:59, but for a gap from 6:00 to 6:30.
-fn hall_with_steady_outside() -> Hall {
-  var hall = make_hall(Settings {}, [Rates {}])
+fn hall_with_steady_outside() -> TestHall {
+  var hall = TestHall()
   expect not hall.flags_outside(10.0, 0s, 6h - 1m)
   expect hall.flags_outside(each(none, some(85.0)), 6h, 6h + 30m)
   expect not hall.flags_outside(10.0, 6h + 31m, 11h - 1m)
@@ -293,7 +280,7 @@ test "the outside reading is stuck after 12 hours too, and a new one is believed
 test "a restart or a refused report starts the outside's 12 hours again" {
   var hall = hall_with_steady_outside()
   if each(true, false) {
-    hall = make_hall(Settings {}, [hall.rates(0) else panic("there's one room")])
+    hall = TestHall(rates: [hall.rates(0) else panic("there's one room")])
   } else {
     expect hall.at(11h, []) fails :wrong_room_count
   }
@@ -305,13 +292,14 @@ test "a restart or a refused report starts the outside's 12 hours again" {
 test "a stuck outside reading is treated just like a missing one" {
   var stuck = hall_with_steady_outside()
   _ = stuck.flags_outside(10.0, 11h, 12h - 1m)
-  book(edit stuck, [booked(30h, 32h)])
+  stuck.book([booking(30h, 32h, 21.0)])
 
   var missing = copy stuck
   has_sensor = each(true, false)
   for count in 144..432 {
-    rooms = [reading(if has_sensor { 22.0 - F64(count) / 24.0 } else { none }, true)]
-    expect stuck.exactly_at(5m * count, rooms, 10.0) == missing.at(5m * count, rooms, none)
+    rooms = [valve_open(if has_sensor { 22.0 - F64(count) / 24.0 } else { none })]
+    time = 5m * count
+    expect stuck.send(report_at(time, rooms, 10.0)) == missing.send(report_at(time, rooms, none))
   }
 
   expect stuck.rates(0) == missing.rates(0)
@@ -320,79 +308,71 @@ test "a stuck outside reading is treated just like a missing one" {
 test "a valve that doesn't open in time is reported, and is still told to open" {
   var hall = started_hall()
   for time in [60m, 63m] {
-    expect not hall.at(time, [reading(1.0)]).rooms[0].is_valve_stuck
+    expect not hall.at(time, [valve_shut(1.0)]).rooms[0].is_valve_stuck
   }
 
-  told = hall.at(64m, [reading(1.0)])
+  told = hall.at(64m, [valve_shut(1.0)])
   expect told.rooms[0].is_valve_stuck and told.rooms[0].open_valve and not told.fire_boiler
-  expect not hall.at(65m, [reading(1.0, true)]).rooms[0].is_valve_stuck
+  expect not hall.at(65m, [valve_open(1.0)]).rooms[0].is_valve_stuck
 }
 
 test "a stuck valve doesn't wake the daemon more than once a minute" {
-  var hall = make_hall(Settings {}, [Rates {}])
+  var hall = TestHall(outside: 0.0)
   for minute in 0..=60 {
-    told = hall.at(1m * minute, [reading(1.0)])
+    told = hall.at(1m * minute, [valve_shut(1.0)])
     expect told.rooms[0].is_valve_stuck == (minute >= 4) and told.wake_in == 1m
   }
 }
 
-const yoga = Booking {
-  room: 0,
-  start: Moment.epoch() + 10h,
-  end: Moment.epoch() + 11h,
-  temperature: 19.0,
-  hirer: 7,
-}
+const yoga = booking(10h, 11h, 19.0)
 
 test "only the booked room is heated, and the daemon is woken to start it" {
   var hall = started_hall(2)
-  book(edit hall, [yoga])
+  hall.book([yoga])
 
   // It's so cold that the preheat will be the longest, of 8 hours.
-  rooms = [reading(6.0, true), reading(6.0, true)]
-  waiting = hall.at(118m, rooms, outside: -8.0)
+  hall.outside = -8.0
+  rooms = [valve_open(6.0), valve_open(6.0)]
+  waiting = hall.at(118m, rooms)
   expect not waiting.fire_boiler and waiting.wake_in == 2m
 
-  told = hall.at(2h, rooms, outside: -8.0)
+  told = hall.at(2h, rooms)
   expect told.fire_boiler and told.rooms.map(each => each.open_valve) == [true, false]
   expect told.rooms[0].purpose == :preheating
 }
 
-fn booked(start: Duration, end: Duration) -> Booking {
-  Booking { ..yoga, start: Moment.epoch() + start, end: Moment.epoch() + end, temperature: 21.0 }
-}
-
 test "bookings stop counting 48 hours after the last reading, and count again with the next" {
-  var hall = make_hall(Settings {}, [Rates {}])
-  book(edit hall, [booked(47h, 50h)])
-  _ = hall.at(0s, [reading(12.0)], outside: 5.0)
+  var hall = TestHall(outside: 5.0)
+  hall.book([booking(47h, 50h, 21.0)])
+  _ = hall.at(0s, [valve_shut(12.0)])
 
-  before = hall.keep_reading(none, 1m, 48h - 1m, outside: 5.0)
+  before = hall.keep_reading(none, 1m, 48h - 1m)
   expect before.wants_heat and before.goal == 21.0
 
-  after = hall.keep_reading(none, 48h, 48h, outside: 5.0)
+  after = hall.keep_reading(none, 48h, 48h)
   expect after.goal == 8.0 and after.purpose == :frost_protection
 
-  expect hall.keep_reading(none, 48h + 1m, 49h - 1m, outside: 5.0).goal == 8.0
-  expect hall.keep_reading(11.0, 49h, 49h, outside: 5.0).goal == 21.0
+  expect hall.keep_reading(none, 48h + 1m, 49h - 1m).goal == 8.0
+  expect hall.keep_reading(11.0, 49h, 49h).goal == 21.0
 }
 
 test "nor do they count before the first reading since a restart or a refused report" {
-  var hall = make_hall(Settings {}, [Rates {}])
-  book(edit hall, [booked(0s, 2h)])
+  var hall = TestHall(outside: 0.0)
+  hall.book([booking(0s, 2h, 21.0)])
   if each(false, true) {
-    _ = hall.at(0s, [reading(12.0)])
+    _ = hall.at(0s, [valve_shut(12.0)])
     expect hall.at(0s, []) fails :wrong_room_count
   }
 
-  first = hall.at(0s, [reading(none)], outside: 10.0).rooms[0]
+  hall.outside = 10.0
+  first = hall.at(0s, [valve_shut(none)]).rooms[0]
   expect first.has_sensor_fault and not first.wants_heat
-  expect hall.at(1m, [reading(12.0)], outside: 10.0).rooms[0].wants_heat
+  expect hall.at(1m, [valve_shut(12.0)]).rooms[0].wants_heat
 }
 
 test "a stuck sensor's 48 hours run from the last time that it was believed" {
-  var hall = make_hall(Settings {}, [Rates {}])
-  book(edit hall, [booked(0s, 100h)])
+  var hall = TestHall()
+  hall.book([booking(0s, 100h, 21.0)])
   expect hall.keep_reading(15.0, 0s, 60h - 2m).goal == 21.0
   expect hall.keep_reading(15.0, 60h - 1m, 60h - 1m).goal == 8.0
 }
@@ -400,23 +380,24 @@ test "a stuck sensor's 48 hours run from the last time that it was believed" {
 test "the daemon is woken to stop a booking's heat at the 48 hours, but not if there's no booking" {
   var hall = started_hall()
   is_booked = each(true, false)
-  if is_booked { book(edit hall, [booked(47h, 50h)]) }
+  if is_booked { hall.book([booking(47h, 50h, 21.0)]) }
 
-  told = hall.at(48h - 20s, [reading(none, true)], outside: 10.0)
+  hall.outside = 10.0
+  told = hall.at(48h - 20s, [valve_open(none)])
   expect told.fire_boiler == is_booked and told.wake_in == if is_booked { 20s } else { 5m }
-  expect not hall.at(48h, [reading(none, true)], outside: 10.0).fire_boiler
+  expect not hall.at(48h, [valve_open(none)]).fire_boiler
 }
 
 test "one room's bookings lapse without the other's" {
   var hall = started_hall(2)
-  book(edit hall, [booked(47h, 50h), Booking { ..booked(47h, 50h), room: 1 }])
-  told = hall.at(48h, [reading(none), reading(12.0)])
+  hall.book([booking(47h, 50h, 21.0), Booking { ..booking(47h, 50h, 21.0), room: 1 }])
+  told = hall.at(48h, [valve_shut(none), valve_shut(12.0)])
   expect told.rooms.map(each => each.goal) == [8.0, 21.0]
 }
 
 test "a bad booking is named, and the old bookings stay" {
   var hall = started_hall()
-  book(edit hall, [yoga])
+  hall.book([yoga])
   (bad, expected) = each(
     (Booking { ..yoga, room: 1 }, BookingFault.unknown_room),
     (Booking { ..yoga, room: -1 }, BookingFault.unknown_room),
@@ -427,75 +408,70 @@ test "a bad booking is named, and the old bookings stay" {
     (Booking { ..yoga, hirer: 10_000 }, BookingFault.bad_hirer),
   )
 
-  expect book(edit hall, [Booking { ..yoga, temperature: 25.0 }, bad]) fails BadBooking {
+  expect hall.book([Booking { ..yoga, temperature: 25.0 }, bad]) fails BadBooking {
     index: 1,
     fault,
   } and fault == expected
 
-  expect hall.at(10h, [reading(15.0)]).rooms[0].goal == 19.0
+  expect hall.at(10h, [valve_shut(15.0)]).rooms[0].goal == 19.0
 }
 
 test "hirers are numbered from 0 to 9,999" {
   var hall = started_hall()
-  book(edit hall, [Booking { ..yoga, hirer: each(0, 9_999) }])
-  expect hall.at(10h, [reading(15.0)]).rooms[0].goal == 19.0
+  hall.book([Booking { ..yoga, hirer: each(0, 9_999) }])
+  expect hall.at(10h, [valve_shut(15.0)]).rooms[0].goal == 19.0
 }
 
 test "setting the calendar forward doesn't shorten the boiler's rest" {
   var hall = started_hall()
-  book(edit hall, [yoga])
-  told = send(edit hall, Report {
-    now: yoga.start,
-    uptime: 1m,
-    outside: 0.0,
-    rooms: [reading(9.0, true)],
-  })
+  hall.book([yoga])
+  told = hall.send(Report { now: yoga.start, uptime: 1m, outside: 0.0, rooms: [valve_open(9.0)] })
 
   expect told.rooms[0].wants_heat and not told.fire_boiler
 }
 
 // Reports a room that loses half a degree an hour, every five minutes from `start` for four hours.
-fn Hall.cool(edit self, start: Duration, outside: F64? = 0.0) {
+fn TestHall.cool_down(edit self, start: Duration) {
   for count in 0..48 {
-    _ = @at(start + 5m * count, [reading(22.0 - F64(count) / 24.0)], outside)
+    _ = @at(start + 5m * count, [valve_shut(22.0 - F64(count) / 24.0)])
   }
 }
 
 test "what's learned can be saved, and survives a restart or a bad report" {
   var hall = started_hall()
-  hall.cool(1h)
+  hall.cool_down(1h)
   learned = hall.rates(0) else panic("there's one room")
   expect learned.cooling < 0.05
   expect hall.rates(1) is none and hall.rates(-1) is none
 
-  expect make_hall(Settings {}, [learned]).rates(0) == learned
+  expect TestHall(rates: [learned]).rates(0) == learned
   expect hall.at(6h, []) fails :wrong_room_count
   expect hall.rates(0) == learned
 }
 
 test "nothing is learned from a room with people in it, or without the outside temperature" {
   var hall = started_hall()
-  hall.cool(1h, outside: none)
-  book(edit hall, [Booking { ..yoga, end: yoga.start + 4h }])
-  hall.cool(10h)
+  hall.outside = none
+  hall.cool_down(1h)
+  hall.outside = 0.0
+  hall.book([Booking { ..yoga, end: yoga.start + 4h }])
+  hall.cool_down(10h)
   expect hall.rates(0) == Rates.unlearned()
-}
-
-fn with_door_open(temperature: F64) -> Reading {
-  Reading { temperature, is_valve_open: true, is_door_open: true }
 }
 
 test "heating carries on while people come in, and pauses for a door that's left open" {
   var hall = started_hall()
-  book(edit hall, [yoga])
-  for time in [10h, 10h + 4m] { expect hall.at(time, [with_door_open(17.0)]).fire_boiler }
+  hall.book([yoga])
+  for time in [10h, 10h + 4m] {
+    expect hall.at(time, [valve_and_door_open(17.0)]).fire_boiler
+  }
 
-  paused = hall.at(10h + 5m, [with_door_open(17.0)])
+  paused = hall.at(10h + 5m, [valve_and_door_open(17.0)])
   expect not paused.fire_boiler and paused.rooms[0].condition == :door_left_open
 
-  shut = hall.at(10h + 20m, [reading(17.0, true)])
+  shut = hall.at(10h + 20m, [valve_open(17.0)])
   expect shut.fire_boiler and shut.rooms[0].condition == :just_cold
-  expect hall.at(10h + 50m, [reading(18.5, true)]).rooms[0].condition == :fine
+  expect hall.at(10h + 50m, [valve_open(18.5)]).rooms[0].condition == :fine
 }
 
 test "an open door brings frost protection forward in a room without a sensor" {
@@ -508,8 +484,8 @@ test "an open door brings frost protection forward in a room without a sensor" {
 
 test "frost protection goes on with the door open" {
   var hall = started_hall()
-  _ = hall.at(1h, [with_door_open(8.0)])
-  told = hall.at(2h, [with_door_open(4.0)])
+  _ = hall.at(1h, [valve_and_door_open(8.0)])
+  told = hall.at(2h, [valve_and_door_open(4.0)])
   expect told.fire_boiler and told.rooms[0].condition == :door_left_open
 }
 
@@ -517,8 +493,10 @@ test "frost protection goes on with the door open" {
 fn rates_after_visits(with_door: F64) -> Rates? {
   var hall = started_hall()
   for count in 0..144 {
-    shut = reading(22.0 - F64(count) / 24.0)
-    _ = hall.at(1h + 5m * count, [if count % 40 == 30 { with_door_open(with_door) } else { shut }])
+    shut = valve_shut(22.0 - F64(count) / 24.0)
+    _ = hall.at(1h + 5m * count, [
+      if count % 40 == 30 { valve_and_door_open(with_door) } else { shut },
+    ])
   }
 
   hall.rates(0)
@@ -532,27 +510,27 @@ test "what's learned doesn't depend on the readings that were taken with the doo
 const quick = Rates { warming: 10.0, warming_samples: 20, cooling_samples: 20 }
 
 // Returns a hall whose room has warmed by `rise` a minute, from 9:25 until a minute before yoga.
-fn hall_after_short_preheat(rise: F64) -> Hall {
-  var hall = make_hall(Settings {}, [quick])
-  book(edit hall, [Booking { ..yoga, temperature: 25.0 }])
-  _ = hall.at(9h, [reading(12.0)])
+fn hall_after_short_preheat(rise: F64) -> TestHall {
+  var hall = TestHall(rates: [quick], outside: 0.0)
+  hall.book([Booking { ..yoga, temperature: 25.0 }])
+  _ = hall.at(9h, [valve_shut(12.0)])
   for minute in 0..35 {
-    _ = hall.at(9h + 25m + 1m * minute, [reading(12.0 + rise * F64(minute), true)])
+    _ = hall.at(9h + 25m + 1m * minute, [valve_open(12.0 + rise * F64(minute))])
   }
 
   hall
 }
 
 // Reports the room as empty and shut after yoga, and returns its rates.
-fn Hall.rates_after_yoga(edit self) -> Rates {
-  _ = @at(11h, [reading(19.0)])
+fn TestHall.rates_after_yoga(edit self) -> Rates {
+  _ = @at(11h, [valve_shut(19.0)])
   @rates(0) else panic("there's one room")
 }
 
 test "a preheat that runs into its booking can show that a room is slower, but not quicker" {
   var slow = hall_after_short_preheat(0.05), fast = hall_after_short_preheat(0.2)
-  _ = slow.at(10h, [reading(14.0, true)])
-  _ = fast.at(10h, [reading(19.0, true)])
+  _ = slow.at(10h, [valve_open(14.0)])
+  _ = fast.at(10h, [valve_open(19.0)])
   expect slow.rates(0) == quick and fast.rates_after_yoga() == quick
 
   // It rose by 3 degrees an hour and lost 1.335, which counts as one measurement in 21.
@@ -562,17 +540,17 @@ test "a preheat that runs into its booking can show that a room is slower, but n
 test "so can one that's cut short by the door, whatever is read while that's open" {
   var by_door = hall_after_short_preheat(0.05), by_booking = hall_after_short_preheat(0.05)
   temperature = each(none, some(-10.0), some(14.0), some(35.0))
-  _ = by_door.at(10h - 30s, [Reading { temperature, is_valve_open: true, is_door_open: true }])
-  _ = by_booking.at(10h, [reading(14.0, true)])
+  _ = by_door.at(10h - 30s, [valve_and_door_open(temperature)])
+  _ = by_booking.at(10h, [valve_open(14.0)])
   expect by_door.rates(0) == quick
   expect by_door.rates_after_yoga() == by_booking.rates_after_yoga() and by_door.rates(0) != quick
 }
 
 test "but not if a draught is then noticed" {
   var hall = hall_after_short_preheat(0.05)
-  _ = hall.at(10h, [reading(14.0, true)])
-  expect hall.at(10h + 5m, [reading(10.0, true)]).rooms[0].condition == :draught
-  _ = hall.at(24h, [reading(10.0)])
+  _ = hall.at(10h, [valve_open(14.0)])
+  expect hall.at(10h + 5m, [valve_open(10.0)]).rooms[0].condition == :draught
+  _ = hall.at(24h, [valve_shut(10.0)])
   expect hall.rates(0) == quick
 }
 
@@ -580,11 +558,11 @@ test "but not if a draught is then noticed" {
 // minute, or one that has no booking cools. Its door is open for the first `open_for` of each 20
 // minutes.
 fn rates_with_door_in_use(rise: F64, open_for: Duration, with_door: F64?) -> Rates? {
-  var hall = make_hall(Settings {}, [Rates {}])
-  if rise > 0.0 { book(edit hall, [Booking { ..yoga, temperature: 30.0 }]) }
+  var hall = TestHall(outside: 0.0)
+  if rise > 0.0 { hall.book([Booking { ..yoga, temperature: 30.0 }]) }
   for minute in 0..120 {
-    door = Reading { temperature: with_door, is_valve_open: true, is_door_open: true }
-    shut = reading(15.0 + rise * F64(minute), true)
+    door = valve_and_door_open(with_door)
+    shut = valve_open(15.0 + rise * F64(minute))
     _ = hall.at(3h + 1m * minute, [if 1m * (minute % 20) < open_for { door } else { shut }])
   }
 
@@ -606,16 +584,16 @@ test "but not across one that's open for five minutes, and cooling isn't across 
 
 test "a draught pauses the heat for a booking, but not for frost, and teaches nothing" {
   learned = Rates { cooling_samples: 20 }
-  var hall = make_hall(Settings {}, [learned])
-  book(edit hall, [yoga])
-  _ = hall.at(10h, [reading(18.0, true)])
+  var hall = TestHall(rates: [learned], outside: 0.0)
+  hall.book([yoga])
+  _ = hall.at(10h, [valve_open(18.0)])
 
-  paused = hall.at(10h + 5m, [reading(16.0, true)]).rooms[0]
+  paused = hall.at(10h + 5m, [valve_open(16.0)]).rooms[0]
   expect paused.condition == :draught and not paused.wants_heat
 
-  frosty = hall.at(10h + 10m, [reading(4.0, true)])
+  frosty = hall.at(10h + 10m, [valve_open(4.0)])
   expect frosty.rooms[0].condition == :draught and frosty.fire_boiler
 
-  hall.cool(12h)
+  hall.cool_down(12h)
   expect hall.rates(0) == learned
 }

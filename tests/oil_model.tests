@@ -2,10 +2,10 @@
 // NOTES.md, over drawn days.
 
 import random
-import ../helpers { book, make_hall, send }
+import ../helpers { TestHall }
 import ../ledger { Oil }
 import ../planner { Booking }
-import ../preheater { Hall, Instructions, Report }
+import ../preheater { Instructions, Report }
 import ../room { Reading }
 import ../settings { Settings }
 import ../thermal { Rates }
@@ -94,7 +94,7 @@ fn Model.check_valves(self, report: Report, told: Instructions) {
   }
 }
 
-fn Model.check(self, hall: Hall) {
+fn Model.check(self, hall: TestHall) {
   statement = hall.statement()
   var accounts = List.filled(hirer_count, 0.0) + statement.frost
   for account in statement.hirers { accounts[account.hirer] = account.litres }
@@ -130,7 +130,7 @@ test "a hall agrees with the model, and until it's on reserve heats as one witho
 ) {
   shortest_run = each(0s, 12m + 30s, 30m)
   var rng = random.new(Int(seed)), model = Model { shortest_run }
-  var hall = make_hall(Settings { ..brisk, shortest_run }, List.filled(room_count, Rates {}))
+  var hall = TestHall(Settings { ..brisk, shortest_run }, List.filled(room_count, Rates {}))
   var unmetered = copy hall, uptime = 0s, has_had_reserve = false
   for _ in 0..100 {
     wait = 1s * rng.below(600)
@@ -139,8 +139,8 @@ test "a hall agrees with the model, and until it's on reserve heats as one witho
     match rng.below(40) {
       0..=4 => {
         model.bookings = List.filled_by(8, _ => draw_booking(edit rng, now))
-        book(edit hall, model.bookings)
-        book(edit unmetered, model.bookings.map(each => Booking { ..each, hirer: 0 }))
+        hall.book(model.bookings)
+        unmetered.book(model.bookings.map(each => Booking { ..each, hirer: 0 }))
       }
       5 | 6 => {
         model.level = [none, some(0.0), some(101.0), some(401.0)][rng.below(4)].map(
@@ -155,8 +155,8 @@ test "a hall agrees with the model, and until it's on reserve heats as one witho
       }
       8 => {
         bad = Report { now, uptime, outside: 10.0, rooms: [] }
-        expect send(edit hall, bad) fails :wrong_room_count
-        expect send(edit unmetered, bad) fails :wrong_room_count
+        expect hall.send(bad) fails :wrong_room_count
+        expect unmetered.send(bad) fails :wrong_room_count
         (model.paying, model.stopped_at) = ([], none)
       }
       else => {}
@@ -164,7 +164,7 @@ test "a hall agrees with the model, and until it's on reserve heats as one witho
 
     rooms = List.filled_by(room_count, _ => draw_reading(edit rng))
     report = Report { now, uptime, outside: 10.0, rooms }
-    told = send(edit hall, report)
+    told = hall.send(report)
     model.burn(wait)
     expect told.oil == model.oil()
     model.choose_payers(report, told)
@@ -172,7 +172,7 @@ test "a hall agrees with the model, and until it's on reserve heats as one witho
 
     if told.oil is :on_reserve { has_had_reserve = true }
     if not has_had_reserve {
-      expect send(edit unmetered, report) == Instructions { ..told, oil: :unknown }
+      expect unmetered.send(report) == Instructions { ..told, oil: :unknown }
     }
   }
 

@@ -1,64 +1,32 @@
 // The shortest run, as a caller sees it. Figures are in litres.
 
-import ../helpers { book, make_hall, send }
-import ../planner { Booking }
-import ../preheater { Hall, Instructions, Report }
-import ../room { Reading }
-import ../settings { Settings }
-import ../thermal { Rates, hours }
-
-const class = Booking {
-  room: 0,
-  start: Moment.epoch(),
-  end: Moment.epoch() + 2h,
-  temperature: 20.0,
-  hirer: 7,
+import ../helpers {
+  TestHall, booking, cool, frosty, hall_with_oil, minutes, report_at, valve_and_door_open,
+  valve_open,
 }
+import ../preheater { Instructions, Report }
+import ../room { Reading }
 
-fn reading(temperature: F64?) -> Reading { Reading { temperature, is_valve_open: true } }
 fn unconfirmed(room: Reading) -> Reading { Reading { ..room, is_valve_open: false } }
 
-const cool = reading(15.0)
-const warm = reading(21.0)
-const frosty = reading(3.0)
-const thawed = reading(6.0)
+const warm = valve_open(21.0)
+const thawed = valve_open(6.0)
 
-fn new_hall(shortest_run: Duration = 10m, room_count: Size = 1) -> Hall {
-  var hall = make_hall(Settings { shortest_run }, List.filled(room_count, Rates {}))
-  book(edit hall, [class])
-  hall.set_level(1_000.0)
-  hall
-}
-
-// The outside reading creeps up by too little to matter, so that it's never taken to be stuck.
-fn Hall.at(edit self, time: Duration, rooms: [Reading], put_back: Duration = 0s) -> Instructions {
-  outside = 10.0 + 1e-9 * hours(time)
-  send(edit self, Report { now: Moment.epoch() + time - put_back, uptime: time, outside, rooms })
-}
-
-// Reports each minute from `first` to `last`, and returns the minutes at which the boiler fires.
-fn Hall.run(edit self, first: Int, last: Int, rooms: [Reading]) -> List<Int> {
-  var fired = List<Int>()
-  for minute in first..=last {
-    if @at(1m * minute, rooms).fire_boiler { fired.push(minute) }
+// Reports each minute from `first` to `last`, and returns those at which the boiler fires.
+fn TestHall.firing(edit self, first: Duration, last: Duration, rooms: [Reading]) -> List<Duration> {
+  var fired = List<Duration>()
+  for time in minutes(first, last) {
+    if @at(time, rooms).fire_boiler { fired.push(time) }
   }
 
   fired
 }
 
-fn minutes(first: Int, last: Int) -> List<Int> {
-  List.filled_by(last + 1 - first, at => first + at)
-}
-
 // Returns a hall that has been reported up to 0:11, and whose boiler was lit at 0:10.
-fn lit_hall(rooms: [Reading] = [cool], shortest_run: Duration = 10m) -> Hall {
-  var hall = new_hall(shortest_run, rooms.size)
-  expect hall.run(0, 11, rooms) == [10, 11]
+fn lit_hall(rooms: [Reading] = [cool], shortest_run: Duration = 10m) -> TestHall {
+  var hall = hall_with_oil(room_count: rooms.size, shortest_run: shortest_run)
+  expect hall.firing(0s, 11m, rooms) == [10m, 11m]
   hall
-}
-
-fn Hall.hirers(self) -> List<(Int, F64)> {
-  @statement().hirers.map(account => (account.hirer, account.litres))
 }
 
 fn valves(told: Instructions) -> List<Bool> { told.rooms.map(room => room.open_valve) }
@@ -77,28 +45,30 @@ test "the boiler runs on for a room that has got warm, and the overrun counts fr
 
 test "with a shortest run of 0, it stops at once" {
   var hall = lit_hall(shortest_run: 0s)
-  expect hall.run(12, 12, [warm]) == [] and hall.hirers() == [(7, 0.1)]
+  expect hall.firing(12m, 12m, [warm]) == [] and hall.hirers() == [(7, 0.1)]
 }
 
 test "the rest counts from the stop too" {
   var hall = lit_hall()
-  expect hall.run(12, 20, [warm]).last() == 19
-  expect hall.run(21, 30, [cool]) == [30]
+  expect hall.firing(12m, 20m, [warm]).last() == 19m
+  expect hall.firing(21m, 30m, [cool]) == [30m]
 }
 
 test "a room that wants heat again carries the same run on, and doesn't start the count again" {
   var hall = lit_hall()
-  expect hall.run(12, 14, [warm]) + hall.run(15, 21, [cool]) == minutes(12, 21)
-  expect hall.run(22, 22, [warm]) == [] and hall.hirers() == [(7, 0.6)]
+  expect hall.firing(12m, 14m, [warm]) + hall.firing(15m, 21m, [cool]) == minutes(12m, 21m)
+  expect hall.firing(22m, 22m, [warm]) == [] and hall.hirers() == [(7, 0.6)]
 }
 
 test "a canceled booking pays for the rest of its run, even if the calendar is put back" {
   var hall = lit_hall()
   put_back = each(0s, 1h)
   _ = hall.at(12m, [cool])
-  book(edit hall, [])
+  hall.book([])
   for minute in 13..=20 {
-    told = hall.at(1m * minute, [cool], if minute >= 15 { put_back } else { 0s })
+    uptime = 1m * minute
+    now = Moment.epoch() + uptime - if minute >= 15 { put_back } else { 0s }
+    told = hall.send(Report { now, uptime, outside: 10.0, rooms: [cool] })
     expect told.fire_boiler == (minute < 20)
     expect told.rooms[0].goal == 5.0 and told.rooms[0].purpose == :frost_protection
   }
@@ -107,9 +77,9 @@ test "a canceled booking pays for the rest of its run, even if the calendar is p
 }
 
 test "so does one whose door is left open" {
-  var hall = new_hall()
-  open = Reading { ..cool, is_door_open: true }
-  expect hall.run(0, 7, [cool]) + hall.run(8, 20, [open]) == minutes(10, 19)
+  var hall = hall_with_oil(shortest_run: 10m)
+  open = valve_and_door_open(15.0)
+  expect hall.firing(0s, 7m, [cool]) + hall.firing(8m, 20m, [open]) == minutes(10m, 19m)
   expect hall.hirers() == [(7, 0.5)] and hall.statement().frost == [0.0]
 }
 
@@ -147,15 +117,15 @@ test "a room that wants heat takes the run over, but not until its valve is conf
 
 test "a refused report ends the run" {
   var hall = lit_hall()
-  expect hall.run(12, 14, [warm]) == [12, 13, 14]
+  expect hall.firing(12m, 14m, [warm]) == [12m, 13m, 14m]
   expect hall.at(14m + 1s, []) fails :wrong_room_count
-  expect hall.run(15, 60, [warm]) == [] and hall.hirers() == [(7, 0.2)]
+  expect hall.firing(15m, 60m, [warm]) == [] and hall.hirers() == [(7, 0.2)]
 }
 
 test "so does a valve that's no longer confirmed open, though another room's is" {
   var hall = lit_hall([cool, thawed])
-  expect hall.run(12, 12, [unconfirmed(each(cool, warm)), thawed]) == []
-  expect hall.run(13, 30, [warm, thawed]) == [] and hall.hirers() == [(7, 0.1)]
+  expect hall.firing(12m, 12m, [unconfirmed(each(cool, warm)), thawed]) == []
+  expect hall.firing(13m, 30m, [warm, thawed]) == [] and hall.hirers() == [(7, 0.1)]
 }
 
 test "if one of two such valves drops out, the run goes on as it was, and that valve is reported" {
@@ -171,27 +141,27 @@ test "if one of two such valves drops out, the run goes on as it was, and that v
 
 test "the daemon is woken for the end of the shortest run, but only if the boiler is running on" {
   var hall = lit_hall(shortest_run: 10m + 30s), still_cool = copy hall
-  _ = hall.run(12, 18, [warm])
+  hall.run(12m, 18m, [warm])
   expect hall.at(19m, [warm]).wake_in == 1m
 
   last = hall.at(20m, [warm])
   expect last.fire_boiler and last.wake_in == 30s
   expect not hall.at(20m + 30s, [warm]).fire_boiler and hall.hirers() == [(7, 0.525)]
 
-  _ = still_cool.run(12, 19, [cool])
+  still_cool.run(12m, 19m, [cool])
   expect still_cool.at(20m, [cool]).wake_in == 1m
 }
 
 test "the reserve ends a booking's run, whether or not it's already running on" {
   var hall = lit_hall()
   hall.set_level(100.17)
-  expect hall.run(12, 30, [each(cool, warm)]) == [12, 13, 14]
+  expect hall.firing(12m, 30m, [each(cool, warm)]) == [12m, 13m, 14m]
   expect hall.hirers() == [(7, 0.25)] and hall.statement().frost == [0.0]
 }
 
 test "on reserve it runs on for frost alone, and a delivery doesn't bring the hirer back" {
   var hall = lit_hall([cool, frosty])
-  _ = hall.run(12, 13, [warm, thawed])
+  hall.run(12m, 13m, [warm, thawed])
   hall.set_level(50.0)
   for minute in 14..20 {
     if minute == 17 { hall.set_level(1_000.0) }
@@ -206,29 +176,27 @@ test "on reserve it runs on for frost alone, and a delivery doesn't bring the hi
 test "nor does the valve of a hirer who has dropped out let it run on" {
   var hall = lit_hall([cool, frosty])
   hall.set_level(50.0)
-  expect hall.run(12, 20, [warm, unconfirmed(thawed)]) == []
+  expect hall.firing(12m, 20m, [warm, unconfirmed(thawed)]) == []
 }
 
 test "a booking's run ends with its room's 48 hours, and the daemon is woken for that" {
-  var hall = new_hall()
+  var hall = hall_with_oil(shortest_run: 10m)
   _ = hall.at(0s, [cool])
-  book(edit hall, [Booking { ..class, end: class.start + each(48h - 3m, 50h) }])
-  expect hall.at(48h - 5m, [reading(none)]).fire_boiler
+  hall.book([booking(0s, each(48h - 3m, 50h), 20.0)])
+  expect hall.at(48h - 5m, [valve_open(none)]).fire_boiler
 
-  last = hall.at(48h - 20s, [reading(none)])
+  last = hall.at(48h - 20s, [valve_open(none)])
   expect last.fire_boiler and last.wake_in == 20s
-  expect not hall.at(48h, [reading(none)]).fire_boiler and hall.hirers() == [(7, 0.25)]
+  expect not hall.at(48h, [valve_open(none)]).fire_boiler and hall.hirers() == [(7, 0.25)]
 }
 
 test "a run against frost goes on past those 48 hours, and nobody is woken for them" {
-  var hall = new_hall(30m)
+  var hall = hall_with_oil(shortest_run: 30m)
   _ = hall.at(0s, [cool])
 
   // The estimate falls to 7.9, and the run soon lifts it over 8.5.
   for left in [20m, 20s, 0s] {
-    uptime = 48h - left
-    rooms = [reading(none)]
-    told = send(edit hall, Report { now: Moment.epoch() + uptime, uptime, outside: 7.9, rooms })
+    told = hall.send(report_at(48h - left, [valve_open(none)], outside: 7.9))
     expect told.fire_boiler and told.wake_in == 1m and told.rooms[0].wants_heat == (left == 20m)
   }
 }
