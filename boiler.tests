@@ -11,7 +11,7 @@ test "a new boiler rests first, since it may only just have stopped" {
   expect boiler.command(5h + 10m, true)
 }
 
-test "it fires for as long as there is demand" {
+test "the boiler fires for as long as there is demand" {
   var boiler = rested_boiler()
   expect not boiler.command(1h, false)
   expect boiler.command(61m, true) and boiler.command(62m, true)
@@ -27,7 +27,7 @@ test "the rest counts from the stop, and asking early doesn't lengthen it" {
   expect boiler.command(2h + 10m, true)
 }
 
-test "it runs on until the shortest run has passed since it was lit, and rests from then" {
+test "the boiler runs on until the shortest run has passed since it was lit, and rests from then" {
   var boiler = rested_boiler(5m)
   expect boiler.command(60m, true) and boiler.command(61m, true)
   expect boiler.command(62m, false, can_run_on: true) and boiler.run_left(62m) == 3m
@@ -36,7 +36,7 @@ test "it runs on until the shortest run has passed since it was lit, and rests f
   expect boiler.rest_left(65m) == 10m
 }
 
-test "it stops early if it can't run on, and isn't lit again to finish the run" {
+test "the boiler stops early if it can't run on, and isn't lit again to finish the run" {
   var boiler = rested_boiler(30m)
   expect boiler.command(60m, true)
   expect not boiler.command(61m, false, can_run_on: false)

@@ -16,7 +16,7 @@ test "the same fall is a draught on a mild morning, and just the weather on a bi
   expect is_draught(2.0, outside: -10.0)
 }
 
-test "a leaky room may fall faster, and one that isn't known yet isn't judged" {
+test "a leaky room may fall faster without a draught, and one that isn't known yet isn't judged" {
   expect not is_draught(1.0, 10.0, Rates { ..learned, cooling: 0.4 })
   expect not is_draught(3.0, 10.0, Rates { ..learned, cooling_samples: 3 })
 }
@@ -25,7 +25,7 @@ test "a sensor's jitter isn't a draught, even when it's warmer outside" {
   expect not is_draught(0.4, outside: each(19.0, 35.0))
 }
 
-test "nor is the most that two readings from a cheap thermometer can differ" {
+test "the most that two readings from a cheap thermometer can differ isn't a draught" {
   expect not is_draught(0.5001, outside: each(19.0, 35.0))
   expect is_draught(0.7, outside: 19.0)
 }
@@ -37,12 +37,12 @@ test "heavy walls excuse a faster fall, but only while they're soaking up heat" 
   expect is_draught(0.7, 5.0, stone, soaking: 0.0)
 }
 
-test "walls may be heavy until they've been measured" {
+test "walls that haven't been measured excuse a fall as heavy ones would" {
   expect not is_draught(1.5, 10.0, learned, soaking: 1.0)
   expect is_draught(1.0, 10.0, Rates { ..learned, soak_samples: 20 }, soaking: 1.0)
 }
 
-test "heating soon resumes, and learning much later" {
+test "after a draught, heating soon resumes, and learning much later" {
   var watch = DraughtWatch.new()
   watch.observe(0s, 19.0, 5.0, learned)
   watch.observe(5m, 17.0, 5.0, learned)
@@ -50,7 +50,7 @@ test "heating soon resumes, and learning much later" {
   expect watch.pauses_learning(12h) and not watch.pauses_learning(12h + 5m)
 }
 
-test "the fall from a door that was reported isn't counted again" {
+test "the fall from a door that was reported isn't taken for a draught" {
   var watch = DraughtWatch.new()
   watch.observe(0s, 19.0, 5.0, learned)
   watch.excuse(1m)

@@ -26,7 +26,7 @@ fn Learner.watch_days(edit self, truth: Rates, first_day: Int, days: Int) {
   }
 }
 
-test "both rates are found, and are followed when the room changes" {
+test "the warming and the cooling are found, and are followed when the room changes" {
   var learner = Learner.new(Rates.unlearned())
   learner.watch_days(Rates { warming: 5.0, cooling: 0.2 }, 0, 14)
   expect learner.rates.warming.is_near(5.0, 0.05) and learner.rates.cooling.is_near(0.2, 0.002)
@@ -78,7 +78,7 @@ test "an empty oil tank teaches nothing" {
   expect learner.rates == Rates {}
 }
 
-test "nor does a room that's hardly warmer than outside, or one that's seldom read" {
+test "a room that's hardly warmer than outside teaches nothing, and nor does one that's seldom read" {
   var learner = Learner.new(Rates {})
   _ = learner.watch(Rates { cooling: 0.01 }, 2.9, false, 0s, 24h)
   _ = learner.watch(Rates { cooling: 0.01 }, 20.0, false, 48h, 24h, interval: 16m)
@@ -126,7 +126,7 @@ test "an empty oil tank isn't taken for the walls, however long the heat is on" 
   expect learner.rates == stone
 }
 
-test "nor is a fall that's far beyond anything that the radiators put in" {
+test "a fall that's far beyond anything that the radiators put in isn't taken for the walls" {
   var learner = Learner.new(stone)
   just_heated = Sample { ..at_rest, temperature: 30.0, soaking: 1.0 }
   _ = learner.watch_walls(Rates { ..stone, soak: 12.0 }, just_heated, false, 2h)

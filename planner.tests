@@ -73,7 +73,7 @@ test "the goal is set by the warmest booking, then the earliest, and then the lo
   expect plan_at(now, each([winner, loser], [loser, winner]), 13.0).set_by == winner
 }
 
-test "that's so too for a preheat that's only being carried on" {
+test "the lowest hirer sets the goal of a tied preheat that's only being carried on" {
   rival = Booking { ..yoga, hirer: 6 }
   started = plan_at(6h, [yoga], 5.0)
   expect plan_at(8h, each([yoga, rival], [rival, yoga]), 15.0, previous: started).set_by == rival

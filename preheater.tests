@@ -88,7 +88,7 @@ test "settings that would switch off a protection are refused" {
   expect Hall.new(raw.Settings.typical(), []) fails :no_rooms
 }
 
-test "so are a burner and levels that are out of range, though the ends of each range are taken" {
+test "a burner and levels that are out of range are refused, and the ends of each range are taken" {
   settings = each(
     Settings { litres_per_hour: -0.1 },
     Settings { litres_per_hour: 100.1 },
@@ -143,7 +143,7 @@ test "a broken sensor burns no oil in mild weather, unless the outside one has f
   expect unknown.rooms[0].open_valve and unknown.has_outside_fault
 }
 
-test "nor does one that fails as a booking ends, though heavy walls are still taking heat" {
+test "a sensor that fails as a booking ends burns no oil in mild weather, even with heavy walls" {
   var hall = TestHall(rates: [Rates { warming: 8.0, cooling: 0.02, soak: 7.0 }], outside: 9.0)
   hall.book([Booking { ..yoga, start: Moment.epoch(), temperature: 13.0 }])
   for count in 0..132 { _ = hall.at(5m * count, [valve_open(12.0)]) }
@@ -167,7 +167,7 @@ test "a broken sensor doesn't leave the heat on for good, however heavy the wall
   expect 0s < fired_on_second_day < 8h
 }
 
-test "nor does a restart each day" {
+test "a restart each day doesn't leave the heat on for good in a room without its sensor" {
   rates = Rates { warming: 8.0, cooling: 0.01, cooling_samples: 20, soak: 7.0, soak_samples: 20 }
   var hall = TestHall(rates: [rates], outside: -3.0), fired = 0s
   for count in 0..288 {
@@ -178,7 +178,7 @@ test "nor does a restart each day" {
   expect 1h < fired < 4h
 }
 
-test "after 48 hours, the heat that's sent makes up for the leak that heavy walls have hidden" {
+test "after 48 hours without a sensor, the heat makes up for the leak that heavy walls have hidden" {
   busy = Rates { warming: 5.0, cooling: 0.007, cooling_samples: 20, soak: 4.7, soak_samples: 20 }
   var hall = TestHall(rates: [busy], outside: 0.0), fired_on_fourth_day = 0s
   _ = hall.at(0s, [valve_shut(17.0)])
@@ -213,7 +213,7 @@ test "a reading is stuck after 12 hours, even with a gap, and a new one is belie
   expect not hall.keep_reading(15.1, 13h, 13h).has_sensor_fault
 }
 
-test "a restart or a refused report starts those 12 hours again" {
+test "a restart or a refused report starts a room's 12 hours toward a stuck reading again" {
   var hall = TestHall()
   _ = hall.keep_reading(15.0, 0s, 11h - 1m)
   if each(true, false) {
@@ -269,7 +269,7 @@ fn hall_with_steady_outside() -> TestHall {
   hall
 }
 
-test "the outside reading is stuck after 12 hours too, and a new one is believed at once" {
+test "the outside reading is stuck after 12 hours, and a new one is believed at once" {
   var hall = hall_with_steady_outside()
   expect not hall.flags_outside(10.0, 11h, 12h - 1m)
   expect hall.flags_outside(10.0, 12h, 12h)
@@ -277,7 +277,7 @@ test "the outside reading is stuck after 12 hours too, and a new one is believed
   expect not hall.flags_outside(10.1, 13h, 13h)
 }
 
-test "a restart or a refused report starts the outside's 12 hours again" {
+test "a restart or a refused report starts the outside's 12 hours toward a stuck reading again" {
   var hall = hall_with_steady_outside()
   if each(true, false) {
     hall = TestHall(rates: [hall.rates(0) else panic("there's one room")])
@@ -356,7 +356,7 @@ test "bookings stop counting 48 hours after the last reading, and count again wi
   expect hall.keep_reading(11.0, 49h, 49h).goal == 21.0
 }
 
-test "nor do they count before the first reading since a restart or a refused report" {
+test "bookings don't count before the first reading since a restart or a refused report" {
   var hall = TestHall(outside: 0.0)
   hall.book([booking(0s, 2h, 21.0)])
   if each(false, true) {
@@ -537,7 +537,7 @@ test "a preheat that runs into its booking can show that a room is slower, but n
   expect slow.rates_after_yoga().warming.is_near(10.0 - (10.0 - 4.335) / 21.0, 0.001)
 }
 
-test "so can one that's cut short by the door, whatever is read while that's open" {
+test "a preheat that's cut short by the door can show that a room is slower, whatever is then read" {
   var by_door = hall_after_short_preheat(0.05), by_booking = hall_after_short_preheat(0.05)
   temperature = each(none, some(-10.0), some(14.0), some(35.0))
   _ = by_door.at(10h - 30s, [valve_and_door_open(temperature)])
@@ -546,7 +546,7 @@ test "so can one that's cut short by the door, whatever is read while that's ope
   expect by_door.rates_after_yoga() == by_booking.rates_after_yoga() and by_door.rates(0) != quick
 }
 
-test "but not if a draught is then noticed" {
+test "a preheat that runs into its booking teaches nothing if a draught is then noticed" {
   var hall = hall_after_short_preheat(0.05)
   _ = hall.at(10h, [valve_open(14.0)])
   expect hall.at(10h + 5m, [valve_open(10.0)]).rooms[0].condition == :draught
@@ -576,7 +576,7 @@ test "heating is measured across a door that lets people through, whatever is re
   expect rates_with_door_in_use(0.05, open_for, with_door) == learned
 }
 
-test "but not across one that's open for five minutes, and cooling isn't across any" {
+test "heating isn't measured across a door that's open for five minutes, nor cooling across any" {
   expect rates_with_door_in_use(0.05, 5m, 15.0) == Rates {}
   expect rates_with_door_in_use(-0.05, 0m, 15.0) != Rates {}
   expect rates_with_door_in_use(-0.05, 1m, 15.0) == Rates {}

@@ -51,4 +51,6 @@ test "the heating time allows for what the walls are still taking, and for what 
   expect stone.predict(coldest, 5.0, true, heating, soaking_then).is_near(target, 0.001)
 }
 
-test "it may be too late" { expect stone.heating_time(12.0, 5.0, 21.0, 2h) is none }
+test "there's no heating time if too little is left to reach the target" {
+  expect stone.heating_time(12.0, 5.0, 21.0, 2h) is none
+}

@@ -24,7 +24,7 @@ test "a hirer pays for the time that the boiler fires for their booking" {
   expect hall.statement().level == 994.5
 }
 
-test "that's the same with a report each second, or if the calendar is put back" {
+test "a hirer pays the same with a report each second, or if the calendar is put back" {
   var hall = hall_with_oil()
   (interval, put_back) = each((1s, 0s), (1m, 20m))
   for count in 0..=70m / interval {
@@ -79,7 +79,7 @@ test "the frost account pays once a door has been left open" {
   expect hall.hirers() == [(7, 1.0)] and hall.statement().frost == [1.5]
 }
 
-test "and during a draught" {
+test "the frost account pays during a draught" {
   var hall = TestHall(rates: [Rates { cooling_samples: 20 }])
   hall.book([class])
   hall.run(0s, 29m, [cool])
@@ -87,7 +87,7 @@ test "and during a draught" {
   expect hall.hirers() == [(7, 1.0)] and hall.statement().frost == [0.5]
 }
 
-test "and if a booking asks for no more than frost protection does, or has lapsed" {
+test "the frost account pays if a booking asks for no more than frost protection does, or has lapsed" {
   (room, wanted) = each((frosty, 5.0), (valve_open(none), 20.0))
   var hall = hall_with_oil([booking(0s, 2h, wanted)])
   for time in [0s, 10m, 30m] { _ = hall.send(report_at(time, [room], outside: 0.0)) }

@@ -43,12 +43,12 @@ test "the boiler runs on for a room that has got warm, and the overrun counts fr
   }
 }
 
-test "with a shortest run of 0, it stops at once" {
+test "with a shortest run of 0, the boiler stops as soon as its room is warm" {
   var hall = lit_hall(shortest_run: 0s)
   expect hall.firing(12m, 12m, [warm]) == [] and hall.hirers() == [(7, 0.1)]
 }
 
-test "the rest counts from the stop too" {
+test "the rest counts from the end of running on" {
   var hall = lit_hall()
   expect hall.firing(12m, 20m, [warm]).last() == 19m
   expect hall.firing(21m, 30m, [cool]) == [30m]
@@ -76,14 +76,14 @@ test "a canceled booking pays for the rest of its run, even if the calendar is p
   expect hall.hirers() == [(7, 0.5)] and hall.statement().frost == [0.0]
 }
 
-test "so does one whose door is left open" {
+test "a booking whose door is left open pays for the rest of its run" {
   var hall = hall_with_oil(shortest_run: 10m)
   open = valve_and_door_open(15.0)
   expect hall.firing(0s, 7m, [cool]) + hall.firing(8m, 20m, [open]) == minutes(10m, 19m)
   expect hall.hirers() == [(7, 0.5)] and hall.statement().frost == [0.0]
 }
 
-test "it only runs on for the rooms that shared the stretch just before" {
+test "the boiler only runs on for the rooms that shared the stretch just before" {
   var hall = lit_hall([cool, frosty])
   for minute in 12..20 {
     told = hall.at(1m * minute, [warm, if minute < 14 { frosty } else { thawed }])
@@ -94,7 +94,7 @@ test "it only runs on for the rooms that shared the stretch just before" {
   expect hall.hirers() == [(7, 0.05)] and hall.statement().frost == [0.0, 0.45]
 }
 
-test "rooms that get warm together go on sharing" {
+test "rooms that get warm together go on sharing the oil while the boiler runs on" {
   var hall = lit_hall([cool, frosty])
   for minute in 12..20 {
     told = hall.at(1m * minute, [warm, thawed])
@@ -115,20 +115,20 @@ test "a room that wants heat takes the run over, but not until its valve is conf
   expect hall.hirers() == [(7, 0.25)] and hall.statement().frost == [0.0, 0.25]
 }
 
-test "a refused report ends the run" {
+test "a refused report ends a run that's still too short" {
   var hall = lit_hall()
   expect hall.firing(12m, 14m, [warm]) == [12m, 13m, 14m]
   expect hall.at(14m + 1s, []) fails :wrong_room_count
   expect hall.firing(15m, 60m, [warm]) == [] and hall.hirers() == [(7, 0.2)]
 }
 
-test "so does a valve that's no longer confirmed open, though another room's is" {
+test "a run ends if its valve is no longer confirmed open, though another room's is" {
   var hall = lit_hall([cool, thawed])
   expect hall.firing(12m, 12m, [unconfirmed(each(cool, warm)), thawed]) == []
   expect hall.firing(13m, 30m, [warm, thawed]) == [] and hall.hirers() == [(7, 0.1)]
 }
 
-test "if one of two such valves drops out, the run goes on as it was, and that valve is reported" {
+test "if one of a run's two valves drops out, it goes on as it was, and that valve is reported" {
   var hall = lit_hall([cool, frosty])
   for minute in 12..20 {
     told = hall.at(1m * minute, [unconfirmed(warm), thawed])
@@ -159,7 +159,7 @@ test "the reserve ends a booking's run, whether or not it's already running on" 
   expect hall.hirers() == [(7, 0.25)] and hall.statement().frost == [0.0]
 }
 
-test "on reserve it runs on for frost alone, and a delivery doesn't bring the hirer back" {
+test "on reserve the boiler runs on for frost alone, and a delivery doesn't bring the hirer back" {
   var hall = lit_hall([cool, frosty])
   hall.run(12m, 13m, [warm, thawed])
   hall.set_level(50.0)
@@ -173,13 +173,13 @@ test "on reserve it runs on for frost alone, and a delivery doesn't bring the hi
   expect hall.hirers() == [(7, 0.1)] and hall.statement().frost == [0.0, 0.4]
 }
 
-test "nor does the valve of a hirer who has dropped out let it run on" {
+test "on reserve the open valve of a hirer's room doesn't let the boiler run on" {
   var hall = lit_hall([cool, frosty])
   hall.set_level(50.0)
   expect hall.firing(12m, 20m, [warm, unconfirmed(thawed)]) == []
 }
 
-test "a booking's run ends with its room's 48 hours, and the daemon is woken for that" {
+test "a booking's run ends when its room's bookings lapse, and the daemon is woken for that" {
   var hall = hall_with_oil(shortest_run: 10m)
   _ = hall.at(0s, [cool])
   hall.book([booking(0s, each(48h - 3m, 50h), 20.0)])
@@ -190,7 +190,7 @@ test "a booking's run ends with its room's 48 hours, and the daemon is woken for
   expect not hall.at(48h, [valve_open(none)]).fire_boiler and hall.hirers() == [(7, 0.25)]
 }
 
-test "a run against frost goes on past those 48 hours, and nobody is woken for them" {
+test "a run against frost goes on when its room's bookings lapse, and nobody is woken for that" {
   var hall = hall_with_oil(shortest_run: 30m)
   _ = hall.at(0s, [cool])
 
