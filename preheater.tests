@@ -1,5 +1,5 @@
 import ./helpers {
-  TestHall, booking, minutes, report_at, valve_and_door_open, valve_open, valve_shut,
+  TestHall, booking, class, cool, minutes, report_at, valve_and_door_open, valve_open, valve_shut,
 }
 import ./thermal { hours }
 
@@ -36,6 +36,32 @@ test "a run goes half a degree past its goal, and the valve closes after the ove
   expect not stopped.fire_boiler and stopped.rooms[0].open_valve
   expect hall.at(72m, [valve_open(5.5)]).rooms[0].open_valve
   expect not hall.at(73m, [valve_open(5.5)]).rooms[0].open_valve
+}
+
+test "with an overrun of 0, the step that stops the boiler tells the valve to shut" {
+  var hall = TestHall(Settings { overrun: 0s })
+  hall.book([class])
+  _ = hall.at(0s, [cool])
+  expect hall.at(10m, [cool]).fire_boiler
+
+  stopped = hall.at(11m, [valve_open(21.0)])
+  expect not stopped.fire_boiler and not stopped.rooms[0].open_valve
+}
+
+test "a booked room is only just_cold if it's over a degree below its goal" {
+  var hall = TestHall()
+  hall.book([class])
+  (degrees, condition) = each((19.0, room.Condition.fine), (18.9, room.Condition.just_cold))
+  told = hall.at(0s, [valve_open(degrees)]).rooms[0]
+  expect told.wants_heat and told.condition == condition
+}
+
+test "frost protection goes by the limit in the settings, and 3 degrees more without a reading" {
+  var hall = TestHall(Settings { frost_limit: 12.0 })
+  (degrees, goal, wants_heat) =
+    each<(F64?, F64, Bool)>((12.0, 12.0, false), (11.9, 12.0, true), (none, 15.0, true))
+  told = hall.at(0s, [valve_open(degrees)]).rooms[0]
+  expect told.goal == goal and told.wants_heat == wants_heat
 }
 
 test "even frost waits for the rest, and the daemon is woken as it ends" {
@@ -120,6 +146,41 @@ test "rates that no room could have are refused" {
     Rates { soak: F64.nan() },
   )
   expect TestHall(rates: [Rates.unlearned(), rates]) fails :bad_rates(1)
+}
+
+test "the ends of each rate's range are taken and read back, and rates beyond them are refused" {
+  for rates in [
+    Rates { warming: 0.2, cooling: 0.002, soak: 0.0 },
+    Rates { warming: 50.0, cooling: 2.0, soak: 50.0 },
+  ] {
+    expect TestHall(rates: [rates]).rates(0) == rates
+  }
+
+  beyond = each(
+    Rates { warming: 0.19 },
+    Rates { warming: 50.1 },
+    Rates { cooling: 0.0019 },
+    Rates { cooling: 2.1 },
+    Rates { soak: 50.1 },
+  )
+  expect TestHall(rates: [beyond]) fails :bad_rates(0)
+}
+
+test "a new hall is refused for its settings first, and then for the first room with bad rates" {
+  (restless, unheated) = (Settings { minimum_rest: 0s }, Rates { warming: 0.0 })
+  expect TestHall(restless, []) fails :bad_settings
+  expect TestHall(restless, [unheated]) fails :bad_settings
+  expect TestHall(rates: [Rates {}, unheated, unheated]) fails :bad_rates(1)
+}
+
+test "a reading is believed from -40 to 60, and one sensor's fault doesn't flag the other" {
+  (degrees, is_flagged) = each((-40.0, false), (60.0, false), (-40.1, true), (60.1, true))
+  var hall = TestHall(), other = TestHall(outside: degrees)
+  by_room = hall.at(0s, [valve_open(degrees)])
+  expect by_room.rooms[0].has_sensor_fault == is_flagged and not by_room.has_outside_fault
+
+  by_outside = other.at(0s, [cool])
+  expect by_outside.has_outside_fault == is_flagged and not by_outside.rooms[0].has_sensor_fault
 }
 
 test "a room whose sensor fails is heated once it's estimated to be near frost" {
@@ -316,6 +377,13 @@ test "a valve that doesn't open in time is reported, and is still told to open" 
   expect not hall.at(65m, [valve_open(1.0)]).rooms[0].is_valve_stuck
 }
 
+test "with a valve travel of 0, a valve is reported stuck a microsecond after it's told to open" {
+  var hall = TestHall(Settings { valve_travel: 0s })
+  hall.book([class])
+  expect not hall.at(0s, [valve_shut(15.0)]).rooms[0].is_valve_stuck
+  expect hall.at(1us, [valve_shut(15.0)]).rooms[0].is_valve_stuck
+}
+
 test "a stuck valve doesn't wake the daemon more than once a minute" {
   var hall = TestHall(outside: 0.0)
   for minute in 0..=60 {
@@ -416,6 +484,19 @@ test "a bad booking is named, and the old bookings stay" {
   expect hall.at(10h, [valve_shut(15.0)]).rooms[0].goal == 19.0
 }
 
+test "the first bad booking is named, for its room, its times, its temperature and then its hirer" {
+  var hall = TestHall()
+  (bad, expected) = each(
+    (Booking { ..booking(1h, 0s, 41.0, hirer: -1), room: 1 }, BookingFault.unknown_room),
+    (booking(1h, 0s, 41.0, hirer: -1), BookingFault.bad_times),
+    (booking(0s, 1h, 41.0, hirer: -1), BookingFault.bad_temperature),
+    (booking(0s, 1h, 20.0, hirer: -1), BookingFault.bad_hirer),
+  )
+
+  bookings = [class, bad, Booking { ..class, room: 5 }]
+  expect hall.book(bookings) fails BadBooking { index: 1, fault } and fault == expected
+}
+
 test "hirers are numbered from 0 to 9,999" {
   var hall = started_hall()
   hall.book([Booking { ..yoga, hirer: each(0, 9_999) }])
@@ -472,6 +553,13 @@ test "heating carries on while people come in, and pauses for a door that's left
   shut = hall.at(10h + 20m, [valve_open(17.0)])
   expect shut.fire_boiler and shut.rooms[0].condition == :just_cold
   expect hall.at(10h + 50m, [valve_open(18.5)]).rooms[0].condition == :fine
+}
+
+test "with a door grace of 0, a door is left open from its first report" {
+  var hall = TestHall(Settings { door_grace: 0s })
+  hall.book([class])
+  told = hall.at(0s, [valve_and_door_open(15.0)]).rooms[0]
+  expect told.condition == :door_left_open and told.goal == 5.0 and not told.wants_heat
 }
 
 test "an open door brings frost protection forward in a room without a sensor" {
