@@ -2,19 +2,29 @@
 # Builds the library for C, and runs the C programs. It runs in the package's folder.
 set -eu
 
-stet build --lib c preheater.stet -o dist/c
+out=tmp/hosts
+stet build --lib c preheater.stet -o $out
 
 build() {
-  cc -O2 -Wall -Wextra -Werror -iquote dist/c "hosts/c/$1.c" hosts/c/daemon.c hosts/c/plant.c \
-    dist/c/libpreheater.a -pthread -lm -o "dist/$1"
+  cc -O2 -Wall -Wextra -Werror -iquote $out "hosts/c/$1.c" hosts/c/daemon.c hosts/c/plant.c \
+    $out/libpreheater.a -pthread -lm -o "$out/$1"
 }
 
 build demo
-dist/demo > dist/demo.txt
+$out/demo > $out/demo.txt
 for expected in preheating holding coasting 'door left open' draught 'for toddlers' \
   'hirer 1, toddlers' 'frost, side room' 'left in the tank' 'time to order oil'; do
-  grep -q "$expected" dist/demo.txt || { echo "The demo never says: $expected"; exit 1; }
+  grep -q "$expected" $out/demo.txt || { echo "The demo never says: $expected"; exit 1; }
 done
 
+# The groups run side by side, and each is waited for even if another has failed.
 build tests
-dist/tests
+running=
+for group in set drawn routines; do
+  $out/tests $group &
+  running="$running $!"
+done
+
+status=0
+for each in $running; do wait "$each" || status=1; done
+exit $status
