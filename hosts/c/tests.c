@@ -382,14 +382,19 @@ static void no_run_is_shorter_than_the_manual_allows(void) {
   EXPECT(shortest_run_in_a_fortnight(30 * MINUTE) == 30 * MINUTE);
 }
 
-// The numbers are the same on every machine.
+static uint64_t state;
+
+// Each drawn test begins with this, so that it draws the same on every machine and in any order. Its
+// limits were set on those draws, and some have no slack, so another seed may well fail them.
+static void draw_from(uint64_t seed) { state = seed; }
+
 static long random_below(long limit) {
-  static uint64_t state = 1;
   state = state * 6364136223846793005u + 1442695040888963407u;
   return (long)(state >> 33) % limit;
 }
 
-static void boiler_survives_a_chaotic_winter(long run_in_manual) {
+static void boiler_survives_a_chaotic_winter(long run_in_manual, uint64_t seed) {
+  draw_from(seed);
   begin_with_shortest_run(3, run_in_manual);
   while (plant.seconds < 180L * DAY) {
     int room = (int)random_below(ROOM_COUNT);
@@ -401,7 +406,8 @@ static void boiler_survives_a_chaotic_winter(long run_in_manual) {
 
     if (random_below(10) == 0) restart();
 
-    preheater_Booking next = booking(room, plant.seconds + random_below(4 * HOUR), HOUR, (double)(12 + random_below(10)));
+    double wanted = (double)(12 + random_below(10));
+    preheater_Booking next = booking(room, plant.seconds + random_below(4 * HOUR), HOUR, wanted);
     EXPECT(daemon_set_bookings(&controller, &next, 1));
     run_until(plant.seconds + 1 + random_below(3 * HOUR));
   }
@@ -703,6 +709,7 @@ static Month random_month(int number) {
 }
 
 static void any_shut_hall_is_warm_on_arrival_and_has_no_draught(int hall_count) {
+  draw_from(0x941b7b48310a06db);
   int faults = 0;
   for (int i = 0; i < hall_count; i++) {
     Outcome outcome = run_month(random_month(i));
@@ -721,6 +728,7 @@ static void any_shut_hall_is_warm_on_arrival_and_has_no_draught(int hall_count) 
 
 // After two weeks of learning, both sensors die and the hall stands empty for two weeks of frost.
 static void any_hall_is_kept_from_frost_without_its_sensors(int hall_count) {
+  draw_from(0xec53385c35613869);
   int faults = 0, warm_rooms = 0;
   for (int i = 0; i < hall_count; i++) {
     Month month = random_month(i);
@@ -750,6 +758,7 @@ static void any_hall_is_kept_from_frost_without_its_sensors(int hall_count) {
 // As before, but the main hall's door then stands open for a day, in weather from -3 to 3. A weak
 // radiator can't keep up with that, so the room is judged by whether it's being given heat.
 static void any_room_without_its_sensor_is_heated_with_its_door_open(int hall_count) {
+  draw_from(0x71f3842952f1906d);
   int faults = 0;
   for (int i = 0; i < hall_count; i++) {
     Month month = random_month(i);
@@ -797,6 +806,7 @@ static bool has_rates(int room, preheater_Rates before) {
 
 // A door with a switch is open for half an hour on each day of the third week.
 static void any_hall_pauses_for_a_door_and_learns_nothing(int hall_count) {
+  draw_from(0x538ec5babca7296a);
   int heated_at_first = 0;
   for (int i = 0; i < hall_count; i++) {
     Month month = random_month(i);
@@ -832,6 +842,7 @@ static void any_hall_pauses_for_a_door_and_learns_nothing(int hall_count) {
 // A door without one is open for half an hour on every other day of the last two weeks. It's judged
 // by how far the air really fell in the first 10 minutes.
 static void any_hall_notices_a_strong_draught(int hall_count) {
+  draw_from(0x89432cfb284513aa);
   int strong = 0, middling = 0, middling_noticed = 0;
   for (int i = 0; i < hall_count; i++) {
     Month month = random_month(i);
@@ -881,6 +892,7 @@ static void any_hall_notices_a_strong_draught(int hall_count) {
 // halls. They lose half their heat after two weeks, and the eighth week is judged. In every other
 // pair of halls, people come in by the door up to a quarter of an hour early.
 static void any_room_is_warm_on_arrival_again_after_its_radiators_weaken(int hall_count) {
+  draw_from(0x4a673df9768d9740);
   int faults = 0;
   for (int i = 0; i < hall_count; i++) {
     plant = random_month(i).plant;
@@ -1139,6 +1151,7 @@ static double needless_shortfall_on(const Routine *routine, int day, double want
 
 // The door is open for up to 30 seconds in each 10 to 90 minutes. The third and fourth weeks are judged.
 static void any_room_is_warm_on_arrival_with_its_door_in_use(int hall_count) {
+  draw_from(1);
   int faults = 0;
   for (int i = 0; i < hall_count; i++) {
     Routine routine = random_routine(i);
@@ -1162,6 +1175,7 @@ static void any_room_is_warm_on_arrival_with_its_door_in_use(int hall_count) {
 
 // A room that's booked each day at 12 to 16 is asked for 19 to 22 after two to five weeks, and again after as long.
 static void any_room_is_warm_for_a_booking_that_is_warmer_than_usual(int hall_count) {
+  draw_from(0xee568e6385cb37d2);
   int faults = 0;
   for (int i = 0; i < hall_count; i++) {
     Routine routine = random_routine(i);
@@ -1185,6 +1199,7 @@ static void any_room_is_warm_for_a_booking_that_is_warmer_than_usual(int hall_co
 // A room is booked once a day, all day or twice a day, for two to twelve weeks, and then loses its sensor at -3.
 // Half of them are leaky, since it's those that freeze if the leak is misjudged.
 static void any_busy_room_is_kept_from_frost_without_its_sensor(int hall_count) {
+  draw_from(0xd4ef6344b6e51bad);
   int faults = 0;
   for (int i = 0; i < hall_count; i++) {
     Routine routine = random_routine(i);
@@ -1206,19 +1221,17 @@ static void any_busy_room_is_kept_from_frost_without_its_sensor(int hall_count) 
   EXPECT(faults == 0);
 }
 
-// These share one sequence of numbers, so their order decides which halls they draw.
 static void run_drawn_tests(void) {
-  boiler_survives_a_chaotic_winter(0);
+  boiler_survives_a_chaotic_winter(0, 1);
   any_shut_hall_is_warm_on_arrival_and_has_no_draught(100);
   any_hall_is_kept_from_frost_without_its_sensors(100);
   any_room_without_its_sensor_is_heated_with_its_door_open(50);
   any_hall_pauses_for_a_door_and_learns_nothing(50);
   any_hall_notices_a_strong_draught(100);
   any_room_is_warm_on_arrival_again_after_its_radiators_weaken(40);
-  boiler_survives_a_chaotic_winter(30 * MINUTE);
+  boiler_survives_a_chaotic_winter(30 * MINUTE, 0xf792d5a7f0c2640e);
 }
 
-// So do these.
 static void run_routine_tests(void) {
   any_room_is_warm_on_arrival_with_its_door_in_use(100);
   any_room_is_warm_for_a_booking_that_is_warmer_than_usual(60);
