@@ -5,12 +5,15 @@ set -eu
 out=tmp/hosts
 stet build --lib c preheater.stet -o $out
 
+# Builds the program named by the first argument from the files after it, with the sample caller.
 build() {
-  cc -O2 -Wall -Wextra -Werror -iquote $out "hosts/c/$1.c" hosts/c/daemon.c hosts/c/plant.c \
-    $out/libpreheater.a -pthread -lm -o "$out/$1"
+  program=$1
+  shift
+  cc -O2 -Wall -Wextra -Werror -iquote $out "$@" hosts/c/daemon.c hosts/c/plant.c \
+    $out/libpreheater.a -pthread -lm -o "$out/$program"
 }
 
-build demo
+build demo hosts/c/demo.c
 $out/demo > $out/demo.txt
 for expected in preheating holding coasting 'door left open' draught 'for toddlers' \
   'hirer 1, toddlers' 'frost, side room' 'left in the tank' 'time to order oil'; do
@@ -18,7 +21,7 @@ for expected in preheating holding coasting 'door left open' draught 'for toddle
 done
 
 # The groups run side by side, and each is waited for even if another has failed.
-build tests
+build tests hosts/c/tests.c hosts/c/testing/*.c
 running=
 for group in set drawn routines; do
   $out/tests $group &

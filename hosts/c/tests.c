@@ -1,70 +1,6 @@
 // Runs the library against the simulated hall, and judges it by what happens there.
-#include <math.h>
-#include <stdio.h>
-#include <stdlib.h>
 #include <string.h>
-#include "daemon.h"
-
-#define EXPECT(condition)                                                    \
-  do {                                                                       \
-    if (!(condition)) {                                                      \
-      printf("%s, line %d: expected %s\n", __func__, __LINE__, #condition); \
-      exit(1);                                                               \
-    }                                                                        \
-  } while (0)
-
-static Plant plant;
-static Daemon controller;
-static Saved saved;
-static PlantRoom *const hall = &plant.rooms[MAIN_HALL];
-static const preheater_RoomInstruction *const told = &controller.told[MAIN_HALL];
-
-static void begin_with_shortest_run(double mean_outside, long seconds) {
-  plant = plant_new(mean_outside);
-  plant.run_in_manual = seconds;
-  EXPECT(daemon_start(&controller, &plant, NULL));
-}
-
-static void begin(double mean_outside) { begin_with_shortest_run(mean_outside, 0); }
-
-static double litres_burned(void) { return 3.0 * (double)plant.seconds_fired / HOUR; }
-
-// Every test ends by checking that the boiler came to no harm, and that all its oil was charged.
-static void end(void) {
-  daemon_stop(&controller, &saved);
-  EXPECT(plant.seconds_fired_shut == 0);
-  EXPECT(plant.shortest_rest >= 10 * MINUTE);
-
-  double charged = 0;
-  for (int i = 0; i < ROOM_COUNT; i++) charged += saved.frost[i];
-  for (size_t i = 0; i < saved.hirer_count; i++) charged += saved.hirers[i].litres;
-  EXPECT(fabs(charged - litres_burned()) < 1e-6);
-}
-
-static void restart(void) {
-  daemon_stop(&controller, &saved);
-  EXPECT(daemon_start(&controller, &plant, &saved));
-}
-
-static void run_until(long seconds) { daemon_run_until(&controller, seconds); }
-static preheater_Rates rates(void) { return preheater_Hall_rates(&controller.hall, MAIN_HALL).value; }
-
-static preheater_Booking booking(int room, long start, long length, double temperature) {
-  return (preheater_Booking){
-      .room = room, .start = micros(start), .end = micros(start + length), .temperature = temperature};
-}
-
-// Books the main hall at 19 degrees from nine until eleven today, and returns when that starts.
-static long book_yoga(void) {
-  long start = plant.seconds / DAY * DAY + 9 * HOUR;
-  preheater_Booking yoga = booking(MAIN_HALL, start, 2 * HOUR, 19);
-  EXPECT(daemon_set_bookings(&controller, &yoga, 1));
-  return start;
-}
-
-static void learn_for_a_week(void) {
-  for (int day = 0; day < 7; day++) run_until(book_yoga() + 15 * HOUR);
-}
+#include "testing/harness.h"
 
 static void room_is_warm_on_time_and_not_long_before(double outside, double power) {
   begin(outside);
@@ -112,14 +48,14 @@ static void open_door_pauses_heat_and_teaches_nothing(bool has_switch) {
   long start = book_yoga();
   run_until(start - HOUR);
 
-  preheater_Rates before = rates();
+  preheater_Rates before = rates_of(MAIN_HALL);
   *(has_switch ? &hall->is_door_open : &hall->is_fire_exit_open) = true;
   run_until(plant.seconds + 15 * MINUTE);
   EXPECT(told->condition == (has_switch ? preheater_Condition_door_left_open : preheater_Condition_draught));
   EXPECT(!plant.boiler_relay);
 
   run_until(start + 8 * HOUR);
-  EXPECT(rates().warming == before.warming && rates().cooling == before.cooling && rates().soak == before.soak);
+  EXPECT(has_rates(MAIN_HALL, before));
   end();
 }
 
@@ -361,6 +297,12 @@ static void reserve_is_kept_for_frost_until_a_delivery(void) {
   end();
 }
 
+static void begin_with_shortest_run(double mean_outside, long seconds) {
+  Plant building = plant_new(mean_outside);
+  building.run_in_manual = seconds;
+  begin_in(building);
+}
+
 // Returns the length of the shortest run in a fortnight in which both rooms are booked each day.
 static long shortest_run_in_a_fortnight(long run_in_manual) {
   begin_with_shortest_run(5, run_in_manual);
@@ -380,17 +322,6 @@ static void no_run_is_shorter_than_the_manual_allows(void) {
   EXPECT(shortest_run_in_a_fortnight(0) < 10 * MINUTE);
   EXPECT(shortest_run_in_a_fortnight(10 * MINUTE + 30) == 10 * MINUTE + 30);
   EXPECT(shortest_run_in_a_fortnight(30 * MINUTE) == 30 * MINUTE);
-}
-
-static uint64_t state;
-
-// Each drawn test begins with this, so that it draws the same on every machine and in any order. Its
-// limits were set on those draws, and some have no slack, so another seed may well fail them.
-static void draw_from(uint64_t seed) { state = seed; }
-
-static long random_below(long limit) {
-  state = state * 6364136223846793005u + 1442695040888963407u;
-  return (long)(state >> 33) % limit;
 }
 
 static void boiler_survives_a_chaotic_winter(long run_in_manual, uint64_t seed) {
@@ -571,8 +502,9 @@ static void rates_without_a_soak_are_still_usable(void) {
 
   Month month = stone_month(5);
   EXPECT(daemon_start(&controller, &month.plant, &saved));
-  EXPECT(rates().warming == 1.67 && rates().cooling == 0.023 && rates().soak == 0);
-  EXPECT(rates().warming_samples == 20 && rates().cooling_samples == 20 && rates().soak_samples == 0);
+  preheater_Rates read = rates_of(MAIN_HALL);
+  EXPECT(read.warming == 1.67 && read.cooling == 0.023 && read.soak == 0);
+  EXPECT(read.warming_samples == 20 && read.cooling_samples == 20 && read.soak_samples == 0);
   daemon_stop(&controller, NULL);
 
   month.saved = &saved;
@@ -582,8 +514,7 @@ static void rates_without_a_soak_are_still_usable(void) {
 
 // The door is opened, and left so, at an hour of the toddlers' preheat or of the cooling after it.
 static void open_door_teaches_the_stone_hall_nothing(bool has_switch, int hour) {
-  plant = plant_new_stone(5);
-  EXPECT(daemon_start(&controller, &plant, NULL));
+  begin_in(plant_new_stone(5));
   for (int day = 0; day < 8; day++) {
     preheater_Booking toddlers = booking(MAIN_HALL, day * DAY + 10 * HOUR, 2 * HOUR, 21);
     EXPECT(daemon_set_bookings(&controller, &toddlers, 1));
@@ -594,15 +525,14 @@ static void open_door_teaches_the_stone_hall_nothing(bool has_switch, int hour) 
 
   // An unreported door may let in a measurement that was finished before it opened.
   if (!has_switch) run_until(plant.seconds + 20 * MINUTE);
-  preheater_Rates before = rates();
+  preheater_Rates before = rates_of(MAIN_HALL);
   run_until(plant.seconds + 8 * HOUR);
-  EXPECT(rates().warming == before.warming && rates().cooling == before.cooling && rates().soak == before.soak);
+  EXPECT(has_rates(MAIN_HALL, before));
   end();
 }
 
 static void stone_hall_is_kept_from_frost_without_its_sensor(void) {
-  plant = plant_new_stone(-4);
-  EXPECT(daemon_start(&controller, &plant, NULL));
+  begin_in(plant_new_stone(-4));
   learn_for_a_week();
   hall->is_sensor_dead = true;
   run_until(40 * DAY);
@@ -612,8 +542,7 @@ static void stone_hall_is_kept_from_frost_without_its_sensor(void) {
 
 // The daemon comes back after a long power cut, and can't tell how cold the room has become.
 static void frozen_hall_is_thawed_without_its_sensor(bool is_stone) {
-  plant = is_stone ? plant_new_stone(5) : plant_new(5);
-  EXPECT(daemon_start(&controller, &plant, NULL));
+  begin_in(is_stone ? plant_new_stone(5) : plant_new(5));
   learn_for_a_week();
 
   daemon_stop(&controller, &saved);
@@ -677,8 +606,6 @@ static void bookings_do_not_roast_a_room_without_its_sensor(void) {
   EXPECT(hall->coldest > 4 && hall->warmest < 30);
   end();
 }
-
-static double random_between(double low, double high) { return low + (high - low) * (double)random_below(1001) / 1000; }
 
 // Draws anything from a timber hall to one that's heavier than the stone one, with its weather and
 // its diary. Half of them have cheap thermometers, and half restart each day, at any time.
@@ -799,11 +726,6 @@ static int run_until_door_time(const Month *month, int day, bool prefers_booking
   return room;
 }
 
-static bool has_rates(int room, preheater_Rates before) {
-  preheater_Rates now = preheater_Hall_rates(&controller.hall, room).value;
-  return now.warming == before.warming && now.cooling == before.cooling && now.soak == before.soak;
-}
-
 // A door with a switch is open for half an hour on each day of the third week.
 static void any_hall_pauses_for_a_door_and_learns_nothing(int hall_count) {
   draw_from(0x538ec5babca7296a);
@@ -814,7 +736,7 @@ static void any_hall_pauses_for_a_door_and_learns_nothing(int hall_count) {
     for (int day = 14; day < 21; day++) {
       int room = run_until_door_time(&month, day, day % 2);
       const preheater_RoomInstruction *said = &controller.told[room];
-      preheater_Rates before = preheater_Hall_rates(&controller.hall, room).value;
+      preheater_Rates before = rates_of(room);
 
       // A restart begins the grace again.
       plant.rooms[room].is_door_open = true;
@@ -866,7 +788,7 @@ static void any_hall_notices_a_strong_draught(int hall_count) {
         EXPECT(!said->wants_heat || said->goal == 5);
         if (noticed_after) continue;
         noticed_after = minute;
-        when_noticed = preheater_Hall_rates(&controller.hall, room).value;
+        when_noticed = rates_of(room);
       }
 
       plant.rooms[room].is_fire_exit_open = false;
@@ -931,10 +853,9 @@ static void any_room_is_warm_on_arrival_again_after_its_radiators_weaken(int hal
 // Holds the main hall's air steady from midnight, and at nine, when it's 5 degrees outside, has it
 // fall steadily for 20 minutes. A booking keeps the heat on or off, and stops any learning.
 static bool is_fall_noticed(bool is_stone, bool is_heated, double fall_in_10_minutes, int delay) {
-  plant = is_stone ? plant_new_stone(5) : plant_new(5);
-  EXPECT(daemon_start(&controller, &plant, NULL));
+  begin_in(is_stone ? plant_new_stone(5) : plant_new(5));
   for (int week = 0; week < 3; week++) learn_for_a_week();
-  EXPECT(rates().soak_samples == 20);
+  EXPECT(rates_of(MAIN_HALL).soak_samples == 20);
 
   long falls_at = plant.seconds + 9 * HOUR + delay * MINUTE;
   preheater_Booking all_day = booking(MAIN_HALL, plant.seconds, DAY, is_heated ? 25 : 0);
@@ -980,19 +901,8 @@ typedef struct {
   double warm_temperature;
 } Routine;
 
-static Plant plant_with_hall(double mean_outside, double power, double leak, double air_to_walls, double walls_to_air) {
-  Plant building = plant_new(mean_outside);
-  PlantRoom *room = &building.rooms[MAIN_HALL];
-  room->power = power;
-  room->leak = leak;
-  room->air_to_walls = air_to_walls;
-  room->walls_to_air = walls_to_air;
-  return building;
-}
-
 static void begin_routine(const Routine *routine) {
-  plant = routine->plant;
-  EXPECT(daemon_start(&controller, &plant, NULL));
+  begin_in(routine->plant);
 }
 
 static long hour_on(long day, int hour) { return (day - 1) * DAY + hour * HOUR; }
