@@ -1,6 +1,6 @@
 // Runs the library against the simulated hall, and judges it by what happens there.
 #include <string.h>
-#include "testing/harness.h"
+#include "testing/diary.h"
 
 static void room_is_warm_on_time_and_not_long_before(double outside, double power) {
   begin(outside);
@@ -358,136 +358,33 @@ static void ten_years_of_bookings_at_once(void) {
   end();
 }
 
-// A booking that's repeated each week. Its day counts from 1, and it lasts two hours.
-typedef struct {
-  int day, room, hour;
-  double temperature;
-} Class;
-
-enum { WEEKS = 4, MOST_CLASSES = 12 };
-
-// Four weeks in a hall. The first two are for learning, and the last two are judged.
-typedef struct {
-  Plant plant;
-  const Saved *saved;  // What the daemon starts with, or NULL.
-  Class classes[MOST_CLASSES];
-  int class_count;
-  long restarts_at;  // The time of day at which the daemon saves its rates and restarts, unless it's 0.
-  long fire_exit_at;  // When the main hall's is opened for half an hour, unless it's 0.
-} Month;
-
-typedef struct {
-  int arrivals;
-  double worst_shortfall, hours_fired;
-  double worst_needless_shortfall;  // This leaves out what the longest preheat couldn't have made up.
-  long first_draught_at[ROOM_COUNT];  // This is 0 for a room that had none.
-} Outcome;
-
-static Month stone_month(double mean_outside) {
-  return (Month){
-      .plant = plant_new_stone(mean_outside),
-      .classes = {{1, MAIN_HALL, 10, 21}, {2, SIDE_ROOM, 19, 20}, {3, MAIN_HALL, 10, 21},
-                  {4, SIDE_ROOM, 14, 20}, {5, MAIN_HALL, 19, 19}},
-      .class_count = 5,
-  };
-}
-
-// Returns how warm a room would be if its heat were full on from now until `until`.
-static double warmest_possible(int room, long until) {
-  Plant trial = plant;
-  trial.boiler_relay = trial.rooms[room].valve_relay = true;
-  while (trial.seconds < until) plant_pass_second(&trial);
-  return trial.rooms[room].air;
-}
-
-static preheater_Booking diary[WEEKS * MOST_CLASSES];
-static int diary_size;
-
-// Starts the daemon in the month's hall, with its classes booked for the first `weeks`.
-static void begin_month(const Month *month, int weeks) {
-  diary_size = weeks * month->class_count;
-  for (int i = 0; i < diary_size; i++) {
-    Class class = month->classes[i % month->class_count];
-    long day = i / month->class_count * 7 + class.day - 1;
-    diary[i] = booking(class.room, day * DAY + class.hour * HOUR, 2 * HOUR, class.temperature);
-  }
-
-  plant = month->plant;
-  EXPECT(daemon_start(&controller, &plant, month->saved) && daemon_set_bookings(&controller, diary, diary_size));
-}
-
-static void pass_minute(const Month *month) {
-  if (month->restarts_at && plant.seconds % DAY == month->restarts_at) {
-    restart();
-    EXPECT(daemon_set_bookings(&controller, diary, diary_size));
-  }
-
-  run_until(plant.seconds + MINUTE);
-}
-
-static Outcome run_month(Month month) {
-  begin_month(&month, WEEKS);
-
-  Outcome outcome = {0};
-  long fired_learning = 0;
-  double possible[WEEKS * MOST_CLASSES] = {0};
-  for (long now = 0; now < WEEKS * 7 * DAY; now += MINUTE) {
-    if (now == 14 * DAY) fired_learning = plant.seconds_fired;
-    for (int i = 2 * month.class_count; i < diary_size; i++) {
-      if (diary[i].start == micros(now + 8 * HOUR)) possible[i] = warmest_possible(diary[i].room, now + 8 * HOUR);
-      if (diary[i].start != micros(now)) continue;
-
-      const PlantRoom *room = &plant.rooms[diary[i].room];
-      outcome.arrivals++;
-      outcome.worst_shortfall = fmax(outcome.worst_shortfall, diary[i].temperature - room->air);
-
-      // A restart rests the boiler, and there's no time to make up for that just before a booking.
-      double due = fmin(diary[i].temperature, possible[i]);
-      if (month.restarts_at && (now - month.restarts_at) % DAY < HOUR) due -= room->power * 10 * MINUTE / HOUR;
-      outcome.worst_needless_shortfall = fmax(outcome.worst_needless_shortfall, due - room->air);
-    }
-
-    hall->is_fire_exit_open = month.fire_exit_at && now >= month.fire_exit_at && now < month.fire_exit_at + 30 * MINUTE;
-    pass_minute(&month);
-    for (int i = 0; i < ROOM_COUNT; i++) {
-      bool is_draught = controller.told[i].condition == preheater_Condition_draught;
-      if (is_draught && !outcome.first_draught_at[i]) outcome.first_draught_at[i] = plant.seconds;
-    }
-  }
-
-  outcome.hours_fired = (double)(plant.seconds_fired - fired_learning) / HOUR;
-  end();
-  return outcome;
-}
-
-static void stone_hall_is_warm_on_arrival(long restarts_at) {
-  Month month = stone_month(5);
-  month.restarts_at = restarts_at;
-  Outcome outcome = run_month(month);
+static void stone_hall_is_warm_on_arrival(bool restarts) {
+  Diary diary = stone_diary(5);
+  diary.restarts = restarts;
+  diary.restarts_at = 23 * HOUR;
+  Outcome outcome = judge_month(diary);
   EXPECT(outcome.arrivals == 10 && outcome.worst_shortfall <= 1);
 }
 
 // The longest preheat for every booking would take 57 hours.
 static void stone_hall_is_warm_without_the_longest_preheat(void) {
-  Outcome outcome = run_month(stone_month(10));
+  Outcome outcome = judge_month(stone_diary(10));
   EXPECT(outcome.arrivals == 10 && outcome.worst_shortfall <= 1);
   EXPECT(outcome.hours_fired <= 52);
 }
 
-static bool had_draught(Outcome outcome) { return outcome.first_draught_at[MAIN_HALL] || outcome.first_draught_at[SIDE_ROOM]; }
-
 static void shut_stone_hall_has_no_draught(double outside, double waver, int seed) {
-  Month month = stone_month(outside);
-  month.plant.seed = seed;
-  for (int i = 0; i < ROOM_COUNT; i++) month.plant.rooms[i].waver = waver;
-  EXPECT(!had_draught(run_month(month)));
+  Diary diary = stone_diary(outside);
+  diary.plant.seed = seed;
+  for (int i = 0; i < ROOM_COUNT; i++) diary.plant.rooms[i].waver = waver;
+  EXPECT(!had_draught(judge_month(diary)));
 }
 
 static void fire_exit_is_noticed_in_the_stone_hall(void) {
-  Month month = stone_month(5);
-  month.fire_exit_at = 21 * DAY + 11 * HOUR;
-  long noticed_at = run_month(month).first_draught_at[MAIN_HALL];
-  EXPECT(noticed_at > month.fire_exit_at && noticed_at <= month.fire_exit_at + 15 * MINUTE);
+  Diary diary = stone_diary(5);
+  diary.fire_exit_at = 21 * DAY + 11 * HOUR;
+  long noticed_at = judge_month(diary).first_draught_at[MAIN_HALL];
+  EXPECT(noticed_at > diary.fire_exit_at && noticed_at <= diary.fire_exit_at + 15 * MINUTE);
 }
 
 // These were learned in the stone hall by a library that had no soak, and were saved as bytes.
@@ -500,26 +397,24 @@ static void rates_without_a_soak_are_still_usable(void) {
   memset(&saved, 0, sizeof saved);
   for (int i = 0; i < ROOM_COUNT; i++) memcpy(&saved.rates[i], &old[i], sizeof old[i]);
 
-  Month month = stone_month(5);
-  EXPECT(daemon_start(&controller, &month.plant, &saved));
+  Diary diary = stone_diary(5);
+  EXPECT(daemon_start(&controller, &diary.plant, &saved));
   preheater_Rates read = rates_of(MAIN_HALL);
   EXPECT(read.warming == 1.67 && read.cooling == 0.023 && read.soak == 0);
   EXPECT(read.warming_samples == 20 && read.cooling_samples == 20 && read.soak_samples == 0);
   daemon_stop(&controller, NULL);
 
-  month.saved = &saved;
-  Outcome outcome = run_month(month);
+  diary.saved = &saved;
+  Outcome outcome = judge_month(diary);
   EXPECT(outcome.worst_shortfall <= 1 && !had_draught(outcome));
 }
 
 // The door is opened, and left so, at an hour of the toddlers' preheat or of the cooling after it.
 static void open_door_teaches_the_stone_hall_nothing(bool has_switch, int hour) {
-  begin_in(plant_new_stone(5));
-  for (int day = 0; day < 8; day++) {
-    preheater_Booking toddlers = booking(MAIN_HALL, day * DAY + 10 * HOUR, 2 * HOUR, 21);
-    EXPECT(daemon_set_bookings(&controller, &toddlers, 1));
-    run_until(day < 7 ? (day + 1) * DAY : day * DAY + hour * HOUR);
-  }
+  Diary diary = daily_diary(plant_new_stone(5), 10, 12, 21, 8);
+  diary.first_day = 1;
+  begin_diary(&diary);
+  follow_until(&diary, 7 * DAY + hour * HOUR);
 
   *(has_switch ? &hall->is_door_open : &hall->is_fire_exit_open) = true;
 
@@ -558,9 +453,10 @@ static void frozen_hall_is_thawed_without_its_sensor(bool is_stone) {
 
 // After two weeks of learning, the main hall's sensor sticks, and the hall stands empty at -2.
 static void stick_sensor_until_flagged(Plant building, double reading) {
-  Month month = stone_month(5);
-  month.plant = building;
-  begin_month(&month, 2);
+  Diary diary = stone_diary(5);
+  diary.plant = building;
+  diary.last_day = 14;
+  begin_diary(&diary);
   run_until(14 * DAY);
 
   plant.mean_outside = -2;
@@ -589,57 +485,30 @@ static void sensor_that_sticks_cold_does_not_roast_the_stone_hall(void) {
 
 // Each restart forgets how warm the room is, while its walls keep the heat from the day before.
 static void bookings_do_not_roast_a_room_without_its_sensor(void) {
-  Month month = stone_month(5);
-  month.restarts_at = 2 * HOUR;
-  PlantRoom *room = &month.plant.rooms[MAIN_HALL];
+  Diary diary = stone_diary(5);
+  diary.restarts = true;
+  diary.restarts_at = 2 * HOUR;
+  PlantRoom *room = &diary.plant.rooms[MAIN_HALL];
   room->power = 8.9;
   room->radiator_lag = 16 * MINUTE;
   room->leak = 0.05;
   room->air_to_walls = 0.45;
   room->walls_to_air = 0.11;
-  begin_month(&month, WEEKS);
-  while (plant.seconds < 14 * DAY) pass_minute(&month);
+  begin_diary(&diary);
+  follow_until(&diary, 14 * DAY);
 
   hall->is_sensor_dead = true;
   hall->coldest = hall->warmest = hall->air;
-  while (plant.seconds < 28 * DAY) pass_minute(&month);
+  follow_until(&diary, 28 * DAY);
   EXPECT(hall->coldest > 4 && hall->warmest < 30);
   end();
-}
-
-// Draws anything from a timber hall to one that's heavier than the stone one, with its weather and
-// its diary. Half of them have cheap thermometers, and half restart each day, at any time.
-static Month random_month(int number) {
-  Month month = {.plant = plant_new(random_between(0, 12))};
-  month.plant.seed = number;
-  for (int i = 0; i < ROOM_COUNT; i++) {
-    PlantRoom *room = &month.plant.rooms[i];
-    room->power = random_between(3, 9);
-    room->leak = random_between(0.04, 0.18);
-    room->air_to_walls = random_between(0.05, 0.6);
-    room->walls_to_air = random_between(0.03, 0.2);
-    room->radiator_lag = (int)random_between(5 * MINUTE, 25 * MINUTE);
-    room->waver = number % 2 ? 0.2 : 0;
-  }
-
-  month.class_count = 6 + (int)random_below(MOST_CLASSES - 5);
-  for (int i = 0; i < month.class_count; i++) {
-    Class *class = &month.classes[i];
-    class->room = i % ROOM_COUNT;
-    class->day = 1 + (int)random_below(7);
-    class->hour = 8 + (int)random_below(13);
-    class->temperature = (double)(14 + random_below(8));
-  }
-
-  if (random_below(2)) month.restarts_at = random_below(24 * 60) * MINUTE;
-  return month;
 }
 
 static void any_shut_hall_is_warm_on_arrival_and_has_no_draught(int hall_count) {
   draw_from(0x941b7b48310a06db);
   int faults = 0;
   for (int i = 0; i < hall_count; i++) {
-    Outcome outcome = run_month(random_month(i));
+    Outcome outcome = judge_month(draw_weekly_diary(i));
     if (outcome.worst_needless_shortfall > 1) {
       printf("Hall %d was needlessly %.2f degrees short.\n", i, outcome.worst_needless_shortfall);
       faults++;
@@ -658,9 +527,10 @@ static void any_hall_is_kept_from_frost_without_its_sensors(int hall_count) {
   draw_from(0xec53385c35613869);
   int faults = 0, warm_rooms = 0;
   for (int i = 0; i < hall_count; i++) {
-    Month month = random_month(i);
-    begin_month(&month, 2);
-    while (plant.seconds < 14 * DAY) pass_minute(&month);
+    Diary diary = draw_weekly_diary(i);
+    diary.last_day = 14;
+    begin_diary(&diary);
+    follow_until(&diary, 14 * DAY);
 
     plant.mean_outside = -3;
     for (int j = 0; j < ROOM_COUNT; j++) {
@@ -668,7 +538,7 @@ static void any_hall_is_kept_from_frost_without_its_sensors(int hall_count) {
       plant.rooms[j].coldest = plant.rooms[j].air;
     }
 
-    while (plant.seconds < 28 * DAY) pass_minute(&month);
+    follow_until(&diary, 28 * DAY);
     for (int j = 0; j < ROOM_COUNT; j++) {
       const PlantRoom *room = &plant.rooms[j];
       warm_rooms += room->air > 16;
@@ -688,9 +558,10 @@ static void any_room_without_its_sensor_is_heated_with_its_door_open(int hall_co
   draw_from(0x71f3842952f1906d);
   int faults = 0;
   for (int i = 0; i < hall_count; i++) {
-    Month month = random_month(i);
-    begin_month(&month, 2);
-    while (plant.seconds < 14 * DAY) pass_minute(&month);
+    Diary diary = draw_weekly_diary(i);
+    diary.last_day = 14;
+    begin_diary(&diary);
+    follow_until(&diary, 14 * DAY);
 
     plant.mean_outside = random_between(-3, 3);
     hall->is_sensor_dead = true;
@@ -698,7 +569,7 @@ static void any_room_without_its_sensor_is_heated_with_its_door_open(int hall_co
     int minutes_left_cold = 0;
     while (plant.seconds < 19 * DAY) {
       hall->is_door_open = plant.seconds / DAY == 16;
-      pass_minute(&month);
+      pass_minute(&diary);
       minutes_left_cold += hall->air <= 4 && !told->wants_heat;
     }
 
@@ -711,38 +582,24 @@ static void any_room_without_its_sensor_is_heated_with_its_door_open(int hall_co
   EXPECT(faults == 0);
 }
 
-// Runs until a drawn minute on `day`, which is during a booking if there is one and `prefers_booking`.
-// Returns the room that's booked then, or else any room.
-static int run_until_door_time(const Month *month, int day, bool prefers_booking) {
-  int room = (int)random_below(ROOM_COUNT);
-  long time = day * DAY + random_below(23 * 60) * MINUTE;
-  for (int i = 0; prefers_booking && i < diary_size; i++) {
-    if (diary[i].start / micros(DAY) != day) continue;
-    room = (int)diary[i].room;
-    time = diary[i].start / micros(1) + random_below(120) * MINUTE;
-  }
-
-  while (plant.seconds < time) pass_minute(month);
-  return room;
-}
-
 // A door with a switch is open for half an hour on each day of the third week.
 static void any_hall_pauses_for_a_door_and_learns_nothing(int hall_count) {
   draw_from(0x538ec5babca7296a);
   int heated_at_first = 0;
   for (int i = 0; i < hall_count; i++) {
-    Month month = random_month(i);
-    begin_month(&month, 3);
-    for (int day = 14; day < 21; day++) {
-      int room = run_until_door_time(&month, day, day % 2);
+    Diary diary = draw_weekly_diary(i);
+    diary.last_day = 21;
+    begin_diary(&diary);
+    for (int day = 15; day <= 21; day++) {
+      int room = follow_until_drawn_time(&diary, day, day % 2 == 0);
       const preheater_RoomInstruction *said = &controller.told[room];
       preheater_Rates before = rates_of(room);
 
       // A restart begins the grace again.
       plant.rooms[room].is_door_open = true;
       for (int minute = 0, known_for = 0; minute < 30; minute++) {
-        known_for = month.restarts_at && plant.seconds % DAY == month.restarts_at ? 1 : known_for + 1;
-        pass_minute(&month);
+        known_for = is_restart_due(&diary) ? 1 : known_for + 1;
+        pass_minute(&diary);
         if (known_for <= 5) EXPECT(said->condition != preheater_Condition_door_left_open);
         if (known_for == 5) heated_at_first += said->wants_heat && said->goal > 5;
         if (known_for > 6) EXPECT(!said->wants_heat || said->goal == 5);
@@ -752,7 +609,7 @@ static void any_hall_pauses_for_a_door_and_learns_nothing(int hall_count) {
       plant.rooms[room].is_door_open = false;
       EXPECT(has_rates(room, before));
       for (int minute = 0; minute < 30; minute++) {
-        pass_minute(&month);
+        pass_minute(&diary);
         EXPECT(said->condition == preheater_Condition_fine || said->condition == preheater_Condition_just_cold);
       }
     }
@@ -767,10 +624,10 @@ static void any_hall_notices_a_strong_draught(int hall_count) {
   draw_from(0x89432cfb284513aa);
   int strong = 0, middling = 0, middling_noticed = 0;
   for (int i = 0; i < hall_count; i++) {
-    Month month = random_month(i);
-    begin_month(&month, WEEKS);
-    for (int day = 14; day < 28; day += 2) {
-      int room = run_until_door_time(&month, day, true);
+    Diary diary = draw_weekly_diary(i);
+    begin_diary(&diary);
+    for (int day = 15; day <= 28; day += 2) {
+      int room = follow_until_drawn_time(&diary, day, true);
       const preheater_RoomInstruction *said = &controller.told[room];
       double air_before = plant.rooms[room].air, fall = 0;
       preheater_Rates when_noticed = {0};
@@ -780,8 +637,8 @@ static void any_hall_notices_a_strong_draught(int hall_count) {
       bool has_restarted = false;
       plant.rooms[room].is_fire_exit_open = true;
       for (int minute = 1; minute <= 30; minute++) {
-        has_restarted |= month.restarts_at && plant.seconds % DAY == month.restarts_at;
-        pass_minute(&month);
+        has_restarted |= is_restart_due(&diary);
+        pass_minute(&diary);
         if (minute == 10) fall = air_before - plant.rooms[room].air;
         if (said->condition != preheater_Condition_draught) continue;
 
@@ -817,28 +674,27 @@ static void any_room_is_warm_on_arrival_again_after_its_radiators_weaken(int hal
   draw_from(0x4a673df9768d9740);
   int faults = 0;
   for (int i = 0; i < hall_count; i++) {
-    plant = random_month(i).plant;
-    plant.mean_outside = random_between(5, 14);
-    hall->power = random_between(5, 20);
+    Plant building = draw_weekly_diary(i).plant;
+    building.mean_outside = random_between(5, 14);
+    building.rooms[MAIN_HALL].power = random_between(5, 20);
     double wanted = (double)(16 + random_below(6)), worst_shortfall = 0;
     long early = (1 + random_below(15)) * MINUTE;
-    EXPECT(daemon_start(&controller, &plant, NULL));
+    Diary diary = daily_diary(building, 9, 11, wanted, 56);
+    diary.first_day = 1;
+    begin_diary(&diary);
 
-    for (int day = 0; day < 56; day++) {
-      if (day == 14) hall->power /= 2;
-      long start = day * DAY + 9 * HOUR;
-      preheater_Booking class = booking(MAIN_HALL, start, 2 * HOUR, wanted);
-      EXPECT(daemon_set_bookings(&controller, &class, 1));
-
-      run_until(start - 8 * HOUR);
-      double due = day < 49 ? -INFINITY : fmin(wanted, warmest_possible(MAIN_HALL, start));
-      run_until(start - early);
+    for (int day = 1; day <= 56; day++) {
+      if (day == 15) hall->power /= 2;
+      long start = first_start_on(&diary, day);
+      follow_until(&diary, start - 8 * HOUR);
+      double due = day < 50 ? -INFINITY : fmin(wanted, warmest_possible(&diary, MAIN_HALL, start));
+      follow_until(&diary, start - early);
       hall->is_door_open = i / 2 % 2;
-      run_until(plant.seconds + 20);
+      follow_until(&diary, plant.seconds + 20);
       hall->is_door_open = false;
-      run_until(start);
+      follow_until(&diary, start);
       worst_shortfall = fmax(worst_shortfall, due - hall->air);
-      run_until((day + 1) * DAY);
+      follow_until(&diary, day * DAY);
     }
 
     if (worst_shortfall > 1) {
@@ -880,71 +736,16 @@ static void falls_go_unnoticed_up_to(double limit, bool is_stone, bool is_heated
   }
 }
 
-// A booking that's repeated each day.
-typedef struct {
-  int from_hour, to_hour;
-  double temperature;
-} Slot;
-
-// How the main hall is used, day after day. Days count from 1.
-typedef struct {
-  Plant plant;
-  Slot slots[2];  // One that's left at zero isn't booked.
-  int first_day, last_day;
-  bool restarts;  // At each midnight.
-
-  // The door is open for the first `door_for` seconds of each `door_every`, from `door_hour` until 22:00.
-  long door_hour, door_every, door_for;
-
-  // Every so many days, the bookings ask for this in place of their usual temperature.
-  int warm_every;
-  double warm_temperature;
-} Routine;
-
-static void begin_routine(const Routine *routine) {
-  begin_in(routine->plant);
-}
-
-static long hour_on(long day, int hour) { return (day - 1) * DAY + hour * HOUR; }
-static long first_start_on(const Routine *routine, long day) { return hour_on(day, routine->slots[0].from_hour); }
-
-static bool is_door_in_use(const Routine *routine, long seconds) {
-  long time = seconds % DAY, from = routine->door_hour * HOUR;
-  return routine->door_for && from <= time && time < 22 * HOUR && (time - from) % routine->door_every < routine->door_for;
-}
-
-static void book_day(const Routine *routine, long day) {
-  preheater_Booking today[2];
-  size_t count = 0;
-  for (int i = 0; i < 2; i++) {
-    Slot slot = routine->slots[i];
-    if (!slot.to_hour || day < routine->first_day || day > routine->last_day) continue;
-    if (routine->warm_every && day % routine->warm_every == 0) slot.temperature = routine->warm_temperature;
-    today[count++] = booking(MAIN_HALL, hour_on(day, slot.from_hour), (slot.to_hour - slot.from_hour) * HOUR, slot.temperature);
-  }
-  EXPECT(daemon_set_bookings(&controller, today, count));
-}
-
-static void follow_routine_until(const Routine *routine, long seconds) {
-  while (plant.seconds < seconds) {
-    if (plant.seconds % DAY == 0) {
-      if (routine->restarts) restart();
-      book_day(routine, plant.seconds / DAY + 1);
-    }
-
-    hall->is_door_open = is_door_in_use(routine, plant.seconds);
-    run_until(plant.seconds + 1);
-  }
-}
-
 // Classes change over at regular times, and each opens the door for 10 seconds.
 static void room_is_warm_on_arrival_with_its_door_in_use(Plant building, int hour, int door_hour, long door_every) {
-  Routine routine = {
-      .plant = building, .slots = {{hour, hour + 2, 19}}, .first_day = 1, .last_day = 35,
-      .door_hour = door_hour, .door_every = door_every, .door_for = 10};
-  begin_routine(&routine);
+  Diary diary = daily_diary(building, hour, hour + 2, 19, 35);
+  diary.first_day = 1;
+  diary.door_hour = door_hour;
+  diary.door_every = door_every;
+  diary.door_for = 10;
+  begin_diary(&diary);
   for (int day = 15; day <= 35; day++) {
-    follow_routine_until(&routine, first_start_on(&routine, day));
+    follow_until(&diary, first_start_on(&diary, day));
     EXPECT(hall->air >= 18);
   }
   end();
@@ -952,26 +753,27 @@ static void room_is_warm_on_arrival_with_its_door_in_use(Plant building, int hou
 
 // The toddlers come once in four weeks of badminton. The longest preheat would reach 20.7.
 static void warm_booking_is_warm_in_a_room_that_is_usually_cool(bool restarts) {
-  Routine routine = {
-      .plant = plant_with_hall(9, 5, 0.13, 0.55, 0.1), .slots = {{10, 12, 14}}, .first_day = 2, .last_day = 84,
-      .restarts = restarts, .warm_every = 28, .warm_temperature = 21};
-  begin_routine(&routine);
-  follow_routine_until(&routine, 14 * DAY);
+  Diary diary = daily_diary(plant_with_hall(9, 5, 0.13, 0.55, 0.1), 10, 12, 14, 84);
+  diary.restarts = restarts;
+  diary.warm_every = 28;
+  diary.warm_temperature = 21;
+  begin_diary(&diary);
+  follow_until(&diary, 14 * DAY);
   long fired_learning = plant.seconds_fired;
   for (int day = 28; day <= 84; day += 28) {
-    follow_routine_until(&routine, first_start_on(&routine, day));
+    follow_until(&diary, first_start_on(&diary, day));
     EXPECT(hall->air >= 19.7);
   }
 
-  follow_routine_until(&routine, 84 * DAY);
+  follow_until(&diary, 84 * DAY);
   EXPECT(plant.seconds_fired - fired_learning <= 165 * HOUR);
   end();
 }
 
 // Its sensor dies at 22:00 on the last day, and it then stands empty for a fortnight with no restarts.
-static void lose_sensor_after(const Routine *routine, double mean_outside) {
-  begin_routine(routine);
-  follow_routine_until(routine, hour_on(routine->last_day, 22));
+static void lose_sensor_after(const Diary *diary, double mean_outside) {
+  begin_diary(diary);
+  follow_until(diary, diary->last_day * DAY - 2 * HOUR);
 
   plant.mean_outside = mean_outside;
   hall->is_sensor_dead = true;
@@ -981,39 +783,39 @@ static void lose_sensor_after(const Routine *routine, double mean_outside) {
 }
 
 static void room_booked_twice_a_day_is_kept_from_frost_without_its_sensor(int last_day, bool restarts) {
-  Routine routine = {
-      .plant = plant_with_hall(3, 5, 0.15, 0.55, 0.05), .slots = {{9, 12, 16}, {18, 20, 21}}, .first_day = 2,
-      .last_day = last_day, .restarts = restarts};
-  lose_sensor_after(&routine, -3);
+  Diary diary = daily_diary(plant_with_hall(3, 5, 0.15, 0.55, 0.05), 9, 12, 16, last_day);
+  diary.classes[1] = (Class){DAILY, MAIN_HALL, 18, 20, 21};
+  diary.restarts = restarts;
+  lose_sensor_after(&diary, -3);
   EXPECT(hall->coldest > 4 && hall->warmest < 30);
 }
 
 static void room_booked_all_day_is_kept_from_frost_without_its_sensor(double power, double mean_outside) {
-  Routine routine = {.plant = plant_with_hall(3, power, 0.15, 0.55, 0.05), .slots = {{9, 21, 19}}, .first_day = 2, .last_day = 70};
-  lose_sensor_after(&routine, mean_outside);
+  Diary diary = daily_diary(plant_with_hall(3, power, 0.15, 0.55, 0.05), 9, 21, 19, 70);
+  lose_sensor_after(&diary, mean_outside);
   EXPECT(hall->coldest > 4 && hall->warmest < 30);
 }
 
 // After a fortnight's bookings, the mean falls to -2, and the outside sensor sticks at 10.
-static Routine stick_outside_sensor_until_flagged(int last_day, bool is_sensor_dead) {
-  Routine routine = {.plant = plant_new(5), .slots = {{10, 12, 19}}, .first_day = 2, .last_day = last_day};
-  begin_routine(&routine);
-  follow_routine_until(&routine, 14 * DAY);
+static Diary stick_outside_sensor_until_flagged(int last_day, bool is_sensor_dead) {
+  Diary diary = daily_diary(plant_new(5), 10, 12, 19, last_day);
+  begin_diary(&diary);
+  follow_until(&diary, 14 * DAY);
   EXPECT(!controller.has_outside_fault);
 
   plant.mean_outside = -2;
   plant.is_outside_stuck = true;
   plant.stuck_outside = 10;
   hall->is_sensor_dead = is_sensor_dead;
-  follow_routine_until(&routine, 14 * DAY + 12 * HOUR + 10 * MINUTE);
+  follow_until(&diary, 14 * DAY + 12 * HOUR + 10 * MINUTE);
   EXPECT(controller.has_outside_fault);
-  return routine;
+  return diary;
 }
 
 static void outside_sensor_that_sticks_does_not_leave_bookings_cold(void) {
-  Routine routine = stick_outside_sensor_until_flagged(21, false);
+  Diary diary = stick_outside_sensor_until_flagged(21, false);
   for (int day = 16; day <= 21; day++) {
-    follow_routine_until(&routine, first_start_on(&routine, day));
+    follow_until(&diary, first_start_on(&diary, day));
     EXPECT(hall->air >= 18);
   }
   end();
@@ -1028,52 +830,21 @@ static void outside_sensor_that_sticks_does_not_freeze_a_room_without_its_own(vo
   end();
 }
 
-// Draws a hall as `random_month` does, with no diary yet. Half of them have heavy walls, whose rates are
-// the hardest to learn, and a third restart each midnight.
-static Routine random_routine(int number) {
-  Routine routine = {.plant = random_month(number).plant, .first_day = 2, .restarts = number % 3 == 0};
-  if (number / 2 % 2) routine.plant.rooms[MAIN_HALL].air_to_walls = random_between(0.4, 0.6);
-  return routine;
-}
-
-// Books two hours that start from 9:00 to 19:00, at a whole number of degrees.
-static Slot random_slot(int coolest, int warmest) {
-  int hour = 9 + (int)random_below(11);
-  return (Slot){hour, hour + 2, (double)(coolest + random_below(warmest - coolest + 1))};
-}
-
-// Runs until the day's first booking starts. Returns how far short it is of `wanted`, or of what the
-// longest preheat could have reached with the same door, if that's less.
-static double needless_shortfall_on(const Routine *routine, int day, double wanted) {
-  long start = first_start_on(routine, day);
-  follow_routine_until(routine, start - 8 * HOUR);
-
-  Plant trial = plant;
-  trial.boiler_relay = trial.rooms[MAIN_HALL].valve_relay = true;
-  while (trial.seconds < start) {
-    trial.rooms[MAIN_HALL].is_door_open = is_door_in_use(routine, trial.seconds);
-    plant_pass_second(&trial);
-  }
-
-  follow_routine_until(routine, start);
-  return fmin(wanted, trial.rooms[MAIN_HALL].air) - hall->air;
-}
-
 // The door is open for up to 30 seconds in each 10 to 90 minutes. The third and fourth weeks are judged.
 static void any_room_is_warm_on_arrival_with_its_door_in_use(int hall_count) {
   draw_from(1);
   int faults = 0;
   for (int i = 0; i < hall_count; i++) {
-    Routine routine = random_routine(i);
-    routine.slots[0] = random_slot(16, 21);
-    routine.last_day = 28;
-    routine.door_hour = 6 + random_below(3);
-    routine.door_every = (2 + random_below(17)) * 5 * MINUTE;
-    routine.door_for = 1 + random_below(30);
-    begin_routine(&routine);
+    Diary diary = draw_daily_diary(i);
+    diary.classes[0] = draw_daily_class(16, 21);
+    diary.last_day = 28;
+    diary.door_hour = 6 + random_below(3);
+    diary.door_every = (2 + random_below(17)) * 5 * MINUTE;
+    diary.door_for = 1 + random_below(30);
+    begin_diary(&diary);
 
     double worst = 0;
-    for (int day = 15; day <= 28; day++) worst = fmax(worst, needless_shortfall_on(&routine, day, routine.slots[0].temperature));
+    for (int day = 15; day <= 28; day++) worst = fmax(worst, needless_shortfall_on(&diary, day, diary.classes[0].temperature));
     if (worst > 1) {
       printf("Hall %d was needlessly %.2f degrees short with its door in use.\n", i, worst);
       faults++;
@@ -1088,15 +859,15 @@ static void any_room_is_warm_for_a_booking_that_is_warmer_than_usual(int hall_co
   draw_from(0xee568e6385cb37d2);
   int faults = 0;
   for (int i = 0; i < hall_count; i++) {
-    Routine routine = random_routine(i);
-    routine.slots[0] = random_slot(12, 16);
-    routine.warm_every = 15 + (int)random_below(21);
-    routine.warm_temperature = (double)(19 + random_below(4));
-    routine.last_day = 2 * routine.warm_every;
-    begin_routine(&routine);
+    Diary diary = draw_daily_diary(i);
+    diary.classes[0] = draw_daily_class(12, 16);
+    diary.warm_every = 15 + (int)random_below(21);
+    diary.warm_temperature = (double)(19 + random_below(4));
+    diary.last_day = 2 * diary.warm_every;
+    begin_diary(&diary);
 
-    double first = needless_shortfall_on(&routine, routine.warm_every, routine.warm_temperature);
-    double second = needless_shortfall_on(&routine, routine.last_day, routine.warm_temperature);
+    double first = needless_shortfall_on(&diary, diary.warm_every, diary.warm_temperature);
+    double second = needless_shortfall_on(&diary, diary.last_day, diary.warm_temperature);
     if (first > 1 || second > 1) {
       printf("Hall %d was needlessly %.2f and %.2f degrees short for its warm bookings.\n", i, first, second);
       faults++;
@@ -1112,18 +883,18 @@ static void any_busy_room_is_kept_from_frost_without_its_sensor(int hall_count) 
   draw_from(0xd4ef6344b6e51bad);
   int faults = 0;
   for (int i = 0; i < hall_count; i++) {
-    Routine routine = random_routine(i);
-    if (i % 8 >= 4) routine.plant.rooms[MAIN_HALL].leak = random_between(0.12, 0.18);
-    routine.last_day = 14 + (int)random_below(71);
-    routine.slots[0] = random_slot(14, 21);
+    Diary diary = draw_daily_diary(i);
+    if (i % 8 >= 4) diary.plant.rooms[MAIN_HALL].leak = random_between(0.12, 0.18);
+    diary.last_day = 14 + (int)random_below(71);
+    diary.classes[0] = draw_daily_class(14, 21);
     long diary_kind = random_below(4);
-    if (diary_kind == 1) routine.slots[0] = (Slot){9, 21, routine.slots[0].temperature};
+    if (diary_kind == 1) diary.classes[0] = (Class){DAILY, MAIN_HALL, 9, 21, diary.classes[0].temperature};
     if (diary_kind >= 2) {
-      routine.slots[1] = (Slot){18, 20, (double)(19 + random_below(3))};
-      routine.slots[0] = (Slot){9, 12, routine.slots[0].temperature};
+      diary.classes[1] = (Class){DAILY, MAIN_HALL, 18, 20, (double)(19 + random_below(3))};
+      diary.classes[0] = (Class){DAILY, MAIN_HALL, 9, 12, diary.classes[0].temperature};
     }
 
-    lose_sensor_after(&routine, -3);
+    lose_sensor_after(&diary, -3);
     if (hall->coldest > 4 && hall->air < 33) continue;
     printf("Busy hall %d fell to %.2f degrees, and ended at %.2f.\n", i, hall->coldest, hall->air);
     faults++;
@@ -1179,8 +950,8 @@ static void run_set_tests(void) {
   falls_go_unnoticed_up_to(1.3, false, true);
   falls_go_unnoticed_up_to(0.6, true, false);
   falls_go_unnoticed_up_to(1.4, true, true);
-  stone_hall_is_warm_on_arrival(0);
-  stone_hall_is_warm_on_arrival(23 * HOUR);
+  stone_hall_is_warm_on_arrival(false);
+  stone_hall_is_warm_on_arrival(true);
   stone_hall_is_warm_without_the_longest_preheat();
   for (int outside = 0; outside <= 10; outside += 5) shut_stone_hall_has_no_draught(outside, 0, 0);
   for (int seed = 0; seed < 10; seed++) shut_stone_hall_has_no_draught(5, 0.2, seed);
