@@ -124,22 +124,18 @@ static void bad_booking_is_refused(void) {
   end();
 }
 
-static void booking_without_an_end_is_refused(void) {
-  begin(10);
-  preheater_Booking endless = {.room = MAIN_HALL, .start = micros(HOUR), .end = INT64_MAX, .temperature = 12};
-  EXPECT(!daemon_set_bookings(&controller, &endless, 1));
-  end();
-}
+static const int64_t TIME_LIMIT = INT64_C(1) << 59;
 
-// Whatever times a diary holds, the list is taken or refused, and the hall is still heated for yoga.
-static void any_times_are_taken_or_refused(void) {
-  const int64_t limit = INT64_C(1) << 59, year = micros(365L * DAY);
+// Whatever times a booking holds, its list is taken or refused whole, and the hall is still heated for yoga.
+static void any_times_in_a_booking_are_taken_or_refused(int room) {
+  const int64_t year = micros(365L * DAY);
   const struct {
     int64_t time;
     bool is_allowed;
   } times[] = {
-      {INT64_MIN, false}, {-limit - 1, false}, {-limit, true}, {-1, true}, {0, true}, {57 * year, true},
-      {8030 * year, true}, {limit, true}, {limit + 1, false}, {57 * year * 1000, false}, {INT64_MAX, false},
+      {INT64_MIN, false}, {-TIME_LIMIT - 1, false}, {-TIME_LIMIT, true}, {-1, true}, {0, true},
+      {micros(HOUR), true}, {57 * year, true}, {8030 * year, true}, {TIME_LIMIT, true},
+      {TIME_LIMIT + 1, false}, {57 * year * 1000, false}, {INT64_MAX, false},
   };
 
   enum { COUNT = sizeof times / sizeof *times };
@@ -147,20 +143,52 @@ static void any_times_are_taken_or_refused(void) {
     for (int to = 0; to < COUNT; to++) {
       begin(10);
       long start = book_yoga();
-      preheater_Booking both[] = {
+      preheater_Booking list[] = {
+          booking(SIDE_ROOM, start, HOUR, 19),
+          {.room = room, .start = times[from].time, .end = times[to].time, .temperature = 12},
           booking(MAIN_HALL, start, 2 * HOUR, 19),
-          {.room = SIDE_ROOM, .start = times[from].time, .end = times[to].time, .temperature = 12},
       };
       bool is_sound = times[from].is_allowed && times[to].is_allowed && from < to;
-      EXPECT(daemon_set_bookings(&controller, both, 2) == is_sound);
+      preheater_NothingOrBadBooking set = preheater_Hall_set_bookings(&controller.hall, (preheater_BookingSlice){list, 3});
+      EXPECT((set.kind == preheater_NothingOrBadBooking_ok) == is_sound);
+      if (!is_sound) EXPECT(set.failed.index == 1 && set.failed.fault == preheater_BookingFault_bad_times);
+      EXPECT(daemon_set_bookings(&controller, list, 3) == is_sound);
+
       run_until(start);
-      EXPECT(hall->air > 18);
+      EXPECT(hall->air > 18 && told->goal == 19);
+      EXPECT(controller.told[SIDE_ROOM].goal == (is_sound ? 19 : 5));
       end();
     }
   }
 }
 
-static const int64_t TIME_LIMIT = INT64_C(1) << 59;
+// Reports one room that reads 15, and checks its purpose and its goal. Returns how soon it asks to be woken.
+static preheater_Duration expect_plan(preheater_Hall *small, preheater_Moment now, preheater_Duration uptime,
+                                      preheater_Purpose purpose, double goal) {
+  preheater_Reading room = {.temperature = {.is_some = true, .value = 15}, .is_valve_open = true};
+  preheater_Report report = {.now = now, .uptime = uptime, .outside = {.is_some = true, .value = 10}, .rooms = {&room, 1}};
+  preheater_InstructionsOrBadReport answer = preheater_Hall_step(small, &report);
+  EXPECT(answer.kind == preheater_InstructionsOrBadReport_ok);
+  EXPECT(answer.ok.rooms.data[0].purpose == purpose && answer.ok.rooms.data[0].goal == goal);
+
+  preheater_Duration wake_in = answer.ok.wake_in;
+  preheater_drop_Instructions(&answer.ok);
+  return wake_in;
+}
+
+static void booking_may_last_until_the_latest_time(void) {
+  EXPECT(preheater_latest_time == TIME_LIMIT);
+  preheater_Settings settings = preheater_Settings_typical();
+  preheater_Rates unlearned = preheater_Rates_unlearned();
+  preheater_HallOrBadSetup made = preheater_Hall_new(&settings, (preheater_RatesSlice){&unlearned, 1});
+  EXPECT(made.kind == preheater_HallOrBadSetup_ok);
+
+  preheater_Booking endless = {.room = 0, .start = 0, .end = preheater_latest_time, .temperature = 12};
+  EXPECT(preheater_Hall_set_bookings(&made.ok, (preheater_BookingSlice){&endless, 1}).kind == preheater_NothingOrBadBooking_ok);
+  EXPECT(expect_plan(&made.ok, preheater_latest_time - 1, 0, preheater_Purpose_booked, 12) == 1);
+  expect_plan(&made.ok, preheater_latest_time, 1, preheater_Purpose_frost_protection, 5);
+  preheater_drop_Hall(&made.ok);
+}
 
 static bool are_settings_taken(preheater_Settings settings) {
   preheater_Rates unlearned = preheater_Rates_unlearned();
@@ -187,22 +215,6 @@ static void huge_time_is_a_bad_setting(int64_t time) {
   settings = preheater_Settings_typical();
   settings.door_grace = TIME_LIMIT;
   EXPECT(are_settings_taken(settings));
-}
-
-static void huge_time_is_a_bad_booking(int64_t start, int64_t end_time) {
-  begin(10);
-  long yoga_at = book_yoga();
-  preheater_Booking both[] = {
-      booking(SIDE_ROOM, yoga_at, HOUR, 19),
-      {.room = MAIN_HALL, .start = start, .end = end_time, .temperature = 12},
-  };
-  preheater_NothingOrBadBooking set = preheater_Hall_set_bookings(&controller.hall, (preheater_BookingSlice){both, 2});
-  EXPECT(set.kind == preheater_NothingOrBadBooking_failed);
-  EXPECT(set.failed.index == 1 && set.failed.fault == preheater_BookingFault_bad_times);
-
-  run_until(yoga_at);
-  EXPECT(told->goal == 19 && controller.told[SIDE_ROOM].goal == 5);
-  end();
 }
 
 // Reports frosty rooms with open valves. Returns whether the boiler is to fire, or else -1 and the reason.
@@ -237,9 +249,8 @@ static void huge_time_is_a_bad_report(int64_t now, int64_t uptime) {
   end();
 }
 
-static void huge_time_is_refused(int64_t time) {
+static void huge_time_is_refused_in_settings_and_reports(int64_t time) {
   huge_time_is_a_bad_setting(time);
-  huge_time_is_a_bad_booking(time < 0 ? time : 0, time < 0 ? 0 : time);
   huge_time_is_a_bad_report(time, micros(11 * MINUTE));
   huge_time_is_a_bad_report(0, time);
 }
@@ -935,12 +946,12 @@ static void run_set_tests(void) {
   empty_hall_burns_nothing_in_spring();
   seized_valve_keeps_the_boiler_off();
   bad_booking_is_refused();
-  any_times_are_taken_or_refused();
-  booking_without_an_end_is_refused();
-  huge_time_is_refused(INT64_MAX);
-  huge_time_is_refused(INT64_MIN);
-  huge_time_is_refused(TIME_LIMIT + 1);
-  huge_time_is_refused(-TIME_LIMIT - 1);
+  for (int room = 0; room < ROOM_COUNT; room++) any_times_in_a_booking_are_taken_or_refused(room);
+  booking_may_last_until_the_latest_time();
+  huge_time_is_refused_in_settings_and_reports(INT64_MAX);
+  huge_time_is_refused_in_settings_and_reports(INT64_MIN);
+  huge_time_is_refused_in_settings_and_reports(TIME_LIMIT + 1);
+  huge_time_is_refused_in_settings_and_reports(-TIME_LIMIT - 1);
   accounts_and_level_survive_a_restart_while_the_boiler_fires();
   every_hirer_survives_a_restart();
   reserve_is_kept_for_frost_until_a_delivery();
