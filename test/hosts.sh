@@ -28,6 +28,12 @@ for group in set drawn routines; do
   running="$running $!"
 done
 
+for file in hosts/c/tests/*.c; do
+  subject=$(basename "$file" .c)
+  (build "$subject" "$file" hosts/c/testing/*.c && "$out/$subject" && echo "The C tests of $subject passed.") &
+  running="$running $!"
+done
+
 status=0
 for each in $running; do wait "$each" || status=1; done
 exit $status

@@ -74,286 +74,12 @@ static void empty_tank_is_not_a_door(void) {
   end();
 }
 
-static void coasting_burns_less_than_staying_warm(void) {
-  long burned[2];
-  for (int has_gap = 0; has_gap <= 1; has_gap++) {
-    begin(5);
-    learn_for_a_week();
-    long start = book_yoga(), before = plant.seconds_fired;
-    preheater_Booking day[] = {
-        booking(MAIN_HALL, start, has_gap ? HOUR : 7 * HOUR, 19),
-        booking(MAIN_HALL, start + 7 * HOUR, HOUR, 19),
-    };
-    EXPECT(daemon_set_bookings(&controller, day, 2));
-    run_until(start + 7 * HOUR);
-    EXPECT(hall->air > 18);
-    burned[has_gap] = plant.seconds_fired - before;
-    end();
-  }
-  EXPECT(burned[1] < burned[0] - 20 * MINUTE);
-}
-
 static void empty_hall_is_kept_from_frost(bool is_sensor_dead) {
   begin(-6);
   hall->is_sensor_dead = is_sensor_dead;
   run_until(14 * DAY);
   EXPECT(told->has_sensor_fault == is_sensor_dead);
   for (int i = 0; i < ROOM_COUNT; i++) EXPECT(plant.rooms[i].coldest > 4);
-  end();
-}
-
-static void empty_hall_burns_nothing_in_spring(void) {
-  begin(10);
-  run_until(7 * DAY);
-  EXPECT(plant.seconds_fired == 0);
-  end();
-}
-
-static void seized_valve_keeps_the_boiler_off(void) {
-  begin(10);
-  hall->is_valve_seized = true;
-  run_until(book_yoga());
-  EXPECT(told->is_valve_stuck && plant.seconds_fired == 0);
-  end();
-}
-
-static void bad_booking_is_refused(void) {
-  begin(10);
-  preheater_Booking slip = booking(MAIN_HALL, HOUR, HOUR, 190);
-  EXPECT(!daemon_set_bookings(&controller, &slip, 1));
-  end();
-}
-
-static const int64_t TIME_LIMIT = INT64_C(1) << 59;
-
-// Whatever times a booking holds, its list is taken or refused whole, and the hall is still heated for yoga.
-static void any_times_in_a_booking_are_taken_or_refused(int room) {
-  const int64_t year = micros(365L * DAY);
-  const struct {
-    int64_t time;
-    bool is_allowed;
-  } times[] = {
-      {INT64_MIN, false}, {-TIME_LIMIT - 1, false}, {-TIME_LIMIT, true}, {-1, true}, {0, true},
-      {micros(HOUR), true}, {57 * year, true}, {8030 * year, true}, {TIME_LIMIT, true},
-      {TIME_LIMIT + 1, false}, {57 * year * 1000, false}, {INT64_MAX, false},
-  };
-
-  enum { COUNT = sizeof times / sizeof *times };
-  for (int from = 0; from < COUNT; from++) {
-    for (int to = 0; to < COUNT; to++) {
-      begin(10);
-      long start = book_yoga();
-      preheater_Booking list[] = {
-          booking(SIDE_ROOM, start, HOUR, 19),
-          {.room = room, .start = times[from].time, .end = times[to].time, .temperature = 12},
-          booking(MAIN_HALL, start, 2 * HOUR, 19),
-      };
-      bool is_sound = times[from].is_allowed && times[to].is_allowed && from < to;
-      preheater_NothingOrBadBooking set = preheater_Hall_set_bookings(&controller.hall, (preheater_BookingSlice){list, 3});
-      EXPECT((set.kind == preheater_NothingOrBadBooking_ok) == is_sound);
-      if (!is_sound) EXPECT(set.failed.index == 1 && set.failed.fault == preheater_BookingFault_bad_times);
-      EXPECT(daemon_set_bookings(&controller, list, 3) == is_sound);
-
-      run_until(start);
-      EXPECT(hall->air > 18 && told->goal == 19);
-      EXPECT(controller.told[SIDE_ROOM].goal == (is_sound ? 19 : 5));
-      end();
-    }
-  }
-}
-
-// Reports one room that reads 15, and checks its purpose and its goal. Returns how soon it asks to be woken.
-static preheater_Duration expect_plan(preheater_Hall *small, preheater_Moment now, preheater_Duration uptime,
-                                      preheater_Purpose purpose, double goal) {
-  preheater_Reading room = {.temperature = {.is_some = true, .value = 15}, .is_valve_open = true};
-  preheater_Report report = {.now = now, .uptime = uptime, .outside = {.is_some = true, .value = 10}, .rooms = {&room, 1}};
-  preheater_InstructionsOrBadReport answer = preheater_Hall_step(small, &report);
-  EXPECT(answer.kind == preheater_InstructionsOrBadReport_ok);
-  EXPECT(answer.ok.rooms.data[0].purpose == purpose && answer.ok.rooms.data[0].goal == goal);
-
-  preheater_Duration wake_in = answer.ok.wake_in;
-  preheater_drop_Instructions(&answer.ok);
-  return wake_in;
-}
-
-static void booking_may_last_until_the_latest_time(void) {
-  EXPECT(preheater_latest_time == TIME_LIMIT);
-  preheater_Settings settings = preheater_Settings_typical();
-  preheater_Rates unlearned = preheater_Rates_unlearned();
-  preheater_HallOrBadSetup made = preheater_Hall_new(&settings, (preheater_RatesSlice){&unlearned, 1});
-  EXPECT(made.kind == preheater_HallOrBadSetup_ok);
-
-  preheater_Booking endless = {.room = 0, .start = 0, .end = preheater_latest_time, .temperature = 12};
-  EXPECT(preheater_Hall_set_bookings(&made.ok, (preheater_BookingSlice){&endless, 1}).kind == preheater_NothingOrBadBooking_ok);
-  EXPECT(expect_plan(&made.ok, preheater_latest_time - 1, 0, preheater_Purpose_booked, 12) == 1);
-  expect_plan(&made.ok, preheater_latest_time, 1, preheater_Purpose_frost_protection, 5);
-  preheater_drop_Hall(&made.ok);
-}
-
-static bool are_settings_taken(preheater_Settings settings) {
-  preheater_Rates unlearned = preheater_Rates_unlearned();
-  preheater_HallOrBadSetup made = preheater_Hall_new(&settings, (preheater_RatesSlice){&unlearned, 1});
-  if (made.kind == preheater_HallOrBadSetup_ok) {
-    preheater_drop_Hall(&made.ok);
-    return true;
-  }
-
-  EXPECT(made.failed.kind == preheater_BadSetup_bad_settings);
-  return false;
-}
-
-static void huge_time_is_a_bad_setting(int64_t time) {
-  preheater_Settings settings;
-  preheater_Duration *times[] = {&settings.minimum_rest, &settings.overrun, &settings.valve_travel,
-                                 &settings.door_grace, &settings.longest_preheat, &settings.shortest_run};
-  for (size_t i = 0; i < sizeof times / sizeof *times; i++) {
-    settings = preheater_Settings_typical();
-    *times[i] = time;
-    EXPECT(!are_settings_taken(settings));
-  }
-
-  settings = preheater_Settings_typical();
-  settings.door_grace = TIME_LIMIT;
-  EXPECT(are_settings_taken(settings));
-}
-
-// Reports frosty rooms with open valves. Returns whether the boiler is to fire, or else -1 and the reason.
-static int report_frost(preheater_Moment now, preheater_Duration uptime, size_t room_count, preheater_BadReport *reason) {
-  preheater_Reading frosty = {.temperature = {.is_some = true, .value = 2}, .is_valve_open = true};
-  preheater_Reading rooms[ROOM_COUNT] = {frosty, frosty};
-  preheater_Report report = {.now = now, .uptime = uptime, .rooms = {rooms, room_count}};
-  preheater_InstructionsOrBadReport answer = preheater_Hall_step(&controller.hall, &report);
-  if (answer.kind != preheater_InstructionsOrBadReport_ok) {
-    *reason = answer.failed;
-    return -1;
-  }
-
-  bool fires = answer.ok.fire_boiler;
-  preheater_drop_Instructions(&answer.ok);
-  return fires;
-}
-
-static void huge_time_is_a_bad_report(int64_t now, int64_t uptime) {
-  const int64_t minute = micros(MINUTE);
-  preheater_BadReport reason;
-  begin(10);
-  EXPECT(report_frost(0, 0, ROOM_COUNT, &reason) == 0 && report_frost(0, 10 * minute, ROOM_COUNT, &reason) == 1);
-  EXPECT(report_frost(now, uptime, ROOM_COUNT, &reason) == -1);
-  EXPECT(reason == preheater_BadReport_bad_time);
-
-  EXPECT(report_frost(0, 12 * minute, ROOM_COUNT, &reason) == 0 && report_frost(0, 22 * minute - 1, ROOM_COUNT, &reason) == 0);
-  EXPECT(report_frost(0, 22 * minute, ROOM_COUNT, &reason) == 1);
-  EXPECT(report_frost(now, uptime, 1, &reason) == -1 && reason == preheater_BadReport_wrong_room_count);
-
-  // The plant never fired, so this also checks that no oil was counted.
-  end();
-}
-
-static void huge_time_is_refused_in_settings_and_reports(int64_t time) {
-  huge_time_is_a_bad_setting(time);
-  huge_time_is_a_bad_report(time, micros(11 * MINUTE));
-  huge_time_is_a_bad_report(0, time);
-}
-
-static void accounts_and_level_survive_a_restart_while_the_boiler_fires(void) {
-  begin(10);
-  EXPECT(daemon_set_level(&controller, 1000) && !daemon_set_level(&controller, NAN));
-  for (int hirer = 8; hirer >= 7; hirer--) {
-    preheater_Booking class = booking(MAIN_HALL, plant.seconds, 2 * HOUR, 20);
-    class.hirer = hirer;
-    EXPECT(daemon_set_bookings(&controller, &class, 1));
-    run_until(plant.seconds + 30 * MINUTE + 36);
-    EXPECT(plant.boiler_relay && controller.oil == preheater_Oil_enough);
-    restart();
-  }
-
-  end();
-  EXPECT(saved.hirer_count == 2 && saved.hirers[0].hirer == 7 && saved.hirers[1].hirer == 8);
-  EXPECT(saved.hirers[0].litres == 1.03 && saved.hirers[1].litres == 1.03);
-  EXPECT(saved.level.is_some && fabs(saved.level.value - 997.94) < 1e-9);
-
-  saved.hirers[1].hirer = 7;
-  EXPECT(!daemon_start(&controller, &plant, &saved));
-}
-
-static void every_hirer_survives_a_restart(void) {
-  begin(10);
-  end();
-  saved.hirer_count = MOST_HIRERS;
-  for (int i = 0; i < MOST_HIRERS; i++) saved.hirers[MOST_HIRERS - 1 - i] = (preheater_HirerAccount){.hirer = i, .litres = i + 1};
-
-  EXPECT(daemon_start(&controller, &plant, &saved));
-  daemon_stop(&controller, &saved);
-  EXPECT(saved.hirer_count == MOST_HIRERS && !saved.level.is_some);
-  for (int i = 0; i < MOST_HIRERS; i++) EXPECT(saved.hirers[i].hirer == i && saved.hirers[i].litres == i + 1);
-}
-
-// The daemon restarts each night, and the tank turns out to hold more than was thought.
-static void reserve_is_kept_for_frost_until_a_delivery(void) {
-  begin(0);
-  EXPECT(daemon_set_level(&controller, 110));
-  for (int day = 0; day < 14; day++) {
-    run_until(book_yoga() + 15 * HOUR);
-    EXPECT(controller.oil == preheater_Oil_on_reserve);
-    restart();
-  }
-
-  EXPECT(saved.hirer_count == 1 && saved.hirers[0].litres <= 10.05);
-  EXPECT(saved.level.is_some && saved.level.value == 0 && litres_burned() > 120);
-  for (int i = 0; i < ROOM_COUNT; i++) EXPECT(plant.rooms[i].coldest > 4);
-
-  EXPECT(daemon_set_level(&controller, 1000));
-  run_until(book_yoga());
-  EXPECT(hall->air > 18);
-  end();
-}
-
-static void begin_with_shortest_run(double mean_outside, long seconds) {
-  Plant building = plant_new(mean_outside);
-  building.run_in_manual = seconds;
-  begin_in(building);
-}
-
-// Returns the length of the shortest run in a fortnight in which both rooms are booked each day.
-static long shortest_run_in_a_fortnight(long run_in_manual) {
-  begin_with_shortest_run(5, run_in_manual);
-  for (long day = 0; day < 14; day++) {
-    long start = day * DAY + 9 * HOUR;
-    preheater_Booking both[] = {booking(MAIN_HALL, start, 3 * HOUR, 19), booking(SIDE_ROOM, start + 9 * HOUR, 2 * HOUR, 20)};
-    EXPECT(daemon_set_bookings(&controller, both, 2));
-    run_until(start);
-    if (day >= 7) EXPECT(hall->air > 18);
-    run_until((day + 1) * DAY);
-  }
-  end();
-  return plant.shortest_run;
-}
-
-static void no_run_is_shorter_than_the_manual_allows(void) {
-  EXPECT(shortest_run_in_a_fortnight(0) < 10 * MINUTE);
-  EXPECT(shortest_run_in_a_fortnight(10 * MINUTE + 30) == 10 * MINUTE + 30);
-  EXPECT(shortest_run_in_a_fortnight(30 * MINUTE) == 30 * MINUTE);
-}
-
-static void boiler_survives_a_chaotic_winter(long run_in_manual, uint64_t seed) {
-  draw_from(seed);
-  begin_with_shortest_run(3, run_in_manual);
-  while (plant.seconds < 180L * DAY) {
-    int room = (int)random_below(ROOM_COUNT);
-    plant.mean_outside = fmax(-10, fmin(12, plant.mean_outside + (double)random_below(3) - 1));
-    plant.rooms[room].is_door_open = random_below(8) == 0;
-    plant.rooms[room].is_fire_exit_open = random_below(20) == 0;
-    plant.rooms[room].is_sensor_dead = random_below(20) == 0;
-    plant.rooms[room].is_valve_seized = random_below(20) == 0;
-
-    if (random_below(10) == 0) restart();
-
-    double wanted = (double)(12 + random_below(10));
-    preheater_Booking next = booking(room, plant.seconds + random_below(4 * HOUR), HOUR, wanted);
-    EXPECT(daemon_set_bookings(&controller, &next, 1));
-    run_until(plant.seconds + 1 + random_below(3 * HOUR));
-  }
-  EXPECT(plant.seconds_fired > 30L * DAY);
   end();
 }
 
@@ -914,14 +640,12 @@ static void any_busy_room_is_kept_from_frost_without_its_sensor(int hall_count) 
 }
 
 static void run_drawn_tests(void) {
-  boiler_survives_a_chaotic_winter(0, 1);
   any_shut_hall_is_warm_on_arrival_and_has_no_draught(100);
   any_hall_is_kept_from_frost_without_its_sensors(100);
   any_room_without_its_sensor_is_heated_with_its_door_open(50);
   any_hall_pauses_for_a_door_and_learns_nothing(50);
   any_hall_notices_a_strong_draught(100);
   any_room_is_warm_on_arrival_again_after_its_radiators_weaken(40);
-  boiler_survives_a_chaotic_winter(30 * MINUTE, 0xf792d5a7f0c2640e);
 }
 
 static void run_routine_tests(void) {
@@ -940,22 +664,8 @@ static void run_set_tests(void) {
   open_door_pauses_heat_and_teaches_nothing(true);
   open_door_pauses_heat_and_teaches_nothing(false);
   empty_tank_is_not_a_door();
-  coasting_burns_less_than_staying_warm();
   empty_hall_is_kept_from_frost(false);
   empty_hall_is_kept_from_frost(true);
-  empty_hall_burns_nothing_in_spring();
-  seized_valve_keeps_the_boiler_off();
-  bad_booking_is_refused();
-  for (int room = 0; room < ROOM_COUNT; room++) any_times_in_a_booking_are_taken_or_refused(room);
-  booking_may_last_until_the_latest_time();
-  huge_time_is_refused_in_settings_and_reports(INT64_MAX);
-  huge_time_is_refused_in_settings_and_reports(INT64_MIN);
-  huge_time_is_refused_in_settings_and_reports(TIME_LIMIT + 1);
-  huge_time_is_refused_in_settings_and_reports(-TIME_LIMIT - 1);
-  accounts_and_level_survive_a_restart_while_the_boiler_fires();
-  every_hirer_survives_a_restart();
-  reserve_is_kept_for_frost_until_a_delivery();
-  no_run_is_shorter_than_the_manual_allows();
   ten_years_of_bookings_at_once();
   falls_go_unnoticed_up_to(0.8, false, false);
   falls_go_unnoticed_up_to(1.3, false, true);
