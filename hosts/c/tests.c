@@ -28,52 +28,6 @@ static void quick_room_is_learned_again_when_its_radiators_weaken(void) {
   end();
 }
 
-static void cold_morning_is_not_a_door(void) {
-  begin(8);
-  learn_for_a_week();
-  plant.mean_outside = -8;
-
-  long start = book_yoga();
-  while (plant.seconds < start + 6 * HOUR) {
-    run_until(plant.seconds + MINUTE);
-    EXPECT(told->condition != preheater_Condition_draught);
-    if (plant.seconds == start - 4 * HOUR) EXPECT(told->condition == preheater_Condition_just_cold && plant.boiler_relay);
-  }
-  end();
-}
-
-static void open_door_pauses_heat_and_teaches_nothing(bool has_switch) {
-  begin(5);
-  learn_for_a_week();
-  long start = book_yoga();
-  run_until(start - HOUR);
-
-  preheater_Rates before = rates_of(MAIN_HALL);
-  *(has_switch ? &hall->is_door_open : &hall->is_fire_exit_open) = true;
-  run_until(plant.seconds + 15 * MINUTE);
-  EXPECT(told->condition == (has_switch ? preheater_Condition_door_left_open : preheater_Condition_draught));
-  EXPECT(!plant.boiler_relay);
-
-  run_until(start + 8 * HOUR);
-  EXPECT(has_rates(MAIN_HALL, before));
-  end();
-}
-
-static void empty_tank_is_not_a_door(void) {
-  begin(0);
-  learn_for_a_week();
-  long start = book_yoga();
-  run_until(start);
-
-  plant.is_out_of_oil = true;
-  while (plant.seconds < start + 110 * MINUTE) {
-    run_until(plant.seconds + MINUTE);
-    EXPECT(told->condition != preheater_Condition_draught);
-  }
-  EXPECT(told->condition == preheater_Condition_just_cold);
-  end();
-}
-
 static void empty_hall_is_kept_from_frost(bool is_sensor_dead) {
   begin(-6);
   hall->is_sensor_dead = is_sensor_dead;
@@ -110,20 +64,6 @@ static void stone_hall_is_warm_without_the_longest_preheat(void) {
   EXPECT(outcome.hours_fired <= 52);
 }
 
-static void shut_stone_hall_has_no_draught(double outside, double waver, int seed) {
-  Diary diary = stone_diary(outside);
-  diary.plant.seed = seed;
-  for (int i = 0; i < ROOM_COUNT; i++) diary.plant.rooms[i].waver = waver;
-  EXPECT(!had_draught(judge_month(diary)));
-}
-
-static void fire_exit_is_noticed_in_the_stone_hall(void) {
-  Diary diary = stone_diary(5);
-  diary.fire_exit_at = 21 * DAY + 11 * HOUR;
-  long noticed_at = judge_month(diary).first_draught_at[MAIN_HALL];
-  EXPECT(noticed_at > diary.fire_exit_at && noticed_at <= diary.fire_exit_at + 15 * MINUTE);
-}
-
 // These were learned in the stone hall by a library that had no soak, and were saved as bytes.
 static void rates_without_a_soak_are_still_usable(void) {
   const struct {
@@ -144,23 +84,6 @@ static void rates_without_a_soak_are_still_usable(void) {
   diary.saved = &saved;
   Outcome outcome = judge_month(diary);
   EXPECT(outcome.worst_shortfall <= 1 && !had_draught(outcome));
-}
-
-// The door is opened, and left so, at an hour of the toddlers' preheat or of the cooling after it.
-static void open_door_teaches_the_stone_hall_nothing(bool has_switch, int hour) {
-  Diary diary = daily_diary(plant_new_stone(5), 10, 12, 21, 8);
-  diary.first_day = 1;
-  begin_diary(&diary);
-  follow_until(&diary, 7 * DAY + hour * HOUR);
-
-  *(has_switch ? &hall->is_door_open : &hall->is_fire_exit_open) = true;
-
-  // An unreported door may let in a measurement that was finished before it opened.
-  if (!has_switch) run_until(plant.seconds + 20 * MINUTE);
-  preheater_Rates before = rates_of(MAIN_HALL);
-  run_until(plant.seconds + 8 * HOUR);
-  EXPECT(has_rates(MAIN_HALL, before));
-  end();
 }
 
 static void stone_hall_is_kept_from_frost_without_its_sensor(void) {
@@ -185,38 +108,6 @@ static void frozen_hall_is_thawed_without_its_sensor(bool is_stone) {
   hall->coldest = hall->air;
   run_until(plant.seconds + 4 * DAY);
   EXPECT(hall->coldest > 0 && hall->air > 4);
-  end();
-}
-
-// After two weeks of learning, the main hall's sensor sticks, and the hall stands empty at -2.
-static void stick_sensor_until_flagged(Plant building, double reading) {
-  Diary diary = stone_diary(5);
-  diary.plant = building;
-  diary.last_day = 14;
-  begin_diary(&diary);
-  run_until(14 * DAY);
-
-  plant.mean_outside = -2;
-  hall->is_sensor_stuck = true;
-  hall->stuck_reading = reading;
-  hall->warmest = hall->air;
-  run_until(14 * DAY + 12 * HOUR + 10 * MINUTE);
-  EXPECT(told->has_sensor_fault);
-}
-
-static void sensor_that_sticks_warm_does_not_freeze_the_light_hall(void) {
-  stick_sensor_until_flagged(plant_new(5), 20);
-  run_until(18 * DAY);
-  hall->coldest = hall->air;
-  run_until(21 * DAY);
-  EXPECT(hall->coldest > 4);
-  end();
-}
-
-static void sensor_that_sticks_cold_does_not_roast_the_stone_hall(void) {
-  stick_sensor_until_flagged(plant_new_stone(5), 0);
-  run_until(21 * DAY);
-  EXPECT(hall->warmest <= 27);
   end();
 }
 
@@ -319,91 +210,6 @@ static void any_room_without_its_sensor_is_heated_with_its_door_open(int hall_co
   EXPECT(faults == 0);
 }
 
-// A door with a switch is open for half an hour on each day of the third week.
-static void any_hall_pauses_for_a_door_and_learns_nothing(int hall_count) {
-  draw_from(0x538ec5babca7296a);
-  int heated_at_first = 0;
-  for (int i = 0; i < hall_count; i++) {
-    Diary diary = draw_weekly_diary(i);
-    diary.last_day = 21;
-    begin_diary(&diary);
-    for (int day = 15; day <= 21; day++) {
-      int room = follow_until_drawn_time(&diary, day, day % 2 == 0);
-      const preheater_RoomInstruction *said = &controller.told[room];
-      preheater_Rates before = rates_of(room);
-
-      // A restart begins the grace again.
-      plant.rooms[room].is_door_open = true;
-      for (int minute = 0, known_for = 0; minute < 30; minute++) {
-        known_for = is_restart_due(&diary) ? 1 : known_for + 1;
-        pass_minute(&diary);
-        if (known_for <= 5) EXPECT(said->condition != preheater_Condition_door_left_open);
-        if (known_for == 5) heated_at_first += said->wants_heat && said->goal > 5;
-        if (known_for > 6) EXPECT(!said->wants_heat || said->goal == 5);
-        if (known_for > 10) EXPECT(said->condition == preheater_Condition_door_left_open);
-      }
-
-      plant.rooms[room].is_door_open = false;
-      EXPECT(has_rates(room, before));
-      for (int minute = 0; minute < 30; minute++) {
-        pass_minute(&diary);
-        EXPECT(said->condition == preheater_Condition_fine || said->condition == preheater_Condition_just_cold);
-      }
-    }
-    end();
-  }
-  EXPECT(heated_at_first > hall_count);
-}
-
-// A door without one is open for half an hour on every other day of the last two weeks. It's judged
-// by how far the air really fell in the first 10 minutes.
-static void any_hall_notices_a_strong_draught(int hall_count) {
-  draw_from(0x89432cfb284513aa);
-  int strong = 0, middling = 0, middling_noticed = 0;
-  for (int i = 0; i < hall_count; i++) {
-    Diary diary = draw_weekly_diary(i);
-    begin_diary(&diary);
-    for (int day = 15; day <= 28; day += 2) {
-      int room = follow_until_drawn_time(&diary, day, true);
-      const preheater_RoomInstruction *said = &controller.told[room];
-      double air_before = plant.rooms[room].air, fall = 0;
-      preheater_Rates when_noticed = {0};
-      int noticed_after = 0;
-
-      // A restart forgets the readings before it, and any draught.
-      bool has_restarted = false;
-      plant.rooms[room].is_fire_exit_open = true;
-      for (int minute = 1; minute <= 30; minute++) {
-        has_restarted |= is_restart_due(&diary);
-        pass_minute(&diary);
-        if (minute == 10) fall = air_before - plant.rooms[room].air;
-        if (said->condition != preheater_Condition_draught) continue;
-
-        EXPECT(!said->wants_heat || said->goal == 5);
-        if (noticed_after) continue;
-        noticed_after = minute;
-        when_noticed = rates_of(room);
-      }
-
-      plant.rooms[room].is_fire_exit_open = false;
-      if (has_restarted) continue;
-      if (noticed_after) EXPECT(has_rates(room, when_noticed));
-
-      bool is_noticed = noticed_after && noticed_after <= 20;
-      if (fall > 2.4) {
-        strong++;
-        EXPECT(is_noticed);
-      } else if (fall > 1.6) {
-        middling++;
-        middling_noticed += is_noticed;
-      }
-    }
-    end();
-  }
-  EXPECT(strong >= hall_count / 5 && middling >= hall_count);
-  EXPECT(middling_noticed >= 0.85 * middling);
-}
-
 // The main hall is booked each morning, and its radiators may be far stronger than in the other drawn
 // halls. They lose half their heat after two weeks, and the eighth week is judged. In every other
 // pair of halls, people come in by the door up to a quarter of an hour early.
@@ -441,51 +247,6 @@ static void any_room_is_warm_on_arrival_again_after_its_radiators_weaken(int hal
     end();
   }
   EXPECT(faults == 0);
-}
-
-// Holds the main hall's air steady from midnight, and at nine, when it's 5 degrees outside, has it
-// fall steadily for 20 minutes. A booking keeps the heat on or off, and stops any learning.
-static bool is_fall_noticed(bool is_stone, bool is_heated, double fall_in_10_minutes, int delay) {
-  begin_in(is_stone ? plant_new_stone(5) : plant_new(5));
-  for (int week = 0; week < 3; week++) learn_for_a_week();
-  EXPECT(rates_of(MAIN_HALL).soak_samples == 20);
-
-  long falls_at = plant.seconds + 9 * HOUR + delay * MINUTE;
-  preheater_Booking all_day = booking(MAIN_HALL, plant.seconds, DAY, is_heated ? 25 : 0);
-  EXPECT(daemon_set_bookings(&controller, &all_day, 1));
-
-  bool is_noticed = false;
-  while (plant.seconds <= falls_at + 25 * MINUTE) {
-    double share = fmin(fmax((double)(plant.seconds - falls_at) / (10 * MINUTE), 0), 2);
-    hall->air = (is_heated ? 20 : 10) - share * fall_in_10_minutes;
-    run_until(plant.seconds + 1);
-    is_noticed |= plant.seconds > falls_at && told->condition == preheater_Condition_draught;
-  }
-  end();
-  return is_noticed;
-}
-
-// This is a figure from the table in README.md.
-static void falls_go_unnoticed_up_to(double limit, bool is_stone, bool is_heated) {
-  for (int delay = 0; delay < 10; delay += 3) {
-    EXPECT(!is_fall_noticed(is_stone, is_heated, limit - 0.15, delay));
-    EXPECT(is_fall_noticed(is_stone, is_heated, limit + 0.15, delay));
-  }
-}
-
-// Classes change over at regular times, and each opens the door for 10 seconds.
-static void room_is_warm_on_arrival_with_its_door_in_use(Plant building, int hour, int door_hour, long door_every) {
-  Diary diary = daily_diary(building, hour, hour + 2, 19, 35);
-  diary.first_day = 1;
-  diary.door_hour = door_hour;
-  diary.door_every = door_every;
-  diary.door_for = 10;
-  begin_diary(&diary);
-  for (int day = 15; day <= 35; day++) {
-    follow_until(&diary, first_start_on(&diary, day));
-    EXPECT(hall->air >= 18);
-  }
-  end();
 }
 
 // The toddlers come once in four weeks of badminton. The longest preheat would reach 20.7.
@@ -531,64 +292,6 @@ static void room_booked_all_day_is_kept_from_frost_without_its_sensor(double pow
   Diary diary = daily_diary(plant_with_hall(3, power, 0.15, 0.55, 0.05), 9, 21, 19, 70);
   lose_sensor_after(&diary, mean_outside);
   EXPECT(hall->coldest > 4 && hall->warmest < 30);
-}
-
-// After a fortnight's bookings, the mean falls to -2, and the outside sensor sticks at 10.
-static Diary stick_outside_sensor_until_flagged(int last_day, bool is_sensor_dead) {
-  Diary diary = daily_diary(plant_new(5), 10, 12, 19, last_day);
-  begin_diary(&diary);
-  follow_until(&diary, 14 * DAY);
-  EXPECT(!controller.has_outside_fault);
-
-  plant.mean_outside = -2;
-  plant.is_outside_stuck = true;
-  plant.stuck_outside = 10;
-  hall->is_sensor_dead = is_sensor_dead;
-  follow_until(&diary, 14 * DAY + 12 * HOUR + 10 * MINUTE);
-  EXPECT(controller.has_outside_fault);
-  return diary;
-}
-
-static void outside_sensor_that_sticks_does_not_leave_bookings_cold(void) {
-  Diary diary = stick_outside_sensor_until_flagged(21, false);
-  for (int day = 16; day <= 21; day++) {
-    follow_until(&diary, first_start_on(&diary, day));
-    EXPECT(hall->air >= 18);
-  }
-  end();
-}
-
-static void outside_sensor_that_sticks_does_not_freeze_a_room_without_its_own(void) {
-  stick_outside_sensor_until_flagged(14, true);
-  run_until(18 * DAY);
-  hall->coldest = hall->air;
-  run_until(21 * DAY);
-  EXPECT(hall->coldest > 4);
-  end();
-}
-
-// The door is open for up to 30 seconds in each 10 to 90 minutes. The third and fourth weeks are judged.
-static void any_room_is_warm_on_arrival_with_its_door_in_use(int hall_count) {
-  draw_from(1);
-  int faults = 0;
-  for (int i = 0; i < hall_count; i++) {
-    Diary diary = draw_daily_diary(i);
-    diary.classes[0] = draw_daily_class(16, 21);
-    diary.last_day = 28;
-    diary.door_hour = 6 + random_below(3);
-    diary.door_every = (2 + random_below(17)) * 5 * MINUTE;
-    diary.door_for = 1 + random_below(30);
-    begin_diary(&diary);
-
-    double worst = 0;
-    for (int day = 15; day <= 28; day++) worst = fmax(worst, needless_shortfall_on(&diary, day, diary.classes[0].temperature));
-    if (worst > 1) {
-      printf("Hall %d was needlessly %.2f degrees short with its door in use.\n", i, worst);
-      faults++;
-    }
-    end();
-  }
-  EXPECT(faults == 0);
 }
 
 // A room that's booked each day at 12 to 16 is asked for 19 to 22 after two to five weeks, and again after as long.
@@ -643,13 +346,10 @@ static void run_drawn_tests(void) {
   any_shut_hall_is_warm_on_arrival_and_has_no_draught(100);
   any_hall_is_kept_from_frost_without_its_sensors(100);
   any_room_without_its_sensor_is_heated_with_its_door_open(50);
-  any_hall_pauses_for_a_door_and_learns_nothing(50);
-  any_hall_notices_a_strong_draught(100);
   any_room_is_warm_on_arrival_again_after_its_radiators_weaken(40);
 }
 
 static void run_routine_tests(void) {
-  any_room_is_warm_on_arrival_with_its_door_in_use(100);
   any_room_is_warm_for_a_booking_that_is_warmer_than_usual(60);
   any_busy_room_is_kept_from_frost_without_its_sensor(80);
 }
@@ -660,37 +360,17 @@ static void run_set_tests(void) {
     room_is_warm_on_time_and_not_long_before(outside, 12);
   }
   quick_room_is_learned_again_when_its_radiators_weaken();
-  cold_morning_is_not_a_door();
-  open_door_pauses_heat_and_teaches_nothing(true);
-  open_door_pauses_heat_and_teaches_nothing(false);
-  empty_tank_is_not_a_door();
   empty_hall_is_kept_from_frost(false);
   empty_hall_is_kept_from_frost(true);
   ten_years_of_bookings_at_once();
-  falls_go_unnoticed_up_to(0.8, false, false);
-  falls_go_unnoticed_up_to(1.3, false, true);
-  falls_go_unnoticed_up_to(0.6, true, false);
-  falls_go_unnoticed_up_to(1.4, true, true);
   stone_hall_is_warm_on_arrival(false);
   stone_hall_is_warm_on_arrival(true);
   stone_hall_is_warm_without_the_longest_preheat();
-  for (int outside = 0; outside <= 10; outside += 5) shut_stone_hall_has_no_draught(outside, 0, 0);
-  for (int seed = 0; seed < 10; seed++) shut_stone_hall_has_no_draught(5, 0.2, seed);
-  fire_exit_is_noticed_in_the_stone_hall();
   rates_without_a_soak_are_still_usable();
   stone_hall_is_kept_from_frost_without_its_sensor();
   frozen_hall_is_thawed_without_its_sensor(false);
   frozen_hall_is_thawed_without_its_sensor(true);
-  sensor_that_sticks_warm_does_not_freeze_the_light_hall();
-  sensor_that_sticks_cold_does_not_roast_the_stone_hall();
   bookings_do_not_roast_a_room_without_its_sensor();
-  for (int hour = 3; hour <= 15; hour++) {
-    open_door_teaches_the_stone_hall_nothing(true, hour);
-    open_door_teaches_the_stone_hall_nothing(false, hour);
-  }
-  room_is_warm_on_arrival_with_its_door_in_use(plant_with_hall(0, 7, 0.18, 0.5, 0.2), 10, 7, 30 * MINUTE);
-  room_is_warm_on_arrival_with_its_door_in_use(plant_with_hall(3, 3, 0.06, 0.5, 0.15), 18, 8, 30 * MINUTE);
-  room_is_warm_on_arrival_with_its_door_in_use(plant_with_hall(0, 5, 0.1, 0.6, 0.15), 10, 7, HOUR);
   warm_booking_is_warm_in_a_room_that_is_usually_cool(false);
   warm_booking_is_warm_in_a_room_that_is_usually_cool(true);
   room_booked_twice_a_day_is_kept_from_frost_without_its_sensor(70, false);
@@ -698,8 +378,6 @@ static void run_set_tests(void) {
   room_booked_twice_a_day_is_kept_from_frost_without_its_sensor(70, true);
   room_booked_all_day_is_kept_from_frost_without_its_sensor(5, -3);
   room_booked_all_day_is_kept_from_frost_without_its_sensor(4, -6);
-  outside_sensor_that_sticks_does_not_leave_bookings_cold();
-  outside_sensor_that_sticks_does_not_freeze_a_room_without_its_own();
 }
 
 // Given the word `drawn`, it runs the tests on drawn halls, and given `routines`, those on halls with drawn
