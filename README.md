@@ -174,7 +174,7 @@ That a shortest run of 0 changes nothing else was tried once: three million draw
 as before there was such a setting. In the C tests, a light hall that has runs of two minutes without it has none
 below 10½ or 30 minutes with those. Other simulated figures are for a shortest run of 0, unless they say so.
 
-It hasn't met a real hall. hosts/c/tests.c tries the timing in these simulated ones:
+It hasn't met a real hall. hosts/c/tests/ tries the timing in these simulated ones:
 
 | Hall | Mean outside | Once it has learned |
 |-|-|-|

@@ -20,14 +20,8 @@ for expected in preheating holding coasting 'door left open' draught 'for toddle
   grep -q "$expected" $out/demo.txt || { echo "The demo never says: $expected"; exit 1; }
 done
 
-# The groups run side by side, and each is waited for even if another has failed.
-build tests hosts/c/tests.c hosts/c/testing/*.c
+# Each subject's tests are a program. They run side by side, and each is waited for even if another fails.
 running=
-for group in set drawn routines; do
-  $out/tests $group &
-  running="$running $!"
-done
-
 for file in hosts/c/tests/*.c; do
   subject=$(basename "$file" .c)
   (build "$subject" "$file" hosts/c/testing/*.c && "$out/$subject" && echo "The C tests of $subject passed.") &
