@@ -314,7 +314,7 @@ export fn Hall.step(edit self, raw_report: raw.Report) -> Instructions fails Bad
       room = @rooms[index]
       if told.has_sensor_fault {
         room.learner.has_learned_nothing_since((old @rooms)[index].learner)
-          and if room.temperature < @settings.frost_limit + 3.0 { told.wants_heat }
+          and if room.temperature() < @settings.frost_limit + 3.0 { told.wants_heat }
       }
     }
   }
@@ -399,7 +399,8 @@ export fn Hall.step(edit self, raw_report: raw.Report) -> Instructions fails Bad
   // room only wants heat against frost. That holds for as long as the daemon is told to sleep.
   claim if succeeds {
     every index, room in @rooms {
-      if result.rooms[index].wants_heat and room.temperature >= @settings.frost_limit + 3.0 + 0.5 {
+      if result.rooms[index].wants_heat
+          and room.temperature() >= @settings.frost_limit + 3.0 + 0.5 {
         room.sensor.has_recent_reading(report.uptime)
           and room.sensor.has_recent_reading(report.uptime + (result.wake_in - 1us))
       }
@@ -522,7 +523,7 @@ export fn Hall.step(edit self, raw_report: raw.Report) -> Instructions fails Bad
     every index, room in @rooms {
       @ledger.payers[index] is not :hirer(_)
         and if result.rooms[index].wants_heat {
-          room.temperature < room.frost_goal(@settings) + 0.5
+          room.temperature() < room.frost_goal(@settings) + 0.5
         }
     }
   }

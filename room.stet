@@ -1,6 +1,7 @@
 // Decides whether one room wants heat.
 
 import ./draught { DraughtWatch }
+import ./estimate { Estimate, Interval, estimate_margin }
 import ./history { Seen, fell_suddenly_within, is_left_open, is_open_since }
 import ./learner { Learner, Sample }
 import ./ledger { Payer }
@@ -68,12 +69,9 @@ pub type Room {
   pub readonly condition: Condition = :fine,
   pub readonly goal: F64 = 0.0,
 
-  // The latest temperature, which is an estimate if the sensor has failed.
-  pub readonly temperature: F64 = 0.0,
+  // This begins again from each believed reading.
+  estimate: Estimate = Estimate.new(),
   last_step: LastStep? = none,
-
-  // When that was last read, or else first guessed.
-  estimated_since: Duration = 0s,
 
   // The walls' soaking is between these, since nobody knows what the heating did before the first
   // step. They follow the heating alone, so they hold no reading. We measure and estimate by the
@@ -87,7 +85,6 @@ pub type Room {
   draughts: DraughtWatch = DraughtWatch.new(),
   pub readonly history: ProofOnly<List<Seen>> = proof_only([]),
 }
-  claim @temperature >= -40.0
   claim @draughts.agrees_with(@history)
   claim (@door_opened_at is not none) == (@history.last() is some(last) and last.is_door_open)
   claim if @door_opened_at is not none {
@@ -105,15 +102,6 @@ const overshoot = 0.5
 // A room that's further than this below its goal feels cold.
 const noticeable_shortfall = 1.0
 
-// An estimate can be wrong, so a room without a sensor is kept this much further from frost.
-const estimate_margin = 3.0
-
-// An estimate that has run for longer than this no longer counts on any heat in the walls.
-const walls_last = 48h
-
-// An open door is taken to add this to the cooling rate of a room without a sensor.
-const door_cooling = 1.0
-
 // Without an outside reading we plan for a hard frost, which wastes some oil but harms nothing.
 const assumed_outside = -5.0
 
@@ -122,6 +110,9 @@ pub fn Room.new(rates: Rates) -> Room {
 
   Room { learner: Learner.new(rates) }
 }
+
+// Returns the latest temperature, which is an estimate if the sensor has failed.
+pub fn Room.temperature(self) -> F64 { @estimate.degrees }
 
 pub spec fn Room.risks_frost(self, settings: Settings) -> Bool {
   @sensor.temperature is some(degrees) and degrees < settings.frost_limit
@@ -162,7 +153,7 @@ pub spec fn Room.outlook(
 ) -> Outlook {
   Outlook {
     now,
-    temperature: @sensor.temperature else @temperature,
+    temperature: @sensor.temperature else @temperature(),
     outside: sound_reading(outside) else -5.0,
     rates,
     floor: @frost_goal(settings),
@@ -243,13 +234,13 @@ pub spec fn Room.is_being_heated(self) -> Bool { @last_step is some(last) and la
 // the outside temperature if that's higher. It then only moves toward the outside, unless it's
 // heated.
 pub spec fn Room.is_tracked_from(self, before: Room, outside: F64?, settings: Settings) -> Bool {
-  if @sensor.temperature is some(degrees) { return @temperature == degrees }
+  if @sensor.temperature is some(degrees) { return @temperature() == degrees }
 
   weather = sound_reading(outside) else -5.0
-  if not before.has_past() { return @temperature == max(weather, settings.frost_limit) }
+  if not before.has_past() { return @temperature() == max(weather, settings.frost_limit) }
 
-  @temperature >= min(before.temperature, weather)
-    and (before.is_being_heated() or @temperature <= max(before.temperature, weather))
+  @temperature() >= min(before.temperature(), weather)
+    and (before.is_being_heated() or @temperature() <= max(before.temperature(), weather))
 }
 
 // Its history has gained this report, and nothing else.
@@ -302,9 +293,9 @@ pub spec fn Room.is_decided(
       == is_left_open(@history, around.uptime, settings.door_grace)
     and (if @condition is :draught { fell_suddenly_within(@history, 20m, around.uptime) })
     and (if @wants_heat { has_use_for_heat(index, outlook, around.bookings, settings) })
-    and (if @wants_heat and around.is_on_reserve { @temperature < @frost_goal(settings) + 0.5 })
+    and (if @wants_heat and around.is_on_reserve { @temperature() < @frost_goal(settings) + 0.5 })
     and @plan.goal >= outlook.floor
-    and (if @wants_heat and @temperature >= settings.frost_limit + 3.0 + 0.5 {
+    and (if @wants_heat and @temperature() >= settings.frost_limit + 3.0 + 0.5 {
       are_bookings_counted
         and @plan.changes_within(around.now, around.now + @sensor.recent_for(around.uptime))
     })
@@ -372,17 +363,15 @@ pub fn Room.decide(
     and @has_seen(old self, reading, around.uptime, around.outside)
 
   @sensor.observe(reading.temperature, around.uptime)
-  measured = @sensor.temperature
   outside = around.outside else assumed_outside
-  @temperature = measured else @estimate(around.uptime, outside, settings.frost_limit)
-  if measured is not none or @last_step is none { @estimated_since = around.uptime }
+  @follow_temperature(around.uptime, outside, settings.frost_limit)
   @follow_soaking(around.uptime)
 
-  floor = settings.frost_limit + if measured is none { estimate_margin } else { 0.0 }
+  floor = settings.frost_limit + if @sensor.temperature is none { estimate_margin } else { 0.0 }
   rates = @learner.rates
   outlook = Outlook {
     now: around.now,
-    temperature: @temperature,
+    temperature: @temperature(),
     outside,
     rates,
     floor,
@@ -398,9 +387,9 @@ pub fn Room.decide(
 
   opening = @watch_doors(reading, around, settings)
   @goal = if opening is none { @plan.goal } else { floor }
-  @wants_heat = needs_heat(@temperature, @goal, @wants_heat)
+  @wants_heat = needs_heat(@temperature(), @goal, @wants_heat)
   @condition =
-    opening else (if @temperature < @goal - noticeable_shortfall { :just_cold } else { :fine })
+    opening else (if @temperature() < @goal - noticeable_shortfall { :just_cold } else { :fine })
 }
 
 // Returns what's letting the heat out, if anything is.
@@ -522,22 +511,25 @@ fn Room.learn(edit self, index: Size, reading: Reading, around: Surroundings, is
   }
 }
 
-// Carries the last temperature forward. A room with no past is taken to have only just been kept
-// from frost, with its walls at rest. To assume worse would have every restart add hours of heat,
-// which heavy walls would keep until the next. To assume better would leave a chilled room
-// freezing.
-fn Room.estimate(self, uptime: Duration, outside: F64, frost_limit: F64) -> F64 {
-  last = @last_step else return max(outside, frost_limit)
-  (learned, are_walls_cold) = (@learner.rates, uptime - @estimated_since > walls_last)
-  var rates = if are_walls_cold { learned.with_cold_walls() } else { learned.lasting() }
-  if @door_opened_at is not none { rates.cooling += door_cooling }
-  predicted =
-    rates.predict(@temperature, outside, last.is_heated, uptime - last.uptime, @least_soaking)
+fn Room.follow_temperature(edit self, uptime: Duration, outside: F64, frost_limit: F64) {
+  proved require outside >= -40.0 and frost_limit > 0.0
 
-  // The model's walls would go on taking heat from air that's no warmer than outside, which would
-  // burn oil in mild weather. And whatever it says, a room doesn't warm itself.
-  estimate = predicted.max_ignoring_nan(min(@temperature, outside))
-  if last.is_heated { estimate } else { min(estimate, max(@temperature, outside)) }
+  if @sensor.temperature is some(degrees) {
+    @estimate = Estimate.from_reading(degrees, uptime)
+  } else if @last_step is some(last) {
+    interval = Interval {
+      from: last.uptime,
+      to: uptime,
+      outside,
+      is_heated: last.is_heated,
+      is_door_open: @door_opened_at is not none,
+      soaking: @least_soaking,
+    }
+
+    @estimate.carry_forward(interval, @learner.rates)
+  } else {
+    @estimate = Estimate.guess(outside, frost_limit, uptime)
+  }
 }
 
 fn Room.follow_soaking(edit self, uptime: Duration) {

@@ -37,7 +37,8 @@ pub type Sensor {
 // from a fault.
 const stuck_after = 12h
 
-// An estimate that has run for this long may be too far out to heat a booking by.
+// An estimate that has run for this long may be too far out to heat a booking by. The estimate
+// keeps its own time for its stages, in estimate.stet.
 const recent_period = 48h
 
 // A reading from -40 to 60 degrees. Any other counts as missing.

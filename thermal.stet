@@ -39,49 +39,6 @@ pub spec fn Rates.is_possible(self) -> Bool {
   0.2 <= @warming <= 50.0 and 0.002 <= @cooling <= 2.0 and 0.0 <= @soak <= 50.0
 }
 
-// Walls give their heat back as a room cools, which hides some of its leak from the cooling rate.
-// Walls that soak up all the heat are taken to hide 0.1, and lighter ones their share of that. A
-// soak that's seldom been measured may be a degree an hour more. These and the limits below were
-// chosen in simulation. Less lets more rooms freeze, and more overheats the well-insulated ones.
-const hidden_cooling = 0.1
-const lasting_doubt = 1.0
-
-// Returns the share of the radiators' heat that the walls may be soaking up.
-fn Rates.walls_share(self) -> F64 {
-  // The first guess at the cooling has nothing hidden from it.
-  doubt = if @cooling_samples == 0 { 0.0 } else { lasting_doubt }
-  min(@generous_soak(doubt) / @warming, 1.0)
-}
-
-// Each restart heats a room without its sensor afresh, and by more the more of its leak is hidden.
-// So at first, the walls hide no more than five times what shows, or 0.05 if less than 0.01 does.
-const most_hidden_ratio = 5.0
-const least_shown = 0.01
-
-// Returns the rates for a prediction that may run for a day or two. The soak is measured over
-// hours, and says little of where a room settles. So it's replaced by the one that has the room
-// settle where it would if it had the whole of its leak.
-pub fn Rates.lasting(self) -> Rates {
-  hidden = min(hidden_cooling * @walls_share(), most_hidden_ratio * max(@cooling, least_shown))
-  Rates { ..self, soak: @warming * hidden / (@cooling + hidden) }
-}
-
-// After that, a room is taken to leak this much more, and the limit is looser. The rates imply a
-// leak of their own, which is the cooling over the share of the heat that the walls leave. The real
-// one is taken to be no more than that plus twice the cooling.
-const cold_walls_margin = 0.015
-const most_leak_error = 2.0
-
-// Returns the rates for a prediction that has run for days, when the walls may have no heat left to
-// give. A busy room's cooling was measured while they were full, and may be a twentieth of its
-// leak.
-pub fn Rates.with_cold_walls(self) -> Rates {
-  margin = if @cooling_samples == 0 { 0.0 } else { cold_walls_margin }
-  leak = @cooling + hidden_cooling * @walls_share() + margin
-  most_leak = @cooling / (1.0 - @walls_share()) + most_leak_error * @cooling
-  Rates { ..self, cooling: min(leak, most_leak), soak: 0.0 }
-}
-
 // Short runs say little of the walls, and a room whose bookings are cool has no others. Its first
 // long one would fall degrees short if the soak were taken as it stands. Heavy walls take about
 // this many degrees an hour for each degree that a room is heated above the outside.
