@@ -1,5 +1,6 @@
 // Turns the bookings into the temperature that one room should be heated to now.
 
+import ./preheat { head_start }
 import ./settings { Settings }
 import ./thermal { Rates }
 
@@ -48,12 +49,6 @@ const shortest_coast = 30m
 // Until warming has been measured this often, a preheat never pauses. A room that's much quicker
 // than the first guess would otherwise only be heated in bursts that are too short to measure.
 const trial_samples = 3
-
-// Where the walls take most of the heat, the last degree takes hours, so a few spare minutes are
-// no margin. If they take it all, we plan for this many more degrees, though the room is only
-// heated to its goal. What that puts into the walls early is partly still there for the next
-// booking.
-const heavy_wall_margin = 3.0
 
 pub spec fn Booking.is_sound(self, room_count: Int) -> Bool {
   0 <= @room < room_count and @start < @end and 0.0 <= @temperature <= 40.0 and 0 <= @hirer <= 9_999
@@ -331,18 +326,9 @@ fn preheat_start(
   time_left = booking.start - outlook.now
   if time_left > settings.longest_preheat { return booking.start - settings.longest_preheat }
 
-  // Squaring the walls' share leaves a light room, which doesn't need it, with next to no margin.
-  rates = outlook.rates.for_preheat(booking.temperature - outlook.outside)
-  target = booking.temperature + heavy_wall_margin * (rates.soak / rates.warming).powi(2)
-  needed =
-    rates.heating_time(outlook.temperature, outlook.outside, target, time_left, outlook.soaking)
-  heating = needed else settings.longest_preheat
-
-  // The valve has to open, and another room's run may just have ended. The extra tenth is for the
-  // radiators to get hot, and for errors in the rates.
-  lead = heating + heating / 10 + settings.valve_travel + settings.minimum_rest
-  booking.start
-    - min(if is_under_way { lead + shortest_coast } else { lead }, settings.longest_preheat)
+  needed = head_start(booking.temperature, time_left, outlook, settings)
+  allowed = if is_under_way { needed + shortest_coast } else { needed }
+  booking.start - min(allowed, settings.longest_preheat)
 }
 
 // Where bookings disagree, the warmest wins.

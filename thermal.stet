@@ -39,21 +39,6 @@ pub spec fn Rates.is_possible(self) -> Bool {
   0.2 <= @warming <= 50.0 and 0.002 <= @cooling <= 2.0 and 0.0 <= @soak <= 50.0
 }
 
-// Short runs say little of the walls, and a room whose bookings are cool has no others. Its first
-// long one would fall degrees short if the soak were taken as it stands. Heavy walls take about
-// this many degrees an hour for each degree that a room is heated above the outside.
-const heavy_soak_per_degree = 0.3
-
-// Even a soak that's well known was measured on the usual runs, and a longer one finds more.
-const preheat_soak_margin = 0.07
-
-// Returns the rates to plan by, for a booking that's `lead` degrees warmer than outside. Walls are
-// taken to be heavy until they've been measured.
-pub fn Rates.for_preheat(self, lead: F64) -> Rates {
-  doubt = max(heavy_soak_per_degree * lead - @soak, 0.0)
-  Rates { ..self, soak: @generous_soak(doubt) + preheat_soak_margin * @soak }
-}
-
 // Returns the soak, plus all of `doubt` if it has never been measured and none once it's well
 // known.
 pub fn Rates.generous_soak(self, doubt: F64) -> F64 {
