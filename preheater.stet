@@ -654,8 +654,8 @@ fn decide_rooms(
   has_demand
 }
 
-// Oil that a hirer pays for is burned for their booking, so the boiler mustn't run on for them on
-// reserve, or once their room's bookings have lapsed.
+// Oil that a hirer pays for is burned for their booking, so the boiler mustn't run on for them once
+// their room's bookings no longer count.
 fn release_hirers(edit ledger: Ledger, rooms: [Room], around: Surroundings) {
   proved require rooms.size == ledger.payers.size
   claim ledger.differs_only_in_payers(old ledger) and ledger.payers.size == rooms.size
@@ -666,9 +666,7 @@ fn release_hirers(edit ledger: Ledger, rooms: [Room], around: Surroundings) {
   }
 
   for index, room in rooms {
-    if around.is_on_reserve or room.sensor.recent_for(around.uptime) <= 0s {
-      ledger.release_hirer(index)
-    }
+    if not room.do_bookings_count(around) { ledger.release_hirer(index) }
   }
 }
 

@@ -378,18 +378,27 @@ pub fn Room.decide(
     soaking: @most_soaking,
   }
 
-  // Bookings only count while there's a recent reading, and their heat has to stop as that runs
-  // out. The reserve isn't for them at all.
-  counted_for = @sensor.recent_for(around.uptime)
-  bookings = if counted_for > 0s and not around.is_on_reserve { around.bookings } else { [] }
-  @plan = make_plan(bookings, index, outlook, settings, @plan)
-  if @plan.goal > floor { @plan.look_again_by(around.now + counted_for) }
+  if @do_bookings_count(around) {
+    @plan = make_plan(around.bookings, index, outlook, settings, @plan)
+
+    // A booking's heat has to stop as the room's last reading gets too old.
+    if @plan.goal > floor {
+      @plan.look_again_by(around.now + @sensor.recent_for(around.uptime))
+    }
+  } else {
+    @plan = Plan { goal: floor }
+  }
 
   opening = @watch_doors(reading, around, settings)
   @goal = if opening is none { @plan.goal } else { floor }
   @wants_heat = needs_heat(@temperature(), @goal, @wants_heat)
   @condition =
     opening else (if @temperature() < @goal - noticeable_shortfall { :just_cold } else { :fine })
+}
+
+// Bookings are only heated for while the room has a recent reading, and never from the reserve.
+pub fn Room.do_bookings_count(self, around: Surroundings) -> Bool {
+  not around.is_on_reserve and @sensor.recent_for(around.uptime) > 0s
 }
 
 // Returns what's letting the heat out, if anything is.
