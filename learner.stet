@@ -73,38 +73,43 @@ pub fn Learner.new(rates: Rates) -> Learner {
   Learner { rates }
 }
 
-// Drops what hasn't been adopted yet, since something has happened that may have spoiled it.
-pub fn Learner.interrupt(edit self) { (@stretch, @proposal) = (none, none) }
+// The three `keep` methods are called in place of `observe`, for a reading that mustn't be learned
+// from. None changes the rates, and each is named for what it keeps of the work in hand.
 
-// Returns the learner as it's left when a booking or a door ends the stretch. A preheat that's too
-// short is cut off like this every time, so what it has shown of a slower room is kept. A quicker
-// one may only be the warmth of people who came early.
-pub fn Learner.paused(self) -> Learner {
+// Something has happened that may have spoiled whatever hasn't been adopted yet.
+pub fn Learner.keep_only_rates(edit self) { (@stretch, @proposal) = (none, none) }
+
+// A booking or a door has ended the stretch. A preheat that's too short is cut off like this every
+// time, so what it has shown of a slower room is kept. A quicker one may only be the warmth of
+// people who came early.
+pub fn Learner.keep_slower_warming(edit self) { (@stretch, @proposal) = (none, @slower_warming()) }
+
+// A door is open. Heating is measured across a short opening, or a door that's in regular use would
+// cut off every run. What it lets out makes the room seem slower, as it will be in its next
+// preheat. Cooling isn't, since a room may lose as much by the door as it otherwise would in hours.
+pub fn Learner.keep_heated_stretch(edit self, uptime: Duration, is_heated: Bool) {
+  claim @has_skipped_reading_since(old self)
+
+  if edit @stretch is some(stretch) and stretch.is_heated and is_heated {
+    stretch.door_opened_at = stretch.door_opened_at else uptime
+  } else {
+    @keep_slower_warming()
+  }
+}
+
+// Returns the newest rates if the stretch were to end now, but only if their warming is slower.
+fn Learner.slower_warming(self) -> Proposal? {
   var proposal = @proposal
   if @stretch is some(stretch) and stretch.is_heated and stretch.is_long_enough(is_ending: true) {
     proposal = Proposal { rates: stretch.fit(@latest_rates()), made_at: stretch.last.uptime }
   }
 
   is_slower = proposal is some(found) and found.rates.warming < @rates.warming
-  Learner { rates: @rates, proposal: if is_slower { proposal } else { none } }
-}
-
-// Call this in place of `observe` while a door is open. Heating is measured across a short opening,
-// or a door that's in regular use would cut off every run. What it lets out makes the room seem
-// slower, as it will be in its next preheat. Cooling isn't, since a room may lose as much by the
-// door as it otherwise would in hours.
-pub fn Learner.wait_for_door(edit self, uptime: Duration, is_heated: Bool) {
-  claim @has_skipped_reading_since(old self)
-
-  if edit @stretch is some(stretch) and stretch.is_heated and is_heated {
-    stretch.door_opened_at = stretch.door_opened_at else uptime
-  } else {
-    self = @paused()
-  }
+  if is_slower { proposal } else { none }
 }
 
 // Its rates haven't changed since `before`, and it holds nothing from any reading since. It has
-// either been paused, or has only noted the time.
+// either only noted the time, or ended its stretch with what it held before.
 pub spec fn Learner.has_skipped_reading_since(self, before: Learner) -> Bool {
   identical(@rates, before.rates)
     and if @stretch is some(stretch) {
@@ -112,11 +117,11 @@ pub spec fn Learner.has_skipped_reading_since(self, before: Learner) -> Bool {
         and before.stretch is some(was)
         and identical(stretch, Stretch { ..was, door_opened_at: stretch.door_opened_at })
     } else {
-      identical(self, before.paused())
+      identical(@proposal, before.slower_warming())
     }
 }
 
-// It has skipped the reading or been interrupted, and so has taken nothing in.
+// It has skipped the reading or kept only its rates, and so has taken nothing in.
 pub spec fn Learner.has_learned_nothing_since(self, before: Learner) -> Bool {
   @has_skipped_reading_since(before) or @holds_only(before.rates)
 }
@@ -130,11 +135,11 @@ pub fn Learner.observe(edit self, sample: Sample) {
   if @stretch is some(before)
       and before.door_opened_at is some(opened)
       and sample.uptime - opened >= longest_passage {
-    self = @paused()
+    @keep_slower_warming()
   }
 
   if @stretch is some(before) and sample.uptime - before.last.uptime > longest_silence {
-    @interrupt()
+    @keep_only_rates()
   }
 
   if @proposal is some(proposal) and sample.uptime - proposal.made_at >= probation {

@@ -53,7 +53,7 @@ test "a measurement is adopted after twenty quiet minutes, and dropped if troubl
   expect learner.rates == Rates {}
 
   is_spoiled = each(true, false)
-  if is_spoiled { learner.interrupt() }
+  if is_spoiled { learner.keep_only_rates() }
   _ = learner.watch(truth, temperature, true, 65m, 5m)
   expect learner.rates.warming.is_near(if is_spoiled { 2.5 } else { 3.5 }, 0.001)
 }

@@ -505,18 +505,18 @@ fn Room.learn(edit self, index: Size, reading: Reading, around: Surroundings, is
     @plan.purpose is :booked
   }
 
-  has_had_draught = @draughts.pauses_learning(around.uptime)
-  if reading.is_door_open and not is_booked {
-    @learner.wait_for_door(around.uptime, is_heated)
-  } else if is_booked and (reading.is_door_open or not has_had_draught) {
-    @learner = @learner.paused()
-  } else if not has_had_draught
-      and @sensor.temperature is some(temperature)
-      and around.outside is some(outside) {
+  // A draught is first noticed with the door shut, so an open one finds nothing left to drop.
+  if @draughts.pauses_learning(around.uptime) and not reading.is_door_open {
+    @learner.keep_only_rates()
+  } else if is_booked {
+    @learner.keep_slower_warming()
+  } else if reading.is_door_open {
+    @learner.keep_heated_stretch(around.uptime, is_heated)
+  } else if @sensor.temperature is some(temperature) and around.outside is some(outside) {
     soaking = @least_soaking
     @learner.observe(Sample { uptime: around.uptime, temperature, outside, is_heated, soaking })
   } else {
-    @learner.interrupt()
+    @learner.keep_only_rates()
   }
 }
 
