@@ -215,15 +215,24 @@ spec fn Plan.prevails_over(self, rival: Booking) -> Bool {
     }
 }
 
-// `previous` is the plan from the step before.
+pub fn has_booking_now(bookings: [Booking], room: Size, now: Moment) -> Bool {
+  claim result == is_occupied(room, bookings, now)
+
+  bookings.any(booking => booking.room == room and booking.start <= now < booking.end)
+}
+
+// `is_booked` says that one of the bookings is in progress, and `previous` is the plan from the
+// step before.
 pub fn make_plan(
   bookings: [Booking],
   room: Size,
+  is_booked: Bool,
   outlook: Outlook,
   settings: Settings,
   previous: Plan,
 ) -> Plan {
   proved require outlook.floor > 0.0 and settings.is_safe()
+  proved require is_booked == is_occupied(room, bookings, outlook.now)
   claim result.goal >= outlook.floor
   claim every booking in bookings {
     if booking.is_in_progress(room, outlook.now) { not (booking.temperature > result.goal) }
@@ -247,33 +256,23 @@ pub fn make_plan(
     any booking in bookings { booking.is_due_at(time, room, outlook, settings) }
   }
 
-  var plan = Plan { goal: outlook.floor }
-  for index, booking in bookings {
-    invariant every done in bookings[..index] {
-      if done.is_in_progress(room, outlook.now) { plan.prevails_over(done) }
-    }
-
-    if booking.occupies(room, outlook.now) {
-      plan.purpose = :booked
-      plan.include(booking, until: booking.end)
-    }
-  }
-
-  is_booked = plan.purpose is :booked
   is_being_held = not is_booked and previous.purpose is :booked | :holding
   is_in_gap = is_being_held or previous.purpose is :coasting
   has_just_emptied = not is_booked and previous.purpose is :booked
 
+  var plan = Plan {
+    purpose: if is_booked { :booked } else { :frost_protection },
+    goal: outlook.floor,
+  }
+
   for booking in bookings {
     invariant if plan.changes_at is some(time) { outlook.now < time }
     invariant plan.is_set_by_one_of(bookings, room, outlook, settings)
-    invariant every each in bookings {
-      if each.is_in_progress(room, outlook.now) {
-        plan.changes_within(outlook.now, each.end) and plan.prevails_over(each)
-      }
-    }
 
-    if booking.room != room or booking.start <= outlook.now or booking.end <= outlook.now {
+    if booking.room != room or booking.end <= outlook.now { continue }
+
+    if booking.start <= outlook.now {
+      plan.include(booking, until: booking.end)
       continue
     }
 
@@ -301,10 +300,6 @@ pub fn make_plan(
   }
 
   plan
-}
-
-pub fn Booking.occupies(self, room: Size, now: Moment) -> Bool {
-  @room == room and @start <= now < @end
 }
 
 // Returns the latest time at which heating can safely begin for a booking that's still to come.

@@ -15,7 +15,12 @@ fn plan_at(
 ) -> Plan {
   rates = Rates { warming: 4.0, cooling: 0.1, warming_samples: 20, soak_samples: 20 }
   outlook = Outlook { now: at(time), temperature, outside, rates, floor: 5.0 }
-  make_plan(bookings, 0, outlook, Settings {}, previous)
+  plan_by(outlook, bookings, previous)
+}
+
+fn plan_by(outlook: Outlook, bookings: [Booking], previous: Plan) -> Plan {
+  is_booked = has_booking_now(bookings, 0, outlook.now)
+  make_plan(bookings, 0, is_booked, outlook, Settings {}, previous)
 }
 
 const yoga = booking(10h, 11h, 19.0)
@@ -123,8 +128,8 @@ test "a preheat that's far ahead carries on while the warming rate is still a gu
   rates = Rates { soak_samples: 20 }
   outlook = Outlook { now: at(7h), temperature: 18.0, outside: 5.0, rates, floor: 5.0 }
   started = Plan { purpose: :preheating, goal: 19.0 }
-  expect make_plan([yoga], 0, outlook, Settings {}, started).goal == 19.0
-  expect make_plan([yoga], 0, outlook, Settings {}, Plan {}).goal == 5.0
+  expect plan_by(outlook, [yoga], started).goal == 19.0
+  expect plan_by(outlook, [yoga], Plan {}).goal == 5.0
 }
 
 const stone = Rates {
@@ -137,7 +142,7 @@ const stone = Rates {
 
 fn plan_in_stone(time: Duration, temperature: F64, soaking: F64, previous: Plan = Plan {}) -> Plan {
   outlook = Outlook { now: at(time), temperature, outside: 5.0, rates: stone, floor: 5.0, soaking }
-  make_plan([yoga], 0, outlook, Settings {}, previous)
+  plan_by(outlook, [yoga], previous)
 }
 
 test "heavy walls bring the start forward, but don't raise the goal" {

@@ -5,7 +5,7 @@ import ./estimate { Estimate, Interval, estimate_margin }
 import ./history { Seen, fell_suddenly_within, is_left_open, is_open_since }
 import ./learner { Learner, Sample }
 import ./ledger { Payer }
-import ./planner { Booking, Outlook, Plan, Purpose, is_occupied, make_plan }
+import ./planner { Booking, Outlook, Plan, Purpose, has_booking_now, is_occupied, make_plan }
 import ./sensor { Sensor, sound_reading }
 import ./settings { Settings }
 import ./thermal { Rates, soaking_after }
@@ -68,6 +68,9 @@ pub type Room {
   pub readonly plan: Plan = Plan {},
   pub readonly condition: Condition = :fine,
   pub readonly goal: F64 = 0.0,
+
+  // It knows of a booking that's in progress, whether or not that's being heated for.
+  has_people: Bool = false,
 
   // This begins again from each believed reading.
   estimate: Estimate = Estimate.new(),
@@ -317,11 +320,9 @@ pub spec fn Room.has_goal_from(self, index: Int, around: Surroundings, settings:
     }
 }
 
-// Its plan knows of any booking that's in progress, unless it's on reserve or has no reading.
+// It knows of any booking that's in progress, unless it has no reading.
 pub spec fn Room.expects_people(self, index: Int, around: Surroundings) -> Bool {
-  if is_occupied(index, around.bookings, around.now) {
-    @plan.purpose is :booked or around.is_on_reserve or @sensor.temperature is none
-  }
+  if is_occupied(index, around.bookings, around.now) { @has_people or @sensor.temperature is none }
 }
 
 // Its plan only asks to be looked at again for something that's due.
@@ -378,8 +379,13 @@ pub fn Room.decide(
     soaking: @most_soaking,
   }
 
-  if @do_bookings_count(around) {
-    @plan = make_plan(around.bookings, index, outlook, settings, @plan)
+  // On reserve, people may come though they get no heat. Otherwise a booking that doesn't count is
+  // ignored, as its room has no reading to learn from.
+  are_counted = @do_bookings_count(around)
+  @has_people =
+    (are_counted or around.is_on_reserve) and has_booking_now(around.bookings, index, around.now)
+  if are_counted {
+    @plan = make_plan(around.bookings, index, @has_people, outlook, settings, @plan)
 
     // A booking's heat has to stop as the room's last reading gets too old.
     if @plan.goal > floor {
@@ -471,7 +477,7 @@ pub fn Room.instruct(
 
   is_heated = burner.is_lit() and reading.is_valve_open
   @last_step = LastStep { uptime: around.uptime, is_heated }
-  @learn(index, reading, around, is_heated)
+  @learn(reading, around, is_heated)
 
   open_valve = @wants_heat or burner.holds_valve_open(reading, last_payer)
   @told_open_at = if open_valve { @told_open_at else around.uptime } else { none }
@@ -497,18 +503,11 @@ pub fn Room.payer(self) -> Payer {
 }
 
 // People warm a room too, so it's only measured while it's empty and shut.
-fn Room.learn(edit self, index: Size, reading: Reading, around: Surroundings, is_heated: Bool) {
-  // On reserve the plan knows of no bookings, but their people may come anyway.
-  is_booked = if around.is_on_reserve {
-    around.bookings.any(booking => booking.occupies(index, around.now))
-  } else {
-    @plan.purpose is :booked
-  }
-
+fn Room.learn(edit self, reading: Reading, around: Surroundings, is_heated: Bool) {
   // A draught is first noticed with the door shut, so an open one finds nothing left to drop.
   if @draughts.pauses_learning(around.uptime) and not reading.is_door_open {
     @learner.keep_only_rates()
-  } else if is_booked {
+  } else if @has_people {
     @learner.keep_slower_warming()
   } else if reading.is_door_open {
     @learner.keep_heated_stretch(around.uptime, is_heated)
