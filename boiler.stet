@@ -126,12 +126,7 @@ pub fn Boiler.run_left(self, uptime: Duration) -> Duration {
 
 // Returns whether to fire. `has_demand` says that a room wants heat through a valve that's open,
 // and `can_run_on` that there's an open valve to take the rest of the shortest run.
-pub fn Boiler.command(
-  edit self,
-  uptime: Duration,
-  has_demand: Bool,
-  can_run_on: Bool = false,
-) -> Bool {
+pub fn Boiler.command(edit self, uptime: Duration, has_demand: Bool, can_run_on: Bool) -> Bool {
   proved require if @commanded_at is some(before) { before <= uptime }
   claim if not has_demand {
     result == (can_run_on and (old self).was_lit_within(@shortest_run, uptime))

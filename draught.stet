@@ -65,7 +65,7 @@ pub fn DraughtWatch.observe(
   temperature: F64,
   outside: F64,
   rates: Rates,
-  soaking: F64 = 0.0,
+  soaking: F64,
 ) {
   if rates.cooling_samples < least_cooling_samples or is_within(sensor_lag, @excused_at, uptime) {
     @mark = none
@@ -87,10 +87,10 @@ pub fn DraughtWatch.observe(
 // Returns the most that a shut room's reading may fall in `time`. This leaves out the heating, so
 // that a boiler that has failed isn't taken for a door.
 fn shut_fall(from: F64, outside: F64, rates: Rates, soaking: F64, time: Duration) -> F64 {
-  spec weather = max(from - rates.predict(from, outside, false, time), 0.0)
+  spec weather = max(from - rates.predict(from, outside, false, time, soaking: 0.0), 0.0)
   claim result.is_nan() or (result >= 0.6 and result >= 2.0 * weather + 0.6)
 
-  to_outside = max(from - rates.predict(from, outside, false, time), 0.0)
+  to_outside = max(from - rates.predict(from, outside, false, time, soaking: 0.0), 0.0)
   to_walls = max(rates.generous_soak(unmeasured_soak) * soaking * hours(time), 0.0)
   weather_factor * to_outside + walls_factor * to_walls + fall_margin
 }

@@ -44,18 +44,18 @@ test "walls that haven't been measured excuse a fall as heavy ones would" {
 
 test "after a draught, heating soon resumes, and learning much later" {
   var watch = DraughtWatch.new()
-  watch.observe(0s, 19.0, 5.0, learned)
-  watch.observe(5m, 17.0, 5.0, learned)
+  watch.observe(0s, 19.0, 5.0, learned, soaking: 0.0)
+  watch.observe(5m, 17.0, 5.0, learned, soaking: 0.0)
   expect watch.pauses_heating(24m) and not watch.pauses_heating(25m)
   expect watch.pauses_learning(12h) and not watch.pauses_learning(12h + 5m)
 }
 
 test "the fall from a door that was reported isn't taken for a draught" {
   var watch = DraughtWatch.new()
-  watch.observe(0s, 19.0, 5.0, learned)
+  watch.observe(0s, 19.0, 5.0, learned, soaking: 0.0)
   watch.excuse(1m)
   for (time, temperature) in [(5m, 17.0), (10m, 15.0), (16m, 14.5), (21m, 14.5)] {
-    watch.observe(time, temperature, 5.0, learned)
+    watch.observe(time, temperature, 5.0, learned, soaking: 0.0)
   }
 
   expect not watch.pauses_learning(21m)

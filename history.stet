@@ -48,8 +48,11 @@ pub spec fn has_fallen(from: Seen, to: Seen) -> Bool {
     and to.outside is some(outside)
     and before - after > 0.6
     and before - after
-      > 2.0 * max(before - to.rates.predict(before, outside, false, to.uptime - from.uptime), 0.0)
-        + 0.6
+      > 2.0 * weather_fall(before, outside, to.rates, to.uptime - from.uptime) + 0.6
+}
+
+spec fn weather_fall(from: F64, outside: F64, rates: Rates, time: Duration) -> F64 {
+  max(from - rates.predict(from, outside, false, time, soaking: 0.0), 0.0)
 }
 
 pub spec fn is_sudden_fall(history: [Seen], first: Int, last: Int) -> Bool {

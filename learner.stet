@@ -7,13 +7,7 @@ import ./thermal {
 }
 
 // `is_heated` is about the time from this sample until the next.
-pub data Sample {
-  uptime: Duration,
-  temperature: F64,
-  outside: F64,
-  is_heated: Bool,
-  soaking: F64 = 0.0,
-}
+pub data Sample { uptime: Duration, temperature: F64, outside: F64, is_heated: Bool, soaking: F64 }
 
 // A run of samples with nothing amiss between them, and the heating either on or off throughout.
 type Stretch {

@@ -11,11 +11,17 @@ fn Learner.watch(
   interval: Duration = 5m,
 ) -> F64 {
   for count in 0..=length / interval {
-    temperature = truth.predict(from, 0.0, is_heated, interval * count)
-    @observe(Sample { uptime: start + interval * count, temperature, outside: 0.0, is_heated })
+    temperature = truth.predict(from, 0.0, is_heated, interval * count, soaking: 0.0)
+    @observe(Sample {
+      uptime: start + interval * count,
+      temperature,
+      outside: 0.0,
+      is_heated,
+      soaking: 0.0,
+    })
   }
 
-  truth.predict(from, 0.0, is_heated, length)
+  truth.predict(from, 0.0, is_heated, length, soaking: 0.0)
 }
 
 fn Learner.watch_days(edit self, truth: Rates, first_day: Int, days: Int) {
@@ -62,7 +68,14 @@ test "a short run is measured as it ends, if it had ten minutes with hot radiato
   length = each(25m, 30m)
   var learner = Learner.new(Rates {})
   temperature = learner.watch(Rates { warming: 12.0 }, 10.0, true, 0s, length)
-  learner.observe(Sample { uptime: length, temperature, outside: 0.0, is_heated: false })
+  learner.observe(Sample {
+    uptime: length,
+    temperature,
+    outside: 0.0,
+    is_heated: false,
+    soaking: 0.0,
+  })
+
   expect learner.latest_rates().warming.is_near(if length == 30m { 7.25 } else { 2.5 }, 0.001)
 }
 
@@ -104,7 +117,14 @@ fn Learner.watch_walls(
   sample
 }
 
-const at_rest = Sample { uptime: 0s, temperature: 10.0, outside: 0.0, is_heated: false }
+const at_rest = Sample {
+  uptime: 0s,
+  temperature: 10.0,
+  outside: 0.0,
+  is_heated: false,
+  soaking: 0.0,
+}
+
 const stone = Rates { warming: 4.0, cooling: 0.01, soak: 3.0 }
 
 test "the soak is found along with the other rates, from long runs or only short ones" {

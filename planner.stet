@@ -39,7 +39,7 @@ pub data Outlook {
   outside: F64,
   rates: Rates,
   floor: F64,
-  soaking: F64 = 0.0,
+  soaking: F64,
 }
 
 // Once a room is being heated, that only stops if it could stay off for at least this long. A
@@ -100,7 +100,7 @@ pub spec fn Booking.cannot_wait(self, outlook: Outlook, settings: Settings) -> B
   time_left <= settings.longest_preheat
     and (time_left <= settings.valve_travel + settings.minimum_rest
       or (unheated < @temperature
-        and rates.predict(0.0, 0.0, true, time_left) < @temperature - unheated))
+        and rates.predict(0.0, 0.0, true, time_left, soaking: 0.0) < @temperature - unheated))
 }
 
 pub proof fn preheat_is_due_if_it_cannot_wait(

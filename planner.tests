@@ -14,7 +14,7 @@ fn plan_at(
   previous: Plan = Plan {},
 ) -> Plan {
   rates = Rates { warming: 4.0, cooling: 0.1, warming_samples: 20, soak_samples: 20 }
-  outlook = Outlook { now: at(time), temperature, outside, rates, floor: 5.0 }
+  outlook = Outlook { now: at(time), temperature, outside, rates, floor: 5.0, soaking: 0.0 }
   plan_by(outlook, bookings, previous)
 }
 
@@ -126,7 +126,15 @@ test "a coast goes on until it's time to preheat" {
 
 test "a preheat that's far ahead carries on while the warming rate is still a guess" {
   rates = Rates { soak_samples: 20 }
-  outlook = Outlook { now: at(7h), temperature: 18.0, outside: 5.0, rates, floor: 5.0 }
+  outlook = Outlook {
+    now: at(7h),
+    temperature: 18.0,
+    outside: 5.0,
+    rates,
+    floor: 5.0,
+    soaking: 0.0,
+  }
+
   started = Plan { purpose: :preheating, goal: 19.0 }
   expect plan_by(outlook, [yoga], started).goal == 19.0
   expect plan_by(outlook, [yoga], Plan {}).goal == 5.0
@@ -159,7 +167,15 @@ test "a preheat doesn't pause for air that has only run ahead of the walls" {
 
 test "walls that haven't been measured bring a warm booking's start forward, and hardly a cool one's" {
   rates = Rates { warming: 4.0, cooling: 0.05, warming_samples: 20 }
-  unmeasured = Outlook { now: at(2h), temperature: 10.0, outside: 8.0, rates, floor: 5.0 }
+  unmeasured = Outlook {
+    now: at(2h),
+    temperature: 10.0,
+    outside: 8.0,
+    rates,
+    floor: 5.0,
+    soaking: 0.0,
+  }
+
   light = Outlook { ..unmeasured, rates: Rates { ..rates, soak_samples: 20 } }
 
   toddlers = booking(10h, 12h, 21.0)
@@ -188,7 +204,7 @@ test "a preheat is due once the rates as they were measured say that it would fa
   (temperature, outside, soaking) = (20.0 * rng.float(), 25.0 * rng.float() - 10.0, rng.float())
   outlook = Outlook { now: at(10h - time_left), temperature, outside, rates, floor: 5.0, soaking }
   unheated = rates.predict(temperature, outside, false, time_left, soaking)
-  if unheated < 19.0 and rates.predict(0.0, 0.0, true, time_left) < 19.0 - unheated {
+  if unheated < 19.0 and rates.predict(0.0, 0.0, true, time_left, soaking: 0.0) < 19.0 - unheated {
     expect preheat_start(yoga, outlook, Settings {}, false) <= outlook.now
   }
 }

@@ -24,7 +24,8 @@ pub const hirer_count = 10_000
 const largest_burner = 100.0
 pub const largest_tank = 100_000.0
 
-const longest_run_on = 30m
+// The most that the shortest run may be set to.
+const shortest_run_limit = 30m
 
 // What the claims rely on. It's kept apart from `is_valid`, so that a slip there is caught.
 pub spec fn Settings.is_safe(self) -> Bool {
@@ -46,5 +47,5 @@ pub fn Settings.is_valid(self) -> Bool {
     and 0.0 < @frost_limit <= warmest_request
     and 0.0 <= @litres_per_hour <= largest_burner
     and 0.0 <= @reserve <= @order_level <= largest_tank
-    and 0s <= @shortest_run <= longest_run_on
+    and 0s <= @shortest_run <= shortest_run_limit
 }

@@ -67,7 +67,7 @@ pub fn Rates.predict(
   outside: F64,
   is_heated: Bool,
   time: Duration,
-  soaking: F64 = 0.0,
+  soaking: F64,
 ) -> F64 {
   settles_at = if is_heated { outside + (@warming - @soak) / @cooling } else { outside }
   passing_soak = @soak * (soaking - settled_soaking(is_heated))
@@ -92,17 +92,19 @@ pub fn Rates.heating_time(
   outside: F64,
   target: F64,
   time_left: Duration,
-  soaking: F64 = 0.0,
+  soaking: F64,
 ) -> Duration? {
   proved require time_left >= 0s
 
   // Heating for that long makes up what the room would lack if it were left alone.
   spec lack = target - @predict(from, outside, false, time_left, soaking)
   claim if result is some(time) {
-    0s <= time <= time_left and (lack <= 0.0 or not (@predict(0.0, 0.0, true, time) < lack))
+    0s <= time <= time_left
+      and (lack <= 0.0 or not (@predict(0.0, 0.0, true, time, soaking: 0.0) < lack))
   }
 
-  claim (result is none) == (lack > 0.0 and @predict(0.0, 0.0, true, time_left) < lack)
+  claim (result is none)
+    == (lack > 0.0 and @predict(0.0, 0.0, true, time_left, soaking: 0.0) < lack)
 
   shortfall = target - @predict(from, outside, false, time_left, soaking)
   if shortfall <= 0.0 { return 0s }
@@ -118,4 +120,4 @@ pub fn Rates.heating_time(
 }
 
 // Returns how much warmer than it'd otherwise be a room is left by heating it for `time`.
-fn Rates.gain(self, time: Duration) -> F64 { @predict(0.0, 0.0, true, time) }
+fn Rates.gain(self, time: Duration) -> F64 { @predict(0.0, 0.0, true, time, soaking: 0.0) }

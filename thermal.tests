@@ -8,24 +8,25 @@ test "predictions agree with adding up the heat a second at a time" {
     temperature += (gain - 0.1 * (temperature - 2.0)) / 3600.0
   }
 
-  expect hall.predict(12.0, 2.0, is_heated, 3h).is_near(temperature, 0.001)
+  expect hall.predict(12.0, 2.0, is_heated, 3h, soaking: 0.0).is_near(temperature, 0.001)
 }
 
 test "a room settles where its loss equals its gain" {
-  expect hall.predict(12.0, 2.0, true, 10_000h) == 32.0
-  expect hall.predict(12.0, 2.0, false, 10_000h) == 2.0
+  expect hall.predict(12.0, 2.0, true, 10_000h, soaking: 0.0) == 32.0
+  expect hall.predict(12.0, 2.0, false, 10_000h, soaking: 0.0) == 2.0
 }
 
 test "coasting and then heating for the time that's given ends at the target" {
   (from, outside, target) = (each(4.0, 12.0, 21.0), each(-5.0, 8.0), each(14.0, 19.0))
-  heating = hall.heating_time(from, outside, target, 24h) else panic("it can be reached")
-  coldest = hall.predict(from, outside, false, 24h - heating)
-  expect hall.predict(coldest, outside, true, heating).is_near(target, 0.001)
+  heating =
+    hall.heating_time(from, outside, target, 24h, soaking: 0.0) else panic("it can be reached")
+  coldest = hall.predict(from, outside, false, 24h - heating, soaking: 0.0)
+  expect hall.predict(coldest, outside, true, heating, soaking: 0.0).is_near(target, 0.001)
 }
 
 test "a room may need no heat, or more than its radiators have" {
-  expect hall.heating_time(21.0, 10.0, 15.0, 1h) == 0s
-  expect hall.heating_time(-12.0, -12.0, 19.0, 100h) is none
+  expect hall.heating_time(21.0, 10.0, 15.0, 1h, soaking: 0.0) == 0s
+  expect hall.heating_time(-12.0, -12.0, 19.0, 100h, soaking: 0.0) is none
 }
 
 const stone = Rates { warming: 4.0, cooling: 0.02, soak: 3.0 }
@@ -52,5 +53,5 @@ test "the heating time allows for what the walls are still taking, and for what 
 }
 
 test "there's no heating time if too little is left to reach the target" {
-  expect stone.heating_time(12.0, 5.0, 21.0, 2h) is none
+  expect stone.heating_time(12.0, 5.0, 21.0, 2h, soaking: 0.0) is none
 }
