@@ -2,7 +2,7 @@
 
 import ./ledger { HirerAccount, Statement }
 import ./planner { Booking }
-import ./preheater { Hall, Instructions, Report }
+import ./preheater { Hall, Instructions }
 import ./raw
 import ./room { Reading }
 import ./settings { Settings }
@@ -25,8 +25,11 @@ pub fn booking(start: Duration, end: Duration, temperature: F64, hirer: Int = 7)
 
 pub const class = booking(0s, 2h, 20.0)
 
-pub fn report_at(time: Duration, rooms: [Reading], outside: F64?) -> Report {
-  Report { now: Moment.epoch() + time, uptime: time, outside, rooms }
+// The same as `raw.Report`, but with typed times.
+pub data TypedReport { now: Moment, uptime: Duration, outside: F64?, rooms: [Reading] }
+
+pub fn report_at(time: Duration, rooms: [Reading], outside: F64?) -> TypedReport {
+  TypedReport { now: Moment.epoch() + time, uptime: time, outside, rooms }
 }
 
 // A hall that takes typed times, and the temperature outside it.
@@ -62,7 +65,7 @@ pub fn TestHall.book(edit self, bookings: [Booking]) {
   }))
 }
 
-pub fn TestHall.send(edit self, report: Report) -> Instructions {
+pub fn TestHall.send(edit self, report: TypedReport) -> Instructions {
   (now, uptime) = (report.now.micros(), report.uptime.micros())
   @hall.step(raw.Report { now, uptime, outside: report.outside, rooms: report.rooms })
 }

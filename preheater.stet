@@ -10,7 +10,7 @@ import ./ledger {
   are_sound_accounts,
 }
 import ./planner { Booking, Outlook, is_occupied }
-import ./raw
+import ./raw { Report }
 import ./room {
   Burner, Reading, Room, RoomInstruction, Surroundings, has_use_for_heat, is_due_a_preheat,
   would_lose_heat,
@@ -18,9 +18,6 @@ import ./room {
 import ./sensor { Sensor, sound_reading }
 import ./settings { Settings, hirer_count, warmest_request }
 import ./thermal { Rates }
-
-// raw.stet describes each field.
-pub data Report { now: Moment, uptime: Duration, outside: F64?, rooms: [Reading] }
 
 pub data Instructions {
   fire_boiler: Bool,
@@ -51,7 +48,9 @@ pub type BookingFault = unknown_room | bad_times | bad_temperature | bad_hirer
 // after the number of rooms, and before whether the uptime went back.
 pub type BadReport = wrong_room_count | uptime_went_back | bad_time
 
-// Each method that edits a hall claims what it leaves alone.
+// One boiler and the rooms that it heats, with their bookings, what's been learned of them and the
+// oil accounts. Make one with `new` as the daemon starts, call `step` for as long as it runs, and
+// then drop it.
 pub type Hall {
   settings: Settings,
   boiler: Boiler,
@@ -74,14 +73,14 @@ const quiet_interval = 5m
 
 // Makes a hall with one room for each of `rates`. The boiler begins with a rest, since it may have
 // been running until the daemon started.
-export fn Hall.new(raw_settings: raw.Settings, rates: [Rates]) -> Hall fails BadSetup {
+export fn Hall.new(settings: raw.Settings, rates: [Rates]) -> Hall fails BadSetup {
   claim succeeds
-    == (raw_settings.has_sound_times()
-      and raw_settings.typed().is_safe()
+    == (settings.has_sound_times()
+      and settings.typed().is_safe()
       and rates.size > 0
       and every each in rates { each.is_possible() })
   claim if succeeds {
-    identical(result.settings, raw_settings.typed())
+    identical(result.settings, settings.typed())
       and result.boiler.history.size == 0
       and result.outside.history.size == 0
       and result.bookings.size == 0
@@ -99,15 +98,15 @@ export fn Hall.new(raw_settings: raw.Settings, rates: [Rates]) -> Hall fails Bad
     result.ledger.has_accounts(rates.map(_ => 0.0), []) and result.ledger.level() is none
   }
 
-  settings = raw_settings.typed()
-  if not (raw_settings.has_sound_times() and settings.is_valid()) { fail :bad_settings }
+  typed = settings.typed()
+  if not (settings.has_sound_times() and typed.is_valid()) { fail :bad_settings }
   if rates.is_empty() { fail :no_rooms }
   if rates.find_where(each => not each.is_valid()) is some(index) { fail :bad_rates(index) }
 
   rooms = rates.map(each => Room.new(each))
-  ledger = Ledger.new(settings.litres_per_hour, rooms.size)
-  boiler = Boiler.new(settings.minimum_rest, settings.shortest_run)
-  Hall { settings, boiler, rooms, ledger }
+  ledger = Ledger.new(typed.litres_per_hour, rooms.size)
+  boiler = Boiler.new(typed.minimum_rest, typed.shortest_run)
+  Hall { settings: typed, boiler, rooms, ledger }
 }
 
 // Replaces all the bookings. They may overlap, and be in any order. If one is bad, the old ones
@@ -180,13 +179,14 @@ export fn Hall.set_level(edit self, level: F64?) fails BadLevel {
 
 // Says what the boiler and the valves should do. If it fails, switch the boiler off and leave the
 // valves alone. A full rest then begins at the next good report.
-export fn Hall.step(edit self, raw_report: raw.Report) -> Instructions fails BadReport {
-  spec report = raw_report.typed()
+export fn Hall.step(edit self, report: Report) -> Instructions fails BadReport {
+  spec now = report.typed_now()
+  spec uptime = report.typed_uptime()
 
   claim fails
     == (report.rooms.size != old @rooms.size
-      or not raw_report.has_sound_times()
-      or (old @boiler.commanded_at is some(before) and report.uptime < before))
+      or not report.has_sound_times()
+      or (old @boiler.commanded_at is some(before) and uptime < before))
   claim if succeeds {
     result.rooms.size == report.rooms.size and 0s < result.wake_in <= 5m
   }
@@ -198,7 +198,7 @@ export fn Hall.step(edit self, raw_report: raw.Report) -> Instructions fails Bad
   // open. That room wants heat, or is one that it may run on for.
   claim if succeeds and result.fire_boiler {
     any index, told in result.rooms {
-      (told.wants_heat or @may_run_on_for(old self, report, result.oil, index))
+      (told.wants_heat or @may_run_on_for(old self, uptime, result.oil, index))
         and told.open_valve
         and report.rooms[index].is_valve_open
     }
@@ -208,19 +208,19 @@ export fn Hall.step(edit self, raw_report: raw.Report) -> Instructions fails Bad
   // that it may run on for has its valve confirmed open.
   claim if succeeds and not result.has_demand(report) {
     result.fire_boiler
-      == ((old @boiler).was_lit_within(@settings.shortest_run, report.uptime)
+      == ((old @boiler).was_lit_within(@settings.shortest_run, uptime)
         and any index, reading in report.rooms {
-          reading.is_valve_open and @may_run_on_for(old self, report, result.oil, index)
+          reading.is_valve_open and @may_run_on_for(old self, uptime, result.oil, index)
         })
   }
 
   // So with sound valves and sensors, and oil to spare, nothing cuts a run short.
   claim if succeeds
-      and (old @boiler).was_lit_within(@settings.shortest_run, report.uptime)
+      and (old @boiler).was_lit_within(@settings.shortest_run, uptime)
       and result.oil is not :on_reserve
       and every index, room in @rooms {
         if (old @ledger).payers[index] is not :nobody {
-          report.rooms[index].is_valve_open and room.sensor.has_recent_reading(report.uptime)
+          report.rooms[index].is_valve_open and room.sensor.has_recent_reading(uptime)
         }
       } {
     result.fire_boiler
@@ -229,7 +229,7 @@ export fn Hall.step(edit self, raw_report: raw.Report) -> Instructions fails Bad
   // It doesn't run on past the shortest run, or for a hirer past their room's 48 hours, for as long
   // as the daemon is told to sleep.
   claim if succeeds and result.is_running_on(report) {
-    last = report.uptime + (result.wake_in - 1us)
+    last = uptime + (result.wake_in - 1us)
     @settings.shortest_run > 0s
       and @boiler.was_lit_within(@settings.shortest_run, last)
       and every index, room in @rooms {
@@ -239,8 +239,7 @@ export fn Hall.step(edit self, raw_report: raw.Report) -> Instructions fails Bad
 
   // **Rest.** What the daemon is told is the history that Boiler's claim is about.
   claim if succeeds {
-    @boiler.history
-      == old @boiler.history + [Command { at: report.uptime, fire: result.fire_boiler }]
+    @boiler.history == old @boiler.history + [Command { at: uptime, fire: result.fire_boiler }]
   } else {
     @boiler.history.size == 0
   }
@@ -250,7 +249,7 @@ export fn Hall.step(edit self, raw_report: raw.Report) -> Instructions fails Bad
     every index, told in result.rooms {
       if told.wants_heat {
         told.open_valve
-          and if report.rooms[index].is_valve_open and (old @boiler).is_ready(report.uptime) {
+          and if report.rooms[index].is_valve_open and (old @boiler).is_ready(uptime) {
             result.fire_boiler
           }
       }
@@ -264,10 +263,10 @@ export fn Hall.step(edit self, raw_report: raw.Report) -> Instructions fails Bad
       if not told.wants_heat {
         told.open_valve
           == if result.is_running_on(report) {
-            @may_run_on_for(old self, report, result.oil, index)
+            @may_run_on_for(old self, uptime, result.oil, index)
           } else {
             report.rooms[index].is_valve_open
-              and @boiler.has_stopped_within(@settings.overrun, report.uptime)
+              and @boiler.has_stopped_within(@settings.overrun, uptime)
           }
       }
     }
@@ -279,7 +278,7 @@ export fn Hall.step(edit self, raw_report: raw.Report) -> Instructions fails Bad
     every index, told in result.rooms {
       given = sound_reading(report.rooms[index].temperature)
       told.has_sensor_fault
-        == (given is none or (old @rooms)[index].sensor.is_stuck_at(given, report.uptime))
+        == (given is none or (old @rooms)[index].sensor.is_stuck_at(given, uptime))
     }
   }
 
@@ -287,15 +286,15 @@ export fn Hall.step(edit self, raw_report: raw.Report) -> Instructions fails Bad
   claim if succeeds {
     every index, room in @rooms {
       before = (old @rooms)[index].sensor
-      room.sensor.has_read(before, report.rooms[index].temperature, report.uptime)
+      room.sensor.has_read(before, report.rooms[index].temperature, uptime)
     }
   }
 
   // The same goes for the outside sensor.
   claim if succeeds {
     given = sound_reading(report.outside)
-    result.has_outside_fault == (given is none or (old @outside).is_stuck_at(given, report.uptime))
-      and @outside.has_read(old @outside, report.outside, report.uptime)
+    result.has_outside_fault == (given is none or (old @outside).is_stuck_at(given, uptime))
+      and @outside.has_read(old @outside, report.outside, uptime)
   } else {
     @outside.history.size == 0
   }
@@ -333,7 +332,7 @@ export fn Hall.step(edit self, raw_report: raw.Report) -> Instructions fails Bad
   // would go out of the door. This and the next claim give way to the reserve.
   claim if succeeds and result.oil is not :on_reserve {
     every index, reading in report.rooms {
-      if @rooms[index].is_booked_and_cold(index, @bookings, report.now) {
+      if @rooms[index].is_booked_and_cold(index, @bookings, now) {
         result.rooms[index].wants_heat or would_lose_heat(result.rooms[index].condition, reading)
       }
     }
@@ -343,8 +342,8 @@ export fn Hall.step(edit self, raw_report: raw.Report) -> Instructions fails Bad
   // no more than its rates say it needs. That takes a reading within the last 48 hours.
   claim if succeeds and result.oil is not :on_reserve {
     every index, told in result.rooms {
-      if @rooms[index].sensor.has_recent_reading(report.uptime)
-          and is_due_a_preheat(index, @outlook(old self, report, index), @bookings, @settings) {
+      if @rooms[index].sensor.has_recent_reading(uptime)
+          and is_due_a_preheat(index, @outlook(old self, now, index), @bookings, @settings) {
         told.wants_heat or would_lose_heat(told.condition, report.rooms[index])
       }
     }
@@ -354,7 +353,7 @@ export fn Hall.step(edit self, raw_report: raw.Report) -> Instructions fails Bad
   // reported.
   claim every index, room in @rooms {
     if succeeds {
-      room.has_seen((old @rooms)[index], report.rooms[index], report.uptime, @outside.temperature)
+      room.has_seen((old @rooms)[index], report.rooms[index], uptime, @outside.temperature)
     } else {
       room.is_fresh()
     }
@@ -364,23 +363,21 @@ export fn Hall.step(edit self, raw_report: raw.Report) -> Instructions fails Bad
   claim if succeeds {
     every index, told in result.rooms {
       (told.condition is :door_left_open)
-        == is_left_open(@rooms[index].history, report.uptime, @settings.door_grace)
+        == is_left_open(@rooms[index].history, uptime, @settings.door_grace)
     }
   }
 
   // There's only a draught for 20 minutes after a fall that the weather doesn't explain.
   claim if succeeds {
     every index, told in result.rooms {
-      if told.condition is :draught {
-        fell_suddenly_within(@rooms[index].history, 20m, report.uptime)
-      }
+      if told.condition is :draught { fell_suddenly_within(@rooms[index].history, 20m, uptime) }
     }
   }
 
   // **Thrift.** A room that's already warm enough wants no heat.
   claim if succeeds {
     every index, room in @rooms {
-      if room.is_warm_enough(index, @bookings, report.now, @settings) {
+      if room.is_warm_enough(index, @bookings, now, @settings) {
         not result.rooms[index].wants_heat
       }
     }
@@ -390,7 +387,7 @@ export fn Hall.step(edit self, raw_report: raw.Report) -> Instructions fails Bad
   claim if succeeds {
     every index, told in result.rooms {
       if told.wants_heat {
-        has_use_for_heat(index, @outlook(old self, report, index), @bookings, @settings)
+        has_use_for_heat(index, @outlook(old self, now, index), @bookings, @settings)
       }
     }
   }
@@ -401,8 +398,8 @@ export fn Hall.step(edit self, raw_report: raw.Report) -> Instructions fails Bad
     every index, room in @rooms {
       if result.rooms[index].wants_heat
           and room.temperature() >= @settings.frost_limit + 3.0 + 0.5 {
-        room.sensor.has_recent_reading(report.uptime)
-          and room.sensor.has_recent_reading(report.uptime + (result.wake_in - 1us))
+        room.sensor.has_recent_reading(uptime)
+          and room.sensor.has_recent_reading(uptime + (result.wake_in - 1us))
       }
     }
   }
@@ -411,15 +408,13 @@ export fn Hall.step(edit self, raw_report: raw.Report) -> Instructions fails Bad
   // past the time at which its preheat is due, unless the room's plan is already that warm.
   claim if succeeds and result.oil is not :on_reserve {
     every index, room in @rooms {
-      if room.sensor.has_recent_reading(report.uptime) {
+      if room.sensor.has_recent_reading(uptime) {
         every booking in @bookings {
-          (if booking.is_in_progress(index, report.now) {
-            result.wake_in <= booking.end - report.now
-          })
-            and if booking.is_to_come(index, report.now) {
-              due = booking.preheat_due(@outlook(old self, report, index), @settings)
-              result.wake_in <= booking.start - report.now
-                and (room.plan.goal >= booking.temperature or result.wake_in <= due - report.now)
+          (if booking.is_in_progress(index, now) { result.wake_in <= booking.end - now })
+            and if booking.is_to_come(index, now) {
+              due = booking.preheat_due(@outlook(old self, now, index), @settings)
+              result.wake_in <= booking.start - now
+                and (room.plan.goal >= booking.temperature or result.wake_in <= due - now)
             }
         }
       }
@@ -429,7 +424,7 @@ export fn Hall.step(edit self, raw_report: raw.Report) -> Instructions fails Bad
   // Nor does it sleep past the end of a rest that's keeping heat from a room, or for more than a
   // minute while a valve is open.
   claim if succeeds and result.rooms.any(told => told.wants_heat) {
-    @boiler.is_ready(report.uptime) or not @boiler.is_ready(report.uptime + (result.wake_in - 1us))
+    @boiler.is_ready(uptime) or not @boiler.is_ready(uptime + (result.wake_in - 1us))
   }
 
   claim if succeeds and result.rooms.any(told => told.open_valve) { result.wake_in <= 1m }
@@ -440,13 +435,11 @@ export fn Hall.step(edit self, raw_report: raw.Report) -> Instructions fails Bad
   claim if succeeds {
     result.wake_in == (if result.rooms.any(told => told.open_valve) { 1m } else { 5m })
       or (result.rooms.any(told => told.wants_heat)
-        and @boiler.has_rest_ending_in(result.wake_in, report.uptime))
-      or (result.is_running_on(report) and @has_running_on_due_in(result.wake_in, report.uptime))
+        and @boiler.has_rest_ending_in(result.wake_in, uptime))
+      or (result.is_running_on(report) and @has_running_on_due_in(result.wake_in, uptime))
       or (result.oil is not :on_reserve and any index, room in @rooms {
-        outlook = @outlook(old self, report, index)
-        room.has_something_due_in(
-          result.wake_in, index, outlook, report.uptime, @bookings, @settings,
-        )
+        outlook = @outlook(old self, now, index)
+        room.has_something_due_in(result.wake_in, index, outlook, uptime, @bookings, @settings)
       })
   }
 
@@ -466,7 +459,7 @@ export fn Hall.step(edit self, raw_report: raw.Report) -> Instructions fails Bad
     counted = @ledger.charged() - (old @ledger).charged()
     @ledger.has_drawn(old @ledger, counted)
       and if (old @boiler).is_firing() {
-        0 <= (old @ledger).stretch(report.uptime) - counted < @rooms.size
+        0 <= (old @ledger).stretch(uptime) - counted < @rooms.size
       } else {
         counted == 0
       }
@@ -477,12 +470,12 @@ export fn Hall.step(edit self, raw_report: raw.Report) -> Instructions fails Bad
 
   // **Who pays.** The oil that's counted is shared equally among the payers that the step before
   // named.
-  claim if succeeds { @ledger.has_shared_out(old @ledger, report.uptime) }
+  claim if succeeds { @ledger.has_shared_out(old @ledger, uptime) }
 
   // While the boiler runs on, each room that it may run on for keeps its payer.
   claim if succeeds and result.is_running_on(report) {
     every index, payer in @ledger.payers {
-      is_kept = @may_run_on_for(old self, report, result.oil, index)
+      is_kept = @may_run_on_for(old self, uptime, result.oil, index)
       payer == if is_kept { (old @ledger).payers[index] } else { :nobody }
     }
   }
@@ -501,7 +494,7 @@ export fn Hall.step(edit self, raw_report: raw.Report) -> Instructions fails Bad
   claim if succeeds {
     every index, room in @rooms {
       if room.plan.set_by is not none {
-        room.plan.is_set_fairly(@bookings, index, @outlook(old self, report, index), @settings)
+        room.plan.is_set_fairly(@bookings, index, @outlook(old self, now, index), @settings)
       }
     }
   }
@@ -531,13 +524,13 @@ export fn Hall.step(edit self, raw_report: raw.Report) -> Instructions fails Bad
   // **People.** Nothing is learned during a booking, whether or not it's being heated for.
   claim if succeeds {
     every index, room in @rooms {
-      if is_occupied(index, @bookings, report.now) {
+      if is_occupied(index, @bookings, now) {
         room.learner.has_learned_nothing_since((old @rooms)[index].learner)
       }
     }
   }
 
-  if @fault_in(raw_report) is some(fault) {
+  if @fault_in(report) is some(fault) {
     // The times that we hold can no longer be trusted, so this is treated like a restart.
     @boiler = Boiler.new(@settings.minimum_rest, @settings.shortest_run)
     @outside = Sensor.new()
@@ -546,43 +539,41 @@ export fn Hall.step(edit self, raw_report: raw.Report) -> Instructions fails Bad
     fail fault
   }
 
-  checked = raw_report.typed()
-  prove identical(checked, report)
-  @ledger.count(checked.uptime)
+  @ledger.count(report.typed_uptime())
   oil = @ledger.oil(@settings)
 
-  @outside.observe(checked.outside, checked.uptime)
+  @outside.observe(report.outside, report.typed_uptime())
   outside = @outside.temperature
   around = Surroundings {
-    now: checked.now,
-    uptime: checked.uptime,
+    now: report.typed_now(),
+    uptime: report.typed_uptime(),
     outside,
     bookings: @bookings,
     is_on_reserve: oil is :on_reserve,
   }
 
-  has_demand = decide_rooms(edit @rooms, checked.rooms, around, @settings)
+  has_demand = decide_rooms(edit @rooms, report.rooms, around, @settings)
   release_hirers(edit @ledger, @rooms, around)
-  can_run_on = has_valve_to_run_on_for(checked.rooms, @ledger.payers)
-  fire_boiler = @boiler.command(checked.uptime, has_demand, can_run_on)
+  can_run_on = has_valve_to_run_on_for(report.rooms, @ledger.payers)
+  fire_boiler = @boiler.command(around.uptime, has_demand, can_run_on)
 
-  is_overrun = @boiler.overrun_left(checked.uptime, @settings.overrun) > 0s
+  is_overrun = @boiler.overrun_left(around.uptime, @settings.overrun) > 0s
   burner = burner_state(fire_boiler, has_demand, is_overrun)
-  rooms = instruct_rooms(edit @rooms, checked.rooms, around, @settings, burner, @ledger.payers)
+  rooms = instruct_rooms(edit @rooms, report.rooms, around, @settings, burner, @ledger.payers)
 
   // Running on is charged just as the stretch before it was.
   if burner is not :running_on { @ledger.set_payers(@rooms.map(room => room.payer())) }
 
-  wake_in = @time_to_wake(checked, rooms, burner)
+  wake_in = @time_to_wake(around, rooms, burner)
   Instructions { fire_boiler, rooms, wake_in, has_outside_fault: outside is none, oil }
 }
 
 // What a room had to go by in the step that took the hall from `before` to this.
-spec fn Hall.outlook(self, before: Hall, report: Report, index: Int) -> Outlook {
+spec fn Hall.outlook(self, before: Hall, now: Moment, index: Int) -> Outlook {
   require 0 <= index < min(@rooms.size, before.rooms.size)
 
   rates = before.rooms[index].learner.rates
-  @rooms[index].outlook(rates, report.now, @outside.temperature, @settings)
+  @rooms[index].outlook(rates, now, @outside.temperature, @settings)
 }
 
 // A room wants heat through a valve that's confirmed open.
@@ -600,13 +591,13 @@ spec fn Instructions.is_running_on(self, report: Report) -> Bool {
 
 // The room shared the oil of the stretch that the step from `before` to this has ended. If a hirer
 // paid, the tank isn't on reserve and the room's bookings haven't lapsed.
-spec fn Hall.may_run_on_for(self, before: Hall, report: Report, oil: Oil, index: Int) -> Bool {
+spec fn Hall.may_run_on_for(self, before: Hall, uptime: Duration, oil: Oil, index: Int) -> Bool {
   require 0 <= index < min(@rooms.size, before.ledger.payers.size)
 
   match before.ledger.payers[index] {
     :nobody => false
     :frost => true
-    :hirer(_) => oil is not :on_reserve and @rooms[index].sensor.has_recent_reading(report.uptime)
+    :hirer(_) => oil is not :on_reserve and @rooms[index].sensor.has_recent_reading(uptime)
   }
 }
 
@@ -741,7 +732,7 @@ fn instruct_rooms(
   instructions
 }
 
-fn Hall.fault_in(self, report: raw.Report) -> BadReport? {
+fn Hall.fault_in(self, report: Report) -> BadReport? {
   if report.rooms.size != @rooms.size { return :wrong_room_count }
   if not report.has_sound_times() { return :bad_time }
   if @boiler.commanded_at is some(before) and report.uptime < before.micros() {
@@ -751,41 +742,46 @@ fn Hall.fault_in(self, report: raw.Report) -> BadReport? {
   none
 }
 
-fn Hall.time_to_wake(self, report: Report, rooms: [RoomInstruction], burner: Burner) -> Duration {
+fn Hall.time_to_wake(
+  self,
+  around: Surroundings,
+  rooms: [RoomInstruction],
+  burner: Burner,
+) -> Duration {
   claim 0s < result <= if rooms.any(told => told.open_valve) { 1m } else { 5m }
-  claim if rooms.any(told => told.wants_heat) and @boiler.rest_left(report.uptime) > 0s {
-    result <= @boiler.rest_left(report.uptime)
+  claim if rooms.any(told => told.wants_heat) and @boiler.rest_left(around.uptime) > 0s {
+    result <= @boiler.rest_left(around.uptime)
   }
 
   claim every room in @rooms {
-    if room.plan.changes_at is some(time) and report.now < time { result <= time - report.now }
+    if room.plan.changes_at is some(time) and around.now < time { result <= time - around.now }
   }
 
-  claim if burner is :running_on and @boiler.run_left(report.uptime) > 0s {
-    result <= @boiler.run_left(report.uptime)
+  claim if burner is :running_on and @boiler.run_left(around.uptime) > 0s {
+    result <= @boiler.run_left(around.uptime)
   }
 
   claim every index, room in @rooms {
-    left = room.sensor.recent_for(report.uptime)
+    left = room.sensor.recent_for(around.uptime)
     if burner is :running_on and @ledger.payers[index] is :hirer(_) and left > 0s { result <= left }
   }
 
   claim result == (if rooms.any(told => told.open_valve) { 1m } else { 5m })
-    or (rooms.any(told => told.wants_heat) and result == @boiler.rest_left(report.uptime))
-    or (burner is :running_on and @has_running_on_due_in(result, report.uptime))
+    or (rooms.any(told => told.wants_heat) and result == @boiler.rest_left(around.uptime))
+    or (burner is :running_on and @has_running_on_due_in(result, around.uptime))
     or any room in @rooms {
-      room.plan.changes_at is some(time) and result == time - report.now
+      room.plan.changes_at is some(time) and result == time - around.now
     }
 
   var wait = if rooms.any(told => told.open_valve) { busy_interval } else { quiet_interval }
-  if rooms.any(told => told.wants_heat) { wait = sooner(wait, @boiler.rest_left(report.uptime)) }
-  if burner is :running_on { wait = sooner(wait, @boiler.run_left(report.uptime)) }
+  if rooms.any(told => told.wants_heat) { wait = sooner(wait, @boiler.rest_left(around.uptime)) }
+  if burner is :running_on { wait = sooner(wait, @boiler.run_left(around.uptime)) }
   for index, room in @rooms {
-    if room.plan.changes_at is some(time) { wait = sooner(wait, time - report.now) }
+    if room.plan.changes_at is some(time) { wait = sooner(wait, time - around.now) }
 
     // Its booking may be gone, and then its plan doesn't look out for the end of the 48 hours.
     if burner is :running_on and @ledger.payers[index] is :hirer(_) {
-      wait = sooner(wait, room.sensor.recent_for(report.uptime))
+      wait = sooner(wait, room.sensor.recent_for(around.uptime))
     }
   }
 

@@ -1,5 +1,6 @@
 import ./helpers {
-  TestHall, booking, class, cool, minutes, report_at, valve_and_door_open, valve_open, valve_shut,
+  TestHall, TypedReport, booking, class, cool, minutes, report_at, valve_and_door_open, valve_open,
+  valve_shut,
 }
 import ./thermal { hours }
 
@@ -92,11 +93,11 @@ test "a bad report counts as a stop, and the hall recovers from it" {
 test "a time that's out of range is refused before the uptime is compared, and the limits are taken" {
   var hall = Hall.new(raw.Settings.typical(), [Rates {}])
   rooms = [valve_shut(10.0)]
-  _ = hall.step(raw.Report { now: 0, uptime: 1h.micros(), outside: 0.0, rooms })
+  _ = hall.step(Report { now: 0, uptime: 1h.micros(), outside: 0.0, rooms })
   limit = each(-(1 << 59), 1 << 59)
   (now, uptime) = each((limit + limit.sign(), 0), (0, limit + limit.sign()))
-  expect hall.step(raw.Report { now, uptime, outside: none, rooms }) fails :bad_time
-  _ = hall.step(raw.Report { now: limit, uptime: limit, outside: none, rooms })
+  expect hall.step(Report { now, uptime, outside: none, rooms }) fails :bad_time
+  _ = hall.step(Report { now: limit, uptime: limit, outside: none, rooms })
 }
 
 test "settings that would switch off a protection are refused" {
@@ -506,7 +507,8 @@ test "hirers are numbered from 0 to 9,999" {
 test "setting the calendar forward doesn't shorten the boiler's rest" {
   var hall = started_hall()
   hall.book([yoga])
-  told = hall.send(Report { now: yoga.start, uptime: 1m, outside: 0.0, rooms: [valve_open(9.0)] })
+  told =
+    hall.send(TypedReport { now: yoga.start, uptime: 1m, outside: 0.0, rooms: [valve_open(9.0)] })
 
   expect told.rooms[0].wants_heat and not told.fire_boiler
 }

@@ -2,7 +2,6 @@
 // C's call would abort if it passed a Moment or a Duration that was out of that type's range.
 
 import ./planner
-import ./preheater
 import ./room { Reading }
 import ./settings
 
@@ -96,8 +95,8 @@ pub fn Settings.has_sound_times(self) -> Bool {
 pub fn Booking.has_sound_times(self) -> Bool { is_time(@start) and is_time(@end) }
 pub fn Report.has_sound_times(self) -> Bool { is_time(@now) and is_time(@uptime) }
 
-// Each of these gives the record that the rest of the library uses. Test its times first, since one
-// that's out of range would be clamped.
+// Each of these gives the record or the time that the rest of the library uses. Test the times
+// first, since one that's out of range would be clamped.
 pub fn Settings.typed(self) -> settings.Settings {
   claim if @has_sound_times() { identical(Settings.from(result), self) }
 
@@ -124,13 +123,16 @@ pub fn Booking.typed(self) -> planner.Booking {
   planner.Booking { room: @room, start, end, temperature: @temperature, hirer: @hirer }
 }
 
-pub fn Report.typed(self) -> preheater.Report {
-  claim if @has_sound_times() {
-    result.now.micros() == @now and result.uptime.micros() == @uptime
-  }
+pub fn Report.typed_now(self) -> Moment {
+  claim if @has_sound_times() { result.micros() == @now }
 
-  (now, uptime) = (Moment.epoch() + @now * 1us, @uptime * 1us)
-  preheater.Report { now, uptime, outside: @outside, rooms: @rooms }
+  Moment.epoch() + @now * 1us
+}
+
+pub fn Report.typed_uptime(self) -> Duration {
+  claim if @has_sound_times() { result.micros() == @uptime }
+
+  @uptime * 1us
 }
 
 pub fn Settings.from(typed: settings.Settings) -> Settings {

@@ -1,12 +1,11 @@
 // The accounts and the tank, as a caller sees them. Figures are in litres.
 
 import ../helpers {
-  TestHall, booking, class, cool, frosty, hall_with_oil, report_at, valve_and_door_open, valve_open,
-  valve_shut,
+  TestHall, TypedReport, booking, class, cool, frosty, hall_with_oil, report_at,
+  valve_and_door_open, valve_open, valve_shut,
 }
 import ../ledger { HirerAccount, Oil, Statement }
 import ../planner { Booking }
-import ../preheater { Report }
 import ../settings { Settings }
 import ../thermal { Rates }
 
@@ -30,7 +29,7 @@ test "a hirer pays the same with a report each second, or if the calendar is put
   for count in 0..=70m / interval {
     uptime = interval * count
     now = Moment.epoch() + uptime - if uptime >= 30m { put_back } else { 0s }
-    _ = hall.send(Report { now, uptime, outside: 10.0, rooms: [cool] })
+    _ = hall.send(TypedReport { now, uptime, outside: 10.0, rooms: [cool] })
   }
 
   expect hall.hirers() == [(7, 3.0)] and hall.statement().level == 997.0
@@ -128,7 +127,7 @@ test "the longest stretches that the clock allows are counted, however often it 
   longest = (1 << 59) * 1us
   for _ in 0..10 {
     for time in [-longest, 10m - longest, longest] {
-      _ = hall.send(Report {
+      _ = hall.send(TypedReport {
         now: Moment.epoch(),
         uptime: time,
         outside: 0.0,

@@ -2,10 +2,10 @@
 // NOTES.md, over drawn days.
 
 import random
-import ../helpers { TestHall }
+import ../helpers { TestHall, TypedReport }
 import ../ledger { Oil }
 import ../planner { Booking }
-import ../preheater { Instructions, Report }
+import ../preheater { Instructions }
 import ../room { Reading }
 import ../settings { Settings }
 import ../thermal { Rates }
@@ -46,7 +46,7 @@ fn Model.oil(self) -> Oil {
 }
 
 // Returns the rooms that want heat through a valve that's confirmed open.
-fn Model.demand(self, report: Report, told: Instructions) -> List<Sharer> {
+fn Model.demand(self, report: TypedReport, told: Instructions) -> List<Sharer> {
   var sharers = List<Sharer>()
   for index, room in told.rooms {
     is_open = room.condition is :door_left_open | :draught
@@ -66,7 +66,7 @@ fn Model.demand(self, report: Report, told: Instructions) -> List<Sharer> {
   sharers
 }
 
-fn Model.choose_payers(edit self, report: Report, told: Instructions) {
+fn Model.choose_payers(edit self, report: TypedReport, told: Instructions) {
   (uptime, was_firing) = (report.uptime, not @paying.is_empty())
   demand = @demand(report, told)
   if not demand.is_empty() {
@@ -85,7 +85,7 @@ fn Model.choose_payers(edit self, report: Report, told: Instructions) {
   expect told.fire_boiler == is_firing
 }
 
-fn Model.check_valves(self, report: Report, told: Instructions) {
+fn Model.check_valves(self, report: TypedReport, told: Instructions) {
   is_overrun = @paying.is_empty() and @stopped_at is some(stop) and report.uptime - stop < 3m
   for index, room in told.rooms {
     is_held = @paying.any(sharer => sharer.room == index)
@@ -154,7 +154,7 @@ test "a hall agrees with the model, and until it's on reserve heats as one witho
         hall.set_accounts(List.filled(room_count, 0.0), [])
       }
       8 => {
-        bad = Report { now, uptime, outside: 10.0, rooms: [] }
+        bad = TypedReport { now, uptime, outside: 10.0, rooms: [] }
         expect hall.send(bad) fails :wrong_room_count
         expect unmetered.send(bad) fails :wrong_room_count
         (model.paying, model.stopped_at) = ([], none)
@@ -163,7 +163,7 @@ test "a hall agrees with the model, and until it's on reserve heats as one witho
     }
 
     rooms = List.filled_by(room_count, _ => draw_reading(edit rng))
-    report = Report { now, uptime, outside: 10.0, rooms }
+    report = TypedReport { now, uptime, outside: 10.0, rooms }
     told = hall.send(report)
     model.burn(wait)
     expect told.oil == model.oil()

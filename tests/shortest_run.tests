@@ -1,10 +1,10 @@
 // The shortest run, as a caller sees it. Figures are in litres.
 
 import ../helpers {
-  TestHall, booking, cool, frosty, hall_with_oil, minutes, report_at, valve_and_door_open,
-  valve_open,
+  TestHall, TypedReport, booking, cool, frosty, hall_with_oil, minutes, report_at,
+  valve_and_door_open, valve_open,
 }
-import ../preheater { Instructions, Report }
+import ../preheater { Instructions }
 import ../room { Reading }
 
 fn unconfirmed(room: Reading) -> Reading { Reading { ..room, is_valve_open: false } }
@@ -68,7 +68,7 @@ test "a canceled booking pays for the rest of its run, even if the calendar is p
   for minute in 13..=20 {
     uptime = 1m * minute
     now = Moment.epoch() + uptime - if minute >= 15 { put_back } else { 0s }
-    told = hall.send(Report { now, uptime, outside: 10.0, rooms: [cool] })
+    told = hall.send(TypedReport { now, uptime, outside: 10.0, rooms: [cool] })
     expect told.fire_boiler == (minute < 20)
     expect told.rooms[0].goal == 5.0 and told.rooms[0].purpose == :frost_protection
   }
