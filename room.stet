@@ -277,6 +277,8 @@ pub spec fn Room.has_decision_of(self, before: Room) -> Bool {
   })
 }
 
+// The rules that the first half of a step leaves a room with. Each is named for the claim on
+// `Hall.step` that rests on it.
 pub spec fn Room.is_decided(
   self,
   index: Int,
@@ -285,26 +287,83 @@ pub spec fn Room.is_decided(
   settings: Settings,
 ) -> Bool {
   outlook = @outlook(@learner.rates, around.now, around.outside, settings)
-  are_bookings_counted = @sensor.has_recent_reading(around.uptime) and not around.is_on_reserve
-  (if @risks_frost(settings) or outlook.temperature < outlook.floor { @wants_heat })
-    and (if (not around.is_on_reserve and @is_booked_and_cold(index, around.bookings, around.now))
-        or (are_bookings_counted and is_due_a_preheat(index, outlook, around.bookings, settings)) {
-          @wants_heat or would_lose_heat(@condition, reading)
-        })
-    and (if @is_warm_enough(index, around.bookings, around.now, settings) { not @wants_heat })
-    and (@condition is :door_left_open)
-      == is_left_open(@history, around.uptime, settings.door_grace)
-    and (if @condition is :draught { fell_suddenly_within(@history, 20m, around.uptime) })
-    and (if @wants_heat { has_use_for_heat(index, outlook, around.bookings, settings) })
-    and (if @wants_heat and around.is_on_reserve { @temperature() < @frost_goal(settings) + 0.5 })
-    and @plan.goal >= outlook.floor
-    and (if @wants_heat and @temperature() >= settings.frost_limit + 3.0 + 0.5 {
-      are_bookings_counted
-        and @plan.changes_within(around.now, around.now + @sensor.recent_for(around.uptime))
-    })
-    and every booking in around.bookings {
-      if are_bookings_counted { @plan.looks_again_in_time(booking, index, outlook, settings) }
-    }
+  @keeps_frost_rule(outlook, settings)
+    and @keeps_comfort_rule(index, reading, around)
+    and @keeps_preheat_rule(index, reading, outlook, around, settings)
+    and @keeps_excuses_rule(around.uptime, settings)
+    and @keeps_thrift_rule(index, outlook, around, settings)
+    and @keeps_reserve_rule(around, settings)
+    and @keeps_lapsed_bookings_rule(around, settings)
+    and @keeps_waking_rule(index, outlook, around, settings)
+}
+
+// This is what `do_bookings_count` has to work out.
+spec fn Room.may_heat_bookings(self, around: Surroundings) -> Bool {
+  @sensor.has_recent_reading(around.uptime) and not around.is_on_reserve
+}
+
+// This covers a room without its sensor too, whose floor is higher.
+spec fn Room.keeps_frost_rule(self, outlook: Outlook, settings: Settings) -> Bool {
+  @plan.goal >= outlook.floor
+    and if @risks_frost(settings) or outlook.temperature < outlook.floor { @wants_heat }
+}
+
+spec fn Room.keeps_comfort_rule(self, index: Int, reading: Reading, around: Surroundings) -> Bool {
+  if not around.is_on_reserve and @is_booked_and_cold(index, around.bookings, around.now) {
+    @wants_heat or would_lose_heat(@condition, reading)
+  }
+}
+
+spec fn Room.keeps_preheat_rule(
+  self,
+  index: Int,
+  reading: Reading,
+  outlook: Outlook,
+  around: Surroundings,
+  settings: Settings,
+) -> Bool {
+  if @may_heat_bookings(around) and is_due_a_preheat(index, outlook, around.bookings, settings) {
+    @wants_heat or would_lose_heat(@condition, reading)
+  }
+}
+
+spec fn Room.keeps_excuses_rule(self, uptime: Duration, settings: Settings) -> Bool {
+  (@condition is :door_left_open) == is_left_open(@history, uptime, settings.door_grace)
+    and if @condition is :draught { fell_suddenly_within(@history, 20m, uptime) }
+}
+
+spec fn Room.keeps_thrift_rule(
+  self,
+  index: Int,
+  outlook: Outlook,
+  around: Surroundings,
+  settings: Settings,
+) -> Bool {
+  (if @is_warm_enough(index, around.bookings, around.now, settings) { not @wants_heat })
+    and if @wants_heat { has_use_for_heat(index, outlook, around.bookings, settings) }
+}
+
+spec fn Room.keeps_reserve_rule(self, around: Surroundings, settings: Settings) -> Bool {
+  if @wants_heat and around.is_on_reserve { @temperature() < @frost_goal(settings) + 0.5 }
+}
+
+spec fn Room.keeps_lapsed_bookings_rule(self, around: Surroundings, settings: Settings) -> Bool {
+  if @wants_heat and @temperature() >= settings.frost_limit + 3.0 + 0.5 {
+    @may_heat_bookings(around)
+      and @plan.changes_within(around.now, around.now + @sensor.recent_for(around.uptime))
+  }
+}
+
+spec fn Room.keeps_waking_rule(
+  self,
+  index: Int,
+  outlook: Outlook,
+  around: Surroundings,
+  settings: Settings,
+) -> Bool {
+  every booking in around.bookings {
+    if @may_heat_bookings(around) { @plan.looks_again_in_time(booking, index, outlook, settings) }
+  }
 }
 
 // Its plan's goal is set by one of its bookings, if they count, or else is that of frost
@@ -313,7 +372,7 @@ pub spec fn Room.has_goal_from(self, index: Int, around: Surroundings, settings:
   outlook = @outlook(@learner.rates, around.now, around.outside, settings)
   is_open = @condition is :door_left_open | :draught
   @goal == (if is_open { outlook.floor } else { @plan.goal })
-    and if @sensor.has_recent_reading(around.uptime) and not around.is_on_reserve {
+    and if @may_heat_bookings(around) {
       @plan.is_set_fairly(around.bookings, index, outlook, settings)
     } else {
       @plan.set_by is none and @plan.goal == outlook.floor
