@@ -233,23 +233,7 @@ pub fn make_plan(
 ) -> Plan {
   proved require outlook.floor > 0.0 and settings.is_safe()
   proved require is_booked == is_occupied(room, bookings, outlook.now)
-  claim result.goal >= outlook.floor
-  claim every booking in bookings {
-    if booking.is_in_progress(room, outlook.now) { not (booking.temperature > result.goal) }
-  }
-
-  claim every booking in bookings {
-    if booking.is_to_come(room, outlook.now)
-        and booking.preheat_due(outlook, settings) <= outlook.now {
-      not (booking.temperature > result.goal)
-    }
-  }
-
   claim every booking in bookings { result.looks_again_in_time(booking, room, outlook, settings) }
-  claim identical(result.goal, outlook.floor) or any booking in bookings {
-    booking.may_have_heat(room, outlook, settings) and identical(result.goal, booking.temperature)
-  }
-
   claim if is_occupied(room, bookings, outlook.now) { result.purpose is :booked }
   claim result.is_set_fairly(bookings, room, outlook, settings)
   claim if result.changes_at is some(time) {

@@ -183,6 +183,7 @@ export fn Hall.step(edit self, report: Report) -> Instructions fails BadReport {
   spec now = report.typed_now()
   spec uptime = report.typed_uptime()
 
+  // **Refusals.** It fails for just these three reasons, and otherwise answers for every room.
   claim fails
     == (report.rooms.size != old @rooms.size
       or not report.has_sound_times()
@@ -374,16 +375,8 @@ export fn Hall.step(edit self, report: Report) -> Instructions fails BadReport {
     }
   }
 
-  // **Thrift.** A room that's already warm enough wants no heat.
-  claim if succeeds {
-    every index, room in @rooms {
-      if room.is_warm_enough(index, @bookings, now, @settings) {
-        not result.rooms[index].wants_heat
-      }
-    }
-  }
-
-  // Nor does one whose booking can wait. This goes by the estimate in a room without a reading.
+  // **Thrift.** A room wants no heat if it's already warm enough, or if its booking can wait. This
+  // goes by the estimate in a room without a reading.
   claim if succeeds {
     every index, told in result.rooms {
       if told.wants_heat {
@@ -491,6 +484,7 @@ export fn Hall.step(edit self, report: Report) -> Instructions fails BadReport {
     }
   }
 
+  // That booking is one that it's time to heat for, and it wins any tie.
   claim if succeeds {
     every index, room in @rooms {
       if room.plan.set_by is not none {

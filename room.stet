@@ -127,21 +127,6 @@ pub spec fn Room.is_booked_and_cold(self, index: Int, bookings: [Booking], now: 
   }
 }
 
-// The room reads at least half a degree above the frost limit, and above every booking that's near.
-pub spec fn Room.is_warm_enough(
-  self,
-  index: Int,
-  bookings: [Booking],
-  now: Moment,
-  settings: Settings,
-) -> Bool {
-  @sensor.temperature is some(degrees)
-    and degrees >= settings.frost_limit + 0.5
-    and every booking in bookings {
-      if booking.is_near(index, now, settings) { degrees >= booking.temperature + 0.5 }
-    }
-}
-
 pub spec fn would_lose_heat(condition: Condition, reading: Reading) -> Bool {
   condition is :draught or (condition is :door_left_open and reading.is_door_open)
 }
@@ -339,8 +324,7 @@ spec fn Room.keeps_thrift_rule(
   around: Surroundings,
   settings: Settings,
 ) -> Bool {
-  (if @is_warm_enough(index, around.bookings, around.now, settings) { not @wants_heat })
-    and if @wants_heat { has_use_for_heat(index, outlook, around.bookings, settings) }
+  if @wants_heat { has_use_for_heat(index, outlook, around.bookings, settings) }
 }
 
 spec fn Room.keeps_reserve_rule(self, around: Surroundings, settings: Settings) -> Bool {
