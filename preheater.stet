@@ -533,6 +533,11 @@ export fn Hall.step(edit self, report: Report) -> Instructions fails BadReport {
     fail fault
   }
 
+  prove if @boiler.was_lit_within(@settings.shortest_run, uptime) { @boiler.is_firing() }
+  prove if @boiler.is_firing() {
+    any payer in @ledger.payers { payer is not :nobody }
+  }
+
   @ledger.count(report.typed_uptime())
   oil = @ledger.oil(@settings)
 
@@ -546,7 +551,9 @@ export fn Hall.step(edit self, report: Report) -> Instructions fails BadReport {
     is_on_reserve: oil is :on_reserve,
   }
 
+  prove around.now == now and around.uptime == uptime
   has_demand = decide_rooms(edit @rooms, report.rooms, around, @settings)
+  spec decided = @rooms
   release_hirers(edit @ledger, @rooms, around)
   can_run_on = has_valve_to_run_on_for(report.rooms, @ledger.payers)
   fire_boiler = @boiler.command(around.uptime, has_demand, can_run_on)
@@ -557,6 +564,24 @@ export fn Hall.step(edit self, report: Report) -> Instructions fails BadReport {
 
   // Running on is charged just as the stretch before it was.
   if burner is not :running_on { @ledger.set_payers(@rooms.map(room => room.payer())) }
+
+  prove if burner is not :running_on {
+    every index, payer in @ledger.payers {
+      (payer is not :nobody)
+        == (fire_boiler and rooms[index].wants_heat and report.rooms[index].is_valve_open)
+    }
+  }
+
+  prove has_demand
+    == any index, told in rooms { told.wants_heat and report.rooms[index].is_valve_open }
+  prove fire_boiler == any payer in @ledger.payers { payer is not :nobody }
+  prove (@ledger.sharers() > 0) == fire_boiler
+  prove every index, room in decided {
+    identical(
+      @outlook(old self, now, index),
+      room.outlook(room.learner.rates, now, outside, @settings),
+    )
+  }
 
   wake_in = @time_to_wake(around, rooms, burner)
   Instructions { fire_boiler, rooms, wake_in, has_outside_fault: outside is none, oil }
