@@ -188,6 +188,8 @@ test "walls that haven't been measured bring a warm booking's start forward, and
     < 10m
 }
 
+// `preheat_is_due_if_it_cannot_wait` proves this for the rates that a preheat is planned by. To
+// carry it over to the measured ones, the prover would have to follow `exp`.
 test "a preheat is due once the rates as they were measured say that it would fall short" (
   seed: u32,
 ) {
