@@ -51,8 +51,8 @@ SPEC.md and README.md give the rest.
 - A valve is reported stuck if it isn't confirmed open after being told to for longer than its travel.
 
 ### Learning and draughts
-- Nothing is learned while the outside sensor is flagged. A measurement counts after 20 more undisturbed
-  minutes, and old ones fade over about twenty new ones.
+- No room learns while the outside sensor is flagged, but an open door stops only its own room's learning.
+- A measurement counts after 20 more undisturbed minutes, and old ones fade over about twenty new ones.
 - Heating is measured across a door that's reported shut again in under 5 minutes, whatever the grace, if
   the heat stayed on. The heat that it let out makes the room seem slower. Any other opening ends the
   measurement, and cooling is never measured across one.
@@ -66,6 +66,7 @@ SPEC.md and README.md give the rest.
 ### Sensors
 - A stuck reading counts as missing in every rule. Nobody is woken for it, so it may be flagged five
   minutes late. A different value is believed at once, even with the door open.
+- If a room's goal is a booking's as its bookings lapse, the daemon is woken for that.
 - The estimate takes heavy walls to hide up to 0.1 of the cooling rate. Once it has run for over 48 hours, it
   counts on no heat in the walls, and they may hide up to 0.115. A believed reading or a restart starts that
   time again. The room isn't heated any harder, though a rare leaky one still gets too cold.

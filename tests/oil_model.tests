@@ -1,5 +1,5 @@
 // Compares the boiler's runs, the accounts and the tank with a plain model of the rules in
-// NOTES.md, over drawn days.
+// README.md and NOTES.md, over drawn days.
 
 import random
 import ../helpers { TestHall, TypedReport }

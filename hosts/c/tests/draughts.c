@@ -66,7 +66,7 @@ static bool is_fall_noticed(bool is_stone, bool is_heated, double fall_in_10_min
   return is_noticed;
 }
 
-// This is a figure from the table in README.md.
+// This is a figure from the table in LIMITS.md.
 static void falls_go_unnoticed_up_to(double limit, bool is_stone, bool is_heated) {
   for (int delay = 0; delay < 10; delay += 3) {
     EXPECT(!is_fall_noticed(is_stone, is_heated, limit - 0.15, delay));
