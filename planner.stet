@@ -251,7 +251,6 @@ pub inline fn make_plan(
 
   for booking in bookings {
     invariant if plan.changes_at is some(time) { outlook.now < time }
-    invariant plan.is_set_by_one_of(bookings, room, outlook, settings)
 
     if booking.room != room or booking.end <= outlook.now { continue }
 

@@ -533,6 +533,7 @@ export fn Hall.step(edit self, report: Report) -> Instructions fails BadReport {
     fail fault
   }
 
+  // A run that's still too short has a payer, whose room the boiler can run on for.
   prove if @boiler.was_lit_within(@settings.shortest_run, uptime) { @boiler.is_firing() }
   prove if @boiler.is_firing() {
     any payer in @ledger.payers { payer is not :nobody }
@@ -551,6 +552,7 @@ export fn Hall.step(edit self, report: Report) -> Instructions fails BadReport {
     is_on_reserve: oil is :on_reserve,
   }
 
+  // The rooms' claims speak of `around`, and this ties them to the times in the claims above.
   prove around.now == now and around.uptime == uptime
   has_demand = decide_rooms(edit @rooms, report.rooms, around, @settings)
   spec decided = @rooms
@@ -565,6 +567,7 @@ export fn Hall.step(edit self, report: Report) -> Instructions fails BadReport {
   // Running on is charged just as the stretch before it was.
   if burner is not :running_on { @ledger.set_payers(@rooms.map(room => room.payer())) }
 
+  // The boiler fires exactly when somebody pays. The search is too long without these steps.
   prove if burner is not :running_on {
     every index, payer in @ledger.payers {
       (payer is not :nobody)
@@ -576,6 +579,8 @@ export fn Hall.step(edit self, report: Report) -> Instructions fails BadReport {
     == any index, told in rooms { told.wants_heat and report.rooms[index].is_valve_open }
   prove fire_boiler == any payer in @ledger.payers { payer is not :nobody }
   prove (@ledger.sharers() > 0) == fire_boiler
+
+  // A room may have learned since it decided, but it went by the outlook that the claims name.
   prove every index, room in decided {
     identical(
       @outlook(old self, now, index),
