@@ -222,8 +222,8 @@ pub fn has_booking_now(bookings: [Booking], room: Size, now: Moment) -> Bool {
 }
 
 // `is_booked` says that one of the bookings is in progress, and `previous` is the plan from the
-// step before. It's inline since the call costs a step up to 4%.
-pub inline fn make_plan(
+// step before.
+pub fn make_plan(
   bookings: [Booking],
   room: Size,
   is_booked: Bool,
